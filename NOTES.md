@@ -1,0 +1,51 @@
+# Notes
+
+## Open questions
+The brief is silent on these. Each line says what the program does for now.
+
+- **How long can an overstep be claimed?** Until the late player starts on their next ten moves,
+  which takes a reply from their opponent. A claim that was made in time stays good after that.
+- **What if a player never logs an arrival?** Their clock doesn't start, since days in transit are
+  charged to nobody. After 14 days the sender may question the missing date, and the director may
+  then set it.
+- **Who is "everyone"?** Everyone who is signed in. Anyone may create an account.
+- **Is there holiday or sick leave?** No. A director can allow for it by dismissing a claim.
+
+## Rules that always hold
+### Dates
+- Players enter only their own dates: the day that a letter reached them, and the day that they
+  posted their reply. The one exception is the director's ruling on a date that was questioned.
+- A letter can't arrive before it was sent, and a reply can't be posted before the letter that it
+  answers arrived.
+- Nobody logs a day that hasn't come yet.
+- No date is erased, and every change to one stays on the game's record.
+- A player can't change a date that's in dispute, or one that the director has ruled on.
+
+### Clocks
+- A player is charged the days from a letter's arrival to their reply's postmark, and no others.
+- Days in transit are charged to nobody.
+- The allowance grows by the same number of days every ten moves, and unused days carry over.
+- A claim on time is refused unless the allowance is exceeded and no date in that game is in
+  dispute. Both have to be true again when the director upholds it.
+
+### Results
+- Only a tournament's own director rules in it, and a director never plays in their own tournament.
+- Nobody loses unless they resign or the director rules so. Nobody draws unless both players agree
+  or the director rules so.
+- A finished game never changes. Nor do a game's players, its start or its allowance.
+- Nobody is entered in a tournament by someone else, and its field is fixed once it starts.
+
+### Who sees and does what
+| Who | Sees | Does |
+|-|-|-|
+| A visitor | The sign-in form | Creates an account |
+| Anyone who is signed in | Every table, whose letter each game is waiting for, and each game's dates, clocks and opened moves | Enters tournaments |
+| A game's two players | Each other's postal address while it's in play, and what was written in its disputes | Log and correct their own dates, question the other's, claim on time, resign and agree a draw |
+| A director | What was written in their tournaments' disputes, and everyone's email address | Opens and starts tournaments, rules in their own, and invites or disables players |
+| An admin | The same as a director | The same, and gives out roles and hands a tournament to another director |
+
+- Nobody else sees a postal address, not even a director or an admin.
+- A move that's noted with a postmark is hidden from all but its sender until the letter has arrived
+  or the game is over. Otherwise the opponent could think about it for free.
+
+## Other rules

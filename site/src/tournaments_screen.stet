@@ -1,0 +1,68 @@
+// The list of tournaments, and the form in which a director opens one.
+import widgets/dialog
+import ../../src/account
+import ../../src/tournaments { Listing }
+import ./layout { Field, Shell }
+import ./wording
+
+view TournamentsScreen() at "/" in Shell {
+  live me = await Server.account.me()
+  live listings = await Server.tournaments.list()
+  var is_opening = false
+
+  <title>"Tournaments"</title>
+  <header>
+    <h1>"Tournaments"</h1>
+    if @me.is_director {
+      <button class="primary" on.click={@is_opening = true}>"New tournament"</button>
+    }
+  </header>
+  if @listings.is_empty() {
+    <p class="empty">"There are no tournaments yet. A director opens each one."</p>
+  }
+  <ul class="cards">
+    for listing in @listings { <TournamentCard listing={listing}/> }
+  </ul>
+  if @is_opening { <NewTournament on.close={@is_opening = false}/> }
+}
+
+view TournamentCard(listing: Listing) {
+  <li class="card stack">
+    <h3>{listing.terms.name}</h3>
+    <p>{wording.terms(listing.terms)}</p>
+    <small class="muted">"Directed by {listing.director}"</small>
+  </li>
+}
+
+view NewTournament(on.close) {
+  <dialog.Dialog aria-label="Open a tournament" on.close={on.close()}>
+    <form
+      on.submit={
+        _ = await Server.tournaments.open(form)
+        await on.close()
+      }
+    >
+      <h2>"Open a tournament"</h2>
+      <Field label="Name" name="name" required autofocus autocomplete="off"/>
+      <Field
+        label="Days for every ten moves"
+        hint="Unused days carry over, and time in the mail isn't counted."
+        name="allowance"
+        inputmode="numeric"
+        value="30"
+      />
+      <Field label="Places" name="places" inputmode="numeric" value="7"/>
+      <label>
+        "Each pair plays"
+        <select name="format" value="single">
+          <option value="single">"One game"</option>
+          <option value="double">"Two games, one with each color"</option>
+        </select>
+      </label>
+      <footer>
+        <button type="button" on.click={on.close()}>"Cancel"</button>
+        <button class="primary">"Open for entries"</button>
+      </footer>
+    </form>
+  </dialog.Dialog>
+}

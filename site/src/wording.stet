@@ -1,0 +1,9 @@
+// The phrases that several screens use.
+import ../../src/tournament { Terms }
+
+pub fn days(count: Int) -> Text { count.with_noun("day", "days") }
+
+pub fn terms(agreed: Terms) -> Text {
+  format = if agreed.format is :double { "Double round robin" } else { "Round robin" }
+  "{format} · {days(agreed.allowance)} for every ten moves"
+}

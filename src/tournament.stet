@@ -1,0 +1,18 @@
+// A tournament as it's saved. Everyone in it plays everyone else.
+
+// A form shows the message that follows each `where`.
+pub type TournamentName = Text
+  where not it.is_blank() and it.char_count() <= 80, "Enter a name of up to 80 characters."
+
+// The days that a player is given for each ten moves.
+pub type Allowance = Int where 1 <= it <= 365, "Allow from 1 to 365 days."
+
+pub type Places = Int where 2 <= it <= 16, "Offer from 2 to 16 places."
+
+// In a double round robin, each pair plays one game with each color.
+pub type Format = single | double
+
+// What a player agrees to by entering.
+pub data Terms { name: TournamentName, allowance: Allowance, places: Places, format: Format }
+
+pub data Tournament { terms: Terms, director_id: Text }

@@ -1,0 +1,38 @@
+import test_tabs { css }
+import server/scenarios { anonymous }
+import ./account { joined }
+import ./main { play }
+import ./people { invited }
+
+with scenarios
+
+pub const spring_open = Terms { name: "Spring Open", allowance: 30, places: 4, format: :single }
+
+test "a director opens a tournament, and everyone sees its terms" with test_tabs {
+  play(() => {
+    (office, home) = (invited("Dora", :director).0.open_tab("/"), joined("Ann").open_tab("/"))
+    expect home.is_visible("There are no tournaments yet. A director opens each one.")
+    office.click("New tournament")
+    office.type("Name", "Autumn Cup")
+    office.type("Days for every ten moves", "0")
+    office.click("Open for entries")
+    expect office.is_visible("Allow from 1 to 365 days.")
+
+    office.type("Days for every ten moves", "40")
+    office.type("Each pair plays", "double")
+    office.click("Open for entries")
+    home.reload()
+    expect home.texts(css(".cards h3")) == ["Autumn Cup"]
+    expect home.is_visible("Double round robin · 40 days for every ten moves")
+    expect home.is_visible("Directed by Dora")
+  })
+}
+
+test "a player can't open a tournament, and a visitor can't list them" with test_tabs {
+  play(() => {
+    ann = joined("Ann")
+    expect not ann.open_tab("/").is_visible("New tournament")
+    expect ann.send(Server.tournaments.open(spring_open)) fails e and e.kind is :forbidden
+    expect anonymous().send(Server.tournaments.list()) fails e and e.kind is :signed_out
+  })
+}

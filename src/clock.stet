@@ -1,0 +1,101 @@
+// How days are charged. Everything here is worked out from a game's dates, which are laid out as
+// share/sides.stet describes, so no total is saved that could disagree with them.
+import time { Date, days_between }
+import ../share/sides { Side, arrival_slot, is_postmark, move_at, side_at }
+import ./tournament { Allowance }
+
+// A player's time, up to and including one of their moves.
+pub data Reading { move: Int, used: Int, allowed: Int }
+
+pub fn Reading.is_exceeded(self) -> Bool {
+  // A player who uses their very last day is still in time.
+  claim result == (@used >= @allowed + 1)
+
+  @used > @allowed
+}
+
+// The days that a player may take over their first `move` moves.
+pub fn days_allowed(allowance: Allowance, move: Int) -> Int {
+  claim every period: Int {
+    if period >= 1 and 10 * period - 9 <= move <= 10 * period { result == allowance * period }
+  }
+
+  allowance * ((move + 9) / 10)
+}
+
+// The days from the date in `slot` to the next one, or to today if that's still to come. After an
+// arrival those are thinking days, and after a postmark they're days in the mail.
+pub fn days_after(dates: [Date], slot: Size, today: Date) -> Size {
+  require slot < dates.size
+  claim if slot + 1 < dates.size and days_between(dates[slot], dates[slot + 1]) >= 0 {
+    result == days_between(dates[slot], dates[slot + 1])
+  }
+
+  claim if slot + 1 == dates.size { result == max(0, days_between(dates[slot], today)) }
+
+  // The last date is after today if the game has yet to start, or its sender lives further east.
+  max(0, days_between(dates[slot], dates.get(slot + 1) else today))
+}
+
+// The days that `side` has thought about their moves, up to and including `last_move`.
+pub fn days_used(dates: [Date], side: Side, last_move: Int, today: Date) -> Int {
+  claim result == thinking_days(dates, side, last_move, today)
+
+  var used = 0
+  for slot in 0..dates.size {
+    if not is_postmark(slot) and side_at(slot) == side and move_at(slot) <= last_move {
+      used += days_after(dates, slot, today)
+    }
+  }
+
+  used
+}
+
+// The move that `side` is thinking about, or else the last one that they made. So posting a tenth
+// move late doesn't bring the next allowance. That comes with the opponent's reply.
+pub fn current_move(dates: [Date], side: Side) -> Int {
+  claim result >= 1 and dates.size <= arrival_slot(side, result + 1)
+  claim result == 1 or arrival_slot(side, result) < dates.size
+
+  max(1, (dates.size + if side is :white { 3 } else { 1 }) / 4)
+}
+
+pub fn read_at(dates: [Date], allowance: Allowance, side: Side, move: Int, today: Date) -> Reading {
+  Reading {
+    move,
+    used: days_used(dates, side, move, today),
+    allowed: days_allowed(allowance, move),
+  }
+}
+
+// ## What's proved
+
+// The brief's rule, move by move: from the day that a letter arrived to the reply's postmark.
+spec fn thinking_days(dates: [Date], side: Side, last_move: Int, today: Date) -> Int {
+  range_list(0, dates.size).sum(slot => charge(dates, side, last_move, today, slot))
+}
+
+spec fn charge(dates: [Date], side: Side, last_move: Int, today: Date, slot: Int) -> Int {
+  is_arrival = 0 <= slot < dates.size and slot % 4 == (if side is :white { 0 } else { 2 })
+  if not is_arrival or slot >= 4 * last_move { return 0 }
+  max(0, days_between(dates[slot], if slot + 1 < dates.size { dates[slot + 1] } else { today }))
+}
+
+// However long a letter is in the mail, neither clock moves.
+pub proof fn transit_is_free(dates: [Date], side: Side, move: Int, today: Date, later: Date) {
+  require dates.size % 2 == 0
+  claim days_used(dates, side, move, today) == days_used(dates, side, move, later)
+}
+
+// No date that the opponent logs, or has changed, can add a day to a player's clock.
+pub proof fn only_own_dates_count(
+  dates: [Date],
+  changed: [Date],
+  side: Side,
+  move: Int,
+  today: Date,
+) {
+  require changed.size == dates.size
+  require every slot in 0..dates.size { side_at(slot) != side or changed[slot] == dates[slot] }
+  claim days_used(changed, side, move, today) == days_used(dates, side, move, today)
+}

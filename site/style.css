@@ -21,6 +21,8 @@ h2 { font-size: 1.35rem }
 h3 { font-size: 1.15rem }
 h1, h2, h3 { overflow-wrap: anywhere }
 .card { background: var(--paper) }
+.columns.top { align-items: start }
+.typed { font-family: var(--font-typed); white-space: pre-line }
 .cards { display: grid; gap: 1rem; grid-template-columns: repeat(auto-fill, minmax(min(20rem, 100%), 1fr)); padding: 0; list-style: none }
 
 /* The frame */

@@ -1,6 +1,9 @@
 // What the server saves, and the rules that it follows. Rows are held in memory, and each change is
 // synced to a log on disk before the reply is sent.
+import time { Date }
+import tzdata
 import server/members
+import server/private_rows { Private }
 import server/saved_state
 import server/store
 import ./roles { Role }
@@ -10,13 +13,24 @@ import ./tournament { Tournament }
 pub type UserName = Text
   where not it.is_blank() and it.char_count() <= 100, "Enter a name of up to 100 characters."
 
+pub type Address = Text
+  where not it.is_blank() and it.char_count() <= 300, "Enter an address of up to 300 characters."
+
 pub type State {
   // By user id. Show these to others, and not email addresses.
   pub names: store.Table<Text, UserName> = store.Table(),
+  pub addresses: store.Table<Text, Private<Address>> = store.Table(),  // by user id
+  pub zones: store.Table<Text, Text> = store.Table(),  // the name of each user's time zone
   pub tournaments: store.Table<Text, Tournament> = store.Table(),  // by id
 }
 
 pub State is store.Tables
+
+// The date where this user lives, or in UTC if they haven't said where that is.
+pub fn State.today_for(self, user_id: Str, now: Moment) -> Date {
+  name = @zones.get(user_id) else return time.date(now)
+  tzdata.load(name)?.to_local(now).date else time.date(now)
+}
 
 pub const database = saved_state.Database<State>.new()
 
@@ -38,11 +52,16 @@ pub State is saved_state.Stored {
 
   // This runs after every change. If a rule is broken, nothing is saved.
   fn rules(before: State, after: State, edit tx: saved_state.Tx) {
-    State { names, tournaments } = after
+    State { names, addresses, zones, tournaments } = after
     is_director = tx.role >= Role.director.rank()
 
     only_own_name = names.all_changes(before.names, (member_id, _, _) => member_id == tx.user_id)
     tx.guard_rule("only a director can set someone else's name", only_own_name or is_director)
+
+    only_own_profile = addresses.all_changes(before.addresses, (id, _, _) => id == tx.user_id)
+      and zones.all_changes(before.zones, (id, _, _) => id == tx.user_id)
+    kept_profiles = tx.keeps_rule("only its owner sets an address or a time zone", only_own_profile)
+    proved require kept_profiles
 
     opened_by_director =
       tournaments.all_changes(before.tournaments, (_, was, _) => { was is not none or is_director })

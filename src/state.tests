@@ -1,5 +1,6 @@
 // These tests break each rule in `State.rules` on purpose. The mutations never do, so nothing else
 // would notice if a rule were weakened or removed.
+import ./clock { day }
 import ./tournaments { spring_open }
 
 // Returns the rule that `user_id` would break by making this edit, or none if it's allowed. Dora is
@@ -15,6 +16,22 @@ fn broken_rule(user_id: Str, before: State, make_edit: fn(edit State)) -> Text? 
 test "only a director can set someone else's name" {
   expect broken_rule(each("ann", "dora"), State {}, db => db.names.put("ann", "Ann")) is none
   expect broken_rule("bo", State {}, db => db.names.put("ann", "Ann")) is not none
+}
+
+test "only its owner sets an address or a time zone" {
+  address = Private<Address>("ann", "4 Mill Lane")
+  expect broken_rule("ann", State {}, db => db.addresses.put("ann", address)) is none
+  expect broken_rule("dora", State {}, db => db.addresses.put("ann", address)) is not none
+  expect broken_rule("dora", State {}, db => db.zones.put("ann", "UTC")) is not none
+}
+
+test "today is the date where a player lives" {
+  var db = State {}
+  db.zones.put("ann", "Pacific/Auckland")
+  db.zones.put("bo", "Pacific/Honolulu")
+  (morning, evening) = (day(1).start_of_day() + 9h, day(1).start_of_day() + 20h)
+  expect ["ann", "bo", "cy"].map(id => db.today_for(id, morning)) == [day(1), day(0), day(1)]
+  expect ["ann", "bo", "cy"].map(id => db.today_for(id, evening)) == [day(2), day(1), day(1)]
 }
 
 test "only a director opens a tournament" {

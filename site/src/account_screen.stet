@@ -1,21 +1,82 @@
 // A user's own account.
+import editing { Draft }
+import locale
+import widgets/combobox
+import widgets/toasts
 import ../../src/account
+import ../../src/profile { Profile }
 import ./layout { Field, Shell }
 
 view AccountScreen() at "/account" in Shell {
-  var is_changed = false
+  live saved = await Server.profile.mine()
 
   <title>"Your account"</title>
   <h1>"Your account"</h1>
+  <div class="columns top">
+    <div class="card stack">
+      <h2>"Where letters reach you"</h2>
+      <ProfileForm saved={@saved} on.save={toasts.show("Saved.", kind: :success)}/>
+    </div>
+    <PasswordForm/>
+  </div>
+}
+
+pub view ProfileForm(saved: Profile, button: Str = "Save", on.save) {
+  var device_zone = locale.zone_name()
+  var draft =
+    Draft.of(saved).preset((edit new) => if saved.zone is none { new.zone.set(@device_zone) })
+  var search = ""
+  live zones = Server.profile.zones(@search)
+
+  <form
+    edits={edit @draft}
+    key={1}
+    on.submit={
+      await Server.profile.update(form)
+      await on.save()
+    }
+  >
+    <Field label="Your name" value={edit @draft.name} required autocomplete="name"/>
+    <div>
+      <label>
+        "Postal address"
+        <textarea
+          class="typed"
+          value={edit @draft.address}
+          autocomplete="street-address"
+        ></textarea>
+      </label>
+      <small class="muted">"Only your opponents see this, while your game is in play."</small>
+    </div>
+    <div>
+      <label for="zone">"Time zone"</label>
+      <combobox.SelectField
+        id="zone"
+        value={edit @draft.zone}
+        options={@zones.map(names => names.map(zone_option))}
+        saved={(if saved.zone is none { @device_zone } else { saved.zone }).map(zone_option)}
+        on.search={@search = value}
+      />
+      <small class="muted">"Your clock moves on a day at midnight here."</small>
+    </div>
+    <footer><button class="primary">{button}</button></footer>
+  </form>
+}
+
+fn zone_option(name: Text) -> combobox.Option {
+  combobox.Option { value: name, label: name.replace("_", " ") }
+}
+
+view PasswordForm() {
   <form
     class="card"
     on.submit={
-      @is_changed = false
       await Server.account.change_password(form)
       form.reset()
-      @is_changed = true
+      toasts.show("Your password has been changed.", kind: :success)
     }
   >
+    <h2>"Password"</h2>
     <Field
       label="Current password"
       name="old_password"
@@ -30,9 +91,6 @@ view AccountScreen() at "/account" in Shell {
       required
       autocomplete="new-password"
     />
-    <button class="primary">"Change password"</button>
-    <p role="status">
-      if @is_changed { "Your password has been changed." }
-    </p>
+    <footer><button>"Change password"</button></footer>
   </form>
 }

@@ -6,20 +6,20 @@
 :root {
   --font-heading: "Iowan Old Style", "Palatino Linotype", Palatino, Georgia, "Liberation Serif", serif;
   --font-typed: "Courier Prime", "Courier New", "Liberation Mono", monospace;
+  --font-size: 15px;
   --radius: 6px;
   --paper: light-dark(#fffdf7, #221f1b);
-  --desk: light-dark(#f6f1e6, #151311);
+  --background: light-dark(#f9f5ec, #151311);
   --airmail-red: light-dark(#b8322f, #ec8580);
   --airmail-blue: light-dark(#1f4788, #8fb2ea);
   --airmail: repeating-linear-gradient(-45deg,
     #c23b37 0 14px, #fffdf7 14px 24px, #28549c 24px 38px, #fffdf7 38px 48px);
 }
 
-body { background: var(--desk) }
 h1 { font-size: 2rem }
 h2 { font-size: 1.35rem }
 h3 { font-size: 1.15rem }
-h1, h2, h3 { overflow-wrap: anywhere }
+h1, h2, h3 { font-family: var(--font-heading); overflow-wrap: anywhere }
 .card { background: var(--paper) }
 .columns.top { align-items: start }
 .typed { font-family: var(--font-typed); white-space: pre-line }
@@ -46,5 +46,5 @@ h1, h2, h3 { overflow-wrap: anywhere }
 .sign-in-again { width: 26rem; border: 0; background: none; box-shadow: none }
 .sign-in-again[open] { display: grid; gap: 1rem }
 .sign-in-again > .row { order: -1 }
-.sign-in-again::backdrop { background: var(--desk) }
+.sign-in-again::backdrop { background: var(--background) }
 fieldset[name=code] { display: contents }

@@ -13,7 +13,10 @@ test "each route keeps users apart" with scenarios {
   access_test.run(play, set_up_users, [
     :shared("/_calls/account/join"),
     :shared("/_calls/reset/*"),
+    :shared("/_calls/profile/zones"),
     :shared("/_calls/tournaments/list"),
+    :shared("/_calls/tournaments/one"),
+    :shared("/_calls/entries/*"),
   ])
 }
 
@@ -49,7 +52,7 @@ fn set_up_users(name: Str) -> Customer {
   Customer {
     people: [user],
     staff: [copy admin, copy clerk],  // They may see every user's data.
-    staff_only: ["/_calls/people/*", "/_calls/tournaments/open"],
+    staff_only: ["/_calls/people/*", "/_calls/tournaments/open", "/_calls/tournaments/cancel"],
     refused: [(signed_out, "/_calls/account/me"), (clerk, only_for_admins)],
     leavers: [(leaver, admin.new_call(Server.people.set_disabled(leaver_id, true)))],
   }

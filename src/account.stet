@@ -10,11 +10,18 @@ pub type UserName = state.UserName
 
 pub fn name_of(db: State, user_id: Str) -> Text { db.names.get(user_id) else "" }
 
-pub data Me { name: Text, is_director: Bool, is_admin: Bool }
+// Someone as other people see them.
+pub data Player { key id: Text, name: Text }
+
+pub fn player(db: State, id: Str) -> Player { Player { id, name: name_of(db, id) } }
+
+pub data Me { id: Text, name: Text, has_address: Bool, is_director: Bool, is_admin: Bool }
 
 export query me(user: User, db: State) -> Me {
   Me {
+    id: user.id,
     name: name_of(db, user.id),
+    has_address: db.addresses.has(user.id),
     is_director: access.is_director(user),
     is_admin: access.is_admin(user),
   }

@@ -8,6 +8,7 @@ import server/saved_state
 import server/store
 import ./roles { Role }
 import ./tournament { Tournament }
+import ./tournament_rules
 
 // A form shows the message that follows each `where`.
 pub type UserName = Text
@@ -66,5 +67,13 @@ pub State is saved_state.Stored {
     opened_by_director =
       tournaments.all_changes(before.tournaments, (_, was, _) => { was is not none or is_director })
     tx.guard_rule("only a director opens a tournament", opened_by_director)
+
+    only_own_entry = tournaments.all_changes(before.tournaments, (_, was, now) => {
+      tournament_rules.only_enters_self(was, now, tx.user_id)
+        and tournament_rules.only_withdraws_self(was, now, tx.user_id)
+    })
+
+    kept_entries = tx.keeps_rule("a player enters and withdraws only themselves", only_own_entry)
+    proved require kept_entries
   }
 }

@@ -39,3 +39,23 @@ test "only a director opens a tournament" {
   expect broken_rule("dora", State {}, db => db.tournaments.put("open", opened)) is none
   expect broken_rule("ann", State {}, db => db.tournaments.put("open", opened)) is not none
 }
+
+// Dora's tournament, which these people have entered.
+fn with_entrants(entrants: List<Text>) -> Tournament {
+  Tournament { terms: spring_open, director_id: "dora", entrants }
+}
+
+// Returns the rule that `user_id` would break by changing a tournament in this way.
+fn tournament_rule(user_id: Str, was: Tournament, now: Tournament) -> Text? {
+  var before = State {}
+  before.tournaments.put("open", was)
+  broken_rule(user_id, before, db => db.tournaments.put("open", now))
+}
+
+test "a player enters and withdraws only themselves" {
+  (without_bo, with_bo) = (with_entrants(["ann"]), with_entrants(["ann", "bo"]))
+  expect tournament_rule("bo", without_bo, with_bo) is none
+  expect tournament_rule(each("ann", "dora"), without_bo, with_bo) is not none
+  expect tournament_rule(each("bo", "dora"), with_bo, without_bo) is none
+  expect tournament_rule("ann", with_bo, without_bo) is not none
+}

@@ -15,4 +15,6 @@ pub type Format = single | double
 // What a player agrees to by entering.
 pub data Terms { name: TournamentName, allowance: Allowance, places: Places, format: Format }
 
-pub data Tournament { terms: Terms, director_id: Text }
+// `entrants` are user ids, in the order that they entered.
+pub data Tournament { terms: Terms, director_id: Text, entrants: List<Text> = [] }
+  where entrants.size <= terms.places and not entrants.has(director_id)

@@ -1,18 +1,42 @@
-// Opening tournaments, and listing them.
+// Opening tournaments, and showing them.
+import calls { Seen }
 import server/backend { Staff, Tx, User }
-import ./account
+import ./access
+import ./account { Player, name_of }
 import ./state { State }
 import ./tournament { Terms, Tournament }
 
-pub data Listing { key id: Text, terms: Terms, director: Text }
-
-// Gives the newest first.
-export query list(_: User, db: State) -> List<Listing> {
-  db.tournaments.all().reversed().map(row => listing(db, row.key(), row.value()))
+pub data Listing {
+  key id: Text,
+  terms: Terms,
+  director: Text,
+  entrants: List<Player>,
+  is_entered: Bool,
+  is_directing: Bool,
+  may_enter: Bool,
 }
 
-fn listing(db: State, id: Str, saved: Tournament) -> Listing {
-  Listing { id, terms: saved.terms, director: account.name_of(db, saved.director_id) }
+// Gives the newest first.
+export query list(user: User, db: State) -> List<Listing> {
+  db.tournaments.all().reversed().map(row => listing(db, user, row.key(), row.value()))
+}
+
+export query one(user: User, db: State, id: Text) -> Listing {
+  listing(db, user, id, access.tournament(db, id))
+}
+
+fn listing(db: State, user: User, id: Str, saved: Tournament) -> Listing {
+  is_entered = saved.entrants.has(user.id)
+  has_room = saved.entrants.size < saved.terms.places
+  Listing {
+    id,
+    terms: saved.terms,
+    director: name_of(db, saved.director_id),
+    entrants: saved.entrants.map(entrant => account.player(db, entrant)),
+    is_entered,
+    is_directing: access.directs(user, saved),
+    may_enter: has_room and not is_entered and saved.director_id != user.id,
+  }
 }
 
 // Whoever opens a tournament directs it.
@@ -20,4 +44,11 @@ export mutation open(director: Staff, edit db: State, edit tx: Tx, terms: Terms)
   id = tx.new_id()
   db.tournaments.insert(id, Tournament { terms, director_id: director.id })
   id
+}
+
+export mutation cancel(user: User, edit db: State, seen: Seen<Listing>) {
+  id = seen.value.id
+  saved = access.tournament_to_direct(db, user, id)
+  seen.check_unchanged(listing(db, user, id, saved))
+  db.tournaments.remove(id)
 }

@@ -5,6 +5,7 @@ import ./layout { Layout }
 import ./account_screen
 import ./people_screen
 import ./reset_screens
+import ./tournament_screen
 import ./tournaments_screen
 import ./welcome { Welcome }
 

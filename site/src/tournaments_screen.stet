@@ -1,4 +1,5 @@
 // The list of tournaments, and the form in which a director opens one.
+import router
 import widgets/dialog
 import ../../src/account
 import ../../src/tournaments { Listing }
@@ -28,9 +29,13 @@ view TournamentsScreen() at "/" in Shell {
 
 view TournamentCard(listing: Listing) {
   <li class="card stack">
-    <h3>{listing.terms.name}</h3>
+    <h3><a href="/tournaments/{listing.id}">{listing.terms.name}</a></h3>
     <p>{wording.terms(listing.terms)}</p>
     <small class="muted">"Directed by {listing.director}"</small>
+    <div class="row">
+      <span class="badge">{wording.places(listing)}</span>
+      if listing.is_entered { <span class="badge success">"You're in"</span> }
+    </div>
   </li>
 }
 
@@ -38,8 +43,8 @@ view NewTournament(on.close) {
   <dialog.Dialog aria-label="Open a tournament" on.close={on.close()}>
     <form
       on.submit={
-        _ = await Server.tournaments.open(form)
-        await on.close()
+        id = await Server.tournaments.open(form)
+        router.push("/tournaments/{id}")
       }
     >
       <h2>"Open a tournament"</h2>

@@ -1,9 +1,14 @@
 // The phrases that several screens use.
 import ../../src/tournament { Terms }
+import ../../src/tournaments { Listing }
 
 pub fn days(count: Int) -> Text { count.with_noun("day", "days") }
 
 pub fn terms(agreed: Terms) -> Text {
   format = if agreed.format is :double { "Double round robin" } else { "Round robin" }
   "{format} · {days(agreed.allowance)} for every ten moves"
+}
+
+pub fn places(listing: Listing) -> Text {
+  "{listing.entrants.size} of {listing.terms.places} places taken"
 }

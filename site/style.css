@@ -23,6 +23,8 @@ h1, h2, h3 { font-family: var(--font-heading); overflow-wrap: anywhere }
 .card { background: var(--paper) }
 .columns.top { align-items: start }
 .typed { font-family: var(--font-typed); white-space: pre-line }
+.with-icon { display: inline-flex; gap: 0.45em; align-items: center }
+.with-icon svg { flex: none }
 .cards { display: grid; gap: 1rem; grid-template-columns: repeat(auto-fill, minmax(min(20rem, 100%), 1fr)); padding: 0; list-style: none }
 
 /* The frame */

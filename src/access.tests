@@ -17,6 +17,7 @@ test "each route keeps users apart" with scenarios {
     :shared("/_calls/tournaments/list"),
     :shared("/_calls/tournaments/one"),
     :shared("/_calls/entries/*"),
+    :shared("/_calls/games/of_tournament"),
   ])
 }
 
@@ -52,7 +53,10 @@ fn set_up_users(name: Str) -> Customer {
   Customer {
     people: [user],
     staff: [copy admin, copy clerk],  // They may see every user's data.
-    staff_only: ["/_calls/people/*", "/_calls/tournaments/open", "/_calls/tournaments/cancel"],
+    staff_only: [
+      "/_calls/people/*", "/_calls/tournaments/open", "/_calls/tournaments/cancel",
+      "/_calls/pairings/*",
+    ],
     refused: [(signed_out, "/_calls/account/me"), (clerk, only_for_admins)],
     leavers: [(leaver, admin.new_call(Server.people.set_disabled(leaver_id, true)))],
   }

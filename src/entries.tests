@@ -20,7 +20,7 @@ pub fn player(name: Str) -> TestClient {
 pub fn own_id(client: TestClient) -> Text { client.send(Server.account.me()).id }
 
 // Returns Dora, and the id of a tournament that she has opened.
-fn opened(terms: Terms = spring_open) -> (TestClient, Text) {
+pub fn opened(terms: Terms = spring_open) -> (TestClient, Text) {
   (dora, _) = invited("Dora", :director)
   id = dora.send(Server.tournaments.open(terms))
   (dora, id)

@@ -4,6 +4,8 @@ import server/http
 import ./account
 import ./account_mail
 import ./entries
+import ./games
+import ./pairings
 import ./people
 import ./profile
 import ./reset
@@ -21,6 +23,8 @@ pub fn config() -> http.Config {
 pub fn add(edit router: backend.Router) {
   account.add_routes(edit router)
   entries.add_routes(edit router)
+  games.add_routes(edit router)
+  pairings.add_routes(edit router)
   people.add_routes(edit router)
   profile.add_routes(edit router)
   reset.add_routes(edit router)

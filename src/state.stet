@@ -6,6 +6,7 @@ import server/members
 import server/private_rows { Private }
 import server/saved_state
 import server/store
+import ./game { Game }
 import ./roles { Role }
 import ./tournament { Tournament }
 import ./tournament_rules
@@ -23,6 +24,17 @@ pub type State {
   pub addresses: store.Table<Text, Private<Address>> = store.Table(),  // by user id
   pub zones: store.Table<Text, Text> = store.Table(),  // the name of each user's time zone
   pub tournaments: store.Table<Text, Tournament> = store.Table(),  // by id
+  pub games: store.Table<Text, Game, store.InMemory, GameIndexes> = store.Table(),  // by id
+}
+
+pub data GameIndexes { tournament: store.Index<Text>, player: store.Index<Text> }
+
+pub GameIndexes is store.Indexes<Text, Game> {
+  fn add_keys(edit self, _id: Text, game: Game) {
+    @tournament.add(game.tournament_id)
+    @player.add(game.white_id)
+    @player.add(game.black_id)
+  }
 }
 
 pub State is store.Tables
@@ -53,7 +65,7 @@ pub State is saved_state.Stored {
 
   // This runs after every change. If a rule is broken, nothing is saved.
   fn rules(before: State, after: State, edit tx: saved_state.Tx) {
-    State { names, addresses, zones, tournaments } = after
+    State { names, addresses, zones, tournaments, games } = after
     is_director = tx.role >= Role.director.rank()
 
     only_own_name = names.all_changes(before.names, (member_id, _, _) => member_id == tx.user_id)
@@ -75,5 +87,21 @@ pub State is saved_state.Stored {
 
     kept_entries = tx.keeps_rule("a player enters and withdraws only themselves", only_own_entry)
     proved require kept_entries
+
+    is_fixed = tournaments.all_changes(before.tournaments, (_, was, now) => {
+      tournament_rules.keeps_terms_and_field(was, now)
+    })
+
+    kept_field =
+      tx.keeps_rule("a tournament's terms are fixed, and so is its field once it starts", is_fixed)
+    proved require kept_field
+
+    is_paired = games.all_changes(before.games, (_, was, now) => {
+      game = now else return true
+      was is not none
+        or tournament_rules.may_pair(before.tournaments.get(game.tournament_id), game, tx.user_id)
+    })
+
+    tx.guard_rule("only its director pairs a tournament's entrants, as it starts", is_paired)
   }
 }

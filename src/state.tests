@@ -1,6 +1,7 @@
 // These tests break each rule in `State.rules` on purpose. The mutations never do, so nothing else
 // would notice if a rule were weakened or removed.
 import ./clock { day }
+import ./tournament { Terms }
 import ./tournaments { spring_open }
 
 // Returns the rule that `user_id` would break by making this edit, or none if it's allowed. Dora is
@@ -58,4 +59,35 @@ test "a player enters and withdraws only themselves" {
   expect tournament_rule(each("ann", "dora"), without_bo, with_bo) is not none
   expect tournament_rule(each("bo", "dora"), with_bo, without_bo) is none
   expect tournament_rule("ann", with_bo, without_bo) is not none
+}
+
+test "a tournament's terms are fixed, and so is its field once it starts" {
+  open = with_entrants(["ann", "bo"])
+  started = Tournament { ..open, start: day(0) }
+  expect tournament_rule("dora", open, started) is none
+  expect tournament_rule("dora", open, Tournament {
+    ..open,
+    terms: Terms { ..spring_open, allowance: 5 },
+  }) is not none
+
+  expect tournament_rule("dora", started, Tournament { ..open, start: each(none, some(day(1))) })
+    is not none
+  expect tournament_rule("bo", started, Tournament { ..started, entrants: ["ann"] }) is not none
+}
+
+pub fn new_game() -> Game {
+  Game { tournament_id: "open", white_id: "ann", black_id: "bo", allowance: 30, dates: [day(0)] }
+}
+
+test "only its director pairs a tournament's entrants, as it starts" {
+  var before = State {}
+  before.tournaments.put("open", with_entrants(["ann", "bo"]))
+  expect broken_rule("dora", before, db => db.games.put("1", new_game())) is none
+  expect broken_rule("ann", before, db => db.games.put("1", new_game())) is not none
+  wrong = each(
+    Game { ..new_game(), black_id: "cy" },
+    Game { ..new_game(), allowance: 5 },
+    Game { ..new_game(), dates: [day(0), day(1)] },
+  )
+  expect broken_rule("dora", before, db => db.games.put("1", wrong)) is not none
 }

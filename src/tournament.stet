@@ -1,4 +1,6 @@
 // A tournament as it's saved. Everyone in it plays everyone else.
+import calls
+import time { Date }
 
 // A form shows the message that follows each `where`.
 pub type TournamentName = Text
@@ -15,6 +17,14 @@ pub type Format = single | double
 // What a player agrees to by entering.
 pub data Terms { name: TournamentName, allowance: Allowance, places: Places, format: Format }
 
-// `entrants` are user ids, in the order that they entered.
-pub data Tournament { terms: Terms, director_id: Text, entrants: List<Text> = [] }
-  where entrants.size <= terms.places and not entrants.has(director_id)
+// `entrants` are user ids, in the order that they entered. `start` is none while entries are open.
+pub data Tournament {
+  terms: Terms,
+  director_id: Text,
+  entrants: List<Text> = [],
+  start: Date? = none,
+} where entrants.size <= terms.places and not entrants.has(director_id)
+
+pub fn Tournament.check_not_started(self) {
+  if @start is not none { fail calls.invalid("This tournament has already started.") }
+}

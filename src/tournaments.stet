@@ -1,5 +1,6 @@
 // Opening tournaments, and showing them.
 import calls { Seen }
+import time { Date }
 import server/backend { Staff, Tx, User }
 import ./access
 import ./account { Player, name_of }
@@ -11,6 +12,7 @@ pub data Listing {
   terms: Terms,
   director: Text,
   entrants: List<Player>,
+  start: Date?,
   is_entered: Bool,
   is_directing: Bool,
   may_enter: Bool,
@@ -27,12 +29,13 @@ export query one(user: User, db: State, id: Text) -> Listing {
 
 fn listing(db: State, user: User, id: Str, saved: Tournament) -> Listing {
   is_entered = saved.entrants.has(user.id)
-  has_room = saved.entrants.size < saved.terms.places
+  has_room = saved.start is none and saved.entrants.size < saved.terms.places
   Listing {
     id,
     terms: saved.terms,
     director: name_of(db, saved.director_id),
     entrants: saved.entrants.map(entrant => account.player(db, entrant)),
+    start: saved.start,
     is_entered,
     is_directing: access.directs(user, saved),
     may_enter: has_room and not is_entered and saved.director_id != user.id,
@@ -49,6 +52,7 @@ export mutation open(director: Staff, edit db: State, edit tx: Tx, terms: Terms)
 export mutation cancel(user: User, edit db: State, seen: Seen<Listing>) {
   id = seen.value.id
   saved = access.tournament_to_direct(db, user, id)
+  saved.check_not_started()
   seen.check_unchanged(listing(db, user, id, saved))
   db.tournaments.remove(id)
 }

@@ -1,13 +1,16 @@
 // A tournament that hasn't started: who has entered, and what the viewer can do about it.
 import avatar { Avatar }
 import calls
+import locale
 import router
 import widgets/dialog
 import ../../src/account
 import ../../src/entries
+import ../../src/pairings
 import ../../src/profile
 import ../../src/tournaments { Listing }
 import ./account_screen { ProfileForm }
+import ./layout { Field }
 import ./wording
 
 pub view Entries(listing: Listing) {
@@ -99,8 +102,14 @@ view AddressDialog(tournament_id: Text, on.close) {
 
 view DirectorsPart(listing: Listing) {
   live decision = calls.deciding_on(listing)
+  var next_week = locale.local_date(Clock.now() + 168h)
 
   <h2>"You're the director"</h2>
+  <p>"Starting pairs everyone and closes entries. White's clocks run from the first day."</p>
+  <form on.submit={await Server.pairings.start(@decision.seen, form)}>
+    <Field label="First day" name="first_day" type="date" value={@next_week} required/>
+    <button class="primary">"Start the tournament"</button>
+  </form>
   <button
     class="ghost danger"
     on.click={

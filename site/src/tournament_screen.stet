@@ -1,11 +1,14 @@
 // One tournament.
+import ../../src/games
 import ../../src/tournaments
 import ./entries { Entries }
+import ./games_table { GamesTable }
 import ./layout { Shell }
 import ./wording
 
 view TournamentScreen(id: Text) at "/tournaments/{id}" in Shell {
   live listing = await Server.tournaments.one(id)
+  live games = await Server.games.of_tournament(id)
 
   <title>{@listing.terms.name}</title>
   <header>
@@ -14,5 +17,12 @@ view TournamentScreen(id: Text) at "/tournaments/{id}" in Shell {
       <p>"{wording.terms(@listing.terms)} · Directed by {@listing.director}"</p>
     </hgroup>
   </header>
-  <Entries listing={@listing}/>
+  if @listing.start is none {
+    <Entries listing={@listing}/>
+  } else {
+    <section>
+      <h2>"Games"</h2>
+      <GamesTable games={@games}/>
+    </section>
+  }
 }

@@ -1,4 +1,5 @@
 // The list of tournaments, and the form in which a director opens one.
+import locale
 import router
 import widgets/dialog
 import ../../src/account
@@ -33,7 +34,12 @@ view TournamentCard(listing: Listing) {
     <p>{wording.terms(listing.terms)}</p>
     <small class="muted">"Directed by {listing.director}"</small>
     <div class="row">
-      <span class="badge">{wording.places(listing)}</span>
+      match listing.start {
+        some(start) => <span class="badge">
+          "{listing.entrants.size} players, from {locale.date(start)}"
+        </span>
+        none => <span class="badge primary">{wording.places(listing)}</span>
+      }
       if listing.is_entered { <span class="badge success">"You're in"</span> }
     </div>
   </li>

@@ -1,0 +1,39 @@
+// What several screens read from a game's summary.
+import locale
+import time { days_between }
+import ../../share/sides { Side, is_postmark, move_at, side_at }
+import ../../src/clock { Reading }
+import ../../src/games { Seat, Summary }
+import ./wording
+
+pub fn seat(game: Summary, side: Side) -> Seat {
+  if side is :white { game.white } else { game.black }
+}
+
+pub fn name(game: Summary, side: Side) -> Text { seat(game, side).player.name }
+
+pub fn title(game: Summary) -> Text { "{name(game, :white)} – {name(game, :black)}" }
+
+// The player whose letter the game is waiting for, whether it's unwritten or in the mail.
+pub fn writer(game: Summary) -> Side { side_at(game.next_slot - 1) }
+
+pub fn is_in_mail(game: Summary) -> Bool { not is_postmark(game.next_slot) }
+
+pub fn is_upcoming(game: Summary) -> Bool { game.next_slot == 1 and game.today < game.since }
+
+pub fn days_waiting(game: Summary) -> Int { max(0, days_between(game.since, game.today)) }
+
+pub fn status(game: Summary) -> Text {
+  (who, move) = (name(game, writer(game)), move_at(game.next_slot - 1))
+  if is_upcoming(game) { return "{who} opens on {locale.date(game.since)}" }
+  if is_in_mail(game) {
+    "{who}'s move {move} is in the mail"
+  } else {
+    "{who} is thinking about move {move}"
+  }
+}
+
+pub fn time_left(clock: Reading) -> Text {
+  left = clock.allowed - clock.used
+  if left < 0 { "{wording.days(-left)} over" } else { "{wording.days(left)} left" }
+}

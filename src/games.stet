@@ -1,0 +1,43 @@
+// Games as the page shows them.
+import time { Date }
+import server/backend { Now, User }
+import ../share/sides { Side }
+import ./account { Player }
+import ./clock { Reading }
+import ./game { Game }
+import ./state { State }
+
+pub data Seat { player: Player, clock: Reading }
+
+// Where a game stands. It has been waiting since `since` for the date in `next_slot`.
+pub data Summary {
+  key id: Text,
+  white: Seat,
+  black: Seat,
+  next_slot: Int,
+  since: Date,
+  today: Date,
+  my_side: Side?,
+}
+
+pub fn summary(db: State, user: User, now: Moment, id: Str, game: Game) -> Summary {
+  today = db.today_for(game.awaited_id(), now)
+  Summary {
+    id,
+    white: seat(db, game, :white, today),
+    black: seat(db, game, :black, today),
+    next_slot: game.dates.size,
+    since: game.dates[game.dates.size - 1],
+    today,
+    my_side: game.side_of(user.id),
+  }
+}
+
+fn seat(db: State, game: Game, side: Side, today: Date) -> Seat {
+  Seat { player: account.player(db, game.player_id(side)), clock: game.reading(side, today) }
+}
+
+export query of_tournament(user: User, db: State, now: Now, id: Text) -> List<Summary> {
+  rows = db.games.all_with_key(it => it.tournament, id)
+  rows.map(row => summary(db, user, now, row.key(), row.value()))
+}

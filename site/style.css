@@ -50,3 +50,30 @@ h1, h2, h3 { font-family: var(--font-heading); overflow-wrap: anywhere }
 .sign-in-again > .row { order: -1 }
 .sign-in-again::backdrop { background: var(--background) }
 fieldset[name=code] { display: contents }
+
+/* The letter that a game is waiting for. It has airmail stripes when the viewer has a date to log. */
+.envelope { display: flow-root; padding: 1.25rem; border: 7px solid var(--paper); border-radius: 4px; background: var(--paper); box-shadow: 0 0 0 1px var(--border), 0 2px 6px #0000000d }
+.envelope.mine { border-color: transparent; background: linear-gradient(var(--paper) 0 0) padding-box, var(--airmail) border-box }
+.envelope > :not(.postmark, h2) { margin-top: 0.75rem }
+.envelope > .story { margin-top: 0.25rem }
+.envelope address { font-style: normal; line-height: 1.35; overflow-wrap: anywhere }
+.postmark { float: inline-end; display: grid; place-content: center; width: 5.5rem; aspect-ratio: 1; margin-inline-start: 0.75rem; border: 4px double; border-radius: 50%; color: var(--airmail-blue); font-family: var(--font-typed); line-height: 1.1; text-align: center; text-transform: uppercase; rotate: -9deg }
+.postmark.posted { color: var(--airmail-red); rotate: 7deg }
+.postmark small { color: inherit; font-size: 0.68rem }
+.log { display: flex; flex-flow: row wrap; gap: 0.75rem; align-items: start; clear: both; padding-top: 0.25rem }
+.log > div { flex: 0 1 10.5rem }
+.log > div:has(.field-error) { flex-basis: 16rem }
+.log > button { margin-top: calc(1lh + 0.4rem) }
+.log > .form-error { flex-basis: 100% }
+
+/* Clocks */
+.clocks { display: grid; gap: 1rem; grid-template-columns: repeat(auto-fit, minmax(min(14rem, 100%), 1fr)) }
+.clock { display: grid; gap: 0.5rem; align-content: start }
+.clock .row { flex-wrap: nowrap; min-height: 1.6rem; --gap: 0.5rem }
+.clock .name { overflow-wrap: anywhere }
+.time-left { font-family: var(--font-heading); font-size: 1.8rem; font-weight: 600; line-height: 1.1 }
+.gauge { height: 0.45rem; overflow: hidden; border-radius: 1rem; background: var(--muted) }
+.gauge > div { height: 100%; background: currentColor }
+.gauge.calm { color: var(--airmail-blue) }
+.side-mark { display: inline-block; flex: none; width: 0.85em; height: 0.85em; border: 1.5px solid light-dark(#33302b, #a8a196); border-radius: 50%; background: white }
+.side-mark.black { background: #23211e }

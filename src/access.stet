@@ -3,6 +3,8 @@
 import calls
 import server/backend { User }
 import server/private_rows
+import ../share/sides { Side, side_at }
+import ./game { Game }
 import ./roles { Role }
 import ./state { Address, State }
 import ./tournament { Tournament }
@@ -45,13 +47,44 @@ pub fn tournament_to_leave(db: State, user: User, id: Str, player_id: Str) -> To
   if player_id == user.id { tournament(db, id) } else { tournament_to_direct(db, user, id) }
 }
 
+// ## Games
+
+// Everyone who is signed in may see every game's dates.
+pub fn game(db: State, id: Str) -> Game {
+  db.games.get(id) else fail calls.not_found("There's no such game.")
+}
+
+// Returns the game, and the user's side in it.
+pub fn game_to_play(db: State, user: User, id: Str) -> (Game, Side) {
+  saved = game(db, id)
+  side = saved.side_of(user.id) else fail calls.forbidden("Only this game's players can do that.")
+  (saved, side)
+}
+
+pub fn game_to_date(db: State, user: User, id: Str, slot: Size) -> Game {
+  (saved, side) = game_to_play(db, user, id)
+  if side_at(slot) != side { fail calls.forbidden("You can only enter your own dates.") }
+  saved
+}
+
 // ## Private rows
+// These are the only functions that can look inside one, as src/main.stet claims.
 
-// Returns none if there's no address, or if `user` may not see it.
-pub fn address(db: State, user: User, owner_id: Str) -> Address? {
-  claim if result is not none { owner_id == user.id }
+pub fn own_address(db: State, user: User) -> Address? {
+  stored = try db.addresses.get(user.id)
+  copy try stored.read(private_rows.read_as(user.id))
+}
 
-  if owner_id != user.id { return none }
-  stored = try db.addresses.get(owner_id)
-  copy try stored.read(private_rows.read_as(owner_id))
+pub fn opponents_address(db: State, user: User, game_id: Str) -> Address? {
+  // Only a game's players can read an address through it, and only each other's.
+  claim before private_rows.read_as(owner_id) {
+    db.games.row(game_id) is some(played)
+      and ((played.white_id == user.id and played.black_id == owner_id)
+        or (played.black_id == user.id and played.white_id == owner_id))
+  }
+
+  saved = try db.games.get(game_id)
+  opponent_id = saved.player_id((try saved.side_of(user.id)).other())
+  stored = try db.addresses.get(opponent_id)
+  copy try stored.read(private_rows.read_as(opponent_id))
 }

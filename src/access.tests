@@ -17,7 +17,7 @@ test "each route keeps users apart" with scenarios {
     :shared("/_calls/tournaments/list"),
     :shared("/_calls/tournaments/one"),
     :shared("/_calls/entries/*"),
-    :shared("/_calls/games/of_tournament"),
+    :shared("/_calls/games/*"),
   ])
 }
 

@@ -2,6 +2,7 @@
 import time { Date }
 import server/backend { Now, User }
 import ../share/sides { Side }
+import ./access
 import ./account { Player }
 import ./clock { Reading }
 import ./game { Game }
@@ -12,9 +13,11 @@ pub data Seat { player: Player, clock: Reading }
 // Where a game stands. It has been waiting since `since` for the date in `next_slot`.
 pub data Summary {
   key id: Text,
+  tournament_id: Text,
+  tournament: Text,
   white: Seat,
   black: Seat,
-  next_slot: Int,
+  next_slot: Size,
   since: Date,
   today: Date,
   my_side: Side?,
@@ -24,6 +27,8 @@ pub fn summary(db: State, user: User, now: Moment, id: Str, game: Game) -> Summa
   today = db.today_for(game.awaited_id(), now)
   Summary {
     id,
+    tournament_id: game.tournament_id,
+    tournament: db.tournament_of(game).terms.name,
     white: seat(db, game, :white, today),
     black: seat(db, game, :black, today),
     next_slot: game.dates.size,
@@ -40,4 +45,16 @@ fn seat(db: State, game: Game, side: Side, today: Date) -> Seat {
 export query of_tournament(user: User, db: State, now: Now, id: Text) -> List<Summary> {
   rows = db.games.all_with_key(it => it.tournament, id)
   rows.map(row => summary(db, user, now, row.key(), row.value()))
+}
+
+pub data Detail { summary: Summary, director: Text, allowance: Int, opponents_address: Text? }
+
+export query one(user: User, db: State, now: Now, id: Text) -> Detail {
+  game = access.game(db, id)
+  Detail {
+    summary: summary(db, user, now, id, game),
+    director: account.name_of(db, db.tournament_of(game).director_id),
+    allowance: game.allowance,
+    opponents_address: access.opponents_address(db, user, id),
+  }
 }

@@ -12,7 +12,7 @@ pub data Profile { name: UserName, address: Address?, zone: Text? }
 export query mine(user: User, db: State) -> Profile {
   Profile {
     name: db.names.get(user.id) else panic("every account is given a name"),
-    address: access.address(db, user, user.id),
+    address: access.own_address(db, user),
     zone: db.zones.get(user.id),
   }
 }

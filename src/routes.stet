@@ -3,6 +3,7 @@ import server/backend
 import server/http
 import ./account
 import ./account_mail
+import ./dates
 import ./entries
 import ./games
 import ./pairings
@@ -22,6 +23,7 @@ pub fn config() -> http.Config {
 // A file's add_routes serves its queries and mutations.
 pub fn add(edit router: backend.Router) {
   account.add_routes(edit router)
+  dates.add_routes(edit router)
   entries.add_routes(edit router)
   games.add_routes(edit router)
   pairings.add_routes(edit router)

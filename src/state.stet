@@ -7,6 +7,7 @@ import server/private_rows { Private }
 import server/saved_state
 import server/store
 import ./game { Game }
+import ./game_rules
 import ./roles { Role }
 import ./tournament { Tournament }
 import ./tournament_rules
@@ -45,6 +46,10 @@ pub fn State.today_for(self, user_id: Str, now: Moment) -> Date {
   tzdata.load(name)?.to_local(now).date else time.date(now)
 }
 
+pub fn State.tournament_of(self, game: Game) -> Tournament {
+  @tournaments.get(game.tournament_id) else panic("a tournament that has started is never removed")
+}
+
 pub const database = saved_state.Database<State>.new()
 
 // Users sign in with an email address that they've shown is theirs. Their session is in a cookie.
@@ -52,6 +57,9 @@ pub const store_options: saved_state.Options = saved_state.Options {
   members: members.Options {
     token_transport: :cookie,
     names: :confirmed_emails,
+    // Weeks can pass between letters, so the usual 30 days would mean a sign-in for most of them.
+    lifetime: 24h * 180,
+    idle_timeout: 24h * 90,
     // So that an admin who leaves can be removed by another. Any admin can then demote or disable
     // the rest.
     top_role: Role.admin.rank(),
@@ -103,5 +111,38 @@ pub State is saved_state.Stored {
     })
 
     tx.guard_rule("only its director pairs a tournament's entrants, as it starts", is_paired)
+
+    same_pairing = games.all_changes(before.games, (_, was, now) => {
+      was is not some(earlier) or (now is some(game) and game_rules.keeps_pairing(earlier, game))
+    })
+
+    kept_pairing =
+      tx.keeps_rule("a game keeps its players, its start and its allowance", same_pairing)
+    proved require kept_pairing
+
+    own_dates =
+      all_edits(before, after, (was, now) => game_rules.only_own_dates(was, now, tx.user_id))
+    kept_own_dates = tx.keeps_rule("players enter only their own dates", own_dates)
+    proved require kept_own_dates
+
+    past_dates = all_edits(before, after, (was, now) => {
+      white_today = before.today_for(was.white_id, tx.now)
+      game_rules.has_no_future_dates(was, now, white_today, before.today_for(was.black_id, tx.now))
+    })
+
+    kept_past_dates = tx.keeps_rule("nobody logs a day that hasn't come", past_dates)
+    proved require kept_past_dates
+
+    on_record = all_edits(before, after, (was, now) => game_rules.records_each_change(was, now))
+    kept_record = tx.keeps_rule("no date is erased, and every change is on record", on_record)
+    proved require kept_record
   }
+}
+
+// Whether `rule` allows each edit to a game, given the game as it was and as it is now.
+fn all_edits(before: State, after: State, rule: fn(Game, Game) -> Bool) -> Bool {
+  after.games.all_changes(before.games, (_, was, now) => match (was, now) {
+    (some(earlier), some(game)) => rule(earlier, game)
+    else => true
+  })
 }

@@ -5,10 +5,10 @@ import ./tournament { Terms }
 import ./tournaments { spring_open }
 
 // Returns the rule that `user_id` would break by making this edit, or none if it's allowed. Dora is
-// the only director.
-fn broken_rule(user_id: Str, before: State, make_edit: fn(edit State)) -> Text? {
+// the only director, and it is day 40.
+pub fn broken_rule(user_id: Str, before: State, make_edit: fn(edit State)) -> Text? {
   role = if user_id == "dora" { Role.director } else { Role.player }
-  var after = copy before, tx = saved_state.fake_tx(user_id, Moment.epoch(), role.rank())
+  var after = copy before, tx = saved_state.fake_tx(user_id, day(40).start_of_day(), role.rank())
   make_edit(edit after)
   saved_state.run_rules(before, after, edit tx)
   tx.broken_rule.map(rule => "{rule.text()}")
@@ -42,7 +42,7 @@ test "only a director opens a tournament" {
 }
 
 // Dora's tournament, which these people have entered.
-fn with_entrants(entrants: List<Text>) -> Tournament {
+pub fn with_entrants(entrants: List<Text>) -> Tournament {
   Tournament { terms: spring_open, director_id: "dora", entrants }
 }
 

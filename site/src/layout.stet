@@ -30,6 +30,14 @@ pub view Shell(children: view()) in Layout {
 
   task live { await Server.follow_changes() }
 
+  // Clocks move on at midnight, when nothing has been saved.
+  task follow_calendar {
+    loop {
+      await sleep(10m)
+      Server.refresh()
+    }
+  }
+
   <div class="shell">
     <header>
       <a class="brand" href="/"><Icon name={icons.stamp}/>"Postal Chess"</a>

@@ -1,6 +1,6 @@
 // What several screens read from a game's summary.
 import locale
-import time { days_between }
+import time { Date, days_between }
 import ../../share/sides { Side, is_postmark, move_at, side_at }
 import ../../src/clock { Reading }
 import ../../src/games { Seat, Summary }
@@ -22,6 +22,17 @@ pub fn is_in_mail(game: Summary) -> Bool { not is_postmark(game.next_slot) }
 pub fn is_upcoming(game: Summary) -> Bool { game.next_slot == 1 and game.today < game.since }
 
 pub fn days_waiting(game: Summary) -> Int { max(0, days_between(game.since, game.today)) }
+
+pub fn is_running(game: Summary, side: Side) -> Bool {
+  writer(game) == side and not is_in_mail(game) and not is_upcoming(game)
+}
+
+// The last day on which the player who is thinking can post in time.
+pub fn deadline(game: Summary) -> Date {
+  clock = seat(game, writer(game)).clock
+  game.since.plus_days(days_waiting(game) + clock.allowed - clock.used)
+    else panic("that's within the calendar")
+}
 
 pub fn status(game: Summary) -> Text {
   (who, move) = (name(game, writer(game)), move_at(game.next_slot - 1))

@@ -4,6 +4,14 @@ import ../../src/tournaments { Listing }
 
 pub fn days(count: Int) -> Text { count.with_noun("day", "days") }
 
+pub fn days_ago(count: Int) -> Text {
+  match count {
+    0 => "today"
+    1 => "yesterday"
+    else => "{count} days ago"
+  }
+}
+
 pub fn terms(agreed: Terms) -> Text {
   format = if agreed.format is :double { "Double round robin" } else { "Round robin" }
   "{format} · {days(agreed.allowance)} for every ten moves"

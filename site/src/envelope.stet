@@ -1,0 +1,97 @@
+// The letter that a game is waiting for, drawn as an envelope. If its next date is the viewer's,
+// they log it here.
+import locale
+import time { Date }
+import widgets/toasts
+import ../../share/sides { move_at, side_at }
+import ../../src/dates
+import ../../src/games { Summary }
+import ./layout { Field }
+import ./summaries
+import ./wording
+
+pub view Envelope(game: Summary, children: view()) {
+  live is_mine = game.my_side == side_at(game.next_slot)
+
+  <div class="envelope" class.mine={@is_mine}>
+    <Postmark game={game}/>
+    <h2>{headline(game)}</h2>
+    <p class="muted story">{story(game)}</p>
+    children()
+    if @is_mine and not summaries.is_upcoming(game) { <LogForm game={game} key={game.next_slot}/> }
+  </div>
+}
+
+fn headline(game: Summary) -> Text {
+  (writer, move) = (summaries.writer(game), move_at(game.next_slot - 1))
+  if game.my_side != writer or summaries.is_upcoming(game) { return summaries.status(game) }
+  if summaries.is_in_mail(game) {
+    "Your move {move} is in the mail"
+  } else {
+    "It's your move {move}"
+  }
+}
+
+fn story(game: Summary) -> Text {
+  if summaries.is_upcoming(game) { return "No clock runs until then." }
+  when = wording.days_ago(summaries.days_waiting(game))
+  if summaries.is_in_mail(game) { return "It was posted {when}. Neither clock is running." }
+
+  began = if game.next_slot == 1 {
+    "The game began {when}."
+  } else {
+    "The last letter arrived {when}."
+  }
+
+  deadline = locale.date(summaries.deadline(game))
+  clock = summaries.seat(game, summaries.writer(game)).clock
+  if clock.used > clock.allowed {
+    "{began} Time ran out on {deadline}."
+  } else {
+    "{began} Time runs out after {deadline}."
+  }
+}
+
+view Postmark(game: Summary) {
+  live label = if summaries.is_in_mail(game) {
+    "Posted"
+  } else if game.next_slot == 1 {
+    "Start"
+  } else {
+    "Received"
+  }
+
+  <div class="postmark" class.posted={summaries.is_in_mail(game)}>
+    <small>{@label}</small>
+    <b>{locale.date(game.since, :month_and_day)}</b>
+    <small>"{game.since.year}"</small>
+  </div>
+}
+
+view LogForm(game: Summary) {
+  live is_arrival = summaries.is_in_mail(game)
+
+  <form class="log" on.submit={await log(game.id, game.next_slot, @is_arrival, form)}>
+    <Field
+      label={if @is_arrival { "It reached me on" } else { "I posted it on" }}
+      name="date"
+      type="date"
+      value={game.today}
+      required
+    />
+    <button class="primary">
+      if @is_arrival { "Log arrival" } else { "Log postmark" }
+    </button>
+  </form>
+}
+
+fn log(id: Text, slot: Size, is_arrival: Bool, date: Date) {
+  await Server.dates.log(id, slot, date)
+  toasts.show(
+    if is_arrival {
+      "Arrival logged. Your clock is running."
+    } else {
+      "Postmark logged. Your clock has stopped."
+    }
+  )
+}

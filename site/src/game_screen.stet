@@ -1,0 +1,35 @@
+// One game: whose letter it's waiting for, its clocks and its dates.
+import ../../share/sides { Side }
+import ../../src/games
+import ./clocks { ClockCard }
+import ./envelope { Envelope }
+import ./layout { Shell }
+import ./summaries
+
+view GameScreen(id: Text) at "/games/{id}" in Shell {
+  live detail = await Server.games.one(id)
+  live game = @detail.summary
+
+  <title>{summaries.title(@game)}</title>
+  <header>
+    <hgroup>
+      <h1>{summaries.title(@game)}</h1>
+      <p>
+        <a href="/tournaments/{@game.tournament_id}">{@game.tournament}</a>
+        " · Directed by {@detail.director}"
+      </p>
+    </hgroup>
+  </header>
+  <div class="stack">
+    <Envelope game={@game}>
+      if @detail.opponents_address is some(address) and @game.my_side is some(side) {
+        <address class="typed">"{summaries.name(@game, side.other())}\n{address}"</address>
+      }
+    </Envelope>
+    <div class="clocks">
+      for side in Side.all {
+        <ClockCard game={@game} side={side} allowance={@detail.allowance}/>
+      }
+    </div>
+  </div>
+}

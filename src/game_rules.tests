@@ -1,0 +1,56 @@
+// These tests break each rule about games on purpose, as state.tests does for the rest.
+import ./clock { day }
+import ./game { Correction }
+import ./state { State, broken_rule, new_game, with_entrants }
+
+// Returns the rule that `user_id` would break by changing a game in this way, or "" if they may.
+// Ann has White, Bo has Black and Dora directs.
+fn broken(user_id: Str, was: Game, make_edit: fn(edit Game)) -> Text {
+  var before = State {}, now = copy was
+  before.tournaments.put("open", with_entrants(["ann", "bo"]))
+  before.games.put("1", was)
+  make_edit(edit now)
+  broken_rule(user_id, before, db => db.games.put("1", now)) else ""
+}
+
+fn with_dates(days: [Int]) -> Game { Game { ..new_game(), dates: days.map(day) } }
+
+fn move_date(edit game: Game, slot: Size, to: Date) {
+  game.corrections.push(Correction { slot, from: game.dates[slot], to, made_on: day(40) })
+  game.dates[slot] = to
+}
+
+test "a game keeps its players, its start and its allowance" {
+  rule = "a game keeps its players, its start and its allowance"
+  expect broken("dora", new_game(), game => game.allowance = 5) == rule
+  expect broken("dora", new_game(), game => game.black_id = "cy") == rule
+  expect broken("ann", new_game(), game => move_date(edit game, 0, day(1))) == rule
+
+  var before = State {}
+  before.games.put("1", new_game())
+  expect broken_rule("dora", before, db => db.games.remove("1")) == rule
+}
+
+test "players enter only their own dates" {
+  (rule, posted) = ("players enter only their own dates", with_dates([0, 2]))
+  expect broken("bo", posted, game => game.dates.push(day(5))) == ""
+  expect broken(each("ann", "dora", "cy"), posted, game => game.dates.push(day(5))) == rule
+  expect broken("ann", posted, game => move_date(edit game, 1, day(1))) == ""
+  expect broken(each("bo", "dora"), posted, game => move_date(edit game, 1, day(1))) == rule
+}
+
+test "nobody logs a day that hasn't come" {
+  expect broken("ann", new_game(), game => game.dates.push(day(40))) == ""
+  expect broken("ann", new_game(), game => game.dates.push(day(41)))
+    == "nobody logs a day that hasn't come"
+}
+
+test "no date is erased, and every change is on record" {
+  (rule, posted) = ("no date is erased, and every change is on record", with_dates([0, 2]))
+  expect broken("ann", posted, game => game.dates.truncate(1)) == rule
+  expect broken("ann", posted, game => game.dates[1] = day(1)) == rule
+
+  var corrected = posted
+  move_date(edit corrected, 1, day(1))
+  expect broken("ann", corrected, game => game.corrections.clear()) == rule
+}

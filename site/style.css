@@ -77,3 +77,16 @@ fieldset[name=code] { display: contents }
 .gauge.calm { color: var(--airmail-blue) }
 .side-mark { display: inline-block; flex: none; width: 0.85em; height: 0.85em; border: 1.5px solid light-dark(#33302b, #a8a196); border-radius: 50%; background: white }
 .side-mark.black { background: #23211e }
+
+/* Where the days went */
+.ribbon { display: grid; gap: 0.6rem; margin: 0 }
+.ribbon .strip { display: flex; height: 2rem; overflow: hidden; border: 1px solid var(--input); border-radius: 4px }
+.ribbon figcaption { color: var(--muted-foreground); font-size: 0.9rem; --gap: 0.25rem 1.5rem }
+.ribbon i { width: 0.9rem; height: 0.9rem; border: 1px solid var(--input); border-radius: 2px }
+.ribbon .white { background: #e3b965 }
+.ribbon .black { background: light-dark(#243655, #5f86c9) }
+.ribbon .mail { background: repeating-linear-gradient(-45deg, var(--paper) 0 4px, var(--border) 4px 6px) }
+.ledger .move { text-align: start }
+.date { display: inline-flex; flex-wrap: wrap; gap: 0 0.4rem; align-items: center }
+.date del { color: var(--muted-foreground) }
+.date > button { color: var(--muted-foreground) }

@@ -6,6 +6,7 @@ import ./access
 import ./account { Player }
 import ./clock { Reading }
 import ./game { Game }
+import ./ledger { Turn }
 import ./state { State }
 
 pub data Seat { player: Player, clock: Reading }
@@ -47,14 +48,22 @@ export query of_tournament(user: User, db: State, now: Now, id: Text) -> List<Su
   rows.map(row => summary(db, user, now, row.key(), row.value()))
 }
 
-pub data Detail { summary: Summary, director: Text, allowance: Int, opponents_address: Text? }
+pub data Detail {
+  summary: Summary,
+  director: Text,
+  allowance: Int,
+  opponents_address: Text?,
+  turns: List<Turn>,
+}
 
 export query one(user: User, db: State, now: Now, id: Text) -> Detail {
   game = access.game(db, id)
+  shown = summary(db, user, now, id, game)
   Detail {
-    summary: summary(db, user, now, id, game),
+    summary: shown,
     director: account.name_of(db, db.tournament_of(game).director_id),
     allowance: game.allowance,
     opponents_address: access.opponents_address(db, user, id),
+    turns: ledger.turns(game, shown.my_side, shown.today),
   }
 }

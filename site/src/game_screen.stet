@@ -4,6 +4,8 @@ import ../../src/games
 import ./clocks { ClockCard }
 import ./envelope { Envelope }
 import ./layout { Shell }
+import ./ledger_table { LedgerTable }
+import ./ribbon { Ribbon }
 import ./summaries
 
 view GameScreen(id: Text) at "/games/{id}" in Shell {
@@ -32,4 +34,9 @@ view GameScreen(id: Text) at "/games/{id}" in Shell {
       }
     </div>
   </div>
+  <section>
+    <h2>"Where the days went"</h2>
+    <Ribbon game={@game} turns={@detail.turns}/>
+    <LedgerTable game={@game} turns={@detail.turns}/>
+  </section>
 }

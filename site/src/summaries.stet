@@ -44,6 +44,12 @@ pub fn status(game: Summary) -> Text {
   }
 }
 
+// Names the date in a slot by its letter, as in "the arrival of Ann's move 3".
+pub fn date_name(game: Summary, slot: Int) -> Text {
+  (event, posted_in) = if is_postmark(slot) { ("postmark", slot) } else { ("arrival", slot - 1) }
+  "the {event} of {name(game, side_at(posted_in))}'s move {move_at(posted_in)}"
+}
+
 pub fn time_left(clock: Reading) -> Text {
   left = clock.allowed - clock.used
   if left < 0 { "{wording.days(-left)} over" } else { "{wording.days(left)} left" }

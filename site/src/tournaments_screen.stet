@@ -4,7 +4,7 @@ import router
 import widgets/dialog
 import ../../src/account
 import ../../src/tournaments { Listing }
-import ./layout { Field, Shell }
+import ./layout { DialogButtons, Field, Shell }
 import ./wording
 
 view TournamentsScreen() at "/" in Shell {
@@ -70,10 +70,7 @@ view NewTournament(on.close) {
           <option value="double">"Two games, one with each color"</option>
         </select>
       </label>
-      <footer>
-        <button type="button" on.click={on.close()}>"Cancel"</button>
-        <button class="primary">"Open for entries"</button>
-      </footer>
+      <DialogButtons accept="Open for entries" on.cancel={on.close()}/>
     </form>
   </dialog.Dialog>
 }

@@ -1,0 +1,47 @@
+// A game's dates as the page lists them, with the days that each pair of them accounts for.
+import time { Date }
+import ../share/sides { Side, move_at, side_at }
+import ./clock
+import ./game { Game }
+
+// `earlier` has what the date was before each correction.
+pub data Entry { slot: Size, date: Date?, earlier: List<Date>, may_correct: Bool }
+
+// One move by one player. `total` is their thinking days so far. A count of days is none until what
+// it counts has begun, and goes on growing until the next date is logged.
+pub data Turn {
+  move: Int,
+  side: Side,
+  arrival: Entry,
+  postmark: Entry,
+  thinking_days: Int?,
+  total: Int?,
+  mail_days: Int?,
+}
+
+// `viewer` is the side of whoever is looking, if they're playing.
+pub fn turns(game: Game, viewer: Side?, today: Date) -> List<Turn> {
+  List.filled_by(game.dates.size / 2 + 1, i => turn(game, viewer, 2 * i, today))
+}
+
+fn turn(game: Game, viewer: Side?, slot: Size, today: Date) -> Turn {
+  (move, side, dates) = (move_at(slot), side_at(slot), game.dates)
+  Turn {
+    move,
+    side,
+    arrival: entry(game, viewer, slot),
+    postmark: entry(game, viewer, slot + 1),
+    thinking_days: if slot < dates.size { clock.days_after(dates, slot, today) } else { none },
+    total: if slot < dates.size { clock.days_used(dates, side, move, today) } else { none },
+    mail_days: if slot + 1 < dates.size { clock.days_after(dates, slot + 1, today) } else { none },
+  }
+}
+
+fn entry(game: Game, viewer: Side?, slot: Size) -> Entry {
+  Entry {
+    slot,
+    date: game.dates.get(slot),
+    earlier: game.corrections.filter(it => it.slot == slot).map(it => it.from),
+    may_correct: viewer == side_at(slot) and game.correction_refusal(slot) is none,
+  }
+}

@@ -4,6 +4,7 @@ import calls
 import server/backend { User }
 import server/private_rows
 import ../share/sides { Side, side_at }
+import ./case { Case, Words }
 import ./game { Game }
 import ./roles { Role }
 import ./state { Address, State }
@@ -65,6 +66,19 @@ pub fn game_to_date(db: State, user: User, id: Str, slot: Size) -> Game {
   (saved, side) = game_to_play(db, user, id)
   if side_at(slot) != side { fail calls.forbidden("You can only enter your own dates.") }
   saved
+}
+
+pub fn game_to_direct(db: State, user: User, id: Str) -> Game {
+  saved = game(db, id)
+  _ = tournament_to_direct(db, user, saved.tournament_id)
+  saved
+}
+
+// Everyone sees that there's a case, and how it ended. What was written may be personal, such as
+// why someone was away, so that's only for the players and their director.
+pub fn words(db: State, user: User, played: Game, raised: Case) -> Words? {
+  is_party = played.side_of(user.id) is not none or directs(user, db.tournament_of(played))
+  if is_party { raised.words } else { none }
 }
 
 // ## Private rows

@@ -1,7 +1,8 @@
 // The tournament that most scenes start from.
-import calls
+import calls { Seen }
 import test_tabs { BrowserTab }
 import server/scenarios { TestClient, wait }
+import ./cases { CaseFile }
 import ./clock { day }
 import ./dates
 import ./entries { opened, player }
@@ -54,4 +55,9 @@ pub fn Club.log(self, days: [Int]) fails calls.CallError {
 pub fn Club.days_used(self) -> (Int, Int) {
   game = @summary()
   (game.white.clock.used, game.black.clock.used)
+}
+
+// The game's newest case, as this person sees it.
+pub fn Club.last_case(self, viewer: TestClient) -> Seen<CaseFile> {
+  Seen.of(viewer.send(Server.games.one(@game_id)).cases.last() else panic("there's no case"))
 }

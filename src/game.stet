@@ -1,6 +1,7 @@
 // A game as it's saved, and what can be read from it.
 import time { Date, days_between }
-import ../share/sides { Side, side_at, start_slot }
+import ../share/sides { Side, is_postmark, side_at, start_slot }
+import ./case { Case, Matter, Question }
 import ./clock { Reading }
 import ./tournament { Allowance }
 
@@ -12,6 +13,7 @@ pub data Game {
   allowance: Allowance,
   dates: List<Date>,
   corrections: List<Correction> = [],
+  cases: List<Case> = [],
 } where white_id != black_id and dates.size >= 1 and is_in_order(dates)
 
 pub data Correction { slot: Size, from: Date, to: Date, made_on: Date }
@@ -38,24 +40,62 @@ pub fn Game.side_of(self, user_id: Str) -> Side? {
   if user_id == @black_id { :black } else { none }
 }
 
-// The player who has the next date to log. The game's "today" is the date where they live, since
-// only their clock can be running.
-pub fn Game.awaited_id(self) -> Str { @player_id(side_at(@dates.size)) }
-
 pub fn Game.reading(self, side: Side, today: Date) -> Reading {
   clock.read_at(@dates, @allowance, side, clock.current_move(@dates, side), today)
 }
 
+pub fn Game.has_dispute(self) -> Bool {
+  @cases.any(it => it.status is :open and it.matter is :date(_))
+}
+
+pub fn Game.is_disputed(self, slot: Size) -> Bool {
+  @cases.any(it => it.status is :open and it.questions(slot))
+}
+
+pub fn Game.is_settled(self, slot: Size) -> Bool { @cases.any(it => it.settles(slot)) }
+
+// ## What a player may do with a date
+// Each of these returns why not, or none if they may. The page asks them too, so it only offers
+// what the server would allow.
+
 // Without a limit, one player could fill the game's record.
 const max_corrections = 3
 
-// Returns why the player whose date this is can't correct it, or none if they can.
 pub fn Game.correction_refusal(self, slot: Size) -> Text? {
-  if slot == start_slot { return "The start was set by the director." }
+  if @lock_on(slot) is some(reason) { return reason }
   if slot >= @dates.size { return "That date hasn't been logged yet." }
   if @corrections.count(it => it.slot == slot) >= max_corrections {
     return "A date can only be corrected {max_corrections} times."
   }
 
+  none
+}
+
+// How long a letter is given to arrive before its sender may ask what has become of it.
+const days_to_wait = 14
+
+// A dispute holds off any claim on time, so nothing may be questioned over and over.
+pub fn Game.question_refusal(self, side: Side, slot: Size, today: Date) -> Text? {
+  if @lock_on(slot) is some(reason) { return reason }
+  if side_at(slot) == side { return "That's your own date. You can correct it yourself." }
+  matter = Matter.date(Question { slot, logged: @dates.get(slot) })
+  last_asked = @cases.last_where(it => it.matter == matter)?.raised_on
+  if slot < @dates.size {
+    return if last_asked is none { none } else { "You've already questioned that date." }
+  }
+
+  if slot > @dates.size or is_postmark(slot) { return "That date hasn't been logged yet." }
+  if days_between(last_asked else @dates[slot - 1], today) < days_to_wait {
+    return "Give the mail {days_to_wait} days from the postmark, or from when you last asked."
+  }
+
+  none
+}
+
+// Why neither player can do anything about this date.
+fn Game.lock_on(self, slot: Size) -> Text? {
+  if slot == start_slot { return "The start was set by the director." }
+  if @is_disputed(slot) { return "That date is in dispute." }
+  if @is_settled(slot) { return "The director has ruled on that date." }
   none
 }

@@ -2,6 +2,7 @@
 // makes it. They work out for themselves whose date is whose, so a slip in the code that they check
 // isn't repeated here.
 import time { Date, days_between }
+import ./case { Case, Words }
 import ./game { Game }
 
 pub fn keeps_pairing(was: Game, now: Game) -> Bool {
@@ -12,10 +13,23 @@ pub fn keeps_pairing(was: Game, now: Game) -> Bool {
     and now.dates[0] == was.dates[0]
 }
 
-pub fn only_own_dates(was: Game, now: Game, user_id: Str) -> Bool {
+pub fn only_own_dates(was: Game, now: Game, user_id: Str, is_directing: Bool) -> Bool {
   every slot in 0..now.dates.size {
-    is_unchanged(was, now, slot) or owner_id(was, slot) == user_id
+    is_unchanged(was, now, slot)
+      or (is_directing and is_in_dispute(was, slot))
+      or (owner_id(was, slot) == user_id and not is_locked(was, slot))
   }
+}
+
+fn is_in_dispute(game: Game, slot: Int) -> Bool {
+  game.cases.any(
+    it => it.status is :open and it.matter is :date(question) and question.slot == slot
+  )
+}
+
+// A player can always log a date that's missing, even if it has been asked about.
+fn is_locked(game: Game, slot: Int) -> Bool {
+  slot < game.dates.size and (is_in_dispute(game, slot) or game.cases.any(it => it.settles(slot)))
 }
 
 pub fn has_no_future_dates(was: Game, now: Game, white_today: Date, black_today: Date) -> Bool {
@@ -40,6 +54,44 @@ fn is_recorded(was: Game, now: Game, slot: Int) -> Bool {
     and latest.slot == slot
     and was.dates.get(slot) == latest.from
     and now.dates.get(slot) == latest.to
+}
+
+pub fn only_own_part_in_cases(was: Game, now: Game, user_id: Str, is_directing: Bool) -> Bool {
+  now.cases.size >= was.cases.size and every i in 0..now.cases.size {
+    saved = now.cases[i]
+    is_raiser = was.player_id(saved.raised_by) == user_id
+    is_opponent = was.player_id(saved.raised_by.other()) == user_id
+    match was.cases.get(i) {
+      some(earlier) =>
+        saved == earlier or is_next_step(earlier, saved, is_raiser, is_opponent, is_directing)
+      none => is_raiser
+        and saved.status is :open
+        and saved.words.answer is none
+        and saved.words.reasons is none
+    }
+  }
+}
+
+fn is_next_step(
+  was: Case,
+  now: Case,
+  is_raiser: Bool,
+  is_opponent: Bool,
+  is_directing: Bool,
+) -> Bool {
+  withdrawn = Case { ..was, status: :withdrawn }
+  answered = Case { ..was, words: Words { ..was.words, answer: now.words.answer } }
+  ruled = Case {
+    ..was,
+    status: now.status,
+    words: Words { ..was.words, reasons: now.words.reasons },
+  }
+
+  was.status is :open and match now.status {
+    :withdrawn => is_raiser and now == withdrawn
+    :open => is_opponent and was.words.answer is none and now == answered
+    :ruled(_) => is_directing and now == ruled
+  }
 }
 
 fn is_unchanged(was: Game, now: Game, slot: Int) -> Bool {

@@ -1,4 +1,5 @@
 // These tests break each rule about games on purpose, as state.tests does for the rest.
+import ./case { Question, Ruling, Status }
 import ./clock { day }
 import ./game { Correction }
 import ./state { State, broken_rule, new_game, with_entrants }
@@ -53,4 +54,52 @@ test "no date is erased, and every change is on record" {
   var corrected = posted
   move_date(edit corrected, 1, day(1))
   expect broken("ann", corrected, game => game.corrections.clear()) == rule
+}
+
+// Bo's question about Ann's first postmark.
+fn question_of(status: Status) -> Case {
+  matter = Question { slot: 1, logged: day(2) }
+  Case {
+    matter: :date(matter),
+    raised_by: :black,
+    raised_on: day(9),
+    words: Words { statement: "Hm." },
+    status,
+  }
+}
+
+fn ruled() -> Status {
+  :ruled(Ruling { verdict: :upheld, date: day(2), director_id: "dora", made_on: day(9) })
+}
+
+fn with_case(status: Status) -> Game {
+  Game { ..with_dates([0, 2, 8]), cases: [question_of(status)] }
+}
+
+test "only the director changes a date that's in dispute, and nobody one that's settled" {
+  rule = "players enter only their own dates"
+  expect broken("dora", with_case(:open), game => move_date(edit game, 1, day(5))) == ""
+  expect broken("dora", with_case(:open), game => move_date(edit game, 2, day(5))) == rule
+  expect broken(each("ann", "bo"), with_case(:open), game => move_date(edit game, 1, day(5)))
+    == rule
+  expect broken(each("ann", "dora"), with_case(ruled()), game => move_date(edit game, 1, day(5)))
+    == rule
+}
+
+test "a player raises a case, their opponent answers, and the director rules" {
+  (rule, user) = (
+    "a player raises a case, their opponent answers, and the director rules",
+    each("ann", "bo", "dora"),
+  )
+  unless = Map.of(["ann", "bo", "dora"], id => (id, if id == user { "" } else { rule }))
+  expect broken(user, with_dates([0, 2]), game => game.cases.push(question_of(:open)))
+    == unless["bo"]
+  expect broken(user, with_case(:open), game => game.cases[0].status = :withdrawn) == unless["bo"]
+  expect broken(user, with_case(:open), game => game.cases[0].words.answer = "No.") == unless["ann"]
+  expect broken(user, with_case(:open), game => game.cases[0].status = ruled()) == unless["dora"]
+
+  expect broken(user, with_dates([0, 2]), game => game.cases.push(question_of(ruled()))) == rule
+  expect broken(user, with_case(:open), game => game.cases[0].words.statement = "Oh.") == rule
+  expect broken(user, with_case(ruled()), game => game.cases[0].status = :open) == rule
+  expect broken(user, with_case(:open), game => game.cases.clear()) == rule
 }

@@ -4,6 +4,7 @@ import server/backend { Now, User }
 import ../share/sides { Side }
 import ./access
 import ./account { Player }
+import ./cases { CaseFile }
 import ./clock { Reading }
 import ./game { Game }
 import ./ledger { Turn }
@@ -21,11 +22,12 @@ pub data Summary {
   next_slot: Size,
   since: Date,
   today: Date,
+  is_disputed: Bool,
   my_side: Side?,
 }
 
 pub fn summary(db: State, user: User, now: Moment, id: Str, game: Game) -> Summary {
-  today = db.today_for(game.awaited_id(), now)
+  today = db.today_in(game, now)
   Summary {
     id,
     tournament_id: game.tournament_id,
@@ -35,6 +37,7 @@ pub fn summary(db: State, user: User, now: Moment, id: Str, game: Game) -> Summa
     next_slot: game.dates.size,
     since: game.dates[game.dates.size - 1],
     today,
+    is_disputed: game.has_dispute(),
     my_side: game.side_of(user.id),
   }
 }
@@ -54,6 +57,7 @@ pub data Detail {
   allowance: Int,
   opponents_address: Text?,
   turns: List<Turn>,
+  cases: List<CaseFile>,
 }
 
 export query one(user: User, db: State, now: Now, id: Text) -> Detail {
@@ -65,5 +69,6 @@ export query one(user: User, db: State, now: Now, id: Text) -> Detail {
     allowance: game.allowance,
     opponents_address: access.opponents_address(db, user, id),
     turns: ledger.turns(game, shown.my_side, shown.today),
+    cases: cases.files(db, user, now, id, game),
   }
 }

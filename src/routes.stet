@@ -3,12 +3,14 @@ import server/backend
 import server/http
 import ./account
 import ./account_mail
+import ./cases
 import ./dates
 import ./entries
 import ./games
 import ./pairings
 import ./people
 import ./profile
+import ./questions
 import ./reset
 import ./state { database }
 import ./tournaments
@@ -23,12 +25,14 @@ pub fn config() -> http.Config {
 // A file's add_routes serves its queries and mutations.
 pub fn add(edit router: backend.Router) {
   account.add_routes(edit router)
+  cases.add_routes(edit router)
   dates.add_routes(edit router)
   entries.add_routes(edit router)
   games.add_routes(edit router)
   pairings.add_routes(edit router)
   people.add_routes(edit router)
   profile.add_routes(edit router)
+  questions.add_routes(edit router)
   reset.add_routes(edit router)
   tournaments.add_routes(edit router)
   backend.add_sign_out(edit router, database)

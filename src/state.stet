@@ -6,6 +6,7 @@ import server/members
 import server/private_rows { Private }
 import server/saved_state
 import server/store
+import ../share/sides { side_at }
 import ./game { Game }
 import ./game_rules
 import ./roles { Role }
@@ -44,6 +45,12 @@ pub State is store.Tables
 pub fn State.today_for(self, user_id: Str, now: Moment) -> Date {
   name = @zones.get(user_id) else return time.date(now)
   tzdata.load(name)?.to_local(now).date else time.date(now)
+}
+
+// A game goes by the calendar of the player who has its next date to log, since only their clock
+// can be running.
+pub fn State.today_in(self, game: Game, now: Moment) -> Date {
+  @today_for(game.player_id(side_at(game.dates.size)), now)
 }
 
 pub fn State.tournament_of(self, game: Game) -> Tournament {
@@ -120,8 +127,16 @@ pub State is saved_state.Stored {
       tx.keeps_rule("a game keeps its players, its start and its allowance", same_pairing)
     proved require kept_pairing
 
-    own_dates =
-      all_edits(before, after, (was, now) => game_rules.only_own_dates(was, now, tx.user_id))
+    own_dates = all_edits(
+      before,
+      after,
+      (was, now) => game_rules.only_own_dates(
+        was,
+        now,
+        tx.user_id,
+        is_directing: before.is_directing(tx, was),
+      ),
+    )
     kept_own_dates = tx.keeps_rule("players enter only their own dates", own_dates)
     proved require kept_own_dates
 
@@ -136,6 +151,21 @@ pub State is saved_state.Stored {
     on_record = all_edits(before, after, (was, now) => game_rules.records_each_change(was, now))
     kept_record = tx.keeps_rule("no date is erased, and every change is on record", on_record)
     proved require kept_record
+
+    fair_cases = all_edits(before, after, (was, now) => {
+      game_rules.only_own_part_in_cases(
+        was,
+        now,
+        tx.user_id,
+        is_directing: before.is_directing(tx, was),
+      )
+    })
+
+    kept_cases = tx.keeps_rule(
+      "a player raises a case, their opponent answers, and the director rules",
+      fair_cases,
+    )
+    proved require kept_cases
   }
 }
 
@@ -145,4 +175,10 @@ fn all_edits(before: State, after: State, rule: fn(Game, Game) -> Bool) -> Bool 
     (some(earlier), some(game)) => rule(earlier, game)
     else => true
   })
+}
+
+// Whether this change is being made by the game's director.
+fn State.is_directing(self, tx: saved_state.Tx, game: Game) -> Bool {
+  tx.role >= Role.director.rank()
+    and @tournaments.get(game.tournament_id)?.director_id == tx.user_id
 }

@@ -1,0 +1,38 @@
+// A case is something that a player has put before the director.
+import time { Date }
+import ../share/sides { Side }
+
+pub type Remark = Text
+  where not it.is_blank() and it.char_count() <= 1_000, "Explain it, in up to 1,000 characters."
+
+// `logged` is the date as it was when it was questioned, or none for an arrival that was missing.
+pub data Question { slot: Size, logged: Date? }
+
+pub type Matter = | date(Question)
+
+pub type Verdict = upheld | dismissed
+
+// A ruling on a question settles its `date` for good. That's none if the letter is still in the
+// mail.
+pub data Ruling { verdict: Verdict, date: Date?, director_id: Text, made_on: Date }
+
+pub type Status = open | withdrawn | ruled(Ruling)
+
+// What was written by the player who raised a case, by their opponent, and by the director.
+pub data Words { statement: Remark?, answer: Remark? = none, reasons: Remark? = none }
+
+pub data Case {
+  matter: Matter,
+  raised_by: Side,
+  raised_on: Date,
+  words: Words,
+  status: Status = :open,
+}
+
+pub fn Case.questions(self, slot: Int) -> Bool {
+  @matter is :date(question) and question.slot == slot
+}
+
+pub fn Case.settles(self, slot: Int) -> Bool {
+  @questions(slot) and @status is :ruled(ruling) and ruling.date is not none
+}

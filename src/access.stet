@@ -59,6 +59,7 @@ pub fn game(db: State, id: Str) -> Game {
 pub fn game_to_play(db: State, user: User, id: Str) -> (Game, Side) {
   saved = game(db, id)
   side = saved.side_of(user.id) else fail calls.forbidden("Only this game's players can do that.")
+  check_in_play(saved)
   (saved, side)
 }
 
@@ -71,7 +72,12 @@ pub fn game_to_date(db: State, user: User, id: Str, slot: Size) -> Game {
 pub fn game_to_direct(db: State, user: User, id: Str) -> Game {
   saved = game(db, id)
   _ = tournament_to_direct(db, user, saved.tournament_id)
+  check_in_play(saved)
   saved
+}
+
+fn check_in_play(saved: Game) {
+  if saved.outcome is not none { fail calls.invalid("This game is over.") }
 }
 
 // Everyone sees that there's a case, and how it ended. What was written may be personal, such as
@@ -90,14 +96,16 @@ pub fn own_address(db: State, user: User) -> Address? {
 }
 
 pub fn opponents_address(db: State, user: User, game_id: Str) -> Address? {
-  // Only a game's players can read an address through it, and only each other's.
+  // Only a game's players can read an address through it, and only each other's, until it's over.
   claim before private_rows.read_as(owner_id) {
     db.games.row(game_id) is some(played)
+      and played.outcome is none
       and ((played.white_id == user.id and played.black_id == owner_id)
         or (played.black_id == user.id and played.white_id == owner_id))
   }
 
   saved = try db.games.get(game_id)
+  if saved.outcome is not none { return none }
   opponent_id = saved.player_id((try saved.side_of(user.id)).other())
   stored = try db.addresses.get(opponent_id)
   copy try stored.read(private_rows.read_as(opponent_id))

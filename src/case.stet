@@ -1,6 +1,8 @@
-// A case is something that a player has put before the director.
+// A case is something that a player has put before the director: a question about a date, or a
+// claim of a win on time.
 import time { Date }
 import ../share/sides { Side }
+import ./clock { Reading }
 
 pub type Remark = Text
   where not it.is_blank() and it.char_count() <= 1_000, "Explain it, in up to 1,000 characters."
@@ -8,7 +10,8 @@ pub type Remark = Text
 // `logged` is the date as it was when it was questioned, or none for an arrival that was missing.
 pub data Question { slot: Size, logged: Date? }
 
-pub type Matter = | date(Question)
+// A claim on time keeps the late player's clock as it stood when the claim was made.
+pub type Matter = date(Question) | time(Reading)
 
 pub type Verdict = upheld | dismissed
 

@@ -5,11 +5,13 @@ import server/backend { User }
 import ../share/sides { Side }
 import ./access
 import ./case { Case, Matter, Remark, Status, Words }
+import ./clock { Reading }
 import ./game { Game }
 import ./state { State }
 
 // A case as one person sees it, with all that a ruling on it depends on. `words` is none for anyone
-// but the players and their director. `date_now` is what a questioned date is at present.
+// but the players and their director. `date_now` is what a questioned date is at present, and
+// `clock_now` what a claimed clock now reads for the same moves.
 pub data CaseFile {
   game_id: Text,
   number: Size,
@@ -19,6 +21,7 @@ pub data CaseFile {
   status: Status,
   words: Words?,
   date_now: Date?,
+  clock_now: Reading?,
   may_answer: Bool,
   may_withdraw: Bool,
   may_rule: Bool,
@@ -28,10 +31,10 @@ pub fn files(db: State, user: User, now: Moment, id: Str, game: Game) -> List<Ca
   List.filled_by(game.cases.size, number => file(db, user, now, id, game, number))
 }
 
-fn file(db: State, user: User, _now: Moment, id: Str, game: Game, number: Size) -> CaseFile {
+fn file(db: State, user: User, now: Moment, id: Str, game: Game, number: Size) -> CaseFile {
   (saved, side) = (game.cases[number], game.side_of(user.id))
   is_director = access.directs(user, db.tournament_of(game))
-  is_open = saved.status is :open
+  is_open = saved.status is :open and game.outcome is none
   CaseFile {
     game_id: id,
     number,
@@ -41,10 +44,16 @@ fn file(db: State, user: User, _now: Moment, id: Str, game: Game, number: Size) 
     status: saved.status,
     words: access.words(db, user, game, saved),
     date_now: if saved.matter is :date(question) { game.dates.get(question.slot) } else { none },
+    clock_now: claimed_clock(game, saved, db.today_in(game, now)),
     may_answer: is_open and side == saved.raised_by.other() and saved.words.answer is none,
     may_withdraw: is_open and side == saved.raised_by,
     may_rule: is_open and is_director,
   }
+}
+
+fn claimed_clock(game: Game, saved: Case, today: Date) -> Reading? {
+  :time(claimed) = saved.matter else return none
+  clock.read_at(game.dates, game.allowance, saved.raised_by.other(), claimed.move, today)
 }
 
 fn open_case(game: Game, number: Size) -> Case {

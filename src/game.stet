@@ -14,9 +14,15 @@ pub data Game {
   dates: List<Date>,
   corrections: List<Correction> = [],
   cases: List<Case> = [],
+  outcome: Outcome? = none,
 } where white_id != black_id and dates.size >= 1 and is_in_order(dates)
 
 pub data Correction { slot: Size, from: Date, to: Date, made_on: Date }
+
+pub type Ending = | time
+
+// `winner` is none for a draw.
+pub data Outcome { winner: Side?, ending: Ending, ended_on: Date }
 
 // No letter arrives before it's sent, and no reply is posted before the letter that it answers.
 pub fn is_in_order(dates: [Date]) -> Bool {
@@ -48,13 +54,17 @@ pub fn Game.has_dispute(self) -> Bool {
   @cases.any(it => it.status is :open and it.matter is :date(_))
 }
 
+pub fn Game.has_claim(self) -> Bool {
+  @cases.any(it => it.status is :open and it.matter is :time(_))
+}
+
 pub fn Game.is_disputed(self, slot: Size) -> Bool {
   @cases.any(it => it.status is :open and it.questions(slot))
 }
 
 pub fn Game.is_settled(self, slot: Size) -> Bool { @cases.any(it => it.settles(slot)) }
 
-// ## What a player may do with a date
+// ## What may be done
 // Each of these returns why not, or none if they may. The page asks them too, so it only offers
 // what the server would allow.
 
@@ -64,6 +74,10 @@ const max_corrections = 3
 pub fn Game.correction_refusal(self, slot: Size) -> Text? {
   if @lock_on(slot) is some(reason) { return reason }
   if slot >= @dates.size { return "That date hasn't been logged yet." }
+  if @has_claim() {
+    return "No date can be corrected while a claim on time is with the director."
+  }
+
   if @corrections.count(it => it.slot == slot) >= max_corrections {
     return "A date can only be corrected {max_corrections} times."
   }
@@ -94,8 +108,42 @@ pub fn Game.question_refusal(self, side: Side, slot: Size, today: Date) -> Text?
 
 // Why neither player can do anything about this date.
 fn Game.lock_on(self, slot: Size) -> Text? {
+  if @outcome is not none { return "This game is over." }
   if slot == start_slot { return "The start was set by the director." }
   if @is_disputed(slot) { return "That date is in dispute." }
   if @is_settled(slot) { return "The director has ruled on that date." }
   none
+}
+
+// Why `late` can't lose on time for their moves up to `move`.
+pub fn Game.forfeit_refusal(self, late: Side, move: Int, today: Date) -> Text? {
+  claim (result is none)
+    == (clock.days_used(@dates, late, move, today) > clock.days_allowed(@allowance, move)
+      and every raised in @cases { raised.status is not :open or raised.matter is not :date(_) })
+
+  reading = clock.read_at(@dates, @allowance, late, move, today)
+  if not reading.is_exceeded() {
+    return "{late.title()} isn't over time, having used {reading.used} of {reading.allowed} days by move {move}."
+  }
+
+  if @has_dispute() {
+    return "A date in this game is in dispute. That has to be settled first."
+  }
+
+  none
+}
+
+pub fn Game.claim_refusal(self, side: Side, today: Date) -> Text? {
+  // A player's first claim is accepted just when the brief says that it may be.
+  claim if @outcome is none and @cases.all(it => it.raised_by != side or it.matter is :date(_)) {
+    (result is none) == (@reading(side.other(), today).is_exceeded() and not @has_dispute())
+  }
+
+  if @outcome is not none { return "This game is over." }
+  if @cases.last_where(it => it.raised_by == side and it.matter is :time(_)) is some(earlier) {
+    if earlier.status is :open { return "Your claim is with the director." }
+    if earlier.raised_on == today { return "You've already made a claim today." }
+  }
+
+  @forfeit_refusal(side.other(), clock.current_move(@dates, side.other()), today)
 }

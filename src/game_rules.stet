@@ -2,7 +2,9 @@
 // makes it. They work out for themselves whose date is whose, so a slip in the code that they check
 // isn't repeated here.
 import time { Date, days_between }
+import ../share/sides { Side }
 import ./case { Case, Words }
+import ./clock
 import ./game { Game }
 
 pub fn keeps_pairing(was: Game, now: Game) -> Bool {
@@ -92,6 +94,38 @@ fn is_next_step(
     :open => is_opponent and was.words.answer is none and now == answered
     :ruled(_) => is_directing and now == ruled
   }
+}
+
+pub fn has_only_fair_claims(was: Game, now: Game, today: Date) -> Bool {
+  every i in was.cases.size..now.cases.size {
+    late = now.cases[i].raised_by.other()
+    now.cases[i].matter is not :time(claimed)
+      or (claimed.move == clock.current_move(was.dates, late)
+        and can_lose_on_time(was, late, claimed.move, today))
+  }
+}
+
+pub fn ends_fairly(was: Game, now: Game, today: Date, is_directing: Bool) -> Bool {
+  outcome = now.outcome else return true
+  match (outcome.ending, outcome.winner) {
+    (:time, some(winner)) =>
+      is_directing and now.dates == was.dates and has_good_claim(was, winner, today)
+    (:time, none) => false
+  }
+}
+
+fn has_good_claim(game: Game, side: Side, today: Date) -> Bool {
+  game.cases.any(it => {
+    it.status is :open
+      and it.raised_by == side
+      and it.matter is :time(claimed)
+      and can_lose_on_time(game, side.other(), claimed.move, today)
+  })
+}
+
+fn can_lose_on_time(game: Game, late: Side, move: Int, today: Date) -> Bool {
+  clock.days_used(game.dates, late, move, today) > clock.days_allowed(game.allowance, move)
+    and not game.cases.any(it => it.status is :open and it.matter is :date(_))
 }
 
 fn is_unchanged(was: Game, now: Game, slot: Int) -> Bool {

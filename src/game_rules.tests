@@ -1,7 +1,7 @@
 // These tests break each rule about games on purpose, as state.tests does for the rest.
 import ./case { Question, Ruling, Status }
-import ./clock { day }
-import ./game { Correction }
+import ./clock { Reading, day }
+import ./game { Correction, Ending, Outcome }
 import ./state { State, broken_rule, new_game, with_entrants }
 
 // Returns the rule that `user_id` would break by changing a game in this way, or "" if they may.
@@ -102,4 +102,49 @@ test "a player raises a case, their opponent answers, and the director rules" {
   expect broken(user, with_case(:open), game => game.cases[0].words.statement = "Oh.") == rule
   expect broken(user, with_case(ruled()), game => game.cases[0].status = :open) == rule
   expect broken(user, with_case(:open), game => game.cases.clear()) == rule
+}
+
+// Ann's claim that Bo is late with this move.
+fn claim_at(move: Int) -> Case {
+  clock = Reading { move, used: 31, allowed: 30 }
+  Case {
+    matter: :time(clock),
+    raised_by: :white,
+    raised_on: day(40),
+    words: Words { statement: none },
+  }
+}
+
+test "a claim on time needs an overstep, and no date in dispute" {
+  rule = "a claim on time needs an overstep, and no date in dispute"
+  expect broken("ann", with_dates([0, 2, 9]), game => game.cases.push(claim_at(1))) == ""
+  expect broken("ann", with_dates([0, 2, 10]), game => game.cases.push(claim_at(1))) == rule
+  expect broken("ann", with_dates([0, 2]), game => game.cases.push(claim_at(1))) == rule
+  expect broken("ann", with_case(:open), game => game.cases.push(claim_at(1))) == rule
+}
+
+fn end(edit game: Game, winner: Side?, ending: Ending) {
+  game.outcome = Outcome { winner, ending, ended_on: day(40) }
+}
+
+test "a loss on time needs the director, a claim, an overstep, and no date in dispute" {
+  rule = "a game only ends in a way that the rules allow"
+  claimed = Game { ..with_dates([0, 2, 9]), cases: [claim_at(1)] }
+  expect broken("dora", claimed, game => end(edit game, :white, :time)) == ""
+  expect broken("ann", claimed, game => end(edit game, :white, :time)) == rule
+  expect broken("dora", claimed, game => end(edit game, each(none, some(Side.black)), :time))
+    == rule
+
+  unfair = each(
+    Game { ..claimed, cases: [] },
+    Game { ..claimed, dates: [day(0), day(2), day(10)] },
+    Game { ..claimed, cases: [claim_at(1), question_of(:open)] },
+  )
+  expect broken("dora", unfair, game => end(edit game, :white, :time)) == rule
+}
+
+test "a finished game never changes" {
+  var finished = new_game()
+  end(edit finished, :white, :time)
+  expect broken("dora", finished, game => game.outcome = none) == "a finished game never changes"
 }

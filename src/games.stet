@@ -6,7 +6,7 @@ import ./access
 import ./account { Player }
 import ./cases { CaseFile }
 import ./clock { Reading }
-import ./game { Game }
+import ./game { Game, Outcome }
 import ./ledger { Turn }
 import ./state { State }
 
@@ -23,6 +23,8 @@ pub data Summary {
   since: Date,
   today: Date,
   is_disputed: Bool,
+  is_claimed: Bool,
+  outcome: Outcome?,
   my_side: Side?,
 }
 
@@ -37,7 +39,9 @@ pub fn summary(db: State, user: User, now: Moment, id: Str, game: Game) -> Summa
     next_slot: game.dates.size,
     since: game.dates[game.dates.size - 1],
     today,
-    is_disputed: game.has_dispute(),
+    is_disputed: game.outcome is none and game.has_dispute(),
+    is_claimed: game.outcome is none and game.has_claim(),
+    outcome: game.outcome,
     my_side: game.side_of(user.id),
   }
 }

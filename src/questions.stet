@@ -48,7 +48,8 @@ export mutation rule(
 ) {
   (id, number) = (seen.value.game_id, seen.value.number)
   var game = cases.game_to_rule_in(db, user, tx.now, seen)
-  :date(question) = copy game.cases[number].matter
+  :date(question) =
+    copy game.cases[number].matter else fail calls.invalid("That isn't a question about a date.")
   (slot, made_on) = (question.slot, db.today_for(user.id, tx.now))
 
   if verdict is :upheld {

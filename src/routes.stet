@@ -13,6 +13,7 @@ import ./profile
 import ./questions
 import ./reset
 import ./state { database }
+import ./time_claims
 import ./tournaments
 
 // To keep one user from filling the server, add `calls_per_tenant` (`stet doc OVERLOAD`).
@@ -34,6 +35,7 @@ pub fn add(edit router: backend.Router) {
   profile.add_routes(edit router)
   questions.add_routes(edit router)
   reset.add_routes(edit router)
+  time_claims.add_routes(edit router)
   tournaments.add_routes(edit router)
   backend.add_sign_out(edit router, database)
   router.background(() => account_mail.send_codes(database))

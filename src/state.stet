@@ -48,8 +48,9 @@ pub fn State.today_for(self, user_id: Str, now: Moment) -> Date {
 }
 
 // A game goes by the calendar of the player who has its next date to log, since only their clock
-// can be running.
+// can be running. Its calendar stops on the day that it ends.
 pub fn State.today_in(self, game: Game, now: Moment) -> Date {
+  if game.outcome is some(outcome) { return outcome.ended_on }
   @today_for(game.player_id(side_at(game.dates.size)), now)
 }
 
@@ -166,6 +167,26 @@ pub State is saved_state.Stored {
       fair_cases,
     )
     proved require kept_cases
+
+    fair_claims = all_edits(before, after, (was, now) => {
+      game_rules.has_only_fair_claims(was, now, before.today_in(was, tx.now))
+    })
+
+    kept_claims =
+      tx.keeps_rule("a claim on time needs an overstep, and no date in dispute", fair_claims)
+    proved require kept_claims
+
+    fair_ending = all_edits(before, after, (was, now) => {
+      today = before.today_in(was, tx.now)
+      game_rules.ends_fairly(was, now, today, is_directing: before.is_directing(tx, was))
+    })
+
+    kept_ending = tx.keeps_rule("a game only ends in a way that the rules allow", fair_ending)
+    proved require kept_ending
+
+    is_final = games.all_old_rows(before.games, game => game.outcome is none)
+    kept_results = tx.keeps_rule("a finished game never changes", is_final)
+    proved require kept_results
   }
 }
 

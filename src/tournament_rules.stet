@@ -31,4 +31,6 @@ pub fn may_pair(was: Tournament?, game: Game, user_id: Str) -> Bool {
     and earlier.entrants.has(game.black_id)
     and game.allowance == earlier.terms.allowance
     and game.dates.size == 1
+    and game.cases.is_empty()
+    and game.outcome is none
 }

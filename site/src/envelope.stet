@@ -71,6 +71,7 @@ view Postmark(game: Summary) {
 view LogForm(game: Summary) {
   live is_arrival = summaries.is_in_mail(game)
 
+  // allow(unchecked-edit): it adds a date, and only suggests today's.
   <form class="log" on.submit={await log(game.id, game.next_slot, @is_arrival, form)}>
     <Field
       label={if @is_arrival { "It reached me on" } else { "I posted it on" }}

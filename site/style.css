@@ -59,6 +59,7 @@ fieldset[name=code] { display: contents }
 .envelope address { font-style: normal; line-height: 1.35; overflow-wrap: anywhere }
 .postmark { float: inline-end; display: grid; place-content: center; width: 5.5rem; aspect-ratio: 1; margin-inline-start: 0.75rem; border: 4px double; border-radius: 50%; color: var(--airmail-blue); font-family: var(--font-typed); line-height: 1.1; text-align: center; text-transform: uppercase; rotate: -9deg }
 .postmark.posted { color: var(--airmail-red); rotate: 7deg }
+.postmark.score { font-size: 1.6rem }
 .postmark small { color: inherit; font-size: 0.68rem }
 .log { display: flex; flex-flow: row wrap; gap: 0.75rem; align-items: start; clear: both; padding-top: 0.25rem }
 .log > div { flex: 0 1 10.5rem }
@@ -90,3 +91,15 @@ fieldset[name=code] { display: contents }
 .date { display: inline-flex; flex-wrap: wrap; gap: 0 0.4rem; align-items: center }
 .date del { color: var(--muted-foreground) }
 .date > button { color: var(--muted-foreground) }
+
+/* Questions and claims */
+.claim { display: flex; flex-wrap: wrap; gap: 0.5rem 1rem; align-items: center; justify-content: space-between }
+.case { --gap: 0.7rem }
+.case.open { border-inline-start: 4px solid var(--airmail-red) }
+.case > :is(p, blockquote, form) { max-width: 46rem }
+.case > form { width: 100% }
+blockquote { margin: 0; padding-inline-start: 0.9rem; border-inline-start: 2px solid var(--border) }
+blockquote cite { color: var(--muted-foreground); font-size: 0.85rem; font-style: normal }
+blockquote p { color: var(--foreground); white-space: pre-line; overflow-wrap: anywhere }
+.ruling { padding-top: 1rem; border-top: 1px solid var(--border) }
+.ruling input[type=date] { max-width: 11rem }

@@ -62,6 +62,7 @@ pub data Detail {
   opponents_address: Text?,
   turns: List<Turn>,
   cases: List<CaseFile>,
+  claim_refusal: Text?,
 }
 
 export query one(user: User, db: State, now: Now, id: Text) -> Detail {
@@ -74,5 +75,10 @@ export query one(user: User, db: State, now: Now, id: Text) -> Detail {
     opponents_address: access.opponents_address(db, user, id),
     turns: ledger.turns(game, shown.my_side, shown.today),
     cases: cases.files(db, user, now, id, game),
+    claim_refusal: if shown.my_side is some(side) {
+      game.claim_refusal(side, shown.today)
+    } else {
+      none
+    },
   }
 }

@@ -5,7 +5,15 @@ import ./clock
 import ./game { Game }
 
 // `earlier` has what the date was before each correction.
-pub data Entry { slot: Size, date: Date?, earlier: List<Date>, may_correct: Bool }
+pub data Entry {
+  slot: Size,
+  date: Date?,
+  earlier: List<Date>,
+  is_disputed: Bool,
+  is_settled: Bool,
+  may_correct: Bool,
+  may_question: Bool,
+}
 
 // One move by one player. `total` is their thinking days so far. A count of days is none until what
 // it counts has begun, and goes on growing until the next date is logged.
@@ -29,19 +37,22 @@ fn turn(game: Game, viewer: Side?, slot: Size, today: Date) -> Turn {
   Turn {
     move,
     side,
-    arrival: entry(game, viewer, slot),
-    postmark: entry(game, viewer, slot + 1),
+    arrival: entry(game, viewer, slot, today),
+    postmark: entry(game, viewer, slot + 1, today),
     thinking_days: if slot < dates.size { clock.days_after(dates, slot, today) } else { none },
     total: if slot < dates.size { clock.days_used(dates, side, move, today) } else { none },
     mail_days: if slot + 1 < dates.size { clock.days_after(dates, slot + 1, today) } else { none },
   }
 }
 
-fn entry(game: Game, viewer: Side?, slot: Size) -> Entry {
+fn entry(game: Game, viewer: Side?, slot: Size, today: Date) -> Entry {
   Entry {
     slot,
     date: game.dates.get(slot),
     earlier: game.corrections.filter(it => it.slot == slot).map(it => it.from),
+    is_disputed: game.outcome is none and game.is_disputed(slot),
+    is_settled: game.is_settled(slot),
     may_correct: viewer == side_at(slot) and game.correction_refusal(slot) is none,
+    may_question: viewer is some(side) and game.question_refusal(side, slot, today) is none,
   }
 }

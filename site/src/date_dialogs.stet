@@ -1,9 +1,13 @@
 // What a player can do about a date that's in the ledger.
+import calls { Seen }
 import editing { Draft }
+import locale
 import time { Date }
 import widgets/dialog
+import ../../src/case { Question }
 import ../../src/dates
 import ../../src/games { Summary }
+import ../../src/questions
 import ./layout { DialogButtons, Field }
 import ./summaries
 
@@ -23,6 +27,28 @@ pub view CorrectionDialog(game: Summary, slot: Size, date: Date, on.close) {
       <p class="muted">"The old date stays on the record, where your opponent can see it."</p>
       <Field label="The right date" type="date" value={edit @draft} required autofocus/>
       <DialogButtons accept="Correct it" on.cancel={on.close()}/>
+    </form>
+  </dialog.Dialog>
+}
+
+pub view QuestionDialog(game: Summary, seen: Seen<Question>, on.close) {
+  <dialog.Dialog aria-label="Question a date" on.close={on.close()}>
+    <form
+      on.submit={
+        await Server.questions.raise(game.id, seen, form)
+        await on.close()
+      }
+    >
+      <h2>"Question {summaries.date_name(game, seen.value.slot)}"</h2>
+      <p class="muted">
+        match seen.value.logged {
+          some(date) => "It's logged as {locale.date(date)}. "
+          none => "No arrival has been logged. "
+        }
+        "Play goes on, but neither of you can claim on time until this is settled."
+      </p>
+      <label>"What's wrong?" <textarea name="statement" required autofocus></textarea></label>
+      <DialogButtons accept="Send it to the director" on.cancel={on.close()}/>
     </form>
   </dialog.Dialog>
 }

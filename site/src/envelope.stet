@@ -3,7 +3,7 @@
 import locale
 import time { Date }
 import widgets/toasts
-import ../../share/sides { move_at, side_at }
+import ../../share/sides { move_at }
 import ../../src/dates
 import ../../src/games { Summary }
 import ./layout { Field }
@@ -11,20 +11,23 @@ import ./summaries
 import ./wording
 
 pub view Envelope(game: Summary, children: view()) {
-  live is_mine = game.my_side == side_at(game.next_slot)
+  live is_mine = summaries.is_my_turn(game)
 
   <div class="envelope" class.mine={@is_mine}>
     <Postmark game={game}/>
     <h2>{headline(game)}</h2>
     <p class="muted story">{story(game)}</p>
     children()
-    if @is_mine and not summaries.is_upcoming(game) { <LogForm game={game} key={game.next_slot}/> }
+    if @is_mine { <LogForm game={game} key={game.next_slot}/> }
   </div>
 }
 
 fn headline(game: Summary) -> Text {
   (writer, move) = (summaries.writer(game), move_at(game.next_slot - 1))
-  if game.my_side != writer or summaries.is_upcoming(game) { return summaries.status(game) }
+  if game.my_side != writer or game.outcome is not none or summaries.is_upcoming(game) {
+    return summaries.status(game)
+  }
+
   if summaries.is_in_mail(game) {
     "Your move {move} is in the mail"
   } else {
@@ -33,6 +36,7 @@ fn headline(game: Summary) -> Text {
 }
 
 fn story(game: Summary) -> Text {
+  if game.outcome is some(outcome) { return "The game ended on {locale.date(outcome.ended_on)}." }
   if summaries.is_upcoming(game) { return "No clock runs until then." }
   when = wording.days_ago(summaries.days_waiting(game))
   if summaries.is_in_mail(game) { return "It was posted {when}. Neither clock is running." }
@@ -61,6 +65,10 @@ view Postmark(game: Summary) {
     "Received"
   }
 
+  if game.outcome is some(outcome) {
+    <div class="postmark score"><b>{summaries.score(outcome)}</b></div>
+    return
+  }
   <div class="postmark" class.posted={summaries.is_in_mail(game)}>
     <small>{@label}</small>
     <b>{locale.date(game.since, :month_and_day)}</b>

@@ -1,6 +1,8 @@
 // One game: whose letter it's waiting for, its clocks and its dates.
 import ../../share/sides { Side }
 import ../../src/games
+import ./case_card { CaseCard }
+import ./claim_banner { ClaimBanner }
 import ./clocks { ClockCard }
 import ./envelope { Envelope }
 import ./layout { Shell }
@@ -33,7 +35,16 @@ view GameScreen(id: Text) at "/games/{id}" in Shell {
         <ClockCard game={@game} side={side} allowance={@detail.allowance}/>
       }
     </div>
+    if @game.outcome is none and @game.my_side is some(side) {
+      <ClaimBanner game={@game} late={side.other()} refusal={@detail.claim_refusal}/>
+    }
   </div>
+  if not @detail.cases.is_empty() {
+    <section>
+      <h2>"Questions and claims"</h2>
+      for file in @detail.cases.reversed() key file.number { <CaseCard game={@game} file={file}/> }
+    </section>
+  }
   <section>
     <h2>"Where the days went"</h2>
     <Ribbon game={@game} turns={@detail.turns}/>

@@ -1,12 +1,14 @@
 // A game's dates, with a row for each move.
+import calls
 import fields
 import icons { Icon }
 import locale
 import extra/data_table
+import ../../src/case { Question }
 import ../../src/games { Summary }
 import ../../src/ledger { Entry, Turn }
 import ./clocks { SideMark }
-import ./date_dialogs { CorrectionDialog }
+import ./date_dialogs { CorrectionDialog, QuestionDialog }
 import ./summaries
 
 // The table only needs to tell its rows apart, since every cell is drawn from the turn.
@@ -49,13 +51,27 @@ fn count(days: Int?) -> Text { days.map(number => "{number}") else "–" }
 
 view DateCell(game: Summary, entry: Entry) {
   live subject = summaries.date_name(game, entry.slot)
+  live decision = calls.deciding_on(Question { slot: entry.slot, logged: entry.date })
   var is_correcting = false
+  var is_questioning = false
 
   <span class="date">
     for i, date in entry.earlier key i { <del>{locale.date(date, :month_and_day)}</del> }
     match entry.date {
       some(date) => <span>{locale.date(date)}</span>
       none => <span class="muted">"–"</span>
+    }
+    if entry.is_disputed { <span class="badge warning">"In dispute"</span> }
+    if entry.is_settled { <span class="badge">"Ruled"</span> }
+    if entry.may_question {
+      <button
+        class="ghost icon small"
+        aria-label="Question {@subject}"
+        data-tip="Question this date"
+        on.click={@is_questioning = true}
+      >
+        <Icon name={icons.message_circle_question_mark}/>
+      </button>
     }
     if entry.may_correct {
       <button
@@ -68,6 +84,9 @@ view DateCell(game: Summary, entry: Entry) {
       </button>
     }
   </span>
+  if @is_questioning {
+    <QuestionDialog game={game} seen={@decision.seen} on.close={@is_questioning = false}/>
+  }
   if @is_correcting and entry.date is some(date) {
     <CorrectionDialog game={game} slot={entry.slot} date={date} on.close={@is_correcting = false}/>
   }

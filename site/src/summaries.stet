@@ -3,6 +3,7 @@ import locale
 import time { Date, days_between }
 import ../../share/sides { Side, is_postmark, move_at, side_at }
 import ../../src/clock { Reading }
+import ../../src/game { Outcome }
 import ../../src/games { Seat, Summary }
 import ./wording
 
@@ -17,6 +18,19 @@ pub fn title(game: Summary) -> Text { "{name(game, :white)} – {name(game, :bla
 // The player whose letter the game is waiting for, whether it's unwritten or in the mail.
 pub fn writer(game: Summary) -> Side { side_at(game.next_slot - 1) }
 
+// Whether the viewer has the game's next date to log.
+pub fn is_my_turn(game: Summary) -> Bool {
+  game.outcome is none and game.my_side == side_at(game.next_slot) and not is_upcoming(game)
+}
+
+pub fn score(outcome: Outcome) -> Str {
+  match outcome.winner {
+    some(:white) => "1–0"
+    some(:black) => "0–1"
+    none => "½–½"
+  }
+}
+
 pub fn is_in_mail(game: Summary) -> Bool { not is_postmark(game.next_slot) }
 
 pub fn is_upcoming(game: Summary) -> Bool { game.next_slot == 1 and game.today < game.since }
@@ -24,7 +38,7 @@ pub fn is_upcoming(game: Summary) -> Bool { game.next_slot == 1 and game.today <
 pub fn days_waiting(game: Summary) -> Int { max(0, days_between(game.since, game.today)) }
 
 pub fn is_running(game: Summary, side: Side) -> Bool {
-  writer(game) == side and not is_in_mail(game) and not is_upcoming(game)
+  game.outcome is none and writer(game) == side and not is_in_mail(game) and not is_upcoming(game)
 }
 
 // The last day on which the player who is thinking can post in time.
@@ -34,7 +48,13 @@ pub fn deadline(game: Summary) -> Date {
     else panic("that's within the calendar")
 }
 
+fn result(game: Summary, outcome: Outcome) -> Text {
+  winner = outcome.winner else return "Drawn"
+  "{name(game, winner)} won on time"
+}
+
 pub fn status(game: Summary) -> Text {
+  if game.outcome is some(outcome) { return result(game, outcome) }
   (who, move) = (name(game, writer(game)), move_at(game.next_slot - 1))
   if is_upcoming(game) { return "{who} opens on {locale.date(game.since)}" }
   if is_in_mail(game) {

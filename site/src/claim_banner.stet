@@ -1,0 +1,45 @@
+// Tells a player that their opponent is over time, and lets them claim.
+import widgets/dialog
+import ../../share/sides { Side }
+import ../../src/games { Summary }
+import ../../src/time_claims
+import ./layout { DialogButtons }
+import ./summaries
+
+// `refusal` is why the server wouldn't take a claim just now.
+pub view ClaimBanner(game: Summary, late: Side, refusal: Text?) {
+  live clock = summaries.seat(game, late).clock
+  var is_claiming = false
+
+  if @clock.used > @clock.allowed {
+    <div class="alert warning claim">
+      <p>
+        "{summaries.name(game, late)} is {summaries.time_left(@clock)} the allowance. {refusal else ""}"
+      </p>
+      if refusal is none {
+        <button on.click={@is_claiming = true}>"Claim a win on time"</button>
+      }
+    </div>
+  }
+  if @is_claiming {
+    <ClaimDialog game={game} late={late} on.close={@is_claiming = false}/>
+  }
+}
+
+view ClaimDialog(game: Summary, late: Side, on.close) {
+  <dialog.Dialog aria-label="Claim a win on time" on.close={on.close()}>
+    <form
+      on.submit={
+        await Server.time_claims.raise(game.id, form)
+        await on.close()
+      }
+    >
+      <h2>"Claim a win on time"</h2>
+      <p class="muted">
+        "{summaries.name(game, late)} can answer, and then the director rules. The clocks go on meanwhile."
+      </p>
+      <label>"Anything to add? (optional)" <textarea name="statement" autofocus></textarea></label>
+      <DialogButtons accept="Send the claim" on.cancel={on.close()}/>
+    </form>
+  </dialog.Dialog>
+}

@@ -1,0 +1,68 @@
+// Where the director rules on a case.
+import calls { Seen }
+import time { Date }
+import widgets/dialog
+import ../../src/case { Remark, Verdict }
+import ../../src/cases { CaseFile }
+import ../../src/games { Summary }
+import ../../src/questions
+import ../../src/time_claims
+import ./layout { Field }
+import ./summaries
+
+pub view RulingForm(game: Summary, seen: Seen<CaseFile>) {
+  live file = seen.value
+  var is_upholding = false
+
+  fn give(verdict: Verdict, date: Date?, reasons: Remark) {
+    if @file.matter is :date(_) {
+      await Server.questions.rule(seen, verdict, date, reasons)
+    } else if verdict is :dismissed
+        or await confirm_loss(summaries.name(game, @file.raised_by.other())) {
+      await Server.time_claims.rule(seen, verdict, reasons)
+    }
+  }
+
+  <form class="ruling" on.submit={await give(form)}>
+    <fieldset name="verdict">
+      <legend>"Your ruling"</legend>
+      for verdict in [Verdict.dismissed, Verdict.upheld] key verdict {
+        <label>
+          <input
+            type="radio"
+            name="verdict"
+            value={verdict}
+            required
+            on.change={@is_upholding = verdict is :upheld}
+          />
+          {choice(game, @file, verdict)}
+        </label>
+      }
+    </fieldset>
+    if @is_upholding and @file.matter is :date(_) {
+      <Field label="The right date" name="date" type="date" required/>
+    }
+    <label>"Your reasons" <textarea name="reasons" required></textarea></label>
+    <button class="primary">"Give the ruling"</button>
+  </form>
+}
+
+fn choice(game: Summary, file: CaseFile, verdict: Verdict) -> Text {
+  match (file.matter, file.date_now, verdict) {
+    (:time(_), _, :upheld) => "{summaries.name(game, file.raised_by)} wins on time"
+    (:time(_), _, :dismissed) => "Play goes on"
+    (:date(_), some(_), :upheld) => "Change the date"
+    (:date(_), some(_), :dismissed) => "The date stands"
+    (:date(_), none, :upheld) => "Set the day that it arrived"
+    (:date(_), none, :dismissed) => "It's still in the mail"
+  }
+}
+
+fn confirm_loss(loser: Text) -> Bool {
+  await dialog.confirm(
+    "{loser} loses on time?",
+    detail: "This ends the game, and can't be undone.",
+    accept: "End the game",
+    is_destructive: true,
+  )
+}

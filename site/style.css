@@ -93,7 +93,7 @@ fieldset[name=code] { display: contents }
 .date > button { color: var(--muted-foreground) }
 
 /* Questions and claims */
-.claim { display: flex; flex-wrap: wrap; gap: 0.5rem 1rem; align-items: center; justify-content: space-between }
+.banner { display: flex; flex-wrap: wrap; gap: 0.5rem 1rem; align-items: center; justify-content: space-between }
 .case { --gap: 0.7rem }
 .case.open { border-inline-start: 4px solid var(--airmail-red) }
 .case > :is(p, blockquote, form) { max-width: 46rem }

@@ -3,7 +3,7 @@ import calls { Edit }
 import time { Date, days_between }
 import zone
 import server/backend { Tx, User }
-import ../share/sides { is_postmark, start_slot }
+import ../share/sides { is_postmark, side_at, start_slot }
 import ./access
 import ./game { Correction, Game }
 import ./state { State }
@@ -19,6 +19,9 @@ export mutation log(user: User, edit db: State, edit tx: Tx, id: Text, slot: Siz
   check_fits(game.dates, slot, date, db.today_for(user.id, tx.now))
 
   game.dates.push(date)
+
+  // As over the board, to make a move is to decline a draw.
+  if is_postmark(slot) and game.draw_offer != side_at(slot) { game.draw_offer = none }
   db.games.put(id, game)
 }
 

@@ -1,7 +1,7 @@
 // A game as it's saved, and what can be read from it.
 import time { Date, days_between }
 import ../share/sides { Side, is_postmark, side_at, start_slot }
-import ./case { Case, Matter, Question }
+import ./case { Case, Matter, Question, Remark }
 import ./clock { Reading }
 import ./tournament { Allowance }
 
@@ -14,12 +14,13 @@ pub data Game {
   dates: List<Date>,
   corrections: List<Correction> = [],
   cases: List<Case> = [],
+  draw_offer: Side? = none,
   outcome: Outcome? = none,
 } where white_id != black_id and dates.size >= 1 and is_in_order(dates)
 
 pub data Correction { slot: Size, from: Date, to: Date, made_on: Date }
 
-pub type Ending = | time
+pub type Ending = time | resignation | agreement | adjudication(Remark)
 
 // `winner` is none for a draw.
 pub data Outcome { winner: Side?, ending: Ending, ended_on: Date }

@@ -105,12 +105,19 @@ pub fn has_only_fair_claims(was: Game, now: Game, today: Date) -> Bool {
   }
 }
 
-pub fn ends_fairly(was: Game, now: Game, today: Date, is_directing: Bool) -> Bool {
+pub fn only_own_offer(was: Game, now: Game, user_id: Str) -> Bool {
+  side = now.draw_offer else return true
+  was.draw_offer == side or was.player_id(side) == user_id
+}
+
+pub fn ends_fairly(was: Game, now: Game, user_id: Str, today: Date, is_directing: Bool) -> Bool {
   outcome = now.outcome else return true
-  match (outcome.ending, outcome.winner) {
-    (:time, some(winner)) =>
-      is_directing and now.dates == was.dates and has_good_claim(was, winner, today)
-    (:time, none) => false
+  now.dates == was.dates and match (outcome.ending, outcome.winner) {
+    (:time, some(winner)) => is_directing and has_good_claim(was, winner, today)
+    (:resignation, some(winner)) => was.player_id(winner.other()) == user_id
+    (:agreement, none) => was.draw_offer is some(side) and was.player_id(side.other()) == user_id
+    (:adjudication(_), _) => is_directing
+    else => false
   }
 }
 

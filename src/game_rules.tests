@@ -148,3 +148,23 @@ test "a finished game never changes" {
   end(edit finished, :white, :time)
   expect broken("dora", finished, game => game.outcome = none) == "a finished game never changes"
 }
+
+test "nobody loses or draws unless they agree, or the director rules so" {
+  (rule, offered) =
+    ("a game only ends in a way that the rules allow", Game { ..new_game(), draw_offer: :white })
+  expect broken("bo", new_game(), game => end(edit game, :white, :resignation)) == ""
+  expect broken(each("ann", "dora"), new_game(), game => end(edit game, :white, :resignation))
+    == rule
+  expect broken("bo", offered, game => end(edit game, none, :agreement)) == ""
+  expect broken("ann", offered, game => end(edit game, none, :agreement)) == rule
+  expect broken("bo", offered, game => end(edit game, :black, :agreement)) == rule
+  expect broken("bo", new_game(), game => end(edit game, none, :agreement)) == rule
+  expect broken("dora", new_game(), game => end(edit game, :white, :adjudication("So."))) == ""
+  expect broken("ann", new_game(), game => end(edit game, :white, :adjudication("So."))) == rule
+}
+
+test "nobody offers a draw for someone else" {
+  expect broken("ann", new_game(), game => game.draw_offer = :white) == ""
+  expect broken("bo", new_game(), game => game.draw_offer = :white)
+    == "nobody offers a draw for someone else"
+}

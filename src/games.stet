@@ -26,10 +26,11 @@ pub data Summary {
   is_claimed: Bool,
   outcome: Outcome?,
   my_side: Side?,
+  draw_offer: Side?,  // Only the players are told of one.
 }
 
 pub fn summary(db: State, user: User, now: Moment, id: Str, game: Game) -> Summary {
-  today = db.today_in(game, now)
+  (today, my_side) = (db.today_in(game, now), game.side_of(user.id))
   Summary {
     id,
     tournament_id: game.tournament_id,
@@ -42,7 +43,8 @@ pub fn summary(db: State, user: User, now: Moment, id: Str, game: Game) -> Summa
     is_disputed: game.outcome is none and game.has_dispute(),
     is_claimed: game.outcome is none and game.has_claim(),
     outcome: game.outcome,
-    my_side: game.side_of(user.id),
+    my_side,
+    draw_offer: if my_side is not none and game.outcome is none { game.draw_offer } else { none },
   }
 }
 
@@ -58,6 +60,7 @@ export query of_tournament(user: User, db: State, now: Now, id: Text) -> List<Su
 pub data Detail {
   summary: Summary,
   director: Text,
+  is_directing: Bool,
   allowance: Int,
   opponents_address: Text?,
   turns: List<Turn>,
@@ -71,6 +74,7 @@ export query one(user: User, db: State, now: Now, id: Text) -> Detail {
   Detail {
     summary: shown,
     director: account.name_of(db, db.tournament_of(game).director_id),
+    is_directing: access.directs(user, db.tournament_of(game)),
     allowance: game.allowance,
     opponents_address: access.opponents_address(db, user, id),
     turns: ledger.turns(game, shown.my_side, shown.today),

@@ -12,6 +12,7 @@ import ./people
 import ./profile
 import ./questions
 import ./reset
+import ./results
 import ./state { database }
 import ./time_claims
 import ./tournaments
@@ -35,6 +36,7 @@ pub fn add(edit router: backend.Router) {
   profile.add_routes(edit router)
   questions.add_routes(edit router)
   reset.add_routes(edit router)
+  results.add_routes(edit router)
   time_claims.add_routes(edit router)
   tournaments.add_routes(edit router)
   backend.add_sign_out(edit router, database)

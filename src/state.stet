@@ -176,9 +176,20 @@ pub State is saved_state.Stored {
       tx.keeps_rule("a claim on time needs an overstep, and no date in dispute", fair_claims)
     proved require kept_claims
 
+    own_offer =
+      all_edits(before, after, (was, now) => game_rules.only_own_offer(was, now, tx.user_id))
+    kept_offers = tx.keeps_rule("nobody offers a draw for someone else", own_offer)
+    proved require kept_offers
+
     fair_ending = all_edits(before, after, (was, now) => {
       today = before.today_in(was, tx.now)
-      game_rules.ends_fairly(was, now, today, is_directing: before.is_directing(tx, was))
+      game_rules.ends_fairly(
+        was,
+        now,
+        tx.user_id,
+        today,
+        is_directing: before.is_directing(tx, was),
+      )
     })
 
     kept_ending = tx.keeps_rule("a game only ends in a way that the rules allow", fair_ending)

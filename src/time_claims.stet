@@ -13,6 +13,7 @@ export mutation raise(user: User, edit db: State, edit tx: Tx, id: Text, stateme
   if saved.claim_refusal(side, today) is some(reason) { fail calls.invalid(reason) }
 
   var game = saved
+  if game.draw_offer == side { game.draw_offer = none }
   clock = game.reading(side.other(), today)
   game.cases.push(Case {
     matter: :time(clock),

@@ -32,5 +32,6 @@ pub fn may_pair(was: Tournament?, game: Game, user_id: Str) -> Bool {
     and game.allowance == earlier.terms.allowance
     and game.dates.size == 1
     and game.cases.is_empty()
+    and game.draw_offer is none
     and game.outcome is none
 }

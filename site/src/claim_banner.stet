@@ -12,7 +12,7 @@ pub view ClaimBanner(game: Summary, late: Side, refusal: Text?) {
   var is_claiming = false
 
   if @clock.used > @clock.allowed {
-    <div class="alert warning claim">
+    <div class="alert warning banner claim">
       <p>
         "{summaries.name(game, late)} is {summaries.time_left(@clock)} the allowance. {refusal else ""}"
       </p>

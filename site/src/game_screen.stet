@@ -1,12 +1,13 @@
 // One game: whose letter it's waiting for, its clocks and its dates.
 import ../../share/sides { Side }
 import ../../src/games
-import ./case_card { CaseCard }
+import ./case_card { CaseCard, Quote }
 import ./claim_banner { ClaimBanner }
 import ./clocks { ClockCard }
 import ./envelope { Envelope }
 import ./layout { Shell }
 import ./ledger_table { LedgerTable }
+import ./result_controls { AdjudicateButton, DrawOffer, PlayerButtons }
 import ./ribbon { Ribbon }
 import ./summaries
 
@@ -23,13 +24,19 @@ view GameScreen(id: Text) at "/games/{id}" in Shell {
         " · Directed by {@detail.director}"
       </p>
     </hgroup>
+    if @game.outcome is none and @game.my_side is not none { <PlayerButtons game={@game}/> }
+    if @game.outcome is none and @detail.is_directing { <AdjudicateButton game={@game}/> }
   </header>
   <div class="stack">
     <Envelope game={@game}>
       if @detail.opponents_address is some(address) and @game.my_side is some(side) {
         <address class="typed">"{summaries.name(@game, side.other())}\n{address}"</address>
       }
+      if @game.outcome?.ending is some(:adjudication(reasons)) {
+        <Quote speaker="The director" text={reasons}/>
+      }
     </Envelope>
+    if @game.draw_offer is some(side) { <DrawOffer game={@game} offered_by={side}/> }
     <div class="clocks">
       for side in Side.all {
         <ClockCard game={@game} side={side} allowance={@detail.allowance}/>

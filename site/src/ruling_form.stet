@@ -1,13 +1,13 @@
 // Where the director rules on a case.
 import calls { Seen }
 import time { Date }
-import widgets/dialog
 import ../../src/case { Remark, Verdict }
 import ../../src/cases { CaseFile }
 import ../../src/games { Summary }
 import ../../src/questions
 import ../../src/time_claims
 import ./layout { Field }
+import ./result_controls { confirm_ending }
 import ./summaries
 
 pub view RulingForm(game: Summary, seen: Seen<CaseFile>) {
@@ -15,10 +15,10 @@ pub view RulingForm(game: Summary, seen: Seen<CaseFile>) {
   var is_upholding = false
 
   fn give(verdict: Verdict, date: Date?, reasons: Remark) {
+    question = "{summaries.name(game, @file.raised_by.other())} loses on time?"
     if @file.matter is :date(_) {
       await Server.questions.rule(seen, verdict, date, reasons)
-    } else if verdict is :dismissed
-        or await confirm_loss(summaries.name(game, @file.raised_by.other())) {
+    } else if verdict is :dismissed or await confirm_ending(question, "End the game") {
       await Server.time_claims.rule(seen, verdict, reasons)
     }
   }
@@ -56,13 +56,4 @@ fn choice(game: Summary, file: CaseFile, verdict: Verdict) -> Text {
     (:date(_), none, :upheld) => "Set the day that it arrived"
     (:date(_), none, :dismissed) => "It's still in the mail"
   }
-}
-
-fn confirm_loss(loser: Text) -> Bool {
-  await dialog.confirm(
-    "{loser} loses on time?",
-    detail: "This ends the game, and can't be undone.",
-    accept: "End the game",
-    is_destructive: true,
-  )
 }

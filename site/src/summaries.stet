@@ -49,8 +49,14 @@ pub fn deadline(game: Summary) -> Date {
 }
 
 fn result(game: Summary, outcome: Outcome) -> Text {
-  winner = outcome.winner else return "Drawn"
-  "{name(game, winner)} won on time"
+  how = match outcome.ending {
+    :time => "on time"
+    :resignation => "by resignation"
+    :agreement => "by agreement"
+    :adjudication(_) => "by adjudication"
+  }
+
+  outcome.winner.map(winner => "{name(game, winner)} won {how}") else "Drawn {how}"
 }
 
 pub fn status(game: Summary) -> Text {

@@ -103,3 +103,22 @@ blockquote cite { color: var(--muted-foreground); font-size: 0.85rem; font-style
 blockquote p { color: var(--foreground); white-space: pre-line; overflow-wrap: anywhere }
 .ruling { padding-top: 1rem; border-top: 1px solid var(--border) }
 .ruling input[type=date] { max-width: 11rem }
+
+/* Tournaments */
+.tournament { position: relative; --gap: 0.5rem }
+.tournament:hover { border-color: var(--primary) }
+.tournament h3 a { color: inherit; text-decoration: none }
+.tournament h3 a::after { content: ""; position: absolute; inset: 0 }
+.winner { padding: 1rem 1.25rem; border: 1px solid #d8ae55; border-radius: var(--radius); background: var(--paper); font-family: var(--font-heading); font-size: 1.25rem }
+.winner svg { color: #b8861f }
+.crosstable .entrant { display: inline-flex; gap: 0.6rem }
+.crosstable .rank { min-width: 2ch; color: var(--muted-foreground); text-align: end }
+.crosstable .meetings { position: relative; border-inline: 1px solid var(--border); text-align: center }
+.crosstable .meetings a { display: inline-grid; place-items: center; width: 1.9rem; height: 1.9rem; border-radius: 4px; color: inherit; text-decoration: none; vertical-align: middle }
+.crosstable .meetings a:hover { background: var(--muted) }
+.crosstable .self { position: absolute; inset: 0; background: repeating-linear-gradient(-45deg, transparent 0 5px, var(--border) 5px 6px) }
+.crosstable .points { font-size: 1.1rem }
+.legend { font-size: 0.9rem; --gap: 0.25rem 1.5rem }
+svg.thinking { color: var(--airmail-blue) }
+svg.posted { color: var(--airmail-red) }
+svg.waiting { color: var(--muted-foreground) }

@@ -18,6 +18,7 @@ test "each route keeps users apart" with scenarios {
     :shared("/_calls/tournaments/one"),
     :shared("/_calls/entries/*"),
     :shared("/_calls/games/*"),
+    :shared("/_calls/standings/*"),
   ])
 }
 

@@ -13,6 +13,7 @@ import ./profile
 import ./questions
 import ./reset
 import ./results
+import ./standings
 import ./state { database }
 import ./time_claims
 import ./tournaments
@@ -37,6 +38,7 @@ pub fn add(edit router: backend.Router) {
   questions.add_routes(edit router)
   reset.add_routes(edit router)
   results.add_routes(edit router)
+  standings.add_routes(edit router)
   time_claims.add_routes(edit router)
   tournaments.add_routes(edit router)
   backend.add_sign_out(edit router, database)

@@ -29,11 +29,16 @@ pub type State {
   pub games: store.Table<Text, Game, store.InMemory, GameIndexes> = store.Table(),  // by id
 }
 
-pub data GameIndexes { tournament: store.Index<Text>, player: store.Index<Text> }
+pub data GameIndexes {
+  tournament: store.Index<Text>,
+  in_play: store.Index<Text>,  // by tournament
+  player: store.Index<Text>,
+}
 
 pub GameIndexes is store.Indexes<Text, Game> {
   fn add_keys(edit self, _id: Text, game: Game) {
     @tournament.add(game.tournament_id)
+    if game.outcome is none { @in_play.add(game.tournament_id) }
     @player.add(game.white_id)
     @player.add(game.black_id)
   }

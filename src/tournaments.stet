@@ -13,6 +13,7 @@ pub data Listing {
   director: Text,
   entrants: List<Player>,
   start: Date?,
+  games_in_play: Int,
   is_entered: Bool,
   is_directing: Bool,
   may_enter: Bool,
@@ -36,6 +37,7 @@ fn listing(db: State, user: User, id: Str, saved: Tournament) -> Listing {
     director: name_of(db, saved.director_id),
     entrants: saved.entrants.map(entrant => account.player(db, entrant)),
     start: saved.start,
+    games_in_play: db.games.count_by(it => it.in_play, id),
     is_entered,
     is_directing: access.directs(user, saved),
     may_enter: has_room and not is_entered and saved.director_id != user.id,

@@ -24,7 +24,7 @@ test "a director opens a tournament, and everyone sees its terms" with test_tabs
     home.reload()
     expect home.texts(css(".cards h3")) == ["Autumn Cup"]
     expect home.is_visible("Double round robin · 40 days for every ten moves")
-    expect home.is_visible("Directed by Dora")
+    expect home.is_visible("0 of 7 places taken · Directed by Dora")
   })
 }
 

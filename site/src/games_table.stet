@@ -2,56 +2,69 @@
 import fields
 import icons { Icon }
 import extra/data_table
+import ../../src/clock { Reading }
 import ../../src/games { Summary }
+import ./clocks { urgency }
 import ./summaries
 import ./wording
 
-pub data GameRow {
-  id: Text,
-  players: Text,
-  status: Text,
-  days_waiting: Int,
-  white_time: Text,
-  black_time: Text,
-  is_in_mail: Bool,
-}
+// What a game can be sorted or searched by. `index` is its place in the list of summaries.
+pub data GameRow { index: Int, players: Text, status: Text, days_waiting: Int? }
 
 pub GameRow is fields.Fields
 
-fn game_row(game: Summary) -> GameRow {
-  GameRow {
-    id: game.id,
-    players: summaries.title(game),
-    status: summaries.status(game),
-    days_waiting: summaries.days_waiting(game),
-    white_time: summaries.time_left(game.white.clock),
-    black_time: summaries.time_left(game.black.clock),
-    is_in_mail: summaries.is_in_mail(game),
-  }
+fn game_row(index: Int, game: Summary) -> GameRow {
+  days_waiting = if game.outcome is none { summaries.days_waiting(game) } else { none }
+  GameRow { index, players: summaries.title(game), status: summaries.status(game), days_waiting }
 }
 
 pub view GamesTable(games: List<Summary>) {
   live columns = [
     data_table.column("players", "Game"),
-    data_table.column("status", "Waiting for"),
-    data_table.column("days_waiting", "So far"),
-    data_table.column("white_time", "White", sortable: false, searchable: false),
-    data_table.column("black_time", "Black", sortable: false, searchable: false),
+    data_table.column("status", "Where it stands"),
+    data_table.column("days_waiting", "Waiting for"),
+    data_table.column("white", "White", numeric: true, has_data: false),
+    data_table.column("black", "Black", numeric: true, has_data: false),
   ]
-  live table = data_table.table(games.map(game_row), row => row.id, @columns)
+  live rows = List.filled_by(games.size, i => game_row(i, games[i]))
+  live table = data_table.table(@rows, row => "{row.index}", @columns)
 
+  if games.size > 10 { <data_table.Search table={@table}/> }
   <data_table.Table table={@table} label="Games" class="games">
     view cell(row, field) {
+      game = games.get(row.index) else return
       match field {
-        "players" => <a class="row-link" href="/games/{row.id}">{row.players}</a>
-        "status" => <span class="with-icon">
-          <Icon name={if row.is_in_mail { icons.plane } else { icons.hourglass }}/>
-          {row.status}
-        </span>
-        "days_waiting" => "{wording.days(row.days_waiting)}"
-        else => "{@table.cell_text(row, field)}"
+        "players" => <a class="row-link" href="/games/{game.id}">{row.players}</a>
+        "status" => <Status game={game}/>
+        "days_waiting" => "{row.days_waiting.map(wording.days) else "–"}"
+        _ if game.outcome is not none => "–"
+        "white" => <TimeLeft clock={game.white.clock}/>
+        else => <TimeLeft clock={game.black.clock}/>
       }
     }
   </data_table.Table>
   if games.size > 25 { <data_table.Footer table={@table}/> }
+}
+
+view Status(game: Summary) {
+  <span class="with-icon">
+    if game.outcome is some(outcome) {
+      <b>{summaries.score(outcome)}</b>
+    } else if summaries.is_in_mail(game) {
+      <Icon name={icons.plane} class="posted"/>
+    } else {
+      <Icon name={icons.hourglass} class="thinking"/>
+    }
+    <span class="status-text">{summaries.status(game)}</span>
+    <CaseBadges game={game}/>
+  </span>
+}
+
+pub view CaseBadges(game: Summary) {
+  if game.is_disputed { <span class="badge warning">"In dispute"</span> }
+  if game.is_claimed { <span class="badge danger">"Claim on time"</span> }
+}
+
+view TimeLeft(clock: Reading) {
+  <span class={urgency(clock)}>{summaries.time_left(clock)}</span>
 }

@@ -1,6 +1,10 @@
-// One tournament.
-import ../../src/games
+// One tournament: its entries until it starts, and then its table and its games.
+import icons { Icon }
+import locale
+import ../../src/games { Summary }
+import ../../src/standings { Standing }
 import ../../src/tournaments
+import ./crosstable { Crosstable }
 import ./entries { Entries }
 import ./games_table { GamesTable }
 import ./layout { Shell }
@@ -9,6 +13,7 @@ import ./wording
 view TournamentScreen(id: Text) at "/tournaments/{id}" in Shell {
   live listing = await Server.tournaments.one(id)
   live games = await Server.games.of_tournament(id)
+  live standings = await Server.standings.of_tournament(id)
 
   <title>{@listing.terms.name}</title>
   <header>
@@ -19,10 +24,27 @@ view TournamentScreen(id: Text) at "/tournaments/{id}" in Shell {
   </header>
   if @listing.start is none {
     <Entries listing={@listing}/>
-  } else {
-    <section>
-      <h2>"Games"</h2>
-      <GamesTable games={@games}/>
-    </section>
+    return
   }
+  if @listing.games_in_play == 0 { <Winners standings={@standings} games={@games}/> }
+  <section>
+    <h2>"Table"</h2>
+    <Crosstable standings={@standings} games={@games}/>
+  </section>
+  <section>
+    <h2>"Games"</h2>
+    <GamesTable games={@games}/>
+  </section>
+}
+
+view Winners(standings: List<Standing>, games: List<Summary>) {
+  leader = standings.first() else return
+  names = standings.filter(it => it.rank == 1).map(it => it.name)
+  verb = if names.size > 1 { "shared first place" } else { "won the tournament" }
+  games_each = games.size * 2 / standings.size
+
+  <p class="winner with-icon">
+    <Icon name={icons.trophy}/>
+    "{locale.list(names)} {verb}, with {wording.points(leader.quarter_points)} out of {games_each}."
+  </p>
 }

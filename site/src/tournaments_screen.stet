@@ -22,26 +22,39 @@ view TournamentsScreen() at "/" in Shell {
   if @listings.is_empty() {
     <p class="empty">"There are no tournaments yet. A director opens each one."</p>
   }
-  <ul class="cards">
-    for listing in @listings { <TournamentCard listing={listing}/> }
-  </ul>
+  <TournamentCards listings={@listings}/>
   if @is_opening { <NewTournament on.close={@is_opening = false}/> }
 }
 
+pub view TournamentCards(listings: List<Listing>) {
+  <ul class="cards">
+    for listing in listings { <TournamentCard listing={listing}/> }
+  </ul>
+}
+
 view TournamentCard(listing: Listing) {
-  <li class="card stack">
+  <li class="card stack tournament">
+    <div class="row">
+      if listing.start is none {
+        <span class="badge primary">"Taking entries"</span>
+      } else if listing.games_in_play > 0 {
+        <span class="badge success">
+          "{listing.games_in_play.with_noun("game", "games")} in play"
+        </span>
+      } else {
+        <span class="badge">"Finished"</span>
+      }
+      if listing.is_entered { <small class="muted end">"You're in this one"</small> }
+    </div>
     <h3><a href="/tournaments/{listing.id}">{listing.terms.name}</a></h3>
     <p>{wording.terms(listing.terms)}</p>
-    <small class="muted">"Directed by {listing.director}"</small>
-    <div class="row">
+    <small class="muted">
       match listing.start {
-        some(start) => <span class="badge">
-          "{listing.entrants.size} players, from {locale.date(start)}"
-        </span>
-        none => <span class="badge primary">{wording.places(listing)}</span>
+        some(start) => "{listing.entrants.size} players, from {locale.date(start)}"
+        none => "{wording.places(listing)}"
       }
-      if listing.is_entered { <span class="badge success">"You're in"</span> }
-    </div>
+      " · Directed by {listing.director}"
+    </small>
   </li>
 }
 

@@ -20,3 +20,9 @@ pub fn terms(agreed: Terms) -> Text {
 pub fn places(listing: Listing) -> Text {
   "{listing.entrants.size} of {listing.terms.places} places taken"
 }
+
+// Writes a score that's counted in quarters, as in "2½".
+pub fn points(quarters: Int) -> Text {
+  fraction = ["", "¼", "½", "¾"][quarters % 4]
+  if 0 < quarters < 4 { fraction } else { "{quarters / 4}{fraction}" }
+}

@@ -1,0 +1,90 @@
+// The tournament table: a row for each player, with their games against each of the others.
+import icons { Icon }
+import extra/data_table { Column }
+import ../../share/sides { Side }
+import ../../src/games { Summary }
+import ../../src/standings { Standing }
+import ./summaries
+import ./wording
+
+pub view Crosstable(standings: List<Standing>, games: List<Summary>) {
+  live columns = columns_for(standings)
+  live table = data_table.table(standings, row => row.player_id, @columns)
+
+  <data_table.Table
+    table={@table}
+    label="Tournament table"
+    cards={false}
+    class="crosstable pin-first"
+  >
+    view cell(row, field) {
+      match field {
+        "name" => <span class="entrant">
+          <span class="rank">"{row.rank}"</span> <b>{row.name}</b>
+        </span>
+        "quarter_points" => <b class="points">{wording.points(row.quarter_points)}</b>
+        "quarter_tiebreak" => <span class="muted">{wording.points(row.quarter_tiebreak)}</span>
+        else => <Meetings player_id={row.player_id} opponent_id={field} games={games}/>
+      }
+    }
+  </data_table.Table>
+  <p class="row legend muted">
+    <span class="with-icon"><Icon name={icons.hourglass} class="thinking"/>"Thinking"</span>
+    <span class="with-icon">
+      <Icon name={icons.plane} class="posted"/>"Their letter is in the mail"
+    </span>
+    <span class="with-icon"><Icon name={icons.ellipsis}/>"Waiting for the opponent's letter"</span>
+  </p>
+}
+
+// An opponent's column has their id for its field.
+fn columns_for(standings: [Standing]) -> List<Column> {
+  opponents = standings.map(it => {
+    data_table.column(it.player_id, short_name(it.name), cell_class: "meetings", has_data: false)
+  })
+
+  [data_table.column("name", "Player", sortable: false)] + opponents + [
+    data_table.column("quarter_points", "Points", sortable: false),
+    data_table.column("quarter_tiebreak", "Tiebreak", sortable: false),
+  ]
+}
+
+// "Ann Lee" becomes "Ann L."
+fn short_name(name: Str) -> Text {
+  words = name.words().list()
+  first = (words.first() else name).first_bytes(12)
+  if words.size < 2 { return first }
+  initial = words[words.size - 1].chars.first() else return first
+  "{first} {initial}."
+}
+
+view Meetings(player_id: Text, opponent_id: Text, games: List<Summary>) {
+  if player_id == opponent_id {
+    <span class="self"></span>
+    return
+  }
+  for side in Side.all {
+    for game in games
+        if summaries.seat(game, side).player.id == player_id
+          and summaries.seat(game, side.other()).player.id == opponent_id {
+      label = "{summaries.title(game)}: {summaries.status(game)}"
+      <a href="/games/{game.id}" aria-label={label} data-tip={label}>
+        <Mark game={game} side={side}/>
+      </a>
+    }
+  }
+}
+
+view Mark(game: Summary, side: Side) {
+  if game.outcome is some(outcome) {
+    <b>
+      {if outcome.winner is none { "½" } else if outcome.winner == side { "1" } else { "0" }}
+    </b>
+  } else if summaries.writer(game) != side {
+    <Icon name={icons.ellipsis} class="waiting"/>
+  } else if summaries.is_in_mail(game) {
+    <Icon name={icons.plane} class="posted"/>
+  } else {
+    <Icon name={icons.hourglass} class="thinking"/>
+  }
+}

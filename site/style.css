@@ -122,3 +122,10 @@ blockquote p { color: var(--foreground); white-space: pre-line; overflow-wrap: a
 svg.thinking { color: var(--airmail-blue) }
 svg.posted { color: var(--airmail-red) }
 svg.waiting { color: var(--muted-foreground) }
+
+/* The desk */
+.envelopes { grid-template-columns: repeat(auto-fill, minmax(min(26rem, 100%), 1fr)) }
+.envelopes .envelope { height: 100% }
+.opponent { display: grid; gap: 0.4rem; clear: both; padding-top: 0.25rem }
+.game-list { padding-block: 0.25rem }
+.game-list li { flex-wrap: wrap }

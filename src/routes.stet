@@ -5,6 +5,7 @@ import ./account
 import ./account_mail
 import ./cases
 import ./dates
+import ./desk
 import ./entries
 import ./games
 import ./pairings
@@ -30,6 +31,7 @@ pub fn add(edit router: backend.Router) {
   account.add_routes(edit router)
   cases.add_routes(edit router)
   dates.add_routes(edit router)
+  desk.add_routes(edit router)
   entries.add_routes(edit router)
   games.add_routes(edit router)
   pairings.add_routes(edit router)

@@ -31,7 +31,8 @@ pub type State {
 
 pub data GameIndexes {
   tournament: store.Index<Text>,
-  in_play: store.Index<Text>,  // by tournament
+  in_play: store.Index<Text>,   // by tournament
+  has_case: store.Index<Text>,  // by tournament
   player: store.Index<Text>,
 }
 
@@ -39,6 +40,10 @@ pub GameIndexes is store.Indexes<Text, Game> {
   fn add_keys(edit self, _id: Text, game: Game) {
     @tournament.add(game.tournament_id)
     if game.outcome is none { @in_play.add(game.tournament_id) }
+    if game.outcome is none and (game.has_dispute() or game.has_claim()) {
+      @has_case.add(game.tournament_id)
+    }
+
     @player.add(game.white_id)
     @player.add(game.black_id)
   }

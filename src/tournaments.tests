@@ -10,7 +10,10 @@ pub const spring_open = Terms { name: "Spring Open", allowance: 30, places: 4, f
 
 test "a director opens a tournament, and everyone sees its terms" with test_tabs {
   play(() => {
-    (office, home) = (invited("Dora", :director).0.open_tab("/"), joined("Ann").open_tab("/"))
+    (office, home) = (
+      invited("Dora", :director).0.open_tab("/tournaments"),
+      joined("Ann").open_tab("/tournaments"),
+    )
     expect home.is_visible("There are no tournaments yet. A director opens each one.")
     office.click("New tournament")
     office.type("Name", "Autumn Cup")
@@ -31,7 +34,7 @@ test "a director opens a tournament, and everyone sees its terms" with test_tabs
 test "a player can't open a tournament, and a visitor can't list them" with test_tabs {
   play(() => {
     ann = joined("Ann")
-    expect not ann.open_tab("/").is_visible("New tournament")
+    expect not ann.open_tab("/tournaments").is_visible("New tournament")
     expect ann.send(Server.tournaments.open(spring_open)) fails e and e.kind is :forbidden
     expect anonymous().send(Server.tournaments.list()) fails e and e.kind is :signed_out
   })

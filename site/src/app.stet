@@ -3,6 +3,7 @@ import calls { CallError }
 import site
 import ./layout { Layout }
 import ./account_screen
+import ./desk_screen
 import ./game_screen
 import ./people_screen
 import ./reset_screens
@@ -21,7 +22,7 @@ view ErrorPage(error: CallError) at else in Layout {
   } else {
     <main class="flow narrow">
       <h1>{error.message}</h1>
-      <a href="/">"Go to the first page"</a>
+      <a href="/">"Go to your desk"</a>
     </main>
   }
 }

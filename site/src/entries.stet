@@ -121,7 +121,7 @@ view DirectorsPart(listing: Listing) {
         is_destructive: true,
       ) {
         await Server.tournaments.cancel(@decision.seen)
-        router.push("/")
+        router.push("/tournaments")
       }
     }
   >

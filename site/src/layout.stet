@@ -44,7 +44,10 @@ pub view Shell(children: view()) in Layout {
     <header>
       <a class="brand" href="/"><Icon name={icons.stamp}/>"Postal Chess"</a>
       <nav>
-        <NavLink href="/" section=""><Icon name={icons.trophy}/>"Tournaments"</NavLink>
+        <NavLink href="/" section=""><Icon name={icons.inbox}/>"Your desk"</NavLink>
+        <NavLink href="/tournaments" section="tournaments">
+          <Icon name={icons.trophy}/>"Tournaments"
+        </NavLink>
         if @me.is_director {
           <NavLink href="/people" section="people"><Icon name={icons.users}/>"People"</NavLink>
         }

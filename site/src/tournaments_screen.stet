@@ -7,7 +7,7 @@ import ../../src/tournaments { Listing }
 import ./layout { DialogButtons, Field, Shell }
 import ./wording
 
-view TournamentsScreen() at "/" in Shell {
+view TournamentsScreen() at "/tournaments" in Shell {
   live me = await Server.account.me()
   live listings = await Server.tournaments.list()
   var is_opening = false

@@ -1,0 +1,126 @@
+// The first screen: the letters and the cases that are waiting for this user.
+import ../../share/sides { Side }
+import ../../src/account
+import ../../src/desk
+import ../../src/games { Summary }
+import ../../src/tournaments
+import ./clocks { Gauge, SideMark, urgency }
+import ./envelope { Envelope }
+import ./games_table { CaseBadges }
+import ./layout { Shell }
+import ./summaries
+import ./tournaments_screen { TournamentCards }
+
+type Tray = to_write | arriving | waiting | finished
+
+fn tray(game: Summary) -> Tray {
+  if game.outcome is not none { return :finished }
+  if not summaries.is_my_turn(game) { return :waiting }
+  if summaries.is_in_mail(game) { :arriving } else { :to_write }
+}
+
+view DeskScreen() at "/" in Shell {
+  live games = await Server.desk.my_games()
+  live docket = await Server.desk.docket()
+  live listings = await Server.tournaments.list()
+  live open =
+    @listings.filter(it => it.start is none and (it.may_enter or it.is_entered or it.is_directing))
+
+  <title>"Your desk"</title>
+  <h1>"Your desk"</h1>
+  if @games.is_empty() and @docket.is_empty() {
+    <div class="empty">
+      <p>
+        "Nothing is waiting for you. Your games will be here once a tournament that you've entered starts."
+      </p>
+      <a class="button" href="/tournaments">"See the tournaments"</a>
+    </div>
+  }
+  <GameList heading="For your ruling" name="docket" games={@docket}/>
+  <Envelopes
+    heading="Your move"
+    name="to-write"
+    games={@games.filter(it => tray(it) is :to_write).sorted_by(summaries.deadline)}
+  />
+  <Envelopes
+    heading="On their way to you"
+    name="arriving"
+    games={@games.filter(it => tray(it) is :arriving).sorted_by(it => it.since)}
+  />
+  <GameList
+    heading="Nothing to do for now"
+    name="waiting"
+    games={@games.filter(it => tray(it) is :waiting)}
+  />
+  if not @open.is_empty() {
+    <section>
+      <h2>"Taking entries"</h2>
+      <TournamentCards listings={@open}/>
+    </section>
+  }
+  <GameList
+    heading="Finished"
+    name="finished"
+    games={@games.filter(it => tray(it) is :finished).reversed()}
+  />
+}
+
+view Envelopes(heading: Str, name: HtmlName, games: List<Summary>) {
+  if games.is_empty() { return }
+  <section id={name}>
+    <h2>{heading}</h2>
+    <ul class="cards envelopes">
+      for game in games {
+        side = game.my_side else continue
+        <li><Envelope game={game}><Opponent game={game} side={side}/></Envelope></li>
+      }
+    </ul>
+  </section>
+}
+
+// `side` is the viewer's.
+view Opponent(game: Summary, side: Side) {
+  live clock = summaries.seat(game, side).clock
+
+  <div class="opponent">
+    <p class="row">
+      <a class="with-icon" href="/games/{game.id}">
+        <SideMark side={side}/>"{side.title()} against {summaries.name(game, side.other())}"
+      </a>
+      <b class="end {urgency(@clock)}">{summaries.time_left(@clock)}</b>
+    </p>
+    <Gauge clock={@clock}/>
+    <p class="row"><small class="muted">{game.tournament}</small><Notices game={game}/></p>
+  </div>
+}
+
+view GameList(heading: Str, name: HtmlName, games: List<Summary>) {
+  if games.is_empty() { return }
+  <section id={name}>
+    <h2>{heading}</h2>
+    <ul class="list card game-list">
+      for game in games {
+        <li>
+          <div>
+            <a href="/games/{game.id}">{summaries.title(game)}</a>
+            <small>"{summaries.status(game)} · {game.tournament}"</small>
+          </div>
+          <Notices game={game}/>
+          if game.outcome is some(outcome) { <b>{summaries.score(outcome)}</b> }
+        </li>
+      }
+    </ul>
+  </section>
+}
+
+// Whatever in a game needs a look, apart from its next date.
+view Notices(game: Summary) {
+  <CaseBadges game={game}/>
+  if game.outcome is not none { return }
+
+  opponent = game.my_side?.other() else return
+  clock = summaries.seat(game, opponent).clock
+
+  if game.draw_offer == opponent { <span class="badge primary">"Draw offered"</span> }
+  if clock.used > clock.allowed { <span class="badge warning">"Opponent is over time"</span> }
+}

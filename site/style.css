@@ -88,9 +88,9 @@ fieldset[name=code] { display: contents }
 .ribbon .black { background: light-dark(#243655, #5f86c9) }
 .ribbon .mail { background: repeating-linear-gradient(-45deg, var(--paper) 0 4px, var(--border) 4px 6px) }
 .ledger .move { text-align: start }
-.date { display: inline-flex; flex-wrap: wrap; gap: 0 0.4rem; align-items: center }
-.date del { color: var(--muted-foreground) }
-.date > button { color: var(--muted-foreground) }
+.entry { display: inline-flex; flex-wrap: wrap; gap: 0 0.4rem; align-items: center }
+.entry del { color: var(--muted-foreground) }
+.entry > button { color: var(--muted-foreground) }
 
 /* Questions and claims */
 .banner { display: flex; flex-wrap: wrap; gap: 0.5rem 1rem; align-items: center; justify-content: space-between }

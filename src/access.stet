@@ -7,7 +7,7 @@ import ../share/sides { Side, side_at }
 import ./case { Case, Words }
 import ./game { Game }
 import ./roles { Role }
-import ./state { Address, State }
+import ./state { Address, MoveText, State }
 import ./tournament { Tournament }
 
 pub fn is_director(user: User) -> Bool { user.role >= Role.director.rank() }
@@ -109,4 +109,19 @@ pub fn opponents_address(db: State, user: User, game_id: Str) -> Address? {
   opponent_id = saved.player_id((try saved.side_of(user.id)).other())
   stored = try db.addresses.get(opponent_id)
   copy try stored.read(private_rows.read_as(opponent_id))
+}
+
+// The move that's noted on the letter whose postmark is in `slot`, unless it's sealed.
+pub fn noted_move(db: State, user: User, game_id: Str, slot: Size) -> MoveText? {
+  // Nobody but its sender reads a move before its arrival is logged, while the game is in play.
+  claim before private_rows.read_as(sender_id) {
+    sender_id == user.id
+      or (db.games.row(game_id) is some(played)
+        and (played.dates.size >= slot + 2 or played.outcome is not none))
+  }
+
+  stored = try db.moves.get((game_id, slot))
+  is_in_mail = try db.games.read(game_id, saved => saved.is_in_mail(slot))
+  if is_in_mail and stored.owner != user.id { return none }
+  copy try stored.read(private_rows.read_as(stored.owner))
 }

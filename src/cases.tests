@@ -41,7 +41,7 @@ test "Ann questions a date, Bo answers, and Dora changes it" {
       "Raised on Mar 13, 2027. It was logged as Mar 12, 2027. The director settled it as Mar 8, 2027.",
     ]
     expect cy.texts(css(".badge")) == ["Running", "Upheld", "Ruled"]
-    expect cy.count(css("blockquote")) == 0 and column(cy, ".ledger", 4) == ["5", "2"]
+    expect cy.count(css("blockquote")) == 0 and column(cy, ".ledger", 5) == ["5", "2"]
   })
 }
 

@@ -3,13 +3,22 @@ import calls { Edit }
 import time { Date, days_between }
 import zone
 import server/backend { Tx, User }
+import server/private_rows { Private }
 import ../share/sides { is_postmark, side_at, start_slot }
 import ./access
 import ./game { Correction, Game }
-import ./state { State }
+import ./state { MoveText, State }
 
 // With the `slot`, a screen that's out of date can't put a date against the wrong letter.
-export mutation log(user: User, edit db: State, edit tx: Tx, id: Text, slot: Size, date: Date) {
+export mutation log(
+  user: User,
+  edit db: State,
+  edit tx: Tx,
+  id: Text,
+  slot: Size,
+  date: Date,
+  move: MoveText? = none,
+) {
   var game = access.game_to_date(db, user, id, slot)
   if slot < game.dates.size { fail calls.invalid("You've already logged that date.") }
   if slot > game.dates.size {
@@ -17,6 +26,14 @@ export mutation log(user: User, edit db: State, edit tx: Tx, id: Text, slot: Siz
   }
 
   check_fits(game.dates, slot, date, db.today_for(user.id, tx.now))
+
+  if move is some(text) {
+    if not is_postmark(slot) {
+      fail calls.invalid("Only a letter's sender can note its move.")
+    }
+
+    db.moves.put((id, slot), Private(user.id, text))
+  }
 
   game.dates.push(date)
 

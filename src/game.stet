@@ -51,6 +51,9 @@ pub fn Game.reading(self, side: Side, today: Date) -> Reading {
   clock.read_at(@dates, @allowance, side, clock.current_move(@dates, side), today)
 }
 
+// Whether the game is waiting for the letter whose postmark is in `slot` to arrive.
+pub fn Game.is_in_mail(self, slot: Size) -> Bool { @outcome is none and slot + 1 >= @dates.size }
+
 pub fn Game.has_dispute(self) -> Bool {
   @cases.any(it => it.status is :open and it.matter is :date(_))
 }

@@ -105,6 +105,13 @@ pub fn has_only_fair_claims(was: Game, now: Game, today: Date) -> Bool {
   }
 }
 
+pub fn may_note_move(game: Game, slot: Int, user_id: Str) -> Bool {
+  game.outcome is none
+    and slot % 2 == 1
+    and slot < game.dates.size
+    and owner_id(game, slot) == user_id
+}
+
 pub fn only_own_offer(was: Game, now: Game, user_id: Str) -> Bool {
   side = now.draw_offer else return true
   was.draw_offer == side or was.player_id(side) == user_id

@@ -1,8 +1,9 @@
 // These tests break each rule about games on purpose, as state.tests does for the rest.
+import server/private_rows { Private }
 import ./case { Question, Ruling, Status }
 import ./clock { Reading, day }
 import ./game { Correction, Ending, Outcome }
-import ./state { State, broken_rule, new_game, with_entrants }
+import ./state { MoveText, State, broken_rule, new_game, with_entrants }
 
 // Returns the rule that `user_id` would break by changing a game in this way, or "" if they may.
 // Ann has White, Bo has Black and Dora directs.
@@ -167,4 +168,13 @@ test "nobody offers a draw for someone else" {
   expect broken("ann", new_game(), game => game.draw_offer = :white) == ""
   expect broken("bo", new_game(), game => game.draw_offer = :white)
     == "nobody offers a draw for someone else"
+}
+
+test "only a letter's sender notes its move" {
+  var before = State {}
+  before.games.put("1", with_dates([0, 2]))
+  move = Private<MoveText>("ann", "e4")
+  expect broken_rule("ann", before, db => db.moves.put(("1", 1), move)) is none
+  expect broken_rule("bo", before, db => db.moves.put(("1", 1), move)) is not none
+  expect broken_rule("ann", before, db => db.moves.put(("1", each(0, 3, 5)), move)) is not none
 }

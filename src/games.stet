@@ -77,7 +77,7 @@ export query one(user: User, db: State, now: Now, id: Text) -> Detail {
     is_directing: access.directs(user, db.tournament_of(game)),
     allowance: game.allowance,
     opponents_address: access.opponents_address(db, user, id),
-    turns: ledger.turns(game, shown.my_side, shown.today),
+    turns: ledger.turns(db, user, id, game, shown.today),
     cases: cases.files(db, user, now, id, game),
     claim_refusal: if shown.my_side is some(side) {
       game.claim_refusal(side, shown.today)

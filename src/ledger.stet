@@ -1,8 +1,11 @@
 // A game's dates as the page lists them, with the days that each pair of them accounts for.
 import time { Date }
+import server/backend { User }
 import ../share/sides { Side, move_at, side_at }
+import ./access
 import ./clock
 import ./game { Game }
+import ./state { MoveText, State }
 
 // `earlier` has what the date was before each correction.
 pub data Entry {
@@ -20,6 +23,9 @@ pub data Entry {
 pub data Turn {
   move: Int,
   side: Side,
+  noted: MoveText?,
+  is_sealed: Bool,
+  may_note: Bool,
   arrival: Entry,
   postmark: Entry,
   thinking_days: Int?,
@@ -27,21 +33,28 @@ pub data Turn {
   mail_days: Int?,
 }
 
-// `viewer` is the side of whoever is looking, if they're playing.
-pub fn turns(game: Game, viewer: Side?, today: Date) -> List<Turn> {
-  List.filled_by(game.dates.size / 2 + 1, i => turn(game, viewer, 2 * i, today))
+pub fn turns(db: State, user: User, id: Str, game: Game, today: Date) -> List<Turn> {
+  viewer = game.side_of(user.id)
+  List.filled_by(game.dates.size / 2 + 1, i => {
+    turn(game, viewer, 2 * i, access.noted_move(db, user, id, 2 * i + 1), today)
+  })
 }
 
-fn turn(game: Game, viewer: Side?, slot: Size, today: Date) -> Turn {
+// `viewer` is the side of whoever is looking, if they're playing.
+fn turn(game: Game, viewer: Side?, slot: Size, noted: MoveText?, today: Date) -> Turn {
   (move, side, dates) = (move_at(slot), side_at(slot), game.dates)
+  is_posted = slot + 1 < dates.size
   Turn {
     move,
     side,
+    noted,
+    is_sealed: is_posted and game.is_in_mail(slot + 1) and viewer != side,
+    may_note: is_posted and game.outcome is none and viewer == side,
     arrival: entry(game, viewer, slot, today),
     postmark: entry(game, viewer, slot + 1, today),
     thinking_days: if slot < dates.size { clock.days_after(dates, slot, today) } else { none },
     total: if slot < dates.size { clock.days_used(dates, side, move, today) } else { none },
-    mail_days: if slot + 1 < dates.size { clock.days_after(dates, slot + 1, today) } else { none },
+    mail_days: if is_posted { clock.days_after(dates, slot + 1, today) } else { none },
   }
 }
 

@@ -17,11 +17,11 @@ test "the ledger and the ribbon account for every day, newest move first" {
     club.log([2, 7, 14, 18, 21])
     tab = club.open_game(club.cy)
     expect column(tab, ".ledger", 1) == ["2. Bo", "2. Ann", "1. Bo", "1. Ann"]
-    expect column(tab, ".ledger", 2) == ["–", "Mar 19, 2027", "Mar 8, 2027", "Mar 1, 2027"]
-    expect column(tab, ".ledger", 3) == ["–", "Mar 22, 2027", "Mar 15, 2027", "Mar 3, 2027"]
-    expect column(tab, ".ledger", 4) == ["–", "3", "7", "2"]
-    expect column(tab, ".ledger", 5) == ["–", "5", "7", "2"]
-    expect column(tab, ".ledger", 6) == ["–", "9", "4", "5"]
+    expect column(tab, ".ledger", 3) == ["–", "Mar 19, 2027", "Mar 8, 2027", "Mar 1, 2027"]
+    expect column(tab, ".ledger", 4) == ["–", "Mar 22, 2027", "Mar 15, 2027", "Mar 3, 2027"]
+    expect column(tab, ".ledger", 5) == ["–", "3", "7", "2"]
+    expect column(tab, ".ledger", 6) == ["–", "5", "7", "2"]
+    expect column(tab, ".ledger", 7) == ["–", "9", "4", "5"]
     expect tab.count(css(".ledger tbody button")) == 0
 
     expect tab.texts(css(".ribbon figcaption > span"))

@@ -18,7 +18,11 @@ import ./routes
 import ./state { database }
 
 // No other function can look inside a private row.
-claim never uses private_rows.read_as except [access.own_address, access.opponents_address]
+claim never uses private_rows.read_as except [
+  access.own_address,
+  access.opponents_address,
+  access.noted_move,
+]
 
 fn main() {
   system.private_file_modes()  // so that this machine's other users can't read what it saves

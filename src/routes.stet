@@ -8,6 +8,7 @@ import ./dates
 import ./desk
 import ./entries
 import ./games
+import ./moves
 import ./pairings
 import ./people
 import ./profile
@@ -34,6 +35,7 @@ pub fn add(edit router: backend.Router) {
   desk.add_routes(edit router)
   entries.add_routes(edit router)
   games.add_routes(edit router)
+  moves.add_routes(edit router)
   pairings.add_routes(edit router)
   people.add_routes(edit router)
   profile.add_routes(edit router)

@@ -20,6 +20,9 @@ pub type UserName = Text
 pub type Address = Text
   where not it.is_blank() and it.char_count() <= 300, "Enter an address of up to 300 characters."
 
+pub type MoveText = Text
+  where not it.is_blank() and it.char_count() <= 12, "Write just the move, as in Nf3."
+
 pub type State {
   // By user id. Show these to others, and not email addresses.
   pub names: store.Table<Text, UserName> = store.Table(),
@@ -27,6 +30,9 @@ pub type State {
   pub zones: store.Table<Text, Text> = store.Table(),  // the name of each user's time zone
   pub tournaments: store.Table<Text, Tournament> = store.Table(),  // by id
   pub games: store.Table<Text, Game, store.InMemory, GameIndexes> = store.Table(),  // by id
+
+  // By the game's id, and the slot of the letter's postmark.
+  pub moves: store.Table<(Text, Int), Private<MoveText>> = store.Table(),
 }
 
 pub data GameIndexes {
@@ -91,7 +97,7 @@ pub State is saved_state.Stored {
 
   // This runs after every change. If a rule is broken, nothing is saved.
   fn rules(before: State, after: State, edit tx: saved_state.Tx) {
-    State { names, addresses, zones, tournaments, games } = after
+    State { names, addresses, zones, tournaments, games, moves } = after
     is_director = tx.role >= Role.director.rank()
 
     only_own_name = names.all_changes(before.names, (member_id, _, _) => member_id == tx.user_id)
@@ -208,6 +214,13 @@ pub State is saved_state.Stored {
     is_final = games.all_old_rows(before.games, game => game.outcome is none)
     kept_results = tx.keeps_rule("a finished game never changes", is_final)
     proved require kept_results
+
+    own_moves = moves.all_changes(before.moves, ((game_id, slot), _, _) => {
+      games.get(game_id) is some(game) and game_rules.may_note_move(game, slot, tx.user_id)
+    })
+
+    kept_moves = tx.keeps_rule("only a letter's sender notes its move", own_moves)
+    proved require kept_moves
   }
 }
 

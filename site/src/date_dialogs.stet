@@ -1,4 +1,4 @@
-// What a player can do about a date that's in the ledger.
+// What a player can do about a date or a move that's in the ledger.
 import calls { Seen }
 import editing { Draft }
 import locale
@@ -7,6 +7,8 @@ import widgets/dialog
 import ../../src/case { Question }
 import ../../src/dates
 import ../../src/games { Summary }
+import ../../src/ledger { Turn }
+import ../../src/moves
 import ../../src/questions
 import ./layout { DialogButtons, Field }
 import ./summaries
@@ -49,6 +51,35 @@ pub view QuestionDialog(game: Summary, seen: Seen<Question>, on.close) {
       </p>
       <label>"What's wrong?" <textarea name="statement" required autofocus></textarea></label>
       <DialogButtons accept="Send it to the director" on.cancel={on.close()}/>
+    </form>
+  </dialog.Dialog>
+}
+
+pub view NoteDialog(game: Summary, turn: Turn, on.close) {
+  var draft = Draft.of(turn.noted)
+
+  <dialog.Dialog aria-label="Note a move" on.close={on.close()}>
+    <form
+      edits={edit @draft}
+      key={turn.move}
+      on.submit={
+        await Server.moves.note(game.id, turn.postmark.slot, form)
+        await on.close()
+      }
+    >
+      <h2>"Your move {turn.move}"</h2>
+      <p class="muted">
+        "This is only a note. The move that you wrote in your letter is the one that counts."
+      </p>
+      <Field
+        label="Move"
+        class="typed"
+        value={edit @draft}
+        autocapitalize="off"
+        spellcheck="false"
+        autofocus
+      />
+      <DialogButtons accept="Save the note" on.cancel={on.close()}/>
     </form>
   </dialog.Dialog>
 }

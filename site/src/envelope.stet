@@ -1,7 +1,6 @@
 // The letter that a game is waiting for, drawn as an envelope. If its next date is the viewer's,
 // they log it here.
 import locale
-import time { Date }
 import widgets/toasts
 import ../../share/sides { move_at }
 import ../../src/dates
@@ -18,7 +17,11 @@ pub view Envelope(game: Summary, children: view()) {
     <h2>{headline(game)}</h2>
     <p class="muted story">{story(game)}</p>
     children()
-    if @is_mine { <LogForm game={game} key={game.next_slot}/> }
+    if @is_mine and summaries.is_in_mail(game) {
+      <ArrivalForm game={game} key={game.next_slot}/>
+    } else if @is_mine {
+      <PostmarkForm game={game} key={game.next_slot}/>
+    }
   </div>
 }
 
@@ -76,31 +79,38 @@ view Postmark(game: Summary) {
   </div>
 }
 
-view LogForm(game: Summary) {
-  live is_arrival = summaries.is_in_mail(game)
-
+view ArrivalForm(game: Summary) {
   // allow(unchecked-edit): it adds a date, and only suggests today's.
-  <form class="log" on.submit={await log(game.id, game.next_slot, @is_arrival, form)}>
-    <Field
-      label={if @is_arrival { "It reached me on" } else { "I posted it on" }}
-      name="date"
-      type="date"
-      value={game.today}
-      required
-    />
-    <button class="primary">
-      if @is_arrival { "Log arrival" } else { "Log postmark" }
-    </button>
+  <form
+    class="log"
+    on.submit={
+      await Server.dates.log(game.id, game.next_slot, form)
+      toasts.show("Arrival logged. Your clock is running.")
+    }
+  >
+    <Field label="It reached me on" name="date" type="date" value={game.today} required/>
+    <button class="primary">"Log arrival"</button>
   </form>
 }
 
-fn log(id: Text, slot: Size, is_arrival: Bool, date: Date) {
-  await Server.dates.log(id, slot, date)
-  toasts.show(
-    if is_arrival {
-      "Arrival logged. Your clock is running."
-    } else {
-      "Postmark logged. Your clock has stopped."
+view PostmarkForm(game: Summary) {
+  // allow(unchecked-edit): it adds a date, and only suggests today's.
+  <form
+    class="log"
+    on.submit={
+      await Server.dates.log(game.id, game.next_slot, form)
+      toasts.show("Postmark logged. Your clock has stopped.")
     }
-  )
+  >
+    <Field label="I posted it on" name="date" type="date" value={game.today} required/>
+    <Field
+      label="Move (optional)"
+      name="move"
+      class="typed"
+      autocomplete="off"
+      autocapitalize="off"
+      spellcheck="false"
+    />
+    <button class="primary">"Log postmark"</button>
+  </form>
 }

@@ -8,7 +8,7 @@ import ../../src/case { Question }
 import ../../src/games { Summary }
 import ../../src/ledger { Entry, Turn }
 import ./clocks { SideMark }
-import ./date_dialogs { CorrectionDialog, QuestionDialog }
+import ./date_dialogs { CorrectionDialog, NoteDialog, QuestionDialog }
 import ./summaries
 
 // The table only needs to tell its rows apart, since every cell is drawn from the turn.
@@ -18,7 +18,8 @@ pub TurnRow is fields.Fields
 
 pub view LedgerTable(game: Summary, turns: List<Turn>) {
   live columns = [
-    data_table.column("index", "Move", cell_class: "move"),
+    data_table.column("index", "Turn", cell_class: "move"),
+    data_table.column("noted", "Move", has_data: false),
     data_table.column("arrival", "Received", has_data: false),
     data_table.column("postmark", "Posted", has_data: false),
     data_table.column("thinking", "Days thinking", numeric: true, has_data: false),
@@ -36,6 +37,7 @@ pub view LedgerTable(game: Summary, turns: List<Turn>) {
           <SideMark side={turn.side}/>
           "{turn.move}. {summaries.name(game, turn.side)}"
         </span>
+        "noted" => <MoveCell game={game} turn={turn}/>
         "arrival" => <DateCell game={game} entry={turn.arrival}/>
         "postmark" => <DateCell game={game} entry={turn.postmark}/>
         "thinking" => <b>{count(turn.thinking_days)}</b>
@@ -49,13 +51,37 @@ pub view LedgerTable(game: Summary, turns: List<Turn>) {
 
 fn count(days: Int?) -> Text { days.map(number => "{number}") else "–" }
 
+view MoveCell(game: Summary, turn: Turn) {
+  var is_noting = false
+
+  <span class="entry">
+    if turn.noted is some(text) {
+      <b class="typed noted">{text}</b>
+    } else if turn.is_sealed {
+      <span class="with-icon muted"><Icon name={icons.mail}/>"Sealed"</span>
+    } else {
+      <span class="muted">"–"</span>
+    }
+    if turn.may_note {
+      <IconButton
+        icon={icons.pencil}
+        label="Edit the note of move {turn.move}"
+        on.click={@is_noting = true}
+      />
+    }
+  </span>
+  if @is_noting {
+    <NoteDialog game={game} turn={turn} on.close={@is_noting = false}/>
+  }
+}
+
 view DateCell(game: Summary, entry: Entry) {
   live subject = summaries.date_name(game, entry.slot)
   live decision = calls.deciding_on(Question { slot: entry.slot, logged: entry.date })
   var is_correcting = false
   var is_questioning = false
 
-  <span class="date">
+  <span class="entry">
     for i, date in entry.earlier key i { <del>{locale.date(date, :month_and_day)}</del> }
     match entry.date {
       some(date) => <span>{locale.date(date)}</span>
@@ -64,24 +90,14 @@ view DateCell(game: Summary, entry: Entry) {
     if entry.is_disputed { <span class="badge warning">"In dispute"</span> }
     if entry.is_settled { <span class="badge">"Ruled"</span> }
     if entry.may_question {
-      <button
-        class="ghost icon small"
-        aria-label="Question {@subject}"
-        data-tip="Question this date"
+      <IconButton
+        icon={icons.message_circle_question_mark}
+        label="Question {@subject}"
         on.click={@is_questioning = true}
-      >
-        <Icon name={icons.message_circle_question_mark}/>
-      </button>
+      />
     }
     if entry.may_correct {
-      <button
-        class="ghost icon small"
-        aria-label="Correct {@subject}"
-        data-tip="Correct this date"
-        on.click={@is_correcting = true}
-      >
-        <Icon name={icons.pencil}/>
-      </button>
+      <IconButton icon={icons.pencil} label="Correct {@subject}" on.click={@is_correcting = true}/>
     }
   </span>
   if @is_questioning {
@@ -90,4 +106,10 @@ view DateCell(game: Summary, entry: Entry) {
   if @is_correcting and entry.date is some(date) {
     <CorrectionDialog game={game} slot={entry.slot} date={date} on.close={@is_correcting = false}/>
   }
+}
+
+view IconButton(icon: icons.Drawing, label: Text, ...button) {
+  <button class="ghost icon small" aria-label={label} data-tip={label} ...>
+    <Icon name={icon}/>
+  </button>
 }

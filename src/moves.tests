@@ -1,0 +1,61 @@
+import test_tabs { css }
+import server/scenarios { TestClient }
+import ./clock { day }
+import ./club { Club, started_club }
+import ./dates
+import ./games
+import ./main { play }
+import ./results
+
+with scenarios
+
+fn first_move(club: Club, viewer: TestClient) -> Text? {
+  copy viewer.send(Server.games.one(club.game_id)).turns[0].noted
+}
+
+test "a move is sealed until its letter arrives, or the game ends" {
+  play(() => {
+    club = started_club()
+    club.ann.send(Server.dates.log(club.game_id, 1, day(0), "e4"))
+    expect first_move(club, club.ann) == "e4"
+    others = [copy club.bo, copy club.cy, copy club.dora]
+    for other in others { expect first_move(club, other) is none }
+
+    if each(true, false) {
+      club.log([0])
+    } else {
+      club.bo.send(Server.results.resign(club.game_id))
+    }
+
+    for other in others { expect first_move(club, other) == "e4" }
+  })
+}
+
+test "a move is only noted by its sender, on a letter that they've posted" {
+  play(() => {
+    club = started_club()
+    noting = Server.moves.note(club.game_id, 1, Edit.of(none, "e4"))
+    expect club.ann.send(noting) fails e and e.message == "That letter hasn't been posted."
+    club.log([0])
+    expect club.bo.send(noting) fails e and e.kind is :forbidden
+    expect club.bo.send(Server.dates.log(club.game_id, 2, day(0), "d4")) fails e
+      and e.kind is :invalid
+  })
+}
+
+test "a player notes their move as they post it, and mends a slip afterward" with test_tabs {
+  play(() => {
+    club = started_club()
+    ann = club.open_game(club.ann)
+    ann.type("Move (optional)", "e3")
+    ann.click("Log postmark")
+    ann.click("Edit the note of move 1")
+    ann.type("Move", "e4")
+    ann.click("Save the note")
+
+    bo = club.open_game(club.bo)
+    expect bo.is_visible("Sealed") and bo.count(css(".noted")) == 0
+    bo.click("Log arrival")
+    expect bo.texts(css(".noted")) == ["e4"] and not bo.is_visible("Edit the note of move 1")
+  })
+}

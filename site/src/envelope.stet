@@ -89,6 +89,7 @@ view ArrivalForm(game: Summary) {
     }
   >
     <Field label="It reached me on" name="date" type="date" value={game.today} required/>
+    <input type="hidden" name="move"/>
     <button class="primary">"Log arrival"</button>
   </form>
 }

@@ -129,3 +129,18 @@ svg.waiting { color: var(--muted-foreground) }
 .opponent { display: grid; gap: 0.4rem; clear: both; padding-top: 0.25rem }
 .game-list { padding-block: 0.25rem }
 .game-list li { flex-wrap: wrap }
+
+/* The board */
+.overview { display: flex; flex-wrap: wrap; gap: 1.5rem 2rem; align-items: start }
+.overview > .stack { flex: 3 1 28rem; min-width: 0 }
+.board { flex: 2 1 19rem; max-width: 27rem; margin: 0 auto }
+.board svg { display: block; width: 100%; height: auto; direction: ltr; user-select: none }
+.board rect { fill: #f1e4c8; shape-rendering: crispEdges }
+.board rect.shaded { fill: #8fa3bf }
+.board rect.moved { fill: #f3d57e }
+.board rect.shaded.moved { fill: #cdb465 }
+.board text { text-anchor: middle }
+.board .edge { fill: var(--muted-foreground); font-size: 2.6px }
+.board .piece { fill: #1d1b18; font: 9.6px "DejaVu Sans", "Segoe UI Symbol", "Apple Symbols", sans-serif }
+.board .piece.white { fill: white; stroke: #1d1b18; stroke-width: 0.55px; stroke-linejoin: round; paint-order: stroke }
+.board figcaption { display: grid; margin-top: 0.25rem; text-align: center }

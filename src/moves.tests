@@ -1,4 +1,4 @@
-import test_tabs { css }
+import test_tabs { BrowserTab, css }
 import server/scenarios { TestClient }
 import ./clock { day }
 import ./club { Club, started_club }
@@ -57,5 +57,47 @@ test "a player notes their move as they post it, and mends a slip afterward" wit
     expect bo.is_visible("Sealed") and bo.count(css(".noted")) == 0
     bo.click("Log arrival")
     expect bo.texts(css(".noted")) == ["e4"] and not bo.is_visible("Edit the note of move 1")
+  })
+}
+
+// Says what's on a square, as in "white ♞", or "" if it's empty.
+fn piece_on(tab: BrowserTab, square: Str) -> Text {
+  for side in ["white", "black"] {
+    if tab.texts(css("[data-square={square}] .{side}")).first() is some(glyph) {
+      return "{side} {glyph.first_bytes(3)}"
+    }
+  }
+
+  ""
+}
+
+test "the board follows the moves that each person may see, from their own side" with test_tabs {
+  play(() => {
+    club = started_club()
+    club.ann.send(Server.dates.log(club.game_id, 1, day(0), "Nf3"))
+    (ann, bo) = (club.open_game(club.ann), club.open_game(club.bo))
+    expect piece_on(ann, "f3") == "white ♞" and piece_on(ann, "g1") == ""
+    expect piece_on(bo, "f3") == "" and bo.is_visible("The next move is sealed until it arrives.")
+    expect ann.attribute(css("[data-square=a1]"), "transform") == "translate(0 70)"
+    expect bo.attribute(css("[data-square=a1]"), "transform") == "translate(70 0)"
+    expect ann.count(css("[data-square=a1] .shaded, [data-square=g1] .moved")) == 2
+
+    bo.click("Log arrival")
+    bo.type("Move (optional)", "d4")
+    expect bo.texts(css(".board figcaption > *"))
+      == ["After 1. Nf3", "1… d4 isn't a clear, legal move here."]
+    bo.type("Move (optional)", "d5")
+    expect piece_on(bo, "d5") == "black ♟" and bo.is_visible("After 1… d5")
+  })
+}
+
+test "the board stops at a move that wasn't noted, and isn't drawn if none was" with test_tabs {
+  play(() => {
+    club = started_club()
+    club.log([0, 0, 0, 0])
+    expect club.open_game(club.cy).count(css(".board")) == 0
+    _ = club.ann.send(Server.moves.note(club.game_id, 1, Edit.of(none, "e4")))
+    expect club.open_game(club.cy).texts(css(".board figcaption > *"))
+      == ["After 1. e4", "The next move wasn't noted."]
   })
 }

@@ -1,5 +1,5 @@
 // The letter that a game is waiting for, drawn as an envelope. If its next date is the viewer's,
-// they log it here.
+// they log it here. `on.note` is told of a move as it's typed.
 import locale
 import widgets/toasts
 import ../../share/sides { move_at }
@@ -9,7 +9,7 @@ import ./layout { Field }
 import ./summaries
 import ./wording
 
-pub view Envelope(game: Summary, children: view()) {
+pub view Envelope(game: Summary, on.note: Text, children: view()) {
   live is_mine = summaries.is_my_turn(game)
 
   <div class="envelope" class.mine={@is_mine}>
@@ -20,7 +20,7 @@ pub view Envelope(game: Summary, children: view()) {
     if @is_mine and summaries.is_in_mail(game) {
       <ArrivalForm game={game} key={game.next_slot}/>
     } else if @is_mine {
-      <PostmarkForm game={game} key={game.next_slot}/>
+      <PostmarkForm game={game} on.note={on.note(value)} key={game.next_slot}/>
     }
   </div>
 }
@@ -94,7 +94,7 @@ view ArrivalForm(game: Summary) {
   </form>
 }
 
-view PostmarkForm(game: Summary) {
+view PostmarkForm(game: Summary, on.note: Text) {
   // allow(unchecked-edit): it adds a date, and only suggests today's.
   <form
     class="log"
@@ -111,6 +111,7 @@ view PostmarkForm(game: Summary) {
       autocomplete="off"
       autocapitalize="off"
       spellcheck="false"
+      on.input={on.note(value)}
     />
     <button class="primary">"Log postmark"</button>
   </form>

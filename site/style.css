@@ -20,11 +20,17 @@ h1 { font-size: 2rem }
 h2 { font-size: 1.35rem }
 h3 { font-size: 1.15rem }
 h1, h2, h3 { font-family: var(--font-heading); overflow-wrap: anywhere }
+.flow > section { padding-top: 0; border-top: 0 }
+:is(.envelope, .clock, .opponent, .case, .banner) :is(p, h2) { margin-block: 0 }
 .card { background: var(--paper) }
 .columns.top { align-items: start }
 .typed { font-family: var(--font-typed); white-space: pre-line }
 .with-icon { display: inline-flex; gap: 0.45em; align-items: center }
 .with-icon svg { flex: none }
+td > .with-icon, .entry { vertical-align: middle }
+.list.roomy { padding-block: 0.25rem }
+.list.roomy li { flex-wrap: wrap }
+#zone { width: 100%; margin-top: 0.35rem }
 .cards { display: grid; gap: 1rem; grid-template-columns: repeat(auto-fill, minmax(min(20rem, 100%), 1fr)); padding: 0; list-style: none }
 
 /* The frame */
@@ -54,8 +60,8 @@ fieldset[name=code] { display: contents }
 /* The letter that a game is waiting for. It has airmail stripes when the viewer has a date to log. */
 .envelope { display: flow-root; padding: 1.25rem; border: 7px solid var(--paper); border-radius: 4px; background: var(--paper); box-shadow: 0 0 0 1px var(--border), 0 2px 6px #0000000d }
 .envelope.mine { border-color: transparent; background: linear-gradient(var(--paper) 0 0) padding-box, var(--airmail) border-box }
-.envelope > :not(.postmark, h2) { margin-top: 0.75rem }
-.envelope > .story { margin-top: 0.25rem }
+.envelope > :is(address, blockquote, .opponent, .log) { margin-top: 0.9rem }
+.envelope > p.story { margin-top: 0.35rem }
 .envelope address { font-style: normal; line-height: 1.35; overflow-wrap: anywhere }
 .postmark { float: inline-end; display: grid; place-content: center; width: 5.5rem; aspect-ratio: 1; margin-inline-start: 0.75rem; border: 4px double; border-radius: 50%; color: var(--airmail-blue); font-family: var(--font-typed); line-height: 1.1; text-align: center; text-transform: uppercase; rotate: -9deg }
 .postmark.posted { color: var(--airmail-red); rotate: 7deg }
@@ -64,6 +70,7 @@ fieldset[name=code] { display: contents }
 .log { display: flex; flex-flow: row wrap; gap: 0.75rem; align-items: start; clear: both; padding-top: 0.25rem }
 .log > div { flex: 0 1 10.5rem }
 .log > div:has(.field-error) { flex-basis: 16rem }
+.log > div:has(.typed) { flex: 0 1 7.5rem }
 .log > button { margin-top: calc(1lh + 0.4rem) }
 .log > .form-error { flex-basis: 100% }
 
@@ -80,14 +87,13 @@ fieldset[name=code] { display: contents }
 .side-mark.black { background: #23211e }
 
 /* Where the days went */
-.ribbon { display: grid; gap: 0.6rem; margin: 0 }
+.ribbon { display: grid; gap: 0.6rem; margin: 0 0 0.75rem }
 .ribbon .strip { display: flex; height: 2rem; overflow: hidden; border: 1px solid var(--input); border-radius: 4px }
 .ribbon figcaption { color: var(--muted-foreground); font-size: 0.9rem; --gap: 0.25rem 1.5rem }
 .ribbon i { width: 0.9rem; height: 0.9rem; border: 1px solid var(--input); border-radius: 2px }
 .ribbon .white { background: #e3b965 }
 .ribbon .black { background: light-dark(#243655, #5f86c9) }
 .ribbon .mail { background: repeating-linear-gradient(-45deg, var(--paper) 0 4px, var(--border) 4px 6px) }
-.ledger .move { text-align: start }
 .entry { display: inline-flex; flex-wrap: wrap; gap: 0 0.4rem; align-items: center }
 .entry del { color: var(--muted-foreground) }
 .entry > button { color: var(--muted-foreground) }
@@ -113,7 +119,8 @@ blockquote p { color: var(--foreground); white-space: pre-line; overflow-wrap: a
 .winner svg { color: #b8861f }
 .crosstable .entrant { display: inline-flex; gap: 0.6rem }
 .crosstable .rank { min-width: 2ch; color: var(--muted-foreground); text-align: end }
-.crosstable .meetings { position: relative; border-inline: 1px solid var(--border); text-align: center }
+.crosstable .meetings { position: relative; border-inline-start: 1px solid var(--border); background: var(--paper) }
+.crosstable :is(th, td):not(:first-child) { text-align: center }
 .crosstable .meetings a { display: inline-grid; place-items: center; width: 1.9rem; height: 1.9rem; border-radius: 4px; color: inherit; text-decoration: none; vertical-align: middle }
 .crosstable .meetings a:hover { background: var(--muted) }
 .crosstable .self { position: absolute; inset: 0; background: repeating-linear-gradient(-45deg, transparent 0 5px, var(--border) 5px 6px) }
@@ -127,8 +134,6 @@ svg.waiting { color: var(--muted-foreground) }
 .envelopes { grid-template-columns: repeat(auto-fill, minmax(min(26rem, 100%), 1fr)) }
 .envelopes .envelope { height: 100% }
 .opponent { display: grid; gap: 0.4rem; clear: both; padding-top: 0.25rem }
-.game-list { padding-block: 0.25rem }
-.game-list li { flex-wrap: wrap }
 
 /* The board */
 .overview { display: flex; flex-wrap: wrap; gap: 1.5rem 2rem; align-items: start }
@@ -144,3 +149,10 @@ svg.waiting { color: var(--muted-foreground) }
 .board .piece { fill: #1d1b18; font: 9.6px "DejaVu Sans", "Segoe UI Symbol", "Apple Symbols", sans-serif }
 .board .piece.white { fill: white; stroke: #1d1b18; stroke-width: 0.55px; stroke-linejoin: round; paint-order: stroke }
 .board figcaption { display: grid; margin-top: 0.25rem; text-align: center }
+
+@media (max-width: 40rem) {
+  .envelope { padding: 0.9rem }
+  .log > button { flex-basis: 100%; margin-top: 0 }
+  .games .with-icon { flex-wrap: wrap }
+  .games .status-text { flex: 1 1 9rem }
+}

@@ -14,14 +14,14 @@ test "Ann questions a date, Bo answers, and Dora changes it" {
     wait_days(12)
     club.log([2, 11])
     ann = club.open_game(club.ann)
-    expect not ann.is_visible("Question the postmark of Ann's move 1")
-    ann.click("Question the arrival of Ann's move 1")
+    expect not ann.is_visible("Question the day that Ann posted move 1")
+    ann.click("Question the day that move 1 reached Bo")
     ann.type("What's wrong?", "It was signed for on the 6th.")
     ann.click("Send it to the director")
     expect ann.texts(css(".ledger .badge")) == ["In dispute"]
 
     bo = club.open_game(club.bo)
-    expect not bo.is_visible("Correct the arrival of Ann's move 1")
+    expect not bo.is_visible("Correct the day that move 1 reached Bo")
       and not bo.is_visible("Withdraw it")
     bo.type("Your side of it", "By my neighbor.")
     bo.click("Send your answer")
@@ -36,7 +36,7 @@ test "Ann questions a date, Bo answers, and Dora changes it" {
     dora.click("Give the ruling")
 
     cy = club.open_game(club.cy)
-    expect cy.texts(css(".case h3")) == ["Ann questions the arrival of Ann's move 1"]
+    expect cy.texts(css(".case h3")) == ["Ann questions the day that move 1 reached Bo"]
     expect cy.texts(css(".facts")) == [
       "Raised on Mar 13, 2027. It was logged as Mar 12, 2027. The director settled it as Mar 8, 2027.",
     ]
@@ -97,7 +97,7 @@ test "a sender asks about an overdue letter, and withdraws once it's logged" {
     club.log([0])
     wait_days(14)
     ann = club.open_game(club.ann)
-    ann.click("Question the arrival of Ann's move 1")
+    ann.click("Question the day that move 1 reached Bo")
     ann.type("What's wrong?", "It should be there by now.")
     ann.click("Send it to the director")
     club.log([13])

@@ -10,14 +10,14 @@ test "two players log a letter's journey, and each sees the other's dates" {
     club = started_club()
     wait_days(12)
     (ann, bo) = (club.open_game(club.ann), club.open_game(club.bo))
-    expect ann.is_visible("It's your move 1") and bo.is_visible("Ann is thinking about move 1")
+    expect ann.is_visible("Bo awaits your move 1") and bo.is_visible("Ann is thinking about move 1")
     expect ann.is_visible("The game began 12 days ago. Time runs out after Mar 31, 2027.")
     expect not bo.is_visible("Log postmark") and not bo.is_visible("Log arrival")
 
     ann.type("I posted it on", "2027-03-04")
     ann.click("Log postmark")
     wait(5s)
-    expect ann.is_visible("Your move 1 is in the mail")
+    expect ann.is_visible("Your move 1 is on its way to Bo")
     expect bo.is_visible("It was posted 9 days ago. Neither clock is running.")
     expect bo.count(css(".clock .badge")) == 0
 
@@ -56,7 +56,7 @@ test "a postmark is logged once, whatever the network does" {
     tab.set_network(each(:lost_request(1), :lost_reply(1), :repeat(5s)))
     tab.click("Log postmark")
     wait(45s)
-    expect club.summary().next_slot == 2 and tab.is_visible("Your move 1 is in the mail")
+    expect club.summary().next_slot == 2 and tab.is_visible("Your move 1 is on its way to Bo")
     expect not tab.has_text(css("body"), "already logged")
   })
 }

@@ -17,7 +17,8 @@ test "the ledger and the ribbon account for every day, newest move first" {
     club.log([2, 7, 14, 18, 21])
     tab = club.open_game(club.cy)
     expect column(tab, ".ledger", 1) == ["2. Bo", "2. Ann", "1. Bo", "1. Ann"]
-    expect column(tab, ".ledger", 3) == ["–", "Mar 19, 2027", "Mar 8, 2027", "Mar 1, 2027"]
+    expect column(tab, ".ledger", 3)
+      == ["Not yet", "Mar 19, 2027", "Mar 8, 2027", "Mar 1, 2027 (the start)"]
     expect column(tab, ".ledger", 4) == ["–", "Mar 22, 2027", "Mar 15, 2027", "Mar 3, 2027"]
     expect column(tab, ".ledger", 5) == ["–", "3", "7", "2"]
     expect column(tab, ".ledger", 6) == ["–", "5", "7", "2"]
@@ -38,8 +39,8 @@ test "a player corrects their own date, and the old one stays in view" {
     wait_days(10)
     club.log([2, 7])
     tab = club.open_game(club.bo)
-    expect not tab.is_visible("Correct the postmark of Ann's move 1")
-    tab.click("Correct the arrival of Ann's move 1")
+    expect not tab.is_visible("Correct the day that Ann posted move 1")
+    tab.click("Correct the day that move 1 reached Bo")
     tab.type("The right date", "2027-03-02")
     tab.click("Correct it")
     expect tab.has_text(css("dialog"), "A letter can't arrive before it was sent")

@@ -50,11 +50,11 @@ test "everyone sees whose letter each game is waiting for" with scenarios, test_
     expect column(tab, ".games", 4) == ["28 days left", "2 days over", "2 days over"]
     expect column(tab, ".games", 5) == ["23 days left", "30 days left", "30 days left"]
 
-    // The rows are Ann, Bo and Cy, and their columns start at the second.
+    // The rows are Ann, Bo and Cy, and their columns start at the fourth.
     for row, marks in ["self waiting waiting", "posted self thinking", "thinking waiting self"] {
       for i, mark in marks.words().list() {
         expect tab.count(
-          css(".crosstable tbody tr:nth-child({row + 1}) > :nth-child({i + 2}) .{mark}")
+          css(".crosstable tbody tr:nth-child({row + 1}) > :nth-child({i + 4}) .{mark}")
         ) == 1
       }
     }
@@ -74,7 +74,7 @@ test "the table follows the results, and names the winner at the end" with scena
     expect tab.texts(css(".entrant b")) == ["Bo", "Cy", "Ann"] and tab.count(css(".winner")) == 0
     expect tab.texts(css(".crosstable tbody tr:nth-child(1) a")) == ["½", "1"]
     expect tab.texts(css(".points")) == ["1½", "½", "0"]
-    expect column(tab, ".crosstable", 6) == ["¼", "¾", "0"]
+    expect column(tab, ".crosstable", 3) == ["¼", "¾", "0"]
 
     club.cy.send(Server.results.resign(games[2].id))
     wait(5s)

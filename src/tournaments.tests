@@ -26,7 +26,7 @@ test "a director opens a tournament, and everyone sees its terms" with test_tabs
     office.click("Open for entries")
     home.reload()
     expect home.texts(css(".cards h3")) == ["Autumn Cup"]
-    expect home.is_visible("Double round robin · 40 days for every ten moves")
+    expect home.is_visible("Double round robin · 40 days per ten moves")
     expect home.is_visible("0 of 7 places taken · Directed by Dora")
   })
 }

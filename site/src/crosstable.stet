@@ -43,10 +43,14 @@ fn columns_for(standings: [Standing]) -> List<Column> {
     data_table.column(it.player_id, short_name(it.name), cell_class: "meetings", has_data: false)
   })
 
-  [data_table.column("name", "Player", sortable: false)] + opponents + [
+  // The scores come first, so that a phone shows them without scrolling.
+  scores = [
+    data_table.column("name", "Player", sortable: false),
     data_table.column("quarter_points", "Points", sortable: false),
     data_table.column("quarter_tiebreak", "Tiebreak", sortable: false),
   ]
+
+  scores + opponents
 }
 
 // "Ann Lee" becomes "Ann L."

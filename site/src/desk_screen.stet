@@ -3,7 +3,7 @@ import ../../share/sides { Side }
 import ../../src/account
 import ../../src/desk
 import ../../src/games { Summary }
-import ../../src/tournaments
+import ../../src/tournaments { Listing }
 import ./clocks { Gauge, SideMark, urgency }
 import ./envelope { Envelope }
 import ./games_table { CaseBadges }
@@ -23,15 +23,13 @@ view DeskScreen() at "/" in Shell {
   live games = await Server.desk.my_games()
   live docket = await Server.desk.docket()
   live listings = await Server.tournaments.list()
-  live open =
-    @listings.filter(it => it.start is none and (it.may_enter or it.is_entered or it.is_directing))
 
   <title>"Your desk"</title>
   <h1>"Your desk"</h1>
   if @games.is_empty() and @docket.is_empty() {
     <div class="empty">
       <p>
-        "Nothing is waiting for you. Your games will be here once a tournament that you've entered starts."
+        "No letters are waiting for you. Your games will be here once a tournament that you've entered starts."
       </p>
       <a class="button" href="/tournaments">"See the tournaments"</a>
     </div>
@@ -52,17 +50,23 @@ view DeskScreen() at "/" in Shell {
     name="waiting"
     games={@games.filter(it => tray(it) is :waiting)}
   />
-  if not @open.is_empty() {
-    <section>
-      <h2>"Taking entries"</h2>
-      <TournamentCards listings={@open}/>
-    </section>
-  }
+  <Tournaments heading="Your tournaments" listings={@listings.filter(is_my_current)}/>
+  <Tournaments heading="Taking entries" listings={@listings.filter(it => it.may_enter)}/>
   <GameList
     heading="Finished"
     name="finished"
     games={@games.filter(it => tray(it) is :finished).reversed()}
   />
+}
+
+fn is_my_current(listing: Listing) -> Bool {
+  (listing.is_entered or listing.is_directing)
+    and (listing.start is none or listing.games_in_play > 0)
+}
+
+view Tournaments(heading: Str, listings: List<Listing>) {
+  if listings.is_empty() { return }
+  <section><h2>{heading}</h2><TournamentCards listings={listings}/></section>
 }
 
 view Envelopes(heading: Str, name: HtmlName, games: List<Summary>) {
@@ -98,7 +102,7 @@ view GameList(heading: Str, name: HtmlName, games: List<Summary>) {
   if games.is_empty() { return }
   <section id={name}>
     <h2>{heading}</h2>
-    <ul class="list card game-list">
+    <ul class="list card roomy">
       for game in games {
         <li>
           <div>

@@ -31,10 +31,11 @@ fn headline(game: Summary) -> Text {
     return summaries.status(game)
   }
 
+  opponent = summaries.name(game, writer.other())
   if summaries.is_in_mail(game) {
-    "Your move {move} is in the mail"
+    "Your move {move} is on its way to {opponent}"
   } else {
-    "It's your move {move}"
+    "{opponent} awaits your move {move}"
   }
 }
 

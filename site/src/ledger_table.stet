@@ -1,9 +1,10 @@
-// A game's dates, with a row for each move.
+// A game's dates, with a row for each move, newest first.
 import calls
 import fields
 import icons { Icon }
 import locale
 import extra/data_table
+import ../../share/sides { start_slot }
 import ../../src/case { Question }
 import ../../src/games { Summary }
 import ../../src/ledger { Entry, Turn }
@@ -18,22 +19,22 @@ pub TurnRow is fields.Fields
 
 pub view LedgerTable(game: Summary, turns: List<Turn>) {
   live columns = [
-    data_table.column("index", "Turn", cell_class: "move"),
-    data_table.column("noted", "Move", has_data: false),
+    data_table.column("turn", "Turn", has_data: false),
+    data_table.column("noted", "Move", cell_class: "card-top", has_data: false),
     data_table.column("arrival", "Received", has_data: false),
     data_table.column("postmark", "Posted", has_data: false),
     data_table.column("thinking", "Days thinking", numeric: true, has_data: false),
-    data_table.column("total", "Total", numeric: true, has_data: false),
+    data_table.column("total", "Total", numeric: true, cell_class: "wide-only", has_data: false),
     data_table.column("mail", "Days in the mail", numeric: true, has_data: false),
   ]
-  live rows = List.filled_by(turns.size, index => TurnRow { index })
-  live table = data_table.table(@rows, row => "{row.index}", @columns, default_sort: "-index")
+  live rows = List.filled_by(turns.size, index => TurnRow { index }).reversed()
+  live table = data_table.table(@rows, row => "{row.index}", @columns)
 
   <data_table.Table table={@table} label="Dates" class="ledger">
     view cell(row, field) {
       turn = turns.get(row.index) else return
       match field {
-        "index" => <span class="with-icon">
+        "turn" => <span class="with-icon">
           <SideMark side={turn.side}/>
           "{turn.move}. {summaries.name(game, turn.side)}"
         </span>
@@ -85,8 +86,12 @@ view DateCell(game: Summary, entry: Entry) {
     for i, date in entry.earlier key i { <del>{locale.date(date, :month_and_day)}</del> }
     match entry.date {
       some(date) => <span>{locale.date(date)}</span>
+      none if entry.slot == game.next_slot and game.outcome is none => <span class="muted">
+        "Not yet"
+      </span>
       none => <span class="muted">"–"</span>
     }
+    if entry.slot == start_slot { <small class="muted">"(the start)"</small> }
     if entry.is_disputed { <span class="badge warning">"In dispute"</span> }
     if entry.is_settled { <span class="badge">"Ruled"</span> }
     if entry.may_question {

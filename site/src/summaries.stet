@@ -70,10 +70,11 @@ pub fn status(game: Summary) -> Text {
   }
 }
 
-// Names the date in a slot by its letter, as in "the arrival of Ann's move 3".
+// Names the date in a slot, as in "the day that move 3 reached Bo".
 pub fn date_name(game: Summary, slot: Int) -> Text {
-  (event, posted_in) = if is_postmark(slot) { ("postmark", slot) } else { ("arrival", slot - 1) }
-  "the {event} of {name(game, side_at(posted_in))}'s move {move_at(posted_in)}"
+  owner = name(game, side_at(slot))
+  if is_postmark(slot) { return "the day that {owner} posted move {move_at(slot)}" }
+  "the day that move {move_at(slot - 1)} reached {owner}"
 }
 
 pub fn time_left(clock: Reading) -> Text {

@@ -14,7 +14,7 @@ pub fn days_ago(count: Int) -> Text {
 
 pub fn terms(agreed: Terms) -> Text {
   format = if agreed.format is :double { "Double round robin" } else { "Round robin" }
-  "{format} · {days(agreed.allowance)} for every ten moves"
+  "{format} · {days(agreed.allowance)} per ten moves"
 }
 
 pub fn places(listing: Listing) -> Text {

@@ -41,8 +41,8 @@ The brief is silent on these. Each line says what the program does for now.
 | A visitor | The sign-in form | Creates an account |
 | Anyone who is signed in | Every table, whose letter each game is waiting for, and each game's dates, clocks and opened moves | Enters tournaments |
 | A game's two players | Each other's postal address while it's in play, and what was written in its disputes | Log and correct their own dates, question the other's, claim on time, resign and agree a draw |
-| A director | What was written in their tournaments' disputes, and everyone's email address | Opens and starts tournaments, rules in their own, and invites or disables players |
-| An admin | The same as a director | The same, and gives out roles and hands a tournament to another director |
+| A director | What was written in their tournaments' disputes, and everyone's email address | Opens and starts tournaments, rules in their own, and invites players |
+| An admin | The same as a director | The same, and gives out roles, disables accounts, and hands a tournament that they aren't playing in to another director |
 
 - Nobody else sees a postal address, not even a director or an admin.
 - A move that's noted with a postmark is hidden from all but its sender until the letter has arrived

@@ -48,6 +48,19 @@ pub fn tournament_to_leave(db: State, user: User, id: Str, player_id: Str) -> To
   if player_id == user.id { tournament(db, id) } else { tournament_to_direct(db, user, id) }
 }
 
+pub fn may_hand_over(user: User, saved: Tournament) -> Bool {
+  is_admin(user) and not saved.entrants.has(user.id)
+}
+
+pub fn tournament_to_hand_over(db: State, user: User, id: Str) -> Tournament {
+  saved = tournament(db, id)
+  if not may_hand_over(user, saved) {
+    fail calls.forbidden("Only an admin who isn't playing in a tournament can change its director.")
+  }
+
+  saved
+}
+
 // ## Games
 
 // Everyone who is signed in may see every game's dates.

@@ -8,6 +8,7 @@ import ./dates
 import ./desk
 import ./entries
 import ./games
+import ./handover
 import ./moves
 import ./pairings
 import ./people
@@ -35,6 +36,7 @@ pub fn add(edit router: backend.Router) {
   desk.add_routes(edit router)
   entries.add_routes(edit router)
   games.add_routes(edit router)
+  handover.add_routes(edit router)
   moves.add_routes(edit router)
   pairings.add_routes(edit router)
   people.add_routes(edit router)

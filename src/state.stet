@@ -128,6 +128,14 @@ pub State is saved_state.Stored {
       tx.keeps_rule("a tournament's terms are fixed, and so is its field once it starts", is_fixed)
     proved require kept_field
 
+    same_director = tournaments.all_changes(before.tournaments, (_, was, now) => {
+      tournament_rules.keeps_director(was, now, tx.user_id, is_admin: tx.role >= Role.admin.rank())
+    })
+
+    kept_director =
+      tx.keeps_rule("only an admin who isn't playing changes a director", same_director)
+    proved require kept_director
+
     is_paired = games.all_changes(before.games, (_, was, now) => {
       game = now else return true
       was is not none

@@ -7,7 +7,12 @@ import ./tournaments { spring_open }
 // Returns the rule that `user_id` would break by making this edit, or none if it's allowed. Dora is
 // the only director, and it is day 40.
 pub fn broken_rule(user_id: Str, before: State, make_edit: fn(edit State)) -> Text? {
-  role = if user_id == "dora" { Role.director } else { Role.player }
+  role: Role = match user_id {
+    "dora" => :director
+    "admin" => :admin
+    else => :player
+  }
+
   var after = copy before, tx = saved_state.fake_tx(user_id, day(40).start_of_day(), role.rank())
   make_edit(edit after)
   saved_state.run_rules(before, after, edit tx)
@@ -90,4 +95,13 @@ test "only its director pairs a tournament's entrants, as it starts" {
     Game { ..new_game(), dates: [day(0), day(1)] },
   )
   expect broken_rule("dora", before, db => db.games.put("1", wrong)) is not none
+}
+
+test "only an admin who isn't playing changes a director" {
+  (was, with_admin) = (with_entrants(["ann"]), with_entrants(["admin"]))
+  expect tournament_rule("admin", was, Tournament { ..was, director_id: "ed" }) is none
+  expect tournament_rule(each("dora", "ed"), was, Tournament { ..was, director_id: "ed" })
+    is not none
+  expect tournament_rule("admin", with_admin, Tournament { ..with_admin, director_id: "ed" })
+    is not none
 }

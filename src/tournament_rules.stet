@@ -22,6 +22,12 @@ pub fn keeps_terms_and_field(was: Tournament?, now: Tournament?) -> Bool {
       or (changed.start == earlier.start and changed.entrants == earlier.entrants))
 }
 
+pub fn keeps_director(was: Tournament?, now: Tournament?, user_id: Str, is_admin: Bool) -> Bool {
+  changed = now else return true
+  earlier = was else return changed.director_id == user_id
+  changed.director_id == earlier.director_id or (is_admin and not earlier.entrants.has(user_id))
+}
+
 // `was` is the new game's tournament, from before the change.
 pub fn may_pair(was: Tournament?, game: Game, user_id: Str) -> Bool {
   earlier = was else return false

@@ -17,6 +17,7 @@ pub data Listing {
   is_entered: Bool,
   is_directing: Bool,
   may_enter: Bool,
+  may_hand_over: Bool,
 }
 
 // Gives the newest first.
@@ -41,13 +42,14 @@ fn listing(db: State, user: User, id: Str, saved: Tournament) -> Listing {
     is_entered,
     is_directing: access.directs(user, saved),
     may_enter: has_room and not is_entered and saved.director_id != user.id,
+    may_hand_over: access.may_hand_over(user, saved),
   }
 }
 
 // Whoever opens a tournament directs it.
-export mutation open(director: Staff, edit db: State, edit tx: Tx, terms: Terms) -> Text {
+export mutation open(_: Staff, edit db: State, edit tx: Tx, terms: Terms) -> Text {
   id = tx.new_id()
-  db.tournaments.insert(id, Tournament { terms, director_id: director.id })
+  db.tournaments.insert(id, Tournament { terms, director_id: tx.user_id })
   id
 }
 

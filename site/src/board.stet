@@ -29,7 +29,7 @@ pub fn follow(turns: [Turn], typed: Str) -> Diagram? {
   diagram
 }
 
-fn advance(diagram: Diagram, turn: Turn, text: Str) -> Diagram {
+fn advance(take diagram: Diagram, turn: Turn, text: Str) -> Diagram {
   move_name = "{turn.move}{if turn.side is :white { "." } else { "…" }} {text.trim()}"
   (last, next) = notation.read(diagram.position, text)
     else return Diagram { ..diagram, gap: "{move_name} isn't a clear, legal move here." }

@@ -7,6 +7,7 @@ import ../../src/tournaments
 import ./crosstable { Crosstable }
 import ./entries { Entries }
 import ./games_table { GamesTable }
+import ./handover_button { HandoverButton }
 import ./layout { Shell }
 import ./wording
 
@@ -21,6 +22,7 @@ view TournamentScreen(id: Text) at "/tournaments/{id}" in Shell {
       <h1>{@listing.terms.name}</h1>
       <p>"{wording.terms(@listing.terms)} · Directed by {@listing.director}"</p>
     </hgroup>
+    if @listing.may_hand_over { <HandoverButton tournament_id={id}/> }
   </header>
   if @listing.start is none {
     <Entries listing={@listing}/>

@@ -30,7 +30,8 @@ test "a game keeps its players, its start and its allowance" {
 
   var before = State {}
   before.games.put("1", new_game())
-  expect broken_rule("dora", before, db => db.games.remove("1")) == rule
+  expect broken_rule("dora", before, db => db.games.remove("1"))
+    == "a game is made by its director at the start, and never removed"
 }
 
 test "players enter only their own dates" {

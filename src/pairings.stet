@@ -11,6 +11,10 @@ import ./tournaments { Listing }
 // Returns each game's White and Black. Whoever entered first has White if an even number of people
 // entered between them, which gives everyone as many of each color as can be.
 pub fn pair(entrants: [Text], format: Format) -> List<(Text, Text)> {
+  claim every (white, black) in result {
+    white != black and entrants.has(white) and entrants.has(black)
+  }
+
   var pairs = List<(Text, Text)>()
   for i, white in entrants {
     for j, black in entrants {

@@ -8,10 +8,10 @@ import server/saved_state
 import server/store
 import ../share/sides { side_at }
 import ./game { Game }
-import ./game_rules
+import ./game_rules { GameEdit }
 import ./roles { Role }
 import ./tournament { Tournament }
-import ./tournament_rules
+import ./tournament_rules { TournamentEdit }
 
 // A form shows the message that follows each `where`.
 pub type UserName = Text
@@ -45,13 +45,11 @@ pub data GameIndexes {
 pub GameIndexes is store.Indexes<Text, Game> {
   fn add_keys(edit self, _id: Text, game: Game) {
     @tournament.add(game.tournament_id)
-    if game.outcome is none { @in_play.add(game.tournament_id) }
-    if game.outcome is none and (game.has_dispute() or game.has_claim()) {
-      @has_case.add(game.tournament_id)
-    }
-
     @player.add(game.white_id)
     @player.add(game.black_id)
+    if game.outcome is not none { return }
+    @in_play.add(game.tournament_id)
+    if game.has_dispute() or game.has_claim() { @has_case.add(game.tournament_id) }
   }
 }
 
@@ -95,153 +93,117 @@ pub State is saved_state.Stored {
   keeps_jobs = true
   staff_role = Role.director.rank()  // The lowest rank for an export that takes `Staff`.
 
-  // This runs after every change. If a rule is broken, nothing is saved.
+  // This runs after every change, and if a rule is broken, nothing is saved. It's also proved that
+  // no mutation can break a rule that's followed by `proved require`.
   fn rules(before: State, after: State, edit tx: saved_state.Tx) {
-    State { names, addresses, zones, tournaments, games, moves } = after
-    is_director = tx.role >= Role.director.rank()
+    State { names, addresses, zones, tournaments: _, games, moves } = after
 
-    only_own_name = names.all_changes(before.names, (member_id, _, _) => member_id == tx.user_id)
-    tx.guard_rule("only a director can set someone else's name", only_own_name or is_director)
+    own_name = names.all_changes(before.names, (id, _, _) => id == tx.user_id)
+    tx.guard_rule(
+      "only a director can set someone else's name",
+      own_name or tx.role >= Role.director.rank(),
+    )
 
-    only_own_profile = addresses.all_changes(before.addresses, (id, _, _) => id == tx.user_id)
+    profiles = addresses.all_changes(before.addresses, (id, _, _) => id == tx.user_id)
       and zones.all_changes(before.zones, (id, _, _) => id == tx.user_id)
-    kept_profiles = tx.keeps_rule("only its owner sets an address or a time zone", only_own_profile)
+    kept_profiles = tx.keeps_rule("only its owner sets an address or a time zone", profiles)
     proved require kept_profiles
 
-    opened_by_director =
-      tournaments.all_changes(before.tournaments, (_, was, _) => { was is not none or is_director })
-    tx.guard_rule("only a director opens a tournament", opened_by_director)
-
-    only_own_entry = tournaments.all_changes(before.tournaments, (_, was, now) => {
-      tournament_rules.only_enters_self(was, now, tx.user_id)
-        and tournament_rules.only_withdraws_self(was, now, tx.user_id)
-    })
-
-    kept_entries = tx.keeps_rule("a player enters and withdraws only themselves", only_own_entry)
+    entries = tournament_edits(before, after, tx, it => it.has_only_own_entry())
+    kept_entries = tx.keeps_rule("a player enters and withdraws only themselves", entries)
     proved require kept_entries
 
-    is_fixed = tournaments.all_changes(before.tournaments, (_, was, now) => {
-      tournament_rules.keeps_terms_and_field(was, now)
-    })
-
-    kept_field =
-      tx.keeps_rule("a tournament's terms are fixed, and so is its field once it starts", is_fixed)
+    field = tournament_edits(before, after, tx, it => it.keeps_terms_and_field())
+    kept_field = tx.keeps_rule("terms are fixed, and so is a field once it starts", field)
     proved require kept_field
 
-    same_director = tournaments.all_changes(before.tournaments, (_, was, now) => {
-      tournament_rules.keeps_director(was, now, tx.user_id, is_admin: tx.role >= Role.admin.rank())
-    })
-
-    kept_director =
-      tx.keeps_rule("only an admin who isn't playing changes a director", same_director)
+    director = tournament_edits(before, after, tx, it => it.has_right_director())
+    kept_director = tx.keeps_rule("only an admin who isn't playing changes a director", director)
     proved require kept_director
 
     is_paired = games.all_changes(before.games, (_, was, now) => {
-      game = now else return true
+      game = now else return false
       was is not none
         or tournament_rules.may_pair(before.tournaments.get(game.tournament_id), game, tx.user_id)
     })
 
-    tx.guard_rule("only its director pairs a tournament's entrants, as it starts", is_paired)
+    kept_games =
+      tx.keeps_rule("a game is made by its director at the start, and never removed", is_paired)
+    proved require kept_games
 
-    same_pairing = games.all_changes(before.games, (_, was, now) => {
-      was is not some(earlier) or (now is some(game) and game_rules.keeps_pairing(earlier, game))
-    })
-
-    kept_pairing =
-      tx.keeps_rule("a game keeps its players, its start and its allowance", same_pairing)
+    pairing = game_edits(before, after, tx, it => it.keeps_pairing())
+    kept_pairing = tx.keeps_rule("a game keeps its players, its start and its allowance", pairing)
     proved require kept_pairing
 
-    own_dates = all_edits(
-      before,
-      after,
-      (was, now) => game_rules.only_own_dates(
-        was,
-        now,
-        tx.user_id,
-        is_directing: before.is_directing(tx, was),
-      ),
-    )
+    own_dates = game_edits(before, after, tx, it => it.has_only_own_dates())
     kept_own_dates = tx.keeps_rule("players enter only their own dates", own_dates)
     proved require kept_own_dates
 
-    past_dates = all_edits(before, after, (was, now) => {
-      white_today = before.today_for(was.white_id, tx.now)
-      game_rules.has_no_future_dates(was, now, white_today, before.today_for(was.black_id, tx.now))
+    past_dates = game_edits(before, after, tx, it => {
+      white_today = before.today_for(it.was.white_id, tx.now)
+      it.has_no_future_dates(white_today, before.today_for(it.was.black_id, tx.now))
     })
 
     kept_past_dates = tx.keeps_rule("nobody logs a day that hasn't come", past_dates)
     proved require kept_past_dates
 
-    on_record = all_edits(before, after, (was, now) => game_rules.records_each_change(was, now))
-    kept_record = tx.keeps_rule("no date is erased, and every change is on record", on_record)
+    record = game_edits(before, after, tx, it => it.records_each_change())
+    kept_record = tx.keeps_rule("no date is erased, and every change is on record", record)
     proved require kept_record
 
-    fair_cases = all_edits(before, after, (was, now) => {
-      game_rules.only_own_part_in_cases(
-        was,
-        now,
-        tx.user_id,
-        is_directing: before.is_directing(tx, was),
-      )
-    })
-
-    kept_cases = tx.keeps_rule(
-      "a player raises a case, their opponent answers, and the director rules",
-      fair_cases,
-    )
+    cases = game_edits(before, after, tx, it => it.has_only_own_part_in_cases())
+    kept_cases =
+      tx.keeps_rule("a player raises a case, their opponent answers, and the director rules", cases)
     proved require kept_cases
 
-    fair_claims = all_edits(before, after, (was, now) => {
-      game_rules.has_only_fair_claims(was, now, before.today_in(was, tx.now))
-    })
-
-    kept_claims =
-      tx.keeps_rule("a claim on time needs an overstep, and no date in dispute", fair_claims)
+    claims =
+      game_edits(before, after, tx, it => it.has_only_fair_claims(before.today_in(it.was, tx.now)))
+    kept_claims = tx.keeps_rule("a claim on time needs an overstep, and no date in dispute", claims)
     proved require kept_claims
 
-    own_offer =
-      all_edits(before, after, (was, now) => game_rules.only_own_offer(was, now, tx.user_id))
-    kept_offers = tx.keeps_rule("nobody offers a draw for someone else", own_offer)
+    offers = game_edits(before, after, tx, it => it.has_only_own_offer())
+    kept_offers = tx.keeps_rule("nobody offers a draw for someone else", offers)
     proved require kept_offers
 
-    fair_ending = all_edits(before, after, (was, now) => {
-      today = before.today_in(was, tx.now)
-      game_rules.ends_fairly(
-        was,
-        now,
-        tx.user_id,
-        today,
-        is_directing: before.is_directing(tx, was),
-      )
-    })
+    endings = game_edits(before, after, tx, it => it.ends_fairly(before.today_in(it.was, tx.now)))
+    kept_endings = tx.keeps_rule("a game only ends in a way that the rules allow", endings)
+    proved require kept_endings
 
-    kept_ending = tx.keeps_rule("a game only ends in a way that the rules allow", fair_ending)
-    proved require kept_ending
-
-    is_final = games.all_old_rows(before.games, game => game.outcome is none)
-    kept_results = tx.keeps_rule("a finished game never changes", is_final)
+    results = games.all_old_rows(before.games, game => game.outcome is none)
+    kept_results = tx.keeps_rule("a finished game never changes", results)
     proved require kept_results
 
-    own_moves = moves.all_changes(before.moves, ((game_id, slot), _, _) => {
+    notes = moves.all_changes(before.moves, ((game_id, slot), _, _) => {
       games.get(game_id) is some(game) and game_rules.may_note_move(game, slot, tx.user_id)
     })
 
-    kept_moves = tx.keeps_rule("only a letter's sender notes its move", own_moves)
-    proved require kept_moves
+    kept_notes = tx.keeps_rule("only a letter's sender notes its move", notes)
+    proved require kept_notes
   }
 }
 
-// Whether `rule` allows each edit to a game, given the game as it was and as it is now.
-fn all_edits(before: State, after: State, rule: fn(Game, Game) -> Bool) -> Bool {
-  after.games.all_changes(before.games, (_, was, now) => match (was, now) {
-    (some(earlier), some(game)) => rule(earlier, game)
-    else => true
+// Whether `rule` allows all that this change does to tournaments.
+fn tournament_edits(
+  before: State,
+  after: State,
+  tx: saved_state.Tx,
+  rule: fn(TournamentEdit) -> Bool,
+) -> Bool {
+  after.tournaments.all_changes(before.tournaments, (_, was, now) => {
+    rule(TournamentEdit { was, now, user_id: tx.user_id, rank: tx.role })
   })
 }
 
-// Whether this change is being made by the game's director.
-fn State.is_directing(self, tx: saved_state.Tx, game: Game) -> Bool {
-  tx.role >= Role.director.rank()
-    and @tournaments.get(game.tournament_id)?.director_id == tx.user_id
+// Whether `rule` allows all that this change does to the games that were already there.
+fn game_edits(before: State, after: State, tx: saved_state.Tx, rule: fn(GameEdit) -> Bool) -> Bool {
+  after.games.all_changes(before.games, (_, old_game, new_game) => {
+    (some(was), some(now)) = (old_game, new_game) else return true
+    director_id = before.tournaments.get(was.tournament_id)?.director_id
+    rule(GameEdit {
+      was,
+      now,
+      user_id: tx.user_id,
+      is_director: director_id == tx.user_id and tx.role >= Role.director.rank(),
+    })
+  })
 }

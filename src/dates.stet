@@ -104,4 +104,4 @@ fn too_late(slot: Size, latest: Str) -> Text {
   }
 }
 
-fn spelled(date: Date) -> Text { zone.format("%b %-d, %Y", date.start_of_day()) }
+pub fn spelled(date: Date) -> Text { zone.format("%b %-d, %Y", date.start_of_day()) }

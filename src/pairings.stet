@@ -3,7 +3,9 @@ import calls { Seen }
 import time { Date, days_between }
 import server/backend { Tx, User }
 import ./access
+import ./dates
 import ./game { Game }
+import ./news
 import ./state { State }
 import ./tournament { Format }
 import ./tournaments { Listing }
@@ -55,6 +57,7 @@ export mutation start(
     })
   }
 
+  news.tell_of_start(edit tx, id, saved, dates.spelled(first_day))
   saved.start = first_day
   db.tournaments.put(id, saved)
 }

@@ -8,6 +8,7 @@ import ./case { Case, Question, Remark, Ruling, Verdict, Words }
 import ./cases { CaseFile }
 import ./dates
 import ./game { Correction, Game }
+import ./news
 import ./state { State }
 
 // `seen` is the date as the player saw it, since its owner may have corrected it meanwhile.
@@ -33,6 +34,7 @@ export mutation raise(
     words: Words { statement },
   })
 
+  news.tell_of_game(db, edit tx, id, game, "has questioned a date")
   db.games.put(id, game)
 }
 
@@ -66,6 +68,7 @@ export mutation rule(
   game.cases[number].words.reasons = reasons
   game.cases[number].status =
     :ruled(Ruling { verdict, date: game.dates.get(slot), director_id: user.id, made_on })
+  news.tell_of_game(db, edit tx, id, game, "has ruled on a date")
   db.games.put(id, game)
 }
 

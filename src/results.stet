@@ -5,11 +5,13 @@ import ../share/sides { Side }
 import ./access
 import ./case { Remark }
 import ./game { Ending, Game, Outcome }
+import ./news
 import ./state { State }
 
 // A player who has been checkmated resigns too.
 export mutation resign(user: User, edit db: State, edit tx: Tx, id: Text) {
   (game, side) = access.game_to_play(db, user, id)
+  news.tell_of_game(db, edit tx, id, game, "has resigned")
   finish(edit db, tx.now, id, game, side.other(), :resignation)
 }
 
@@ -34,6 +36,7 @@ export mutation accept_draw(user: User, edit db: State, edit tx: Tx, id: Text) {
     fail calls.invalid("Your opponent isn't offering a draw now.")
   }
 
+  news.tell_of_game(db, edit tx, id, game, "has agreed to a draw")
   finish(edit db, tx.now, id, game, none, :agreement)
 }
 
@@ -47,6 +50,7 @@ export mutation adjudicate(
   reasons: Remark,
 ) {
   game = access.game_to_direct(db, user, id)
+  news.tell_of_game(db, edit tx, id, game, "has adjudicated the game")
   finish(edit db, tx.now, id, game, winner_by(award), :adjudication(reasons))
 }
 

@@ -10,6 +10,7 @@ import ./entries
 import ./games
 import ./handover
 import ./moves
+import ./news
 import ./pairings
 import ./people
 import ./profile
@@ -50,6 +51,7 @@ pub fn add(edit router: backend.Router) {
   backend.add_sign_out(edit router, database)
   router.background(() => account_mail.send_codes(database))
   router.background(() => account_mail.send_links(database))
+  router.background(() => news.send_all())
 }
 
 // Says who sent each request.

@@ -5,6 +5,7 @@ import ./access
 import ./case { Case, Remark, Ruling, Verdict, Words }
 import ./cases { CaseFile }
 import ./game { Outcome }
+import ./news
 import ./state { State }
 
 export mutation raise(user: User, edit db: State, edit tx: Tx, id: Text, statement: Remark?) {
@@ -22,6 +23,7 @@ export mutation raise(user: User, edit db: State, edit tx: Tx, id: Text, stateme
     words: Words { statement },
   })
 
+  news.tell_of_game(db, edit tx, id, game, "has claimed a win on time")
   db.games.put(id, game)
 }
 
@@ -51,5 +53,6 @@ export mutation rule(
   made_on = db.today_for(user.id, tx.now)
   game.cases[number].words.reasons = reasons
   game.cases[number].status = :ruled(Ruling { verdict, date: none, director_id: user.id, made_on })
+  news.tell_of_game(db, edit tx, id, game, "has {verdict.name} the claim on time")
   db.games.put(id, game)
 }

@@ -1,0 +1,74 @@
+// Email about what can't wait for someone's next visit. Weeks may pass between a postal player's
+// letters, and they could otherwise lose a game without hearing of the claim.
+import error
+import json { Json }
+import smtp
+import server/backend { Tx }
+import server/jobs
+import server/mail
+import ./account { name_of }
+import ./game { Game }
+import ./mail_settings { Mailer }
+import ./state { State, database }
+import ./tournament { Tournament }
+
+type Topic = game(Text) | tournament(Text)
+
+Topic is Json { is_saved = true }
+
+// It links to the details, so that nothing private is in the mail.
+data Notice { user_id: Text, subject: Text, topic: Topic }
+
+Notice is Json { is_saved = true }
+
+data Notices {}
+
+Notices is jobs.Queue {
+  name = "notices"
+  Value = Notice
+}
+
+pub fn tell_of_start(edit tx: Tx, id: Str, started: Tournament, first_day: Str) {
+  for user_id in started.entrants {
+    subject = "{started.terms.name} starts on {first_day}"
+    Notices {}.add(edit tx, user_id, Notice { user_id, subject, topic: :tournament(id) })
+  }
+}
+
+// Tells a game's players and its director what one of them has just done, as in "has resigned".
+pub fn tell_of_game(db: State, edit tx: Tx, id: Str, game: Game, deed: Str) {
+  title = "{name_of(db, game.white_id)} – {name_of(db, game.black_id)}"
+  subject = "{title}: {name_of(db, tx.user_id)} {deed}"
+  for user_id in [game.white_id, game.black_id, db.tournament_of(game).director_id] {
+    if user_id != tx.user_id {
+      Notices {}.add(edit tx, user_id, Notice { user_id, subject, topic: :game(id) })
+    }
+  }
+}
+
+// Sends the notices until the server stops. account_mail.stet logs what's wrong with the settings.
+pub fn send_all() {
+  (mailer, site_url) = (mail_settings.mailer(), mail_settings.site_url()) catch _ { return }
+  Notices {}.run_calls(database, :one_peer, job => send(mailer, site_url, job))
+}
+
+fn send(mailer: Mailer, site_url: Href, job: jobs.Job<Notice>) {
+  notice = job.value
+  member = database.members().get(notice.user_id) else return
+  if member.disabled { return }
+  address =
+    smtp.Address.parse_international(member.name) else fail jobs.give_up(error.other("bad address"))
+  link: Href = match notice.topic {
+    :game(id) => "{site_url}/games/{id}"
+    :tournament(id) => "{site_url}/tournaments/{id}"
+  }
+
+  message = smtp.Mail {
+    sender: smtp.Mailbox { name: "Postal Chess Timekeeper", address: mailer.sender },
+    to: [smtp.Mailbox { name: "", address }],
+    subject: notice.subject,
+    text: "{notice.subject}.\n\n{link}\n",
+  }
+
+  jobs.require_sent(mail.try_send_smtp(mailer.relay, job.idempotency_key, message))
+}

@@ -1,0 +1,71 @@
+import calls { Edit }
+import server/scenarios { Checkpoint, checkpoint, kill, start, wait }
+import ./account { email_of }
+import ./club { started_club }
+import ./main { play }
+import ./profile { Profile }
+import ./questions { question }
+import ./results
+import ./time_claims { claim_win, club_with_bo_late, rule_on_claim }
+
+with scenarios
+
+// The first line of each mail that this person has been sent.
+fn news_for(name: Str, since: Checkpoint) -> List<Text> {
+  wait(30s)
+  since.outgoing_calls("MAIL {email_of(name)}").map(sent => Text(sent.body.lines()[0]))
+}
+
+test "every entrant hears that a tournament starts" {
+  play(() => {
+    since = checkpoint()
+    _ = started_club()
+    expect news_for(each("Ann", "Bo", "Cy"), since).last() == "Spring Open starts on Mar 1, 2027."
+  })
+}
+
+test "the opponent and the director hear of a claim, and both players of the ruling" {
+  play(() => {
+    (club, since) = (club_with_bo_late(), checkpoint())
+    claim_win(club, club.ann)
+    wait(30s)
+    rule_on_claim(club, :upheld)
+    (claimed, ruled) =
+      ("Ann – Bo: Ann has claimed a win on time.", "Ann – Bo: Dora has upheld the claim on time.")
+    expect news_for("Bo", since) == [claimed, ruled]
+    expect news_for("Dora", since) == [claimed] and news_for("Ann", since) == [ruled]
+    expect news_for("Cy", since).is_empty()
+  })
+}
+
+test "a notice links to its game, keeps the words out, and outlasts a crash" {
+  play(() => {
+    club = started_club()
+    club.log([0])
+    wait(30s)
+    since = checkpoint()
+    question(club, club.bo, 1)
+    kill()
+    start([])
+    wait(1m)
+    sent = since.outgoing_calls("MAIL ann@example.com")
+    expect sent.last()?.body.words().list().join(" ")
+      == "Ann – Bo: Bo has questioned a date. https://app.example/games/{club.game_id}"
+  })
+}
+
+test "a line break in a name doesn't stop the mail" {
+  play(() => {
+    club = started_club()
+    saved = club.ann.send(Server.profile.mine())
+    _ = club.ann.send(Server.profile.update(Edit.of(saved, Profile {
+      ..saved,
+      name: "Ann\r\nBcc: x@example.com",
+    })))
+
+    wait(30s)
+    since = checkpoint()
+    club.ann.send(Server.results.resign(club.game_id))
+    expect news_for("Bo", since).size == 1
+  })
+}

@@ -4,6 +4,7 @@ import ./clock { day }
 import ./club { started_club, wait_days }
 import ./main { play }
 import ./profile { set_profile }
+import ./games
 
 with scenarios
 
@@ -97,6 +98,21 @@ test "a postmark that's sent from two devices at once is logged once" {
     expect replies.count(reply => reply.contains("You've already logged that date.")) == 1
     expect club.summary().next_slot == 2
     expect club.ann.send(Server.dates.log(club.game_id, 4, day(0))) fails e and e.kind is :invalid
+  })
+}
+
+test "a postmark is saved once with its move, even if the server crashes or its disk fails" {
+  set_time_limit(2m)
+  play(() => {
+    club = started_club()
+    (same_call, logging) = (
+      club.ann.with_header("idempotency-key", "first"),
+      Server.dates.log(club.game_id, 1, day(0), "e4"),
+    )
+    _ = simulate(() => same_call.post_call(logging))
+    same_call.send(logging)
+    game = club.ann.send(Server.games.one(club.game_id))
+    expect game.summary.next_slot == 2 and game.turns[0].noted == "e4"
   })
 }
 

@@ -8,12 +8,21 @@
   --font-typed: "Courier Prime", "Courier New", "Liberation Mono", monospace;
   --font-size: 15px;
   --radius: 6px;
-  --paper: light-dark(#fffdf7, #221f1b);
-  --background: light-dark(#f9f5ec, #151311);
-  --airmail-red: light-dark(#b8322f, #ec8580);
-  --airmail-blue: light-dark(#1f4788, #8fb2ea);
+  --paper: #fffdf7;
+  --background: #f9f5ec;
+  --airmail-red: #b8322f;
+  --airmail-blue: #1f4788;
   --airmail: repeating-linear-gradient(-45deg,
     #c23b37 0 14px, #fffdf7 14px 24px, #28549c 24px 38px, #fffdf7 38px 48px);
+}
+
+@media screen and (prefers-color-scheme: dark) {
+  :root {
+    --paper: #221f1b;
+    --background: #151311;
+    --airmail-red: #ec8580;
+    --airmail-blue: #8fb2ea;
+  }
 }
 
 h1 { font-size: 2rem }
@@ -83,7 +92,7 @@ fieldset[name=code] { display: contents }
 .gauge { height: 0.45rem; overflow: hidden; border-radius: 1rem; background: var(--muted) }
 .gauge > div { height: 100%; background: currentColor }
 .gauge.calm { color: var(--airmail-blue) }
-.side-mark { display: inline-block; flex: none; width: 0.85em; height: 0.85em; border: 1.5px solid light-dark(#33302b, #a8a196); border-radius: 50%; background: white }
+.side-mark { display: inline-block; flex: none; width: 0.85em; height: 0.85em; border: 1.5px solid var(--muted-foreground); border-radius: 50%; background: white }
 .side-mark.black { background: #23211e }
 
 /* Where the days went */
@@ -92,7 +101,7 @@ fieldset[name=code] { display: contents }
 .ribbon figcaption { color: var(--muted-foreground); font-size: 0.9rem; --gap: 0.25rem 1.5rem }
 .ribbon i { width: 0.9rem; height: 0.9rem; border: 1px solid var(--input); border-radius: 2px }
 .ribbon .white { background: #e3b965 }
-.ribbon .black { background: light-dark(#243655, #5f86c9) }
+.ribbon .black { background: var(--airmail-blue) }
 .ribbon .mail { background: repeating-linear-gradient(-45deg, var(--paper) 0 4px, var(--border) 4px 6px) }
 .entry { display: inline-flex; flex-wrap: wrap; gap: 0 0.4rem; align-items: center }
 .entry del { color: var(--muted-foreground) }

@@ -11,9 +11,7 @@ import ./club { started_club, wait_days }
 import ./dates
 import ./entries { own_id, player }
 import ./games
-import ./handover
 import ./main { play }
-import ./moves
 import ./pairings { start_on }
 import ./people { invited }
 import ./profile { Profile, set_profile }

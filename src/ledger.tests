@@ -51,3 +51,14 @@ test "a player corrects their own date, and the old one stays in view" {
     expect club.open_game(club.ann).texts(css(".ledger del")) == ["Mar 8"]
   })
 }
+
+test "a long game's first moves are on the ledger's next page" {
+  play(() => {
+    club = started_club()
+    club.log(List.filled(52, 0))
+    tab = club.open_game(club.cy)
+    expect column(tab, ".ledger", 1)[0] == "14. Ann"
+    tab.click("Next page")
+    expect column(tab, ".ledger", 1) == ["1. Bo", "1. Ann"]
+  })
+}

@@ -1,5 +1,5 @@
 // The ways for a game to end other than on time.
-import calls
+import calls { Seen }
 import server/backend { Tx, User }
 import ../share/sides { Side }
 import ./access
@@ -40,16 +40,22 @@ export mutation accept_draw(user: User, edit db: State, edit tx: Tx, id: Text) {
   finish(edit db, tx.now, id, game, none, :agreement)
 }
 
-// For a game that the players can't finish, as when one of them has left.
+// For a game that the players can't finish, as when one of them has left. `seen_slot` stops it
+// if they turn out to be playing after all.
 export mutation adjudicate(
   user: User,
   edit db: State,
   edit tx: Tx,
   id: Text,
+  seen_slot: Seen<Size>,
   award: Award,
   reasons: Remark,
 ) {
   game = access.game_to_direct(db, user, id)
+  seen_slot.check_unchanged(
+    game.dates.size,
+    "A date has just been logged in this game. Look again first.",
+  )
   news.tell_of_game(db, edit tx, id, game, "has adjudicated the game")
   finish(edit db, tx.now, id, game, winner_by(award), :adjudication(reasons))
 }

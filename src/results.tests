@@ -88,7 +88,7 @@ test "only the director adjudicates, and only a player resigns or offers a draw"
   play(() => {
     club = started_club()
     id = club.game_id
-    expect club.ann.send(Server.results.adjudicate(id, :white, "Mine.")) fails e
+    expect club.ann.send(Server.results.adjudicate(id, Seen.of(1), :white, "Mine.")) fails e
       and e.kind is :forbidden
     for call in [
       Server.results.resign(id),
@@ -105,5 +105,15 @@ test "only the director adjudicates, and only a player resigns or offers a draw"
     tab.type("Your reasons, which everyone can read", "Ann has withdrawn.")
     tab.click("End the game")
     expect tab.is_visible("Bo won by adjudication") and tab.is_visible("Ann has withdrawn.")
+  })
+}
+
+test "a game isn't adjudicated from a screen that's behind its dates" {
+  play(() => {
+    club = started_club()
+    club.log([0])
+    expect club.dora.send(
+      Server.results.adjudicate(club.game_id, Seen.of(1), :black, "Ann is silent.")
+    ) fails e and e.message.contains("has just been logged")
   })
 }

@@ -1,3 +1,4 @@
+import calls
 import test_tabs { css }
 import server/scenarios { wait }
 import ../share/sides { Side }
@@ -69,7 +70,7 @@ test "the table follows the results, and names the winner at the end" with scena
     expect tab.texts(css(".rank")) == ["1", "1", "1"]
 
     club.ann.send(Server.results.resign(games[0].id))
-    club.dora.send(Server.results.adjudicate(games[1].id, :draw, "Dead drawn."))
+    club.dora.send(Server.results.adjudicate(games[1].id, calls.Seen.of(1), :draw, "Dead drawn."))
     wait(5s)
     expect tab.texts(css(".entrant b")) == ["Bo", "Cy", "Ann"] and tab.count(css(".winner")) == 0
     expect tab.texts(css(".crosstable tbody tr:nth-child(1) a")) == ["½", "1"]

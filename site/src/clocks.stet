@@ -19,7 +19,7 @@ pub view ClockCard(game: Summary, side: Side, allowance: Int) {
     <Gauge clock={@clock}/>
     <small class="muted">
       "{@clock.used} of {wording.days(@clock.allowed)} used for moves 1–{@period_end}. "
-      "Move {@period_end + 1} adds {allowance} more."
+      if game.outcome is none { "Move {@period_end + 1} adds {allowance} more." }
     </small>
   </div>
 }

@@ -51,13 +51,9 @@ fn story(game: Summary) -> Text {
     "The last letter arrived {when}."
   }
 
-  deadline = locale.date(summaries.deadline(game))
-  clock = summaries.seat(game, summaries.writer(game)).clock
-  if clock.used > clock.allowed {
-    "{began} Time ran out on {deadline}."
-  } else {
-    "{began} Time runs out after {deadline}."
-  }
+  deadline = summaries.deadline(game)
+  if deadline < game.since { return "{began} Time had already run out." }
+  "{began} The last day to post {if deadline < game.today { "was" } else { "is" }} {locale.date(deadline)}."
 }
 
 view Postmark(game: Summary) {

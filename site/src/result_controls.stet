@@ -1,4 +1,5 @@
 // Resigning, agreeing a draw, and adjudicating.
+import calls
 import icons { Icon }
 import widgets/dialog
 import ../../share/sides { Side }
@@ -62,12 +63,13 @@ pub view DrawOffer(game: Summary, offered_by: Side) {
 }
 
 pub view AdjudicateButton(game: Summary) {
+  live decision = calls.deciding_on(game.next_slot)
   var is_open = false
 
   <button class="ghost" on.click={@is_open = true}><Icon name={icons.gavel}/>"Adjudicate"</button>
   if @is_open {
     <dialog.Dialog aria-label="Adjudicate" on.close={@is_open = false}>
-      <form on.submit={await Server.results.adjudicate(game.id, form)}>
+      <form on.submit={await Server.results.adjudicate(game.id, @decision.seen, form)}>
         <h2>"Adjudicate this game"</h2>
         <p class="muted">"This is for a game that the players can't finish. It can't be undone."</p>
         <fieldset name="award">

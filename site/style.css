@@ -165,3 +165,7 @@ svg.waiting { color: var(--muted-foreground) }
   .games .with-icon { flex-wrap: wrap }
   .games .status-text { flex: 1 1 9rem }
 }
+
+.rules .card { --gap: 0.5rem }
+.rules h2 { font-size: 1.15rem }
+.rules svg { color: var(--airmail-red) }

@@ -77,10 +77,12 @@ test "a case is on its own director's desk until it's ruled on" {
   })
 }
 
-test "a newcomer's desk points to the tournaments that are taking entries" {
+test "a newcomer's desk points to the tournaments that are taking entries, and to the rules" {
   play(() => {
     _ = opened()
     tab = joined("Ann").open_tab("/")
     expect tab.is_visible("See the tournaments") and tab.texts(css(".cards h3")) == ["Spring Open"]
+    tab.click("Rules")
+    expect tab.is_visible("The mail is free")
   })
 }

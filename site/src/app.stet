@@ -7,6 +7,7 @@ import ./desk_screen
 import ./game_screen
 import ./people_screen
 import ./reset_screens
+import ./rules_screen
 import ./tournament_screen
 import ./tournaments_screen
 import ./welcome { Welcome }

@@ -48,6 +48,7 @@ pub view Shell(children: view()) in Layout {
         <NavLink href="/tournaments" section="tournaments">
           <Icon name={icons.trophy}/>"Tournaments"
         </NavLink>
+        <NavLink href="/rules" section="rules"><Icon name={icons.book_open}/>"Rules"</NavLink>
         if @me.is_director {
           <NavLink href="/people" section="people"><Icon name={icons.users}/>"People"</NavLink>
         }

@@ -1,0 +1,40 @@
+// The rules of timekeeping, for someone who is new to them.
+import icons { Icon }
+import ./layout { Shell }
+
+view RulesScreen() at "/rules" in Shell {
+  <title>"How time is kept"</title>
+  <header>
+    <hgroup>
+      <h1>"How time is kept"</h1>
+      <p>"Your moves go by letter. This keeps the clocks and the table."</p>
+    </hgroup>
+  </header>
+  <ul class="cards rules">
+    <Rule icon={icons.stamp} heading="Two dates for each move">
+      "Log the day that a letter reaches you, and the postmark of your reply. You're charged the days between, so a reply on the same day is free. If you forget, log them later with their true dates."
+    </Rule>
+    <Rule icon={icons.plane} heading="The mail is free">
+      "No clock runs while a letter is on its way, however long it takes. If yours hasn't been logged after two weeks, you can ask the director to look into it."
+    </Rule>
+    <Rule icon={icons.hourglass} heading="More days every ten moves">
+      "With 30 days per ten moves, you have 30 days for moves 1–10, and 60 in all for moves 1–20. Days that you don't use carry over."
+    </Rule>
+    <Rule icon={icons.calendar_search} heading="If a date looks wrong">
+      "Correct your own dates, and question your opponent's. They can answer, and the director's ruling is final. Play goes on meanwhile, and every change stays on the record."
+    </Rule>
+    <Rule icon={icons.flag} heading="Winning on time">
+      "You can claim once your opponent is over their allowance, if no date in the game is in dispute. Do so before they begin their next ten moves. The director then rules."
+    </Rule>
+    <Rule icon={icons.mail} heading="Noting your moves">
+      "Note a move with its postmark, as Nf3 or 7163, and the game gets a board. The move stays sealed until your letter arrives, and it's the letter that counts."
+    </Rule>
+  </ul>
+}
+
+view Rule(icon: icons.Drawing, heading: Str, children: view()) {
+  <li class="card stack">
+    <h2 class="with-icon"><Icon name={icon}/>{heading}</h2>
+    <p>children()</p>
+  </li>
+}

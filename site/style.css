@@ -40,6 +40,7 @@ td > .with-icon, .entry { vertical-align: middle }
 .list.roomy { padding-block: 0.25rem }
 .list.roomy li { flex-wrap: wrap }
 #zone { width: 100%; margin-top: 0.35rem }
+dialog form > p { margin-block: 0 }
 .cards { display: grid; gap: 1rem; grid-template-columns: repeat(auto-fill, minmax(min(20rem, 100%), 1fr)); padding: 0; list-style: none }
 
 /* The frame */
@@ -129,7 +130,7 @@ blockquote p { color: var(--foreground); white-space: pre-line; overflow-wrap: a
 .crosstable .entrant { display: inline-flex; gap: 0.6rem }
 .crosstable .rank { min-width: 2ch; color: var(--muted-foreground); text-align: end }
 .crosstable .meetings { position: relative; border-inline-start: 1px solid var(--border); background: var(--paper) }
-.crosstable :is(th, td):not(:first-child) { text-align: center }
+.crosstable :is(th, td):not(:first-child) { padding-inline: 0.6rem; text-align: center }
 .crosstable .meetings a { display: inline-grid; place-items: center; width: 1.9rem; height: 1.9rem; border-radius: 4px; color: inherit; text-decoration: none; vertical-align: middle }
 .crosstable .meetings a:hover { background: var(--muted) }
 .crosstable .self { position: absolute; inset: 0; background: repeating-linear-gradient(-45deg, transparent 0 5px, var(--border) 5px 6px) }

@@ -49,3 +49,19 @@ The brief is silent on these. Each line says what the program does for now.
   or the game is over. Otherwise the opponent could think about it for free.
 
 ## Other rules
+- A day is a calendar day, so a reply that's posted on the day of arrival costs nothing. A player who uses their very last day is still in time.
+- A player's days change at midnight in the time zone on their account, or in UTC if it has none.
+- A tournament has 2 to 16 places, and is a single or a double round robin. Entering takes a postal address. The director can turn an entry down, or cancel, until the start.
+- The first day is from today to 90 days ahead, and White's clocks run from it.
+- Dates are logged in order, so an arrival waits for its sender to log the postmark. They can be logged late.
+- A date can be corrected three times, and not while a claim on time is open.
+- A date can be questioned once, and again only if it's corrected. An arrival that's missing can be questioned every 14 days.
+- The other player can answer a question or a claim once. Whoever raised it can withdraw it, and it lapses if the game ends. Play and the clocks go on meanwhile.
+- A player can have one claim open, and make one a day. A claim that's dismissed can be made again.
+- Only the players see a draw offer. It lapses when the other player logs a postmark, or when its maker claims on time.
+- The director can adjudicate any game that's in play, with reasons that everyone can read.
+- A noted move isn't binding, so its sender can change it, and the server doesn't check that it's legal. The board stops at a move that it can't follow.
+- A win is 1 point and a draw ½. Ties are broken by Sonneborn-Berger, and are otherwise shared.
+- Entrants are emailed when a tournament starts. A game's players and director are emailed about each question, claim, ruling and result, unless it's their own.
+- A disabled player's clocks run on. A director who is made a player can no longer rule.
+- A sign-in lasts 180 days, or 90 without a visit.

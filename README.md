@@ -14,7 +14,7 @@ Of every mutation, including any that's added later:
 - Players enter only their own dates, and can't change one that's in dispute or has been ruled on. The director can only set a date that's in dispute.
 - Nobody logs a day that hasn't come where its player lives. Working out that day from their time zone is only tested.
 - No date is erased, and each change to one is recorded with its old value.
-- No claim on time is saved or upheld unless the allowance is exceeded and no date in that game is in dispute.
+- No claim on time is saved, and no game is lost on time, unless the allowance is exceeded and no date in that game is in dispute.
 - Only the tournament's director rules. A game ends only by the loser's resignation, an accepted draw offer, an upheld claim or the director's adjudication, and then never changes.
 - Only you can enter yourself in a tournament, its field is fixed once it starts, and its games are between its entrants.
 

@@ -15,6 +15,8 @@ pub table Side.other(self) -> Side {
   :black => :white
 }
 
+claim every side: Side { side.other() != side }
+
 pub table Side.title(self) -> Str {
   :white => "White"
   :black => "Black"

@@ -9,17 +9,19 @@
   --font-size: 15px;
   --radius: 6px;
   --paper: #fffdf7;
-  --background: #f9f5ec;
   --airmail-red: #b8322f;
   --airmail-blue: #1f4788;
   --airmail: repeating-linear-gradient(-45deg,
     #c23b37 0 14px, #fffdf7 14px 24px, #28549c 24px 38px, #fffdf7 38px 48px);
 }
 
+@media screen and (prefers-color-scheme: light) {
+  :root { --background: #f9f5ec }
+}
+
 @media screen and (prefers-color-scheme: dark) {
   :root {
     --paper: #221f1b;
-    --background: #151311;
     --airmail-red: #ec8580;
     --airmail-blue: #8fb2ea;
   }

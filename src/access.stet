@@ -104,6 +104,8 @@ pub fn words(db: State, user: User, played: Game, raised: Case) -> Words? {
 // These are the only functions that can look inside one, as src/main.stet claims.
 
 pub fn own_address(db: State, user: User) -> Address? {
+  claim before private_rows.read_as(owner_id) { owner_id == user.id }
+
   stored = try db.addresses.get(user.id)
   copy try stored.read(private_rows.read_as(user.id))
 }

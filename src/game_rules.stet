@@ -3,7 +3,7 @@
 // in the code that they check isn't repeated here.
 import time { Date, days_between }
 import ../share/sides { Side }
-import ./case { Case, Words }
+import ./case { Case, Matter, Ruling, Words }
 import ./clock
 import ./game { Game }
 
@@ -70,7 +70,16 @@ fn is_in_dispute(game: Game, slot: Int) -> Bool {
 
 // A player can always log a date that's missing, even if it has been asked about.
 fn is_locked(game: Game, slot: Int) -> Bool {
-  slot < game.dates.size and (is_in_dispute(game, slot) or game.cases.any(it => it.settles(slot)))
+  slot < game.dates.size and (is_in_dispute(game, slot) or is_ruled_on(game, slot))
+}
+
+fn is_ruled_on(game: Game, slot: Int) -> Bool {
+  game.cases.any(it => {
+    it.matter is :date(asked)
+      and asked.slot == slot
+      and it.status is :ruled(ruling)
+      and ruling.date is not none
+  })
 }
 
 pub fn may_note_move(game: Game, slot: Int, user_id: Str) -> Bool {
@@ -110,8 +119,13 @@ fn GameEdit.may_advance(self, from: Case, to: Case) -> Bool {
   from.status is :open and match to.status {
     :withdrawn => @is_by(from.raised_by) and to == withdrawn
     :open => @is_by(from.raised_by.other()) and from.words.answer is none and to == answered
-    :ruled(_) => @is_director and to == ruled
+    :ruled(ruling) => @is_director and to == ruled and @names_its_date(ruling, to.matter)
   }
+}
+
+// It's the date in a ruling that keeps that slot from being changed again.
+fn GameEdit.names_its_date(self, ruling: Ruling, matter: Matter) -> Bool {
+  matter is not :date(asked) or ruling.date == @now.dates.get(asked.slot)
 }
 
 pub fn GameEdit.has_only_fair_claims(self, today: Date) -> Bool {

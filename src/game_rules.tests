@@ -1,6 +1,6 @@
 // These tests break each rule about games on purpose, as state.tests does for the rest.
 import server/private_rows { Private }
-import ./case { Question, Ruling, Status }
+import ./case { Question, Status }
 import ./clock { Reading, day }
 import ./game { Correction, Ending, Outcome }
 import ./state { MoveText, State, broken_rule, new_game, with_entrants }
@@ -104,6 +104,9 @@ test "a player raises a case, their opponent answers, and the director rules" {
   expect broken(user, with_case(:open), game => game.cases[0].words.statement = "Oh.") == rule
   expect broken(user, with_case(ruled()), game => game.cases[0].status = :open) == rule
   expect broken(user, with_case(:open), game => game.cases.clear()) == rule
+
+  dateless = Ruling { verdict: :dismissed, date: none, director_id: "dora", made_on: day(9) }
+  expect broken(user, with_case(:open), game => game.cases[0].status = :ruled(dateless)) == rule
 }
 
 // Ann's claim that Bo is late with this move.

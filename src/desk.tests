@@ -49,6 +49,19 @@ test "the game with the least time left comes first" {
   })
 }
 
+test "the letter that has been longest in the mail comes first" {
+  play(() => {
+    club = started_club()
+    against_cy = copy club.bo.send(Server.desk.my_games())[1].id
+    wait_days(9)
+    club.log([5])
+    club.bo.send(Server.dates.log(against_cy, 1, day(0)))
+    for slot in [2, 3] { club.cy.send(Server.dates.log(against_cy, slot, day(1))) }
+    expect club.bo.open_tab("/").texts(css("#arriving a"))
+      == ["White against Cy", "Black against Ann"]
+  })
+}
+
 test "a player is told of an overstep, a draw offer and a claim" {
   play(() => {
     club = club_with_bo_late()
@@ -57,6 +70,7 @@ test "a player is told of an overstep, a draw offer and a claim" {
       == ["Draw offered", "Opponent is over time"]
     claim_win(club, club.ann)
     expect club.bo.open_tab("/").texts(css("#to-write .badge")) == ["Claim on time"]
+    expect club.dora.open_tab("/").texts(css("#docket .badge")) == ["Claim on time"]
   })
 }
 

@@ -24,6 +24,8 @@ test "the ledger and the ribbon account for every day, newest move first" {
     expect column(tab, ".ledger", 6) == ["–", "5", "7", "2"]
     expect column(tab, ".ledger", 7) == ["–", "9", "4", "5"]
     expect tab.count(css(".ledger tbody button")) == 0
+    expect tab.texts(css(".postmark > *")) == ["Posted", "Mar 22", "2027"]
+    expect club.open_game(club.ann).is_visible("Correct the day that move 1 reached Ann")
 
     expect tab.texts(css(".ribbon figcaption > span"))
       == ["Ann thinking: 5 days", "Bo thinking: 7 days", "In the mail, charged to nobody: 18 days"]

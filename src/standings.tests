@@ -77,6 +77,8 @@ test "the table follows the results, and names the winner at the end" with scena
     expect tab.texts(css(".points")) == ["1½", "½", "0"]
     expect column(tab, ".crosstable", 3) == ["¼", "¾", "0"]
 
+    expect club.ann.open_tab("/tournaments").is_visible("1 game in play")
+
     club.cy.send(Server.results.resign(games[2].id))
     wait(5s)
     expect tab.texts(css(".winner")) == ["Bo won the tournament, with 1½ out of 2."]

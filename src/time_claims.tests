@@ -1,7 +1,7 @@
 import calls { Edit }
 import tasks
 import server/scenarios { TestClient }
-import ./clock { day }
+import ./clock { Reading, day }
 import ./club { Club, started_club, wait_days }
 import ./main { play }
 import ./questions { question, rule_on_date }
@@ -98,6 +98,7 @@ test "a late player can't escape by posting their tenth move, or by changing a d
     // The claim was made in time, so it outlasts the start of Bo's next ten moves.
     club.log([35, 36, 40])
     expect club.summary().black.clock.allowed == 60
+    expect club.last_case(club.dora).value.clock_now == Reading { move: 10, used: 31, allowed: 30 }
     rule_on_claim(club, :upheld)
   })
 }

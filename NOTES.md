@@ -55,7 +55,7 @@ The brief is silent on these. Each line says what the program does for now.
 - The first day is from today to 90 days ahead, and White's clocks run from it.
 - Dates are logged in order, so an arrival waits for its sender to log the postmark. They can be logged late.
 - A date can be corrected three times, and not while a claim on time is open.
-- A date can be questioned once, and again only if it's corrected. An arrival that's missing can be questioned every 14 days.
+- A date can be questioned once, and once more for each time that it has been corrected. An arrival that's missing can be questioned every 14 days.
 - The other player can answer a question or a claim once. Whoever raised it can withdraw it, and it lapses if the game ends. Play and the clocks go on meanwhile.
 - A player can have one claim open, and make one a day. A claim that's dismissed can be made again.
 - Only the players see a draw offer. It lapses when the other player logs a postmark, or when its maker claims on time.

@@ -31,6 +31,8 @@ test "Ann questions a date, Bo answers, and Dora changes it" {
     expect dora.texts(css(".case blockquote p"))
       == ["It was signed for on the 6th.", "By my neighbor."]
     dora.click("Change the date")
+    dora.reload()
+    dora.click("Change the date")
     dora.type("The right date", "2027-03-08")
     dora.type("Your reasons", "He was home on the 8th.")
     dora.click("Give the ruling")

@@ -1,7 +1,7 @@
 // A game as it's saved, and what can be read from it.
 import time { Date, days_between }
 import ../share/sides { Side, is_postmark, side_at, start_slot }
-import ./case { Case, Matter, Question, Remark }
+import ./case { Case, Question, Remark }
 import ./clock { Reading }
 import ./tournament { Allowance }
 
@@ -82,7 +82,7 @@ pub fn Game.correction_refusal(self, slot: Size) -> Text? {
     return "No date can be corrected while a claim on time is with the director."
   }
 
-  if @corrections.count(it => it.slot == slot) >= max_corrections {
+  if @times_corrected(slot) >= max_corrections {
     return "A date can only be corrected {max_corrections} times."
   }
 
@@ -96,19 +96,27 @@ const days_to_wait = 14
 pub fn Game.question_refusal(self, side: Side, slot: Size, today: Date) -> Text? {
   if @lock_on(slot) is some(reason) { return reason }
   if side_at(slot) == side { return "That's your own date. You can correct it yourself." }
-  matter = Matter.date(Question { slot, logged: @dates.get(slot) })
-  last_asked = @cases.last_where(it => it.matter == matter)?.raised_on
   if slot < @dates.size {
-    return if last_asked is none { none } else { "You've already questioned that date." }
+    asked = @cases.count(
+      it => it.matter is :date(Question { logged: some(_), .. }) and it.questions(slot)
+    )
+    return if asked > @times_corrected(slot) {
+      "You've already questioned that date."
+    } else {
+      none
+    }
   }
 
   if slot > @dates.size or is_postmark(slot) { return "That date hasn't been logged yet." }
+  last_asked = @cases.last_where(it => it.questions(slot))?.raised_on
   if days_between(last_asked else @dates[slot - 1], today) < days_to_wait {
     return "Give the mail {days_to_wait} days from the postmark, or from when you last asked."
   }
 
   none
 }
+
+fn Game.times_corrected(self, slot: Size) -> Int { @corrections.count(it => it.slot == slot) }
 
 // Why neither player can do anything about this date.
 fn Game.lock_on(self, slot: Size) -> Text? {

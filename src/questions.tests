@@ -80,6 +80,11 @@ test "a question that's withdrawn can only be raised again if the date changes" 
     expect club.ann.send(Server.questions.raise(club.game_id, behind, "No.")) fails e
       and e.code == "changed_elsewhere"
     question(club, club.ann, 2)
+
+    // Changing it back doesn't put it out of reach.
+    club.ann.send(Server.cases.withdraw(club.game_id, 1))
+    _ = club.bo.send(Server.dates.correct(club.game_id, 2, Edit.of(day(11), day(9))))
+    question(club, club.ann, 2)
   })
 }
 

@@ -25,11 +25,7 @@ pub view CaseCard(game: Summary, file: CaseFile) {
     <p class="facts muted">{facts(game, file)}</p>
     if file.words is some(words) { <Exchange game={game} file={file} words={words}/> }
     if file.may_answer { <AnswerForm file={file}/> }
-    if file.may_withdraw {
-      <button on.click={await Server.cases.withdraw(file.game_id, file.number)}>
-        "Withdraw it"
-      </button>
-    }
+    if file.may_withdraw { <Withdrawal file={file}/> }
     if file.may_rule { <RulingForm game={game} seen={@decision.seen}/> }
   </article>
 }
@@ -99,4 +95,13 @@ view AnswerForm(file: CaseFile) {
     <label>"Your side of it" <textarea name="reply" required></textarea></label>
     <button>"Send your answer"</button>
   </form>
+}
+
+view Withdrawal(file: CaseFile) {
+  <div class="row">
+    <button on.click={await Server.cases.withdraw(file.game_id, file.number)}>"Withdraw it"</button>
+    if file.matter is :date(question) and question.logged is not none {
+      <small class="muted">"You can't question this date again unless it's changed."</small>
+    }
+  </div>
 }

@@ -15,6 +15,9 @@ pub data GameEdit {
   is_director: Bool,  // of this game's tournament
 }
 
+// This also covers any field that a game is given later.
+pub fn GameEdit.is_by_a_party(self) -> Bool { @is_by_a_player() or @is_director }
+
 pub fn GameEdit.keeps_pairing(self) -> Bool {
   @now.tournament_id == @was.tournament_id
     and @now.white_id == @was.white_id
@@ -54,6 +57,16 @@ fn GameEdit.records_change(self, slot: Int) -> Bool {
     and latest.slot == slot
     and @was.dates.get(slot) == latest.from
     and @now.dates.get(slot) == latest.to
+}
+
+// A false entry would use up one of a date's corrections, and let it be questioned once more.
+pub fn GameEdit.records_only_real_changes(self, users_today: Date) -> Bool {
+  added = @now.corrections.get(@was.corrections.size) else return true
+  @now.corrections.size == @was.corrections.size + 1
+    and not @keeps_date(added.slot)
+    and @was.dates.get(added.slot) == added.from
+    and @now.dates.get(added.slot) == added.to
+    and added.made_on == users_today
 }
 
 fn GameEdit.keeps_date(self, slot: Int) -> Bool { @was.dates.get(slot) == @now.dates.get(slot) }
@@ -150,6 +163,25 @@ pub fn GameEdit.has_only_own_offer(self) -> Bool {
   @was.draw_offer == side or @is_by(side)
 }
 
+// Its maker may withdraw an offer, and their opponent may decline it.
+pub fn GameEdit.drops_offer_fairly(self) -> Bool {
+  side = @was.draw_offer else return true
+  if @now.draw_offer != side { return @is_by_a_player() }
+  not @posts_a_letter(side.other()) and not @claims_on_time(side)
+}
+
+fn GameEdit.posts_a_letter(self, side: Side) -> Bool {
+  any slot in @was.dates.size..@now.dates.size {
+    slot % 2 == 1 and is_whites(slot) == (side is :white)
+  }
+}
+
+fn GameEdit.claims_on_time(self, side: Side) -> Bool {
+  any i in @was.cases.size..@now.cases.size {
+    @now.cases[i].raised_by == side and @now.cases[i].matter is :time(_)
+  }
+}
+
 pub fn GameEdit.ends_fairly(self, today: Date) -> Bool {
   outcome = @now.outcome else return true
   @now.dates == @was.dates and match (outcome.ending, outcome.winner) {
@@ -173,3 +205,5 @@ fn GameEdit.has_good_claim(self, side: Side, today: Date) -> Bool {
 fn GameEdit.is_by(self, side: Side) -> Bool {
   @user_id == if side is :white { @was.white_id } else { @was.black_id }
 }
+
+fn GameEdit.is_by_a_player(self) -> Bool { @is_by(:white) or @is_by(:black) }

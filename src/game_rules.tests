@@ -22,6 +22,15 @@ fn move_date(edit game: Game, slot: Size, to: Date) {
   game.dates[slot] = to
 }
 
+test "only its players and its director change a game" {
+  (rule, user) = ("only its players and its director change a game", each("cy", "admin"))
+  offered = Game { ..with_dates([0, 2]), draw_offer: :white }
+  invented = Correction { slot: 1, from: day(1), to: day(2), made_on: day(40) }
+  expect broken(user, offered, game => game.dates.push(day(5))) == rule
+  expect broken(user, offered, game => game.corrections.push(invented)) == rule
+  expect broken(user, offered, game => game.draw_offer = none) == rule
+}
+
 test "a game keeps its players, its start and its allowance" {
   rule = "a game keeps its players, its start and its allowance"
   expect broken("dora", new_game(), game => game.allowance = 5) == rule
@@ -37,7 +46,7 @@ test "a game keeps its players, its start and its allowance" {
 test "players enter only their own dates" {
   (rule, posted) = ("players enter only their own dates", with_dates([0, 2]))
   expect broken("bo", posted, game => game.dates.push(day(5))) == ""
-  expect broken(each("ann", "dora", "cy"), posted, game => game.dates.push(day(5))) == rule
+  expect broken(each("ann", "dora"), posted, game => game.dates.push(day(5))) == rule
   expect broken("ann", posted, game => move_date(edit game, 1, day(1))) == ""
   expect broken(each("bo", "dora"), posted, game => move_date(edit game, 1, day(1))) == rule
 }
@@ -56,6 +65,22 @@ test "no date is erased, and every change is on record" {
   var corrected = posted
   move_date(edit corrected, 1, day(1))
   expect broken("ann", corrected, game => game.corrections.clear()) == rule
+}
+
+test "only a change that was made is on record" {
+  (rule, posted) = ("only a change that was made is on record", with_dates([0, 2]))
+  made = Correction { slot: 1, from: day(2), to: day(1), made_on: day(40) }
+  invented = each(made, Correction { ..made, to: day(2) }, Correction { ..made, slot: 7 })
+  expect broken(each("ann", "bo", "dora"), posted, game => game.corrections.push(invented)) == rule
+}
+
+test "a change goes on record once, under the day that it was made" {
+  made = Correction { slot: 1, from: day(2), to: day(1), made_on: day(40) }
+  record: List<Correction> = each([made, made], [Correction { ..made, made_on: day(39) }])
+  expect broken("ann", with_dates([0, 2]), game => {
+    game.dates[1] = day(1)
+    game.corrections = record
+  }) == "only a change that was made is on record"
 }
 
 // Bo's question about Ann's first postmark.
@@ -172,6 +197,19 @@ test "nobody offers a draw for someone else" {
   expect broken("ann", new_game(), game => game.draw_offer = :white) == ""
   expect broken("bo", new_game(), game => game.draw_offer = :white)
     == "nobody offers a draw for someone else"
+}
+
+test "a draw offer stands until a player drops it or it lapses" {
+  rule = "a draw offer stands until a player drops it or it lapses"
+  offered = Game { ..with_dates([0, 2, 9]), draw_offer: :white }
+  expect broken(each("ann", "bo"), offered, game => game.draw_offer = none) == ""
+  expect broken("dora", offered, game => game.draw_offer = none) == rule
+
+  expect broken("bo", offered, game => game.dates.push(day(10))) == rule
+  expect broken("ann", offered, game => game.cases.push(claim_at(1))) == rule
+  by_bo = Game { ..offered, draw_offer: :black }
+  expect broken("bo", by_bo, game => game.dates.push(day(10))) == ""
+  expect broken("ann", by_bo, game => game.cases.push(claim_at(1))) == ""
 }
 
 test "only a letter's sender notes its move" {

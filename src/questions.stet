@@ -2,7 +2,7 @@
 import calls { Seen }
 import time { Date }
 import server/backend { Tx, User }
-import ../share/sides { side_at }
+import ../share/sides { is_postmark, side_at }
 import ./access
 import ./case { Case, Question, Remark, Ruling, Verdict, Words }
 import ./cases { CaseFile }
@@ -74,6 +74,9 @@ export mutation rule(
 
 fn set_date(edit game: Game, slot: Size, date: Date, owners_today: Date, made_on: Date) {
   require 1 <= slot <= game.dates.size
+
+  // A missing postmark can't be questioned.
+  require slot < game.dates.size or not is_postmark(slot)
 
   dates.check_fits(game.dates, slot, date, owners_today)
   logged = game.dates.get(slot) else return game.dates.push(date)

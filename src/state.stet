@@ -131,6 +131,10 @@ pub State is saved_state.Stored {
       tx.keeps_rule("a game is made by its director at the start, and never removed", is_paired)
     proved require kept_games
 
+    parties = game_edits(before, after, tx, it => it.is_by_a_party())
+    kept_parties = tx.keeps_rule("only its players and its director change a game", parties)
+    proved require kept_parties
+
     pairing = game_edits(before, after, tx, it => it.keeps_pairing())
     kept_pairing = tx.keeps_rule("a game keeps its players, its start and its allowance", pairing)
     proved require kept_pairing
@@ -151,6 +155,13 @@ pub State is saved_state.Stored {
     kept_record = tx.keeps_rule("no date is erased, and every change is on record", record)
     proved require kept_record
 
+    real_changes = game_edits(before, after, tx, it => {
+      it.records_only_real_changes(before.today_for(tx.user_id, tx.now))
+    })
+
+    kept_real_changes = tx.keeps_rule("only a change that was made is on record", real_changes)
+    proved require kept_real_changes
+
     cases = game_edits(before, after, tx, it => it.has_only_own_part_in_cases())
     kept_cases =
       tx.keeps_rule("a player raises a case, their opponent answers, and the director rules", cases)
@@ -164,6 +175,10 @@ pub State is saved_state.Stored {
     offers = game_edits(before, after, tx, it => it.has_only_own_offer())
     kept_offers = tx.keeps_rule("nobody offers a draw for someone else", offers)
     proved require kept_offers
+
+    dropped = game_edits(before, after, tx, it => it.drops_offer_fairly())
+    kept_dropped = tx.keeps_rule("a draw offer stands until a player drops it or it lapses", dropped)
+    proved require kept_dropped
 
     endings = game_edits(before, after, tx, it => it.ends_fairly(before.today_in(it.was, tx.now)))
     kept_endings = tx.keeps_rule("a game only ends in a way that the rules allow", endings)

@@ -39,3 +39,7 @@ pub fn Case.questions(self, slot: Int) -> Bool {
 pub fn Case.settles(self, slot: Int) -> Bool {
   @questions(slot) and @status is :ruled(ruling) and ruling.date is not none
 }
+
+pub fn Case.with_ruling(self, ruling: Ruling, reasons: Remark) -> Case {
+  Case { ..self, status: :ruled(ruling), words: Words { ..@words, reasons } }
+}

@@ -31,8 +31,14 @@ pub fn GameEdit.keeps_pairing(self) -> Bool {
 pub fn GameEdit.has_only_own_dates(self) -> Bool {
   every slot in 0..@now.dates.size {
     @keeps_date(slot)
-      or (@is_director and is_in_dispute(@was, slot))
+      or (@is_director and @upholds_question_about(slot))
       or (owner_id(@was, slot) == @user_id and not is_locked(@was, slot))
+  }
+}
+
+fn GameEdit.upholds_question_about(self, slot: Int) -> Bool {
+  any i in 0..@was.cases.size {
+    @was.cases[i].matter is :date(asked) and asked.slot == slot and @upholds(i)
   }
 }
 
@@ -138,7 +144,41 @@ fn GameEdit.may_advance(self, from: Case, to: Case) -> Bool {
 
 // It's the date in a ruling that keeps that slot from being changed again.
 fn GameEdit.names_its_date(self, ruling: Ruling, matter: Matter) -> Bool {
-  matter is not :date(asked) or ruling.date == @now.dates.get(asked.slot)
+  match matter {
+    :date(asked) => ruling.date == @now.dates.get(asked.slot)
+    :time(_) => ruling.date is none
+  }
+}
+
+pub fn GameEdit.has_only_true_verdicts(self) -> Bool {
+  every i in 0..@was.cases.size {
+    @ruling_on(i) is not some(ruling) or (ruling.verdict is :upheld) == @grants(@was.cases[i])
+  }
+}
+
+pub fn GameEdit.signs_each_ruling(self, users_today: Date) -> Bool {
+  every i in 0..@was.cases.size {
+    @ruling_on(i) is not some(ruling)
+      or (ruling.director_id == @user_id and ruling.made_on == users_today)
+  }
+}
+
+// The ruling that this edit makes on a case that was open.
+fn GameEdit.ruling_on(self, number: Int) -> Ruling? {
+  if number >= @now.cases.size or @was.cases[number].status is not :open { return none }
+  if @now.cases[number].status is :ruled(ruling) { copy ruling } else { none }
+}
+
+fn GameEdit.upholds(self, number: Int) -> Bool {
+  @ruling_on(number) is some(ruling) and ruling.verdict is :upheld
+}
+
+// Whether this edit gives a player what they asked for.
+fn GameEdit.grants(self, raised: Case) -> Bool {
+  match raised.matter {
+    :date(asked) => not @keeps_date(asked.slot)
+    :time(_) => @now.outcome is some(end) and end.ending is :time and end.winner == raised.raised_by
+  }
 }
 
 pub fn GameEdit.has_only_fair_claims(self, today: Date) -> Bool {
@@ -185,7 +225,7 @@ fn GameEdit.claims_on_time(self, side: Side) -> Bool {
 pub fn GameEdit.ends_fairly(self, today: Date) -> Bool {
   outcome = @now.outcome else return true
   @now.dates == @was.dates and match (outcome.ending, outcome.winner) {
-    (:time, some(winner)) => @is_director and @has_good_claim(winner, today)
+    (:time, some(winner)) => @is_director and @upholds_good_claim(winner, today)
     (:resignation, some(winner)) => @is_by(winner.other())
     (:agreement, none) => @was.draw_offer is some(side) and @is_by(side.other())
     (:adjudication(_), _) => @is_director
@@ -193,13 +233,13 @@ pub fn GameEdit.ends_fairly(self, today: Date) -> Bool {
   }
 }
 
-fn GameEdit.has_good_claim(self, side: Side, today: Date) -> Bool {
-  @was.cases.any(it => {
-    it.status is :open
-      and it.raised_by == side
-      and it.matter is :time(claimed)
+fn GameEdit.upholds_good_claim(self, side: Side, today: Date) -> Bool {
+  any i in 0..@was.cases.size {
+    @upholds(i)
+      and @was.cases[i].raised_by == side
+      and @was.cases[i].matter is :time(claimed)
       and @can_lose_on_time(side.other(), claimed.move, today)
-  })
+  }
 }
 
 fn GameEdit.is_by(self, side: Side) -> Bool {

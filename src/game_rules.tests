@@ -1,6 +1,6 @@
 // These tests break each rule about games on purpose, as state.tests does for the rest.
 import server/private_rows { Private }
-import ./case { Question, Status }
+import ./case { Question, Status, Verdict }
 import ./clock { Reading, day }
 import ./game { Correction, Ending, Outcome }
 import ./state { MoveText, State, broken_rule, new_game, with_entrants }
@@ -95,20 +95,38 @@ fn question_of(status: Status) -> Case {
   }
 }
 
-fn ruled() -> Status {
-  :ruled(Ruling { verdict: :upheld, date: day(2), director_id: "dora", made_on: day(9) })
+fn ruling(verdict: Verdict, date: Date?) -> Ruling {
+  Ruling { verdict, date, director_id: "dora", made_on: day(40) }
+}
+
+// Dora has let Ann's first postmark stand.
+fn ruled() -> Status { :ruled(ruling(:dismissed, day(2))) }
+
+// Changes a date, and upholds the game's first case.
+fn rule_for(edit game: Game, slot: Size, to: Date) {
+  move_date(edit game, slot, to)
+  game.cases[0].status = :ruled(ruling(:upheld, game.dates[1]))
 }
 
 fn with_case(status: Status) -> Game {
   Game { ..with_dates([0, 2, 8]), cases: [question_of(status)] }
 }
 
-test "only the director changes a date that's in dispute, and nobody one that's settled" {
+test "only a ruling changes a date that's in dispute, and nothing one that's settled" {
   rule = "players enter only their own dates"
-  expect broken("dora", with_case(:open), game => move_date(edit game, 1, day(5))) == ""
-  expect broken("dora", with_case(:open), game => move_date(edit game, 2, day(5))) == rule
-  expect broken(each("ann", "bo"), with_case(:open), game => move_date(edit game, 1, day(5)))
-    == rule
+  expect broken("dora", with_case(:open), game => rule_for(edit game, 1, day(5))) == ""
+  expect broken("dora", with_case(:open), game => rule_for(edit game, 2, day(5))) == rule
+  expect broken(each("ann", "bo"), with_case(:open), game => rule_for(edit game, 1, day(5))) == rule
+  expect broken("dora", with_case(ruled()), game => rule_for(edit game, 1, day(5))) == rule
+}
+
+test "a date that's in dispute or settled isn't changed without a ruling" {
+  rule = "players enter only their own dates"
+  expect broken(
+    each("ann", "bo", "dora"),
+    with_case(:open),
+    game => move_date(edit game, 1, day(5)),
+  ) == rule
   expect broken(each("ann", "dora"), with_case(ruled()), game => move_date(edit game, 1, day(5)))
     == rule
 }
@@ -130,7 +148,7 @@ test "a player raises a case, their opponent answers, and the director rules" {
   expect broken(user, with_case(ruled()), game => game.cases[0].status = :open) == rule
   expect broken(user, with_case(:open), game => game.cases.clear()) == rule
 
-  dateless = Ruling { verdict: :dismissed, date: none, director_id: "dora", made_on: day(9) }
+  dateless = ruling(:dismissed, none)
   expect broken(user, with_case(:open), game => game.cases[0].status = :ruled(dateless)) == rule
 }
 
@@ -157,11 +175,36 @@ fn end(edit game: Game, winner: Side?, ending: Ending) {
   game.outcome = Outcome { winner, ending, ended_on: day(40) }
 }
 
-test "a loss on time needs the director, a claim, an overstep, and no date in dispute" {
+// Ends the game on time, and upholds its first case if it has one.
+fn uphold(edit game: Game, winner: Side?) {
+  end(edit game, winner, :time)
+  if not game.cases.is_empty() { game.cases[0].status = :ruled(ruling(:upheld, none)) }
+}
+
+test "a ruling says who made it, and when" {
+  dismissal = ruling(:dismissed, day(2))
+  untrue = each(Ruling { ..dismissal, director_id: "ed" }, Ruling { ..dismissal, made_on: day(39) })
+  expect broken("dora", with_case(:open), game => game.cases[0].status = :ruled(untrue))
+    == "a ruling says who made it, and when"
+}
+
+test "a case is upheld just when it's granted" {
+  (rule, idle) = ("a case is upheld just when it's granted", ruling(:upheld, day(2)))
+  expect broken("dora", with_case(:open), game => game.cases[0].status = :ruled(idle)) == rule
+
+  claimed = Game { ..with_dates([0, 2, 9]), cases: [claim_at(1)] }
+  expect broken("dora", claimed, game => game.cases[0].status = :ruled(ruling(:dismissed, none)))
+    == ""
+  expect broken("dora", claimed, game => game.cases[0].status = :ruled(ruling(:upheld, none)))
+    == rule
+  expect broken("dora", claimed, game => uphold(edit game, each(none, some(Side.black)))) == rule
+}
+
+test "a loss on time needs the director to uphold a claim, an overstep, and no date in dispute" {
   rule = "a game only ends in a way that the rules allow"
   claimed = Game { ..with_dates([0, 2, 9]), cases: [claim_at(1)] }
-  expect broken("dora", claimed, game => end(edit game, :white, :time)) == ""
-  expect broken("ann", claimed, game => end(edit game, :white, :time)) == rule
+  expect broken("dora", claimed, game => uphold(edit game, :white)) == ""
+  expect broken(each("ann", "dora"), claimed, game => end(edit game, :white, :time)) == rule
   expect broken("dora", claimed, game => end(edit game, each(none, some(Side.black)), :time))
     == rule
 
@@ -170,7 +213,7 @@ test "a loss on time needs the director, a claim, an overstep, and no date in di
     Game { ..claimed, dates: [day(0), day(2), day(10)] },
     Game { ..claimed, cases: [claim_at(1), question_of(:open)] },
   )
-  expect broken("dora", unfair, game => end(edit game, :white, :time)) == rule
+  expect broken("dora", unfair, game => uphold(edit game, :white)) == rule
 }
 
 test "a finished game never changes" {

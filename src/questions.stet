@@ -65,9 +65,8 @@ export mutation rule(
     )
   }
 
-  game.cases[number].words.reasons = reasons
-  game.cases[number].status =
-    :ruled(Ruling { verdict, date: game.dates.get(slot), director_id: user.id, made_on })
+  ruling = Ruling { verdict, date: game.dates.get(slot), director_id: user.id, made_on }
+  game.cases[number] = game.cases[number].with_ruling(ruling, reasons)
   news.tell_of_game(db, edit tx, id, game, "has ruled on a date")
   db.games.put(id, game)
 }

@@ -167,6 +167,19 @@ pub State is saved_state.Stored {
       tx.keeps_rule("a player raises a case, their opponent answers, and the director rules", cases)
     proved require kept_cases
 
+    verdicts = game_edits(before, after, tx, it => it.has_only_true_verdicts())
+    kept_verdicts = tx.keeps_rule("a case is upheld just when it's granted", verdicts)
+    proved require kept_verdicts
+
+    signed = game_edits(
+      before,
+      after,
+      tx,
+      it => it.signs_each_ruling(before.today_for(tx.user_id, tx.now)),
+    )
+    kept_signed = tx.keeps_rule("a ruling says who made it, and when", signed)
+    proved require kept_signed
+
     claims =
       game_edits(before, after, tx, it => it.has_only_fair_claims(before.today_in(it.was, tx.now)))
     kept_claims = tx.keeps_rule("a claim on time needs an overstep, and no date in dispute", claims)
@@ -177,7 +190,8 @@ pub State is saved_state.Stored {
     proved require kept_offers
 
     dropped = game_edits(before, after, tx, it => it.drops_offer_fairly())
-    kept_dropped = tx.keeps_rule("a draw offer stands until a player drops it or it lapses", dropped)
+    kept_dropped =
+      tx.keeps_rule("a draw offer stands until a player drops it or it lapses", dropped)
     proved require kept_dropped
 
     endings = game_edits(before, after, tx, it => it.ends_fairly(before.today_in(it.was, tx.now)))

@@ -51,8 +51,8 @@ export mutation rule(
   }
 
   made_on = db.today_for(user.id, tx.now)
-  game.cases[number].words.reasons = reasons
-  game.cases[number].status = :ruled(Ruling { verdict, date: none, director_id: user.id, made_on })
+  ruling = Ruling { verdict, date: none, director_id: user.id, made_on }
+  game.cases[number] = game.cases[number].with_ruling(ruling, reasons)
   news.tell_of_game(db, edit tx, id, game, "has {verdict.name} the claim on time")
   db.games.put(id, game)
 }

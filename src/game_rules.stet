@@ -111,13 +111,21 @@ pub fn may_note_move(game: Game, slot: Int, user_id: Str) -> Bool {
 // ## Cases
 
 pub fn GameEdit.has_only_own_part_in_cases(self) -> Bool {
-  @now.cases.size >= @was.cases.size and every i in 0..@now.cases.size {
+  @was.cases.size <= @now.cases.size <= @was.cases.size + 1 and every i in 0..@now.cases.size {
     saved = @now.cases[i]
     match @was.cases.get(i) {
       some(earlier) => saved == earlier or @may_advance(earlier, saved)
       none => @may_raise(saved)
     }
   }
+}
+
+// The case that this edit raises. The rule above allows only one, so that each is judged with the
+// earlier ones in view.
+fn GameEdit.raised(self) -> read Case? { @now.cases.get(@was.cases.size) }
+
+pub fn GameEdit.dates_its_case(self, today: Date) -> Bool {
+  @raised() is not some(raised) or raised.raised_on == today
 }
 
 fn GameEdit.may_raise(self, raised: Case) -> Bool {
@@ -181,6 +189,39 @@ fn GameEdit.grants(self, raised: Case) -> Bool {
   }
 }
 
+// A dispute holds off every claim on time, so it takes a date of the opponent's that's still open
+// to doubt.
+pub fn GameEdit.has_only_fair_questions(self) -> Bool {
+  raised = @raised() else return true
+  :date(asked) = raised.matter else return true
+  asked.slot >= 1
+    and is_whites(asked.slot) == (raised.raised_by is :black)
+    and asked.logged == @was.dates.get(asked.slot)
+    and (asked.slot < @was.dates.size or (asked.slot == @was.dates.size and asked.slot % 2 == 0))
+    and not is_in_dispute(@was, asked.slot)
+    and not is_ruled_on(@was, asked.slot)
+}
+
+pub fn GameEdit.keeps_limits_on_questions(self) -> Bool {
+  raised = @raised() else return true
+  :date(asked) = raised.matter else return true
+  if asked.slot < @was.dates.size {
+    return times_questioned(@was, asked.slot) <= times_corrected(@was, asked.slot)
+  }
+
+  earlier = @was.cases.last_where(it => it.matter is :date(other) and other.slot == asked.slot)
+  days_between(earlier?.raised_on else @was.dates[@was.dates.size - 1], raised.raised_on) >= 14
+}
+
+// Asking after an arrival that's missing doesn't count.
+fn times_questioned(game: Game, slot: Int) -> Int {
+  game.cases.count(
+    it => it.matter is :date(asked) and asked.slot == slot and asked.logged is not none
+  )
+}
+
+fn times_corrected(game: Game, slot: Int) -> Int { game.corrections.count(it => it.slot == slot) }
+
 pub fn GameEdit.has_only_fair_claims(self, today: Date) -> Bool {
   every i in @was.cases.size..@now.cases.size {
     late = @now.cases[i].raised_by.other()
@@ -217,9 +258,7 @@ fn GameEdit.posts_a_letter(self, side: Side) -> Bool {
 }
 
 fn GameEdit.claims_on_time(self, side: Side) -> Bool {
-  any i in @was.cases.size..@now.cases.size {
-    @now.cases[i].raised_by == side and @now.cases[i].matter is :time(_)
-  }
+  @raised() is some(raised) and raised.raised_by == side and raised.matter is :time(_)
 }
 
 pub fn GameEdit.ends_fairly(self, today: Date) -> Bool {

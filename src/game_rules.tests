@@ -89,7 +89,7 @@ fn question_of(status: Status) -> Case {
   Case {
     matter: :date(matter),
     raised_by: :black,
-    raised_on: day(9),
+    raised_on: day(40),
     words: Words { statement: "Hm." },
     status,
   }
@@ -150,6 +150,63 @@ test "a player raises a case, their opponent answers, and the director rules" {
 
   dateless = ruling(:dismissed, none)
   expect broken(user, with_case(:open), game => game.cases[0].status = :ruled(dateless)) == rule
+}
+
+// Returns the rule that this side would break by questioning the date that's in `slot`.
+fn broken_by_asking(side: Side, game: Game, slot: Size) -> Text {
+  broken(
+    game.player_id(side),
+    game,
+    now => now.cases.push(asking(side, slot, game.dates.get(slot))),
+  )
+}
+
+fn asking(raised_by: Side, slot: Size, logged: Date?) -> Case {
+  Case { ..question_of(:open), raised_by, matter: :date(Question { slot, logged }) }
+}
+
+const open_to_doubt = "a question is about an opponent's date that's open to doubt"
+
+test "a player questions their opponent's dates, and neither their own nor the start" {
+  (game, slot) = (with_dates([0, 2, 8, 9, 12, 13]), each(0..=9))
+  expect broken_by_asking(:white, game, slot) == if slot is 2 | 3 | 6 { "" } else { open_to_doubt }
+  expect broken_by_asking(:black, game, slot) == if slot is 1 | 4 | 5 { "" } else { open_to_doubt }
+}
+
+test "a question can't be about a missing postmark, or a date that's in dispute or settled" {
+  expect broken_by_asking(:white, with_dates([0, 2, 8]), 3) == open_to_doubt
+  expect broken_by_asking(:black, with_case(each(:open, ruled())), 1) == open_to_doubt
+}
+
+test "a question says what was logged, and the day that it's raised" {
+  misquoted = asking(:black, 1, each(none, some(day(3))))
+  expect broken("bo", with_dates([0, 2]), game => game.cases.push(misquoted)) == open_to_doubt
+  misdated = Case { ..question_of(:open), raised_on: day(each(39, 41)) }
+  expect broken("bo", with_dates([0, 2]), game => game.cases.push(misdated))
+    == "a case is dated the day that it's raised"
+}
+
+test "a second case can't be slipped in with the first" {
+  both = [question_of(:open), asking(:black, 0, day(0))]
+  expect broken("bo", with_dates([0, 2]), game => game.cases.extend(both))
+    == "a player raises a case, their opponent answers, and the director rules"
+}
+
+test "nothing is questioned over and over" {
+  rule = "nothing is questioned over and over"
+  var withdrawn = with_case(:withdrawn)
+  expect broken_by_asking(:black, withdrawn, 1) == rule
+  move_date(edit withdrawn, 2, day(7))
+  expect broken_by_asking(:black, withdrawn, 1) == rule
+  move_date(edit withdrawn, 1, day(1))
+  expect broken_by_asking(:black, withdrawn, 1) == ""
+
+  expect broken_by_asking(:white, with_dates([0, 26]), 2) == ""
+  expect broken_by_asking(:white, with_dates([0, 27]), 2) == rule
+  for (asked_on, expected) in [(26, ""), (27, rule)] {
+    earlier = Case { ..asking(:white, 2, none), raised_on: day(asked_on), status: :withdrawn }
+    expect broken_by_asking(:white, Game { ..with_dates([0, 2]), cases: [earlier] }, 2) == expected
+  }
 }
 
 // Ann's claim that Bo is late with this move.

@@ -47,6 +47,11 @@ export mutation start(
   check_first_day(first_day, db.today_for(user.id, tx.now))
 
   for (white_id, black_id) in pair(saved.entrants, saved.terms.format) {
+    // The games that were already there are left alone.
+    invariant every key: Text {
+      if old db.games.row(key) is some(game) { db.games.row(key) == game }
+    }
+
     allowance = saved.terms.allowance
     db.games.insert(tx.new_id(), Game {
       tournament_id: id,

@@ -167,6 +167,19 @@ pub State is saved_state.Stored {
       tx.keeps_rule("a player raises a case, their opponent answers, and the director rules", cases)
     proved require kept_cases
 
+    dated = game_edits(before, after, tx, it => it.dates_its_case(before.today_in(it.was, tx.now)))
+    kept_dated = tx.keeps_rule("a case is dated the day that it's raised", dated)
+    proved require kept_dated
+
+    questions = game_edits(before, after, tx, it => it.has_only_fair_questions())
+    kept_questions =
+      tx.keeps_rule("a question is about an opponent's date that's open to doubt", questions)
+    proved require kept_questions
+
+    asking = game_edits(before, after, tx, it => it.keeps_limits_on_questions())
+    kept_asking = tx.keeps_rule("nothing is questioned over and over", asking)
+    proved require kept_asking
+
     verdicts = game_edits(before, after, tx, it => it.has_only_true_verdicts())
     kept_verdicts = tx.keeps_rule("a case is upheld just when it's granted", verdicts)
     proved require kept_verdicts

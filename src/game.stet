@@ -154,7 +154,9 @@ pub fn Game.claim_refusal(self, side: Side, today: Date) -> Text? {
   if @outcome is not none { return "This game is over." }
   if @cases.last_where(it => it.raised_by == side and it.matter is :time(_)) is some(earlier) {
     if earlier.status is :open { return "Your claim is with the director." }
-    if earlier.raised_on == today { return "You've already made a claim today." }
+
+    // A game's calendar can go back, since its players may be in different time zones.
+    if days_between(earlier.raised_on, today) < 1 { return "You've already made a claim today." }
   }
 
   @forfeit_refusal(side.other(), clock.current_move(@dates, side.other()), today)

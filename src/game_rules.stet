@@ -223,12 +223,21 @@ fn times_questioned(game: Game, slot: Int) -> Int {
 fn times_corrected(game: Game, slot: Int) -> Int { game.corrections.count(it => it.slot == slot) }
 
 pub fn GameEdit.has_only_fair_claims(self, today: Date) -> Bool {
-  every i in @was.cases.size..@now.cases.size {
-    late = @now.cases[i].raised_by.other()
-    @now.cases[i].matter is not :time(claimed)
-      or (claimed.move == clock.current_move(@was.dates, late)
-        and @can_lose_on_time(late, claimed.move, today))
-  }
+  raised = @raised() else return true
+  :time(claimed) = raised.matter else return true
+  late = raised.raised_by.other()
+  claimed.move == clock.current_move(@was.dates, late)
+    and claimed.used == clock.days_used(@was.dates, late, claimed.move, today)
+    and claimed.allowed == clock.days_allowed(@was.allowance, claimed.move)
+    and @can_lose_on_time(late, claimed.move, today)
+}
+
+pub fn GameEdit.keeps_limits_on_claims(self) -> Bool {
+  raised = @raised() else return true
+  if raised.matter is not :time(_) { return true }
+  earlier = @was.cases.last_where(it => it.raised_by == raised.raised_by and it.matter is :time(_))
+    else return true
+  earlier.status is not :open and days_between(earlier.raised_on, raised.raised_on) >= 1
 }
 
 fn GameEdit.can_lose_on_time(self, late: Side, move: Int, today: Date) -> Bool {

@@ -228,6 +228,31 @@ test "a claim on time needs an overstep, and no date in dispute" {
   expect broken("ann", with_case(:open), game => game.cases.push(claim_at(1))) == rule
 }
 
+test "a claim quotes the clock as it stands" {
+  misquoted = each(
+    Reading { move: 1, used: 32, allowed: 30 },
+    Reading { move: 1, used: 31, allowed: 29 },
+    Reading { move: 2, used: 31, allowed: 30 },
+  )
+  claimed = Case { ..claim_at(1), matter: :time(misquoted) }
+  expect broken("ann", with_dates([0, 2, 9]), game => game.cases.push(claimed))
+    == "a claim on time needs an overstep, and no date in dispute"
+}
+
+test "a player has one claim open, and makes one a day" {
+  rule = "a player has one claim open, and makes one a day"
+  yesterdays = Case { ..claim_at(1), raised_on: day(39), status: :withdrawn }
+  (earlier, expected) = each(
+    (copy yesterdays, ""),
+    (Case { ..claim_at(1), raised_by: :black }, ""),
+    (Case { ..yesterdays, status: :open }, rule),
+    (Case { ..yesterdays, raised_on: day(40) }, rule),
+    (Case { ..yesterdays, raised_on: day(41) }, rule),
+  )
+  claimed = Game { ..with_dates([0, 2, 9]), cases: [earlier] }
+  expect broken("ann", claimed, game => game.cases.push(claim_at(1))) == expected
+}
+
 fn end(edit game: Game, winner: Side?, ending: Ending) {
   game.outcome = Outcome { winner, ending, ended_on: day(40) }
 }

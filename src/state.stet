@@ -198,6 +198,10 @@ pub State is saved_state.Stored {
     kept_claims = tx.keeps_rule("a claim on time needs an overstep, and no date in dispute", claims)
     proved require kept_claims
 
+    claiming = game_edits(before, after, tx, it => it.keeps_limits_on_claims())
+    kept_claiming = tx.keeps_rule("a player has one claim open, and makes one a day", claiming)
+    proved require kept_claiming
+
     offers = game_edits(before, after, tx, it => it.has_only_own_offer())
     kept_offers = tx.keeps_rule("nobody offers a draw for someone else", offers)
     proved require kept_offers

@@ -4,6 +4,7 @@ import server/scenarios { TestClient }
 import ./clock { Reading, day }
 import ./club { Club, started_club, wait_days }
 import ./main { play }
+import ./profile { set_profile }
 import ./questions { question, rule_on_date }
 import ./games
 import ./dates
@@ -128,6 +129,18 @@ test "only a player claims, once a day, and only the director rules" {
     expect claim_win(club, club.ann) fails e and e.message == "You've already made a claim today."
     wait_days(1)
     claim_win(club, club.ann)
+  })
+}
+
+// Each claim mails two people, and stops both players from correcting a date.
+test "a change of time zone doesn't give a player another claim for the day" {
+  play(() => {
+    club = club_with_bo_late()
+    club.log([36])
+    claim_win(club, club.ann)
+    club.ann.send(Server.cases.withdraw(club.game_id, 0))
+    set_profile(club.ann, "Honolulu", zone: "Pacific/Honolulu")
+    expect claim_win(club, club.ann) fails e and e.message == "You've already made a claim today."
   })
 }
 

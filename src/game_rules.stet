@@ -75,6 +75,13 @@ pub fn GameEdit.records_only_real_changes(self, users_today: Date) -> Bool {
     and added.made_on == users_today
 }
 
+// A late player could otherwise answer a claim by moving their dates.
+pub fn GameEdit.keeps_limits_on_corrections(self) -> Bool {
+  added = @now.corrections.get(@was.corrections.size) else return true
+  has_claim = @was.cases.any(it => it.status is :open and it.matter is :time(_))
+  @is_director or (times_corrected(@was, added.slot) < 3 and not has_claim)
+}
+
 fn GameEdit.keeps_date(self, slot: Int) -> Bool { @was.dates.get(slot) == @now.dates.get(slot) }
 
 fn is_whites(slot: Int) -> Bool { slot / 2 % 2 == 0 }
@@ -268,6 +275,11 @@ fn GameEdit.posts_a_letter(self, side: Side) -> Bool {
 
 fn GameEdit.claims_on_time(self, side: Side) -> Bool {
   @raised() is some(raised) and raised.raised_by == side and raised.matter is :time(_)
+}
+
+// The day that a game ends on fixes its clocks for good.
+pub fn GameEdit.ends_on(self, today: Date) -> Bool {
+  @now.outcome is not some(outcome) or outcome.ended_on == today
 }
 
 pub fn GameEdit.ends_fairly(self, today: Date) -> Bool {

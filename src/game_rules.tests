@@ -253,6 +253,21 @@ test "a player has one claim open, and makes one a day" {
   expect broken("ann", claimed, game => game.cases.push(claim_at(1))) == expected
 }
 
+test "a player corrects a date three times, and not during a claim" {
+  rule = "a player corrects a date three times, and not during a claim"
+  var corrected = with_dates([0, 2, 9])
+  for number in 3..=5 {
+    expect broken("ann", corrected, game => move_date(edit game, 1, day(number))) == ""
+    move_date(edit corrected, 1, day(number))
+  }
+
+  expect broken("ann", corrected, game => move_date(edit game, 1, day(6))) == rule
+  expect broken("bo", corrected, game => move_date(edit game, 2, day(10))) == ""
+  corrected.cases = [question_of(:open), claim_at(1)]
+  expect broken("bo", corrected, game => move_date(edit game, 2, day(10))) == rule
+  expect broken("dora", corrected, game => rule_for(edit game, 1, day(6))) == ""
+}
+
 fn end(edit game: Game, winner: Side?, ending: Ending) {
   game.outcome = Outcome { winner, ending, ended_on: day(40) }
 }
@@ -296,6 +311,25 @@ test "a loss on time needs the director to uphold a claim, an overstep, and no d
     Game { ..claimed, cases: [claim_at(1), question_of(:open)] },
   )
   expect broken("dora", unfair, game => uphold(edit game, :white)) == rule
+}
+
+test "a game ends on the day that its result is saved" {
+  misdated = Outcome { winner: :white, ending: :resignation, ended_on: day(each(0, 39, 41)) }
+  expect broken("bo", new_game(), game => game.outcome = misdated)
+    == "a game ends on the day that its result is saved"
+}
+
+// It's the first moment of day 40 in UTC, and so still day 39 in Honolulu.
+test "a game ends by the calendar of the player who has its next date to log" {
+  (was, last_day) = each((with_dates([0]), day(40)), (with_dates([0, 2]), day(39)))
+  var before = State {}
+  before.zones.put("bo", "Pacific/Honolulu")
+  before.games.put("1", was)
+  for ended_on in [day(39), day(40)] {
+    resigned = Game { ..was, outcome: Outcome { winner: :black, ending: :resignation, ended_on } }
+    expect (broken_rule("ann", before, db => db.games.put("1", resigned)) is none)
+      == (ended_on == last_day)
+  }
 }
 
 test "a finished game never changes" {

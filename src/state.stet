@@ -64,6 +64,13 @@ pub fn State.today_for(self, user_id: Str, now: Moment) -> Date {
 // A game goes by the calendar of the player who has its next date to log, since only their clock
 // can be running. Its calendar stops on the day that it ends.
 pub fn State.today_in(self, game: Game, now: Moment) -> Date {
+  // The rules and the mutations both go by this, so they wouldn't disagree about a slip in it.
+  claim result == match (game.outcome, game.dates.size % 4) {
+    (some(outcome), _) => outcome.ended_on
+    (none, 0 | 1) => @today_for(game.white_id, now)
+    (none, _) => @today_for(game.black_id, now)
+  }
+
   if game.outcome is some(outcome) { return outcome.ended_on }
   @today_for(game.player_id(side_at(game.dates.size)), now)
 }
@@ -162,6 +169,10 @@ pub State is saved_state.Stored {
     kept_real_changes = tx.keeps_rule("only a change that was made is on record", real_changes)
     proved require kept_real_changes
 
+    correcting = game_edits(before, after, tx, it => it.keeps_limits_on_corrections())
+    kept_correcting = tx.keeps_rule("a player corrects a date three times, and not during a claim", correcting)
+    proved require kept_correcting
+
     cases = game_edits(before, after, tx, it => it.has_only_own_part_in_cases())
     kept_cases =
       tx.keeps_rule("a player raises a case, their opponent answers, and the director rules", cases)
@@ -214,6 +225,10 @@ pub State is saved_state.Stored {
     endings = game_edits(before, after, tx, it => it.ends_fairly(before.today_in(it.was, tx.now)))
     kept_endings = tx.keeps_rule("a game only ends in a way that the rules allow", endings)
     proved require kept_endings
+
+    last_days = game_edits(before, after, tx, it => it.ends_on(before.today_in(it.was, tx.now)))
+    kept_last_days = tx.keeps_rule("a game ends on the day that its result is saved", last_days)
+    proved require kept_last_days
 
     results = games.all_old_rows(before.games, game => game.outcome is none)
     kept_results = tx.keeps_rule("a finished game never changes", results)

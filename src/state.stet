@@ -128,10 +128,28 @@ pub State is saved_state.Stored {
     kept_director = tx.keeps_rule("only an admin who isn't playing changes a director", director)
     proved require kept_director
 
+    starts = tournament_edits(before, after, tx, it => it.starts_fairly())
+    kept_starts = tx.keeps_rule("only its director starts a tournament, with two or more", starts)
+    proved require kept_starts
+
+    notice = tournament_edits(
+      before,
+      after,
+      tx,
+      it => it.gives_notice(before.today_for(tx.user_id, tx.now)),
+    )
+    kept_notice = tx.keeps_rule("the first day is from today to 90 days ahead", notice)
+    proved require kept_notice
+
     is_paired = games.all_changes(before.games, (_, was, now) => {
       game = now else return false
       was is not none
-        or tournament_rules.may_pair(before.tournaments.get(game.tournament_id), game, tx.user_id)
+        or TournamentEdit {
+          was: before.tournaments.get(game.tournament_id),
+          now: after.tournaments.get(game.tournament_id),
+          user_id: tx.user_id,
+          rank: tx.role,
+        }.may_pair(game)
     })
 
     kept_games =
@@ -170,7 +188,8 @@ pub State is saved_state.Stored {
     proved require kept_real_changes
 
     correcting = game_edits(before, after, tx, it => it.keeps_limits_on_corrections())
-    kept_correcting = tx.keeps_rule("a player corrects a date three times, and not during a claim", correcting)
+    kept_correcting =
+      tx.keeps_rule("a player corrects a date three times, and not during a claim", correcting)
     proved require kept_correcting
 
     cases = game_edits(before, after, tx, it => it.has_only_own_part_in_cases())

@@ -1,6 +1,7 @@
 // These tests break each rule in `State.rules` on purpose. The mutations never do, so nothing else
 // would notice if a rule were weakened or removed.
 import ./clock { day }
+import ./game { Correction }
 import ./tournament { Terms }
 import ./tournaments { spring_open }
 
@@ -64,12 +65,12 @@ test "a player enters and withdraws only themselves" {
   expect tournament_rule(each("ann", "dora"), without_bo, with_bo) is not none
   expect tournament_rule(each("bo", "dora"), with_bo, without_bo) is none
   expect tournament_rule("ann", with_bo, without_bo) is not none
+  expect tournament_rule("bo", with_bo, with_entrants(["ann", "bo", "bo"])) is not none
 }
 
 test "a tournament's terms are fixed, and so is its field once it starts" {
   open = with_entrants(["ann", "bo"])
   started = Tournament { ..open, start: day(0) }
-  expect tournament_rule("dora", open, started) is none
   expect tournament_rule("dora", open, Tournament {
     ..open,
     terms: Terms { ..spring_open, allowance: 5 },
@@ -84,17 +85,65 @@ pub fn new_game() -> Game {
   Game { tournament_id: "open", white_id: "ann", black_id: "bo", allowance: 30, dates: [day(0)] }
 }
 
-test "only its director pairs a tournament's entrants, as it starts" {
+// Returns the rule that `user_id` would break by starting `open` with these games.
+fn start_rule(user_id: Str, open: Tournament, start: Date?, games: [Game]) -> Text? {
   var before = State {}
-  before.tournaments.put("open", with_entrants(["ann", "bo"]))
-  expect broken_rule("dora", before, db => db.games.put("1", new_game())) is none
-  expect broken_rule("ann", before, db => db.games.put("1", new_game())) is not none
+  before.tournaments.put("open", open)
+  broken_rule(user_id, before, db => {
+    db.tournaments.put("open", Tournament { ..open, start })
+    for i, game in games { db.games.put("{i}", game) }
+  })
+}
+
+fn starting_today() -> Game { Game { ..new_game(), dates: [day(40)] } }
+
+test "only its director starts a tournament, with two or more" {
+  (rule, open) =
+    ("only its director starts a tournament, with two or more", with_entrants(["ann", "bo"]))
+  expect start_rule("dora", open, day(40), [starting_today()]) is none
+  expect start_rule(each("ann", "cy", "admin"), open, day(40), [starting_today()]) == rule
+  expect start_rule("dora", with_entrants(["ann"]), day(40), []) == rule
+
+  ready_made = Tournament { ..with_entrants([]), start: day(40) }
+  expect broken_rule("dora", State {}, db => db.tournaments.put("open", ready_made)) == rule
+}
+
+test "a director who has been made a player can't start a tournament, or turn an entry down" {
+  open = Tournament { ..with_entrants(["ann", "bo"]), director_id: "ed" }
+  expect start_rule("ed", open, day(40), [starting_today()]) is not none
+  expect tournament_rule("ed", open, Tournament { ..open, entrants: ["ann"] }) is not none
+}
+
+test "the first day is from today to 90 days ahead" {
+  (open, number) = (with_entrants(["ann", "bo"]), each(39, 40, 130, 131))
+  broken = start_rule("dora", open, day(number), [Game { ..new_game(), dates: [day(number)] }])
+  expect broken
+    == if number is 40 | 130 { none } else { some("the first day is from today to 90 days ahead") }
+}
+
+test "only its director pairs a tournament's entrants, as it starts" {
+  (rule, open) =
+    ("a game is made by its director at the start, and never removed", with_entrants(["ann", "bo"]))
+  expect start_rule(each("dora", "ann"), open, none, [starting_today()]) == rule
+  expect start_rule("dora", Tournament { ..open, start: day(40) }, day(40), [starting_today()])
+    == rule
+}
+
+test "a game begins on its tournament's first day, with nothing on its record" {
   wrong = each(
-    Game { ..new_game(), black_id: "cy" },
-    Game { ..new_game(), allowance: 5 },
-    Game { ..new_game(), dates: [day(0), day(1)] },
+    Game { ..starting_today(), black_id: "cy" },
+    Game { ..starting_today(), allowance: 5 },
+    Game { ..starting_today(), dates: [day(0)] },
+    Game { ..starting_today(), dates: [day(41)] },
+    Game { ..starting_today(), dates: [day(40), day(40)] },
+    Game { ..starting_today(), draw_offer: :white },
+    Game {
+      ..starting_today(),
+      corrections: [Correction { slot: 0, from: day(0), to: day(40), made_on: day(40) }],
+    },
   )
-  expect broken_rule("dora", before, db => db.games.put("1", wrong)) is not none
+  expect start_rule("dora", with_entrants(["ann", "bo"]), day(40), [wrong])
+    == "a game is made by its director at the start, and never removed"
 }
 
 test "only an admin who isn't playing changes a director" {

@@ -17,15 +17,44 @@ pub fn pair(entrants: [Text], format: Format) -> List<(Text, Text)> {
     white != black and entrants.has(white) and entrants.has(black)
   }
 
+  claim every one in entrants {
+    every other in entrants {
+      one == other or result.has((one, other)) or (format is :single and result.has((other, one)))
+    }
+  }
+
   var pairs = List<(Text, Text)>()
   for i, white in entrants {
+    invariant every row in 0..i { has_pairs(pairs, entrants, format, row, entrants.size) }
+
     for j, black in entrants {
-      has_white = (i < j) == ((i + j) % 2 == 1)
-      if white != black and (has_white or format is :double) { pairs.push((white, black)) }
+      invariant every row in 0..i { has_pairs(pairs, entrants, format, row, entrants.size) }
+      invariant has_pairs(pairs, entrants, format, i, j)
+
+      if white != black and has_white(format, i, j) { pairs.push((white, black)) }
     }
   }
 
   pairs
+}
+
+fn has_white(format: Format, i: Size, j: Size) -> Bool {
+  format is :double or (i < j) == ((i + j) % 2 == 1)
+}
+
+// Whether entrant `i` has all their games as White against the first `count` entrants.
+spec fn has_pairs(
+  pairs: [(Text, Text)],
+  entrants: [Text],
+  format: Format,
+  i: Size,
+  count: Int,
+) -> Bool {
+  every j in 0..count {
+    if entrants[i] != entrants[j] and has_white(format, i, j) {
+      pairs.has((entrants[i], entrants[j]))
+    }
+  }
 }
 
 // `seen` keeps the director from starting with a field that has changed under them.
@@ -46,7 +75,10 @@ export mutation start(
 
   check_first_day(first_day, db.today_for(user.id, tx.now))
 
-  for (white_id, black_id) in pair(saved.entrants, saved.terms.format) {
+  pairs = pair(saved.entrants, saved.terms.format)
+  for done, (white_id, black_id) in pairs {
+    invariant every (white, black) in pairs[..done] { has_game(db, id, white, black) }
+
     // The games that were already there are left alone.
     invariant every key: Text {
       if old db.games.row(key) is some(game) { db.games.row(key) == game }
@@ -65,6 +97,15 @@ export mutation start(
   news.tell_of_start(edit tx, id, saved, dates.spelled(first_day))
   saved.start = first_day
   db.tournaments.put(id, saved)
+}
+
+spec fn has_game(db: State, tournament_id: Str, white_id: Str, black_id: Str) -> Bool {
+  any key: Text {
+    db.games.row(key) is some(game)
+      and game.tournament_id == tournament_id
+      and game.white_id == white_id
+      and game.black_id == black_id
+  }
 }
 
 // A start can't be changed, so a slip in the year would otherwise hold up every game for good.

@@ -156,6 +156,19 @@ pub State is saved_state.Stored {
       tx.keeps_rule("a game is made by its director at the start, and never removed", is_paired)
     proved require kept_games
 
+    everyone = starts_with(before, after, (id, started) => {
+      tournament_rules.has_every_game(started, games.all_with_key(it => it.tournament, id).values())
+    })
+
+    kept_everyone = tx.keeps_rule("everyone is paired with everyone at the start", everyone)
+    proved require kept_everyone
+
+    no_extras = starts_with(before, after, (id, started) => {
+      games.count_by(it => it.tournament, id) == tournament_rules.games_needed(started)
+    })
+
+    tx.guard_rule("nobody is paired more often than the format says", no_extras)
+
     parties = game_edits(before, after, tx, it => it.is_by_a_party())
     kept_parties = tx.keeps_rule("only its players and its director change a game", parties)
     proved require kept_parties
@@ -271,6 +284,14 @@ fn tournament_edits(
 ) -> Bool {
   after.tournaments.all_changes(before.tournaments, (_, was, now) => {
     rule(TournamentEdit { was, now, user_id: tx.user_id, rank: tx.role })
+  })
+}
+
+// Whether `rule` is true of each tournament that this change starts.
+fn starts_with(before: State, after: State, rule: fn(Str, Tournament) -> Bool) -> Bool {
+  after.tournaments.all_changes(before.tournaments, (id, was, now) => {
+    started = now else return true
+    started.start is none or was?.start is not none or rule(id, started)
   })
 }
 

@@ -2,7 +2,7 @@
 // would notice if a rule were weakened or removed.
 import ./clock { day }
 import ./game { Correction }
-import ./tournament { Terms }
+import ./tournament { Format, Terms }
 import ./tournaments { spring_open }
 
 // Returns the rule that `user_id` would break by making this edit, or none if it's allowed. Dora is
@@ -144,6 +144,28 @@ test "a game begins on its tournament's first day, with nothing on its record" {
   )
   expect start_rule("dora", with_entrants(["ann", "bo"]), day(40), [wrong])
     == "a game is made by its director at the start, and never removed"
+}
+
+// Each of these is a game's White and Black, by their initials.
+fn pairing_rule(format: Format, pairs: [Str]) -> Text? {
+  open = Tournament { ..with_entrants(["a", "b", "c"]), terms: Terms { ..spring_open, format } }
+  games = pairs.map(pair => Game { ..starting_today(), white_id: pair[..1], black_id: pair[1..] })
+  start_rule("dora", open, day(40), games)
+}
+
+test "everyone is paired with everyone at the start" {
+  rule = "everyone is paired with everyone at the start"
+  expect pairing_rule(:single, ["ab", "bc", "ca"]) is none
+  expect pairing_rule(:single, []) == rule
+  expect pairing_rule(:single, ["ab", "bc", "ba"]) == rule
+  expect pairing_rule(:double, ["ab", "bc", "ca", "ba", "cb", "ac"]) is none
+  expect pairing_rule(:double, ["ab", "bc", "ca", "ba", "cb", "ca"]) == rule
+}
+
+test "nobody is paired more often than the format says" {
+  rule = "nobody is paired more often than the format says"
+  expect pairing_rule(:single, ["ab", "bc", "ca", each("ab", "ba")]) == rule
+  expect pairing_rule(:double, ["ab", "bc", "ca", "ba", "cb", "ac", "ab"]) == rule
 }
 
 test "only an admin who isn't playing changes a director" {

@@ -77,6 +77,26 @@ pub fn TournamentEdit.may_pair(self, game: Game) -> Bool {
     and game.outcome is none
 }
 
+// `games` are all of the tournament's.
+pub fn has_every_game(started: Tournament, games: [Game]) -> Bool {
+  started.entrants.all(one => {
+    started.entrants.all(other => {
+      one == other
+        or has_game(games, one, other)
+        or (started.terms.format is :single and has_game(games, other, one))
+    })
+  })
+}
+
+fn has_game(games: [Game], white_id: Str, black_id: Str) -> Bool {
+  games.any(game => game.white_id == white_id and game.black_id == black_id)
+}
+
+pub fn games_needed(started: Tournament) -> Int {
+  ordered_pairs = started.entrants.size * (started.entrants.size - 1)
+  if started.terms.format is :double { ordered_pairs } else { ordered_pairs / 2 }
+}
+
 fn TournamentEdit.is_by_director(self) -> Bool {
   @was?.director_id == @user_id and @rank >= Role.director.rank()
 }

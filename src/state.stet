@@ -116,6 +116,12 @@ pub State is saved_state.Stored {
     kept_profiles = tx.keeps_rule("only its owner sets an address or a time zone", profiles)
     proved require kept_profiles
 
+    // A row's owner decides who may read it, so one with the wrong owner would be shown to them.
+    owners = addresses.all_changes(before.addresses, (_, _, now) => is_own(now, tx))
+      and moves.all_changes(before.moves, (_, _, now) => is_own(now, tx))
+    kept_owners = tx.keeps_rule("a private row belongs to whoever wrote it", owners)
+    proved require kept_owners
+
     entries = tournament_edits(before, after, tx, it => it.has_only_own_entry())
     kept_entries = tx.keeps_rule("a player enters and withdraws only themselves", entries)
     proved require kept_entries
@@ -273,6 +279,10 @@ pub State is saved_state.Stored {
     kept_notes = tx.keeps_rule("only a letter's sender notes its move", notes)
     proved require kept_notes
   }
+}
+
+fn is_own<T>(written: Private<T>?, tx: saved_state.Tx) -> Bool {
+  written is not some(row) or row.owner == tx.user_id
 }
 
 // Whether `rule` allows all that this change does to tournaments.

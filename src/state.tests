@@ -32,6 +32,17 @@ test "only its owner sets an address or a time zone" {
   expect broken_rule("dora", State {}, db => db.zones.put("ann", "UTC")) is not none
 }
 
+test "a private row belongs to whoever wrote it" {
+  rule = "a private row belongs to whoever wrote it"
+  address = Private<Address>("bo", "4 Mill Lane")
+  expect broken_rule("ann", State {}, db => db.addresses.put("ann", address)) == rule
+
+  var posted = State {}
+  posted.games.put("1", Game { ..new_game(), dates: [day(0), day(2)] })
+  expect broken_rule("ann", posted, db => db.moves.put(("1", 1), Private<MoveText>("bo", "e4")))
+    == rule
+}
+
 test "today is the date where a player lives" {
   var db = State {}
   db.zones.put("ann", "Pacific/Auckland")

@@ -28,7 +28,9 @@ pub data CaseFile {
 }
 
 pub fn files(db: State, user: User, now: Moment, id: Str, game: Game) -> List<CaseFile> {
-  List.filled_by(game.cases.size, number => file(db, user, now, id, game, number))
+  // `db` is read in a `map`, which the proofs in src/privacy.stet can follow.
+  numbers = List.filled_by(game.cases.size, i => Size(i))
+  numbers.map(number => file(db, user, now, id, game, number))
 }
 
 fn file(db: State, user: User, now: Moment, id: Str, game: Game, number: Size) -> CaseFile {

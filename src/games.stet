@@ -8,6 +8,7 @@ import ./cases { CaseFile }
 import ./clock { Reading }
 import ./game { Game, Outcome }
 import ./ledger { Turn }
+import ./roles { Role }
 import ./state { State }
 
 pub data Seat { player: Player, clock: Reading }
@@ -30,6 +31,8 @@ pub data Summary {
 }
 
 pub fn summary(db: State, user: User, now: Moment, id: Str, game: Game) -> Summary {
+  claim if user.id != game.white_id and user.id != game.black_id { result.draw_offer is none }
+
   (today, my_side) = (db.today_in(game, now), game.side_of(user.id))
   Summary {
     id,
@@ -69,6 +72,11 @@ pub data Detail {
 }
 
 export query one(user: User, db: State, now: Now, id: Text) -> Detail {
+  // What was written in a case is sent to the players and their director, and to nobody else.
+  claim if succeeds and db.games.row(id) is some(saved) {
+    every shown in result.cases { (shown.words is not none) == is_party(db, user, saved) }
+  }
+
   game = access.game(db, id)
   shown = summary(db, user, now, id, game)
   Detail {
@@ -85,4 +93,11 @@ export query one(user: User, db: State, now: Now, id: Text) -> Detail {
       none
     },
   }
+}
+
+spec fn is_party(db: State, user: User, game: Game) -> Bool {
+  user.id == game.white_id
+    or user.id == game.black_id
+    or (db.tournaments.row(game.tournament_id)?.director_id == user.id
+      and user.role >= Role.director.rank())
 }

@@ -35,9 +35,11 @@ pub data Turn {
 
 pub fn turns(db: State, user: User, id: Str, game: Game, today: Date) -> List<Turn> {
   viewer = game.side_of(user.id)
-  List.filled_by(game.dates.size / 2 + 1, i => {
-    turn(game, viewer, 2 * i, access.noted_move(db, user, id, 2 * i + 1), today)
-  })
+
+  // The notes are fetched by `map`, which the proof in src/privacy.stet can follow.
+  postmarks = List.filled_by(game.dates.size / 2 + 1, i => Size(2 * i + 1))
+  notes = postmarks.map(slot => access.noted_move(db, user, id, slot))
+  List.filled_by(notes.size, i => turn(game, viewer, 2 * i, notes[i], today))
 }
 
 // `viewer` is the side of whoever is looking, if they're playing.

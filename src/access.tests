@@ -1,13 +1,13 @@
 import calls { Edit, Seen }
 import time
-import server/access_test { Customer }
+import server/access_test { Customer, Exception }
 import server/scenarios { TestClient, anonymous }
 import server/two_worlds
 import ./account { signed_in }
 import ./case { Question }
 import ./cases
 import ./clock { day }
-import ./club { started_club, wait_days }
+import ./club { Club, started_club, wait_days }
 import ./dates
 import ./entries { own_id, player }
 import ./games
@@ -15,30 +15,49 @@ import ./main { play }
 import ./pairings { start_on }
 import ./people { invited }
 import ./profile { Profile, set_profile }
-import ./questions
+import ./questions { question, rule_on_date }
 import ./results
-import ./time_claims
+import ./time_claims { claim_win, rule_on_claim }
+import ./moves
 import ./tournament { Terms }
 import ./tournaments { spring_open }
 
 with scenarios
 
+const shared_routes: List<Exception> = [
+  :shared("/_calls/account/join"),
+  :shared("/_calls/reset/*"),
+  :shared("/_calls/profile/zones"),
+  :shared("/_calls/tournaments/list"),
+  :shared("/_calls/tournaments/one"),
+  :shared("/_calls/entries/*"),
+  :shared("/_calls/games/*"),
+  :shared("/_calls/standings/*"),
+  // The test takes a date for an id, but anyone may use any day of the calendar.
+  :shared_input("POST /_calls/dates/correct", "was"),
+]
+
 // This finds each export by itself, and fails if a user can change a game that isn't theirs, see a
 // profile that isn't, or use what's only for directors.
 test "each route keeps users apart" {
   set_time_limit(5m)
-  access_test.run(play, set_up_users, [
-    :shared("/_calls/account/join"),
-    :shared("/_calls/reset/*"),
-    :shared("/_calls/profile/zones"),
-    :shared("/_calls/tournaments/list"),
-    :shared("/_calls/tournaments/one"),
-    :shared("/_calls/entries/*"),
-    :shared("/_calls/games/*"),
-    :shared("/_calls/standings/*"),
-    // The test takes a date for an id, but anyone may use any day of the calendar.
-    :shared_input("POST /_calls/dates/correct", "was"),
-  ])
+  access_test.run(play, set_up_users, shared_routes)
+}
+
+// Here each customer has a director, who mustn't reach into the other's tournaments. This tries the
+// docket and the start, which the test above can't, and that one tries what's `:untested` here.
+test "each route keeps directors apart" {
+  set_time_limit(5m)
+  access_test.run(
+    play,
+    set_up_director,
+    shared_routes + [
+      :shared("/_calls/people/*"),  // Directors all see the same list.
+      :untested("/_calls/handover/*"),
+      :untested("/_calls/desk/my_games"),
+      :untested("/_calls/profile/update"),
+    ],
+  )
 }
 
 // The tests below each play a scene twice, changing only a secret, and fail if any route then sends
@@ -48,19 +67,29 @@ test "only a director can tell what a player's email address is" {
   set_time_limit(5m)
   two_worlds.run(play, worlds => {
     (admin, (bo, _)) = (signed_in("admin"), invited("bo"))
+    id = admin.send(Server.tournaments.open(spring_open))
     _ = worlds.secretly_either(
       owner: admin,
       outsiders: [bo, anonymous()],
       () => admin.post_call(Server.people.invite("Ann", "ann@example.com", :player)),
       () => admin.post_call(Server.people.invite("Ann", "amy@example.com", :player)),
     )
+
+    set_profile(bo, "1 Bo Street")
+    bo.send(Server.entries.enter(id))
+
+    // Whoever may use these routes may see the address, so all there is to compare is a refusal.
+    seen = Seen.of(bo.send(Server.tournaments.one(id)))
+    expect bo.post_call(Server.tournaments.open(spring_open)).status() == 403
+    expect bo.post_call(Server.tournaments.cancel(seen)).status() == 403
+    expect bo.post_call(Server.pairings.start(seen, day(0))).status() == 403
   })
 }
 
 test "only an opponent can tell what a player's postal address is" {
   set_time_limit(5m)
   two_worlds.run(play, worlds => {
-    club = started_club()
+    club = started_club(allowance: 1)
     club.ann.send(Server.results.resign(club.game_id))
     saved = club.ann.send(Server.profile.mine())
     _ = worlds.secretly_either(
@@ -75,6 +104,8 @@ test "only an opponent can tell what a player's postal address is" {
         address: "9 Quay Road",
       }))),
     )
+
+    play_out_second_game(club)
   })
 }
 
@@ -102,14 +133,69 @@ test "only its sender can tell what move is in the mail" {
     "POST /_calls/results/adjudicate",
   ]
   two_worlds.run(play, worlds => {
-    club = started_club()
+    club = started_club(allowance: 1)
+    wait_days(2)
     _ = worlds.secretly_either(
       owner: club.ann,
       outsiders: [club.bo, club.cy, club.dora, anonymous()],
-      () => club.ann.post_call(Server.dates.log(club.game_id, 1, day(0), "e4")),
-      () => club.ann.post_call(Server.dates.log(club.game_id, 1, day(0), "Nf3")),
+      () => club.ann.post_call(Server.dates.log(club.game_id, 1, day(2), "e4")),
+      () => club.ann.post_call(Server.dates.log(club.game_id, 1, day(2), "Nf3")),
     )
+
+    // Bo and Dora do all that they can to the letter, short of opening it.
+    claim_win(club, club.bo)
+    rule_on_claim(club, :dismissed)
+    question(club, club.bo, 1)
+    rule_on_date(club, day(1))
+    expect club.log([90]) fails e and e.kind is :invalid
+    expect club.bo.send(Server.results.accept_draw(club.game_id)) fails e and e.kind is :invalid
+    expect club.bo.send(Server.moves.note(club.game_id, 1, Edit.of("e4", none))) fails e
+      and e.kind is :forbidden
+    play_out_second_game(club)
   }, except: opening)
+}
+
+test "only the players can tell that a draw is offered" {
+  set_time_limit(5m)
+  two_worlds.run(play, worlds => {
+    club = started_club(allowance: 1)
+    _ = worlds.secretly(
+      owner: club.ann,
+      outsiders: [club.cy, club.dora, anonymous()],
+      () => club.ann.post_call(Server.results.offer_draw(club.game_id)),
+    )
+
+    play_out_second_game(club)
+  })
+}
+
+// Bo, Cy and Dora send the writes whose arguments have to agree, which two_worlds can't make up.
+// It takes an allowance of one day.
+fn play_out_second_game(club: Club) {
+  (bo, cy) = (club.bo, club.cy)
+  id = copy cy.send(Server.games.of_tournament(club.tournament_id))[1].id
+  second = Club { ..club, ann: bo, bo: cy, game_id: id }
+  wait_days(4)
+  bo.send(Server.dates.log(id, 1, day(1), "d4"))
+  _ = bo.send(Server.dates.correct(id, 1, Edit.of(day(1), day(2))))
+  _ = bo.send(Server.moves.note(id, 1, Edit.of("d4", "c4")))
+  cy.send(Server.dates.log(id, 2, day(2)))
+  cy.send(Server.dates.log(id, 3, day(3), "e5"))
+  _ = cy.send(Server.dates.correct(id, 3, Edit.of(day(3), day(4))))
+  _ = cy.send(Server.moves.note(id, 3, Edit.of("e5", "c5")))
+
+  for (asker, other, slot, number) in [(copy cy, copy bo, 1, 0), (copy bo, copy cy, 2, 2)] {
+    question(second, asker, slot)
+    other.send(Server.cases.answer(id, number, "It's right."))
+    asker.send(Server.cases.withdraw(id, number))
+    claim_win(second, asker)
+    rule_on_claim(second, :dismissed)
+  }
+
+  cy.send(Server.results.offer_draw(id))
+  bo.send(Server.results.drop_offer(id, :black))
+  bo.send(Server.results.offer_draw(id))
+  cy.send(Server.results.accept_draw(id))
 }
 
 // What a director may use is listed after `except`, so that a route that's added later is refused.
@@ -137,7 +223,10 @@ fn set_up_users(name: Str) -> Customer {
   ((director, _), (leaver, leaver_id)) =
     (invited("clerk-{name}", :director), invited("left-{name}", :director))
   set_profile(white, "2 {name} Road", zone: "Europe/Oslo")
-  play_a_little(director, white, black)
+  _ = play_a_little(director, white, black)
+  set_profile(leaver, "3 {name} Road")
+  _ = play_a_little(director, leaver, white)
+  _ = entered(director, white, black)
   Customer {
     people: [white, black],
     staff: [copy admin, copy director],
@@ -147,16 +236,30 @@ fn set_up_users(name: Str) -> Customer {
   }
 }
 
-// Passes through the states that the first test wouldn't reach by chance. It leaves one game with
-// a question, a claim and a draw offer open, and the other with a letter in the mail.
-fn play_a_little(director: TestClient, white: TestClient, black: TestClient) {
-  id = director.send(Server.tournaments.open(Terms {
-    ..spring_open,
-    allowance: 1,
-    format: :double,
-  }))
+fn set_up_director(name: Str) -> Customer {
+  ((director, _), white, black) =
+    (invited(name, :director), player("white-{name}"), player("black-{name}"))
+  id = play_a_little(director, white, black)
+  _ = entered(director, white, black)
+  [claimed, asked] = director.send(Server.games.one(id)).cases else never
+  director.send(Server.time_claims.rule(Seen.of(claimed), :dismissed, "Play on, {name}."))
+  director.send(Server.questions.rule(Seen.of(asked), :dismissed, none, "It stands, {name}."))
+  _ = play_a_little(director, white, black)
+  Customer { people: [director, white, black] }
+}
 
+// Returns the id of a new tournament, which is ready to start.
+fn entered(director: TestClient, white: TestClient, black: TestClient) -> Text {
+  terms = Terms { ..spring_open, allowance: 1, format: :double }
+  id = director.send(Server.tournaments.open(terms))
   for entrant in [copy white, copy black] { entrant.send(Server.entries.enter(id)) }
+  id
+}
+
+// Passes through the states that the access tests wouldn't reach by chance. It leaves a letter in
+// the mail in two games, and returns the id of one that has a claim, a question and an offer open.
+fn play_a_little(director: TestClient, white: TestClient, black: TestClient) -> Text {
+  id = entered(director, white, black)
   start = time.date(Clock.now())
   start_on(director, id, start)
   wait_days(2)
@@ -172,4 +275,6 @@ fn play_a_little(director: TestClient, white: TestClient, black: TestClient) {
   white.send(Server.questions.raise(second, Seen.of(Question { slot: 1, logged: today }), "Oh?"))
   white.send(Server.cases.withdraw(second, 0))
   white.send(Server.results.offer_draw(first))
+  _ = white.send(Server.moves.note(first, 1, Edit.of("d4", "c4")))
+  first
 }

@@ -1,134 +1,262 @@
-// Plays generated games against the server, beside a plain model of the brief's rules that shares
-// no code with it.
-import calls { Edit }
-import server/scenarios { TestClient }
-import ./clock { day }
-import ./club { Club, started_club, wait_days }
-import ./dates
-import ./main { play }
-import ./questions { question, rule_on_date }
-import ./time_claims { claim_win, rule_on_claim }
+// A plain model of one game, written from NOTES.md. It shares no code with the server, and
+// src/played.tests plays the two side by side. A date is a number of days from the start.
 
-type Few = Int where 0 <= it <= 4
+pub const allowance = 3
 
-// A date is given by how many days ago it was, and a slot by how far it is from the last.
-type Step =
-  | pass(Few)
+// Ann has White.
+pub type Player = ann | bo
+
+pub fn Player.rival(self) -> Player { if self is :ann { :bo } else { :ann } }
+
+pub fn owner(slot: Int) -> Player { if slot % 4 < 2 { :ann } else { :bo } }
+
+// None of these has daylight saving time.
+pub table Home | zone: Str | hours_ahead: Int {
+  middle | "UTC"                | 0
+  west   | "Pacific/Honolulu"   | -10
+  east   | "Pacific/Kiritimati" | 14
+}
+
+pub type Few = Int where 0 <= it <= 4
+
+// A date is given by how many days ago it was for its player. A slot or a case is given by how far
+// it is from the last, except that a question counts from the slot that's still to be logged.
+pub type Step =
+  | pass(days: Few)
+  | pass_hours(quarter_days: Few)
+  | pass_fortnight
+  | move_house(Player, Home)
   | log(days_ago: Few)
   | correct(back: Few, days_ago: Few)
-  | question(back: Few)
-  | rule(days_ago: Few?)
-  | claim(is_white: Bool)
+  | question(Player, back: Few)
+  | claim(Player)
+  | answer(Player, back: Few)
+  | withdraw(Player, back: Few)
+  | uphold(back: Few, days_ago: Few)
+  | dismiss(back: Few)
+  | offer_draw(Player)
+  | decline_draw(Player)
+  | accept_draw(Player)
+  | resign(Player)
 
-const allowance = 3
+// `skipped` is for a step that names something which isn't there.
+pub type Answer = taken | invalid | forbidden | skipped
 
-// `days` are the game's dates. `locked` are the slots that can't be changed by their players.
-data Model {
-  today: Int = 0,
+pub type About = date(slot: Int) | missing(slot: Int) | time(move: Int)
+pub type Stage = open | withdrawn | upheld | dismissed
+pub data Plea { by: Player, about: About, on: Int, stage: Stage = :open, is_answered: Bool = false }
+
+pub fn Plea.slot(self) -> Int? {
+  match @about {
+    :date(slot) | :missing(slot) => slot
+    :time(_) => none
+  }
+}
+
+pub data End { winner: Player?, on: Int }
+
+// `hour` counts from midnight in UTC on day 0. `corrected` has a slot for each correction.
+pub data Model {
+  hour: Int = 9,
+  homes: List<Home> = [:middle, :middle],
   days: List<Int> = [0],
-  disputed: Int? = none,
-  locked: List<Int> = [0],
   corrected: List<Int> = [],
+  settled: List<Int> = [],
+  pleas: List<Plea> = [],
+  offered_by: Player? = none,
+  end: End? = none,
+}
+
+// ## Clocks
+
+pub fn Model.today_for(self, player: Player) -> Int {
+  (@hour + @homes[Int(player)].hours_ahead).floor_div(24)
+}
+
+pub fn Model.today(self) -> Int { @end?.on else @today_for(owner(@days.size)) }
+
+// The letters that have reached a player, or for White the start.
+pub fn Model.move_of(self, player: Player) -> Int {
+  slots = List.filled_by(@days.size, slot => slot)
+  max(1, slots.count(slot => slot % 2 == 0 and owner(slot) == player))
 }
 
 // Walks the calendar, and charges each day to whoever was holding the letter.
-fn Model.charged(self, is_white: Bool) -> Int {
+pub fn Model.charged(self, player: Player, last_move: Int) -> Int {
+  last_day = max(@today(), @days[@days.size - 1])
   List
-    .filled_by(@today, date => @days.count(logged => logged <= date) % 4)
-    .count(phase => phase == if is_white { 1 } else { 3 })
+    .filled_by(last_day, date => @days.count(logged => logged <= date))
+    .count(logged => logged % 4 == (if player is :ann { 1 } else { 3 }) and logged < 4 * last_move)
 }
 
-fn Model.is_over_time(self, is_white: Bool) -> Bool {
-  moves_begun = (@days.size + if is_white { 3 } else { 1 }) / 4
-  @charged(is_white) > allowance * max(1, moves_begun.ceil_div(10))
+pub fn allowed(move: Int) -> Int { allowance * move.ceil_div(10) }
+
+// ## What may be done
+
+pub fn Model.disputes(self) -> List<Int> {
+  @pleas.filter(plea => plea.stage is :open).filter_map(plea => plea.slot())
 }
+
+pub fn Model.has_claim(self) -> Bool {
+  @pleas.any(plea => plea.stage is :open and plea.about is :time(_))
+}
+
+pub fn Model.is_late(self, player: Player, move: Int) -> Bool {
+  @charged(player, move) > allowed(move)
+}
+
+pub fn Model.may_claim(self, player: Player) -> Bool {
+  own = @pleas.filter(plea => plea.by == player and plea.about is :time(_))
+  @end is none
+    and own.all(plea => plea.stage is not :open and plea.on < @today())
+    and @is_late(player.rival(), @move_of(player.rival()))
+    and @disputes().is_empty()
+}
+
+pub fn Model.may_correct(self, slot: Int) -> Bool {
+  @is_unlocked(slot) and slot < @days.size and not @has_claim() and @corrections_of(slot) < 3
+}
+
+pub fn Model.may_question(self, player: Player, slot: Int) -> Bool {
+  if owner(slot) == player or slot > @days.size or not @is_unlocked(slot) { return false }
+  if slot < @days.size {
+    return @pleas.count(plea => plea.about == :date(slot)) <= @corrections_of(slot)
+  }
+
+  asked_on = @pleas.filter(plea => plea.about == :missing(slot)).map(plea => plea.on)
+  slot % 2 == 0 and @today() - (asked_on.max() else @days[slot - 1]) >= 14
+}
+
+fn Model.is_unlocked(self, slot: Int) -> Bool {
+  @end is none and slot > 0 and not @disputes().has(slot) and not @settled.has(slot)
+}
+
+pub fn Model.corrections_of(self, slot: Int) -> Int { @corrected.count(it => it == slot) }
 
 fn Model.fits(self, slot: Int, date: Int) -> Bool {
-  @days[slot - 1] <= date <= (@days.get(slot + 1) else @today)
+  @days[slot - 1] <= date <= min(@days.get(slot + 1) else date, @today_for(owner(slot)))
 }
 
-fn owner(club: Club, slot: Int) -> TestClient {
-  if slot % 4 < 2 { club.ann } else { club.bo }
+// ## Steps
+
+pub fn Model.slot_at(self, back: Int) -> Int { max(0, @days.size - back) }
+pub fn Model.date_at(self, slot: Int, days_ago: Int) -> Int { @today_for(owner(slot)) - days_ago }
+pub fn Model.plea_at(self, back: Int) -> Int { max(0, @pleas.size - 1 - back) }
+
+// A sign-in lasts 180 days.
+const last_hour = 24 * 175
+
+// Takes a step if it's allowed, and returns what the server should answer.
+pub fn Model.try_step(edit self, step: Step) -> Answer {
+  match step {
+    :pass(days) => @pass(24 * days)
+    :pass_hours(quarter_days) => @pass(6 * quarter_days)
+    :pass_fortnight => @pass(24 * 14)
+    :move_house(player, home) => {
+      @homes[Int(player)] = home
+      :taken
+    }
+    :answer(_, back) | :withdraw(_, back) | :uphold(back, _) | :dismiss(back) =>
+      @advance(@plea_at(back), step)
+    else => if @end is none and @play(step) { :taken } else { :invalid }
+  }
 }
 
-// Whether the server took a call. It may only refuse one as a mistake, and never by failing itself.
-fn is_taken(send: fn() fails calls.CallError) -> Bool {
-  send() catch refusal {
-    expect refusal.kind is :invalid
-    return false
+fn Model.pass(edit self, hours: Int) -> Answer {
+  if @hour + hours > last_hour { return :skipped }
+  @hour += hours
+  :taken
+}
+
+fn Model.play(edit self, step: Step) -> Bool {
+  match step {
+    :log(days_ago) => {
+      slot = @days.size
+      date = @date_at(slot, days_ago)
+      if not @fits(slot, date) { return false }
+      @days.push(date)
+      if slot % 2 == 1 and @offered_by == owner(slot).rival() { @offered_by = none }
+    }
+    :correct(back, days_ago) => {
+      slot = @slot_at(back + 1)
+      date = @date_at(slot, days_ago)
+      if not @may_correct(slot) { return false }
+      return date == @days[slot] or @set_date(slot, date)
+    }
+    :question(by, back) => {
+      slot = @slot_at(back)
+      if not @may_question(by, slot) { return false }
+      about: About = if slot < @days.size { :date(slot) } else { :missing(slot) }
+      @pleas.push(Plea { by, about, on: @today() })
+    }
+    :claim(by) => {
+      if not @may_claim(by) { return false }
+      @pleas.push(Plea { by, about: :time(@move_of(by.rival())), on: @today() })
+      if @offered_by == by { @offered_by = none }
+    }
+    :offer_draw(by) => {
+      if @offered_by == by.rival() { return false }
+      @offered_by = by
+    }
+    :decline_draw(by) => if @offered_by == by.rival() { @offered_by = none }
+    :accept_draw(by) => {
+      if @offered_by != by.rival() { return false }
+      @end = End { winner: none, on: @today() }
+    }
+    :resign(by) => @end = End { winner: by.rival(), on: @today() }
+    else => never
   }
 
   true
 }
 
-fn take_step(club: Club, edit model: Model, step: Step) {
+fn Model.set_date(edit self, slot: Int, date: Int) -> Bool {
+  if @days.get(slot) == date or not @fits(slot, date) { return false }
+  if slot == @days.size {
+    @days.push(date)
+  } else {
+    @days[slot] = date
+    @corrected.push(slot)
+  }
+
+  true
+}
+
+fn Model.advance(edit self, number: Int, step: Step) -> Answer {
+  plea = copy @pleas.get(number) else return :skipped
+  if @end is not none or plea.stage is not :open { return :invalid }
   match step {
-    :pass(count) => {
-      wait_days(count)
-      model.today += count
+    :answer(by, _) => {
+      if by == plea.by { return :forbidden }
+      if plea.is_answered { return :invalid }
+      @pleas[number].is_answered = true
     }
-    :log(days_ago) => {
-      date = model.today - days_ago
-      fits = model.fits(model.days.size, date)
-      expect is_taken(() => club.log([date])) == fits
-      if fits { model.days.push(date) }
+    :withdraw(by, _) => {
+      if by != plea.by { return :forbidden }
+      @pleas[number].stage = :withdrawn
     }
-    :correct(back, days_ago) =>
-      correct(club, edit model, max(0, model.days.size - 1 - back), model.today - days_ago)
-    :question(back) => dispute(club, edit model, max(0, model.days.size - 1 - back))
-    :rule(days_ago) => rule(club, edit model, days_ago.map(count => model.today - count))
-    :claim(is_white) => claim_on_time(club, edit model, is_white)
+    :uphold(_, days_ago) => {
+      if not @grant(plea, days_ago) { return :invalid }
+      @close(number, :upheld)
+    }
+    else => @close(number, :dismissed)
+  }
+
+  :taken
+}
+
+fn Model.grant(edit self, plea: Plea, days_ago: Int) -> Bool {
+  match plea.about {
+    :date(slot) | :missing(slot) => @set_date(slot, @date_at(slot, days_ago))
+    :time(move) => {
+      is_won = @is_late(plea.by.rival(), move) and @disputes().is_empty()
+      if is_won { @end = End { winner: plea.by, on: @today() } }
+      is_won
+    }
   }
 }
 
-fn correct(club: Club, edit model: Model, slot: Int, date: Int) {
-  if date == model.days[slot] { return }
-  may = not model.locked.has(slot)
-    and model.corrected.count(it => it == slot) < 3
-    and model.fits(slot, date)
-  call = Server.dates.correct(club.game_id, slot, Edit.of(day(model.days[slot]), day(date)))
-  expect is_taken(() => _ = owner(club, slot).send(call)) == may
-  if not may { return }
-  model.days[slot] = date
-  model.corrected.push(slot)
-}
-
-fn dispute(club: Club, edit model: Model, slot: Int) {
-  if model.disputed is not none { return }
-  may = not model.locked.has(slot)
-  expect is_taken(() => question(club, owner(club, slot + 2), slot)) == may
-  if not may { return }
-  model.disputed = slot
-  model.locked.push(slot)
-}
-
-fn rule(club: Club, edit model: Model, date: Int?) {
-  slot = model.disputed else return
-  may = date is not some(changed) or (changed != model.days[slot] and model.fits(slot, changed))
-  expect is_taken(() => rule_on_date(club, date.map(day))) == may
-  if not may { return }
-  model.days[slot] = date else model.days[slot]
-  model.disputed = none
-}
-
-// A claim that's taken is dismissed, and a day passes, so that the game can go on.
-fn claim_on_time(club: Club, edit model: Model, is_white: Bool) {
-  may = model.is_over_time(not is_white) and model.disputed is none
-  expect is_taken(() => claim_win(club, if is_white { club.ann } else { club.bo })) == may
-  if not may { return }
-  rule_on_claim(club, :dismissed)
-  take_step(club, edit model, :pass(1))
-}
-
-test "the server takes just the dates and claims that the rules allow" (steps: [Step; 25])
-    with scenarios {
-  set_time_limit(5m)
-  play(() => {
-    club = started_club(allowance)
-    var model = Model {}
-    for step in steps {
-      take_step(club, edit model, step)
-      expect club.days_used() == (model.charged(is_white: true), model.charged(is_white: false))
-    }
-  })
+fn Model.close(edit self, number: Int, stage: Stage) {
+  @pleas[number].stage = stage
+  if @pleas[number].slot() is some(slot) and slot < @days.size { @settled.push(slot) }
 }

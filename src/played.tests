@@ -1,0 +1,151 @@
+// Plays generated games against the server and against the model in src/model.tests, and compares
+// each answer and each player's screen.
+import calls { Edit, Seen }
+import server/scenarios { TestClient, wait }
+import ../share/sides { Side }
+import ./case { Question }
+import ./cases { CaseFile }
+import ./clock { Reading, day }
+import ./club { Club, started_club }
+import ./dates
+import ./games { Detail }
+import ./main { play }
+import ./model { Answer, Model, Player, Stage, Step, allowance, allowed, owner }
+import ./profile { set_profile }
+import ./questions
+import ./results
+import ./time_claims
+
+with scenarios
+
+test "the server takes just the steps that the rules allow" (steps: [Step; 60]) {
+  set_time_limit(5m)
+
+  // The steps that end a game go last, or few games would get far.
+  play_both(steps.sorted_by(step => step is :resign(_) | :accept_draw(_)))
+}
+
+pub fn play_both(steps: [Step]) {
+  play(() => {
+    club = started_club(allowance)
+    var model = Model {}
+    for step in steps {
+      was = copy model
+      answer = model.try_step(step)
+      if answer is :skipped { continue }
+      if model.hour > was.hour { wait(1h * (model.hour - was.hour), jumps: 1) }
+      expect answer_to(club, was, step) == answer
+      for player in Player.all { check_screen(club, model, player) }
+      check_cases(screen(club, club.dora).cases, model)
+    }
+  })
+}
+
+fn client(club: Club, player: Player) -> TestClient {
+  if player is :ann { club.ann } else { club.bo }
+}
+
+fn side(player: Player) -> Side {
+  if player is :ann { :white } else { :black }
+}
+
+fn screen(club: Club, viewer: TestClient) -> Detail { viewer.send(Server.games.one(club.game_id)) }
+
+// The server may only refuse a call as a mistake, and never by failing itself.
+fn answer_to(club: Club, was: Model, step: Step) -> Answer {
+  send(club, was, step) catch refusal {
+    expect refusal.kind is :invalid | :forbidden
+    return if refusal.kind is :invalid { :invalid } else { :forbidden }
+  }
+
+  :taken
+}
+
+fn send(club: Club, was: Model, step: Step) fails calls.CallError {
+  id = club.game_id
+  match step {
+    :pass(_) | :pass_hours(_) | :pass_fortnight => {}
+    :move_house(by, home) => set_profile(client(club, by), "1 New Street", zone: home.zone)
+    :log(days_ago) => {
+      slot = was.days.size
+      client(club, owner(slot)).send(Server.dates.log(id, slot, day(was.date_at(slot, days_ago))))
+    }
+    :correct(back, days_ago) => {
+      slot = was.slot_at(back + 1)
+      change = Edit.of(day(was.days[slot]), day(was.date_at(slot, days_ago)))
+      _ = client(club, owner(slot)).send(Server.dates.correct(id, slot, change))
+    }
+    :question(by, back) => {
+      slot = was.slot_at(back)
+      seen = Seen.of(Question { slot, logged: was.days.get(slot).map(it => day(it)) })
+      client(club, by).send(Server.questions.raise(id, seen, "Hm."))
+    }
+    :claim(by) => client(club, by).send(Server.time_claims.raise(id, none))
+    :answer(by, back) => client(club, by).send(Server.cases.answer(id, was.plea_at(back), "No."))
+    :withdraw(by, back) => client(club, by).send(Server.cases.withdraw(id, was.plea_at(back)))
+    :uphold(back, days_ago) => rule(club, was, was.plea_at(back), days_ago)
+    :dismiss(back) => rule(club, was, was.plea_at(back), none)
+    :offer_draw(by) => client(club, by).send(Server.results.offer_draw(id))
+    :decline_draw(by) => client(club, by).send(Server.results.drop_offer(id, side(by.rival())))
+    :accept_draw(by) => client(club, by).send(Server.results.accept_draw(id))
+    :resign(by) => client(club, by).send(Server.results.resign(id))
+  }
+}
+
+// With no `days_ago`, Dora dismisses the case.
+fn rule(club: Club, was: Model, number: Int, days_ago: Int?) fails calls.CallError {
+  seen = Seen.of(screen(club, club.dora).cases[number])
+  verdict: case.Verdict = if days_ago is none { :dismissed } else { :upheld }
+  match was.pleas[number].slot() {
+    some(slot) => {
+      date = days_ago.map(count => day(was.date_at(slot, count)))
+      club.dora.send(Server.questions.rule(seen, verdict, date, "So."))
+    }
+    none => club.dora.send(Server.time_claims.rule(seen, verdict, "So."))
+  }
+}
+
+fn check_screen(club: Club, model: Model, player: Player) {
+  shown = screen(club, client(club, player))
+  (summary, is_in_play) = (shown.summary, model.end is none)
+  expect summary.today == day(model.today())
+  expect summary.white.clock == reading(model, :ann, model.move_of(:ann))
+  expect summary.black.clock == reading(model, :bo, model.move_of(:bo))
+  expect summary.is_disputed == (is_in_play and not model.disputes().is_empty())
+  expect summary.is_claimed == (is_in_play and model.has_claim())
+  expect summary.draw_offer == if is_in_play { model.offered_by.map(side) } else { none }
+  expect summary.outcome.map(it => (it.winner, it.ended_on))
+    == model.end.map(it => (it.winner.map(side), day(it.on)))
+  expect (shown.claim_refusal is none) == model.may_claim(player)
+
+  entries = shown.turns.flat_map(turn => [copy turn.arrival, copy turn.postmark])
+  expect entries.filter_map(entry => entry.date) == model.days.map(day)
+  for slot, entry in entries {
+    expect entry.earlier.size == model.corrections_of(slot)
+    expect entry.is_settled == model.settled.has(slot)
+    expect entry.may_correct == (owner(slot) == player and model.may_correct(slot))
+    expect entry.may_question == model.may_question(player, slot)
+  }
+}
+
+fn check_cases(files: [CaseFile], model: Model) {
+  expect files.map(file => (file.raised_by, file.raised_on, stage(file)))
+    == model.pleas.map(plea => (side(plea.by), day(plea.on), plea.stage))
+  for i, plea in model.pleas {
+    if plea.about is :time(move) {
+      expect files[i].clock_now == reading(model, plea.by.rival(), move)
+    }
+  }
+}
+
+fn reading(model: Model, player: Player, move: Int) -> Reading {
+  Reading { move, used: model.charged(player, move), allowed: allowed(move) }
+}
+
+fn stage(file: CaseFile) -> Stage {
+  match file.status {
+    :open => :open
+    :withdrawn => :withdrawn
+    :ruled(ruling) => if ruling.verdict is :upheld { :upheld } else { :dismissed }
+  }
+}

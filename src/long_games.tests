@@ -1,0 +1,153 @@
+// Steps that are drawn blindly are mostly refused, and never get to move 11. These games are drawn
+// with the model in view, and the last test makes sure that they reach the states that matter.
+import random { Rng }
+import server/scenarios
+import ./model { About, Few, Home, Model, Player, Step, allowed, owner }
+import ./played { play_both }
+
+const steps_per_game = 400
+const fixed_games = 24
+
+test "the server agrees with the model over long games" with scenarios {
+  set_time_limit(5m)
+  play_both(long_game(each(0..fixed_games)))
+}
+
+test "the server agrees with the model over other long games" (seed: u32) with scenarios {
+  set_time_limit(5m)
+  play_both(long_game(seed))
+}
+
+fn long_game(seed: Int) -> List<Step> {
+  var rng = random.new(seed), model = Model {}, steps = List<Step>(), steps_since_end = 0
+
+  // A game isn't ended before it has this many dates. Move 11 takes 43, and move 21 takes 83.
+  least_dates = [12, 43, 43, 83][rng.below(4)]
+  while steps.size < steps_per_game and steps_since_end < 10 {
+    step = draw(edit rng, model)
+    var next = copy model
+    _ = next.try_step(step)
+    if next.end is not none and model.days.size < least_dates { continue }
+    model = next
+    steps.push(step)
+    if model.end is not none { steps_since_end += 1 }
+  }
+
+  steps
+}
+
+fn draw(edit rng: Rng, model: Model) -> Step {
+  // Otherwise this case would soon be out of a step's reach, and stay open for good.
+  if model.pleas.get(model.pleas.size - 5)?.stage == :open { return :dismiss(4) }
+
+  (sender, is_in_mail) = (owner(model.days.size).rival(), model.days.size % 2 == 0)
+  if model.may_question(sender, model.days.size) and rng.chance(0.5) { return :question(sender, 0) }
+
+  (player, back, days_ago) = (Player.all[rng.below(2)], small(edit rng), small(edit rng))
+  match rng.below(120) {
+    0..=7 => :pass_hours(Few(1 + rng.below(4)))
+    8..=11 => :pass(back)
+    12..=13 if is_in_mail => :pass_fortnight
+    14..=16 => :move_house(player, Home.all[rng.below(3)])
+    17..=26 => :correct(back, Few(rng.below(3)))
+    27..=32 => :question(player, back)
+    33..=42 => :claim(player)
+    43..=45 => :answer(player, back)
+    46..=49 => :withdraw(player, back)
+    50..=61 => :uphold(back, days_ago)
+    62..=67 => :dismiss(back)
+    68..=70 => :offer_draw(player)
+    71 => :decline_draw(player)
+    72..=73 => :accept_draw(player)
+    74 => :resign(player)
+    else => :log(days_ago)
+  }
+}
+
+fn small(edit rng: Rng) -> Few { Few(min(rng.below(5), rng.below(3))) }
+
+type Situation =
+  | move_11
+  | move_21
+  | saved_by_next_allowance
+  | claim_after_move_10
+  | claim_held_off_by_dispute
+  | play_during_claim
+  | correction_during_claim
+  | claim_upheld
+  | claim_upheld_in_next_ten_moves
+  | upholding_held_off_by_dispute
+  | upholding_undone_by_dates
+  | two_disputes
+  | question_withdrawn
+  | claim_withdrawn
+  | missing_arrival_set
+  | missing_arrival_dismissed
+  | missing_arrival_logged_in_dispute
+  | date_changed_by_ruling
+  | recipient_is_a_day_behind
+  | claim_while_days_differ
+  | draw_agreed
+  | resigned
+
+// Whether `step`, which took the model from `was` to `now`, is an example of this situation.
+fn Situation.is_in(self, was: Model, step: Step, now: Model) -> Bool {
+  (is_taken, is_dated) = (now != was, now.days != was.days)
+  (about, is_upholding) = (subject(was, step), step is :uphold(_, _))
+  was.end is none and match self {
+    :move_11 => now.move_of(:bo) == 11
+    :move_21 => now.move_of(:bo) == 21
+    :saved_by_next_allowance => step is :claim(by)
+      and was.is_late(by.rival(), 10)
+      and not was.is_late(by.rival(), was.move_of(by.rival()))
+    :claim_after_move_10 => step is :claim(by) and is_taken and was.move_of(by.rival()) > 10
+    :claim_held_off_by_dispute => step is :claim(by)
+      and was.is_late(by.rival(), was.move_of(by.rival()))
+      and not was.disputes().is_empty()
+    :play_during_claim => step is :log(_) and is_taken and was.has_claim()
+    :correction_during_claim => step is :correct(_, _) and was.has_claim()
+    :claim_upheld => is_upholding and now.end is not none
+    :claim_upheld_in_next_ten_moves => now.end?.winner is some(winner)
+      and about is some(:time(move))
+      and allowed(move) < allowed(was.move_of(winner.rival()))
+    :upholding_held_off_by_dispute =>
+      is_upholding and about is some(:time(_)) and not was.disputes().is_empty()
+    :upholding_undone_by_dates =>
+      is_upholding and about is some(:time(_)) and was.disputes().is_empty() and not is_taken
+    :two_disputes => now.disputes().size >= 2
+    :question_withdrawn => step is :withdraw(_, _) and is_taken and about is some(:date(_))
+    :claim_withdrawn => step is :withdraw(_, _) and is_taken and about is some(:time(_))
+    :missing_arrival_set => is_upholding and now.days.size > was.days.size
+    :missing_arrival_dismissed => step is :dismiss(_) and about == :missing(was.days.size)
+    :missing_arrival_logged_in_dispute =>
+      step is :log(_) and is_taken and was.disputes().has(was.days.size)
+    :date_changed_by_ruling => is_dated and about is some(:date(_))
+    :recipient_is_a_day_behind => step is :log(_) and was.today() < was.days[was.days.size - 1]
+    :claim_while_days_differ =>
+      step is :claim(_) and is_taken and was.today_for(:ann) != was.today_for(:bo)
+    :draw_agreed => step is :accept_draw(_) and is_taken
+    :resigned => step is :resign(_)
+  }
+}
+
+// What the case that a step would close is about, if it's open.
+fn subject(model: Model, step: Step) -> About? {
+  :withdraw(_, back) | :uphold(back, _) | :dismiss(back) = step else return none
+  plea = try model.pleas.get(model.plea_at(back))
+  if plea.stage is :open { plea.about } else { none }
+}
+
+test "the long games reach every situation" {
+  var unseen = List<Situation>()
+  unseen.extend(Situation.all)
+  for seed in 0..fixed_games {
+    var model = Model {}
+    for step in long_game(seed) {
+      was = copy model
+      _ = model.try_step(step)
+      unseen.retain(situation => not situation.is_in(was, step, model))
+    }
+  }
+
+  expect unseen == []
+}

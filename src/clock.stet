@@ -95,7 +95,20 @@ pub proof fn only_own_dates_count(
   move: Int,
   today: Date,
 ) {
-  require changed.size == dates.size
-  require every slot in 0..dates.size { side_at(slot) != side or changed[slot] == dates[slot] }
+  require changed.size >= dates.size
+  require every slot in 0..changed.size {
+    side_at(slot) != side or dates.get(slot) == changed[slot]
+  }
+
   claim days_used(changed, side, move, today) == days_used(dates, side, move, today)
+
+  range_list_join(0, dates.size, changed.size)
+  prove every slot in dates.size..changed.size { charge(changed, side, move, today, slot) == 0 }
+  prove range_list(dates.size, changed.size).sum(slot => charge(changed, side, move, today, slot))
+    == 0
+  sum_same(
+    range_list(0, dates.size),
+    slot => charge(changed, side, move, today, slot),
+    slot => charge(dates, side, move, today, slot),
+  )
 }

@@ -307,3 +307,15 @@ fn GameEdit.is_by(self, side: Side) -> Bool {
 }
 
 fn GameEdit.is_by_a_player(self) -> Bool { @is_by(:white) or @is_by(:black) }
+
+// ## What the rules add up to
+
+// Whatever the rules let an opponent do, it doesn't change a player's time by a day.
+pub proof fn opponent_cant_move_clock(change: GameEdit, side: Side, move: Int, today: Date) {
+  require change.has_only_own_dates() and change.records_each_change()
+  require not change.is_director and not change.is_by(side)
+  claim clock.days_used(change.now.dates, side, move, today)
+    == clock.days_used(change.was.dates, side, move, today)
+
+  clock.only_own_dates_count(change.was.dates, change.now.dates, side, move, today)
+}

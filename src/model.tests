@@ -6,15 +6,19 @@ pub const allowance = 3
 // Ann has White.
 pub type Player = ann | bo
 
-pub fn Player.rival(self) -> Player { if self is :ann { :bo } else { :ann } }
+pub fn Player.rival(self) -> Player {
+  if self is :ann { :bo } else { :ann }
+}
 
-pub fn owner(slot: Int) -> Player { if slot % 4 < 2 { :ann } else { :bo } }
+pub fn owner(slot: Int) -> Player {
+  if slot % 4 < 2 { :ann } else { :bo }
+}
 
 // None of these has daylight saving time.
-pub table Home | zone: Str | hours_ahead: Int {
-  middle | "UTC"                | 0
-  west   | "Pacific/Honolulu"   | -10
-  east   | "Pacific/Kiritimati" | 14
+pub table Home | zone: Str            | hours_ahead: Int {
+  middle       | "UTC"                | 0
+  west         | "Pacific/Honolulu"   | -10
+  east         | "Pacific/Kiritimati" | 14
 }
 
 pub type Few = Int where 0 <= it <= 4

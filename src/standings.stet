@@ -31,6 +31,20 @@ export query of_tournament(_: User, db: State, id: Text) -> List<Standing> {
 }
 
 fn rank_players(players: [Player], games: [Game]) -> List<Standing> {
+  claim result.size == players.size
+  claim every player in players { result.any(it => it.player_id == player.id) }
+  claim every row in result {
+    row.quarter_points == games.sum(game => worth(game, row.player_id))
+  }
+
+  // Nobody is listed below, or ranked level with, someone who has fewer points.
+  claim every i in 1..result.size { result[i - 1].rank <= result[i].rank }
+  claim every one in result {
+    every other in result {
+      if one.quarter_points > other.quarter_points { one.rank < other.rank }
+    }
+  }
+
   scores = players.map(player => score(player.id, games))
   var standings = List.filled_by(players.size, i => Standing {
     rank: 1 + scores.count(other => other > scores[i]),
@@ -60,4 +74,14 @@ fn earned(player_id: Str, game: Game) -> Int {
   outcome = game.outcome else return 0
   winner = outcome.winner else return 2
   if winner == side { 4 } else { 0 }
+}
+
+// What a game is worth to one person, in quarters of a point.
+spec fn worth(game: Game, player_id: Str) -> Int {
+  outcome = game.outcome else return 0
+  match outcome.winner {
+    some(:white) => if player_id == game.white_id { 4 } else { 0 }
+    some(:black) => if player_id == game.black_id { 4 } else { 0 }
+    none => if player_id == game.white_id or player_id == game.black_id { 2 } else { 0 }
+  }
 }

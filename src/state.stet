@@ -79,6 +79,26 @@ pub fn State.tournament_of(self, game: Game) -> Tournament {
   @tournaments.get(game.tournament_id) else panic("a tournament that has started is never removed")
 }
 
+// The White and the Black of each game in a tournament.
+pub fn State.pairs_in(self, tournament_id: Str) -> List<(Text, Text)> {
+  claim every id: Text {
+    if @games.row(id) is some(game) and game.tournament_id == tournament_id {
+      result.has((game.white_id, game.black_id))
+    }
+  }
+
+  claim every pair in result {
+    any id: Text {
+      @games.row(id) is some(game)
+        and game.tournament_id == tournament_id
+        and pair == (game.white_id, game.black_id)
+    }
+  }
+
+  found = @games.all_with_key(it => it.tournament, tournament_id).values()
+  found.map(game => (game.white_id, game.black_id))
+}
+
 pub const database = saved_state.Database<State>.new()
 
 // Users sign in with an email address that they've shown is theirs. Their session is in a cookie.
@@ -163,7 +183,7 @@ pub State is saved_state.Stored {
     proved require kept_games
 
     everyone = starts_with(before, after, (id, started) => {
-      tournament_rules.has_every_game(started, games.all_with_key(it => it.tournament, id).values())
+      tournament_rules.has_every_game(started, after.pairs_in(id))
     })
 
     kept_everyone = tx.keeps_rule("everyone is paired with everyone at the start", everyone)

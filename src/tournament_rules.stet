@@ -77,19 +77,15 @@ pub fn TournamentEdit.may_pair(self, game: Game) -> Bool {
     and game.outcome is none
 }
 
-// `games` are all of the tournament's.
-pub fn has_every_game(started: Tournament, games: [Game]) -> Bool {
+// `pairs` has the White and the Black of each of the tournament's games.
+pub fn has_every_game(started: Tournament, pairs: [(Text, Text)]) -> Bool {
   started.entrants.all(one => {
     started.entrants.all(other => {
       one == other
-        or has_game(games, one, other)
-        or (started.terms.format is :single and has_game(games, other, one))
+        or pairs.has((one, other))
+        or (started.terms.format is :single and pairs.has((other, one)))
     })
   })
-}
-
-fn has_game(games: [Game], white_id: Str, black_id: Str) -> Bool {
-  games.any(game => game.white_id == white_id and game.black_id == black_id)
 }
 
 pub fn games_needed(started: Tournament) -> Int {

@@ -74,6 +74,13 @@ test "only a change that was made is on record" {
   expect broken(each("ann", "bo", "dora"), posted, game => game.corrections.push(invented)) == rule
 }
 
+test "a date that's logged for the first time isn't a correction" {
+  expect broken("ann", new_game(), game => {
+    game.dates.push(day(1))
+    game.corrections.push(Correction { slot: 1, from: day(2), to: day(1), made_on: day(40) })
+  }) == "only a change that was made is on record"
+}
+
 test "a change goes on record once, under the day that it was made" {
   made = Correction { slot: 1, from: day(2), to: day(1), made_on: day(40) }
   record: List<Correction> = each([made, made], [Correction { ..made, made_on: day(39) }])
@@ -201,6 +208,9 @@ test "nothing is questioned over and over" {
   move_date(edit withdrawn, 1, day(1))
   expect broken_by_asking(:black, withdrawn, 1) == ""
 
+  overdue = Case { ..asking(:white, 2, none), status: :withdrawn }
+  expect broken_by_asking(:white, Game { ..with_dates([0, 2, 8]), cases: [overdue] }, 2) == ""
+
   expect broken_by_asking(:white, with_dates([0, 26]), 2) == ""
   expect broken_by_asking(:white, with_dates([0, 27]), 2) == rule
   for (asked_on, expected) in [(26, ""), (27, rule)] {
@@ -283,6 +293,13 @@ test "a ruling says who made it, and when" {
   untrue = each(Ruling { ..dismissal, director_id: "ed" }, Ruling { ..dismissal, made_on: day(39) })
   expect broken("dora", with_case(:open), game => game.cases[0].status = :ruled(untrue))
     == "a ruling says who made it, and when"
+}
+
+test "a ruling on a claim names no date" {
+  (claimed, dated) =
+    (Game { ..with_dates([0, 2, 9]), cases: [claim_at(1)] }, ruling(:dismissed, day(9)))
+  expect broken("dora", claimed, game => game.cases[0].status = :ruled(dated))
+    == "a player raises a case, their opponent answers, and the director rules"
 }
 
 test "a case is upheld just when it's granted" {

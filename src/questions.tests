@@ -1,9 +1,10 @@
 import calls { Edit }
-import server/scenarios { TestClient }
+import server/scenarios { TestClient, wait }
 import ./clock { day }
 import ./club { Club, started_club, wait_days }
 import ./main { play }
 import ./people { invited }
+import ./profile { set_profile }
 import ./games
 
 with scenarios
@@ -50,6 +51,18 @@ test "a date that the director changes moves the clock, and is then final" {
     expect question(club, club.ann, 2) fails e
       and e.message == "The director has ruled on that date."
     expect rule_on_date(club, day(6)) fails e and e.message.contains("already ruled")
+  })
+}
+
+test "the director can set a day that has come for its player, though not yet for her" {
+  play(() => {
+    club = club_in_play()
+    set_profile(club.bo, "Kiritimati", zone: "Pacific/Kiritimati")
+    wait(2h)
+    question(club, club.ann, 2)
+    expect rule_on_date(club, day(14)) fails e and e.message.contains("hasn't come yet")
+    rule_on_date(club, day(13))
+    expect club.days_used() == (2, 0)
   })
 }
 

@@ -1,7 +1,8 @@
 // These tests break each rule in `State.rules` on purpose. The mutations never do, so nothing else
 // would notice if a rule were weakened or removed.
+import ./case { Case, Question, Words }
 import ./clock { day }
-import ./game { Correction }
+import ./game { Correction, Outcome }
 import ./tournament { Format, Terms }
 import ./tournaments { spring_open }
 
@@ -115,6 +116,13 @@ test "only its director starts a tournament, with two or more" {
   expect start_rule(each("ann", "cy", "admin"), open, day(40), [starting_today()]) == rule
   expect start_rule("dora", with_entrants(["ann"]), day(40), []) == rule
 
+  var before = State {}
+  before.tournaments.put("open", with_entrants(["ann", "bo", "cy"]))
+  expect broken_rule("dora", before, db => {
+    db.tournaments.put("open", Tournament { ..open, start: day(40) })
+    db.games.put("1", starting_today())
+  }) == rule
+
   ready_made = Tournament { ..with_entrants([]), start: day(40) }
   expect broken_rule("dora", State {}, db => db.tournaments.put("open", ready_made)) == rule
 }
@@ -142,7 +150,23 @@ test "only its director pairs a tournament's entrants, as it starts" {
 
 test "a game begins on its tournament's first day, with nothing on its record" {
   wrong = each(
+    Game { ..starting_today(), white_id: "cy" },
     Game { ..starting_today(), black_id: "cy" },
+    Game {
+      ..starting_today(),
+      cases: [
+        Case {
+          matter: :date(Question { slot: 0, logged: day(40) }),
+          raised_by: :black,
+          raised_on: day(40),
+          words: Words { statement: "Hm." },
+        },
+      ],
+    },
+    Game {
+      ..starting_today(),
+      outcome: Outcome { winner: :white, ending: :resignation, ended_on: day(40) },
+    },
     Game { ..starting_today(), allowance: 5 },
     Game { ..starting_today(), dates: [day(0)] },
     Game { ..starting_today(), dates: [day(41)] },

@@ -9,6 +9,8 @@ The brief is silent on these. Each line says what the program does for now.
   charged to nobody. After 14 days the sender may question the missing date, and the director may
   then set it.
 - **Who is "everyone"?** Everyone who is signed in. Anyone may create an account.
+- **May a player change their time zone during a game?** Yes, at any time. Moving west can put off
+  their midnight by about a day, and so take a day off a clock that's running.
 - **Is there holiday or sick leave?** No. A director can allow for it by dismissing a claim.
 
 ## Rules that always hold
@@ -18,7 +20,8 @@ The brief is silent on these. Each line says what the program does for now.
 - A letter can't arrive before it was sent, and a reply can't be posted before the letter that it
   answers arrived.
 - Nobody logs a day that hasn't come yet.
-- No date is erased, and every change to one stays on the game's record.
+- No date is erased, and every change to one stays on the game's record, which has no others.
+- A player can only question their opponent's dates, and never the start.
 - A player can't change a date that's in dispute, or one that the director has ruled on.
 
 ### Clocks
@@ -32,8 +35,10 @@ The brief is silent on these. Each line says what the program does for now.
 - Only a tournament's own director rules in it, and a director never plays in their own tournament.
 - Nobody loses unless they resign or the director rules so. Nobody draws unless both players agree
   or the director rules so.
+- A game begins on its tournament's first day, and ends on the day that its result is saved.
 - A finished game never changes. Nor do a game's players, its start or its allowance.
 - Nobody is entered in a tournament by someone else, and its field is fixed once it starts.
+- Only its director starts a tournament, and everyone in it is then paired with everyone else.
 
 ### Who sees and does what
 | Who | Sees | Does |
@@ -50,14 +55,14 @@ The brief is silent on these. Each line says what the program does for now.
 
 ## Other rules
 - A day is a calendar day, so a reply that's posted on the day of arrival costs nothing. A player who uses their very last day is still in time.
-- A player's days change at midnight in the time zone on their account, or in UTC if it has none.
+- A player's days change at midnight in the time zone on their account, or in UTC if it has none. A game's clocks, its cases and its last day go by the calendar of the player who has its next date to log.
 - A tournament has 2 to 16 places, and is a single or a double round robin. Entering takes a postal address. The director can turn an entry down, or cancel, until the start.
 - The first day is from today to 90 days ahead, and White's clocks run from it.
 - Dates are logged in order, so an arrival waits for its sender to log the postmark. They can be logged late.
 - A date can be corrected three times, and not while a claim on time is open.
 - A date can be questioned once, and once more for each time that it has been corrected. An arrival that's missing can be questioned every 14 days.
 - The other player can answer a question or a claim once. Whoever raised it can withdraw it, and it lapses if the game ends. Play and the clocks go on meanwhile.
-- A player can have one claim open, and make one a day. A claim that's dismissed can be made again.
+- A player can have one claim open, and make one a day, so the next waits until the game's calendar has passed the day of the last. A claim that's dismissed can be made again.
 - Only the players see a draw offer. It lapses when the other player logs a postmark, or when its maker claims on time.
 - The director can adjudicate any game that's in play, with reasons that everyone can read.
 - A noted move isn't binding, so its sender can change it, and the server doesn't check that it's legal. The board stops at a move that it can't follow.

@@ -11,22 +11,40 @@ Sign in as that admin, and open a tournament, or make someone else a director un
 
 ## What's proved
 Of every mutation, including any that's added later:
-- Players enter only their own dates, and can't change one that's in dispute or has been ruled on. The director can only set a date that's in dispute.
-- Nobody logs a day that hasn't come where its player lives. Working out that day from their time zone is only tested.
-- No date is erased, and each change to one is recorded with its old value.
-- No claim on time is saved, and no game is lost on time, unless the allowance is exceeded and no date in that game is in dispute.
-- Only the tournament's director rules. A game ends only by the loser's resignation, an accepted draw offer, an upheld claim or the director's adjudication, and then never changes.
-- Only you can enter yourself in a tournament, its field is fixed once it starts, and its games are between its entrants.
+- **Games.** Only a game's players and its director can change it. Its players, start and allowance never change, and nothing does once it's over.
+- **Dates.** Players enter only their own, and can't change one that's in dispute or has been ruled on. The director sets one only by upholding a question about it. Nobody logs a day that hasn't come where its player lives. Nothing that an opponent may do to the dates changes a player's time.
+- **The record.** No date is erased. Each change to one is recorded with its old value and its day, and no other change is. A player corrects a date at most three times, and never while a claim is open.
+- **Questions.** A question is about an opponent's date or their missing arrival, and never about the start or a date that's in dispute or settled. It keeps to the limits in NOTES.md on how often.
+- **Claims on time.** None is saved, and no game is lost on time, unless the allowance is exceeded and no date in that game is in dispute. A claim quotes the clock as it stands, and follows the player's last one only once that's closed and a day has passed.
+- **Rulings.** Only the tournament's director rules, under their own name and that day's date. A case is marked as upheld just when its date is changed or its claim wins.
+- **Results.** A game ends only by the loser's resignation, an accepted draw offer, an upheld claim or the director's adjudication, and is dated the day that this is saved. Only its players make or drop an offer, and it lapses when NOTES.md says.
+- **Tournaments.** Only you can enter yourself, and only once. Only its director starts a tournament, with two or more players and a first day from today to 90 days ahead, and its field is then fixed. Everyone is paired with everyone, with both colors in a double round robin, and each game is between entrants and begins on that first day.
+- **Private rows.** Only you set your address and time zone, or note a move on your letter.
 
 Of the functions that decide:
 - A player's time is the sum of the days from each arrival to their reply's postmark, or to today. So no clock moves while a letter is in the mail, and none depends on the opponent's dates. The allowance grows at moves 11, 21 and so on.
-- The check on a date passes just when it's in order and isn't in the future, and the check on a player's first claim just when the brief allows it. That they're then saved is only tested.
+- The check on a date passes just when it's in order and isn't in the future, and the check on a player's first claim just when the brief allows it.
+- The table gives 1 for a win and ½ for a draw, and ranks more points above fewer. Finding a tournament's games for it, and the tiebreak, are only tested.
 - A saved address is only read for its owner, or for their opponent in a game that's in play. A saved move is only read for the player who noted it until it arrives or the game ends.
+- What anyone else is sent for a game's screen is the same whatever that address or move is, and whether or not there is one (src/privacy.stet). That screen gives a case's words just to the players and their director, and a game's summary gives a draw offer only to its players.
+
+Where the proofs stop:
+- They say what can't be saved. That a valid request is accepted, and saves what was asked for, is only tested.
+- They take "today" from one function. Working that out from a time zone is only tested.
+- They're about changes, so they say nothing of rows that were saved before a rule was added. They take Stet's store and sign-in on trust.
 
 ## What's checked or only tested
-That a letter can't arrive before it was sent, and that a director isn't one of their own entrants, are part of the saved types. They're checked whenever a game or a tournament is made or changed.
+These are checked on every change, which isn't saved if one is false:
+- A letter can't arrive before it was sent, or a reply be posted before its letter arrived.
+- A director isn't one of their own entrants, and a tournament has no more entrants than places.
+- A tournament starts with no more games than its format calls for.
+- Only a director can set someone else's name.
 
-The rest is only tested: that everyone is paired with everyone, the standings, the limits on corrections and questions, who can read a case's words, the mail, the board, and all that the page shows. The tests play generated games against a plain model, compare what outsiders are sent with and without each secret, and try stale screens, races, lost replies and crashes.
+The rest is only tested: that no other reply gives away a secret, who can see an email address, roles and accounts, the clocks and dates as they're sent to the page, the mail, the board, and all that the page shows.
+- Generated games of up to 400 steps are played against a plain model, in three time zones, and both players' screens are compared with it after each step. A test makes sure that they reach moves 11 and 21, two disputes at once, missing arrivals, withdrawals, and claims that are left open, upheld or undone.
+- What outsiders are sent is compared with and without an email address, a postal address, a case's words, a sealed move and a draw offer. For the move, that leaves out the three routes that may open a letter, apart from the calls that the scene itself makes. Timing and mail aren't compared.
+- Two access tests try the routes as a stranger, one with players and one with directors. Each notes a few routes that it can't try, and the other tries those.
+- Scenes try stale screens, races, lost replies and crashes.
 
 Nothing can tell whether a logged date is true. That's for the opponent to question.
 

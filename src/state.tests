@@ -3,6 +3,7 @@
 import ./case { Case, Question, Words }
 import ./clock { day }
 import ./game { Correction, Outcome }
+import ./pairings
 import ./tournament { Format, Terms }
 import ./tournaments { spring_open }
 
@@ -201,6 +202,19 @@ test "nobody is paired more often than the format says" {
   rule = "nobody is paired more often than the format says"
   expect pairing_rule(:single, ["ab", "bc", "ca", each("ab", "ba")]) == rule
   expect pairing_rule(:double, ["ab", "bc", "ca", "ba", "cb", "ac", "ab"]) == rule
+}
+
+test "the rules accept the pairings for a field of any size" {
+  (entrants, format) = (List.filled_by(each(2..=16), i => "player {i}"), each(Format.all))
+  open = Tournament {
+    terms: Terms { ..spring_open, places: 16, format },
+    director_id: "dora",
+    entrants,
+  }
+
+  games = pairings.pair(entrants, format)
+    .map(((white_id, black_id)) => Game { ..starting_today(), white_id, black_id })
+  expect start_rule("dora", open, day(40), games) is none
 }
 
 test "only an admin who isn't playing changes a director" {

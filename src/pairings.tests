@@ -3,6 +3,7 @@ import server/scenarios { TestClient }
 import ./clock { day }
 import ./entries { opened, own_id, player }
 import ./main { play }
+import ./profile { set_profile }
 import ./games
 
 test "everyone meets everyone once, with the colors as even as can be" {
@@ -70,5 +71,19 @@ test "the field is fixed once a tournament starts" with scenarios {
     expect dora.send(Server.tournaments.cancel(seen)) fails e and e.message == refusal
     expect start_on(dora, id, day(1)) fails e and e.message == refusal
     expect cy.send(Server.games.of_tournament(id)).size == 1
+  })
+}
+
+test "a start waits for an entrant who has removed their address" with scenarios {
+  play(() => {
+    ((dora, id), ann, bo) = (opened(), player("Ann"), player("Bo"))
+    for entrant in [ann, copy bo] { entrant.send(Server.entries.enter(id)) }
+    set_profile(bo, none)
+    expect start_on(dora, id, day(0)) fails e
+      and e.kind is :invalid
+      and e.message.starts_with("Bo has removed their postal address.")
+
+    set_profile(bo, "2 New Street")
+    start_on(dora, id, day(0))
   })
 }

@@ -1,7 +1,11 @@
 import test_tabs { role }
 import server/scenarios { TestClient, anonymous }
 import ./account { joined }
+import ./club { started_club }
+import ./desk
+import ./games
 import ./main { play }
+import ./results
 
 with scenarios
 
@@ -32,5 +36,21 @@ test "a time zone that doesn't exist is refused" {
   play(() => {
     expect set_profile(joined("Ann"), none, zone: "Atlantis/Harbor") fails e
       and "{e}".contains("Choose one of the time zones")
+  })
+}
+
+test "a player's address can be changed, but not removed until their last game is over" {
+  play(() => {
+    club = started_club()
+    set_profile(club.bo, "2 New Street")
+    for game in club.bo.send(Server.desk.my_games()) {
+      expect set_profile(club.bo, none) fails e and "{e}".contains("opponents need")
+      opponent = if game.id == club.game_id { club.ann } else { club.cy }
+      expect opponent.send(Server.games.one(game.id)).opponents_address == "2 New Street"
+      club.bo.send(Server.results.resign(game.id))
+    }
+
+    set_profile(club.bo, none)
+    expect club.bo.send(Server.profile.mine()).address is none
   })
 }

@@ -99,6 +99,17 @@ pub fn State.pairs_in(self, tournament_id: Str) -> List<(Text, Text)> {
   found.map(game => (game.white_id, game.black_id))
 }
 
+// Whether this user has a game that's in play.
+pub fn State.is_playing(self, user_id: Str) -> Bool {
+  claim result == any id: Text {
+    @games.row(id) is some(game)
+      and game.outcome is none
+      and (game.white_id == user_id or game.black_id == user_id)
+  }
+
+  @games.all_with_key(it => it.player, user_id).values().any(game => game.outcome is none)
+}
+
 pub const database = saved_state.Database<State>.new()
 
 // Users sign in with an email address that they've shown is theirs. Their session is in a cookie.
@@ -194,6 +205,22 @@ pub State is saved_state.Stored {
     })
 
     tx.guard_rule("nobody is paired more often than the format says", no_extras)
+
+    // A player's clock runs even if they have nowhere to send their move.
+    reachable = new_games(before, after, game => {
+      addresses.has(game.white_id) and addresses.has(game.black_id)
+    })
+
+    kept_reachable = tx.keeps_rule("a game begins with an address for each player", reachable)
+    proved require kept_reachable
+
+    staying = addresses.all_changes(
+      before.addresses,
+      (id, _, now) => now is not none or not after.is_playing(id),
+    )
+    kept_staying =
+      tx.keeps_rule("a player keeps an address while they have a game in play", staying)
+    proved require kept_staying
 
     parties = game_edits(before, after, tx, it => it.is_by_a_party())
     kept_parties = tx.keeps_rule("only its players and its director change a game", parties)
@@ -322,6 +349,13 @@ fn starts_with(before: State, after: State, rule: fn(Str, Tournament) -> Bool) -
   after.tournaments.all_changes(before.tournaments, (id, was, now) => {
     started = now else return true
     started.start is none or was?.start is not none or rule(id, started)
+  })
+}
+
+// Whether `rule` is true of each game that this change adds.
+fn new_games(before: State, after: State, rule: fn(Game) -> Bool) -> Bool {
+  after.games.all_changes(before.games, (_, was, now) => {
+    was is not none or now is not some(game) or rule(game)
   })
 }
 

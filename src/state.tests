@@ -98,14 +98,22 @@ pub fn new_game() -> Game {
   Game { tournament_id: "open", white_id: "ann", black_id: "bo", allowance: 30, dates: [day(0)] }
 }
 
+// A state with this tournament, whose entrants have each given an address.
+fn entered(open: Tournament) -> State {
+  var db = State {}
+  db.tournaments.put("open", open)
+  for id in open.entrants { db.addresses.put(id, Private<Address>(id, "4 Mill Lane")) }
+  db
+}
+
 // Returns the rule that `user_id` would break by starting `open` with these games.
 fn start_rule(user_id: Str, open: Tournament, start: Date?, games: [Game]) -> Text? {
-  var before = State {}
-  before.tournaments.put("open", open)
-  broken_rule(user_id, before, db => {
-    db.tournaments.put("open", Tournament { ..open, start })
-    for i, game in games { db.games.put("{i}", game) }
-  })
+  broken_rule(user_id, entered(open), db => start_with(edit db, start, games))
+}
+
+fn start_with(edit db: State, start: Date?, games: [Game]) {
+  _ = db.tournaments.update("open", open => { open.start = start })
+  for i, game in games { db.games.put("{i}", game) }
 }
 
 fn starting_today() -> Game { Game { ..new_game(), dates: [day(40)] } }
@@ -180,6 +188,30 @@ test "a game begins on its tournament's first day, with nothing on its record" {
   )
   expect start_rule("dora", with_entrants(["ann", "bo"]), day(40), [wrong])
     == "a game is made by its director at the start, and never removed"
+}
+
+test "a game begins with an address for each player" {
+  var before = entered(with_entrants(["ann", "bo"]))
+  before.addresses.remove(each("ann", "bo"))
+  expect broken_rule("dora", before, db => start_with(edit db, day(40), [starting_today()]))
+    == "a game begins with an address for each player"
+}
+
+test "a player keeps an address while they have a game in play" {
+  var before = entered(with_entrants(["ann", "bo", "cy"]))
+  before.games.put("1", Game {
+    ..new_game(),
+    black_id: "cy",
+    outcome: Outcome { winner: :white, ending: :resignation, ended_on: day(40) },
+  })
+
+  before.games.put("2", new_game())
+  id = each("ann", "bo")
+  expect broken_rule(id, before, db => db.addresses.remove(id))
+    == "a player keeps an address while they have a game in play"
+  expect broken_rule(id, before, db => db.addresses.put(id, Private<Address>(id, "9 Quay Road")))
+    is none
+  expect broken_rule("cy", before, db => db.addresses.remove("cy")) is none
 }
 
 // Each of these is a game's White and Black, by their initials.

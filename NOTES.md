@@ -50,13 +50,15 @@ The brief is silent on these. Each line says what the program does for now.
 | An admin | The same as a director | The same, and gives out roles, disables accounts, and hands a tournament that they aren't playing in to another director |
 
 - Nobody else sees a postal address, not even a director or an admin.
+- A player has a postal address for as long as they have a game in play, since their opponent's
+  clock would run with nowhere to write to.
 - A move that's noted with a postmark is hidden from all but its sender until the letter has arrived
   or the game is over. Otherwise the opponent could think about it for free.
 
 ## Other rules
 - A day is a calendar day, so a reply that's posted on the day of arrival costs nothing. A player who uses their very last day is still in time.
 - A player's days change at midnight in the time zone on their account, or in UTC if it has none. A game's clocks, its cases and its last day go by the calendar of the player who has its next date to log.
-- A tournament has 2 to 16 places, and is a single or a double round robin. Entering takes a postal address. The director can turn an entry down, or cancel, until the start.
+- A tournament has 2 to 16 places, and is a single or a double round robin. Entering takes a postal address, and the start waits if an entrant has since removed theirs. The director can turn an entry down, or cancel, until the start.
 - The first day is from today to 90 days ahead, and White's clocks run from it.
 - Dates are logged in order, so an arrival waits for its sender to log the postmark. They can be logged late.
 - A date can be corrected three times, and not while a claim on time is open.

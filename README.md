@@ -19,7 +19,7 @@ Of every mutation, including any that's added later:
 - **Rulings.** Only the tournament's director rules, under their own name and that day's date. A case is marked as upheld just when its date is changed or its claim wins.
 - **Results.** A game ends only by the loser's resignation, an accepted draw offer, an upheld claim or the director's adjudication, and is dated the day that this is saved. Only its players make or drop an offer, and it lapses when NOTES.md says.
 - **Tournaments.** Only you can enter yourself, and only once. Only its director starts a tournament, with two or more players and a first day from today to 90 days ahead, and its field is then fixed. Everyone is paired with everyone, with both colors in a double round robin, and each game is between entrants and begins on that first day.
-- **Private rows.** Only you set your address and time zone, or note a move on your letter.
+- **Addresses and notes.** Only you set your address and time zone, or note a move on your letter. A game begins with an address for each player, and neither can remove theirs until it's over.
 
 Of the functions that decide:
 - A player's time is the sum of the days from each arrival to their reply's postmark, or to today. So no clock moves while a letter is in the mail, and none depends on the opponent's dates. The allowance grows at moves 11, 21 and so on.

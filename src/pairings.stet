@@ -3,6 +3,7 @@ import calls { Seen }
 import time { Date, days_between }
 import server/backend { Tx, User }
 import ./access
+import ./account { name_of }
 import ./dates
 import ./game { Game }
 import ./news
@@ -74,6 +75,7 @@ export mutation start(
   }
 
   check_first_day(first_day, db.today_for(user.id, tx.now))
+  check_addresses(db, saved.entrants)
 
   pairs = pair(saved.entrants, saved.terms.format)
   for done, (white_id, black_id) in pairs {
@@ -120,5 +122,14 @@ fn check_first_day(first_day: Date, today: Date) {
 
   if notice > 90 {
     fail calls.invalid("Choose a day within the next 90.", field: "first_day")
+  }
+}
+
+// Everyone had an address when they entered, but may have removed it since.
+fn check_addresses(db: State, entrants: [Text]) {
+  if entrants.first_where(id => not db.addresses.has(id)) is some(id) {
+    fail calls.invalid(
+      "{name_of(db, id)} has removed their postal address. Ask them for one, or turn their entry down."
+    )
   }
 }

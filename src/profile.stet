@@ -22,6 +22,10 @@ export mutation update(user: User, edit db: State, change: Edit<Profile>) -> Pro
   db.names.put(user.id, profile.name)
   match profile.address {
     some(address) => db.addresses.put(user.id, Private(user.id, address))
+    none if db.is_playing(user.id) => fail calls.invalid(
+      "Your opponents need an address until your games are over.",
+      field: "address",
+    )
     none => db.addresses.remove(user.id)
   }
 

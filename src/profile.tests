@@ -1,4 +1,4 @@
-import test_tabs { role }
+import test_tabs { css, role }
 import server/scenarios { TestClient, anonymous }
 import ./account { joined }
 import ./club { started_club }
@@ -52,5 +52,14 @@ test "a player's address can be changed, but not removed until their last game i
 
     set_profile(club.bo, none)
     expect club.bo.send(Server.profile.mine()).address is none
+  })
+}
+
+test "a player who blanks their address during a game is told why it's needed" with test_tabs {
+  play(() => {
+    tab = started_club().bo.open_tab("/account")
+    tab.type("Postal address", "")
+    tab.click("Save")
+    expect tab.has_text(css("main"), "Your opponents need an address until your games are over.")
   })
 }

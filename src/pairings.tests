@@ -1,5 +1,5 @@
 import test_tabs { css }
-import server/scenarios { TestClient }
+import server/scenarios { TestClient, wait }
 import ./clock { day }
 import ./entries { opened, own_id, player }
 import ./main { play }
@@ -85,5 +85,23 @@ test "a start waits for an entrant who has removed their address" with scenarios
 
     set_profile(bo, "2 New Street")
     start_on(dora, id, day(0))
+  })
+}
+
+test "White isn't charged for a day that was over before the tournament was started"
+    with scenarios {
+  play(() => {
+    ((dora, id), ann, bo) = (opened(), player("Ann"), player("Bo"))
+    for entrant in [copy ann, bo] { entrant.send(Server.entries.enter(id)) }
+    set_profile(dora, none, zone: "America/Los_Angeles")
+    set_profile(ann, "1 Ann Street", zone: "Europe/London")
+
+    // It's the evening of day 0 for Dora, and the early hours of day 1 for Ann.
+    wait(18h)
+    expect start_on(dora, id, day(0)) fails e
+      and e.message == "It's already Mar 2, 2027 for Ann, so choose that day or a later one."
+
+    start_on(dora, id, day(1))
+    expect ann.send(Server.games.of_tournament(id))[0].white.clock.used == 0
   })
 }

@@ -1,6 +1,6 @@
 // What the server saves, and the rules that it follows. Rows are held in memory, and each change is
 // synced to a log on disk before the reply is sent.
-import time { Date }
+import time { Date, days_between }
 import tzdata
 import server/members
 import server/private_rows { Private }
@@ -205,6 +205,14 @@ pub State is saved_state.Stored {
     })
 
     tx.guard_rule("nobody is paired more often than the format says", no_extras)
+
+    // A start can't be corrected, and White's days may be ahead of the director's.
+    fresh = new_games(before, after, game => {
+      days_between(before.today_for(game.white_id, tx.now), game.dates[0]) >= 0
+    })
+
+    kept_fresh = tx.keeps_rule("a game begins with no days on White's clock", fresh)
+    proved require kept_fresh
 
     // A player's clock runs even if they have nowhere to send their move.
     reachable = new_games(before, after, game => {

@@ -190,6 +190,18 @@ test "a game begins on its tournament's first day, with nothing on its record" {
     == "a game is made by its director at the start, and never removed"
 }
 
+// At midnight in UTC, it's still day 39 in Honolulu.
+test "a game begins with no days on White's clock" {
+  var before = entered(with_entrants(["ann", "bo"]))
+  for id in ["dora", "bo"] { before.zones.put(id, "Pacific/Honolulu") }
+  game = Game { ..new_game(), dates: [day(39)] }
+  expect broken_rule("dora", before, db => start_with(edit db, day(39), [copy game]))
+    == "a game begins with no days on White's clock"
+
+  before.zones.put("ann", "Pacific/Honolulu")
+  expect broken_rule("dora", before, db => start_with(edit db, day(39), [copy game])) is none
+}
+
 test "a game begins with an address for each player" {
   var before = entered(with_entrants(["ann", "bo"]))
   before.addresses.remove(each("ann", "bo"))

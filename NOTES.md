@@ -35,7 +35,8 @@ The brief is silent on these. Each line says what the program does for now.
 - Only a tournament's own director rules in it, and a director never plays in their own tournament.
 - Nobody loses unless they resign or the director rules so. Nobody draws unless both players agree
   or the director rules so.
-- A game begins on its tournament's first day, and ends on the day that its result is saved.
+- A game begins on its tournament's first day, with no days on either clock, and ends on the day
+  that its result is saved.
 - A finished game never changes. Nor do a game's players, its start or its allowance.
 - Nobody is entered in a tournament by someone else, and its field is fixed once it starts.
 - Only its director starts a tournament, and everyone in it is then paired with everyone else.
@@ -59,7 +60,7 @@ The brief is silent on these. Each line says what the program does for now.
 - A day is a calendar day, so a reply that's posted on the day of arrival costs nothing. A player who uses their very last day is still in time.
 - A player's days change at midnight in the time zone on their account, or in UTC if it has none. A game's clocks, its cases and its last day go by the calendar of the player who has its next date to log.
 - A tournament has 2 to 16 places, and is a single or a double round robin. Entering takes a postal address, and the start waits if an entrant has since removed theirs. The director can turn an entry down, or cancel, until the start.
-- The first day is from today to 90 days ahead, and White's clocks run from it.
+- The first day is from today to 90 days ahead, and can't have passed for any entrant, since White's clocks run from it.
 - Dates are logged in order, so an arrival waits for its sender to log the postmark. They can be logged late.
 - A date can be corrected three times, and not while a claim on time is open.
 - A date can be questioned once, and once more for each time that it has been corrected. An arrival that's missing can be questioned every 14 days.

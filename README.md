@@ -18,7 +18,7 @@ Of every mutation, including any that's added later:
 - **Claims on time.** None is saved, and no game is lost on time, unless the allowance is exceeded and no date in that game is in dispute. A claim quotes the clock as it stands, and follows the player's last one only once that's closed and a day has passed.
 - **Rulings.** Only the tournament's director rules, under their own name and that day's date. A case is marked as upheld just when its date is changed or its claim wins.
 - **Results.** A game ends only by the loser's resignation, an accepted draw offer, an upheld claim or the director's adjudication, and is dated the day that this is saved. Only its players make or drop an offer, and it lapses when NOTES.md says.
-- **Tournaments.** Only you can enter yourself, and only once. Only its director starts a tournament, with two or more players and a first day from today to 90 days ahead, and its field is then fixed. Everyone is paired with everyone, with both colors in a double round robin, and each game is between entrants and begins on that first day.
+- **Tournaments.** Only you can enter yourself, and only once. Only its director starts a tournament, with two or more players and a first day from today to 90 days ahead, and its field is then fixed. Everyone is paired with everyone, with both colors in a double round robin, and each game is between entrants and begins on that first day, which hasn't passed for White.
 - **Addresses and notes.** Only you set your address and time zone, or note a move on your letter. A game begins with an address for each player, and neither can remove theirs until it's over.
 
 Of the functions that decide:

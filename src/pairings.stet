@@ -75,6 +75,7 @@ export mutation start(
   }
 
   check_first_day(first_day, db.today_for(user.id, tx.now))
+  check_calendars(db, saved.entrants, first_day, tx.now)
   check_addresses(db, saved.entrants)
 
   pairs = pair(saved.entrants, saved.terms.format)
@@ -84,6 +85,15 @@ export mutation start(
     // The games that were already there are left alone.
     invariant every key: Text {
       if old db.games.row(key) is some(game) { db.games.row(key) == game }
+    }
+
+    // The new ones are all between entrants, who have just been checked.
+    invariant every key: Text {
+      if old db.games.row(key) is none and db.games.row(key) is some(game) {
+        saved.entrants.has(game.white_id)
+          and saved.entrants.has(game.black_id)
+          and game.dates == [first_day]
+      }
     }
 
     allowance = saved.terms.allowance
@@ -122,6 +132,21 @@ fn check_first_day(first_day: Date, today: Date) {
 
   if notice > 90 {
     fail calls.invalid("Choose a day within the next 90.", field: "first_day")
+  }
+}
+
+// A player's clock goes by their own calendar, which can be up to two days ahead of the director's.
+fn check_calendars(db: State, entrants: [Text], first_day: Date, now: Moment) {
+  claim succeeds == every id in entrants { days_between(db.today_for(id, now), first_day) >= 0 }
+
+  for id in entrants {
+    today = db.today_for(id, now)
+    if days_between(today, first_day) < 0 {
+      fail calls.invalid(
+        "It's already {dates.spelled(today)} for {name_of(db, id)}, so choose that day or a later one.",
+        field: "first_day",
+      )
+    }
   }
 }
 

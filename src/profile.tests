@@ -63,3 +63,18 @@ test "a player who blanks their address during a game is told why it's needed" w
     expect tab.has_text(css("main"), "Your opponents need an address until your games are over.")
   })
 }
+
+test "a search for a time zone ignores case, accents and underscores" {
+  play(() => {
+    ann = joined("Ann")
+    expect ann.send(Server.profile.zones("SÃO pau")) == ["America/Sao_Paulo"]
+    expect ann.send(Server.profile.zones("")).size == 30
+  })
+}
+
+// A slow search passes the server's limit on a request's CPU time, which a test counts in steps.
+test "a long search for a time zone is quick" {
+  play(() => {
+    expect joined("Ann").send(Server.profile.zones("é".repeat(900_000))).is_empty()
+  })
+}

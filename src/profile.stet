@@ -39,7 +39,10 @@ export mutation update(user: User, edit db: State, change: Edit<Profile>) -> Pro
 }
 
 export query zones(_: User, search: Text) -> List<Text> {
-  var found = tzdata.names().filter(name => text_search.contains(name.replace("_", " "), search))
+  // `text_search.contains` would fold the search again for each zone, and it can be megabytes long.
+  wanted = text_search.fold(search)
+  var found =
+    tzdata.names().filter(name => text_search.fold(name.replace("_", " ")).contains(wanted))
   found.truncate(30)
   found
 }

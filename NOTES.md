@@ -5,12 +5,25 @@ The brief is silent on these. Each line says what the program does for now.
 
 - **How long can an overstep be claimed?** Until the late player starts on their next ten moves,
   which takes a reply from their opponent. A claim that was made in time stays good after that.
+- **Should a dispute keep an overstep alive?** It doesn't, so a late player can escape a loss. One
+  who is over at move 10 can question any date, which bars the claim while their opponent's clock
+  runs, and withdraw once the reply has brought the next allowance. A false postmark that the
+  director only puts right after move 11 has begun goes unpunished too. The director can only
+  adjudicate. The alternative is to let the claim be made for some days after the dispute ends.
+- **Should a playing admin keep their powers?** They do. They can disable their opponent, whose
+  clock runs on, and then claim on time, or demote their own director. An admin who isn't playing can
+  hand a tournament to themselves, and so read its disputes. The alternative is that admins don't play.
+- **May an arrival be moved later once it has opened a noted move?** Yes. So a player can log a
+  letter that hasn't come, read its move, and correct the date when it does come, at no cost. The old
+  date stays on the record, for the opponent to question. The alternative is to refuse that correction.
 - **What if a player never logs an arrival?** Their clock doesn't start, since days in transit are
   charged to nobody. After 14 days the sender may question the missing date, and the director may
   then set it.
-- **Who is "everyone"?** Everyone who is signed in. Anyone may create an account.
-- **May a player change their time zone during a game?** Yes, at any time. Moving west can put off
-  their midnight by about a day, and so take a day off a clock that's running.
+- **Who is "everyone"?** Everyone who is signed in. Anyone may create an account, and someone
+  whose entry is turned down may enter again.
+- **May a player change their time zone during a game?** Yes, at any time. Moving west can take
+  up to two days off a clock that's running, even during a claim, which then can't be upheld until
+  those days have passed again. The alternative is that a new zone takes effect after some days.
 - **Is there holiday or sick leave?** No. A director can allow for it by dismissing a claim.
 
 ## Rules that always hold
@@ -53,7 +66,7 @@ The brief is silent on these. Each line says what the program does for now.
 - Nobody else sees a postal address, not even a director or an admin.
 - A player has a postal address for as long as they have a game in play, since their opponent's
   clock would run with nowhere to write to.
-- A move that's noted with a postmark is hidden from all but its sender until the letter has arrived
+- A move that's noted with a postmark is hidden from all but its sender until its arrival is logged
   or the game is over. Otherwise the opponent could think about it for free.
 
 ## Other rules

@@ -12,10 +12,10 @@ Sign in as that admin, and open a tournament, or make someone else a director un
 ## What's proved
 Of every mutation, including any that's added later:
 - **Games.** Only a game's players and its director can change it. Its players, start and allowance never change, and nothing does once it's over.
-- **Dates.** Players enter only their own, and can't change one that's in dispute or has been ruled on. The director sets one only by upholding a question about it. Nobody logs a day that hasn't come where its player lives. Nothing that an opponent may do to the dates changes a player's time.
+- **Dates.** Players enter only their own, and can't change one that's in dispute or has been ruled on. The director sets one only by upholding a question about it. Nobody logs a day that hasn't come in its player's time zone. Nothing that an opponent may do to the dates changes a player's time.
 - **The record.** No date is erased. Each change to one is recorded with its old value and its day, and no other change is. A player corrects a date at most three times, and never while a claim is open.
 - **Questions.** A question is about an opponent's date or their missing arrival, and never about the start or a date that's in dispute or settled. It keeps to the limits in NOTES.md on how often.
-- **Claims on time.** None is saved, and no game is lost on time, unless the allowance is exceeded and no date in that game is in dispute. A claim quotes the clock as it stands, and follows the player's last one only once that's closed and a day has passed.
+- **Claims on time.** None is saved, and no game is lost on time, unless the allowance is exceeded and no date in that game is in dispute. A claim quotes the clock as it stands, and follows the player's last one only once that's closed, and on a later date.
 - **Rulings.** Only the tournament's director rules, under their own name and that day's date. A case is marked as upheld just when its date is changed or its claim wins.
 - **Results.** A game ends only by the loser's resignation, an accepted draw offer, an upheld claim or the director's adjudication, and is dated the day that this is saved. Only its players make or drop an offer, and it lapses when NOTES.md says.
 - **Tournaments.** Only you can enter yourself, and only once. Only its director starts a tournament, with two or more players and a first day from today to 90 days ahead, and its field is then fixed. Everyone is paired with everyone, with both colors in a double round robin, and each game is between entrants and begins on that first day, which hasn't passed for White.
@@ -23,14 +23,15 @@ Of every mutation, including any that's added later:
 
 Of the functions that decide:
 - A player's time is the sum of the days from each arrival to their reply's postmark, or to today. So no clock moves while a letter is in the mail, and none depends on the opponent's dates. The allowance grows at moves 11, 21 and so on.
-- The check on a date passes just when it's in order and isn't in the future, and the check on a player's first claim just when the brief allows it.
+- The check on a date passes just when it's in order and isn't in the future, and the check on a player's first claim just when no date is in dispute and the opponent is over the allowance for the move that they've reached. So an overstep can't be claimed once the next allowance has come, even if a dispute stood in the way until then.
 - The table gives 1 for a win and ½ for a draw, and ranks more points above fewer. Finding a tournament's games for it, and the tiebreak, are only tested.
-- A saved address is only read for its owner, or for their opponent in a game that's in play. A saved move is only read for the player who noted it until it arrives or the game ends.
+- A saved address is only read for its owner, or for their opponent in a game that's in play. A saved move is only read for the player who noted it until the game ends or its arrival is logged, which its recipient can do early.
 - What anyone else is sent for a game's screen is the same whatever that address or move is, and whether or not there is one (src/privacy.stet). That screen gives a case's words just to the players and their director, and a game's summary gives a draw offer only to its players.
 
 Where the proofs stop:
 - They say what can't be saved. That a valid request is accepted, and saves what was asked for, is only tested.
-- They take "today" from one function. Working that out from a time zone is only tested.
+- They take "today" from one function. Working that out from a time zone is only tested, and a player can change their zone at any time.
+- They don't limit an admin, who can disable a player, demote a director or take over a tournament that they aren't playing in.
 - They're about changes, so they say nothing of rows that were saved before a rule was added. They take Stet's store and sign-in on trust.
 
 ## What's checked or only tested
@@ -46,7 +47,7 @@ The rest is only tested: that no other reply gives away a secret, who can see an
 - Two access tests try the routes as a stranger, one with players and one with directors. Each notes a few routes that it can't try, and the other tries those.
 - Scenes try stale screens, races, lost replies and crashes.
 
-Nothing can tell whether a logged date is true. That's for the opponent to question.
+Nothing can tell whether a logged date or an address is true. That's for the opponent to raise with the director.
 
 ## Parts of Stet that it uses
 The page uses the starter's look, extra/data_table, icons, dialogs, toasts, tooltips and the combobox. It leaves out tabs and menus, since a director needs a game's cases and dates in view together, and no screen has more than a few actions. The People screen keeps the starter's list. The board and the strip of days are drawn by hand, as there's no part for either.

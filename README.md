@@ -31,7 +31,7 @@ Of the functions that decide:
 Where the proofs stop:
 - They say what can't be saved. That a valid request is accepted, and saves what was asked for, is only tested.
 - They take "today" from one function. Working that out from a time zone is only tested, and a player can change their zone at any time.
-- They don't limit an admin, who can disable a player, demote a director or take over a tournament that they aren't playing in.
+- They don't stop an admin from disabling a player, demoting a director, or taking over a tournament that they aren't playing in.
 - They're about changes, so they say nothing of rows that were saved before a rule was added. They take Stet's store and sign-in on trust.
 
 ## What's checked or only tested

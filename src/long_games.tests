@@ -7,6 +7,7 @@ import ./played { play_both }
 
 const steps_per_game = 400
 const fixed_games = 24
+const fixed_close_games = 40
 
 test "the server agrees with the model over long games" with scenarios {
   set_time_limit(5m)
@@ -16,6 +17,16 @@ test "the server agrees with the model over long games" with scenarios {
 test "the server agrees with the model over other long games" (seed: u32) with scenarios {
   set_time_limit(5m)
   play_both(long_game(seed))
+}
+
+test "the server agrees with the model over close games" with scenarios {
+  set_time_limit(5m)
+  play_both(close_game(each(0..fixed_close_games)))
+}
+
+test "the server agrees with the model over other close games" (seed: u32) with scenarios {
+  set_time_limit(5m)
+  play_both(close_game(seed))
 }
 
 fn long_game(seed: Int) -> List<Step> {
@@ -31,6 +42,27 @@ fn long_game(seed: Int) -> List<Step> {
     model = next
     steps.push(step)
     if model.end is not none { steps_since_end += 1 }
+  }
+
+  steps
+}
+
+// In a long game, a player who is late is soon over every later allowance too. Here they stay
+// within the next one, and the game hurries through all but the moves around 10 and 20.
+fn close_game(seed: Int) -> List<Step> {
+  var rng = random.new(seed), model = Model {}, steps = List<Step>()
+
+  // From move 10, someone keeps a date in dispute until the game has this many dates.
+  stalled_until = [0, 0, 43, 79, 83][rng.below(5)]
+  while steps.size < steps_per_game and model.end is none and model.days.size < 88 {
+    step = draw_close(edit rng, model, is_stalling: 38 <= model.days.size < stalled_until)
+    var next = copy model
+    _ = next.try_step(step)
+    most_days = allowed(if model.days.size < 77 { 11 } else { 21 })
+    if Player.all.any(player => next.charged(player, 30) > most_days) { continue }
+    if next.end is not none and model.days.size < 84 { continue }
+    model = next
+    steps.push(step)
   }
 
   steps
@@ -64,6 +96,28 @@ fn draw(edit rng: Rng, model: Model) -> Step {
   }
 }
 
+fn draw_close(edit rng: Rng, model: Model, is_stalling: Bool) -> Step {
+  (size, is_disputed) = (model.days.size, not model.disputes().is_empty())
+  if model.pleas.get(model.pleas.size - 5)?.stage == :open { return :dismiss(4) }
+  if is_stalling and not is_disputed and model.may_question(owner(size - 1).rival(), size - 1) {
+    return :question(owner(size - 1).rival(), 1)
+  }
+
+  if is_disputed and not is_stalling and rng.chance(0.3) { return :dismiss(Few(rng.below(5))) }
+  if size < 37 or 45 <= size < 77 { return :log(0) }
+
+  (player, back, days_ago) = (Player.all[rng.below(2)], Few(rng.below(5)), Few(4 * rng.below(2)))
+  match rng.below(32) {
+    0..=3 => :pass(4)
+    4..=9 => :correct(back, days_ago)
+    10 => :question(player, back)
+    11..=16 => :claim(player)
+    17..=20 => :withdraw(player, small(edit rng))
+    21..=23 => :uphold(small(edit rng), days_ago)
+    else => :log(days_ago)
+  }
+}
+
 fn small(edit rng: Rng) -> Few { Few(min(rng.below(5), rng.below(3))) }
 
 type Situation =
@@ -71,6 +125,16 @@ type Situation =
   | move_21
   | saved_by_next_allowance
   | claim_after_move_10
+  | claim_on_whites_earlier_overstep
+  | claim_on_blacks_earlier_overstep
+  | claim_on_overstep_two_allowances_ago
+  | claim_with_several_oversteps
+  | claim_on_overstep_given_up
+  | overstep_kept_by_dispute
+  | overstep_shown_by_changed_date
+  | overstep_given_up_at_later_move
+  | overstep_given_up_during_claim
+  | two_oversteps_given_up
   | claim_held_off_by_dispute
   | play_during_claim
   | correction_during_claim
@@ -94,13 +158,31 @@ type Situation =
 fn Situation.is_in(self, was: Model, step: Step, now: Model) -> Bool {
   (is_taken, is_dated) = (now != was, now.days != was.days)
   (about, is_upholding) = (subject(was, step), step is :uphold(_, _))
+  is_given_up = now.given_up != was.given_up
   was.end is none and match self {
     :move_11 => now.move_of(:bo) == 11
     :move_21 => now.move_of(:bo) == 21
-    :saved_by_next_allowance => step is :claim(by)
-      and was.is_late(by.rival(), 10)
-      and not was.is_late(by.rival(), was.move_of(by.rival()))
+    :saved_by_next_allowance =>
+      step is :claim(by) and was.is_late(by.rival(), 10) and was.oversteps(by.rival()).is_empty()
     :claim_after_move_10 => step is :claim(by) and is_taken and was.move_of(by.rival()) > 10
+    :claim_on_whites_earlier_overstep =>
+      step == :claim(:bo) and is_taken and moves_ago(was, :ann) > 0
+    :claim_on_blacks_earlier_overstep =>
+      step == :claim(:ann) and is_taken and moves_ago(was, :bo) > 0
+    :claim_on_overstep_two_allowances_ago =>
+      step is :claim(by) and is_taken and moves_ago(was, by.rival()) > 10
+    :claim_with_several_oversteps =>
+      step is :claim(by) and is_taken and was.oversteps(by.rival()).size > 1
+    :claim_on_overstep_given_up =>
+      step is :claim(by) and is_taken and was.given_up.has((by.rival(), was.move_of(by.rival())))
+    :overstep_kept_by_dispute =>
+      step is :log(_) and Player.all.any(late => moves_ago(now, late) > moves_ago(was, late))
+    :overstep_shown_by_changed_date => step is not :log(_)
+      and Player.all.any(late => was.oversteps(late).is_empty() and moves_ago(now, late) > 0)
+    :overstep_given_up_at_later_move =>
+      is_given_up and moves_ago(was, owner(was.days.size).rival()) > 0
+    :overstep_given_up_during_claim => is_given_up and was.has_claim()
+    :two_oversteps_given_up => now.given_up.size == was.given_up.size + 2
     :claim_held_off_by_dispute => step is :claim(by)
       and was.is_late(by.rival(), was.move_of(by.rival()))
       and not was.disputes().is_empty()
@@ -130,6 +212,11 @@ fn Situation.is_in(self, was: Model, step: Step, now: Model) -> Bool {
   }
 }
 
+// How many moves a player has begun since their latest overstep, or 0 if none stands.
+fn moves_ago(model: Model, late: Player) -> Int {
+  model.oversteps(late).max().map(move => model.move_of(late) - move) else 0
+}
+
 // What the case that a step would close is about, if it's open.
 fn subject(model: Model, step: Step) -> About? {
   :withdraw(_, back) | :uphold(back, _) | :dismiss(back) = step else return none
@@ -140,9 +227,10 @@ fn subject(model: Model, step: Step) -> About? {
 test "the long games reach every situation" {
   var unseen = List<Situation>()
   unseen.extend(Situation.all)
-  for seed in 0..fixed_games {
+  games = List.filled_by(fixed_games, long_game) + List.filled_by(fixed_close_games, close_game)
+  for steps in games {
     var model = Model {}
-    for step in long_game(seed) {
+    for step in steps {
       was = copy model
       _ = model.try_step(step)
       unseen.retain(situation => not situation.is_in(was, step, model))

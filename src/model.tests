@@ -59,7 +59,8 @@ pub fn Plea.slot(self) -> Int? {
 
 pub data End { winner: Player?, on: Int }
 
-// `hour` counts from midnight in UTC on day 0. `corrected` has a slot for each correction.
+// `hour` counts from midnight in UTC on day 0. `corrected` has a slot for each correction, and
+// `given_up` the late player and the move of each overstep that their rival has let pass.
 pub data Model {
   hour: Int = 9,
   homes: List<Home> = [:middle, :middle],
@@ -67,6 +68,7 @@ pub data Model {
   corrected: List<Int> = [],
   settled: List<Int> = [],
   pleas: List<Plea> = [],
+  given_up: List<(Player, Int)> = [],
   offered_by: Player? = none,
   end: End? = none,
 }
@@ -109,11 +111,27 @@ pub fn Model.is_late(self, player: Player, move: Int) -> Bool {
   @charged(player, move) > allowed(move)
 }
 
+// The moves that a claim against this player could be about, earliest first.
+pub fn Model.oversteps(self, late: Player) -> List<Int> {
+  reached = @move_of(late)
+  List
+    .filled_by(reached, i => i + 1)
+    .filter(move => move == reached or (move % 10 == 0 and not @given_up.has((late, move))))
+    .filter(move => @is_late(late, move))
+}
+
+// The oversteps that a player would give up by logging the game's next date.
+pub fn Model.at_stake(self, player: Player) -> List<Int> {
+  is_replying = @end is none and owner(@days.size) == player and @days.size % 2 == 1
+  if not is_replying or not @disputes().is_empty() { return [] }
+  @oversteps(player.rival()).filter(move => move % 10 == 0)
+}
+
 pub fn Model.may_claim(self, player: Player) -> Bool {
   own = @pleas.filter(plea => plea.by == player and plea.about is :time(_))
   @end is none
     and own.all(plea => plea.stage is not :open and plea.on < @today())
-    and @is_late(player.rival(), @move_of(player.rival()))
+    and not @oversteps(player.rival()).is_empty()
     and @disputes().is_empty()
 }
 
@@ -178,6 +196,7 @@ fn Model.play(edit self, step: Step) -> Bool {
       slot = @days.size
       date = @date_at(slot, days_ago)
       if not @fits(slot, date) { return false }
+      for move in @at_stake(owner(slot)) { @given_up.push((owner(slot).rival(), move)) }
       @days.push(date)
       if slot % 2 == 1 and @offered_by == owner(slot).rival() { @offered_by = none }
     }
@@ -195,7 +214,8 @@ fn Model.play(edit self, step: Step) -> Bool {
     }
     :claim(by) => {
       if not @may_claim(by) { return false }
-      @pleas.push(Plea { by, about: :time(@move_of(by.rival())), on: @today() })
+      latest = @oversteps(by.rival()).max() else never
+      @pleas.push(Plea { by, about: :time(latest), on: @today() })
       if @offered_by == by { @offered_by = none }
     }
     :offer_draw(by) => {

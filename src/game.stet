@@ -1,5 +1,6 @@
 // A game as it's saved, and what can be read from it.
 import time { Date, days_between }
+import server/store
 import ../share/sides { Side, is_postmark, side_at, start_slot }
 import ./case { Case, Question, Remark }
 import ./clock { Reading }
@@ -14,11 +15,16 @@ pub data Game {
   dates: List<Date>,
   corrections: List<Correction> = [],
   cases: List<Case> = [],
+  given_up: List<Overstep> = [],
   draw_offer: Side? = none,
   outcome: Outcome? = none,
 } where white_id != black_id and dates.size >= 1 and is_in_order(dates)
 
 pub data Correction { slot: Size, from: Date, to: Date, made_on: Date }
+
+// A player's being over the allowance at move 10, 20 and so on. One that's given up can't be
+// claimed once they've begun their next move.
+pub data Overstep { late: Side, move: Int }
 
 pub type Ending = time | resignation | agreement | adjudication(Remark)
 
@@ -146,9 +152,9 @@ pub fn Game.forfeit_refusal(self, late: Side, move: Int, today: Date) -> Text? {
 }
 
 pub fn Game.claim_refusal(self, side: Side, today: Date) -> Text? {
-  // A player's first claim is accepted just when the brief says that it may be.
+  // A player's first claim is accepted just when an overstep stands and no date is in dispute.
   claim if @outcome is none and @cases.all(it => it.raised_by != side or it.matter is :date(_)) {
-    (result is none) == (@reading(side.other(), today).is_exceeded() and not @has_dispute())
+    (result is none) == (has_overstep(self, side.other(), today) and not @has_dispute())
   }
 
   if @outcome is not none { return "This game is over." }
@@ -161,3 +167,54 @@ pub fn Game.claim_refusal(self, side: Side, today: Date) -> Text? {
 
   @forfeit_refusal(side.other(), clock.current_move(@dates, side.other()), today)
 }
+
+spec fn has_overstep(game: Game, late: Side, today: Date) -> Bool {
+  reached = clock.current_move(game.dates, late)
+  any move in 1..=reached {
+    (move == reached or (move % 10 == 0 and not game.given_up.has(Overstep { late, move })))
+      and clock.days_used(game.dates, late, move, today) > clock.days_allowed(game.allowance, move)
+  }
+}
+
+// ## Games that earlier releases saved
+
+pub Game is store.Row {
+  version = 2
+
+  // Under version 1's rules, each allowance that came ended any claim on the moves before it.
+  fn upgrade(take old: GameV1) -> Game {
+    var given_up = List<Overstep>()
+    for late in Side.all {
+      for move in 10..clock.current_move(old.dates, late) by 10 {
+        given_up.push(Overstep { late, move })
+      }
+    }
+
+    Game {
+      tournament_id: old.tournament_id,
+      white_id: old.white_id,
+      black_id: old.black_id,
+      allowance: old.allowance,
+      dates: old.dates,
+      corrections: old.corrections,
+      cases: old.cases,
+      given_up,
+      draw_offer: old.draw_offer,
+      outcome: old.outcome,
+    }
+  }
+}
+
+data GameV1 {
+  tournament_id: Text,
+  white_id: Text,
+  black_id: Text,
+  allowance: Allowance,
+  dates: List<Date>,
+  corrections: List<Correction> = [],
+  cases: List<Case> = [],
+  draw_offer: Side? = none,
+  outcome: Outcome? = none,
+} where white_id != black_id and dates.size >= 1 and is_in_order(dates)
+
+pub GameV1 is store.Row

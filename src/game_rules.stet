@@ -5,7 +5,7 @@ import time { Date, days_between }
 import ../share/sides { Side }
 import ./case { Case, Matter, Ruling, Words }
 import ./clock
-import ./game { Game }
+import ./game { Game, Overstep }
 
 // One edit to a game, and who is making it.
 pub data GameEdit {
@@ -233,7 +233,10 @@ pub fn GameEdit.has_only_fair_claims(self, today: Date) -> Bool {
   raised = @raised() else return true
   :time(claimed) = raised.matter else return true
   late = raised.raised_by.other()
-  claimed.move == clock.current_move(@was.dates, late)
+  @stands(late, claimed.move, today)
+    and (every move in claimed.move + 1..=clock.current_move(@was.dates, late) {
+      not @stands(late, move, today)
+    })
     and claimed.used == clock.days_used(@was.dates, late, claimed.move, today)
     and claimed.allowed == clock.days_allowed(@was.allowance, claimed.move)
     and @can_lose_on_time(late, claimed.move, today)
@@ -247,10 +250,48 @@ pub fn GameEdit.keeps_limits_on_claims(self) -> Bool {
   earlier.status is not :open and days_between(earlier.raised_on, raised.raised_on) >= 1
 }
 
+// Whether there's an overstep by this move that hasn't lapsed.
+fn GameEdit.stands(self, late: Side, move: Int, today: Date) -> Bool {
+  reached = clock.current_move(@was.dates, late)
+  is_kept = move % 10 == 0 and not @was.given_up.has(Overstep { late, move })
+  (move == reached or (1 <= move < reached and is_kept)) and @is_over(late, move, today)
+}
+
+fn GameEdit.is_over(self, late: Side, move: Int, today: Date) -> Bool {
+  clock.days_used(@was.dates, late, move, today) > clock.days_allowed(@was.allowance, move)
+}
+
 fn GameEdit.can_lose_on_time(self, late: Side, move: Int, today: Date) -> Bool {
-  used = clock.days_used(@was.dates, late, move, today)
-  used > clock.days_allowed(@was.allowance, move)
+  @is_over(late, move, today)
     and not @was.cases.any(it => it.status is :open and it.matter is :date(_))
+}
+
+// ## Oversteps
+
+// A late player could otherwise escape, by holding off the claim until their next allowance came.
+pub fn GameEdit.gives_up_only_by_playing_on(self, today: Date) -> Bool {
+  @now.given_up.all(it => @was.given_up.has(it) or @plays_on_past(it.late, it.move, today))
+}
+
+// Nor should a claim hang over a player for the rest of the game.
+pub fn GameEdit.gives_up_for_good(self, today: Date) -> Bool {
+  late: Side = if is_whites(@was.dates.size) { :black } else { :white }
+  @was.given_up.all(it => @now.given_up.has(it))
+    and every move in 1..=clock.current_move(@was.dates, late) {
+      not @plays_on_past(late, move, today) or @now.given_up.has(Overstep { late, move })
+    }
+}
+
+// Whether the opponent is posting their reply to this move or a later one, when they could claim.
+fn GameEdit.plays_on_past(self, late: Side, move: Int, today: Date) -> Bool {
+  (slot, reply_slot) = (@was.dates.size, if late is :white { 4 * move - 1 } else { 4 * move + 1 })
+  @now.dates.size > slot
+    and @is_by(late.other())
+    and move % 10 == 0
+    and 1 <= move
+    and slot >= reply_slot
+    and (slot - reply_slot) % 4 == 0
+    and @can_lose_on_time(late, move, today)
 }
 
 // ## Results

@@ -2,7 +2,7 @@
 import server/private_rows { Private }
 import ./case { Question, Status, Verdict }
 import ./clock { Reading, day }
-import ./game { Correction, Ending, Outcome }
+import ./game { Correction, Ending, Outcome, Overstep }
 import ./state { MoveText, State, broken_rule, new_game, with_entrants }
 
 // Returns the rule that `user_id` would break by changing a game in this way, or "" if they may.
@@ -247,6 +247,60 @@ test "a claim quotes the clock as it stands" {
   claimed = Case { ..claim_at(1), matter: :time(misquoted) }
   expect broken("ann", with_dates([0, 2, 9]), game => game.cases.push(claimed))
     == "a claim on time needs an overstep, and no date in dispute"
+}
+
+// A game with this many dates, in which Bo took 31 days over move 10, and the rest took none.
+fn late_at_move_10(size: Int) -> Game {
+  with_dates(List.filled(39, 0) + List.filled(size - 39, 31))
+}
+
+const bos_overstep = Overstep { late: :black, move: 10 }
+
+test "a claim is about the latest overstep that hasn't lapsed" {
+  (rule, size) = ("a claim on time needs an overstep, and no date in dispute", each(42, 43, 90))
+  var game = late_at_move_10(size)
+  expect broken("ann", game, now => now.cases.push(claim_at(10))) == ""
+  game.given_up = [bos_overstep]
+  expect broken("ann", game, now => now.cases.push(claim_at(10)))
+    == if size == 42 { "" } else { rule }
+
+  late_at_move_1 = with_dates([0, 0, 0] + List.filled(size - 3, 31))
+  expect broken("ann", late_at_move_1, now => now.cases.push(claim_at(9))) == rule
+}
+
+test "a claim can't pass over a later overstep" {
+  game = Game { ..late_at_move_10(each(43, 83)), allowance: 15 }
+  claimed = Case { ..claim_at(10), matter: :time(Reading { move: 10, used: 31, allowed: 15 }) }
+  expect broken("ann", game, now => now.cases.push(claimed))
+    == "a claim on time needs an overstep, and no date in dispute"
+}
+
+// Returns the rule that would be broken by logging the next date, and giving up this overstep.
+fn broken_by_playing_on(game: Game, overstep: Overstep) -> Text {
+  broken(if game.dates.size % 4 < 2 { "ann" } else { "bo" }, game, now => {
+    now.dates.push(day(31))
+    now.given_up.push(overstep)
+  })
+}
+
+test "an overstep is only given up by playing on instead of claiming" {
+  (rule, size) = ("an overstep is only given up by playing on instead of claiming", each(39..=45))
+  game = late_at_move_10(size)
+  expect broken_by_playing_on(game, bos_overstep) == if size is 41 | 45 { "" } else { rule }
+  expect broken(each("ann", "bo", "dora"), game, now => now.given_up.push(bos_overstep)) == rule
+
+  expect broken_by_playing_on(Game { ..game, cases: [question_of(:open)] }, bos_overstep) == rule
+  expect broken_by_playing_on(Game { ..game, allowance: 31 }, bos_overstep) == rule
+  expect broken_by_playing_on(game, Overstep { late: :white, move: 10 }) == rule
+  expect broken_by_playing_on(Game { ..game, allowance: 1 }, Overstep { late: :black, move: 20 })
+    == rule
+}
+
+test "playing on gives an overstep up for good" {
+  (rule, game) = ("playing on gives an overstep up for good", late_at_move_10(each(41, 45)))
+  expect broken("ann", game, now => now.dates.push(day(31))) == rule
+  given_up = Game { ..game, given_up: [bos_overstep] }
+  expect broken(each("ann", "bo", "dora"), given_up, now => now.given_up.clear()) == rule
 }
 
 test "a player has one claim open, and makes one a day" {

@@ -2,7 +2,6 @@
 import calls { Edit }
 import time
 import server/scenarios { TestClient, kill, start }
-import ./case { Matter }
 import ./cases
 import ./clock { Reading, day }
 import ./club { Club, started_club, wait_days }

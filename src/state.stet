@@ -306,6 +306,19 @@ pub State is saved_state.Stored {
     kept_claiming = tx.keeps_rule("a player has one claim open, and makes one a day", claiming)
     proved require kept_claiming
 
+    lapses = game_edits(before, after, tx, it => {
+      it.gives_up_only_by_playing_on(before.today_in(it.was, tx.now))
+    })
+
+    kept_lapses =
+      tx.keeps_rule("an overstep is only given up by playing on instead of claiming", lapses)
+    proved require kept_lapses
+
+    for_good =
+      game_edits(before, after, tx, it => it.gives_up_for_good(before.today_in(it.was, tx.now)))
+    kept_for_good = tx.keeps_rule("playing on gives an overstep up for good", for_good)
+    proved require kept_for_good
+
     offers = game_edits(before, after, tx, it => it.has_only_own_offer())
     kept_offers = tx.keeps_rule("nobody offers a draw for someone else", offers)
     proved require kept_offers

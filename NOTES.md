@@ -3,13 +3,13 @@
 ## Open questions
 The brief is silent on these. Each line says what the program does for now.
 
-- **How long can an overstep be claimed?** Until the late player starts on their next ten moves,
-  which takes a reply from their opponent. A claim that was made in time stays good after that.
-- **Should a dispute keep an overstep alive?** It doesn't, so a late player can escape a loss. One
-  who is over at move 10 can question any date, which bars the claim while their opponent's clock
-  runs, and withdraw once the reply has brought the next allowance. A false postmark that the
-  director only puts right after move 11 has begun goes unpunished too. The director can only
-  adjudicate. The alternative is to let the claim be made for some days after the dispute ends.
+- **In a game from before oversteps were kept, what had "already lapsed"?** Every overstep whose
+  next allowance had come, even one that a false date was still hiding, since that was the rule then.
+  The alternative is that a hidden one can be claimed once its date is put right. One whose next
+  allowance hadn't come stands until a new postmark gives it up, even if its reply was in the mail.
+- **Does a postmark give up an overstep if its sender has a claim open, or has made that day's?**
+  Yes, though they couldn't make another claim just then. So if an open claim is later withdrawn or
+  dismissed, the overstep may have lapsed. The alternative is that such a postmark gives nothing up.
 - **Should a playing admin keep their powers?** They do. They can disable their opponent, whose
   clock runs on, and then claim on time, or demote their own director. An admin who isn't playing can
   hand a tournament to themselves, and so read its disputes. The alternative is that admins don't play.
@@ -41,8 +41,13 @@ The brief is silent on these. Each line says what the program does for now.
 - A player is charged the days from a letter's arrival to their reply's postmark, and no others.
 - Days in transit are charged to nobody.
 - The allowance grows by the same number of days every ten moves, and unused days carry over.
-- A claim on time is refused unless the allowance is exceeded and no date in that game is in
-  dispute. Both have to be true again when the director upholds it.
+- A claim on time is refused unless the allowance was exceeded by the move that it quotes, and no
+  date in that game is in dispute. Both have to be true again when the director upholds it.
+- No overstep lapses until the opponent has played on when they could have claimed it. So one at
+  move 10, 20 and so on can be claimed however far the game has gone, unless it was given up.
+- The opponent gives it up only by logging a postmark, for their reply to that move or a later one,
+  while the dates show the overstep and no date in that game is in dispute. They can still claim
+  until the next allowance comes. After that it's gone for good, whatever is questioned or corrected.
 
 ### Results
 - Only a tournament's own director rules in it, and a director never plays in their own tournament.
@@ -78,6 +83,7 @@ The brief is silent on these. Each line says what the program does for now.
 - A date can be corrected three times, and not while a claim on time is open.
 - A date can be questioned once, and once more for each time that it has been corrected. An arrival that's missing can be questioned every 14 days.
 - The other player can answer a question or a claim once. Whoever raised it can withdraw it, and it lapses if the game ends. Play and the clocks go on meanwhile.
+- A claim quotes the days used and allowed by the move that it's about, which is the latest overstep that stands. A claim that was made in time stays good.
 - A player can have one claim open, and make one a day, so the next waits until the game's calendar has passed the day of the last. A claim that's dismissed can be made again.
 - Only the players see a draw offer. It lapses when the other player logs a postmark, or when its maker claims on time.
 - The director can adjudicate any game that's in play, with reasons that everyone can read.

@@ -25,7 +25,8 @@ export mutation log(
     fail calls.invalid("There's an earlier date still to be logged.")
   }
 
-  check_fits(game.dates, slot, date, db.today_for(user.id, tx.now))
+  (side, today) = (side_at(slot), db.today_for(user.id, tx.now))
+  check_fits(game.dates, slot, date, today)
 
   if move is some(text) {
     if not is_postmark(slot) {
@@ -35,10 +36,11 @@ export mutation log(
     db.moves.put((id, slot), Private(user.id, text))
   }
 
+  game.given_up.append(game.at_stake(side, today))
   game.dates.push(date)
 
   // As over the board, to make a move is to decline a draw.
-  if is_postmark(slot) and game.draw_offer != side_at(slot) { game.draw_offer = none }
+  if is_postmark(slot) and game.draw_offer != side { game.draw_offer = none }
   db.games.put(id, game)
 }
 

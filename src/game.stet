@@ -74,6 +74,46 @@ pub fn Game.is_disputed(self, slot: Size) -> Bool {
 
 pub fn Game.is_settled(self, slot: Size) -> Bool { @cases.any(it => it.settles(slot)) }
 
+// ## Oversteps
+
+// The oversteps by `late` that the dates show, apart from those that were given up.
+fn Game.kept_oversteps(self, late: Side, today: Date) -> List<Overstep> {
+  claim every it: Overstep {
+    result.has(it)
+      == (it.late == late
+        and it.move <= clock.current_move(@dates, late)
+        and is_kept(self, it, today))
+  }
+
+  var kept = List<Overstep>()
+  for move in 1..=clock.current_move(@dates, late) {
+    invariant every it: Overstep {
+      kept.has(it) == (it.late == late and it.move < move and is_kept(self, it, today))
+    }
+
+    overstep = Overstep { late, move }
+    if move % 10 != 0 or @given_up.has(overstep) { continue }
+    if clock.read_at(@dates, @allowance, late, move, today).is_exceeded() { kept.push(overstep) }
+  }
+
+  kept
+}
+
+// What a claim against `late` would quote. That's their latest overstep that stands, or their clock
+// as it is if none does.
+pub fn Game.reading_to_claim(self, late: Side, today: Date) -> Reading {
+  current = @reading(late, today)
+  if current.is_exceeded() { return current }
+  latest = @kept_oversteps(late, today).max_by(it => it.move) else return current
+  clock.read_at(@dates, @allowance, late, latest.move, today)
+}
+
+// The opponent's oversteps that `side` would give up by logging the game's next date.
+pub fn Game.at_stake(self, side: Side, today: Date) -> List<Overstep> {
+  is_replying = @outcome is none and side_at(@dates.size) == side and is_postmark(@dates.size)
+  if is_replying and not @has_dispute() { @kept_oversteps(side.other(), today) } else { [] }
+}
+
 // ## What may be done
 // Each of these returns why not, or none if they may. The page asks them too, so it only offers
 // what the server would allow.
@@ -165,15 +205,24 @@ pub fn Game.claim_refusal(self, side: Side, today: Date) -> Text? {
     if days_between(earlier.raised_on, today) < 1 { return "You've already made a claim today." }
   }
 
-  @forfeit_refusal(side.other(), clock.current_move(@dates, side.other()), today)
+  @forfeit_refusal(side.other(), @reading_to_claim(side.other(), today).move, today)
 }
 
 spec fn has_overstep(game: Game, late: Side, today: Date) -> Bool {
   reached = clock.current_move(game.dates, late)
-  any move in 1..=reached {
-    (move == reached or (move % 10 == 0 and not game.given_up.has(Overstep { late, move })))
-      and clock.days_used(game.dates, late, move, today) > clock.days_allowed(game.allowance, move)
-  }
+  is_over(game, late, reached, today)
+    or any move in 1..reached { is_kept(game, Overstep { late, move }, today) }
+}
+
+spec fn is_kept(game: Game, overstep: Overstep, today: Date) -> Bool {
+  overstep.move >= 10
+    and overstep.move % 10 == 0
+    and not game.given_up.has(overstep)
+    and is_over(game, overstep.late, overstep.move, today)
+}
+
+spec fn is_over(game: Game, late: Side, move: Int, today: Date) -> Bool {
+  clock.days_used(game.dates, late, move, today) > clock.days_allowed(game.allowance, move)
 }
 
 // ## Games that earlier releases saved

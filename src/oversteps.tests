@@ -137,3 +137,45 @@ test "Black's overstep is kept too, and a new dispute holds off the ruling on it
     expect club.summary().outcome?.winner == :white
   })
 }
+
+test "of several oversteps a claim is about the latest, and a postmark gives them all up" {
+  play(() => {
+    club = club_at_move_10()
+    club.log([35])
+    question(club, club.ann, 35)
+    club.log(List.filled(39, 35))
+    log_on(club, [62])
+    club.log(List.filled(41, 62))
+    rule_on_date(club, none)
+
+    // It's Bo's move 30, and Ann is in time for hers.
+    expect claimed_clock(club, club.bo) == Reading { move: 20, used: 62, allowed: 60 }
+    rule_on_claim(club, :dismissed)
+    log_on(club, [63])
+    expect claim_win(club, club.bo) fails e and e.message.contains("62 of 90 days by move 30")
+  })
+}
+
+test "giving up one overstep doesn't give up an earlier one that the dates were hiding" {
+  play(() => {
+    club = club_at_move_10()
+    club.log([29] + List.filled(39, 35))
+    log_on(club, [70])
+    club.log([70, 70, 70])
+    expect claim_win(club, club.bo) fails e and e.message.contains("64 of 90 days by move 21")
+    question(club, club.bo, 37)
+    rule_on_date(club, day(35))
+    expect claimed_clock(club, club.bo) == five_days_over
+  })
+}
+
+test "a claim stays good though its maker plays on, but can't be made again" {
+  play(() => {
+    club = club_after_a_dispute()
+    claim_win(club, club.bo)
+    log_on(club, [41, 43, 44])
+    if each(true, false) { return rule_on_claim(club, :upheld) }
+    rule_on_claim(club, :dismissed)
+    expect claim_win(club, club.bo) fails e and e.message.contains("36 of 60 days by move 11")
+  })
+}

@@ -15,7 +15,7 @@ export mutation raise(user: User, edit db: State, edit tx: Tx, id: Text, stateme
 
   var game = saved
   if game.draw_offer == side { game.draw_offer = none }
-  clock = game.reading(side.other(), today)
+  clock = game.reading_to_claim(side.other(), today)
   game.cases.push(Case {
     matter: :time(clock),
     raised_by: side,

@@ -104,7 +104,7 @@ test "a late player can't escape by posting their tenth move, or by changing a d
   })
 }
 
-test "an overstep can't be claimed once the next ten moves have begun" {
+test "an overstep that was played on past can't be claimed once the next ten moves have begun" {
   play(() => {
     club = started_club()
     wait_days(40)

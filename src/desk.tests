@@ -66,8 +66,8 @@ test "a player is told of an overstep, a draw offer and a claim" {
   play(() => {
     club = club_with_bo_late()
     club.bo.send(Server.results.offer_draw(club.game_id))
-    expect club.ann.open_tab("/").texts(css("#waiting li:first-child .badge"))
-      == ["Draw offered", "Opponent is over time"]
+    expect club.ann.open_tab("/").texts(css("#to-claim li:first-child .badge"))
+      == ["Draw offered", "Opponent is over time", "You can claim a win on time"]
     claim_win(club, club.ann)
     expect club.bo.open_tab("/").texts(css("#to-write .badge")) == ["Claim on time"]
     expect club.dora.open_tab("/").texts(css("#docket .badge")) == ["Claim on time"]

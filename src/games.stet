@@ -28,6 +28,7 @@ pub data Summary {
   outcome: Outcome?,
   my_side: Side?,
   draw_offer: Side?,  // Only the players are told of one.
+  may_claim: Bool,
 }
 
 pub fn summary(db: State, user: User, now: Moment, id: Str, game: Game) -> Summary {
@@ -48,6 +49,7 @@ pub fn summary(db: State, user: User, now: Moment, id: Str, game: Game) -> Summa
     outcome: game.outcome,
     my_side,
     draw_offer: if my_side is not none and game.outcome is none { game.draw_offer } else { none },
+    may_claim: my_side is some(side) and game.claim_refusal(side, today) is none,
   }
 }
 
@@ -68,6 +70,7 @@ pub data Detail {
   opponents_address: Text?,
   turns: List<Turn>,
   cases: List<CaseFile>,
+  clock_to_claim: Reading?,  // what the viewer's claim on time would quote
   claim_refusal: Text?,
 }
 
@@ -87,6 +90,7 @@ export query one(user: User, db: State, now: Now, id: Text) -> Detail {
     opponents_address: access.opponents_address(db, user, id),
     turns: ledger.turns(db, user, id, game, shown.today),
     cases: cases.files(db, user, now, id, game),
+    clock_to_claim: shown.my_side.map(side => game.reading_to_claim(side.other(), shown.today)),
     claim_refusal: if shown.my_side is some(side) {
       game.claim_refusal(side, shown.today)
     } else {

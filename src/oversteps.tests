@@ -1,7 +1,8 @@
 // How long an overstep at move 10, 20 and so on can be claimed. Day 35 is April 5.
 import calls { Edit }
+import test_tabs { css }
 import time
-import server/scenarios { TestClient, kill, start }
+import server/scenarios { TestClient, kill, start, wait }
 import ./cases
 import ./clock { Reading, day }
 import ./club { Club, started_club, wait_days }
@@ -177,5 +178,59 @@ test "a claim stays good though its maker plays on, but can't be made again" {
     if each(true, false) { return rule_on_claim(club, :upheld) }
     rule_on_claim(club, :dismissed)
     expect claim_win(club, club.bo) fails e and e.message.contains("36 of 60 days by move 11")
+  })
+}
+
+// ## On the page
+
+test "the desk and the game's screen offer a claim on an earlier move" with test_tabs {
+  play(() => {
+    club = club_after_a_dispute()
+    desk = club.bo.open_tab("/")
+    expect desk.texts(css("#to-claim a, #to-claim .badge"))
+      == ["Ann – Bo", "You can claim a win on time"]
+    expect desk.count(css("#waiting")) == 0
+
+    bo = club.open_game(club.bo)
+    expect bo.texts(css(".claim p")) == [
+      "Ann was 5 days over the allowance at move 10. Your claim would quote 35 of 30 days by move 10.",
+    ]
+    bo.click("Claim a win on time")
+    bo.click("Send the claim")
+    expect bo.is_visible("Raised on Apr 10, 2027. Ann had used 35 of 30 days by move 10.")
+    wait(5s)
+    expect desk.texts(css("#to-claim a, #waiting .badge")) == ["Claim on time"]
+  })
+}
+
+test "a game that can be claimed keeps its envelope while there's a date to log" with test_tabs {
+  play(() => {
+    club = club_after_a_dispute()
+    log_on(club, [41])
+    desk = club.bo.open_tab("/")
+    expect desk.texts(css("#arriving .badge")) == ["You can claim a win on time"]
+    expect desk.count(css("#to-claim")) == 0
+  })
+}
+
+test "the director isn't offered a win on time until a dispute is settled" with test_tabs {
+  play(() => {
+    club = club_after_blacks_dispute()
+    claim_win(club, club.ann)
+    question(club, club.bo, 41)
+    dora = club.open_game(club.dora)
+    expect dora.texts(css(".ruling fieldset label"))
+      == ["The date stands", "Change the date", "Play goes on"]
+    expect dora.count(css(".ruling .alert")) == 1
+      and dora.has_text(css(".ruling .alert"), "in dispute. Settle it first")
+
+    rule_on_date(club, none)
+    wait(5s)
+    expect dora.count(css(".ruling .alert")) == 0
+    dora.click("Ann wins on time")
+    dora.type("Your reasons", "By the dates.")
+    dora.click("Give the ruling")
+    dora.click("End the game")
+    expect club.summary().outcome?.winner == :white
   })
 }

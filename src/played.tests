@@ -117,6 +117,9 @@ fn check_screen(club: Club, model: Model, player: Player) {
   expect summary.outcome.map(it => (it.winner, it.ended_on))
     == model.end.map(it => (it.winner.map(side), day(it.on)))
   expect (shown.claim_refusal is none) == model.may_claim(player)
+  expect summary.may_claim == model.may_claim(player)
+  claimed_move = model.oversteps(player.rival()).max() else model.move_of(player.rival())
+  expect shown.clock_to_claim == reading(model, player.rival(), claimed_move)
 
   entries = shown.turns.flat_map(turn => [copy turn.arrival, copy turn.postmark])
   expect entries.filter_map(entry => entry.date) == model.days.map(day)

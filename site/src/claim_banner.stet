@@ -1,21 +1,20 @@
 // Tells a player that their opponent is over time, and lets them claim.
 import widgets/dialog
 import ../../share/sides { Side }
+import ../../src/clock { Reading }
 import ../../src/games { Summary }
 import ../../src/time_claims
 import ./layout { DialogButtons }
 import ./summaries
+import ./wording
 
-// `refusal` is why the server wouldn't take a claim just now.
-pub view ClaimBanner(game: Summary, late: Side, refusal: Text?) {
-  live clock = summaries.seat(game, late).clock
+// `clock` is what a claim would quote, and `refusal` is why the server wouldn't take one just now.
+pub view ClaimBanner(game: Summary, late: Side, clock: Reading, refusal: Text?) {
   var is_claiming = false
 
-  if @clock.used > @clock.allowed {
+  if clock.used > clock.allowed {
     <div class="alert warning banner claim">
-      <p>
-        "{summaries.name(game, late)} is {summaries.time_left(@clock)} the allowance. {refusal else ""}"
-      </p>
+      <p>"{overstep(game, late, clock)} {refusal else grounds(clock)}"</p>
       if refusal is none {
         <button on.click={@is_claiming = true}>"Claim a win on time"</button>
       }
@@ -24,6 +23,19 @@ pub view ClaimBanner(game: Summary, late: Side, refusal: Text?) {
   if @is_claiming {
     <ClaimDialog game={game} late={late} on.close={@is_claiming = false}/>
   }
+}
+
+fn overstep(game: Summary, late: Side, clock: Reading) -> Text {
+  (who, over) = (summaries.name(game, late), summaries.time_left(clock))
+  if clock.move == summaries.seat(game, late).clock.move {
+    "{who} is {over} the allowance."
+  } else {
+    "{who} was {over} the allowance at move {clock.move}."
+  }
+}
+
+fn grounds(clock: Reading) -> Text {
+  "Your claim would quote {clock.used} of {wording.days(clock.allowed)} by move {clock.move}."
 }
 
 view ClaimDialog(game: Summary, late: Side, on.close) {

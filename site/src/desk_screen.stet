@@ -11,11 +11,14 @@ import ./layout { Shell }
 import ./summaries
 import ./tournaments_screen { TournamentCards }
 
-type Tray = to_write | arriving | waiting | finished
+type Tray = to_write | arriving | to_claim | waiting | finished
 
 fn tray(game: Summary) -> Tray {
   if game.outcome is not none { return :finished }
-  if not summaries.is_my_turn(game) { return :waiting }
+  if not summaries.is_my_turn(game) {
+    return if game.may_claim { :to_claim } else { :waiting }
+  }
+
   if summaries.is_in_mail(game) { :arriving } else { :to_write }
 }
 
@@ -35,6 +38,11 @@ view DeskScreen() at "/" in Shell {
     </div>
   }
   <GameList heading="For your ruling" name="docket" games={@docket}/>
+  <GameList
+    heading="Yours to claim"
+    name="to-claim"
+    games={@games.filter(it => tray(it) is :to_claim)}
+  />
   <Envelopes
     heading="Your move"
     name="to-write"
@@ -127,4 +135,7 @@ view Notices(game: Summary) {
 
   if game.draw_offer == opponent { <span class="badge primary">"Draw offered"</span> }
   if clock.used > clock.allowed { <span class="badge warning">"Opponent is over time"</span> }
+  if game.may_claim {
+    <span class="badge primary">"You can claim a win on time"</span>
+  }
 }

@@ -65,8 +65,10 @@ view Overview(detail: Detail) {
           <ClockCard game={@game} side={side} allowance={detail.allowance}/>
         }
       </div>
-      if @game.outcome is none and @game.my_side is some(side) {
-        <ClaimBanner game={@game} late={side.other()} refusal={detail.claim_refusal}/>
+      if @game.outcome is none
+          and @game.my_side is some(side)
+          and detail.clock_to_claim is some(clock) {
+        <ClaimBanner game={@game} late={side.other()} clock={clock} refusal={detail.claim_refusal}/>
       }
     </div>
     if @diagram is some(diagram) {

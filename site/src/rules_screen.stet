@@ -24,7 +24,7 @@ view RulesScreen() at "/rules" in Shell {
       "Correct your own dates, and question your opponent's. They can answer, and the director's ruling is final. Play goes on meanwhile, and every change stays on the record."
     </Rule>
     <Rule icon={icons.flag} heading="Winning on time">
-      "You can claim once your opponent is over their allowance, if no date in the game is in dispute. Do so before they begin their next ten moves. The director then rules."
+      "You can claim once your opponent is over their allowance, if no date in the game is in dispute. An overstep at move 10, 20 and so on stays open until you post a reply when you could have claimed it, and then until their next ten moves begin. The director rules."
     </Rule>
     <Rule icon={icons.mail} heading="Noting your moves">
       "Note a move with its postmark, as Nf3 or 7163, and the game gets a board. The move stays sealed until your letter arrives, and it's the letter that counts."

@@ -12,6 +12,7 @@ import ./summaries
 
 pub view RulingForm(game: Summary, seen: Seen<CaseFile>) {
   live file = seen.value
+  live is_held_off = @file.matter is :time(_) and game.is_disputed
   var is_upholding = false
 
   fn give(verdict: Verdict, date: Date?, reasons: Remark) {
@@ -24,9 +25,15 @@ pub view RulingForm(game: Summary, seen: Seen<CaseFile>) {
   }
 
   <form class="ruling" on.submit={await give(form)}>
+    if @is_held_off {
+      <p class="alert warning">
+        "A date in this game is in dispute. Settle it first, since nobody can win on time until then."
+      </p>
+    }
     <fieldset name="verdict">
       <legend>"Your ruling"</legend>
       for verdict in [Verdict.dismissed, Verdict.upheld] key verdict {
+        if verdict is :upheld and @is_held_off { continue }
         <label>
           <input
             type="radio"

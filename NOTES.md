@@ -84,6 +84,7 @@ The brief is silent on these. Each line says what the program does for now.
 - A date can be questioned once, and once more for each time that it has been corrected. An arrival that's missing can be questioned every 14 days.
 - The other player can answer a question or a claim once. Whoever raised it can withdraw it, and it lapses if the game ends. Play and the clocks go on meanwhile.
 - A claim quotes the days used and allowed by the move that it's about, which is the latest overstep that stands. A claim that was made in time stays good.
+- The postmark form warns of any overstep that it would give up, unless that player's claim is with the director. If the game has changed so that the form should have warned and didn't, the postmark is refused, and can be sent again.
 - The desk shows when a player can claim, and never lists that game under "Nothing to do for now". While a date is in dispute, the director is told to settle it first, and can only dismiss a claim.
 - A player can have one claim open, and make one a day, so the next waits until the game's calendar has passed the day of the last. A claim that's dismissed can be made again.
 - Only the players see a draw offer. It lapses when the other player logs a postmark, or when its maker claims on time.

@@ -6,10 +6,11 @@ import server/backend { Tx, User }
 import server/private_rows { Private }
 import ../share/sides { is_postmark, side_at, start_slot }
 import ./access
-import ./game { Correction, Game }
+import ./game { Correction, Game, Overstep }
 import ./state { MoveText, State }
 
-// With the `slot`, a screen that's out of date can't put a date against the wrong letter.
+// With the `slot`, a screen that's out of date can't put a date against the wrong letter. With
+// the `warnings` that it showed, it can't give up an overstep that the player wasn't told of.
 export mutation log(
   user: User,
   edit db: State,
@@ -18,6 +19,7 @@ export mutation log(
   slot: Size,
   date: Date,
   move: MoveText? = none,
+  warnings: List<Overstep>? = none,
 ) {
   var game = access.game_to_date(db, user, id, slot)
   if slot < game.dates.size { fail calls.invalid("You've already logged that date.") }
@@ -27,6 +29,11 @@ export mutation log(
 
   (side, today) = (side_at(slot), db.today_for(user.id, tx.now))
   check_fits(game.dates, slot, date, today)
+  if warnings is some(shown) and not game.to_warn_of(side, today).all(it => shown.has(it)) {
+    fail calls.invalid(
+      "This game has changed, and a postmark would now give up a claim. Look again first."
+    )
+  }
 
   if move is some(text) {
     if not is_postmark(slot) {

@@ -114,6 +114,14 @@ pub fn Game.at_stake(self, side: Side, today: Date) -> List<Overstep> {
   if is_replying and not @has_dispute() { @kept_oversteps(side.other(), today) } else { [] }
 }
 
+// Those that `side` is warned of first. A claim that's with the director stays good, so it needs
+// none.
+pub fn Game.to_warn_of(self, side: Side, today: Date) -> List<Overstep> {
+  is_claiming =
+    @cases.any(it => it.status is :open and it.matter is :time(_) and it.raised_by == side)
+  if is_claiming { [] } else { @at_stake(side, today) }
+}
+
 // ## What may be done
 // Each of these returns why not, or none if they may. The page asks them too, so it only offers
 // what the server would allow.

@@ -6,7 +6,7 @@ import ./access
 import ./account { Player }
 import ./cases { CaseFile }
 import ./clock { Reading }
-import ./game { Game, Outcome }
+import ./game { Game, Outcome, Overstep }
 import ./ledger { Turn }
 import ./roles { Role }
 import ./state { State }
@@ -29,6 +29,7 @@ pub data Summary {
   my_side: Side?,
   draw_offer: Side?,  // Only the players are told of one.
   may_claim: Bool,
+  warnings: List<Overstep>,  // of what the viewer's next postmark would give up
 }
 
 pub fn summary(db: State, user: User, now: Moment, id: Str, game: Game) -> Summary {
@@ -50,6 +51,7 @@ pub fn summary(db: State, user: User, now: Moment, id: Str, game: Game) -> Summa
     my_side,
     draw_offer: if my_side is not none and game.outcome is none { game.draw_offer } else { none },
     may_claim: my_side is some(side) and game.claim_refusal(side, today) is none,
+    warnings: if my_side is some(side) { game.to_warn_of(side, today) } else { [] },
   }
 }
 

@@ -213,6 +213,67 @@ test "a game that can be claimed keeps its envelope while there's a date to log"
   })
 }
 
+const warning = "Logging this postmark gives up your claim that Ann was over time at move 10."
+
+test "the postmark form warns of what it gives up, unless the claim has been made" with test_tabs {
+  play(() => {
+    club = club_after_a_dispute()
+    log_on(club, [41, 43])
+    (desk, bo) = (club.bo.open_tab("/"), club.open_game(club.bo))
+    expect desk.texts(css(".log .alert")) == [warning] and bo.texts(css(".log .alert")) == [warning]
+    if each(true, false) {
+      bo.click("Claim a win on time")
+      bo.click("Send the claim")
+      expect bo.count(css(".log .alert")) == 0
+    }
+
+    bo.click("Log postmark")
+    expect club.summary().next_slot == 44 and bo.count(css(".claim")) == 0
+  })
+}
+
+test "a player who is warned at move 10 is offered the claim until their reply arrives"
+    with test_tabs {
+  play(() => {
+    club = club_at_move_10()
+    log_on(club, [35, 37])
+    wait_until(38)
+    bo = club.open_game(club.bo)
+    expect bo.texts(css(".log .alert"))
+      == ["{warning} You can still claim until this letter's arrival is logged, but not after."]
+    bo.click("Log postmark")
+    expect bo.is_visible("Claim a win on time")
+    club.log([38])
+    wait(5s)
+    expect bo.count(css(".claim")) == 0
+  })
+}
+
+test "there's no warning during a dispute, and no postmark if that ended unseen" with test_tabs {
+  play(() => {
+    club = club_at_move_10()
+    club.log([35])
+    question(club, club.ann, 35)
+    log_on(club, [37])
+    bo = club.open_game(club.bo)
+    expect bo.count(css(".log .alert")) == 0
+
+    bo.set_network(:late_request(5s))
+    bo.click("Log postmark")
+    is_withdrawn = each(true, false)
+    if is_withdrawn { club.ann.send(Server.cases.withdraw(club.game_id, 0)) }
+    bo.set_network(:ok)
+    wait(45s)
+    if is_withdrawn {
+      expect club.summary().next_slot == 39 and bo.has_text(css(".log"), warning)
+      expect bo.has_text(css(".log"), "Look again first.")
+      bo.click("Log postmark")
+    }
+
+    expect club.summary().next_slot == 40
+  })
+}
+
 test "the director isn't offered a win on time until a dispute is settled" with test_tabs {
   play(() => {
     club = club_after_blacks_dispute()

@@ -118,6 +118,10 @@ fn check_screen(club: Club, model: Model, player: Player) {
     == model.end.map(it => (it.winner.map(side), day(it.on)))
   expect (shown.claim_refusal is none) == model.may_claim(player)
   expect summary.may_claim == model.may_claim(player)
+  is_claiming =
+    model.pleas.any(it => it.by == player and it.stage is :open and it.about is :time(_))
+  expect summary.warnings.map(it => it.move)
+    == if is_claiming { [] } else { model.at_stake(player) }
   claimed_move = model.oversteps(player.rival()).max() else model.move_of(player.rival())
   expect shown.clock_to_claim == reading(model, player.rival(), claimed_move)
 

@@ -81,7 +81,7 @@ view ArrivalForm(game: Summary) {
   <form
     class="log"
     on.submit={
-      await Server.dates.log(game.id, game.next_slot, form)
+      await Server.dates.log(game.id, game.next_slot, form, warnings: copy game.warnings)
       toasts.show("Arrival logged. Your clock is running.")
     }
   >
@@ -96,10 +96,11 @@ view PostmarkForm(game: Summary, on.note: Text) {
   <form
     class="log"
     on.submit={
-      await Server.dates.log(game.id, game.next_slot, form)
+      await Server.dates.log(game.id, game.next_slot, form, warnings: copy game.warnings)
       toasts.show("Postmark logged. Your clock has stopped.")
     }
   >
+    if warning(game) is some(text) { <p class="alert warning" role="status">{text}</p> }
     <Field label="I posted it on" name="date" type="date" value={game.today} required/>
     <Field
       label="Move (optional)"
@@ -112,4 +113,15 @@ view PostmarkForm(game: Summary, on.note: Text) {
     />
     <button class="primary">"Log postmark"</button>
   </form>
+}
+
+// What logging the postmark would give up.
+fn warning(game: Summary) -> Text? {
+  latest = try game.warnings.last()
+  late = summaries.seat(game, latest.late)
+  moves = game.warnings.map(it => "move {it.move}").join(" and ")
+  cost =
+    "Logging this postmark gives up your claim that {late.player.name} was over time at {moves}."
+  if latest.move < late.clock.move { return cost }
+  "{cost} You can still claim until this letter's arrival is logged, but not after."
 }

@@ -1,10 +1,12 @@
 import test_tabs { BrowserTab, css }
 import server/scenarios { TestClient }
 import ./clock { day }
-import ./club { Club, started_club }
+import ./club { Club, started_club, wait_days }
 import ./dates
 import ./games
 import ./main { play }
+import ./profile { set_profile }
+import ./questions { question, rule_on_date }
 import ./results
 
 with scenarios
@@ -57,6 +59,86 @@ test "a player notes their move as they post it, and mends a slip afterward" wit
     expect bo.is_visible("Sealed") and bo.count(css(".noted")) == 0
     bo.click("Log arrival")
     expect bo.texts(css(".noted")) == ["e4"] and not bo.is_visible("Edit the note of move 1")
+  })
+}
+
+// Ann posts move 1 on March 2, and on March 3 Bo logs that it reached him on this day.
+fn club_with_letter_opened(move: MoveText?, arrival: Int) -> Club {
+  club = started_club()
+  wait_days(1)
+  club.ann.send(Server.dates.log(club.game_id, 1, day(1), move))
+  wait_days(1)
+  club.log([arrival])
+  wait_days(7)
+  club
+}
+
+fn correct_arrival(club: Club, from: Int, to: Int) fails calls.CallError {
+  _ = club.bo.send(Server.dates.correct(club.game_id, 2, Edit.of(day(from), day(to))))
+}
+
+const opened_on_march_3 = "You opened this letter's noted move when you logged it on Mar 3, 2027, so it can't have arrived after that."
+
+test "an arrival can't be corrected to after the day on which it opened a noted move" {
+  play(() => {
+    club = club_with_letter_opened("e4", arrival: 1)
+    note: MoveText? = each(some("e4"), some("d4"), none)
+    _ = club.ann.send(Server.moves.note(club.game_id, 1, Edit.of("e4", note)))
+    for to in [9, 3] {
+      expect correct_arrival(club, 1, to) fails e and e.message == opened_on_march_3
+    }
+
+    correct_arrival(club, 1, 2)
+    expect correct_arrival(club, 2, 3) fails e and e.message == opened_on_march_3
+    club.log([9])
+    expect club.days_used().1 == 7
+  })
+}
+
+test "an arrival that opened no move can be corrected to any day, even if one is noted later" {
+  play(() => {
+    club = club_with_letter_opened(none, arrival: 1)
+    if each(true, false) {
+      _ = club.ann.send(Server.moves.note(club.game_id, 1, Edit.of(none, "e4")))
+    }
+
+    correct_arrival(club, 1, 9)
+    club.log([9])
+    expect club.days_used().1 == 0
+  })
+}
+
+test "the director can put an arrival after the day on which it opened a move" {
+  play(() => {
+    club = club_with_letter_opened("e4", arrival: 2)
+    question(club, club.ann, 2)
+    rule_on_date(club, day(9))
+    expect club.days_used().1 == 0
+  })
+}
+
+// At 09:00 on March 4 in UTC, it's still March 3 in Honolulu.
+test "a move is opened by its recipient's calendar, and a change of zone doesn't move that day" {
+  play(() => {
+    club = started_club()
+    set_profile(club.bo, "Honolulu", zone: "Pacific/Honolulu")
+    wait_days(3)
+    club.ann.send(Server.dates.log(club.game_id, 1, day(1), "e4"))
+    club.log([1])
+    set_profile(club.bo, "London", zone: "UTC")
+    expect correct_arrival(club, 1, 3) fails e and e.message == opened_on_march_3
+    correct_arrival(club, 1, 2)
+  })
+}
+
+test "the dialog says why an arrival can't be moved that late" with test_tabs {
+  play(() => {
+    club = club_with_letter_opened("e4", arrival: 2)
+    bo = club.open_game(club.bo)
+    bo.click("Correct the day that move 1 reached Bo")
+    bo.type("The right date", "2027-03-10")
+    bo.click("Correct it")
+    expect bo.has_text(css("dialog[open]"), opened_on_march_3) and club.days_used().1 == 7
   })
 }
 

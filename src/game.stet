@@ -14,6 +14,7 @@ pub data Game {
   allowance: Allowance,
   dates: List<Date>,
   corrections: List<Correction> = [],
+  openings: List<Opening> = [],
   cases: List<Case> = [],
   given_up: List<Overstep> = [],
   draw_offer: Side? = none,
@@ -21,6 +22,10 @@ pub data Game {
 } where white_id != black_id and dates.size >= 1 and is_in_order(dates)
 
 pub data Correction { slot: Size, from: Date, to: Date, made_on: Date }
+
+// The day, by their own calendar, on which a player opened a noted move by logging its arrival in
+// `slot`.
+pub data Opening { slot: Size, day: Date }
 
 // A player's being over the allowance at move 10, 20 and so on. One that's given up can't be
 // claimed once they've begun their next move.
@@ -254,6 +259,7 @@ pub Game is store.Row {
       allowance: old.allowance,
       dates: old.dates,
       corrections: old.corrections,
+      openings: [],
       cases: old.cases,
       given_up,
       draw_offer: old.draw_offer,

@@ -5,14 +5,15 @@ import time { Date, days_between }
 import ../share/sides { Side }
 import ./case { Case, Matter, Ruling, Words }
 import ./clock
-import ./game { Game, Overstep }
+import ./game { Game, Opening, Overstep }
 
 // One edit to a game, and who is making it.
 pub data GameEdit {
   was: Game,
   now: Game,
   user_id: Text,
-  is_director: Bool,  // of this game's tournament
+  is_director: Bool,      // of this game's tournament
+  has_sealed_move: Bool,  // before the edit
 }
 
 // This also covers any field that a game is given later.
@@ -80,6 +81,23 @@ pub fn GameEdit.keeps_limits_on_corrections(self) -> Bool {
   added = @now.corrections.get(@was.corrections.size) else return true
   has_claim = @was.cases.any(it => it.status is :open and it.matter is :time(_))
   @is_director or (times_corrected(@was, added.slot) < 3 and not has_claim)
+}
+
+// An arrival that the director sets is settled, so there's no correction of it to limit.
+pub fn GameEdit.records_each_opening(self, users_today: Date) -> Bool {
+  opens_move = @has_sealed_move and @now.dates.size > @was.dates.size
+  if @now.openings == @was.openings { return not opens_move or @is_director }
+  opens_move
+    and @now.openings == @was.openings + [Opening { slot: @was.dates.size, day: users_today }]
+}
+
+// A player could otherwise read a move, and think about it for free.
+pub fn GameEdit.charges_from_opening(self) -> Bool {
+  @is_director or @was.openings.all(it => {
+    (some(logged), some(arrival)) =
+      (@was.dates.get(it.slot), @now.dates.get(it.slot)) else return true
+    arrival == logged or days_between(arrival, it.day) >= 0
+  })
 }
 
 fn GameEdit.keeps_date(self, slot: Int) -> Bool { @was.dates.get(slot) == @now.dates.get(slot) }

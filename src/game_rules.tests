@@ -2,7 +2,7 @@
 import server/private_rows { Private }
 import ./case { Question, Status, Verdict }
 import ./clock { Reading, day }
-import ./game { Correction, Ending, Outcome, Overstep }
+import ./game { Correction, Ending, Opening, Outcome, Overstep }
 import ./state { MoveText, State, broken_rule, new_game, with_entrants }
 
 // Returns the rule that `user_id` would break by changing a game in this way, or "" if they may.
@@ -330,6 +330,36 @@ test "a player corrects a date three times, and not during a claim" {
   corrected.cases = [question_of(:open), claim_at(1)]
   expect broken("bo", corrected, game => move_date(edit game, 2, day(10))) == rule
   expect broken("dora", corrected, game => rule_for(edit game, 1, day(6))) == ""
+}
+
+test "the day that a noted move is opened stays on record" {
+  rule = "the day that a noted move is opened stays on record"
+  (is_noted, opening) = (each(true, false), Opening { slot: 2, day: day(40) })
+  var before = State {}
+  before.games.put("1", with_dates([0, 2]))
+  if is_noted { before.moves.put(("1", 1), Private<MoveText>("ann", "e4")) }
+  openings: List<Opening> =
+    each([], [opening], [Opening { ..opening, day: day(5) }], [Opening { ..opening, slot: 4 }])
+  is_true = if is_noted { openings == [opening] } else { openings.is_empty() }
+  arrived = Game { ..with_dates([0, 2, 5]), openings }
+  expect (broken_rule("bo", before, db => db.games.put("1", arrived)) else "")
+    == if is_true { "" } else { rule }
+
+  opened = Game { ..with_dates([0, 2, 5]), openings: [opening] }
+  expect broken(each("ann", "bo", "dora"), opened, game => game.openings.clear()) == rule
+}
+
+test "a player can't put an arrival after the day that it opened a move" {
+  var opened = Game { ..with_dates([0, 2, 5]), openings: [Opening { slot: 2, day: day(7) }] }
+  expect broken("bo", opened, game => move_date(edit game, 2, day(each(2, 7)))) == ""
+  expect broken("bo", opened, game => move_date(edit game, 2, day(8)))
+    == "a player can't put an arrival after the day that it opened a move"
+
+  opened.cases = [asking(:white, 2, day(5))]
+  expect broken("dora", opened, game => {
+    move_date(edit game, 2, day(8))
+    game.cases[0].status = :ruled(ruling(:upheld, day(8)))
+  }) == ""
 }
 
 fn end(edit game: Game, winner: Side?, ending: Ending) {

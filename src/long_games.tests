@@ -76,7 +76,7 @@ fn draw(edit rng: Rng, model: Model) -> Step {
   if model.may_question(sender, model.days.size) and rng.chance(0.5) { return :question(sender, 0) }
 
   (player, back, days_ago) = (Player.all[rng.below(2)], small(edit rng), small(edit rng))
-  match rng.below(120) {
+  match rng.below(132) {
     0..=7 => :pass_hours(Few(1 + rng.below(4)))
     8..=11 => :pass(back)
     12..=13 if is_in_mail => :pass_fortnight
@@ -92,6 +92,7 @@ fn draw(edit rng: Rng, model: Model) -> Step {
     71 => :decline_draw(player)
     72..=73 => :accept_draw(player)
     74 => :resign(player)
+    75..=86 => :toggle_note(back)
     else => :log(days_ago)
   }
 }
@@ -149,6 +150,10 @@ type Situation =
   | missing_arrival_dismissed
   | missing_arrival_logged_in_dispute
   | date_changed_by_ruling
+  | correction_after_reading
+  | correction_after_reading_removed_note
+  | correction_up_to_reading
+  | ruling_after_reading
   | recipient_is_a_day_behind
   | claim_while_days_differ
   | draw_agreed
@@ -204,6 +209,12 @@ fn Situation.is_in(self, was: Model, step: Step, now: Model) -> Bool {
     :missing_arrival_logged_in_dispute =>
       step is :log(_) and is_taken and was.disputes().has(was.days.size)
     :date_changed_by_ruling => is_dated and about is some(:date(_))
+    :correction_after_reading => held_by_reading(was, step) is not none
+    :correction_after_reading_removed_note =>
+      held_by_reading(was, step) is some(slot) and not was.noted.has(slot - 1)
+    :correction_up_to_reading => step is :correct(_, _)
+      and was.read_on.any((slot, day) => was.days[slot] < day and now.days[slot] == day)
+    :ruling_after_reading => now.read_on.any((slot, day) => now.days[slot] > day)
     :recipient_is_a_day_behind => step is :log(_) and was.today() < was.days[was.days.size - 1]
     :claim_while_days_differ =>
       step is :claim(_) and is_taken and was.today_for(:ann) != was.today_for(:bo)
@@ -215,6 +226,16 @@ fn Situation.is_in(self, was: Model, step: Step, now: Model) -> Bool {
 // How many moves a player has begun since their latest overstep, or 0 if none stands.
 fn moves_ago(model: Model, late: Player) -> Int {
   model.oversteps(late).max().map(move => model.move_of(late) - move) else 0
+}
+
+// The slot that a step would correct, if only the reading of its move stands in the way.
+fn held_by_reading(model: Model, step: Step) -> Int? {
+  :correct(back, days_ago) = step else return none
+  slot = model.slot_at(back + 1)
+  date = model.date_at(slot, days_ago)
+  is_held =
+    model.may_correct(slot) and model.fits(slot, date) and model.is_after_reading(slot, date)
+  if is_held { slot } else { none }
 }
 
 // What the case that a step would close is about, if it's open.

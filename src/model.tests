@@ -32,6 +32,7 @@ pub type Step =
   | move_house(Player, Home)
   | log(days_ago: Few)
   | correct(back: Few, days_ago: Few)
+  | toggle_note(back: Few)
   | question(Player, back: Few)
   | claim(Player)
   | answer(Player, back: Few)
@@ -61,12 +62,16 @@ pub data End { winner: Player?, on: Int }
 
 // `hour` counts from midnight in UTC on day 0. `corrected` has a slot for each correction, and
 // `given_up` the late player and the move of each overstep that their rival has let pass.
+// `noted` has the slot of each postmark with a note, and `read_on` the day that each was opened, by
+// its arrival's slot.
 pub data Model {
   hour: Int = 9,
   homes: List<Home> = [:middle, :middle],
   days: List<Int> = [0],
   corrected: List<Int> = [],
   settled: List<Int> = [],
+  noted: List<Int> = [],
+  read_on: Map<Int, Int> = Map(),
   pleas: List<Plea> = [],
   given_up: List<(Player, Int)> = [],
   offered_by: Player? = none,
@@ -155,7 +160,11 @@ fn Model.is_unlocked(self, slot: Int) -> Bool {
 
 pub fn Model.corrections_of(self, slot: Int) -> Int { @corrected.count(it => it == slot) }
 
-fn Model.fits(self, slot: Int, date: Int) -> Bool {
+pub fn Model.is_after_reading(self, slot: Int, date: Int) -> Bool {
+  @read_on.get(slot) is some(day) and date > day
+}
+
+pub fn Model.fits(self, slot: Int, date: Int) -> Bool {
   @days[slot - 1] <= date <= min(@days.get(slot + 1) else date, @today_for(owner(slot)))
 }
 
@@ -197,6 +206,7 @@ fn Model.play(edit self, step: Step) -> Bool {
       date = @date_at(slot, days_ago)
       if not @fits(slot, date) { return false }
       for move in @at_stake(owner(slot)) { @given_up.push((owner(slot).rival(), move)) }
+      if @noted.has(slot - 1) { @read_on[slot] = @today_for(owner(slot)) }
       @days.push(date)
       if slot % 2 == 1 and @offered_by == owner(slot).rival() { @offered_by = none }
     }
@@ -204,7 +214,13 @@ fn Model.play(edit self, step: Step) -> Bool {
       slot = @slot_at(back + 1)
       date = @date_at(slot, days_ago)
       if not @may_correct(slot) { return false }
+      if @is_after_reading(slot, date) { return false }
       return date == @days[slot] or @set_date(slot, date)
+    }
+    :toggle_note(back) => {
+      slot = @slot_at(back + 1)
+      if slot % 2 == 0 { return false }
+      if @noted.has(slot) { @noted.retain(it => it != slot) } else { @noted.push(slot) }
     }
     :question(by, back) => {
       slot = @slot_at(back)

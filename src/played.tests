@@ -11,9 +11,11 @@ import ./dates
 import ./games { Detail }
 import ./main { play }
 import ./model { Answer, Model, Player, Stage, Step, allowance, allowed, owner }
+import ./moves
 import ./profile { set_profile }
 import ./questions
 import ./results
+import ./state { MoveText }
 import ./time_claims
 
 with scenarios
@@ -74,6 +76,16 @@ fn send(club: Club, was: Model, step: Step) fails calls.CallError {
       slot = was.slot_at(back + 1)
       change = Edit.of(day(was.days[slot]), day(was.date_at(slot, days_ago)))
       _ = client(club, owner(slot)).send(Server.dates.correct(id, slot, change))
+    }
+    :toggle_note(back) => {
+      slot = was.slot_at(back + 1)
+      change: Edit<MoveText?> = if was.noted.has(slot) {
+        Edit.of("e4", none)
+      } else {
+        Edit.of(none, "e4")
+      }
+
+      _ = client(club, owner(slot)).send(Server.moves.note(id, slot, change))
     }
     :question(by, back) => {
       slot = was.slot_at(back)

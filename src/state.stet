@@ -266,6 +266,18 @@ pub State is saved_state.Stored {
       tx.keeps_rule("a player corrects a date three times, and not during a claim", correcting)
     proved require kept_correcting
 
+    openings = game_edits(before, after, tx, it => {
+      it.records_each_opening(before.today_for(tx.user_id, tx.now))
+    })
+
+    kept_openings = tx.keeps_rule("the day that a noted move is opened stays on record", openings)
+    proved require kept_openings
+
+    charged = game_edits(before, after, tx, it => it.charges_from_opening())
+    kept_charged =
+      tx.keeps_rule("a player can't put an arrival after the day that it opened a move", charged)
+    proved require kept_charged
+
     cases = game_edits(before, after, tx, it => it.has_only_own_part_in_cases())
     kept_cases =
       tx.keeps_rule("a player raises a case, their opponent answers, and the director rules", cases)
@@ -382,7 +394,7 @@ fn new_games(before: State, after: State, rule: fn(Game) -> Bool) -> Bool {
 
 // Whether `rule` allows all that this change does to the games that were already there.
 fn game_edits(before: State, after: State, tx: saved_state.Tx, rule: fn(GameEdit) -> Bool) -> Bool {
-  after.games.all_changes(before.games, (_, old_game, new_game) => {
+  after.games.all_changes(before.games, (id, old_game, new_game) => {
     (some(was), some(now)) = (old_game, new_game) else return true
     director_id = before.tournaments.get(was.tournament_id)?.director_id
     rule(GameEdit {
@@ -390,6 +402,7 @@ fn game_edits(before: State, after: State, tx: saved_state.Tx, rule: fn(GameEdit
       now,
       user_id: tx.user_id,
       is_director: director_id == tx.user_id and tx.role >= Role.director.rank(),
+      has_sealed_move: was.dates.size % 2 == 0 and before.moves.has((id, was.dates.size - 1)),
     })
   })
 }

@@ -2,7 +2,7 @@
 // would notice if a rule were weakened or removed.
 import ./case { Case, Question, Words }
 import ./clock { day }
-import ./game { Correction, Outcome, Overstep }
+import ./game { Correction, Opening, Outcome, Overstep }
 import ./pairings
 import ./tournament { Format, Terms }
 import ./tournaments { spring_open }
@@ -181,6 +181,7 @@ test "a game begins on its tournament's first day, with nothing on its record" {
     Game { ..starting_today(), dates: [day(41)] },
     Game { ..starting_today(), dates: [day(40), day(40)] },
     Game { ..starting_today(), draw_offer: :white },
+    Game { ..starting_today(), openings: [Opening { slot: 2, day: day(40) }] },
     Game { ..starting_today(), given_up: [Overstep { late: :white, move: 10 }] },
     Game {
       ..starting_today(),

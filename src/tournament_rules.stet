@@ -72,6 +72,7 @@ pub fn TournamentEdit.may_pair(self, game: Game) -> Bool {
     and game.dates.size == 1
     and game.dates[0] == now.start
     and game.corrections.is_empty()
+    and game.openings.is_empty()
     and game.cases.is_empty()
     and game.given_up.is_empty()
     and game.draw_offer is none

@@ -13,9 +13,6 @@ The brief is silent on these. Each line says what the program does for now.
 - **Should a playing admin keep their powers?** They do. They can disable their opponent, whose
   clock runs on, and then claim on time, or demote their own director. An admin who isn't playing can
   hand a tournament to themselves, and so read its disputes. The alternative is that admins don't play.
-- **May an arrival be moved later once it has opened a noted move?** Yes. So a player can log a
-  letter that hasn't come, read its move, and correct the date when it does come, at no cost. The old
-  date stays on the record, for the opponent to question. The alternative is to refuse that correction.
 - **What if a player never logs an arrival?** Their clock doesn't start, since days in transit are
   charged to nobody. After 14 days the sender may question the missing date, and the director may
   then set it.
@@ -36,6 +33,8 @@ The brief is silent on these. Each line says what the program does for now.
 - No date is erased, and every change to one stays on the game's record, which has no others.
 - A player can only question their opponent's dates, and never the start.
 - A player can't change a date that's in dispute, or one that the director has ruled on.
+- No player's own correction puts an arrival after the day on which it opened a noted move. That's
+  the day on which they logged it, by their own calendar, if the letter had a note then.
 
 ### Clocks
 - A player is charged the days from a letter's arrival to their reply's postmark, and no others.
@@ -81,6 +80,7 @@ The brief is silent on these. Each line says what the program does for now.
 - The first day is from today to 90 days ahead, and can't have passed for any entrant, since White's clocks run from it.
 - Dates are logged in order, so an arrival waits for its sender to log the postmark. They can be logged late.
 - A date can be corrected three times, and not while a claim on time is open.
+- A correction that's refused because its arrival opened a move gives the day of that, and the reason. Changing or removing the note makes no difference, and the director can still set any day that fits. There's no such limit on an arrival that was logged before this rule came in.
 - A date can be questioned once, and once more for each time that it has been corrected. An arrival that's missing can be questioned every 14 days.
 - The other player can answer a question or a claim once. Whoever raised it can withdraw it, and it lapses if the game ends. Play and the clocks go on meanwhile.
 - A claim quotes the days used and allowed by the move that it's about, which is the latest overstep that stands. A claim that was made in time stays good.

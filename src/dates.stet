@@ -6,7 +6,7 @@ import server/backend { Tx, User }
 import server/private_rows { Private }
 import ../share/sides { is_postmark, side_at, start_slot }
 import ./access
-import ./game { Correction, Game, Overstep }
+import ./game { Correction, Game, Opening, Overstep }
 import ./state { MoveText, State }
 
 // With the `slot`, a screen that's out of date can't put a date against the wrong letter. With
@@ -43,6 +43,11 @@ export mutation log(
     db.moves.put((id, slot), Private(user.id, text))
   }
 
+  // This is recorded now, since the note's sender can still change it or remove it.
+  if not is_postmark(slot) and db.moves.has((id, slot - 1)) {
+    game.openings.push(Opening { slot, day: today })
+  }
+
   game.given_up.append(game.at_stake(side, today))
   game.dates.push(date)
 
@@ -64,6 +69,11 @@ export mutation correct(
   (logged, today) = (game.dates[slot], db.today_for(user.id, tx.now))
   date = change.over(logged)
   if date == logged { return date }
+  if game.openings.first_where(it => it.slot == slot and days_between(date, it.day) < 0)
+      is some(opening) {
+    fail calls.invalid(after_opening(spelled(opening.day)), field: "date")
+  }
+
   check_fits(game.dates, slot, date, today)
 
   game.dates[slot] = date
@@ -111,6 +121,10 @@ fn too_late(slot: Size, latest: Str) -> Text {
   } else {
     "A letter can't arrive after its reply was posted, on {latest}."
   }
+}
+
+fn after_opening(day: Str) -> Text {
+  "You opened this letter's noted move when you logged it on {day}, so it can't have arrived after that."
 }
 
 pub fn spelled(date: Date) -> Text { zone.format("%b %-d, %Y", date.start_of_day()) }

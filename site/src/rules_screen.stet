@@ -27,7 +27,7 @@ view RulesScreen() at "/rules" in Shell {
       "You can claim once your opponent is over their allowance, if no date in the game is in dispute. An overstep at move 10, 20 and so on stays open until you post a reply when you could have claimed it, and then until their next ten moves begin. The director rules."
     </Rule>
     <Rule icon={icons.mail} heading="Noting your moves">
-      "Note a move with its postmark, as Nf3 or 7163, and the game gets a board. The move stays sealed until your letter arrives, and it's the letter that counts."
+      "Note a move with its postmark, as Nf3 or 7163, and the game gets a board. It's the letter that counts. The move stays sealed until its arrival is logged, which its reader then can't correct to a day after they opened it."
     </Rule>
   </ul>
 }

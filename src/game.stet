@@ -107,6 +107,13 @@ fn Game.kept_oversteps(self, late: Side, today: Date) -> List<Overstep> {
 // What a claim against `late` would quote. That's their latest overstep that stands, or their clock
 // as it is if none does.
 pub fn Game.reading_to_claim(self, late: Side, today: Date) -> Reading {
+  spec reached = clock.current_move(@dates, late)
+  claim result.move == reached
+    or (result.move < reached and is_kept(self, Overstep { late, move: result.move }, today))
+  claim every move in result.move + 1..=reached {
+    not is_kept(self, Overstep { late, move }, today) and not is_over(self, late, reached, today)
+  }
+
   current = @reading(late, today)
   if current.is_exceeded() { return current }
   latest = @kept_oversteps(late, today).max_by(it => it.move) else return current
@@ -115,6 +122,16 @@ pub fn Game.reading_to_claim(self, late: Side, today: Date) -> Reading {
 
 // The opponent's oversteps that `side` would give up by logging the game's next date.
 pub fn Game.at_stake(self, side: Side, today: Date) -> List<Overstep> {
+  claim every it: Overstep {
+    result.has(it)
+      == (@outcome is none
+        and @dates.size % 4 == (if side is :white { 1 } else { 3 })
+        and not @has_dispute()
+        and it.late == side.other()
+        and it.move <= clock.current_move(@dates, it.late)
+        and is_kept(self, it, today))
+  }
+
   is_replying = @outcome is none and side_at(@dates.size) == side and is_postmark(@dates.size)
   if is_replying and not @has_dispute() { @kept_oversteps(side.other(), today) } else { [] }
 }

@@ -84,7 +84,7 @@ fieldset[name=code] { display: contents }
 .log > div:has(.field-error) { flex-basis: 16rem }
 .log > div:has(.typed) { flex: 0 1 7.5rem }
 .log > button { margin-top: calc(1lh + 0.4rem) }
-.log > :is(.alert, .form-error) { flex-basis: 100% }
+.log > :is(.alert, .form-error) { flex-basis: 100%; max-width: none }
 
 /* Clocks */
 .clocks { display: grid; gap: 1rem; grid-template-columns: repeat(auto-fit, minmax(min(14rem, 100%), 1fr)) }

@@ -1,7 +1,7 @@
 # Notes
 
 ## Open questions
-The brief is silent on these. Each line says what the program does for now.
+The brief and the tickets are silent on these. Each line says what the program does for now.
 
 - **In a game from before oversteps were kept, what had "already lapsed"?** Every overstep whose
   next allowance had come, even one that a false date was still hiding, since that was the rule then.
@@ -10,17 +10,6 @@ The brief is silent on these. Each line says what the program does for now.
 - **Does a postmark give up an overstep if its sender has a claim open, or has made that day's?**
   Yes, though they couldn't make another claim just then. So if an open claim is later withdrawn or
   dismissed, the overstep may have lapsed. The alternative is that such a postmark gives nothing up.
-- **Should a playing admin keep their powers?** They do. They can disable their opponent, whose
-  clock runs on, and then claim on time, or demote their own director. An admin who isn't playing can
-  hand a tournament to themselves, and so read its disputes. The alternative is that admins don't play.
-- **What if a player never logs an arrival?** Their clock doesn't start, since days in transit are
-  charged to nobody. After 14 days the sender may question the missing date, and the director may
-  then set it.
-- **Who is "everyone"?** Everyone who is signed in. Anyone may create an account, and someone
-  whose entry is turned down may enter again.
-- **May a player change their time zone during a game?** Yes, at any time. Moving west can take
-  up to two days off a clock that's running, even during a claim, which then can't be upheld until
-  those days have passed again. The alternative is that a new zone takes effect after some days.
 - **Is there holiday or sick leave?** No. A director can allow for it by dismissing a claim.
 
 ## Rules that always hold
@@ -76,16 +65,21 @@ The brief is silent on these. Each line says what the program does for now.
 ## Other rules
 - A day is a calendar day, so a reply that's posted on the day of arrival costs nothing. A player who uses their very last day is still in time.
 - A player's days change at midnight in the time zone on their account, or in UTC if it has none. A game's clocks, its cases and its last day go by the calendar of the player who has its next date to log.
-- A tournament has 2 to 16 places, and is a single or a double round robin. Entering takes a postal address, and the start waits if an entrant has since removed theirs. The director can turn an entry down, or cancel, until the start.
+- A player can change their time zone at any time. Moving west can take up to two days off a clock that's running, even during a claim, which then can't be upheld until those days have passed again.
+- The brief's "everyone" is all who are signed in. Anyone may create an account.
+- An admin keeps their powers when they play, so they can disable their opponent or demote their own director. One who isn't playing can hand a tournament to themselves, and so read its disputes.
+- A tournament has 2 to 16 places, and is a single or a double round robin. Entering takes a postal address, and the start waits if an entrant has since removed theirs. The director can turn an entry down, or cancel, until the start. Someone who is turned down may enter again.
 - The first day is from today to 90 days ahead, and can't have passed for any entrant, since White's clocks run from it.
 - Dates are logged in order, so an arrival waits for its sender to log the postmark. They can be logged late.
 - A date can be corrected three times, and not while a claim on time is open.
 - A correction that's refused because its arrival opened a move gives the day of that, and the reason. Changing or removing the note makes no difference, and the director can still set any day that fits. There's no such limit on an arrival that was logged before this rule came in.
-- A date can be questioned once, and once more for each time that it has been corrected. An arrival that's missing can be questioned every 14 days.
+- A date can be questioned once, and once more for each time that it has been corrected.
+- A player's clock doesn't start until their arrival is logged. If it's missing, the sender can question it after 14 days, and every 14 days from then, and the director may set it.
 - The other player can answer a question or a claim once. Whoever raised it can withdraw it, and it lapses if the game ends. Play and the clocks go on meanwhile.
 - A claim quotes the days used and allowed by the move that it's about, which is the latest overstep that stands. A claim that was made in time stays good.
 - The postmark form warns of any overstep that it would give up, unless that player's claim is with the director. If the game has changed so that the form should have warned and didn't, the postmark is refused, and can be sent again.
 - The desk shows when a player can claim, and never lists that game under "Nothing to do for now". While a date is in dispute, the director is told to settle it first, and can only dismiss a claim.
+- In a game that was saved before oversteps were kept, one that had already lapsed stays lapsed.
 - A player can have one claim open, and make one a day, so the next waits until the game's calendar has passed the day of the last. A claim that's dismissed can be made again.
 - Only the players see a draw offer. It lapses when the other player logs a postmark, or when its maker claims on time.
 - The director can adjudicate any game that's in play, with reasons that everyone can read.

@@ -3,14 +3,14 @@
 ## Open questions
 The brief and the tickets are silent on these. Each line says what the program does for now.
 
-- **In a game from before oversteps were kept, what had "already lapsed"?** Every overstep whose
-  next allowance had come, even one that a false date was still hiding, since that was the rule then.
-  The alternative is that a hidden one can be claimed once its date is put right. One whose next
-  allowance hadn't come stands until a new postmark gives it up, even if its reply was in the mail.
-- **Does a postmark give up an overstep if its sender has a claim open, or has made that day's?**
-  Yes, though they couldn't make another claim just then. So if an open claim is later withdrawn or
-  dismissed, the overstep may have lapsed. The alternative is that such a postmark gives nothing up.
-- **Is there holiday or sick leave?** No. A director can allow for it by dismissing a claim.
+- **Is a day "already charged" once a move west has taken it off a running clock?** No, since the
+  ticket goes by a clock "as it stands". So a player who moves to where it's still yesterday can book
+  the day that their clock had reached, unless they've logged a postmark on it. That can undo an open
+  claim that was a day or two over. The alternative is to remember the latest day that each player's
+  calendar has reached, and only let them book after it.
+- **Who reads the reason for special leave once a tournament is handed over?** Its new director, and
+  no longer the old one, as with disputes. So an admin who takes a tournament over can read it. The
+  alternative is that only the director who wrote it ever can.
 
 ## Rules that always hold
 ### Dates
@@ -26,7 +26,8 @@ The brief and the tickets are silent on these. Each line says what the program d
   the day on which they logged it, by their own calendar, if the letter had a note then.
 
 ### Clocks
-- A player is charged the days from a letter's arrival to their reply's postmark, and no others.
+- A player is charged the days after a letter's arrival, up to and including their reply's postmark
+  or today, apart from those on which they're on leave. They're charged no others.
 - Days in transit are charged to nobody.
 - The allowance grows by the same number of days every ten moves, and unused days carry over.
 - A claim on time is refused unless the allowance was exceeded by the move that it quotes, and no
@@ -36,6 +37,18 @@ The brief and the tickets are silent on these. Each line says what the program d
 - The opponent gives it up only by logging a postmark, for their reply to that move or a later one,
   while the dates show the overstep and no date in that game is in dispute. They can still claim
   until the next allowance comes. After that it's gone for good, whatever is questioned or corrected.
+  That's so even if they have a claim open, or have made that day's.
+- In a game from before oversteps were kept, every overstep whose next allowance had come has lapsed,
+  even one that a false date was hiding. Any other stands until a new postmark gives it up.
+
+### Leave
+- Nobody is charged for a day of their leave, and leave never changes an opponent's clock or a
+  finished game.
+- Nobody has more booked leave in a calendar year than the terms give.
+- Leave takes off a day that was already charged only when the director grants it. Booking,
+  cancelling or ending leave is refused if it would change a clock as it stands.
+- Only a player books their own leave, and only the tournament's director grants special leave. A
+  player's leave in a tournament never overlaps, and its days that have come are never taken back.
 
 ### Results
 - Only a tournament's own director rules in it, and a director never plays in their own tournament.
@@ -51,12 +64,13 @@ The brief and the tickets are silent on these. Each line says what the program d
 | Who | Sees | Does |
 |-|-|-|
 | A visitor | The sign-in form | Creates an account |
-| Anyone who is signed in | Every table, whose letter each game is waiting for, and each game's dates, clocks and opened moves | Enters tournaments |
-| A game's two players | Each other's postal address while it's in play, and what was written in its disputes | Log and correct their own dates, question the other's, claim on time, resign and agree a draw |
-| A director | What was written in their tournaments' disputes, and everyone's email address | Opens and starts tournaments, rules in their own, and invites players |
+| Anyone who is signed in | Every table, whose letter each game is waiting for, and each game's dates, clocks and opened moves, and the dates of everyone's leave | Enters tournaments |
+| A game's two players | Each other's postal address while it's in play, and what was written in its disputes | Log and correct their own dates, question the other's, claim on time, resign and agree a draw, and book, cancel or end their own leave |
+| A director | What was written in their tournaments' disputes, and everyone's email address | Opens and starts tournaments, rules and grants special leave in their own, and invites players |
 | An admin | The same as a director | The same, and gives out roles, disables accounts, and hands a tournament that they aren't playing in to another director |
 
 - Nobody else sees a postal address, not even a director or an admin.
+- Only the player and their tournament's director can read the reason for special leave.
 - A player has a postal address for as long as they have a game in play, since their opponent's
   clock would run with nowhere to write to.
 - A move that's noted with a postmark is hidden from all but its sender until its arrival is logged
@@ -74,13 +88,22 @@ The brief and the tickets are silent on these. Each line says what the program d
 - A date can be corrected three times, and not while a claim on time is open.
 - A correction that's refused because its arrival opened a move gives the day of that, and the reason. Changing or removing the note makes no difference, and the director can still set any day that fits. There's no such limit on an arrival that was logged before this rule came in.
 - A date can be questioned once, and once more for each time that it has been corrected.
-- A player's clock doesn't start until their arrival is logged. If it's missing, the sender can question it after 14 days, and every 14 days from then, and the director may set it.
+- A player's clock doesn't start until their arrival is logged. If it's missing, the sender can question it after 14 days, and every 14 days from then, and the director may set it. Those days leave out the recipient's leave.
 - The other player can answer a question or a claim once. Whoever raised it can withdraw it, and it lapses if the game ends. Play and the clocks go on meanwhile.
 - A claim quotes the days used and allowed by the move that it's about, which is the latest overstep that stands. A claim that was made in time stays good.
 - The postmark form warns of any overstep that it would give up, unless that player's claim is with the director. If the game has changed so that the form should have warned and didn't, the postmark is refused, and can be sent again.
 - The desk shows when a player can claim, and never lists that game under "Nothing to do for now". While a date is in dispute, the director is told to settle it first, and can only dismiss a claim.
-- In a game that was saved before oversteps were kept, one that had already lapsed stays lapsed.
 - A player can have one claim open, and make one a day, so the next waits until the game's calendar has passed the day of the last. A claim that's dismissed can be made again.
+- A tournament's terms give each player 0 to 90 days of leave for each calendar year. The form suggests 30, and a tournament from before there was leave gives 0.
+- A player with a game in play books leave by its first and last day, both included, for all their games in that tournament. It begins tomorrow at the earliest, and not before the tournament's first day, and ends at most 365 days from today.
+- Each booked day counts against the year that it falls in, whether or not a clock was running, and nothing carries over. A booking that exceeds a year's days is refused whole, saying how many are left.
+- The director can grant special leave to a player with a game in play, with a reason, and confirms first. It doesn't count against the year, and may begin as early as the tournament's first day, but has the same limit on its last day.
+- A player can cancel their leave before it begins, or end it before its last day, which makes today its last. Unused days come back. The director can do the same to special leave, and to no other.
+- Leave goes by its player's calendar, even when the director grants or ends it. Someone whose periods of leave follow without a gap is shown as on leave until the end of the last.
+- Play goes on during leave, and a player on leave can do all that they usually can, without ending it. Their clock isn't shown as running.
+- Claims, oversteps and warnings go by the clocks with leave taken off. An open claim keeps what it quoted, but can't be upheld while the player is no longer over.
+- The last day to post is the latest that would be in time, counting leave that's still to come.
+- A player, their opponents in play and the director are each emailed the dates of a change to that player's leave, unless they made it.
 - Only the players see a draw offer. It lapses when the other player logs a postmark, or when its maker claims on time.
 - The director can adjudicate any game that's in play, with reasons that everyone can read.
 - A noted move isn't binding, so its sender can change it, and the server doesn't check that it's legal. The board stops at a move that it can't follow.

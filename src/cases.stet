@@ -55,7 +55,7 @@ fn file(db: State, user: User, now: Moment, id: Str, game: Game, number: Size) -
 
 fn claimed_clock(game: Game, saved: Case, today: Date) -> Reading? {
   :time(claimed) = saved.matter else return none
-  clock.read_at(game.dates, game.allowance, saved.raised_by.other(), claimed.move, today)
+  game.reading_at(saved.raised_by.other(), claimed.move, today)
 }
 
 fn open_case(game: Game, number: Size) -> Case {

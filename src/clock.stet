@@ -1,7 +1,9 @@
 // How days are charged. Everything here is worked out from a game's dates, which are laid out as
-// share/sides.stet describes, so no total is saved that could disagree with them.
+// share/sides.stet describes, and from a player's leave, so no total is saved that could disagree
+// with them.
 import time { Date, days_between }
 import ../share/sides { Side, arrival_slot, is_postmark, move_at, side_at }
+import ./leave { Leave }
 import ./tournament { Allowance }
 
 // A player's time, up to and including one of their moves.
@@ -24,7 +26,7 @@ pub fn days_allowed(allowance: Allowance, move: Int) -> Int {
 }
 
 // The days from the date in `slot` to the next one, or to today if that's still to come. After an
-// arrival those are thinking days, and after a postmark they're days in the mail.
+// arrival those are days of thinking or of leave, and after a postmark they're days in the mail.
 pub fn days_after(dates: [Date], slot: Size, today: Date) -> Size {
   require slot < dates.size
   claim if slot + 1 < dates.size and days_between(dates[slot], dates[slot + 1]) >= 0 {
@@ -37,14 +39,22 @@ pub fn days_after(dates: [Date], slot: Size, today: Date) -> Size {
   max(0, days_between(dates[slot], dates.get(slot + 1) else today))
 }
 
-// The days that `side` has thought about their moves, up to and including `last_move`.
-pub fn days_used(dates: [Date], side: Side, last_move: Int, today: Date) -> Int {
-  claim result == thinking_days(dates, side, last_move, today)
+// The days that are charged for the move whose arrival is in `slot`.
+pub fn days_charged(dates: [Date], leave: Leave, slot: Size, today: Date) -> Int {
+  require slot < dates.size
+
+  leave.days_outside(dates[slot], dates.get(slot + 1) else today)
+}
+
+// The days that `side` has thought about their moves, up to and including `last_move`. `leave` is
+// their own.
+pub fn days_used(dates: [Date], leave: Leave, side: Side, last_move: Int, today: Date) -> Int {
+  claim result == thinking_days(dates, leave, side, last_move, today)
 
   var used = 0
   for slot in 0..dates.size {
     if not is_postmark(slot) and side_at(slot) == side and move_at(slot) <= last_move {
-      used += days_after(dates, slot, today)
+      used += days_charged(dates, leave, slot, today)
     }
   }
 
@@ -60,37 +70,60 @@ pub fn current_move(dates: [Date], side: Side) -> Int {
   max(1, (dates.size + if side is :white { 3 } else { 1 }) / 4)
 }
 
-pub fn read_at(dates: [Date], allowance: Allowance, side: Side, move: Int, today: Date) -> Reading {
+pub fn read_at(
+  dates: [Date],
+  leave: Leave,
+  allowance: Allowance,
+  side: Side,
+  move: Int,
+  today: Date,
+) -> Reading {
   Reading {
     move,
-    used: days_used(dates, side, move, today),
+    used: days_used(dates, leave, side, move, today),
     allowed: days_allowed(allowance, move),
   }
 }
 
 // ## What's proved
 
-// The brief's rule, move by move: from the day that a letter arrived to the reply's postmark.
-spec fn thinking_days(dates: [Date], side: Side, last_move: Int, today: Date) -> Int {
-  range_list(0, dates.size).sum(slot => charge(dates, side, last_move, today, slot))
+// The brief's rule, move by move: from the day that a letter arrived to the reply's postmark,
+// apart from leave.
+spec fn thinking_days(dates: [Date], leave: Leave, side: Side, last_move: Int, today: Date) -> Int {
+  range_list(0, dates.size).sum(slot => charge(dates, leave, side, last_move, today, slot))
 }
 
-spec fn charge(dates: [Date], side: Side, last_move: Int, today: Date, slot: Int) -> Int {
+spec fn charge(
+  dates: [Date],
+  leave: Leave,
+  side: Side,
+  last_move: Int,
+  today: Date,
+  slot: Int,
+) -> Int {
   is_arrival = 0 <= slot < dates.size and slot % 4 == (if side is :white { 0 } else { 2 })
   if not is_arrival or slot >= 4 * last_move { return 0 }
-  max(0, days_between(dates[slot], if slot + 1 < dates.size { dates[slot + 1] } else { today }))
+  leave.days_outside(dates[slot], if slot + 1 < dates.size { dates[slot + 1] } else { today })
 }
 
 // However long a letter is in the mail, neither clock moves.
-pub proof fn transit_is_free(dates: [Date], side: Side, move: Int, today: Date, later: Date) {
+pub proof fn transit_is_free(
+  dates: [Date],
+  leave: Leave,
+  side: Side,
+  move: Int,
+  today: Date,
+  later: Date,
+) {
   require dates.size % 2 == 0
-  claim days_used(dates, side, move, today) == days_used(dates, side, move, later)
+  claim days_used(dates, leave, side, move, today) == days_used(dates, leave, side, move, later)
 }
 
 // No date that the opponent logs, or has changed, can add a day to a player's clock.
 pub proof fn only_own_dates_count(
   dates: [Date],
   changed: [Date],
+  leave: Leave,
   side: Side,
   move: Int,
   today: Date,
@@ -100,15 +133,19 @@ pub proof fn only_own_dates_count(
     side_at(slot) != side or dates.get(slot) == changed[slot]
   }
 
-  claim days_used(changed, side, move, today) == days_used(dates, side, move, today)
+  claim days_used(changed, leave, side, move, today) == days_used(dates, leave, side, move, today)
 
   range_list_join(0, dates.size, changed.size)
-  prove every slot in dates.size..changed.size { charge(changed, side, move, today, slot) == 0 }
-  prove range_list(dates.size, changed.size).sum(slot => charge(changed, side, move, today, slot))
+  prove every slot in dates.size..changed.size {
+    charge(changed, leave, side, move, today, slot) == 0
+  }
+
+  prove range_list(dates.size, changed.size)
+      .sum(slot => charge(changed, leave, side, move, today, slot))
     == 0
   sum_same(
     range_list(0, dates.size),
-    slot => charge(changed, side, move, today, slot),
-    slot => charge(dates, side, move, today, slot),
+    slot => charge(changed, leave, side, move, today, slot),
+    slot => charge(dates, leave, side, move, today, slot),
   )
 }

@@ -17,13 +17,15 @@ pub fn dates_with_gaps(gaps: [Int]) -> List<Date> {
 test "each player is charged their own thinking days, and nobody the days in the mail" {
   // White thinks 2 days and then 3. Black thinks 7, and has now had White's second move for 4.
   dates = dates_with_gaps([2, 5, 7, 11, 3, 6])
-  expect read_at(dates, 30, :white, 2, day(38)) == Reading { move: 2, used: 5, allowed: 30 }
-  expect read_at(dates, 30, :black, 2, day(38)) == Reading { move: 2, used: 11, allowed: 30 }
-  expect days_used(dates, :black, 1, day(38)) == 7
+  expect read_at(dates, Leave {}, 30, :white, 2, day(38))
+    == Reading { move: 2, used: 5, allowed: 30 }
+  expect read_at(dates, Leave {}, 30, :black, 2, day(38))
+    == Reading { move: 2, used: 11, allowed: 30 }
+  expect days_used(dates, Leave {}, :black, 1, day(38)) == 7
 }
 
 test "nobody is charged before the game starts" {
-  expect days_used([day(5)], each(Side.all), 1, day(0)) == 0
+  expect days_used([day(5)], Leave {}, each(Side.all), 1, day(0)) == 0
 }
 
 test "the allowance grows at moves 11 and 21" {
@@ -54,6 +56,6 @@ test "the clocks agree with a calendar that's walked a day at a time" (gaps: Lis
     date = date.plus_days(1) else never
   }
 
-  expect days_used(dates, :white, current_move(dates, :white), today) == white
-  expect days_used(dates, :black, current_move(dates, :black), today) == black
+  expect days_used(dates, Leave {}, :white, current_move(dates, :white), today) == white
+  expect days_used(dates, Leave {}, :black, current_move(dates, :black), today) == black
 }

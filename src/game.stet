@@ -4,9 +4,11 @@ import server/store
 import ../share/sides { Side, is_postmark, side_at, start_slot }
 import ./case { Case, Question, Remark }
 import ./clock { Reading }
+import ./leave { Leave }
 import ./tournament { Allowance }
 
-// share/sides.stet says what each of the `dates` means.
+// share/sides.stet says what each of the `dates` means. A game has its own copy of each player's
+// leave, which is only kept up to date while it's in play, so that its clocks are then fixed.
 pub data Game {
   tournament_id: Text,
   white_id: Text,
@@ -17,6 +19,8 @@ pub data Game {
   openings: List<Opening> = [],
   cases: List<Case> = [],
   given_up: List<Overstep> = [],
+  white_leave: Leave = Leave {},
+  black_leave: Leave = Leave {},
   draw_offer: Side? = none,
   outcome: Outcome? = none,
 } where white_id != black_id and dates.size >= 1 and is_in_order(dates)
@@ -58,8 +62,16 @@ pub fn Game.side_of(self, user_id: Str) -> Side? {
   if user_id == @black_id { :black } else { none }
 }
 
+pub fn Game.leave_of(self, side: Side) -> read Leave {
+  if side is :white { @white_leave } else { @black_leave }
+}
+
 pub fn Game.reading(self, side: Side, today: Date) -> Reading {
-  clock.read_at(@dates, @allowance, side, clock.current_move(@dates, side), today)
+  @reading_at(side, clock.current_move(@dates, side), today)
+}
+
+pub fn Game.reading_at(self, side: Side, move: Int, today: Date) -> Reading {
+  clock.read_at(@dates, @leave_of(side), @allowance, side, move, today)
 }
 
 // Whether the game is waiting for the letter whose postmark is in `slot` to arrive.
@@ -98,7 +110,7 @@ fn Game.kept_oversteps(self, late: Side, today: Date) -> List<Overstep> {
 
     overstep = Overstep { late, move }
     if move % 10 != 0 or @given_up.has(overstep) { continue }
-    if clock.read_at(@dates, @allowance, late, move, today).is_exceeded() { kept.push(overstep) }
+    if @reading_at(late, move, today).is_exceeded() { kept.push(overstep) }
   }
 
   kept
@@ -117,7 +129,7 @@ pub fn Game.reading_to_claim(self, late: Side, today: Date) -> Reading {
   current = @reading(late, today)
   if current.is_exceeded() { return current }
   latest = @kept_oversteps(late, today).max_by(it => it.move) else return current
-  clock.read_at(@dates, @allowance, late, latest.move, today)
+  @reading_at(late, latest.move, today)
 }
 
 // The opponent's oversteps that `side` would give up by logging the game's next date.
@@ -185,8 +197,16 @@ pub fn Game.question_refusal(self, side: Side, slot: Size, today: Date) -> Text?
 
   if slot > @dates.size or is_postmark(slot) { return "That date hasn't been logged yet." }
   last_asked = @cases.last_where(it => it.questions(slot))?.raised_on
-  if days_between(last_asked else @dates[slot - 1], today) < days_to_wait {
-    return "Give the mail {days_to_wait} days from the postmark, or from when you last asked."
+  since = last_asked else @dates[slot - 1]
+  waited = @leave_of(side.other()).days_outside(since, today)
+  if waited < days_to_wait {
+    away = if waited < days_between(since, today) {
+      " Your opponent's leave doesn't count."
+    } else {
+      ""
+    }
+
+    return "Give the mail {days_to_wait} days from the postmark, or from when you last asked.{away}"
   }
 
   none
@@ -206,10 +226,11 @@ fn Game.lock_on(self, slot: Size) -> Text? {
 // Why `late` can't lose on time for their moves up to `move`.
 pub fn Game.forfeit_refusal(self, late: Side, move: Int, today: Date) -> Text? {
   claim (result is none)
-    == (clock.days_used(@dates, late, move, today) > clock.days_allowed(@allowance, move)
+    == (clock.days_used(@dates, @leave_of(late), late, move, today)
+        > clock.days_allowed(@allowance, move)
       and every raised in @cases { raised.status is not :open or raised.matter is not :date(_) })
 
-  reading = clock.read_at(@dates, @allowance, late, move, today)
+  reading = @reading_at(late, move, today)
   if not reading.is_exceeded() {
     return "{late.title()} isn't over time, having used {reading.used} of {reading.allowed} days by move {move}."
   }
@@ -252,7 +273,8 @@ spec fn is_kept(game: Game, overstep: Overstep, today: Date) -> Bool {
 }
 
 spec fn is_over(game: Game, late: Side, move: Int, today: Date) -> Bool {
-  clock.days_used(game.dates, late, move, today) > clock.days_allowed(game.allowance, move)
+  leave = if late is :white { game.white_leave } else { game.black_leave }
+  clock.days_used(game.dates, leave, late, move, today) > clock.days_allowed(game.allowance, move)
 }
 
 // ## Games that earlier releases saved
@@ -279,6 +301,8 @@ pub Game is store.Row {
       openings: [],
       cases: old.cases,
       given_up,
+      white_leave: Leave {},
+      black_leave: Leave {},
       draw_offer: old.draw_offer,
       outcome: old.outcome,
     }

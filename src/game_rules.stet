@@ -6,6 +6,7 @@ import ../share/sides { Side }
 import ./case { Case, Matter, Ruling, Words }
 import ./clock
 import ./game { Game, Opening, Overstep }
+import ./leave { Leave }
 
 // One edit to a game, and who is making it.
 pub data GameEdit {
@@ -235,7 +236,8 @@ pub fn GameEdit.keeps_limits_on_questions(self) -> Bool {
   }
 
   earlier = @was.cases.last_where(it => it.matter is :date(other) and other.slot == asked.slot)
-  days_between(earlier?.raised_on else @was.dates[@was.dates.size - 1], raised.raised_on) >= 14
+  since = earlier?.raised_on else @was.dates[@was.dates.size - 1]
+  leave_of(@was, raised.raised_by.other()).days_outside(since, raised.raised_on) >= 14
 }
 
 // Asking after an arrival that's missing doesn't count.
@@ -255,7 +257,7 @@ pub fn GameEdit.has_only_fair_claims(self, today: Date) -> Bool {
     and (every move in claimed.move + 1..=clock.current_move(@was.dates, late) {
       not @stands(late, move, today)
     })
-    and claimed.used == clock.days_used(@was.dates, late, claimed.move, today)
+    and claimed.used == days_used(@was, late, claimed.move, today)
     and claimed.allowed == clock.days_allowed(@was.allowance, claimed.move)
     and @can_lose_on_time(late, claimed.move, today)
 }
@@ -276,7 +278,15 @@ fn GameEdit.stands(self, late: Side, move: Int, today: Date) -> Bool {
 }
 
 fn GameEdit.is_over(self, late: Side, move: Int, today: Date) -> Bool {
-  clock.days_used(@was.dates, late, move, today) > clock.days_allowed(@was.allowance, move)
+  days_used(@was, late, move, today) > clock.days_allowed(@was.allowance, move)
+}
+
+fn days_used(game: Game, side: Side, move: Int, today: Date) -> Int {
+  clock.days_used(game.dates, leave_of(game, side), side, move, today)
+}
+
+fn leave_of(game: Game, side: Side) -> read Leave {
+  if side is :white { game.white_leave } else { game.black_leave }
 }
 
 fn GameEdit.can_lose_on_time(self, late: Side, move: Int, today: Date) -> Bool {
@@ -373,8 +383,15 @@ fn GameEdit.is_by_a_player(self) -> Bool { @is_by(:white) or @is_by(:black) }
 pub proof fn opponent_cant_move_clock(change: GameEdit, side: Side, move: Int, today: Date) {
   require change.has_only_own_dates() and change.records_each_change()
   require not change.is_director and not change.is_by(side)
-  claim clock.days_used(change.now.dates, side, move, today)
-    == clock.days_used(change.was.dates, side, move, today)
+  require leave_of(change.now, side) == leave_of(change.was, side)
+  claim days_used(change.now, side, move, today) == days_used(change.was, side, move, today)
 
-  clock.only_own_dates_count(change.was.dates, change.now.dates, side, move, today)
+  clock.only_own_dates_count(
+    change.was.dates,
+    change.now.dates,
+    leave_of(change.was, side),
+    side,
+    move,
+    today,
+  )
 }

@@ -54,8 +54,16 @@ fn turn(game: Game, viewer: Side?, slot: Size, noted: MoveText?, today: Date) ->
     may_note: is_posted and game.outcome is none and viewer == side,
     arrival: entry(game, viewer, slot, today),
     postmark: entry(game, viewer, slot + 1, today),
-    thinking_days: if slot < dates.size { clock.days_after(dates, slot, today) } else { none },
-    total: if slot < dates.size { clock.days_used(dates, side, move, today) } else { none },
+    thinking_days: if slot < dates.size {
+      clock.days_charged(dates, game.leave_of(side), slot, today)
+    } else {
+      none
+    },
+    total: if slot < dates.size {
+      clock.days_used(dates, game.leave_of(side), side, move, today)
+    } else {
+      none
+    },
     mail_days: if is_posted { clock.days_after(dates, slot + 1, today) } else { none },
   }
 }

@@ -1,0 +1,26 @@
+// A player's leave in one tournament, as it's saved, and what can be read from it.
+import time { Date, days_between }
+
+// Both days are included. Special leave is granted by the director, and the rest is booked.
+pub data Period { first_day: Date, last_day: Date, is_special: Bool = false }
+  where days_between(first_day, last_day) >= 0
+
+pub data Leave { periods: List<Period> = [] } where follow_in_order(periods)
+
+// No two periods overlap, so no day is taken off a clock twice.
+pub fn follow_in_order(periods: [Period]) -> Bool {
+  every i in 1..periods.size {
+    days_between(periods[i - 1].last_day, periods[i].first_day) >= 1
+  }
+}
+
+// The days after `from`, up to and including `to`, that aren't leave.
+pub fn Leave.days_outside(self, from: Date, to: Date) -> Int {
+  (after, through) = (from.day_number(), to.day_number())
+  if through <= after { return 0 }
+  through - after - @periods.sum(period => period.days_within(after, through))
+}
+
+fn Period.days_within(self, after: Int, through: Int) -> Int {
+  max(0, min(through, @last_day.day_number()) - max(after, @first_day.day_number() - 1))
+}

@@ -1,0 +1,38 @@
+import ./clock { day }
+
+// Leave that was booked from and to each of these days.
+pub fn booked(spans: [(Int, Int)]) -> Leave {
+  Leave {
+    periods: spans.map(((first, last)) => Period { first_day: day(first), last_day: day(last) }),
+  }
+}
+
+// Leave on each day whose place in the list is true, in periods of up to three days.
+fn on_days(is_away: [Bool]) -> Leave {
+  var spans = List<(Int, Int)>()
+  for number in 0..is_away.size {
+    if not is_away[number] { continue }
+    if number % 3 > 0 and is_away[number - 1] {
+      spans[spans.size - 1].1 = number
+    } else {
+      spans.push((number, number))
+    }
+  }
+
+  booked(spans)
+}
+
+test "the day of an arrival isn't counted, and the day of a postmark is" {
+  spans = [(0, 9), (0, 10), (9, 19), (10, 20), (19, 22), (12, 14), (22, 0)]
+  expect spans.map(((from, to)) => booked([(10, 19)]).days_outside(day(from), day(to)))
+    == [9, 9, 0, 1, 3, 0, 0]
+}
+
+test "the days outside leave agree with a calendar that's walked" (is_away: [Bool; 24]) {
+  for from in 0..24 {
+    for to in from..24 {
+      expect on_days(is_away).days_outside(day(from), day(to))
+        == is_away[from + 1..=to].count(it => not it)
+    }
+  }
+}

@@ -61,6 +61,17 @@ pub fn tournament_to_hand_over(db: State, user: User, id: Str) -> Tournament {
   saved
 }
 
+// ## Leave
+
+pub fn tournament_to_book_in(db: State, user: User, id: Str) -> Tournament {
+  saved = tournament(db, id)
+  if not db.is_playing_in(id, user.id) {
+    fail calls.forbidden("Only a player with a game in play here can book leave.")
+  }
+
+  saved
+}
+
 // ## Games
 
 // Everyone who is signed in may see every game's dates.

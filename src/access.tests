@@ -11,6 +11,7 @@ import ./club { Club, started_club, wait_days }
 import ./dates
 import ./entries { own_id, player }
 import ./games
+import ./leaves
 import ./main { play }
 import ./pairings { start_on }
 import ./people { invited }
@@ -33,8 +34,11 @@ const shared_routes: List<Exception> = [
   :shared("/_calls/entries/*"),
   :shared("/_calls/games/*"),
   :shared("/_calls/standings/*"),
+  :shared("/_calls/leaves/of_tournament"),
   // The test takes a date for an id, but anyone may use any day of the calendar.
   :shared_input("POST /_calls/dates/correct", "was"),
+  :shared_input("POST /_calls/leaves/book", "first_day"),
+  :shared_input("POST /_calls/leaves/book", "last_day"),
 ]
 
 // This finds each export by itself, and fails if a user can change a game that isn't theirs, see a
@@ -276,5 +280,8 @@ fn play_a_little(director: TestClient, white: TestClient, black: TestClient) -> 
   white.send(Server.cases.withdraw(second, 0))
   white.send(Server.results.offer_draw(first))
   _ = white.send(Server.moves.note(first, 1, Edit.of("d4", "c4")))
+  white.send(Server.leaves.book(id, days_ahead(40), days_ahead(41)))
   first
 }
+
+fn days_ahead(count: Int) -> time.Date { time.date(Clock.now() + 24h * count) }

@@ -22,8 +22,8 @@ pub data Club {
 }
 
 // Starts the tournament on day 0.
-pub fn started_club(allowance: Allowance = 30) -> Club {
-  (dora, tournament_id) = opened(Terms { ..spring_open, allowance })
+pub fn started_club(allowance: Allowance = 30, terms: Terms = spring_open) -> Club {
+  (dora, tournament_id) = opened(Terms { ..terms, allowance })
   (ann, bo, cy) = (player("Ann"), player("Bo"), player("Cy"))
   for entrant in [copy ann, copy bo, copy cy] { entrant.send(Server.entries.enter(tournament_id)) }
   start_on(dora, tournament_id, day(0))
@@ -38,7 +38,8 @@ pub fn Club.open_game(self, viewer: TestClient) -> BrowserTab {
 }
 
 pub fn Club.summary(self) -> Summary {
-  copy @cy.send(Server.games.of_tournament(@tournament_id))[0]
+  found = @cy.send(Server.games.of_tournament(@tournament_id))
+  copy found.first_where(it => it.id == @game_id) else panic("it's one of the tournament's games")
 }
 
 // Has Ann and Bo log the game's next dates, which are on these days.

@@ -66,6 +66,14 @@ pub fn Game.leave_of(self, side: Side) -> read Leave {
   if side is :white { @white_leave } else { @black_leave }
 }
 
+pub fn Game.with_leave(self, side: Side, leave: Leave) -> Game {
+  if side is :white {
+    Game { ..self, white_leave: leave }
+  } else {
+    Game { ..self, black_leave: leave }
+  }
+}
+
 pub fn Game.reading(self, side: Side, today: Date) -> Reading {
   @reading_at(side, clock.current_move(@dates, side), today)
 }

@@ -24,3 +24,25 @@ pub fn Leave.days_outside(self, from: Date, to: Date) -> Int {
 fn Period.days_within(self, after: Int, through: Int) -> Int {
   max(0, min(through, @last_day.day_number()) - max(after, @first_day.day_number() - 1))
 }
+
+// ## Booking
+
+pub fn Period.overlaps(self, first_day: Date, last_day: Date) -> Bool {
+  days_between(@first_day, last_day) >= 0 and days_between(first_day, @last_day) >= 0
+}
+
+// The days that count against this calendar year.
+pub fn Period.booked_in(self, year: Int) -> Int {
+  if @is_special { 0 } else { @first_day.through(@last_day).count(day => day.year == year) }
+}
+
+pub fn Leave.booked_in(self, year: Int) -> Int { @periods.sum(period => period.booked_in(year)) }
+
+// `period` mustn't overlap any that's there.
+pub fn Leave.adding(self, period: Period) -> Leave {
+  var periods = @periods
+  place =
+    periods.find_where(it => days_between(period.last_day, it.first_day) > 0) else periods.size
+  periods.insert(place, period)
+  Leave { periods }
+}

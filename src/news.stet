@@ -46,6 +46,23 @@ pub fn tell_of_game(db: State, edit tx: Tx, id: Str, game: Game, deed: Str) {
   }
 }
 
+// Tells a player, their opponents in play and their director of a change to that player's leave.
+pub fn tell_of_leave(db: State, edit tx: Tx, id: Str, player_id: Str, deed: Str) {
+  saved = db.tournaments.get(id) else panic("a tournament that has started is never removed")
+  subject = "{saved.terms.name}: {name_of(db, tx.user_id)} {deed}"
+  var readers = Set.of([Text(player_id), copy saved.director_id])
+  for game in db.games.all_with_key(it => it.playing, (id, player_id)).values() {
+    readers.add(game.white_id)
+    readers.add(game.black_id)
+  }
+
+  for user_id in readers {
+    if user_id != tx.user_id {
+      Notices {}.add(edit tx, user_id, Notice { user_id, subject, topic: :tournament(id) })
+    }
+  }
+}
+
 // Sends the notices until the server stops. account_mail.stet logs what's wrong with the settings.
 pub fn send_all() {
   (mailer, site_url) = (mail_settings.mailer(), mail_settings.site_url()) catch _ { return }

@@ -11,7 +11,7 @@ import ./time_claims { claim_win, club_with_bo_late, rule_on_claim }
 with scenarios
 
 // The first line of each mail that this person has been sent.
-fn news_for(name: Str, since: Checkpoint) -> List<Text> {
+pub fn news_for(name: Str, since: Checkpoint) -> List<Text> {
   wait(30s)
   since.outgoing_calls("MAIL {email_of(name)}").map(sent => Text(sent.body.lines()[0]))
 }

@@ -9,6 +9,7 @@ import ./desk
 import ./entries
 import ./games
 import ./handover
+import ./leaves
 import ./moves
 import ./news
 import ./pairings
@@ -38,6 +39,7 @@ pub fn add(edit router: backend.Router) {
   entries.add_routes(edit router)
   games.add_routes(edit router)
   handover.add_routes(edit router)
+  leaves.add_routes(edit router)
   moves.add_routes(edit router)
   pairings.add_routes(edit router)
   people.add_routes(edit router)

@@ -9,6 +9,7 @@ import server/store
 import ../share/sides { side_at }
 import ./game { Game }
 import ./game_rules { GameEdit }
+import ./leave { Leave }
 import ./roles { Role }
 import ./tournament { Tournament }
 import ./tournament_rules { TournamentEdit }
@@ -33,6 +34,9 @@ pub type State {
 
   // By the game's id, and the slot of the letter's postmark.
   pub moves: store.Table<(Text, Int), Private<MoveText>> = store.Table(),
+
+  // By the tournament's id and the player's.
+  pub leave: store.Table<(Text, Text), Leave> = store.Table(),
 }
 
 pub data GameIndexes {
@@ -40,6 +44,7 @@ pub data GameIndexes {
   in_play: store.Index<Text>,   // by tournament
   has_case: store.Index<Text>,  // by tournament
   player: store.Index<Text>,
+  playing: store.Index<(Text, Text)>,  // by tournament and player, while it's in play
 }
 
 pub GameIndexes is store.Indexes<Text, Game> {
@@ -49,6 +54,8 @@ pub GameIndexes is store.Indexes<Text, Game> {
     @player.add(game.black_id)
     if game.outcome is not none { return }
     @in_play.add(game.tournament_id)
+    @playing.add((game.tournament_id, game.white_id))
+    @playing.add((game.tournament_id, game.black_id))
     if game.has_dispute() or game.has_claim() { @has_case.add(game.tournament_id) }
   }
 }
@@ -110,6 +117,19 @@ pub fn State.is_playing(self, user_id: Str) -> Bool {
   @games.all_with_key(it => it.player, user_id).values().any(game => game.outcome is none)
 }
 
+// The ids of a player's games in one tournament that are in play.
+pub fn State.games_in_play(self, tournament_id: Str, player_id: Str) -> List<Text> {
+  @games.all_with_key(it => it.playing, (tournament_id, player_id)).keys()
+}
+
+pub fn State.is_playing_in(self, tournament_id: Str, player_id: Str) -> Bool {
+  not @games_in_play(tournament_id, player_id).is_empty()
+}
+
+pub fn State.leave_of(self, tournament_id: Str, player_id: Str) -> Leave {
+  @leave.get((tournament_id, player_id)) else Leave {}
+}
+
 pub const database = saved_state.Database<State>.new()
 
 // Users sign in with an email address that they've shown is theirs. Their session is in a cookie.
@@ -134,7 +154,7 @@ pub State is saved_state.Stored {
   // This runs after every change, and if a rule is broken, nothing is saved. It's also proved that
   // no mutation can break a rule that's followed by `proved require`.
   fn rules(before: State, after: State, edit tx: saved_state.Tx) {
-    State { names, addresses, zones, tournaments: _, games, moves } = after
+    State { names, addresses, zones, tournaments: _, games, moves, leave: _ } = after
 
     own_name = names.all_changes(before.names, (id, _, _) => id == tx.user_id)
     tx.guard_rule(

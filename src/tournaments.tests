@@ -6,7 +6,13 @@ import ./people { invited }
 
 with scenarios
 
-pub const spring_open = Terms { name: "Spring Open", allowance: 30, places: 4, format: :single }
+pub const spring_open = Terms {
+  name: "Spring Open",
+  allowance: 30,
+  places: 4,
+  format: :single,
+  leave_days: 30,
+}
 
 test "a director opens a tournament, and everyone sees its terms" with test_tabs {
   play(() => {

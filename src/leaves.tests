@@ -1,0 +1,206 @@
+// Day 0 is Mar 1, 2027. Ann has White against Bo, and Black against Cy.
+import tasks
+import server/scenarios { TestClient, checkpoint, kill, start, wait }
+import ./clock { Reading, day }
+import ./club { Club, started_club, wait_days }
+import ./entries { opened, player }
+import ./games
+import ./main { play }
+import ./news { news_for }
+import ./pairings { start_on }
+import ./profile { set_profile }
+import ./questions { question }
+import ./results
+import ./time_claims { claim_win }
+import ./tournament { Terms }
+import ./tournaments { spring_open }
+
+with scenarios
+
+// A day in 2027, unless another year is given.
+pub fn on(month: Int, number: Int, year: Int = 2027) -> Date {
+  Date.of(year, month, number) else panic("there's no such day")
+}
+
+pub fn wait_until(date: Date) { wait_days(days_between(time.date(Clock.now()), date)) }
+
+pub fn book_leave(club: Club, player: TestClient, first: Date, last: Date) fails calls.CallError {
+  player.send(Server.leaves.book(club.tournament_id, first, last))
+}
+
+fn roster(club: Club, viewer: TestClient) -> Roster {
+  viewer.send(Server.leaves.of_tournament(club.tournament_id))
+}
+
+fn anns_days_left(club: Club) -> List<Int> {
+  roster(club, club.ann).balances.map(it => it.days_left)
+}
+
+// The same club, seen from the game in which Cy has White against Ann.
+pub fn cy_against_ann(club: Club) -> Club {
+  found = club.cy.send(Server.games.of_tournament(club.tournament_id))
+  game = found.first_where(it => it.white.player.name == "Cy") else never
+  Club { ..club, ann: club.cy, bo: club.ann, game_id: game.id }
+}
+
+// On Mar 5, Ann has booked Mar 11 to Mar 20.
+pub fn club_with_booking() -> Club {
+  club = started_club()
+  wait_until(on(3, 5))
+  book_leave(club, club.ann, on(3, 11), on(3, 20))
+  club
+}
+
+// ## Booking
+
+test "booked leave outlasts a restart, and puts off a claim by as many days" {
+  play(() => {
+    club = club_with_booking()
+    expect anns_days_left(club) == [20, 30]
+    wait_until(on(3, 15))
+    kill()
+    start([])
+    expect club.days_used() == (9, 0)
+
+    wait_until(on(4, 10))
+    expect claim_win(club, club.bo) fails e and e.message.contains("30 of 30 days")
+    wait_until(on(4, 11))
+    claim_win(club, club.bo)
+    expect club.last_case(club.bo).value.matter == :time(Reading { move: 1, used: 31, allowed: 30 })
+  })
+}
+
+test "leave covers all of a player's games in one tournament, and play goes on" {
+  play(() => {
+    club = started_club()
+    other_id = club.dora.send(Server.tournaments.open(spring_open))
+    for entrant in [copy club.ann, copy club.bo] { entrant.send(Server.entries.enter(other_id)) }
+    start_on(club.dora, other_id, day(0))
+    wait_until(on(3, 5))
+    book_leave(club, club.ann, on(3, 11), on(3, 20))
+
+    second = cy_against_ann(club)
+    for (game, number) in [
+      (second, 7),
+      (club, 11),
+      (second, 12),
+      (club, 13),
+      (club, 17),
+      (second, 22),
+    ] {
+      wait_until(day(number))
+      game.log([number])
+    }
+
+    expect second.days_used() == (7, 3) and club.days_used() == (9, 4)
+    expect anns_days_left(club) == [20, 30]
+    expect club.ann.send(Server.games.of_tournament(other_id))[0].white.clock.used == 22
+  })
+}
+
+test "a booking keeps to its limits, and each day counts against its own year" {
+  play(() => {
+    club = started_club()
+    wait_until(on(3, 5))
+    expect book_leave(club, club.ann, on(3, 5), on(3, 6)) fails e and e.message.contains("tomorrow")
+    expect book_leave(club, club.ann, on(3, 12), on(3, 11)) fails e
+      and e.message == "The last day can't be before the first."
+    book_leave(club, club.ann, on(3, 11), on(3, 20))
+    for (first, last) in [(20, 22), (9, 11), (12, 13), (10, 21)] {
+      expect book_leave(club, club.ann, on(3, first), on(3, last)) fails e
+        and e.message == "That overlaps the leave from Mar 11, 2027 to Mar 20, 2027."
+    }
+
+    book_leave(club, club.ann, on(3, 21), on(3, 21))
+    expect book_leave(club, club.ann, on(12, 12), on(1, 10, year: 2028)) fails e
+      and e.message == "That takes 20 days in 2027, and you have 19 left."
+    expect book_leave(club, club.ann, on(12, 31), on(1, 31, year: 2028)) fails e
+      and e.message == "That takes 31 days in 2028, and you have 30 left."
+    book_leave(club, club.ann, on(12, 13), on(1, 10, year: 2028))
+    expect anns_days_left(club) == [0, 20]
+
+    (last, too_far) = (on(3, 4, year: 2028), on(3, 5, year: 2028))
+    expect book_leave(club, club.ann, too_far, too_far) fails e and e.message.contains("365 days")
+    book_leave(club, club.ann, last, last)
+  })
+}
+
+test "only a player with a game in play books, and not before the first day" {
+  play(() => {
+    (dora, id) = opened()
+    (ann, bo) = (player("Ann"), player("Bo"))
+    for entrant in [copy ann, copy bo] { entrant.send(Server.entries.enter(id)) }
+    booking = Server.leaves.book(id, day(9), day(9))
+    expect ann.send(booking) fails e and e.kind is :forbidden
+    start_on(dora, id, day(9))
+    expect ann.send(Server.leaves.book(id, day(8), day(9))) fails e
+      and e.message.contains("first day is Mar 10, 2027")
+    ann.send(booking)
+
+    bo.send(Server.results.resign(bo.send(Server.games.of_tournament(id))[0].id))
+    for other in [dora, bo, player("Cy")] {
+      expect other.send(booking) fails e and e.kind is :forbidden
+      expect not other.send(Server.leaves.of_tournament(id)).may_book
+    }
+  })
+}
+
+test "a missing arrival can't be questioned until 14 days outside its recipient's leave" {
+  play(() => {
+    club = started_club()
+    book_leave(club, club.bo, on(3, 6), on(3, 15))
+    wait_until(on(3, 2))
+    club.log([1])
+    wait_until(on(3, 25))
+    expect question(club, club.ann, 2) fails e and e.message.ends_with("leave doesn't count.")
+    wait_until(on(3, 26))
+    question(club, club.ann, 2)
+  })
+}
+
+test "a move west doesn't let a player book a day that they've been charged" {
+  play(() => {
+    club = started_club()
+    wait_until(on(3, 10))
+    club.log([9])
+    set_profile(club.ann, "Honolulu", zone: "Pacific/Honolulu")
+    expect book_leave(club, club.ann, on(3, 10), on(3, 12)) fails e
+      and e.message.contains("time zone")
+    expect club.days_used() == (9, 0) and anns_days_left(club) == [30, 30]
+    book_leave(club, club.ann, on(3, 11), on(3, 12))
+  })
+}
+
+test "of bookings that race for the same days, only as many are taken as the year allows" {
+  play(() => {
+    club = started_club()
+    replies = tasks.map_index(4, i => {
+      club.ann.post_call(Server.leaves.book(club.tournament_id, on(4 + i, 1), on(4 + i, 12)))
+    })
+
+    expect replies.count(reply => reply.status() == 200) == 2 and anns_days_left(club) == [6, 30]
+  })
+}
+
+test "each opponent in play and the director hear of a booking, once" {
+  play(() => {
+    club = started_club(terms: Terms { ..spring_open, format: :double })
+    wait(30s)
+    since = checkpoint()
+    book_leave(club, club.ann, on(3, 11), on(3, 20))
+    booked = "Spring Open: Ann has booked leave from Mar 11, 2027 to Mar 20, 2027."
+    for name in ["Bo", "Cy", "Dora"] { expect news_for(name, since) == [booked] }
+    expect news_for("Ann", since).is_empty()
+  })
+}
+
+test "an opponent whose game is over doesn't hear of a booking" {
+  play(() => {
+    club = started_club()
+    club.bo.send(Server.results.resign(club.game_id))
+    since = checkpoint()
+    book_leave(club, club.ann, on(3, 11), on(3, 20))
+    expect ["Bo", "Cy"].map(name => news_for(name, since).count(it => it.contains("leave")))
+      == [0, 1]
+  })
+}

@@ -1,11 +1,12 @@
 // Who may see and do what. Queries and mutations get their rows from these functions, and don't
 // test the user themselves.
-import calls
+import calls { Seen }
 import server/backend { User }
 import server/private_rows
 import ../share/sides { Side, side_at }
 import ./case { Case, Words }
 import ./game { Game }
+import ./leave { Period }
 import ./roles { Role }
 import ./state { Address, MoveText, State }
 import ./tournament { Tournament }
@@ -70,6 +71,30 @@ pub fn tournament_to_book_in(db: State, user: User, id: Str) -> Tournament {
   }
 
   saved
+}
+
+// Whether this user may cancel or end a period of this player's leave.
+pub fn may_change_leave(user: User, saved: Tournament, player_id: Str, period: Period) -> Bool {
+  user.id == player_id or (period.is_special and directs(user, saved))
+}
+
+// Returns the place in a player's leave of the period that the user saw, if it's still just so.
+pub fn period_to_change(
+  db: State,
+  user: User,
+  id: Str,
+  player_id: Str,
+  seen: Seen<Period>,
+) -> Size {
+  periods = db.leave_of(id, player_id).periods
+  place = periods.find_where(it => it.first_day == seen.value.first_day)
+    else fail calls.not_found("There's no such leave. It may have been canceled.")
+  if not may_change_leave(user, tournament(db, id), player_id, periods[place]) {
+    fail calls.forbidden("That leave isn't yours to change.")
+  }
+
+  seen.check_unchanged(periods[place])
+  place
 }
 
 // ## Games

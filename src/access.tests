@@ -11,6 +11,7 @@ import ./club { Club, started_club, wait_days }
 import ./dates
 import ./entries { own_id, player }
 import ./games
+import ./leave { Period }
 import ./leaves
 import ./main { play }
 import ./pairings { start_on }
@@ -266,6 +267,8 @@ fn play_a_little(director: TestClient, white: TestClient, black: TestClient) -> 
   id = entered(director, white, black)
   start = time.date(Clock.now())
   start_on(director, id, start)
+  brief = Period { first_day: days_ahead(1), last_day: days_ahead(3) }
+  black.send(Server.leaves.book(id, brief.first_day, brief.last_day))
   wait_days(2)
 
   [first, second] = white.send(Server.games.of_tournament(id)).map(game => game.id) else never
@@ -280,7 +283,15 @@ fn play_a_little(director: TestClient, white: TestClient, black: TestClient) -> 
   white.send(Server.cases.withdraw(second, 0))
   white.send(Server.results.offer_draw(first))
   _ = white.send(Server.moves.note(first, 1, Edit.of("d4", "c4")))
-  white.send(Server.leaves.book(id, days_ahead(40), days_ahead(41)))
+
+  black.send(Server.leaves.end(id, own_id(black), Seen.of(brief)))
+  black.send(Server.leaves.book(id, days_ahead(1), days_ahead(25)))
+  for count in [40, 50] {
+    white.send(Server.leaves.book(id, days_ahead(count), days_ahead(count)))
+  }
+
+  unwanted = Period { first_day: days_ahead(40), last_day: days_ahead(40) }
+  white.send(Server.leaves.cancel(id, own_id(white), Seen.of(unwanted)))
   first
 }
 

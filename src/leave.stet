@@ -46,3 +46,15 @@ pub fn Leave.adding(self, period: Period) -> Leave {
   periods.insert(place, period)
   Leave { periods }
 }
+
+// ## Giving days back
+// Each of these returns why not, or none if they may. `today` is the date where the player lives.
+
+pub fn Period.cancel_refusal(self, today: Date) -> Text? {
+  if days_between(today, @first_day) < 1 { "That leave has already begun." } else { none }
+}
+
+pub fn Period.end_refusal(self, today: Date) -> Text? {
+  if days_between(today, @first_day) >= 1 { return "That leave hasn't begun. It can be canceled." }
+  if days_between(today, @last_day) < 1 { "That leave has no days still to come." } else { none }
+}

@@ -1,5 +1,5 @@
 // Taking leave, and showing it.
-import calls
+import calls { Seen }
 import time { Date, days_between }
 import server/backend { Now, Tx, User }
 import ./access
@@ -11,7 +11,7 @@ import ./state { State }
 import ./tournament { Tournament }
 
 // One period of one player's leave, as one person sees it.
-pub data Absence { player: Player, period: Period }
+pub data Absence { player: Player, period: Period, may_cancel: Bool, may_end: Bool }
 
 pub data Balance { key year: Int, days_left: Int }
 
@@ -20,11 +20,7 @@ pub data Roster { absences: List<Absence>, balances: List<Balance>, may_book: Bo
 
 export query of_tournament(user: User, db: State, now: Now, id: Text) -> Roster {
   saved = access.tournament(db, id)
-  absences = saved.entrants.flat_map(player_id => {
-    player = account.player(db, player_id)
-    db.leave_of(id, player_id).periods.map(period => Absence { player, period })
-  })
-
+  absences = saved.entrants.flat_map(player_id => absences_of(db, user, now, id, player_id))
   (own, this_year) = (db.leave_of(id, user.id), db.today_for(user.id, now).year)
   years: List<Int> = if saved.entrants.has(user.id) { [this_year, this_year + 1] } else { [] }
   Roster {
@@ -32,6 +28,19 @@ export query of_tournament(user: User, db: State, now: Now, id: Text) -> Roster 
     balances: years.map(year => Balance { year, days_left: days_left(saved, own, year) }),
     may_book: saved.terms.leave_days > 0 and db.is_playing_in(id, user.id),
   }
+}
+
+fn absences_of(db: State, user: User, now: Moment, id: Str, player_id: Str) -> List<Absence> {
+  (saved, today) = (access.tournament(db, id), db.today_for(player_id, now))
+  db.leave_of(id, player_id).periods.map(period => {
+    may_change = access.may_change_leave(user, saved, player_id, period)
+    Absence {
+      player: account.player(db, player_id),
+      period,
+      may_cancel: may_change and period.cancel_refusal(today) is none,
+      may_end: may_change and period.end_refusal(today) is none,
+    }
+  })
 }
 
 fn days_left(saved: Tournament, leave: Leave, year: Int) -> Int {
@@ -60,6 +69,51 @@ export mutation book(
   check_years(saved, leave, period)
   save(edit db, tx.now, id, user.id, leave.adding(period))
   news.tell_of_leave(db, edit tx, id, user.id, "has booked leave {span(period)}")
+}
+
+export mutation cancel(
+  user: User,
+  edit db: State,
+  edit tx: Tx,
+  id: Text,
+  player_id: Text,
+  seen: Seen<Period>,
+) {
+  place = access.period_to_change(db, user, id, player_id, seen)
+  var periods = db.leave_of(id, player_id).periods
+  period = periods.remove(place)
+  if period.cancel_refusal(db.today_for(player_id, tx.now)) is some(reason) {
+    fail calls.invalid(reason)
+  }
+
+  save(edit db, tx.now, id, player_id, Leave { periods })
+  news.tell_of_leave(
+    db,
+    edit tx,
+    id,
+    player_id,
+    "has canceled {title(db, user, player_id, period)}",
+  )
+}
+
+// Makes today its last day.
+export mutation end(
+  user: User,
+  edit db: State,
+  edit tx: Tx,
+  id: Text,
+  player_id: Text,
+  seen: Seen<Period>,
+) {
+  place = access.period_to_change(db, user, id, player_id, seen)
+  var periods = db.leave_of(id, player_id).periods
+  (period, today) = (copy periods[place], db.today_for(player_id, tx.now))
+  if period.end_refusal(today) is some(reason) { fail calls.invalid(reason) }
+
+  periods[place] = Period { ..period, last_day: today }
+  save(edit db, tx.now, id, player_id, Leave { periods })
+  deed = "has ended {title(db, user, player_id, period)} early, on {spelled(today)}"
+  news.tell_of_leave(db, edit tx, id, player_id, deed)
 }
 
 // `today` is the date where the player lives.
@@ -112,6 +166,12 @@ fn save(edit db: State, now: Moment, id: Str, player_id: Str, leave: Leave) {
   }
 
   db.leave.put((id, player_id), leave)
+}
+
+// As in "their leave from Mar 11, 2027 to Mar 20, 2027".
+fn title(db: State, user: User, player_id: Str, period: Period) -> Text {
+  whose = if user.id == player_id { "their" } else { "{account.name_of(db, player_id)}'s" }
+  "{whose} {if period.is_special { "special leave" } else { "leave" }} {span(period)}"
 }
 
 fn span(period: Period) -> Text {

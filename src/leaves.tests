@@ -1,9 +1,10 @@
 // Day 0 is Mar 1, 2027. Ann has White against Bo, and Black against Cy.
 import tasks
 import server/scenarios { TestClient, checkpoint, kill, start, wait }
+import ./account { signed_in }
 import ./clock { Reading, day }
 import ./club { Club, started_club, wait_days }
-import ./entries { opened, player }
+import ./entries { opened, own_id, player }
 import ./games
 import ./main { play }
 import ./news { news_for }
@@ -202,5 +203,89 @@ test "an opponent whose game is over doesn't hear of a booking" {
     book_leave(club, club.ann, on(3, 11), on(3, 20))
     expect ["Bo", "Cy"].map(name => news_for(name, since).count(it => it.contains("leave")))
       == [0, 1]
+  })
+}
+
+// ## Cancelling and ending
+
+// Has someone cancel Ann's leave that begins on this day.
+fn cancel_leave(club: Club, by: TestClient, first_day: Date) fails calls.CallError {
+  by.send(Server.leaves.cancel(club.tournament_id, own_id(club.ann), seen_period(club, first_day)))
+}
+
+fn end_leave(club: Club, by: TestClient, first_day: Date) fails calls.CallError {
+  by.send(Server.leaves.end(club.tournament_id, own_id(club.ann), seen_period(club, first_day)))
+}
+
+fn seen_period(club: Club, first_day: Date) -> Seen<Period> {
+  periods = roster(club, club.cy).absences.map(it => it.period)
+  Seen.of(periods.first_where(it => it.first_day == first_day) else panic("there's no such leave"))
+}
+
+test "unused days come back, and days that have come stay" {
+  play(() => {
+    club = club_with_booking()
+    book_leave(club, club.ann, on(6, 1), on(6, 5))
+    wait_until(on(3, 14))
+    expect roster(club, club.ann).absences.map(it => (it.may_cancel, it.may_end))
+      == [(false, true), (true, false)]
+    expect end_leave(club, club.ann, on(6, 1)) fails e and e.message.contains("hasn't begun")
+
+    since = checkpoint()
+    end_leave(club, club.ann, on(3, 11))
+    wait(30s)
+    cancel_leave(club, club.ann, on(6, 1))
+    expect anns_days_left(club) == [26, 30]
+    expect news_for("Cy", since) == [
+      "Spring Open: Ann has ended their leave from Mar 11, 2027 to Mar 20, 2027 early, on Mar 14, 2027.",
+      "Spring Open: Ann has canceled their leave from Jun 1, 2027 to Jun 5, 2027.",
+    ]
+
+    wait_until(on(3, 16))
+    expect club.days_used() == (11, 0)
+    expect cancel_leave(club, club.ann, on(3, 11)) fails e and e.message.contains("already begun")
+    expect end_leave(club, club.ann, on(3, 11)) fails e
+      and e.message.contains("no days still to come")
+  })
+}
+
+test "nobody else cancels or ends leave that a player has booked" {
+  play(() => {
+    club = club_with_booking()
+    book_leave(club, club.ann, on(6, 1), on(6, 5))
+    wait_until(on(3, 14))
+    for other in [copy club.bo, copy club.dora, signed_in("admin")] {
+      expect cancel_leave(club, other, on(6, 1)) fails e and e.kind is :forbidden
+      expect end_leave(club, other, on(3, 11)) fails e and e.kind is :forbidden
+      expect roster(club, other).absences.all(it => not it.may_cancel and not it.may_end)
+    }
+  })
+}
+
+test "a screen that's out of date can't cancel leave that was booked afresh" {
+  play(() => {
+    club = club_with_booking()
+    stale = Server.leaves.cancel(club.tournament_id, own_id(club.ann), seen_period(club, on(3, 11)))
+    cancel_leave(club, club.ann, on(3, 11))
+    expect club.ann.send(stale) fails e and e.kind is :not_found
+    book_leave(club, club.ann, on(3, 11), on(3, 12))
+    expect club.ann.send(stale) fails _
+    expect anns_days_left(club) == [28, 30]
+  })
+}
+
+test "a move west doesn't give back a day of leave that has come off a clock" {
+  play(() => {
+    (club, posted_on) = (club_with_booking(), each(10, 13))
+    wait_until(day(posted_on))
+    club.log([posted_on])
+    set_profile(club.ann, "Honolulu", zone: "Pacific/Honolulu")
+    if posted_on == 10 {
+      expect cancel_leave(club, club.ann, on(3, 11)) fails e and e.message.contains("time zone")
+    } else {
+      expect end_leave(club, club.ann, on(3, 11)) fails e and e.message.contains("time zone")
+    }
+
+    expect club.days_used() == (9, 0) and anns_days_left(club) == [20, 30]
   })
 }

@@ -1,10 +1,11 @@
 // Who may see and do what. Queries and mutations get their rows from these functions, and don't
 // test the user themselves.
 import calls { Seen }
+import time { Date }
 import server/backend { User }
 import server/private_rows
 import ../share/sides { Side, side_at }
-import ./case { Case, Words }
+import ./case { Case, Remark, Words }
 import ./game { Game }
 import ./leave { Period }
 import ./roles { Role }
@@ -175,4 +176,17 @@ pub fn noted_move(db: State, user: User, game_id: Str, slot: Size) -> MoveText? 
   is_in_mail = try db.games.read(game_id, saved => saved.is_in_mail(slot))
   if is_in_mail and stored.owner != user.id { return none }
   copy try stored.read(private_rows.read_as(stored.owner))
+}
+
+// Why a player was granted the special leave that begins on `first_day`.
+pub fn leave_reason(db: State, user: User, id: Str, player_id: Str, first_day: Date) -> Remark? {
+  // Nobody reads it but that player, and the director of that tournament.
+  claim before private_rows.read_as(owner_id) {
+    owner_id == user.id
+      or (db.tournaments.row(id)?.director_id == user.id and user.role >= Role.director.rank())
+  }
+
+  if user.id != player_id and not directs(user, try db.tournaments.get(id)) { return none }
+  stored = try db.leave_reasons.get((id, player_id, first_day))
+  copy try stored.read(private_rows.read_as(player_id))
 }

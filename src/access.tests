@@ -40,6 +40,8 @@ const shared_routes: List<Exception> = [
   :shared_input("POST /_calls/dates/correct", "was"),
   :shared_input("POST /_calls/leaves/book", "first_day"),
   :shared_input("POST /_calls/leaves/book", "last_day"),
+  :shared_input("POST /_calls/leaves/grant", "first_day"),
+  :shared_input("POST /_calls/leaves/grant", "last_day"),
 ]
 
 // This finds each export by itself, and fails if a user can change a game that isn't theirs, see a
@@ -125,6 +127,20 @@ test "only the players and their director can tell what was written in a case" {
       outsiders: [club.cy, ed, anonymous()],
       () => club.bo.post_call(Server.questions.raise(club.game_id, seen, "It's smudged.")),
       () => club.bo.post_call(Server.questions.raise(club.game_id, seen, "She cheats.")),
+    )
+  })
+}
+
+test "only the player and their director can tell why special leave was granted" {
+  set_time_limit(5m)
+  two_worlds.run(play, worlds => {
+    (club, (ed, _)) = (started_club(allowance: 1), invited("Ed", :director))
+    (id, ann_id) = (club.tournament_id, own_id(club.ann))
+    _ = worlds.secretly_either(
+      owner: club.dora,
+      outsiders: [club.bo, club.cy, ed, anonymous()],
+      () => club.dora.post_call(Server.leaves.grant(id, ann_id, day(0), day(9), "In hospital")),
+      () => club.dora.post_call(Server.leaves.grant(id, ann_id, day(0), day(9), "On a mission")),
     )
   })
 }
@@ -215,6 +231,7 @@ const only_for_directors: List<Text> = [
   "/_calls/tournaments/cancel",
   "/_calls/pairings/*",
   "/_calls/handover/*",
+  "/_calls/leaves/grant",
   "/_calls/questions/rule",
   "/_calls/time_claims/rule",
   "/_calls/results/adjudicate",
@@ -292,6 +309,7 @@ fn play_a_little(director: TestClient, white: TestClient, black: TestClient) -> 
 
   unwanted = Period { first_day: days_ahead(40), last_day: days_ahead(40) }
   white.send(Server.leaves.cancel(id, own_id(white), Seen.of(unwanted)))
+  director.send(Server.leaves.grant(id, own_id(white), days_ahead(60), days_ahead(61), "A move."))
   first
 }
 

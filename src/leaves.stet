@@ -2,31 +2,52 @@
 import calls { Seen }
 import time { Date, days_between }
 import server/backend { Now, Tx, User }
+import server/private_rows { Private }
 import ./access
 import ./account { Player }
+import ./case { Remark }
 import ./dates { spelled }
 import ./leave { Leave, Period }
 import ./news
 import ./state { State }
 import ./tournament { Tournament }
 
-// One period of one player's leave, as one person sees it.
-pub data Absence { player: Player, period: Period, may_cancel: Bool, may_end: Bool }
+// One period of one player's leave, as one person sees it. Only special leave has a `reason`, and
+// only for that player and their director.
+pub data Absence {
+  player: Player,
+  period: Period,
+  reason: Remark?,
+  may_cancel: Bool,
+  may_end: Bool,
+}
 
 pub data Balance { key year: Int, days_left: Int }
 
 // A tournament's leave, earliest first. Only its players have `balances`, for this year and next.
-pub data Roster { absences: List<Absence>, balances: List<Balance>, may_book: Bool }
+pub data Roster {
+  absences: List<Absence>,
+  balances: List<Balance>,
+  may_book: Bool,
+  may_grant_to: List<Player>,
+}
 
 export query of_tournament(user: User, db: State, now: Now, id: Text) -> Roster {
   saved = access.tournament(db, id)
   absences = saved.entrants.flat_map(player_id => absences_of(db, user, now, id, player_id))
   (own, this_year) = (db.leave_of(id, user.id), db.today_for(user.id, now).year)
   years: List<Int> = if saved.entrants.has(user.id) { [this_year, this_year + 1] } else { [] }
+  grantees: List<Text> = if access.directs(user, saved) {
+    saved.entrants.filter(it => db.is_playing_in(id, it))
+  } else {
+    []
+  }
+
   Roster {
     absences: absences.sorted_by(it => it.period.first_day),
     balances: years.map(year => Balance { year, days_left: days_left(saved, own, year) }),
     may_book: saved.terms.leave_days > 0 and db.is_playing_in(id, user.id),
+    may_grant_to: grantees.map(it => account.player(db, it)),
   }
 }
 
@@ -37,6 +58,7 @@ fn absences_of(db: State, user: User, now: Moment, id: Str, player_id: Str) -> L
     Absence {
       player: account.player(db, player_id),
       period,
+      reason: access.leave_reason(db, user, id, player_id, period.first_day),
       may_cancel: may_change and period.cancel_refusal(today) is none,
       may_end: may_change and period.end_refusal(today) is none,
     }
@@ -71,6 +93,30 @@ export mutation book(
   news.tell_of_leave(db, edit tx, id, user.id, "has booked leave {span(period)}")
 }
 
+export mutation grant(
+  user: User,
+  edit db: State,
+  edit tx: Tx,
+  id: Text,
+  player_id: Text,
+  first_day: Date,
+  last_day: Date,
+  reason: Remark,
+) {
+  saved = access.tournament_to_direct(db, user, id)
+  if not db.is_playing_in(id, player_id) {
+    fail calls.invalid("That player has no game in play here.", field: "player_id")
+  }
+
+  leave = db.leave_of(id, player_id)
+  check_days(saved, leave, first_day, last_day, db.today_for(player_id, tx.now))
+  period = Period { first_day, last_day, is_special: true }
+  save(edit db, tx.now, id, player_id, leave.adding(period), is_grant: true)
+  db.leave_reasons.put((id, player_id, first_day), Private(player_id, reason))
+  deed = "has granted {account.name_of(db, player_id)} special leave {span(period)}"
+  news.tell_of_leave(db, edit tx, id, player_id, deed)
+}
+
 export mutation cancel(
   user: User,
   edit db: State,
@@ -87,6 +133,7 @@ export mutation cancel(
   }
 
   save(edit db, tx.now, id, player_id, Leave { periods })
+  db.leave_reasons.remove((id, player_id, period.first_day))
   news.tell_of_leave(
     db,
     edit tx,
@@ -150,13 +197,22 @@ fn check_years(saved: Tournament, leave: Leave, period: Period) {
   }
 }
 
-// Saves a player's leave, and copies it to their games that are in play.
-fn save(edit db: State, now: Moment, id: Str, player_id: Str, leave: Leave) {
+// Saves a player's leave, and copies it to their games that are in play. Only a grant may change a
+// clock as it stands, and only by taking days off.
+fn save(
+  edit db: State,
+  now: Moment,
+  id: Str,
+  player_id: Str,
+  leave: Leave,
+  is_grant: Bool = false,
+) {
   for game_id in db.games_in_play(id, player_id) {
     was = db.games.get(game_id) else panic("it has just been found")
     side = was.side_of(player_id) else panic("it's one of their games")
     (game, today) = (was.with_leave(side, leave), db.today_in(was, now))
-    if game.reading(side, today).used != was.reading(side, today).used {
+    days_off = was.reading(side, today).used - game.reading(side, today).used
+    if days_off < 0 or (days_off > 0 and not is_grant) {
       fail calls.invalid(
         "That would change the days already on a clock, as can happen after a change of time zone."
       )

@@ -6,13 +6,15 @@ import ./clock { Reading, day }
 import ./club { Club, started_club, wait_days }
 import ./entries { opened, own_id, player }
 import ./games
+import ./handover
 import ./main { play }
 import ./news { news_for }
 import ./pairings { start_on }
+import ./people { invited }
 import ./profile { set_profile }
 import ./questions { question }
 import ./results
-import ./time_claims { claim_win }
+import ./time_claims { claim_win, rule_on_claim }
 import ./tournament { Terms }
 import ./tournaments { spring_open }
 
@@ -287,5 +289,149 @@ test "a move west doesn't give back a day of leave that has come off a clock" {
     }
 
     expect club.days_used() == (9, 0) and anns_days_left(club) == [20, 30]
+  })
+}
+
+// ## Special leave
+
+// Has Dora grant leave to Ann.
+pub fn grant_leave(club: Club, first_day: Date, last_day: Date) fails calls.CallError {
+  club.dora.send(
+    Server.leaves.grant(club.tournament_id, own_id(club.ann), first_day, last_day, "In hospital")
+  )
+}
+
+// On Apr 5, Bo has claimed against Ann, quoting 35 of 30.
+pub fn club_with_claim() -> Club {
+  club = started_club()
+  wait_until(on(4, 5))
+  claim_win(club, club.bo)
+  club
+}
+
+test "a claim keeps what it quoted, but can't be upheld while a grant has the player in time" {
+  play(() => {
+    club = club_with_claim()
+    grant_leave(club, on(3, 20), on(3, 24))
+    expect club.last_case(club.bo).value.matter == :time(Reading { move: 1, used: 35, allowed: 30 })
+    expect club.days_used() == (30, 0) and anns_days_left(club) == [30, 30]
+    expect rule_on_claim(club, :upheld) fails e and e.message.contains("30 of 30 days")
+    wait_days(1)
+    rule_on_claim(club, :upheld)
+  })
+}
+
+test "a claim can be upheld if a grant leaves the player a day over" {
+  play(() => {
+    club = club_with_claim()
+    grant_leave(club, on(3, 20), on(3, 23))
+    rule_on_claim(club, :upheld)
+    expect club.summary().outcome?.winner == :black and club.days_used() == (31, 0)
+  })
+}
+
+test "everyone hears the dates of special leave, and only the player and the director the reason" {
+  play(() => {
+    (club, admin, (ed, ed_id)) = (club_with_claim(), signed_in("admin"), invited("Ed", :director))
+    wait(30s)
+    since = checkpoint()
+    grant_leave(club, on(3, 20), on(3, 24))
+    granted = "Spring Open: Dora has granted Ann special leave from Mar 20, 2027 to Mar 24, 2027."
+    for name in ["Ann", "Bo", "Cy"] { expect news_for(name, since) == [granted] }
+    expect news_for("Dora", since).is_empty()
+    expect not since.outgoing_calls("MAIL bo@example.com")[0].body.contains("hospital")
+
+    period = Period { first_day: on(3, 20), last_day: on(3, 24), is_special: true }
+    for i, viewer in [club.ann, club.dora, club.bo, club.cy, admin, ed] {
+      [shown] = roster(club, viewer).absences else never
+      expect shown.period == period and shown.reason == if i < 2 { "In hospital" } else { none }
+    }
+
+    admin.send(Server.handover.give(club.tournament_id, ed_id))
+    expect [club.dora, ed].map(it => roster(club, it).absences[0].reason is none) == [true, false]
+  })
+}
+
+test "only its own director grants leave in a tournament, and only to a player who is playing" {
+  play(() => {
+    (club, (ed, _)) = (started_club(), invited("Ed", :director))
+    _ = ed.send(Server.tournaments.open(spring_open))
+    granting = Server.leaves.grant(club.tournament_id, own_id(club.ann), day(3), day(4), "Flu")
+    for other in [ed, signed_in("admin"), club.ann] {
+      expect other.send(granting) fails e and e.kind is :forbidden
+      expect roster(club, other).may_grant_to.is_empty()
+    }
+
+    for id in [club.game_id, cy_against_ann(club).game_id] {
+      club.ann.send(Server.results.resign(id))
+    }
+
+    expect roster(club, club.dora).may_grant_to.map(it => it.name) == ["Bo", "Cy"]
+    expect club.dora.send(granting) fails e and e.message == "That player has no game in play here."
+  })
+}
+
+test "special leave goes back to the first day, and has a booking's other limits" {
+  play(() => {
+    club = club_with_booking()
+    expect grant_leave(club, on(2, 28), on(3, 2)) fails e
+      and e.message.contains("first day is Mar 1")
+    expect grant_leave(club, on(3, 1), on(3, 11)) fails e and e.message.contains("overlaps")
+    expect grant_leave(club, on(4, 1), on(3, 5, year: 2028)) fails e and e.message.contains("365")
+    grant_leave(club, on(3, 1), on(3, 10))
+    grant_leave(club, on(4, 1), on(3, 4, year: 2028))
+    expect book_leave(club, club.ann, on(5, 1), on(5, 1)) fails e and e.message.contains("overlaps")
+    expect club.days_used() == (0, 0) and anns_days_left(club) == [20, 30]
+  })
+}
+
+test "the player or the director cancels or ends special leave, and its reason goes with it" {
+  play(() => {
+    club = started_club()
+    by = each(copy club.ann, copy club.dora)
+    wait_until(on(3, 5))
+    grant_leave(club, on(3, 3), on(3, 9))
+    grant_leave(club, on(4, 1), on(4, 9))
+    expect cancel_leave(club, by, on(3, 3)) fails e and e.message.contains("already begun")
+    expect cancel_leave(club, club.bo, on(4, 1)) fails e and e.kind is :forbidden
+    end_leave(club, by, on(3, 3))
+    cancel_leave(club, by, on(4, 1))
+    book_leave(club, club.ann, on(4, 1), on(4, 1))
+    expect roster(club, by).absences.map(it => (it.period.last_day, it.reason is none))
+      == [(on(3, 5), false), (on(4, 1), true)]
+  })
+}
+
+test "terms that give no leave allow only a grant, which leaves a finished game alone" {
+  play(() => {
+    club = started_club(terms: Terms { name: "Old", allowance: 30, places: 4, format: :single })
+    second = cy_against_ann(club)
+    expect not roster(club, club.ann).may_book
+    expect book_leave(club, club.ann, day(5), day(5)) fails e and e.message.contains("have 0 left")
+    second.log([0])
+    wait_until(on(3, 2))
+    second.log([1])
+    wait_until(on(3, 30))
+    club.cy.send(Server.results.resign(second.game_id))
+
+    wait_until(on(4, 5))
+    finished = club.cy.send(Server.games.one(second.game_id))
+    grant_leave(club, on(3, 20), on(3, 24))
+    expect club.cy.send(Server.games.one(second.game_id)) == finished
+    expect second.days_used() == (0, 28) and club.days_used() == (30, 0)
+  })
+}
+
+test "if a grant races the ruling on a claim, the game is only lost with its days still charged" {
+  play(() => {
+    club = club_with_claim()
+    ruling = Server.time_claims.rule(club.last_case(club.dora), :upheld, "Late.")
+    granting = Server.leaves.grant(club.tournament_id, own_id(club.ann), day(3), day(7), "Flu")
+    rulings_turn = each(0, 1)
+    _ = tasks.map_index(2, i => {
+      if i == rulings_turn { club.dora.post_call(ruling) } else { club.dora.post_call(granting) }
+    })
+
+    expect club.days_used().0 == if club.summary().outcome is none { 30 } else { 35 }
   })
 }

@@ -7,6 +7,7 @@ import server/private_rows { Private }
 import server/saved_state
 import server/store
 import ../share/sides { side_at }
+import ./case { Remark }
 import ./game { Game }
 import ./game_rules { GameEdit }
 import ./leave { Leave }
@@ -37,6 +38,9 @@ pub type State {
 
   // By the tournament's id and the player's.
   pub leave: store.Table<(Text, Text), Leave> = store.Table(),
+
+  // Why special leave was granted, by the same two ids and its first day. The player owns the row.
+  pub leave_reasons: store.Table<(Text, Text, Date), Private<Remark>> = store.Table(),
 }
 
 pub data GameIndexes {
@@ -154,7 +158,7 @@ pub State is saved_state.Stored {
   // This runs after every change, and if a rule is broken, nothing is saved. It's also proved that
   // no mutation can break a rule that's followed by `proved require`.
   fn rules(before: State, after: State, edit tx: saved_state.Tx) {
-    State { names, addresses, zones, tournaments: _, games, moves, leave: _ } = after
+    State { names, addresses, zones, tournaments: _, games, moves, leave: _, leave_reasons: _ } = after
 
     own_name = names.all_changes(before.names, (id, _, _) => id == tx.user_id)
     tx.guard_rule(

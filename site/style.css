@@ -142,6 +142,10 @@ svg.thinking { color: var(--airmail-blue) }
 svg.posted { color: var(--airmail-red) }
 svg.waiting { color: var(--muted-foreground) }
 
+/* Leave */
+#leave h2 { margin-block: 0 }
+.leave .reason { display: block; max-width: 26rem; white-space: pre-line; overflow-wrap: anywhere }
+
 /* The desk */
 .envelopes { grid-template-columns: repeat(auto-fill, minmax(min(26rem, 100%), 1fr)) }
 .envelopes .envelope { height: 100% }

@@ -158,7 +158,8 @@ pub State is saved_state.Stored {
   // This runs after every change, and if a rule is broken, nothing is saved. It's also proved that
   // no mutation can break a rule that's followed by `proved require`.
   fn rules(before: State, after: State, edit tx: saved_state.Tx) {
-    State { names, addresses, zones, tournaments: _, games, moves, leave: _, leave_reasons: _ } = after
+    State { names, addresses, zones, tournaments: _, games, moves, leave: _, leave_reasons: _ } =
+      after
 
     own_name = names.all_changes(before.names, (id, _, _) => id == tx.user_id)
     tx.guard_rule(

@@ -28,11 +28,17 @@ test "a director opens a tournament, and everyone sees its terms" with test_tabs
     expect office.is_visible("Allow from 1 to 365 days.")
 
     office.type("Days for every ten moves", "40")
+    expect office.value("Days of leave a year") == "30"
+    office.type("Days of leave a year", "91")
+    office.click("Open for entries")
+    expect office.is_visible("Give from 0 to 90 days.")
+
+    office.type("Days of leave a year", "90")
     office.type("Each pair plays", "double")
     office.click("Open for entries")
     home.reload()
     expect home.texts(css(".cards h3")) == ["Autumn Cup"]
-    expect home.is_visible("Double round robin · 40 days per ten moves")
+    expect home.is_visible("Double round robin · 40 days per ten moves · 90 days of leave a year")
     expect home.is_visible("0 of 7 places taken · Directed by Dora")
   })
 }

@@ -2,6 +2,7 @@
 import icons { Icon }
 import locale
 import ../../src/games { Summary }
+import ../../src/leaves
 import ../../src/standings { Standing }
 import ../../src/tournaments
 import ./crosstable { Crosstable }
@@ -9,12 +10,14 @@ import ./entries { Entries }
 import ./games_table { GamesTable }
 import ./handover_button { HandoverButton }
 import ./layout { Shell }
+import ./leave_section { LeaveSection }
 import ./wording
 
 view TournamentScreen(id: Text) at "/tournaments/{id}" in Shell {
   live listing = await Server.tournaments.one(id)
   live games = await Server.games.of_tournament(id)
   live standings = await Server.standings.of_tournament(id)
+  live roster = await Server.leaves.of_tournament(id)
 
   <title>{@listing.terms.name}</title>
   <header>
@@ -37,6 +40,7 @@ view TournamentScreen(id: Text) at "/tournaments/{id}" in Shell {
     <h2>"Games"</h2>
     <GamesTable games={@games}/>
   </section>
+  <LeaveSection tournament_id={id} roster={@roster}/>
 }
 
 view Winners(standings: List<Standing>, games: List<Summary>) {

@@ -75,6 +75,14 @@ view NewTournament(on.close) {
         inputmode="numeric"
         value="30"
       />
+      <Field
+        label="Days of leave a year"
+        hint="Each player can book this many in each calendar year, and isn't charged for them."
+        name="leave_days"
+        inputmode="numeric"
+        value="30"
+        required
+      />
       <Field label="Places" name="places" inputmode="numeric" value="7"/>
       <label>
         "Each pair plays"

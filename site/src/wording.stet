@@ -14,7 +14,8 @@ pub fn days_ago(count: Int) -> Text {
 
 pub fn terms(agreed: Terms) -> Text {
   format = if agreed.format is :double { "Double round robin" } else { "Round robin" }
-  "{format} · {days(agreed.allowance)} per ten moves"
+  leave = if agreed.leave_days > 0 { " · {days(agreed.leave_days)} of leave a year" } else { "" }
+  "{format} · {days(agreed.allowance)} per ten moves{leave}"
 }
 
 pub fn places(listing: Listing) -> Text {

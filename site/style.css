@@ -11,6 +11,7 @@
   --paper: #fffdf7;
   --airmail-red: #b8322f;
   --airmail-blue: #1f4788;
+  --airmail-green: #2a6844;
   --airmail: repeating-linear-gradient(-45deg,
     #c23b37 0 14px, #fffdf7 14px 24px, #28549c 24px 38px, #fffdf7 38px 48px);
 }
@@ -24,6 +25,7 @@
     --paper: #221f1b;
     --airmail-red: #ec8580;
     --airmail-blue: #8fb2ea;
+    --airmail-green: #86c9a0;
   }
 }
 
@@ -105,6 +107,7 @@ fieldset[name=code] { display: contents }
 .ribbon i { width: 0.9rem; height: 0.9rem; border: 1px solid var(--input); border-radius: 2px }
 .ribbon .white { background: #e3b965 }
 .ribbon .black { background: var(--airmail-blue) }
+.ribbon .leave { background: #86bb98 }
 .ribbon .mail { background: repeating-linear-gradient(-45deg, var(--paper) 0 4px, var(--border) 4px 6px) }
 .entry { display: inline-flex; flex-wrap: wrap; gap: 0 0.4rem; align-items: center }
 .entry del { color: var(--muted-foreground) }
@@ -143,6 +146,9 @@ svg.posted { color: var(--airmail-red) }
 svg.waiting { color: var(--muted-foreground) }
 
 /* Leave */
+svg.resting { color: var(--airmail-green) }
+.badge.away { background: color-mix(in srgb, var(--airmail-green) 13%, transparent); color: var(--airmail-green) }
+.clock .away { justify-self: start }
 #leave h2 { margin-block: 0 }
 .leave .reason { display: block; max-width: 26rem; white-space: pre-line; overflow-wrap: anywhere }
 

@@ -82,6 +82,16 @@ pub fn Game.reading_at(self, side: Side, move: Int, today: Date) -> Reading {
   clock.read_at(@dates, @leave_of(side), @allowance, side, move, today)
 }
 
+// The last day on which the player who is thinking can post in time. It's before their letter's
+// arrival if time had already run out.
+pub fn Game.deadline(self) -> Date? {
+  if @outcome is not none or not is_postmark(@dates.size) { return none }
+  (side, arrival) = (side_at(@dates.size), @dates[@dates.size - 1])
+  on_arrival = @reading(side, arrival)
+  left = on_arrival.allowed - on_arrival.used
+  if left < 0 { arrival.plus_days(left) } else { @leave_of(side).last_day_within(arrival, left) }
+}
+
 // Whether the game is waiting for the letter whose postmark is in `slot` to arrive.
 pub fn Game.is_in_mail(self, slot: Size) -> Bool { @outcome is none and slot + 1 >= @dates.size }
 

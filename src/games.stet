@@ -11,7 +11,7 @@ import ./ledger { Turn }
 import ./roles { Role }
 import ./state { State }
 
-pub data Seat { player: Player, clock: Reading }
+pub data Seat { player: Player, clock: Reading, on_leave_until: Date? }
 
 // Where a game stands. It has been waiting since `since` for the date in `next_slot`.
 pub data Summary {
@@ -23,6 +23,7 @@ pub data Summary {
   next_slot: Size,
   since: Date,
   today: Date,
+  deadline: Date?,  // while a player is thinking
   is_disputed: Bool,
   is_claimed: Bool,
   outcome: Outcome?,
@@ -40,11 +41,12 @@ pub fn summary(db: State, user: User, now: Moment, id: Str, game: Game) -> Summa
     id,
     tournament_id: game.tournament_id,
     tournament: db.tournament_of(game).terms.name,
-    white: seat(db, game, :white, today),
-    black: seat(db, game, :black, today),
+    white: seat(db, now, game, :white, today),
+    black: seat(db, now, game, :black, today),
     next_slot: game.dates.size,
     since: game.dates[game.dates.size - 1],
     today,
+    deadline: game.deadline(),
     is_disputed: game.outcome is none and game.has_dispute(),
     is_claimed: game.outcome is none and game.has_claim(),
     outcome: game.outcome,
@@ -55,8 +57,15 @@ pub fn summary(db: State, user: User, now: Moment, id: Str, game: Game) -> Summa
   }
 }
 
-fn seat(db: State, game: Game, side: Side, today: Date) -> Seat {
-  Seat { player: account.player(db, game.player_id(side)), clock: game.reading(side, today) }
+// `today` is by the game's calendar, and leave goes by its player's.
+fn seat(db: State, now: Moment, game: Game, side: Side, today: Date) -> Seat {
+  (player_id, leave) = (game.player_id(side), game.leave_of(side))
+  has_leave = game.outcome is none and not leave.periods.is_empty()
+  Seat {
+    player: account.player(db, player_id),
+    clock: game.reading(side, today),
+    on_leave_until: if has_leave { leave.until(db.today_for(player_id, now)) } else { none },
+  }
 }
 
 export query of_tournament(user: User, db: State, now: Now, id: Text) -> List<Summary> {

@@ -25,6 +25,30 @@ fn Period.days_within(self, after: Int, through: Int) -> Int {
   max(0, min(through, @last_day.day_number()) - max(after, @first_day.day_number() - 1))
 }
 
+// The latest day that's at most `count` days after `from`, when leave is left out.
+pub fn Leave.last_day_within(self, from: Date, count: Size) -> Date {
+  after = from.day_number()
+  var last = after + count
+  for period in @periods {
+    if period.first_day.day_number() <= last + 1 {
+      last += period.days_within(after, period.last_day.day_number())
+    }
+  }
+
+  from.plus_days(last - after) else panic("that's within the calendar")
+}
+
+// The last day of the leave that `today` is part of, with any that follows without a gap.
+pub fn Leave.until(self, today: Date) -> Date? {
+  var last: Date? = none
+  for period in @periods {
+    follows = last is some(day) and days_between(day, period.first_day) == 1
+    if follows or period.overlaps(today, today) { last = period.last_day }
+  }
+
+  last
+}
+
 // ## Booking
 
 pub fn Period.overlaps(self, first_day: Date, last_day: Date) -> Bool {

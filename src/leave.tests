@@ -36,3 +36,22 @@ test "the days outside leave agree with a calendar that's walked" (is_away: [Boo
     }
   }
 }
+
+test "the last day within a count is the latest that the count reaches" (is_away: [Bool; 24]) {
+  leave = on_days(is_away)
+  for from in 0..24 {
+    for count in 0..6 {
+      last = leave.last_day_within(day(from), count)
+      expect leave.days_outside(day(from), last) == count
+      expect leave.days_outside(day(from), last.plus_days(1) else never) == count + 1
+    }
+  }
+}
+
+test "leave lasts until the day before its first gap" (is_away: [Bool; 24]) {
+  for today in 0..24 {
+    days_left = is_away[today..].find(false) else (24 - today)
+    expect on_days(is_away).until(day(today))
+      == if days_left > 0 { day(today + days_left - 1) } else { none }
+  }
+}

@@ -2,9 +2,11 @@
 import test_tabs { BrowserTab, css }
 import server/scenarios { TestClient, wait }
 import ./club { Club, started_club }
-import ./leaves { book_leave, club_with_booking, club_with_claim, on, wait_until }
+import ./leaves { book_leave, club_with_booking, club_with_claim, cy_against_ann, on, wait_until }
 import ./ledger { column }
 import ./main { play }
+import ./profile { set_profile }
+import ./results
 
 with scenarios, test_tabs
 
@@ -78,5 +80,87 @@ test "the director confirms a grant first, and only the player sees its reason t
     }
 
     expect column(open_tournament(club, club.bo), ".leave", 4) == ["Special"]
+  })
+}
+
+test "the last day to post counts leave that begins by the day after it" {
+  (first_day, last_day, deadline) = each(
+    (on(3, 11), on(3, 20), "Apr 10"),
+    (on(4, 1), on(4, 10), "Apr 10"),
+    (on(4, 2), on(4, 11), "Mar 31"),
+  )
+  play(() => {
+    club = started_club()
+    wait_until(on(3, 5))
+    tab = club.open_game(club.ann)
+    expect tab.has_text(css(".story"), "The last day to post is Mar 31, 2027.")
+    book_leave(club, club.ann, first_day, last_day)
+    wait(5s)
+    expect tab.has_text(css(".story"), "The last day to post is {deadline}, 2027.")
+    expect tab.texts(css(".clock .badge")) == ["Running"]
+  })
+}
+
+test "the table, the game and both desks say who is on leave, and that clock isn't running" {
+  play(() => {
+    club = club_with_booking()
+    wait_until(on(3, 15))
+    (own, other) = ("You're on leave until Mar 20, 2027", "Ann is on leave until Mar 20, 2027")
+    page = open_tournament(club, club.dora)
+    expect page.texts(css(".entrant")) == ["1 Ann On leave until Mar 20, 2027", "1 Bo", "1 Cy"]
+    expect page.texts(css(".games .away")) == [other, other]
+    expect page.count(css(".meetings .resting")) == 1
+      and page.count(css(".meetings .thinking")) == 2
+    expect club.bo.open_tab("/").texts(css(".away")) == [other]
+    expect club.ann.open_tab("/").texts(css(".away")) == [own, own]
+
+    game = club.open_game(club.bo)
+    expect game.texts(css(".clock .badge")) == ["On leave until Mar 20, 2027"]
+    expect game.texts(css(".clock .time-left")) == ["21 days left", "30 days left"]
+    wait_until(on(3, 21))
+    game.reload()
+    expect game.texts(css(".clock .badge")) == ["Running"]
+  })
+}
+
+test "being on leave goes by the player's own calendar, and isn't shown in a finished game" {
+  play(() => {
+    club = club_with_booking()
+    club.log([4])
+    set_profile(club.ann, "Honolulu", zone: "Pacific/Honolulu")
+    wait_until(on(3, 11))
+    expect club.summary().today == on(3, 11) and club.summary().white.on_leave_until is none
+    wait(2h)
+    expect club.summary().white.on_leave_until == on(3, 20)
+    club.bo.send(Server.results.resign(club.game_id))
+    expect club.summary().white.on_leave_until is none
+  })
+}
+
+test "a game's dates show the leave that was taken off each move" {
+  play(() => {
+    club = cy_against_ann(club_with_booking())
+    wait_until(on(3, 13))
+    club.log([7])
+    tab = club.open_game(club.bo)
+    tab.click("Log arrival")
+    expect tab.is_visible("Arrival logged. Your clock will run once your leave is over.")
+
+    wait_until(on(3, 30))
+    club.log([22, 24, 25, 27])
+    tab.reload()
+    expect column(tab, ".ledger", 1) == ["2. Ann", "2. Cy", "1. Ann", "1. Cy"]
+    expect column(tab, ".ledger", 5) == ["0", "0", "7", "0"]
+    expect column(tab, ".ledger", 6) == ["2", "1", "3", "7"]
+    expect column(tab, ".ledger", 7) == ["5", "8", "3", "7"]
+    expect tab.texts(css(".ribbon figcaption > span")) == [
+      "Cy thinking: 8 days",
+      "Ann thinking: 5 days",
+      "In the mail, charged to nobody: 9 days",
+      "On leave, charged to nobody: 7 days",
+    ]
+
+    tab.click("Rules")
+    expect tab.is_visible("Taking leave") and tab.is_visible("Special leave")
   })
 }

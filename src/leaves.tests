@@ -63,7 +63,7 @@ test "booked leave outlasts a restart, and puts off a claim by as many days" {
     wait_until(on(3, 15))
     kill()
     start([])
-    expect club.days_used() == (9, 0)
+    expect club.days_used() == (9, 0) and club.summary().white.on_leave_until == on(3, 20)
 
     wait_until(on(4, 10))
     expect claim_win(club, club.bo) fails e and e.message.contains("30 of 30 days")
@@ -244,7 +244,7 @@ test "unused days come back, and days that have come stay" {
     ]
 
     wait_until(on(3, 16))
-    expect club.days_used() == (11, 0)
+    expect club.days_used() == (11, 0) and club.summary().deadline == on(4, 4)
     expect cancel_leave(club, club.ann, on(3, 11)) fails e and e.message.contains("already begun")
     expect end_leave(club, club.ann, on(3, 11)) fails e
       and e.message.contains("no days still to come")
@@ -418,6 +418,7 @@ test "terms that give no leave allow only a grant, which leaves a finished game 
     finished = club.cy.send(Server.games.one(second.game_id))
     grant_leave(club, on(3, 20), on(3, 24))
     expect club.cy.send(Server.games.one(second.game_id)) == finished
+    expect finished.turns[1].leave_days == 0
     expect second.days_used() == (0, 28) and club.days_used() == (30, 0)
   })
 }

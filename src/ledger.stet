@@ -18,7 +18,8 @@ pub data Entry {
   may_question: Bool,
 }
 
-// One move by one player. `total` is their thinking days so far. A count of days is none until what
+// One move by one player. `total` is their thinking days so far, which leave out
+// `leave_days`. A count of days is none until what
 // it counts has begun, and goes on growing until the next date is logged.
 pub data Turn {
   move: Int,
@@ -29,6 +30,7 @@ pub data Turn {
   arrival: Entry,
   postmark: Entry,
   thinking_days: Int?,
+  leave_days: Int?,
   total: Int?,
   mail_days: Int?,
 }
@@ -39,13 +41,31 @@ pub fn turns(db: State, user: User, id: Str, game: Game, today: Date) -> List<Tu
   // The notes are fetched by `map`, which the proof in src/privacy.stet can follow.
   postmarks = List.filled_by(game.dates.size / 2 + 1, i => Size(2 * i + 1))
   notes = postmarks.map(slot => access.noted_move(db, user, id, slot))
-  List.filled_by(notes.size, i => turn(game, viewer, 2 * i, notes[i], today))
+  totals = running_totals(game, today)
+  List.filled_by(notes.size, i => turn(game, viewer, 2 * i, notes[i], totals.get(i), today))
+}
+
+// For each turn that has begun, its player's thinking days so far.
+fn running_totals(game: Game, today: Date) -> List<Int> {
+  var totals = List<Int>()
+  for slot in 0..game.dates.size by 2 {
+    earlier = if totals.size < 2 { 0 } else { totals[totals.size - 2] }
+    totals.push(earlier + clock.days_charged(game.dates, game.leave_of(side_at(slot)), slot, today))
+  }
+
+  totals
 }
 
 // `viewer` is the side of whoever is looking, if they're playing.
-fn turn(game: Game, viewer: Side?, slot: Size, noted: MoveText?, today: Date) -> Turn {
+fn turn(game: Game, viewer: Side?, slot: Size, noted: MoveText?, total: Int?, today: Date) -> Turn {
   (move, side, dates) = (move_at(slot), side_at(slot), game.dates)
   is_posted = slot + 1 < dates.size
+  charged = if slot < dates.size {
+    some(clock.days_charged(dates, game.leave_of(side), slot, today))
+  } else {
+    none
+  }
+
   Turn {
     move,
     side,
@@ -54,16 +74,9 @@ fn turn(game: Game, viewer: Side?, slot: Size, noted: MoveText?, today: Date) ->
     may_note: is_posted and game.outcome is none and viewer == side,
     arrival: entry(game, viewer, slot, today),
     postmark: entry(game, viewer, slot + 1, today),
-    thinking_days: if slot < dates.size {
-      clock.days_charged(dates, game.leave_of(side), slot, today)
-    } else {
-      none
-    },
-    total: if slot < dates.size {
-      clock.days_used(dates, game.leave_of(side), side, move, today)
-    } else {
-      none
-    },
+    thinking_days: charged,
+    leave_days: charged.map(days => clock.days_after(dates, slot, today) - days),
+    total,
     mail_days: if is_posted { clock.days_after(dates, slot + 1, today) } else { none },
   }
 }

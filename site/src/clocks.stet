@@ -21,6 +21,9 @@ pub view ClockCard(game: Summary, side: Side, allowance: Int) {
       "{@clock.used} of {wording.days(@clock.allowed)} used for moves 1–{@period_end}. "
       if game.outcome is none { "Move {@period_end + 1} adds {allowance} more." }
     </small>
+    if summaries.seat(game, side).on_leave_until is some(last_day) {
+      <span class="badge away">{wording.on_leave(last_day)}</span>
+    }
   </div>
 }
 

@@ -1,5 +1,6 @@
 // The tournament table: a row for each player, with their games against each of the others.
 import icons { Icon }
+import time { Date }
 import extra/data_table { Column }
 import ../../share/sides { Side }
 import ../../src/games { Summary }
@@ -21,6 +22,9 @@ pub view Crosstable(standings: List<Standing>, games: List<Summary>) {
       match field {
         "name" => <span class="entrant">
           <span class="rank">"{row.rank}"</span> <b>{row.name}</b>
+          if on_leave_until(games, row.player_id) is some(last_day) {
+            <span class="badge away">{wording.on_leave(last_day)}</span>
+          }
         </span>
         "quarter_points" => <b class="points">{wording.points(row.quarter_points)}</b>
         "quarter_tiebreak" => <span class="muted">{wording.points(row.quarter_tiebreak)}</span>
@@ -33,8 +37,22 @@ pub view Crosstable(standings: List<Standing>, games: List<Summary>) {
     <span class="with-icon">
       <Icon name={icons.plane} class="posted"/>"Their letter is in the mail"
     </span>
+    if games.any(game => Side.all.any(side => summaries.is_on_leave(game, side))) {
+      <span class="with-icon"><Icon name={icons.tree_palm} class="resting"/>"On leave"</span>
+    }
     <span class="with-icon"><Icon name={icons.ellipsis}/>"Waiting for the opponent's letter"</span>
   </p>
+}
+
+fn on_leave_until(games: [Summary], player_id: Str) -> Date? {
+  for game in games {
+    for side in Side.all {
+      seat = summaries.seat(game, side)
+      if seat.player.id == player_id and seat.on_leave_until is some(last_day) { return last_day }
+    }
+  }
+
+  none
 }
 
 // An opponent's column has their id for its field.
@@ -88,6 +106,8 @@ view Mark(game: Summary, side: Side) {
     <Icon name={icons.ellipsis} class="waiting"/>
   } else if summaries.is_in_mail(game) {
     <Icon name={icons.plane} class="posted"/>
+  } else if summaries.is_on_leave(game, side) {
+    <Icon name={icons.tree_palm} class="resting"/>
   } else {
     <Icon name={icons.hourglass} class="thinking"/>
   }

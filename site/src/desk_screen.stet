@@ -6,7 +6,7 @@ import ../../src/games { Summary }
 import ../../src/tournaments { Listing }
 import ./clocks { Gauge, SideMark, urgency }
 import ./envelope { Envelope }
-import ./games_table { CaseBadges }
+import ./games_table { CaseBadges, LeaveBadges }
 import ./layout { Shell }
 import ./summaries
 import ./tournaments_screen { TournamentCards }
@@ -128,6 +128,7 @@ view GameList(heading: Str, name: HtmlName, games: List<Summary>) {
 // Whatever in a game needs a look, apart from its next date.
 view Notices(game: Summary) {
   <CaseBadges game={game}/>
+  <LeaveBadges game={game}/>
   if game.outcome is not none { return }
 
   opponent = game.my_side?.other() else return

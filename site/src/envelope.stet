@@ -2,7 +2,7 @@
 // they log it here. `on.note` is told of a move as it's typed.
 import locale
 import widgets/toasts
-import ../../share/sides { move_at }
+import ../../share/sides { move_at, side_at }
 import ../../src/dates
 import ../../src/games { Summary }
 import ./layout { Field }
@@ -81,8 +81,15 @@ view ArrivalForm(game: Summary) {
   <form
     class="log"
     on.submit={
+      is_on_leave = summaries.is_on_leave(game, side_at(game.next_slot))
       await Server.dates.log(game.id, game.next_slot, form, warnings: copy game.warnings)
-      toasts.show("Arrival logged. Your clock is running.")
+      toasts.show(
+        if is_on_leave {
+          "Arrival logged. Your clock will run once your leave is over."
+        } else {
+          "Arrival logged. Your clock is running."
+        }
+      )
     }
   >
     <Field label="It reached me on" name="date" type="date" value={game.today} required/>

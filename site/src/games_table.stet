@@ -1,7 +1,9 @@
 // A tournament's games, with whose letter each one is waiting for.
 import fields
 import icons { Icon }
+import locale
 import extra/data_table
+import ../../share/sides { Side }
 import ../../src/clock { Reading }
 import ../../src/games { Summary }
 import ./clocks { urgency }
@@ -52,17 +54,28 @@ view Status(game: Summary) {
       <b>{summaries.score(outcome)}</b>
     } else if summaries.is_in_mail(game) {
       <Icon name={icons.plane} class="posted"/>
+    } else if summaries.is_on_leave(game, summaries.writer(game)) {
+      <Icon name={icons.tree_palm} class="resting"/>
     } else {
       <Icon name={icons.hourglass} class="thinking"/>
     }
     <span class="status-text">{summaries.status(game)}</span>
     <CaseBadges game={game}/>
+    <LeaveBadges game={game}/>
   </span>
 }
 
 pub view CaseBadges(game: Summary) {
   if game.is_disputed { <span class="badge warning">"In dispute"</span> }
   if game.is_claimed { <span class="badge danger">"Claim on time"</span> }
+}
+
+pub view LeaveBadges(game: Summary) {
+  for side in Side.all {
+    last_day = summaries.seat(game, side).on_leave_until else continue
+    who = if game.my_side == side { "You're" } else { "{summaries.name(game, side)} is" }
+    <span class="badge away">"{who} on leave until {locale.date(last_day)}"</span>
+  }
 }
 
 view TimeLeft(clock: Reading) {

@@ -18,15 +18,17 @@ pub data TurnRow { index: Int }
 pub TurnRow is fields.Fields
 
 pub view LedgerTable(game: Summary, turns: List<Turn>) {
+  live has_leave = turns.any(turn => turn.leave_days is some(days) and days > 0)
   live columns = [
     data_table.column("turn", "Turn", has_data: false),
     data_table.column("noted", "Move", cell_class: "card-top", has_data: false),
     data_table.column("arrival", "Received", has_data: false),
     data_table.column("postmark", "Posted", has_data: false),
+    data_table.column("leave", "Days of leave", numeric: true, has_data: false),
     data_table.column("thinking", "Days thinking", numeric: true, has_data: false),
     data_table.column("total", "Total", numeric: true, cell_class: "wide-only", has_data: false),
     data_table.column("mail", "Days in the mail", numeric: true, has_data: false),
-  ]
+  ].filter(column => column.field != "leave" or @has_leave)
   live rows = List.filled_by(turns.size, index => TurnRow { index }).reversed()
   live table = data_table.table(@rows, row => "{row.index}", @columns)
 
@@ -41,6 +43,7 @@ pub view LedgerTable(game: Summary, turns: List<Turn>) {
         "noted" => <MoveCell game={game} turn={turn}/>
         "arrival" => <DateCell game={game} entry={turn.arrival}/>
         "postmark" => <DateCell game={game} entry={turn.postmark}/>
+        "leave" => <span class="muted">{count(turn.leave_days)}</span>
         "thinking" => <b>{count(turn.thinking_days)}</b>
         "total" => "{count(turn.total)}"
         else => <span class="muted">{count(turn.mail_days)}</span>

@@ -4,7 +4,7 @@ import ../../src/ledger { Turn }
 import ./summaries
 import ./wording
 
-type Owner = white | black | mail
+type Owner = white | black | mail | leave
 
 data Stretch { owner: Owner, days: Int, label: Text }
 
@@ -14,6 +14,12 @@ fn stretches(game: Summary, turns: [Turn]) -> List<Stretch> {
     subject = "{summaries.name(game, turn.side)}'s move {turn.move}"
     owner: Owner = if turn.side is :white { :white } else { :black }
     all.push(Stretch { owner, days: turn.thinking_days else 0, label: subject })
+    all.push(Stretch {
+      owner: :leave,
+      days: turn.leave_days else 0,
+      label: "Leave during {subject}",
+    })
+
     all.push(Stretch { owner: :mail, days: turn.mail_days else 0, label: "{subject} in the mail" })
   }
 
@@ -37,6 +43,7 @@ pub view Ribbon(game: Summary, turns: List<Turn>) {
     <figcaption class="row">
       for owner in Owner.all {
         days = @drawn.filter(stretch => stretch.owner == owner).sum(stretch => stretch.days)
+        if owner is :leave and days == 0 { continue }
         <span class="with-icon">
           <i class={owner.name}></i>"{caption(game, owner)}: {wording.days(days)}"
         </span>
@@ -50,5 +57,6 @@ fn caption(game: Summary, owner: Owner) -> Text {
     :white => "{summaries.name(game, :white)} thinking"
     :black => "{summaries.name(game, :black)} thinking"
     :mail => "In the mail, charged to nobody"
+    :leave => "On leave, charged to nobody"
   }
 }

@@ -38,15 +38,19 @@ pub fn is_upcoming(game: Summary) -> Bool { game.next_slot == 1 and game.today <
 pub fn days_waiting(game: Summary) -> Int { max(0, days_between(game.since, game.today)) }
 
 pub fn is_running(game: Summary, side: Side) -> Bool {
-  game.outcome is none and writer(game) == side and not is_in_mail(game) and not is_upcoming(game)
+  game.outcome is none
+    and writer(game) == side
+    and not is_in_mail(game)
+    and not is_upcoming(game)
+    and not is_on_leave(game, side)
+}
+
+pub fn is_on_leave(game: Summary, side: Side) -> Bool {
+  seat(game, side).on_leave_until is not none
 }
 
 // The last day on which the player who is thinking can post in time.
-pub fn deadline(game: Summary) -> Date {
-  clock = seat(game, writer(game)).clock
-  game.since.plus_days(days_waiting(game) + clock.allowed - clock.used)
-    else panic("that's within the calendar")
-}
+pub fn deadline(game: Summary) -> Date { game.deadline else panic("someone is thinking") }
 
 fn result(game: Summary, outcome: Outcome) -> Text {
   how = match outcome.ending {

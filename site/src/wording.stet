@@ -1,4 +1,6 @@
 // The phrases that several screens use.
+import locale
+import time { Date }
 import ../../src/tournament { Terms }
 import ../../src/tournaments { Listing }
 
@@ -11,6 +13,8 @@ pub fn days_ago(count: Int) -> Text {
     else => "{count} days ago"
   }
 }
+
+pub fn on_leave(until: Date) -> Text { "On leave until {locale.date(until)}" }
 
 pub fn terms(agreed: Terms) -> Text {
   format = if agreed.format is :double { "Double round robin" } else { "Round robin" }

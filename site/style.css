@@ -147,7 +147,7 @@ svg.waiting { color: var(--muted-foreground) }
 
 /* Leave */
 svg.resting { color: var(--airmail-green) }
-.badge.away { background: color-mix(in srgb, var(--airmail-green) 13%, transparent); color: var(--airmail-green) }
+.badge.away { background: color-mix(in srgb, var(--airmail-green) 13%, transparent); color: var(--airmail-green); white-space: normal }
 .clock .away { justify-self: start }
 #leave h2 { margin-block: 0 }
 .leave .reason { display: block; max-width: 26rem; white-space: pre-line; overflow-wrap: anywhere }
@@ -175,6 +175,8 @@ svg.resting { color: var(--airmail-green) }
 @media (max-width: 40rem) {
   .envelope { padding: 0.9rem }
   .log > button { flex-basis: 100%; margin-top: 0 }
+  .crosstable .entrant:has(.away) { display: inline-grid; grid-template-columns: auto 1fr; row-gap: 0.2rem }
+  .crosstable .away { grid-column: 2; width: 6.5rem; margin: 0; font-size: 0.8rem }
   .games .with-icon { flex-wrap: wrap }
   .games .status-text { flex: 1 1 9rem }
 }

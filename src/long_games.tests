@@ -68,7 +68,7 @@ fn close_game(seed: Int) -> List<Step> {
   steps
 }
 
-fn draw(edit rng: Rng, model: Model) -> Step {
+pub fn draw(edit rng: Rng, model: Model) -> Step {
   // Otherwise this case would soon be out of a step's reach, and stay open for good.
   if model.pleas.get(model.pleas.size - 5)?.stage == :open { return :dismiss(4) }
 
@@ -119,7 +119,7 @@ fn draw_close(edit rng: Rng, model: Model, is_stalling: Bool) -> Step {
   }
 }
 
-fn small(edit rng: Rng) -> Few { Few(min(rng.below(5), rng.below(3))) }
+pub fn small(edit rng: Rng) -> Few { Few(min(rng.below(5), rng.below(3))) }
 
 type Situation =
   | move_11
@@ -239,7 +239,7 @@ fn held_by_reading(model: Model, step: Step) -> Int? {
 }
 
 // What the case that a step would close is about, if it's open.
-fn subject(model: Model, step: Step) -> About? {
+pub fn subject(model: Model, step: Step) -> About? {
   :withdraw(_, back) | :uphold(back, _) | :dismiss(back) = step else return none
   plea = try model.pleas.get(model.plea_at(back))
   if plea.stage is :open { plea.about } else { none }

@@ -3,6 +3,9 @@
 
 pub const allowance = 3
 
+// A game here is over within its first calendar year.
+pub const leave_days = 12
+
 // Ann has White.
 pub type Player = ann | bo
 
@@ -25,6 +28,7 @@ pub type Few = Int where 0 <= it <= 4
 
 // A date is given by how many days ago it was for its player. A slot or a case is given by how far
 // it is from the last, except that a question counts from the slot that's still to be logged.
+// Leave has its first day that far from its player's today, and `more_days` after that.
 pub type Step =
   | pass(days: Few)
   | pass_hours(quarter_days: Few)
@@ -43,6 +47,11 @@ pub type Step =
   | decline_draw(Player)
   | accept_draw(Player)
   | resign(Player)
+  | book(Player, days_ahead: Few, more_days: Few)
+  | grant_past(Player, days_ago: Few, more_days: Few)
+  | grant_ahead(Player, days_ahead: Few, more_days: Few)
+  | cancel_leave(Player, back: Few, is_by_director: Bool)
+  | end_leave(Player, back: Few, is_by_director: Bool)
 
 // `skipped` is for a step that names something which isn't there.
 pub type Answer = taken | invalid | forbidden | skipped
@@ -58,7 +67,10 @@ pub fn Plea.slot(self) -> Int? {
   }
 }
 
-pub data End { winner: Player?, on: Int }
+pub data Holiday { of: Player, first: Int, last: Int, is_special: Bool }
+
+// A finished game goes by the leave as it was then.
+pub data End { winner: Player?, on: Int, holidays: List<Holiday> }
 
 // `hour` counts from midnight in UTC on day 0. `corrected` has a slot for each correction, and
 // `given_up` the late player and the move of each overstep that their rival has let pass.
@@ -74,6 +86,7 @@ pub data Model {
   read_on: Map<Int, Int> = Map(),
   pleas: List<Plea> = [],
   given_up: List<(Player, Int)> = [],
+  holidays: List<Holiday> = [],
   offered_by: Player? = none,
   end: End? = none,
 }
@@ -92,12 +105,41 @@ pub fn Model.move_of(self, player: Player) -> Int {
   max(1, slots.count(slot => slot % 2 == 0 and owner(slot) == player))
 }
 
-// Walks the calendar, and charges each day to whoever was holding the letter.
-pub fn Model.charged(self, player: Player, last_move: Int) -> Int {
+// Walks the calendar, and finds each day that began with this player holding the letter.
+pub fn Model.days_held(self, player: Player, last_move: Int) -> List<Int> {
   last_day = max(@today(), @days[@days.size - 1])
-  List
-    .filled_by(last_day, date => @days.count(logged => logged <= date))
-    .count(logged => logged % 4 == (if player is :ann { 1 } else { 3 }) and logged < 4 * last_move)
+  List.filled_by(last_day, date => date + 1).filter(date => {
+    logged = @days.count(it => it < date)
+    logged % 4 == (if player is :ann { 1 } else { 3 }) and logged < 4 * last_move
+  })
+}
+
+pub fn Model.charged(self, player: Player, last_move: Int) -> Int {
+  @days_held(player, last_move).count(date => not @is_away(player, date))
+}
+
+pub fn Model.is_away(self, player: Player, date: Int) -> Bool {
+  (@end?.holidays else @holidays).any(it => it.of == player and it.first <= date <= it.last)
+}
+
+pub fn Model.away_until(self, player: Player) -> Int? {
+  var date = @today_for(player)
+  if @end is not none or not @is_away(player, date) { return none }
+  while @is_away(player, date + 1) { date += 1 }
+  date
+}
+
+// The latest postmark that would be in time, if someone is thinking and there is such a day.
+pub fn Model.last_day_to_post(self) -> Int? {
+  if @end is not none or @days.size % 2 == 0 { return none }
+  player = owner(@days.size)
+  var date = @days[@days.size - 1], latest: Int? = none
+  while not Model { ..self, days: @days + [date] }.is_late(player, @move_of(player)) {
+    latest = date
+    date += 1
+  }
+
+  latest
 }
 
 pub fn allowed(move: Int) -> Int { allowance * move.ceil_div(10) }
@@ -151,7 +193,9 @@ pub fn Model.may_question(self, player: Player, slot: Int) -> Bool {
   }
 
   asked_on = @pleas.filter(plea => plea.about == :missing(slot)).map(plea => plea.on)
-  slot % 2 == 0 and @today() - (asked_on.max() else @days[slot - 1]) >= 14
+  since = asked_on.max() else @days[slot - 1]
+  waited = List.filled_by(max(0, @today() - since), i => since + i + 1)
+  slot % 2 == 0 and waited.count(date => not @is_away(owner(slot), date)) >= 14
 }
 
 fn Model.is_unlocked(self, slot: Int) -> Bool {
@@ -189,6 +233,8 @@ pub fn Model.try_step(edit self, step: Step) -> Answer {
     }
     :answer(_, back) | :withdraw(_, back) | :uphold(back, _) | :dismiss(back) =>
       @advance(@plea_at(back), step)
+    :book(_, _, _) | :grant_past(_, _, _) | :grant_ahead(_, _, _) => @take_leave(@asked_for(step))
+    :cancel_leave(_, _, _) | :end_leave(_, _, _) => @give_back(step)
     else => if @end is none and @play(step) { :taken } else { :invalid }
   }
 }
@@ -241,9 +287,9 @@ fn Model.play(edit self, step: Step) -> Bool {
     :decline_draw(by) => if @offered_by == by.rival() { @offered_by = none }
     :accept_draw(by) => {
       if @offered_by != by.rival() { return false }
-      @end = End { winner: none, on: @today() }
+      @end = End { winner: none, on: @today(), holidays: @holidays }
     }
-    :resign(by) => @end = End { winner: by.rival(), on: @today() }
+    :resign(by) => @end = End { winner: by.rival(), on: @today(), holidays: @holidays }
     else => never
   }
 
@@ -290,7 +336,7 @@ fn Model.grant(edit self, plea: Plea, days_ago: Int) -> Bool {
     :date(slot) | :missing(slot) => @set_date(slot, @date_at(slot, days_ago))
     :time(move) => {
       is_won = @is_late(plea.by.rival(), move) and @disputes().is_empty()
-      if is_won { @end = End { winner: plea.by, on: @today() } }
+      if is_won { @end = End { winner: plea.by, on: @today(), holidays: @holidays } }
       is_won
     }
   }
@@ -300,3 +346,61 @@ fn Model.close(edit self, number: Int, stage: Stage) {
   @pleas[number].stage = stage
   if @pleas[number].slot() is some(slot) and slot < @days.size { @settled.push(slot) }
 }
+
+// ## Leave
+// Both players have a game against Cy too, so they can take leave once this one is over.
+
+pub fn Model.leave_left(self, player: Player) -> Int {
+  own = @holidays.filter(it => it.of == player and not it.is_special)
+  leave_days - own.sum(it => it.last - it.first + 1)
+}
+
+pub fn Model.asked_for(self, step: Step) -> Holiday {
+  (of, from_today, more_days) = match step {
+    :book(of, ahead, more) | :grant_ahead(of, ahead, more) => (of, Int(ahead), more)
+    :grant_past(of, ago, more) => (of, -ago, more)
+    else => never
+  }
+
+  first = @today_for(of) + from_today
+  Holiday { of, first, last: first + more_days, is_special: step is not :book(_, _, _) }
+}
+
+// The leave that's this far from the last that a player asked for.
+pub fn Model.holiday_at(self, player: Player, back: Int) -> Holiday? {
+  @holidays.filter(it => it.of == player).reversed().get(back)
+}
+
+fn Model.take_leave(edit self, wanted: Holiday) -> Answer {
+  next = Model { ..self, holidays: @holidays + [wanted] }
+  is_apart =
+    @holidays.all(it => it.of != wanted.of or it.last < wanted.first or wanted.last < it.first)
+  may_book = wanted.first > @today_for(wanted.of)
+    and next.leave_left(wanted.of) >= 0
+    and next.clocks() == @clocks()
+  if wanted.first < 0 or not is_apart or not (wanted.is_special or may_book) { return :invalid }
+  @holidays = next.holidays
+  :taken
+}
+
+fn Model.give_back(edit self, step: Step) -> Answer {
+  :cancel_leave(of, back, is_by_director) | :end_leave(of, back, is_by_director) = step else never
+  (holiday, today) = (@holiday_at(of, back) else return :skipped, @today_for(of))
+  if is_by_director and not holiday.is_special { return :forbidden }
+
+  var next = copy self
+  place = @holidays.find(holiday) else never
+  if step is :cancel_leave(_, _, _) {
+    if holiday.first <= today { return :invalid }
+    _ = next.holidays.remove(place)
+  } else {
+    if not holiday.first <= today < holiday.last { return :invalid }
+    next.holidays[place].last = today
+  }
+
+  if next.clocks() != @clocks() { return :invalid }
+  @holidays = next.holidays
+  :taken
+}
+
+pub fn Model.clocks(self) -> List<Int> { Player.all.map(it => @charged(it, @move_of(it))) }

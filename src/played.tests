@@ -8,15 +8,22 @@ import ./cases { CaseFile }
 import ./clock { Reading, day }
 import ./club { Club, started_club }
 import ./dates
+import ./entries { own_id }
 import ./games { Detail }
+import ./leave { Period }
+import ./leaves
 import ./main { play }
-import ./model { Answer, Model, Player, Stage, Step, allowance, allowed, owner }
+import ./model {
+  Answer, Holiday, Model, Player, Stage, Step, allowance, allowed, leave_days, owner,
+}
 import ./moves
 import ./profile { set_profile }
 import ./questions
 import ./results
 import ./state { MoveText }
 import ./time_claims
+import ./tournament { Terms }
+import ./tournaments { spring_open }
 
 with scenarios
 
@@ -29,7 +36,7 @@ test "the server takes just the steps that the rules allow" (steps: [Step; 60]) 
 
 pub fn play_both(steps: [Step]) {
   play(() => {
-    club = started_club(allowance)
+    club = started_club(allowance, terms: Terms { ..spring_open, leave_days })
     var model = Model {}
     for step in steps {
       was = copy model
@@ -39,6 +46,7 @@ pub fn play_both(steps: [Step]) {
       expect answer_to(club, was, step) == answer
       for player in Player.all { check_screen(club, model, player) }
       check_cases(screen(club, club.dora).cases, model)
+      if model.holidays != was.holidays { check_leave(club, model) }
     }
   })
 }
@@ -101,6 +109,34 @@ fn send(club: Club, was: Model, step: Step) fails calls.CallError {
     :decline_draw(by) => client(club, by).send(Server.results.drop_offer(id, side(by.rival())))
     :accept_draw(by) => client(club, by).send(Server.results.accept_draw(id))
     :resign(by) => client(club, by).send(Server.results.resign(id))
+    else => send_leave(club, was, step)
+  }
+}
+
+fn send_leave(club: Club, was: Model, step: Step) fails calls.CallError {
+  id = club.tournament_id
+  if step is :cancel_leave(of, back, is_by_director) | :end_leave(of, back, is_by_director) {
+    (player_id, seen) =
+      (own_id(client(club, of)), Seen.of(period(was.holiday_at(of, back) else never)))
+    sender = if is_by_director { club.dora } else { client(club, of) }
+    if step is :end_leave(_, _, _) { return sender.send(Server.leaves.end(id, player_id, seen)) }
+    return sender.send(Server.leaves.cancel(id, player_id, seen))
+  }
+
+  wanted = was.asked_for(step)
+  (player, first_day, last_day) = (client(club, wanted.of), day(wanted.first), day(wanted.last))
+  if wanted.is_special {
+    club.dora.send(Server.leaves.grant(id, own_id(player), first_day, last_day, "Flu."))
+  } else {
+    player.send(Server.leaves.book(id, first_day, last_day))
+  }
+}
+
+fn period(holiday: Holiday) -> Period {
+  Period {
+    first_day: day(holiday.first),
+    last_day: day(holiday.last),
+    is_special: holiday.is_special,
   }
 }
 
@@ -137,6 +173,15 @@ fn check_screen(club: Club, model: Model, player: Player) {
   claimed_move = model.oversteps(player.rival()).max() else model.move_of(player.rival())
   expect shown.clock_to_claim == reading(model, player.rival(), claimed_move)
 
+  expect [summary.white.on_leave_until, summary.black.on_leave_until]
+    == Player.all.map(it => model.away_until(it).map(day))
+  in_time = if summary.deadline is some(date) and date >= summary.since { some(date) } else { none }
+  expect in_time == model.last_day_to_post().map(day)
+  (own_turns, move) = (shown.turns.filter(it => it.side == side(player)), model.move_of(player))
+  expect (own_turns.filter_map(it => it.total).last() else 0) == model.charged(player, move)
+  expect own_turns.sum(it => it.leave_days else 0)
+    == model.days_held(player, move).count(date => model.is_away(player, date))
+
   entries = shown.turns.flat_map(turn => [copy turn.arrival, copy turn.postmark])
   expect entries.filter_map(entry => entry.date) == model.days.map(day)
   for slot, entry in entries {
@@ -144,6 +189,16 @@ fn check_screen(club: Club, model: Model, player: Player) {
     expect entry.is_settled == model.settled.has(slot)
     expect entry.may_correct == (owner(slot) == player and model.may_correct(slot))
     expect entry.may_question == model.may_question(player, slot)
+  }
+}
+
+fn check_leave(club: Club, model: Model) {
+  for player in Player.all {
+    viewer = client(club, player)
+    (roster, id) = (viewer.send(Server.leaves.of_tournament(club.tournament_id)), own_id(viewer))
+    expect roster.balances[0].days_left == model.leave_left(player)
+    expect roster.absences.filter(it => it.player.id == id).map(it => it.period)
+      == model.holidays.filter(it => it.of == player).sorted_by(it => it.first).map(period)
   }
 }
 

@@ -322,6 +322,28 @@ fn GameEdit.plays_on_past(self, late: Side, move: Int, today: Date) -> Bool {
     and @can_lose_on_time(late, move, today)
 }
 
+// ## Leave
+
+pub fn GameEdit.has_only_own_leave(self) -> Bool {
+  @is_director
+    or ((@keeps_leave(:white) or @is_by(:white)) and (@keeps_leave(:black) or @is_by(:black)))
+}
+
+// `saved` is the leave that this side's player has in the tournament.
+pub fn GameEdit.copies_leave(self, side: Side, saved: Leave) -> Bool {
+  @keeps_leave(side) or leave_of(@now, side) == saved
+}
+
+// A late player could otherwise book the days that they've overstepped by.
+pub fn GameEdit.keeps_charged_days(self, side: Side, today: Date) -> Bool {
+  if @keeps_leave(side) { return true }
+  move = clock.current_move(@was.dates, side)
+  (charged, now_charged) = (days_used(@was, side, move, today), days_used(@now, side, move, today))
+  now_charged == charged or (@is_director and now_charged < charged)
+}
+
+fn GameEdit.keeps_leave(self, side: Side) -> Bool { leave_of(@now, side) == leave_of(@was, side) }
+
 // ## Results
 
 pub fn GameEdit.has_only_own_offer(self) -> Bool {
@@ -381,9 +403,10 @@ fn GameEdit.is_by_a_player(self) -> Bool { @is_by(:white) or @is_by(:black) }
 
 // Whatever the rules let an opponent do, it doesn't change a player's time by a day.
 pub proof fn opponent_cant_move_clock(change: GameEdit, side: Side, move: Int, today: Date) {
-  require change.has_only_own_dates() and change.records_each_change()
+  require change.has_only_own_dates()
+    and change.records_each_change()
+    and change.has_only_own_leave()
   require not change.is_director and not change.is_by(side)
-  require leave_of(change.now, side) == leave_of(change.was, side)
   claim days_used(change.now, side, move, today) == days_used(change.was, side, move, today)
 
   clock.only_own_dates_count(

@@ -336,7 +336,10 @@ fn Model.grant(edit self, plea: Plea, days_ago: Int) -> Bool {
     :date(slot) | :missing(slot) => @set_date(slot, @date_at(slot, days_ago))
     :time(move) => {
       is_won = @is_late(plea.by.rival(), move) and @disputes().is_empty()
-      if is_won { @end = End { winner: plea.by, on: @today(), holidays: @holidays } }
+      if is_won {
+        @end = End { winner: plea.by, on: @today(), holidays: @holidays }
+      }
+
       is_won
     }
   }

@@ -11,6 +11,7 @@ import ./case { Remark }
 import ./game { Game }
 import ./game_rules { GameEdit }
 import ./leave { Leave }
+import ./leave_rules { LeaveEdit }
 import ./roles { Role }
 import ./tournament { Tournament }
 import ./tournament_rules { TournamentEdit }
@@ -158,8 +159,7 @@ pub State is saved_state.Stored {
   // This runs after every change, and if a rule is broken, nothing is saved. It's also proved that
   // no mutation can break a rule that's followed by `proved require`.
   fn rules(before: State, after: State, edit tx: saved_state.Tx) {
-    State { names, addresses, zones, tournaments: _, games, moves, leave: _, leave_reasons: _ } =
-      after
+    State { names, addresses, zones, tournaments: _, games, moves, leave, leave_reasons } = after
 
     own_name = names.all_changes(before.names, (id, _, _) => id == tx.user_id)
     tx.guard_rule(
@@ -383,11 +383,72 @@ pub State is saved_state.Stored {
 
     kept_notes = tx.keeps_rule("only a letter's sender notes its move", notes)
     proved require kept_notes
+
+    own_leave = game_edits(before, after, tx, it => it.has_only_own_leave())
+    kept_own_leave = tx.keeps_rule("a player changes only their own leave", own_leave)
+    proved require kept_own_leave
+
+    added = leave_edits(before, after, tx, (id, it) => it.adds_fairly(before.today_for(id, tx.now)))
+    kept_added =
+      tx.keeps_rule("leave is booked ahead by its player, or granted by their director", added)
+    proved require kept_added
+
+    given_back = leave_edits(before, after, tx, (id, it) => {
+      it.gives_back_only_days_to_come(before.today_for(id, tx.now))
+    })
+
+    kept_given_back =
+      tx.keeps_rule("only days of leave that are still to come are given back", given_back)
+    proved require kept_given_back
+
+    years = leave_edits(before, after, tx, (_, it) => it.keeps_to_the_terms())
+    kept_years = tx.keeps_rule("nobody books more leave in a year than the terms give", years)
+    proved require kept_years
+
+    clocks = game_edits(before, after, tx, it => {
+      today = before.today_in(it.was, tx.now)
+      it.keeps_charged_days(:white, today) and it.keeps_charged_days(:black, today)
+    })
+
+    kept_clocks = tx.keeps_rule("leave only changes a clock when the director grants it", clocks)
+    proved require kept_clocks
+
+    covered =
+      leave.all_changes(before.leave, ((id, player_id), _, _) => after.covers_games(id, player_id))
+    kept_covered = tx.keeps_rule("a player's leave covers all their games in play", covered)
+    proved require kept_covered
+
+    copied = game_edits(before, after, tx, it => {
+      it.copies_leave(:white, after.leave_of(it.was.tournament_id, it.was.white_id))
+        and it.copies_leave(:black, after.leave_of(it.was.tournament_id, it.was.black_id))
+    })
+
+    kept_copied = tx.keeps_rule("a game has only the leave that its players have", copied)
+    proved require kept_copied
+
+    reasons = leave_reasons.all_changes(before.leave_reasons, ((id, player_id, _), _, now) => {
+      now is not some(row) or (row.owner == player_id and is_directing(before, tx, id))
+    })
+
+    kept_reasons = tx.keeps_rule("the director gives the reason for a player's leave", reasons)
+    proved require kept_reasons
   }
 }
 
 fn is_own<T>(written: Private<T>?, tx: saved_state.Tx) -> Bool {
   written is not some(row) or row.owner == tx.user_id
+}
+
+fn is_directing(db: State, tx: saved_state.Tx, tournament_id: Str) -> Bool {
+  db.tournaments.get(tournament_id)?.director_id == tx.user_id and tx.role >= Role.director.rank()
+}
+
+// Whether each game that a player has in play in this tournament has their leave as it's saved.
+fn State.covers_games(self, tournament_id: Str, player_id: Str) -> Bool {
+  saved = @leave_of(tournament_id, player_id)
+  @games.all_with_key(it => it.playing, (tournament_id, player_id)).values().all(game => {
+    if game.white_id == player_id { game.white_leave == saved } else { game.black_leave == saved }
+  })
 }
 
 // Whether `rule` allows all that this change does to tournaments.
@@ -421,13 +482,30 @@ fn new_games(before: State, after: State, rule: fn(Game) -> Bool) -> Bool {
 fn game_edits(before: State, after: State, tx: saved_state.Tx, rule: fn(GameEdit) -> Bool) -> Bool {
   after.games.all_changes(before.games, (id, old_game, new_game) => {
     (some(was), some(now)) = (old_game, new_game) else return true
-    director_id = before.tournaments.get(was.tournament_id)?.director_id
     rule(GameEdit {
       was,
       now,
       user_id: tx.user_id,
-      is_director: director_id == tx.user_id and tx.role >= Role.director.rank(),
+      is_director: is_directing(before, tx, was.tournament_id),
       has_sealed_move: was.dates.size % 2 == 0 and before.moves.has((id, was.dates.size - 1)),
+    })
+  })
+}
+
+// Whether `rule` allows all that this change does to leave. It's given the player's id too.
+fn leave_edits(
+  before: State,
+  after: State,
+  tx: saved_state.Tx,
+  rule: fn(Str, LeaveEdit) -> Bool,
+) -> Bool {
+  after.leave.all_changes(before.leave, ((id, player_id), was, now) => {
+    rule(player_id, LeaveEdit {
+      was: was else Leave {},
+      now: now else Leave {},
+      tournament: before.tournaments.get(id),
+      is_by_player: player_id == tx.user_id,
+      is_by_director: is_directing(before, tx, id),
     })
   })
 }

@@ -3,6 +3,7 @@
 import ./case { Case, Question, Words }
 import ./clock { day }
 import ./game { Correction, Opening, Outcome, Overstep }
+import ./leave { booked }
 import ./pairings
 import ./tournament { Format, Terms }
 import ./tournaments { spring_open }
@@ -181,6 +182,8 @@ test "a game begins on its tournament's first day, with nothing on its record" {
     Game { ..starting_today(), dates: [day(41)] },
     Game { ..starting_today(), dates: [day(40), day(40)] },
     Game { ..starting_today(), draw_offer: :white },
+    Game { ..starting_today(), white_leave: booked([(41, 42)]) },
+    Game { ..starting_today(), black_leave: booked([(41, 42)]) },
     Game { ..starting_today(), openings: [Opening { slot: 2, day: day(40) }] },
     Game { ..starting_today(), given_up: [Overstep { late: :white, move: 10 }] },
     Game {

@@ -75,6 +75,8 @@ pub fn TournamentEdit.may_pair(self, game: Game) -> Bool {
     and game.openings.is_empty()
     and game.cases.is_empty()
     and game.given_up.is_empty()
+    and game.white_leave.periods.is_empty()
+    and game.black_leave.periods.is_empty()
     and game.draw_offer is none
     and game.outcome is none
 }

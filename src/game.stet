@@ -66,12 +66,19 @@ pub fn Game.leave_of(self, side: Side) -> read Leave {
   if side is :white { @white_leave } else { @black_leave }
 }
 
-pub fn Game.with_leave(self, side: Side, leave: Leave) -> Game {
-  if side is :white {
-    Game { ..self, white_leave: leave }
-  } else {
-    Game { ..self, black_leave: leave }
+pub fn Game.with_leave(self, player_id: Str, leave: Leave) -> Game {
+  Game {
+    ..self,
+    white_leave: if player_id == @white_id { leave } else { @white_leave },
+    black_leave: if player_id == @black_id { leave } else { @black_leave },
   }
+}
+
+// Whether this is one of a player's games in a tournament, and is in play.
+pub spec fn Game.is_played_by(self, tournament_id: Str, player_id: Str) -> Bool {
+  @outcome is none
+    and @tournament_id == tournament_id
+    and (@white_id == player_id or @black_id == player_id)
 }
 
 pub fn Game.reading(self, side: Side, today: Date) -> Reading {

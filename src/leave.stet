@@ -1,5 +1,5 @@
 // A player's leave in one tournament, as it's saved, and what can be read from it.
-import time { Date, days_between }
+import time { Date, DayNumber, days_between }
 
 // Both days are included. Special leave is granted by the director, and the rest is booked.
 pub data Period { first_day: Date, last_day: Date, is_special: Bool = false }
@@ -21,7 +21,7 @@ pub fn Leave.days_outside(self, from: Date, to: Date) -> Int {
   through - after - @periods.sum(period => period.days_within(after, through))
 }
 
-fn Period.days_within(self, after: Int, through: Int) -> Int {
+fn Period.days_within(self, after: DayNumber, through: DayNumber) -> Int {
   max(0, min(through, @last_day.day_number()) - max(after, @first_day.day_number() - 1))
 }
 
@@ -64,6 +64,11 @@ pub fn Leave.booked_in(self, year: Int) -> Int { @periods.sum(period => period.b
 
 // `period` mustn't overlap any that's there.
 pub fn Leave.adding(self, period: Period) -> Leave {
+  claim every it: Period { result.periods.has(it) == (it == period or @periods.has(it)) }
+  claim every year: Int {
+    result.booked_in(year) == @booked_in(year) + period.booked_in(year)
+  }
+
   var periods = @periods
   place =
     periods.find_where(it => days_between(period.last_day, it.first_day) > 0) else periods.size
@@ -72,6 +77,23 @@ pub fn Leave.adding(self, period: Period) -> Leave {
 }
 
 // ## Giving days back
+
+pub fn Leave.ending(self, place: Size, last_day: Date) -> Leave {
+  require place < @periods.size and days_between(last_day, @periods[place].last_day) >= 0
+  claim result.periods == @periods.with_item_at(place, Period { ..@periods[place], last_day })
+  claim every year: Int { result.booked_in(year) <= @booked_in(year) }
+
+  var periods = @periods
+  periods[place] = Period { ..periods[place], last_day }
+  prove every year: Int {
+    periods[place].booked_in(year) <= @periods[place].booked_in(year)
+  } by {
+    shorter_books_less(periods[place], @periods[place], year)
+  }
+
+  Leave { periods }
+}
+
 // Each of these returns why not, or none if they may. `today` is the date where the player lives.
 
 pub fn Period.cancel_refusal(self, today: Date) -> Text? {
@@ -81,4 +103,56 @@ pub fn Period.cancel_refusal(self, today: Date) -> Text? {
 pub fn Period.end_refusal(self, today: Date) -> Text? {
   if days_between(today, @first_day) >= 1 { return "That leave hasn't begun. It can be canceled." }
   if days_between(today, @last_day) < 1 { "That leave has no days still to come." } else { none }
+}
+
+// ## What's proved
+
+proof fn shorter_books_less(short: Period, long: Period, year: Int) {
+  require short.first_day == long.first_day and short.is_special == long.is_special
+  require days_between(short.last_day, long.last_day) >= 0
+  claim short.booked_in(year) <= long.booked_in(year)
+
+  (few, many) = (short.first_day.through(short.last_day), long.first_day.through(long.last_day))
+  prove few == many[..few.size]
+  count_join(many[..few.size], many[few.size..], day => day.year == year)
+}
+
+// Whether the day with this number is in one of the periods.
+spec fn is_among(periods: [Period], day: Int) -> Bool {
+  any period in periods {
+    period.first_day.day_number() <= day <= period.last_day.day_number()
+  }
+}
+
+// The ticket's rule, day by day: no day of leave is counted, and every other day is, once.
+pub proof fn only_leave_is_free(leave: Leave, from: Date, to: Date) {
+  claim leave.days_outside(from, to)
+    == range_list(from.day_number() + 1, to.day_number() + 1)
+      .count(day => not is_among(leave.periods, day))
+
+  if to.day_number() > from.day_number() {
+    counts_days(leave.periods, from.day_number(), to.day_number())
+  }
+}
+
+proof fn counts_days(periods: [Period], after: DayNumber, through: DayNumber) {
+  require follow_in_order(periods) and after <= through
+  decreases through - after
+  claim through - after - periods.sum(period => period.days_within(after, through))
+    == range_list(after + 1, through + 1).count(day => not is_among(periods, day))
+
+  if after < through {
+    counts_days(periods, after, through - 1)
+    counts_last_day(periods, after, through)
+  }
+}
+
+proof fn counts_last_day(periods: [Period], after: DayNumber, through: DayNumber) {
+  require follow_in_order(periods) and after < through
+  claim periods.sum(period => period.days_within(after, through))
+    == periods.sum(period => period.days_within(after, through - 1))
+      + Int(is_among(periods, through))
+  claim if is_among(periods, through) { through <= periods[periods.size - 1].last_day.day_number() }
+
+  if periods.size > 0 { counts_last_day(periods[..periods.size - 1], after, through) }
 }

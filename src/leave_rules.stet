@@ -53,9 +53,10 @@ fn LeaveEdit.may_give_back(self, period: Period, today: Date) -> Bool {
 // change, so no year is ever over.
 pub fn LeaveEdit.keeps_to_the_terms(self) -> Bool {
   allowed = @tournament?.terms.leave_days else 0
-  @now.periods.all(period => {
+  every i in 0..@now.periods.size {
+    period = @now.periods[i]
     @was.periods.has(period) or every year in period.first_day.year..=period.last_day.year {
       @now.booked_in(year) <= max(allowed, @was.booked_in(year))
     }
-  })
+  }
 }

@@ -7,6 +7,7 @@ import ./access
 import ./account { Player }
 import ./case { Remark }
 import ./dates { spelled }
+import ./game { Game }
 import ./leave { Leave, Period }
 import ./news
 import ./state { State }
@@ -153,12 +154,11 @@ export mutation end(
   seen: Seen<Period>,
 ) {
   place = access.period_to_change(db, user, id, player_id, seen)
-  var periods = db.leave_of(id, player_id).periods
-  (period, today) = (copy periods[place], db.today_for(player_id, tx.now))
+  (leave, today) = (db.leave_of(id, player_id), db.today_for(player_id, tx.now))
+  period = leave.periods[place]
   if period.end_refusal(today) is some(reason) { fail calls.invalid(reason) }
 
-  periods[place] = Period { ..period, last_day: today }
-  save(edit db, tx.now, id, player_id, Leave { periods })
+  save(edit db, tx.now, id, player_id, leave.ending(place, today))
   deed = "has ended {title(db, user, player_id, period)} early, on {spelled(today)}"
   news.tell_of_leave(db, edit tx, id, player_id, deed)
 }
@@ -187,6 +187,10 @@ fn check_days(saved: Tournament, leave: Leave, first_day: Date, last_day: Date, 
 }
 
 fn check_years(saved: Tournament, leave: Leave, period: Period) {
+  claim succeeds == every year in period.first_day.year..=period.last_day.year {
+    leave.booked_in(year) + period.booked_in(year) <= saved.terms.leave_days
+  }
+
   for year in period.first_day.year..=period.last_day.year {
     (wanted, left) = (period.booked_in(year), days_left(saved, leave, year))
     if wanted > left {
@@ -197,8 +201,7 @@ fn check_years(saved: Tournament, leave: Leave, period: Period) {
   }
 }
 
-// Saves a player's leave, and copies it to their games that are in play. Only a grant may change a
-// clock as it stands, and only by taking days off.
+// Saves a player's leave, and copies it to their games that are in play.
 fn save(
   edit db: State,
   now: Moment,
@@ -207,21 +210,59 @@ fn save(
   leave: Leave,
   is_grant: Bool = false,
 ) {
-  for game_id in db.games_in_play(id, player_id) {
-    was = db.games.get(game_id) else panic("it has just been found")
-    side = was.side_of(player_id) else panic("it's one of their games")
-    (game, today) = (was.with_leave(side, leave), db.today_in(was, now))
-    days_off = was.reading(side, today).used - game.reading(side, today).used
-    if days_off < 0 or (days_off > 0 and not is_grant) {
+  check_clocks(db, now, id, player_id, leave, is_grant)
+  copy_to_games(edit db, id, player_id, leave)
+  db.leave.put((id, player_id), leave)
+}
+
+fn copy_to_games(edit db: State, id: Str, player_id: Str, leave: Leave) {
+  spec was = old db.games
+  claim every key: Text {
+    db.games.row(key) == match was.row(key) {
+      some(game) if game.is_played_by(id, player_id) => some(game.with_leave(player_id, leave))
+      other => other
+    }
+  }
+
+  keys = db.games_in_play(id, player_id)
+  for done, key in keys {
+    invariant every other: Text {
+      db.games.row(other) == match was.row(other) {
+        some(game) if keys[..done].has(other) => some(game.with_leave(player_id, leave))
+        kept => kept
+      }
+    }
+
+    game = db.games.get(key) else panic("it has just been found")
+    db.games.put(key, game.with_leave(player_id, leave))
+  }
+}
+
+// Only a grant may change a clock as it stands, and only by taking days off.
+fn check_clocks(db: State, now: Moment, id: Str, player_id: Str, leave: Leave, is_grant: Bool) {
+  claim if succeeds {
+    every key: Text {
+      if db.games.row(key) is some(game) and game.is_played_by(id, player_id) {
+        keeps_clock(game, player_id, leave, db.today_in(game, now), is_grant)
+      }
+    }
+  }
+
+  for key in db.games_in_play(id, player_id) {
+    game = db.games.get(key) else panic("it has just been found")
+    if not keeps_clock(game, player_id, leave, db.today_in(game, now), is_grant) {
       fail calls.invalid(
         "That would change the days already on a clock, as can happen after a change of time zone."
       )
     }
-
-    db.games.put(game_id, game)
   }
+}
 
-  db.leave.put((id, player_id), leave)
+fn keeps_clock(game: Game, player_id: Str, leave: Leave, today: Date, is_grant: Bool) -> Bool {
+  side = game.side_of(player_id) else return true
+  (used, now_used) =
+    (game.reading(side, today).used, game.with_leave(player_id, leave).reading(side, today).used)
+  now_used == used or (is_grant and now_used < used)
 }
 
 // As in "their leave from Mar 11, 2027 to Mar 20, 2027".

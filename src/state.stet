@@ -124,6 +124,10 @@ pub fn State.is_playing(self, user_id: Str) -> Bool {
 
 // The ids of a player's games in one tournament that are in play.
 pub fn State.games_in_play(self, tournament_id: Str, player_id: Str) -> List<Text> {
+  claim every id: Text {
+    result.has(id) == (@games.row(id) is some(game) and game.is_played_by(tournament_id, player_id))
+  }
+
   @games.all_with_key(it => it.playing, (tournament_id, player_id)).keys()
 }
 
@@ -445,6 +449,13 @@ fn is_directing(db: State, tx: saved_state.Tx, tournament_id: Str) -> Bool {
 
 // Whether each game that a player has in play in this tournament has their leave as it's saved.
 fn State.covers_games(self, tournament_id: Str, player_id: Str) -> Bool {
+  claim result == every id: Text {
+    if @games.row(id) is some(game) and game.is_played_by(tournament_id, player_id) {
+      (if game.white_id == player_id { game.white_leave } else { game.black_leave })
+        == @leave_of(tournament_id, player_id)
+    }
+  }
+
   saved = @leave_of(tournament_id, player_id)
   @games.all_with_key(it => it.playing, (tournament_id, player_id)).values().all(game => {
     if game.white_id == player_id { game.white_leave == saved } else { game.black_leave == saved }

@@ -17,6 +17,7 @@ import ./results
 import ./time_claims { claim_win, rule_on_claim }
 import ./tournament { Terms }
 import ./tournaments { spring_open }
+import ./cases
 
 with scenarios
 
@@ -157,6 +158,13 @@ test "a missing arrival can't be questioned until 14 days outside its recipient'
     wait_until(on(3, 25))
     expect question(club, club.ann, 2) fails e and e.message.ends_with("leave doesn't count.")
     wait_until(on(3, 26))
+    question(club, club.ann, 2)
+
+    club.ann.send(Server.cases.withdraw(club.game_id, 0))
+    book_leave(club, club.bo, on(4, 1), on(4, 2))
+    wait_until(on(4, 10))
+    expect question(club, club.ann, 2) fails e and e.message.ends_with("leave doesn't count.")
+    wait_until(on(4, 11))
     question(club, club.ann, 2)
   })
 }

@@ -1,51 +1,54 @@
 # Postal Chess Timekeeper
 
-A web app for chess tournaments that are played by letter. Players log the day that each move reached them and the day that they posted their reply, and only the days between are charged, against an allowance that grows every ten moves. An opponent can question a date or claim a win on time, and a director rules. Everyone sees the table, and whose letter each game is waiting for. Moves can be noted too, and the game then gets a board.
+A web app for chess tournaments that are played by letter. Players log the day that each move reached them and the day that they posted their reply, and only the days between are charged, against an allowance that grows every ten moves. An opponent can question a date or claim a win on time, and a director rules. Players can book leave, on which no day is charged, and the director can grant more. Everyone sees the table, and whose letter each game is waiting for. Moves can be noted too, and the game then gets a board.
 
     ADMIN_EMAIL=you@example.com ADMIN_PASSWORD=… stet run --watch    # http://127.0.0.1:8081
     stet test                                                        # needs Node 22.15 or later
 
 Sign in as that admin, and open a tournament, or make someone else a director under People. Players create their own accounts, with a code that's mailed to them, and `stet run` prints the mail. Any admin can demote or disable any other.
 
-[NOTES.md](NOTES.md) has the rules. To read the code, begin with share/sides.stet and src/clock.stet, which say how days are charged. src/state.stet has the saved data and the rules that every change passes, and src/access.stet says who may see and do what. The page is in site/.
+[NOTES.md](NOTES.md) has the rules. To read the code, begin with share/sides.stet, src/clock.stet and src/leave.stet, which say how days are charged. src/state.stet has the saved data and the rules that every change passes, and src/access.stet says who may see and do what. The page is in site/.
 
 ## What's proved
 Of every mutation, including any that's added later:
 - **Games.** Only a game's players and its director can change it. Its players, start and allowance never change, and nothing does once it's over.
-- **Dates.** Players enter only their own, and can't change one that's in dispute or has been ruled on. The director sets one only by upholding a question about it. Nobody logs a day that hasn't come in its player's time zone. Nothing that an opponent may do to the dates changes a player's time.
+- **Dates.** Players enter only their own, and can't change one that's in dispute or has been ruled on. The director sets one only by upholding a question about it. Nobody logs a day that hasn't come in its player's time zone. Nothing that an opponent may do to the dates or to leave changes a player's time.
 - **Opened moves.** When a player logs the arrival of a letter that has a noted move, that day is recorded for good, and no correction of theirs puts the arrival after it.
 - **The record.** No date is erased. Each change to one is recorded with its old value and its day, and no other change is. A player corrects a date at most three times, and never while a claim is open.
 - **Questions.** A question is about an opponent's date or their missing arrival, and never about the start or a date that's in dispute or settled. It keeps to the limits in NOTES.md on how often.
 - **Claims on time.** None is saved, and no game is lost on time, unless the allowance was exceeded by the move that the claim quotes, and no date in that game is in dispute. A claim quotes the days used and allowed for the latest overstep that stands, and follows the player's last one only once that's closed, and on a later date.
 - **Oversteps.** One at move 10, 20 and so on is given up just when the opponent logs a postmark for their reply to that move or a later one, while the dates show it and none is in dispute. No claim is then saved for it once the next allowance has come.
+- **Leave.** Only a player books their own, from tomorrow on, and only their director grants special leave. Neither begins before the first day, or ends over 365 days ahead. No change puts more booked days in a year than the terms give. Only days that are still to come are given back, by the player, or by the director if the leave is special.
+- **Leave and clocks.** A change to a player's leave reaches all their games in play in that tournament, and a game is given no other leave. No change to leave moves a clock as it stands, except that the director's can take days off.
 - **Rulings.** Only the tournament's director rules, under their own name and that day's date. A case is marked as upheld just when its date is changed or its claim wins.
 - **Results.** A game ends only by the loser's resignation, an accepted draw offer, an upheld claim or the director's adjudication, and is dated the day that this is saved. Only its players make or drop an offer, and it lapses when NOTES.md says.
 - **Tournaments.** Only you can enter yourself, and only once. Only its director starts a tournament, with two or more players and a first day from today to 90 days ahead, and its field is then fixed. Everyone is paired with everyone, with both colors in a double round robin, and each game is between entrants and begins on that first day, which hasn't passed for White.
 - **Addresses and notes.** Only you set your address and time zone, or note a move on your letter. A game begins with an address for each player, and neither can remove theirs until it's over.
 
 Of the functions that decide:
-- A player's time is the sum of the days from each arrival to their reply's postmark, or to today. So no clock moves while a letter is in the mail, and none depends on the opponent's dates. The allowance grows at moves 11, 21 and so on.
+- A player's time is the sum of the days from each arrival to their reply's postmark, or to today, and counts just those on which they aren't on leave. So no clock moves while a letter is in the mail, and none depends on the opponent's dates or leave. The allowance grows at moves 11, 21 and so on.
 - The check on a date passes just when it's in order and isn't in the future, and the check on a player's first claim just when no date is in dispute and the opponent is over the allowance, either for the move that they've reached or for an earlier move 10, 20 and so on that wasn't given up.
 - The table gives 1 for a win and ½ for a draw, and ranks more points above fewer. Finding a tournament's games for it, and the tiebreak, are only tested.
-- A saved address is only read for its owner, or for their opponent in a game that's in play. A saved move is only read for the player who noted it until the game ends or its arrival is logged, which its recipient can do early.
+- A saved address is only read for its owner, or for their opponent in a game that's in play. A saved move is only read for the player who noted it until the game ends or its arrival is logged, which its recipient can do early. The saved reason for special leave is only read for its player, or for that tournament's director.
 - What anyone else is sent for a game's screen is the same whatever that address or move is, and whether or not there is one (src/privacy.stet). That screen gives a case's words just to the players and their director, and a game's summary gives a draw offer only to its players.
 
 Where the proofs stop:
 - They say what can't be saved. That a valid request is accepted, and saves what was asked for, is only tested.
-- They take "today" from one function. Working that out from a time zone is only tested, and a player can change their zone at any time.
+- They take "today" from one function. Working that out from a time zone is only tested, and a player can change their zone at any time. So a day that a move west has taken off a running clock can then be booked as leave.
 - They don't stop an admin from disabling a player, demoting a director, or taking over a tournament that they aren't playing in.
-- They're about changes, so they say nothing of rows that were saved before a rule was added. Marking an older game's oversteps as lapsed is only tested. They take Stet's store and sign-in on trust.
+- They're about changes, so they say nothing of rows that were saved before a rule was added. Marking an older game's oversteps as lapsed is only tested, and opening data from before there was leave was only tried by hand. They take Stet's store and sign-in on trust.
 
 ## What's checked or only tested
 These are checked on every change, which isn't saved if one is false:
 - A letter can't arrive before it was sent, or a reply be posted before its letter arrived.
+- A player's periods of leave in a tournament don't overlap.
 - A director isn't one of their own entrants, and a tournament has no more entrants than places.
 - A tournament starts with no more games than its format calls for.
 - Only a director can set someone else's name.
 
-The rest is only tested: that no other reply gives away a secret, who can see an email address, roles and accounts, the clocks and dates as they're sent to the page, the warning before a postmark, the mail, the board, and all that the page shows.
-- Generated games of up to 400 steps are played against a plain model, in three time zones, and both players' screens are compared with it after each step. A test makes sure that they reach moves 11 and 21, two disputes at once, missing arrivals, withdrawals, claims that are left open, upheld or undone, oversteps that are kept or given up, and corrections of an arrival that opened a move.
-- What outsiders are sent is compared with and without an email address, a postal address, a case's words, a sealed move and a draw offer. For the move, that leaves out the three routes that may open a letter, apart from the calls that the scene itself makes. Timing and mail aren't compared.
+The rest is only tested: that no other reply gives away a secret, who can see an email address, roles and accounts, the clocks and dates as they're sent to the page, the warning before a postmark, that leave takes a game in play, the last day to post, who is shown as on leave, the mail, the board, and all that the page shows.
+- Generated games of up to 400 steps are played against a plain model, in three time zones, and both players' screens are compared with it after each step. A test makes sure that they reach moves 11 and 21, two disputes at once, missing arrivals, withdrawals, claims that are left open, upheld or undone, oversteps that are kept or given up, and corrections of an arrival that opened a move. Another does so for leave: a year's days used up, changes that a move west holds off, and grants that undo an overstep or follow a game's end. Those games stay within one year, so the turn of the year is only tried by examples.
+- What outsiders are sent is compared with and without an email address, a postal address, a case's words, the reason for special leave, a sealed move and a draw offer. For the move, that leaves out the three routes that may open a letter, apart from the calls that the scene itself makes. Timing and mail aren't compared.
 - Two access tests try the routes as a stranger, one with players and one with directors. Each notes a few routes that it can't try, and the other tries those.
 - Scenes try stale screens, races, lost replies and crashes.
 

@@ -3,14 +3,14 @@
 ## Open questions
 The brief and the tickets are silent on these. Each line says what the program does for now.
 
-- **Is a day "already charged" once a move west has taken it off a running clock?** No, since the
-  ticket goes by a clock "as it stands". So a player who moves to where it's still yesterday can book
-  the day that their clock had reached, unless they've logged a postmark on it. That can undo an open
-  claim that was a day or two over. The alternative is to remember the latest day that each player's
-  calendar has reached, and only let them book after it.
-- **Who reads the reason for special leave once a tournament is handed over?** Its new director, and
-  no longer the old one, as with disputes. So an admin who takes a tournament over can read it. The
-  alternative is that only the director who wrote it ever can.
+- **Should a postmark's email show the move that's noted on that very letter?** The ticket's "noted
+  moves" would include it, but that move is sealed until its arrival is logged, or the opponent could
+  think about it for free. So the line ends with the letter before, and the email is the same whether
+  or not the new one has a note. The alternative is to give up sealing moves.
+- **Is a postmark's email better lost than sent twice?** Yes, since the ticket says "one at most". It's
+  tried again for as long as it's known not to have gone. If the server dies or the mail relay falls
+  silent just as it's handed over, nobody can tell, so that's logged and it isn't sent again. The
+  alternative is to risk a second copy, as all other mail does.
 
 ## Rules that always hold
 ### Dates
@@ -47,6 +47,7 @@ The brief and the tickets are silent on these. Each line says what the program d
 - Nobody has more booked leave in a calendar year than the terms give.
 - Leave takes off a day that was already charged only when the director grants it. Booking,
   cancelling or ending leave is refused if it would change a clock as it stands.
+- Booked leave never takes off a day that an open claim counted.
 - Only a player books their own leave, and only the tournament's director grants special leave. A
   player's leave in a tournament never overlaps, and its days that have come are never taken back.
 
@@ -60,6 +61,11 @@ The brief and the tickets are silent on these. Each line says what the program d
 - Nobody is entered in a tournament by someone else, and its field is fixed once it starts.
 - Only its director starts a tournament, and everyone in it is then paired with everyone else.
 
+### Mail about a postmark
+- A postmark sends one email at most, and only to that game's other player.
+- Only a player turns their own off or on, and none is sent for a postmark that's logged while
+  they're off.
+
 ### Who sees and does what
 | Who | Sees | Does |
 |-|-|-|
@@ -70,18 +76,19 @@ The brief and the tickets are silent on these. Each line says what the program d
 | An admin | The same as a director | The same, and gives out roles, disables accounts, and hands a tournament that they aren't playing in to another director |
 
 - Nobody else sees a postal address, not even a director or an admin.
-- Only the player and their tournament's director can read the reason for special leave.
+- Only the player and their tournament's director can read the reason for special leave. After a
+  handover that's the new director, and no longer the old one.
 - A player has a postal address for as long as they have a game in play, since their opponent's
   clock would run with nowhere to write to.
 - A move that's noted with a postmark is hidden from all but its sender until its arrival is logged
-  or the game is over. Otherwise the opponent could think about it for free.
+  or the game is over, even in email. Otherwise the opponent could think about it for free.
 
 ## Other rules
 - A day is a calendar day, so a reply that's posted on the day of arrival costs nothing. A player who uses their very last day is still in time.
 - A player's days change at midnight in the time zone on their account, or in UTC if it has none. A game's clocks, its cases and its last day go by the calendar of the player who has its next date to log.
 - A player can change their time zone at any time. Moving west can take up to two days off a clock that's running, even during a claim, which then can't be upheld until those days have passed again.
 - The brief's "everyone" is all who are signed in. Anyone may create an account.
-- An admin keeps their powers when they play, so they can disable their opponent or demote their own director. One who isn't playing can hand a tournament to themselves, and so read its disputes.
+- An admin keeps their powers when they play, so they can disable their opponent or demote their own director. One who isn't playing can hand a tournament to themselves, and so read its disputes and the reasons for its special leave.
 - A tournament has 2 to 16 places, and is a single or a double round robin. Entering takes a postal address, and the start waits if an entrant has since removed theirs. The director can turn an entry down, or cancel, until the start. Someone who is turned down may enter again.
 - The first day is from today to 90 days ahead, and can't have passed for any entrant, since White's clocks run from it.
 - Dates are logged in order, so an arrival waits for its sender to log the postmark. They can be logged late.
@@ -96,6 +103,7 @@ The brief and the tickets are silent on these. Each line says what the program d
 - A player can have one claim open, and make one a day, so the next waits until the game's calendar has passed the day of the last. A claim that's dismissed can be made again.
 - A tournament's terms give each player 0 to 90 days of leave for each calendar year. The form suggests 30, and a tournament from before there was leave gives 0.
 - A player with a game in play books leave by its first and last day, both included, for all their games in that tournament. It begins tomorrow at the earliest, and not before the tournament's first day, and ends at most 365 days from today.
+- A day that a move west has taken off a running clock can still be booked, with one exception. While a claim on time is open against a player, they can't book the day on which it was made, or an earlier one, in that tournament, and the refusal says why. That's the day that the claim shows, by its game's calendar. Special leave has no such limit.
 - Each booked day counts against the year that it falls in, whether or not a clock was running, and nothing carries over. A booking that exceeds a year's days is refused whole, saying how many are left.
 - The director can grant special leave to a player with a game in play, with a reason, and confirms first. It doesn't count against the year, and may begin as early as the tournament's first day, but has the same limit on its last day.
 - A player can cancel their leave before it begins, or end it before its last day, which makes today its last. Unused days come back. The director can do the same to special leave, and to no other.
@@ -109,5 +117,8 @@ The brief and the tickets are silent on these. Each line says what the program d
 - A noted move isn't binding, so its sender can change it, and the server doesn't check that it's legal. The board stops at a move that it can't follow.
 - A win is 1 point and a draw ½. Ties are broken by Sonneborn-Berger, and are otherwise shared.
 - Entrants are emailed when a tournament starts. A game's players and director are emailed about each question, claim, ruling and result, unless it's their own.
+- When a player logs a postmark, their opponent is emailed, even if either is on leave. The subject is as in "Ann – Bo: Ann posted move 2 on Mar 12, 2027", and the text is that sentence, a line such as "Moves so far: 1. e4 e5", and the game's link. Arrivals, corrections, changes to a note and refused postmarks send no such email.
+- That line has the earlier letters' noted moves in order, as they were written when the postmark was logged, with the number before each of White's. It stops before the first letter that has no note, and is left out if that leaves none.
+- A player turns those emails off and on again on their account's screen, which changes no other mail. They begin turned on, for older accounts too. What counts is whether they were on when the postmark was logged.
 - A disabled player's clocks run on. A director who is made a player can no longer rule.
 - A sign-in lasts 180 days, or 90 without a visit.

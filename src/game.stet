@@ -110,6 +110,13 @@ pub fn Game.has_claim(self) -> Bool {
   @cases.any(it => it.status is :open and it.matter is :time(_))
 }
 
+// The claims on time that are open against this player.
+pub fn Game.claims_against(self, player_id: Str) -> List<Case> {
+  @cases.filter(it => {
+    it.status is :open and it.matter is :time(_) and @player_id(it.raised_by.other()) == player_id
+  })
+}
+
 pub fn Game.is_disputed(self, slot: Size) -> Bool {
   @cases.any(it => it.status is :open and it.questions(slot))
 }

@@ -37,7 +37,7 @@ fn game_with_leave(seed: Int) -> List<Step> {
 // Most games begin by leading up to something that chance would seldom bring about.
 fn opening(edit rng: Rng) -> List<Step> {
   (days_ago, more_days) = (Few(rng.below(5)), Few(rng.below(5)))
-  match rng.below(5) {
+  match rng.below(6) {
     0 => List.filled(36, Step.log(0))
       + [:pass(4), :log(0), :claim(:bo), :grant_past(:ann, days_ago, more_days), :uphold(0, 0)]
     1 | 2 => [
@@ -50,6 +50,7 @@ fn opening(edit rng: Rng) -> List<Step> {
       :book(:ann, 1, more_days),
     ]
     3 => List.filled(38, Step.log(0))
+    4 => [:pass(4), :claim(:bo), :move_house(:ann, :west), :book(:ann, 1, more_days)]
     else => []
   }
 }
@@ -71,6 +72,8 @@ fn draw_leave(edit rng: Rng) -> Step {
 type Situation =
   | year_used_up
   | booking_held_by_clock
+  | booking_held_by_claim
+  | booking_during_claim
   | cancelling_held_by_clock
   | ending_held_by_clock
   | canceled_by_director
@@ -89,6 +92,10 @@ fn Situation.is_in(self, was: Model, step: Step, now: Model) -> Bool {
   match self {
     :year_used_up => step is :book(of, _, more_days) and was.leave_left(of) <= more_days
     :booking_held_by_clock => step is :book(_, _, _) and is_held_by_clock(was, step)
+    :booking_held_by_claim =>
+      step is :book(_, _, _) and not is_taken and is_allowed(Model { ..was, pleas: [] }, step)
+    :booking_during_claim =>
+      step is :book(of, _, _) and is_taken and not was.claims_against(of).is_empty()
     :cancelling_held_by_clock => step is :cancel_leave(_, _, _) and is_held_by_clock(was, step)
     :ending_held_by_clock => step is :end_leave(_, _, _) and is_held_by_clock(was, step)
     :canceled_by_director => step is :cancel_leave(_, _, true) and is_taken
@@ -143,4 +150,25 @@ test "the games with leave reach every situation" {
   }
 
   expect unseen == []
+}
+
+// This is the harm, worded without the rule that prevents it.
+test "no booking takes off a day that an open claim counted" (seed: u32) {
+  var model = Model {}, counted = List<(Int, Int, Int)>()  // a case, its move and a day
+  for step in game_with_leave(seed) {
+    if model.try_step(step) is not :taken { continue }
+    if step is :claim(by) and model.pleas.last()?.about is some(:time(move)) {
+      for date in model.days_held(by.rival(), move) {
+        if not model.is_away(by.rival(), date) { counted.push((model.pleas.size - 1, move, date)) }
+      }
+    }
+
+    for (number, move, date) in counted {
+      plea = model.pleas[number]
+      if model.end is not none or plea.stage is not :open { continue }
+      booked = model.holidays.filter(it => it.of != plea.by and not it.is_special)
+      is_held = model.days_held(plea.by.rival(), move).has(date)
+      expect not (is_held and booked.any(it => it.first <= date <= it.last))
+    }
+  }
 }

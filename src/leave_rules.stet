@@ -9,6 +9,7 @@ pub data LeaveEdit {
   was: Leave,
   now: Leave,
   tournament: Tournament?,
+  claim_days: List<Date>,  // when each claim that's open against the player was made
   is_by_player: Bool,
   is_by_director: Bool,
 }
@@ -37,6 +38,15 @@ fn LeaveEdit.may_add(self, period: Period, today: Date) -> Bool {
   may_ask
     and days_between(start, period.first_day) >= 0
     and days_between(today, period.last_day) <= 365
+}
+
+// A move west takes days off a running clock, and a late player could otherwise book those.
+pub fn LeaveEdit.books_only_after_claims(self) -> Bool {
+  @now.periods.all(period => {
+    period.is_special
+      or @was.periods.any(earlier => is_part_of(period, earlier))
+      or @claim_days.all(day => days_between(day, period.first_day) >= 1)
+  })
 }
 
 pub fn LeaveEdit.gives_back_only_days_to_come(self, players_today: Date) -> Bool {

@@ -1,8 +1,8 @@
 // These tests break each rule about leave on purpose, as state.tests does for the rest. It's
 // day 40.
 import server/private_rows { Private }
-import ./case { Remark }
-import ./clock { day }
+import ./case { Case, Remark, Words }
+import ./clock { Reading, day }
 import ./game { Game, Outcome }
 import ./leave { booked }
 import ./state { State, broken_rule, new_game, with_entrants }
@@ -44,6 +44,25 @@ test "the director grants special leave, back to the first day" {
   expect broken("dora", Leave {}, special(0, 405)) == ""
   expect broken("dora", Leave {}, each(special(-1, 5), special(0, 406))) == adding
   expect broken("ann", each(Leave {}, booked([(41, 42)])), special(41, 42)) == adding
+}
+
+test "nobody books the day of a claim that's open against them, or an earlier one" {
+  rule = "nobody books the day of an open claim, or an earlier one"
+  var before = playing(booked([(38, 40)]), days: [0, 0])
+  _ = before.games.update("1", game => {
+    game.cases.push(Case {
+      matter: :time(Reading { move: 1, used: 31, allowed: 30 }),
+      raised_by: :black,
+      raised_on: day(42),
+      words: Words { statement: none },
+    })
+  })
+
+  first = each(41, 42, 43)
+  expect broken_rule("ann", before, db => set_leave(edit db, booked([(38, 40), (first, 45)])))
+    == if first <= 42 { some(rule) } else { none }
+  granted = Leave { periods: booked([(38, 40)]).periods + special(first, 45).periods }
+  expect broken_rule("dora", before, db => set_leave(edit db, granted)) is none
 }
 
 test "only days that are still to come are given back, and only by those who may" {

@@ -87,6 +87,7 @@ export mutation book(
     )
   }
 
+  check_claims(db.claim_days(id, user.id), first_day)
   check_days(saved, leave, first_day, last_day, today)
   period = Period { first_day, last_day }
   check_years(saved, leave, period)
@@ -161,6 +162,19 @@ export mutation end(
   save(edit db, tx.now, id, player_id, leave.ending(place, today))
   deed = "has ended {title(db, user, player_id, period)} early, on {spelled(today)}"
   news.tell_of_leave(db, edit tx, id, player_id, deed)
+}
+
+// After a move west, a player's tomorrow can be a day that a claim has counted.
+fn check_claims(claim_days: [Date], first_day: Date) {
+  claim succeeds == every day in claim_days { days_between(day, first_day) >= 1 }
+
+  latest = claim_days.max_by(day => day.day_number()) else return
+  if days_between(latest, first_day) < 1 {
+    fail calls.invalid(
+      "A claim on time was made against you on {spelled(latest)}. While it's open, you can't book that day or an earlier one.",
+      field: "first_day",
+    )
+  }
 }
 
 // `today` is the date where the player lives.

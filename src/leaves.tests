@@ -216,6 +216,97 @@ test "an opponent whose game is over doesn't hear of a booking" {
   })
 }
 
+// ## Booking during a claim
+
+const claimed_on_april_1 = "A claim on time was made against you on Apr 1, 2027. While it's open, you can't book that day or an earlier one."
+
+// It's 09:00 UTC on Apr 1. Ann has never moved, and has just gone to where it's still Mar 31.
+pub fn club_with_ann_gone_west(is_claimed: Bool = true) -> Club {
+  club = started_club()
+  wait_until(on(4, 1))
+  if is_claimed { claim_win(club, club.bo) }
+  set_profile(club.ann, "Honolulu", zone: "Pacific/Honolulu")
+  club
+}
+
+test "a move west doesn't let a player book a day that an open claim counted" {
+  play(() => {
+    club = club_with_ann_gone_west()
+    expect club.last_case(club.bo).value.matter == :time(Reading { move: 1, used: 31, allowed: 30 })
+    expect book_leave(club, club.ann, on(4, 1), on(4, 10)) fails e
+      and e.message == claimed_on_april_1
+    book_leave(club, club.ann, on(4, 2), on(4, 10))
+    expect club.days_used() == (30, 0)
+    wait(2h)
+    expect club.days_used() == (31, 0)
+    rule_on_claim(club, :upheld)
+  })
+}
+
+test "with no claim open, a day that a move west took off a running clock can be booked" {
+  play(() => {
+    fate = each("never made", "withdrawn", "dismissed", "lapsed")
+    club = club_with_ann_gone_west(is_claimed: fate != "never made")
+    if fate == "withdrawn" { club.bo.send(Server.cases.withdraw(club.game_id, 0)) }
+    if fate == "dismissed" { rule_on_claim(club, :dismissed) }
+    if fate == "lapsed" { club.bo.send(Server.results.resign(club.game_id)) }
+    book_leave(club, club.ann, on(4, 1), on(4, 10))
+    wait(2h)
+    expect club.days_used() == (30, 0)
+  })
+}
+
+test "a claim doesn't hold up its maker's booking, one in another tournament, or a grant" {
+  play(() => {
+    club = club_with_ann_gone_west()
+    set_profile(club.bo, "Honolulu", zone: "Pacific/Honolulu")
+    book_leave(club, club.bo, on(4, 1), on(4, 10))
+
+    other_id = club.dora.send(Server.tournaments.open(spring_open))
+    for entrant in [copy club.ann, copy club.bo] { entrant.send(Server.entries.enter(other_id)) }
+    start_on(club.dora, other_id, on(4, 1))
+    club.ann.send(Server.leaves.book(other_id, on(4, 1), on(4, 10)))
+
+    grant_leave(club, on(4, 1), on(4, 10))
+    wait(2h)
+    expect club.days_used() == (30, 0)
+  })
+}
+
+test "a booking has to begin after the latest claim in any of a player's games" {
+  play(() => {
+    club = started_club()
+    second = cy_against_ann(club)
+    second.log([0, 0])
+    claims: List<(Club, TestClient)> = [(club, club.bo), (second, club.cy)]
+    for (game, claimant) in if each(true, false) { claims.reversed() } else { claims } {
+      wait_days(31)
+      claim_win(game, claimant)
+    }
+
+    set_profile(club.ann, "Honolulu", zone: "Pacific/Honolulu")
+    expect book_leave(club, club.ann, on(5, 2), on(5, 3)) fails e
+      and e.message.contains("against you on May 2, 2027")
+    book_leave(club, club.ann, on(5, 3), on(5, 3))
+  })
+}
+
+// The claim goes by Bo's calendar, which is behind Ann's postmark.
+test "a day that a claim counted can't be booked even if it's after the claim's own date" {
+  play(() => {
+    club = started_club()
+    set_profile(club.bo, "Honolulu", zone: "Pacific/Honolulu")
+    wait_until(on(4, 1))
+    club.log([31])
+    claim_win(club, club.bo)
+    expect club.last_case(club.bo).value.raised_on == on(3, 31)
+    set_profile(club.ann, "Honolulu", zone: "Pacific/Honolulu")
+    expect book_leave(club, club.ann, on(4, 1), on(4, 10)) fails e
+      and e.message.contains("time zone")
+    rule_on_claim(club, :upheld)
+  })
+}
+
 // ## Cancelling and ending
 
 // Has someone cancel Ann's leave that begins on this day.

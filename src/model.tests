@@ -154,6 +154,13 @@ pub fn Model.has_claim(self) -> Bool {
   @pleas.any(plea => plea.stage is :open and plea.about is :time(_))
 }
 
+// Those that are open. A claim lapses when the game ends.
+pub fn Model.claims_against(self, late: Player) -> List<Plea> {
+  @pleas.filter(plea => {
+    @end is none and plea.stage is :open and plea.about is :time(_) and plea.by != late
+  })
+}
+
 pub fn Model.is_late(self, player: Player, move: Int) -> Bool {
   @charged(player, move) > allowed(move)
 }
@@ -381,6 +388,7 @@ fn Model.take_leave(edit self, wanted: Holiday) -> Answer {
   may_book = wanted.first > @today_for(wanted.of)
     and next.leave_left(wanted.of) >= 0
     and next.clocks() == @clocks()
+    and @claims_against(wanted.of).all(plea => plea.on < wanted.first)
   if wanted.first < 0 or not is_apart or not (wanted.is_special or may_book) { return :invalid }
   @holidays = next.holidays
   :taken

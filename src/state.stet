@@ -135,6 +135,26 @@ pub fn State.is_playing_in(self, tournament_id: Str, player_id: Str) -> Bool {
   not @games_in_play(tournament_id, player_id).is_empty()
 }
 
+// The day on which each claim on time that's open against a player in one tournament was made. A
+// claim lapses when its game ends.
+pub fn State.claim_days(self, tournament_id: Str, player_id: Str) -> List<Date> {
+  claim every day: Date {
+    result.has(day) == any id: Text {
+      @games.row(id) is some(game)
+        and game.is_played_by(tournament_id, player_id)
+        and any raised in game.cases {
+          raised.status is :open
+            and raised.matter is :time(_)
+            and (if raised.raised_by is :white { game.black_id } else { game.white_id }) == player_id
+            and raised.raised_on == day
+        }
+    }
+  }
+
+  playing = @games.all_with_key(it => it.playing, (tournament_id, player_id)).values()
+  playing.flat_map(game => game.claims_against(player_id).map(it => it.raised_on))
+}
+
 pub fn State.leave_of(self, tournament_id: Str, player_id: Str) -> Leave {
   @leave.get((tournament_id, player_id)) else Leave {}
 }
@@ -397,6 +417,11 @@ pub State is saved_state.Stored {
       tx.keeps_rule("leave is booked ahead by its player, or granted by their director", added)
     proved require kept_added
 
+    after_claims = leave_edits(before, after, tx, (_, it) => it.books_only_after_claims())
+    kept_after_claims =
+      tx.keeps_rule("nobody books the day of an open claim, or an earlier one", after_claims)
+    proved require kept_after_claims
+
     given_back = leave_edits(before, after, tx, (id, it) => {
       it.gives_back_only_days_to_come(before.today_for(id, tx.now))
     })
@@ -515,6 +540,7 @@ fn leave_edits(
       was: was else Leave {},
       now: now else Leave {},
       tournament: before.tournaments.get(id),
+      claim_days: before.claim_days(id, player_id),
       is_by_player: player_id == tx.user_id,
       is_by_director: is_directing(before, tx, id),
     })

@@ -6,6 +6,7 @@ import server/backend { Tx, User }
 import server/private_rows { Private }
 import ../share/sides { is_postmark, side_at, start_slot }
 import ./access
+import ./alerts
 import ./game { Correction, Game, Opening, Overstep }
 import ./state { MoveText, State }
 
@@ -53,6 +54,10 @@ export mutation log(
 
   // As over the board, to make a move is to decline a draw.
   if is_postmark(slot) and game.draw_offer != side { game.draw_offer = none }
+  if is_postmark(slot) {
+    alerts.tell_of_postmark(edit db, edit tx, id, game, slot, date)
+  }
+
   db.games.put(id, game)
 }
 

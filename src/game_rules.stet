@@ -134,6 +134,11 @@ pub fn may_note_move(game: Game, slot: Int, user_id: Str) -> Bool {
     and owner_id(game, slot) == user_id
 }
 
+// Whether the postmark in `slot` has just been logged, and its letter is to this player.
+pub fn may_alert(was: Game, now: Game, slot: Int, to_id: Str) -> Bool {
+  slot % 2 == 1 and was.dates.size <= slot < now.dates.size and owner_id(was, slot + 1) == to_id
+}
+
 // ## Cases
 
 pub fn GameEdit.has_only_own_part_in_cases(self) -> Bool {

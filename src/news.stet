@@ -37,13 +37,18 @@ pub fn tell_of_start(edit tx: Tx, id: Str, started: Tournament, first_day: Str) 
 
 // Tells a game's players and its director what one of them has just done, as in "has resigned".
 pub fn tell_of_game(db: State, edit tx: Tx, id: Str, game: Game, deed: Str) {
-  title = "{name_of(db, game.white_id)} – {name_of(db, game.black_id)}"
-  subject = "{title}: {name_of(db, tx.user_id)} {deed}"
+  subject = headline(db, tx.user_id, game, deed)
   for user_id in [game.white_id, game.black_id, db.tournament_of(game).director_id] {
     if user_id != tx.user_id {
       Notices {}.add(edit tx, user_id, Notice { user_id, subject, topic: :game(id) })
     }
   }
+}
+
+// As in "Ann – Bo: Ann has resigned".
+pub fn headline(db: State, doer_id: Str, game: Game, deed: Str) -> Text {
+  title = "{name_of(db, game.white_id)} – {name_of(db, game.black_id)}"
+  "{title}: {name_of(db, doer_id)} {deed}"
 }
 
 // Tells a player, their opponents in play and their director of a change to that player's leave.
@@ -71,21 +76,25 @@ pub fn send_all() {
 
 fn send(mailer: Mailer, site_url: Href, job: jobs.Job<Notice>) {
   notice = job.value
-  member = database.members().get(notice.user_id) else return
-  if member.disabled { return }
-  address =
-    smtp.Address.parse_international(member.name) else fail jobs.give_up(error.other("bad address"))
   link: Href = match notice.topic {
     :game(id) => "{site_url}/games/{id}"
     :tournament(id) => "{site_url}/tournaments/{id}"
   }
 
-  message = smtp.Mail {
+  message = compose(mailer, notice.user_id, notice.subject, "{link}") else return
+  jobs.require_sent(mail.try_send_smtp(mailer.relay, job.idempotency_key, message))
+}
+
+// Returns none if its reader's account is gone or disabled.
+pub fn compose(mailer: Mailer, user_id: Str, subject: Str, details: Str) -> smtp.Mail? {
+  member = copy try database.members().get(user_id)
+  if member.disabled { return none }
+  address =
+    smtp.Address.parse_international(member.name) else fail jobs.give_up(error.other("bad address"))
+  smtp.Mail {
     sender: smtp.Mailbox { name: "Postal Chess Timekeeper", address: mailer.sender },
     to: [smtp.Mailbox { name: "", address }],
-    subject: notice.subject,
-    text: "{notice.subject}.\n\n{link}\n",
+    subject,
+    text: "{subject}.\n\n{details}\n",
   }
-
-  jobs.require_sent(mail.try_send_smtp(mailer.relay, job.idempotency_key, message))
 }

@@ -3,6 +3,7 @@ import server/backend
 import server/http
 import ./account
 import ./account_mail
+import ./alerts
 import ./cases
 import ./dates
 import ./desk
@@ -54,6 +55,7 @@ pub fn add(edit router: backend.Router) {
   router.background(() => account_mail.send_codes(database))
   router.background(() => account_mail.send_links(database))
   router.background(() => news.send_all())
+  router.background(() => alerts.send_all())
 }
 
 // Says who sent each request.

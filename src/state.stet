@@ -42,7 +42,13 @@ pub type State {
 
   // Why special leave was granted, by the same two ids and its first day. The player owns the row.
   pub leave_reasons: store.Table<(Text, Text, Date), Private<Remark>> = store.Table(),
+
+  // The emails about postmarks that are still to be sent, by the same key as `moves`.
+  pub alerts: store.Table<(Text, Int), Alert> = store.Table(),
 }
+
+// `may_have_gone` is set as it's handed to the mail relay, and it's not sent again while that's so.
+pub data Alert { to_id: Text, may_have_gone: Bool = false }
 
 pub data GameIndexes {
   tournament: store.Index<Text>,
@@ -145,7 +151,8 @@ pub fn State.claim_days(self, tournament_id: Str, player_id: Str) -> List<Date> 
         and any raised in game.cases {
           raised.status is :open
             and raised.matter is :time(_)
-            and (if raised.raised_by is :white { game.black_id } else { game.white_id }) == player_id
+            and (if raised.raised_by is :white { game.black_id } else { game.white_id })
+              == player_id
             and raised.raised_on == day
         }
     }
@@ -183,7 +190,8 @@ pub State is saved_state.Stored {
   // This runs after every change, and if a rule is broken, nothing is saved. It's also proved that
   // no mutation can break a rule that's followed by `proved require`.
   fn rules(before: State, after: State, edit tx: saved_state.Tx) {
-    State { names, addresses, zones, tournaments: _, games, moves, leave, leave_reasons } = after
+    State { names, addresses, zones, tournaments: _, games, moves, leave, leave_reasons, alerts } =
+      after
 
     own_name = names.all_changes(before.names, (id, _, _) => id == tx.user_id)
     tx.guard_rule(
@@ -407,6 +415,19 @@ pub State is saved_state.Stored {
 
     kept_notes = tx.keeps_rule("only a letter's sender notes its move", notes)
     proved require kept_notes
+
+    // No date is erased, so a postmark is only logged once.
+    alerted = alerts.all_changes(before.alerts, ((game_id, slot), was, now) => {
+      alert = now else return true
+      if was is some(earlier) { return alert.to_id == earlier.to_id }
+      (some(old_game), some(new_game)) =
+        (before.games.get(game_id), games.get(game_id)) else return false
+      game_rules.may_alert(old_game, new_game, slot, alert.to_id)
+    })
+
+    kept_alerted =
+      tx.keeps_rule("an alert is made as its postmark is logged, for the other player", alerted)
+    proved require kept_alerted
 
     own_leave = game_edits(before, after, tx, it => it.has_only_own_leave())
     kept_own_leave = tx.keeps_rule("a player changes only their own leave", own_leave)

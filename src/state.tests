@@ -274,3 +274,27 @@ test "only an admin who isn't playing changes a director" {
   expect tournament_rule("admin", with_admin, Tournament { ..with_admin, director_id: "ed" })
     is not none
 }
+
+test "an alert is made as its postmark is logged, for the other player" {
+  rule = "an alert is made as its postmark is logged, for the other player"
+  expect alert_rule("ann", logged: 1, slot: 1, to_id: "bo") is none
+  expect alert_rule("bo", logged: 3, slot: 3, to_id: "ann") is none
+  expect alert_rule("ann", logged: 1, slot: 1, to_id: each("ann", "cy", "dora")) == rule
+  expect alert_rule("bo", logged: 2, slot: 2, to_id: each("ann", "bo")) == rule
+  expect alert_rule("bo", logged: 3, slot: each(1, 5), to_id: "bo") == rule
+
+  var waiting = State {}
+  waiting.alerts.put(("1", 1), Alert { to_id: "bo" })
+  expect broken_rule("", waiting, db => db.alerts.put(("1", 1), Alert { to_id: "cy" })) == rule
+}
+
+// Returns the rule that `user_id` would break by making this alert as they log the date in
+// `logged`.
+fn alert_rule(user_id: Str, logged: Size, slot: Int, to_id: Str) -> Text? {
+  var before = State {}
+  before.games.put("1", Game { ..new_game(), dates: List.filled(logged, day(0)) })
+  broken_rule(user_id, before, db => {
+    _ = db.games.update("1", game => { game.dates.push(day(0)) })
+    db.alerts.put(("1", slot), Alert { to_id })
+  })
+}

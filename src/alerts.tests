@@ -1,0 +1,130 @@
+// Ann has White against Bo, and Bo has White against Cy.
+import calls { Edit }
+import tasks
+import server/scenarios {
+  Checkpoint, checkpoint, kill, power_loss, set_peer, start, stored_rows, wait,
+}
+import ./account { email_of }
+import ./clock { day }
+import ./club { Club, started_club }
+import ./leaves { on, wait_until }
+import ./main { play }
+import ./news { news_for }
+import ./moves
+
+with scenarios
+
+// The subject of each mail that this person has been sent, and the lines of its text.
+fn mail_for(name: Str, since: Checkpoint) -> List<(Text, List<Text>)> {
+  wait(30s)
+  since.outgoing_calls("MAIL {email_of(name)}").map(sent => {
+    (sent.header("subject"), sent.body.lines().filter(it => not it.is_blank()).map(it => Text(it)))
+  })
+}
+
+fn link(club: Club) -> Text { "https://app.example/games/{club.game_id}" }
+
+// Starts the tournament, and waits until this day, by when its mail has gone.
+fn club_on(date: Date) -> (Club, Checkpoint) {
+  club = started_club()
+  wait(30s)
+  wait_until(date)
+  (club, checkpoint())
+}
+
+const first_move = "Ann – Bo: Ann posted move 1 on Mar 2, 2027"
+
+test "only the opponent is emailed about a postmark, even if the server restarts first" {
+  play(() => {
+    (club, since) = club_on(on(3, 4))
+    is_restarted = each(true, false)
+    if is_restarted { set_peer("smtp", :down) }
+    club.log([1])
+    if is_restarted {
+      expect since.outgoing_calls("MAIL").is_empty()
+      kill()
+      set_peer("smtp", :ok)
+      start([])
+    }
+
+    expect mail_for("Bo", since) == [(first_move, ["{first_move}.", link(club)])]
+    expect since.outgoing_calls("MAIL").size == 1 and stored_rows("alerts").is_empty()
+  })
+}
+
+test "a refused postmark, a repeat, a correction, a note and an arrival email nobody" {
+  play(() => {
+    (club, since) = club_on(on(3, 5))
+    expect club.log([5]) fails e and e.message.contains("hasn't come yet")
+    expect news_for("Bo", since).is_empty()
+    posting = Server.dates.log(club.game_id, 1, on(3, 3))
+    club.ann.send(posting)
+    expect news_for("Bo", since) == ["Ann – Bo: Ann posted move 1 on Mar 3, 2027."]
+
+    expect club.ann.send(posting) fails e and e.message == "You've already logged that date."
+    _ = club.ann.send(Server.dates.correct(club.game_id, 1, Edit.of(on(3, 3), on(3, 2))))
+    _ = club.ann.send(Server.moves.note(club.game_id, 1, Edit.of(none, "e4")))
+    club.log([4])
+    wait(1m)
+    expect since.outgoing_calls("MAIL").size == 1
+  })
+}
+
+test "a postmark that's sent from several screens at once emails once" {
+  play(() => {
+    (club, since) = club_on(on(3, 4))
+    _ = tasks.map_index(4, _ => club.ann.post_call(Server.dates.log(club.game_id, 1, day(1))))
+    expect news_for("Bo", since) == ["{first_move}."]
+  })
+}
+
+// ## Faults
+
+test "the email is tried again while the relay hasn't taken it" {
+  play(() => {
+    (club, since) = club_on(on(3, 4))
+    set_peer("smtp", each(:down, :status(451)))
+    club.log([1])
+    wait(1h)
+    set_peer("smtp", :ok)
+    wait(1h)
+    expect news_for("Bo", since) == ["{first_move}."]
+  })
+}
+
+test "the email isn't sent again if the relay took it without saying so" {
+  play(() => {
+    (club, since) = club_on(on(3, 4))
+    set_peer("smtp", each(:drop, :stall))
+    club.log([1])
+    wait(10s)
+    if each(true, false) {
+      power_loss()
+      start([])
+    }
+
+    set_peer("smtp", :ok)
+    wait(1h)
+    expect news_for("Bo", since) == ["{first_move}."] and since.was_logged(unsure)
+  })
+}
+
+const unsure = "the email about a postmark may not have gone"
+
+test "whatever fails, a postmark emails once, or else the log says that it may not have" {
+  set_time_limit(5m)
+  play(() => {
+    (club, since) = club_on(on(3, 4))
+    posting = Server.dates.log(club.game_id, 1, day(1))
+    simulate(() => {
+      _ = club.ann.post_call(posting)
+      wait(1s)
+    })
+
+    _ = club.ann.post_call(posting)
+    expect club.summary().next_slot == 2
+    wait(1h)
+    sent = news_for("Bo", since)
+    expect sent == ["{first_move}."] or (sent.is_empty() and since.was_logged(unsure))
+  })
+}

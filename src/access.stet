@@ -178,6 +178,18 @@ pub fn noted_move(db: State, user: User, game_id: Str, slot: Size) -> MoveText? 
   copy try stored.read(private_rows.read_as(stored.owner))
 }
 
+// The move that's noted on a letter that has arrived, which anyone may read.
+pub fn opened_move(db: State, game_id: Str, slot: Size) -> MoveText? {
+  claim before private_rows.read_as(_) {
+    db.games.row(game_id) is some(played) and played.dates.size >= slot + 2
+  }
+
+  stored = try db.moves.get((game_id, slot))
+  has_arrived = try db.games.read(game_id, saved => slot + 1 < saved.dates.size)
+  if not has_arrived { return none }
+  copy try stored.read(private_rows.read_as(stored.owner))
+}
+
 // Why a player was granted the special leave that begins on `first_day`.
 pub fn leave_reason(db: State, user: User, id: Str, player_id: Str, first_day: Date) -> Remark? {
   // Nobody reads it but that player, and the director of that tournament.

@@ -8,6 +8,7 @@ import server/jobs
 import server/mail
 import server/rules
 import ../share/sides { move_at, side_at }
+import ./access
 import ./dates { spelled }
 import ./game { Game }
 import ./mail_settings { Mailer }
@@ -15,7 +16,7 @@ import ./news
 import ./state { Alert, State, database }
 
 // The alert about the postmark in `slot`, as it was worded when that was logged.
-data Posting { game_id: Text, slot: Int, subject: Text }
+data Posting { game_id: Text, slot: Int, subject: Text, moves: Text }
 
 Posting is Json { is_saved = true }
 
@@ -31,7 +32,24 @@ pub fn tell_of_postmark(edit db: State, edit tx: Tx, id: Str, game: Game, slot: 
   to_id = game.player_id(side_at(slot).other())
   subject = news.headline(db, tx.user_id, game, "posted move {move_at(slot)} on {spelled(date)}")
   db.alerts.put((id, slot), Alert { to_id })
-  Postings {}.add(edit tx, to_id, Posting { game_id: id, slot, subject })
+  Postings {}.add(edit tx, to_id, Posting {
+    game_id: id,
+    slot,
+    subject,
+    moves: moves_so_far(db, id),
+  })
+}
+
+// As in "1. e4 e5 2. Nf3". The move on the letter that has just been posted is sealed, so this
+// always stops before that.
+fn moves_so_far(db: State, id: Str) -> Text {
+  var written = List<Text>(), slot: Size = 1
+  while access.opened_move(db, id, slot) is some(move) {
+    written.push(if side_at(slot) is :white { "{move_at(slot)}. {move}" } else { move })
+    slot += 2
+  }
+
+  written.join(" ")
 }
 
 // Sends the alerts until the server stops. account_mail.stet logs what's wrong with the settings.
@@ -53,7 +71,8 @@ fn send(mailer: Mailer, site_url: Href, job: jobs.Job<Posting>) {
   }
 
   link: Href = "{site_url}/games/{posting.game_id}"
-  message = news.compose(mailer, alert.to_id, posting.subject, "{link}") else return
+  moves = if posting.moves.is_empty() { "" } else { "Moves so far: {posting.moves}\n\n" }
+  message = news.compose(mailer, alert.to_id, posting.subject, "{moves}{link}") else return
 
   // It's marked only once the relay has all but its last line, so a restart before then loses
   // nothing.

@@ -10,6 +10,7 @@ import ./club { Club, started_club }
 import ./leaves { on, wait_until }
 import ./main { play }
 import ./news { news_for }
+import ./state { MoveText }
 import ./moves
 
 with scenarios
@@ -75,6 +76,92 @@ test "a postmark that's sent from several screens at once emails once" {
     (club, since) = club_on(on(3, 4))
     _ = tasks.map_index(4, _ => club.ann.post_call(Server.dates.log(club.game_id, 1, day(1))))
     expect news_for("Bo", since) == ["{first_move}."]
+  })
+}
+
+// ## The moves so far
+
+// On Mar 18, letters with these notes have all been posted and have arrived, on the first day.
+fn club_with_notes(notes: [MoveText?]) -> (Club, Checkpoint) {
+  club = started_club()
+  for i, note in notes {
+    (sender, reader) = if i % 2 == 0 { (club.ann, club.bo) } else { (club.bo, club.ann) }
+    sender.send(Server.dates.log(club.game_id, 2 * i + 1, day(0), note))
+    reader.send(Server.dates.log(club.game_id, 2 * i + 2, day(0)))
+  }
+
+  wait(30s)
+  wait_until(on(3, 18))
+  (club, checkpoint())
+}
+
+const anns_second = "Ann – Bo: Ann posted move 2 on Mar 12, 2027"
+
+test "the email has the moves so far, and the same whatever is sealed in the new letter" {
+  play(() => {
+    (club, since) = club_with_notes(["e4", "e5"])
+    note: MoveText? = each(none, some("Nf3"))
+    club.ann.send(Server.dates.log(club.game_id, 5, on(3, 12), note))
+    expect mail_for("Bo", since)
+      == [(anns_second, ["{anns_second}.", "Moves so far: 1. e4 e5", link(club)])]
+    expect since.places_reached("Nf3").is_empty()
+  })
+}
+
+test "a first move that's noted stays sealed, so there's no line of moves" {
+  play(() => {
+    (club, since) = club_on(on(3, 4))
+    club.ann.send(Server.dates.log(club.game_id, 1, on(3, 2), "Nf3"))
+    expect mail_for("Bo", since) == [(first_move, ["{first_move}.", link(club)])]
+  })
+}
+
+test "the moves stop before the first letter that has no note" {
+  play(() => {
+    var notes: List<MoveText?> = ["e4", "e5", "Nf3"]
+    (missing, line) = each(
+      (3, "Moves so far: 1. e4 e5 2. Nf3"),
+      (2, "Moves so far: 1. e4 e5"),
+      (1, "Moves so far: 1. e4"),
+      (0, ""),
+    )
+    if missing < 3 { notes[missing] = none }
+    (club, since) = club_with_notes(notes)
+    club.log([17])
+    subject = "Ann – Bo: Bo posted move 2 on Mar 18, 2027"
+    lines: List<Text> = ["{subject}.", line, link(club)]
+    expect mail_for("Ann", since) == [(subject, lines.filter(it => not it.is_empty()))]
+  })
+}
+
+test "an email that's held up has the moves as they were when the postmark was logged" {
+  play(() => {
+    (club, since) = club_with_notes(["e4", "e5"])
+    set_peer("smtp", :down)
+    club.ann.send(Server.dates.log(club.game_id, 5, on(3, 12), "Nf3"))
+    _ = club.ann.send(Server.moves.note(club.game_id, 1, Edit.of("e4", "d4")))
+    club.log([17])
+    set_peer("smtp", :ok)
+    wait(1h)
+    expect mail_for("Bo", since).map(it => it.1[1]) == ["Moves so far: 1. e4 e5"]
+  })
+}
+
+// A line of a mail can't be over 998 bytes as it's sent.
+test "moves are given as they're written, however long the line is" {
+  play(() => {
+    (club, since) = club_with_notes(List.filled(120, some(MoveText("♘g1–f3 <&> ="))))
+    club.log([17])
+    pairs = List.filled_by(60, i => "{i + 1}. ♘g1–f3 <&> = ♘g1–f3 <&> =")
+    expect mail_for("Bo", since).map(it => it.1[1]) == ["Moves so far: {pairs.join(" ")}"]
+  })
+}
+
+test "a line break or a control character in a note doesn't stop the email" {
+  play(() => {
+    (club, since) = club_with_notes(["e4\r\n.\r\n", "e5\r\u{0}"])
+    club.log([11])
+    expect mail_for("Bo", since).map(it => it.1.last()) == [some(link(club))]
   })
 }
 

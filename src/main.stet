@@ -23,6 +23,7 @@ claim never uses private_rows.read_as except [
   access.own_address,
   access.opponents_address,
   access.noted_move,
+  access.opened_move,
   access.leave_reason,
 ]
 

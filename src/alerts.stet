@@ -3,7 +3,7 @@
 import json { Json }
 import logging
 import time { Date }
-import server/backend { Tx }
+import server/backend { Tx, User }
 import server/jobs
 import server/mail
 import server/rules
@@ -14,6 +14,12 @@ import ./game { Game }
 import ./mail_settings { Mailer }
 import ./news
 import ./state { Alert, State, database }
+
+export query are_on(user: User, db: State) -> Bool { db.wants_alerts(user.id) }
+
+export mutation turn(user: User, edit db: State, is_on: Bool) {
+  db.alert_choices.put(user.id, is_on)
+}
 
 // The alert about the postmark in `slot`, as it was worded when that was logged.
 data Posting { game_id: Text, slot: Int, subject: Text, moves: Text }
@@ -30,6 +36,7 @@ Postings is jobs.Queue {
 // Call this in the change that logs the postmark.
 pub fn tell_of_postmark(edit db: State, edit tx: Tx, id: Str, game: Game, slot: Size, date: Date) {
   to_id = game.player_id(side_at(slot).other())
+  if not db.wants_alerts(to_id) { return }
   subject = news.headline(db, tx.user_id, game, "posted move {move_at(slot)} on {spelled(date)}")
   db.alerts.put((id, slot), Alert { to_id })
   Postings {}.add(edit tx, to_id, Posting {

@@ -1,17 +1,20 @@
 // Ann has White against Bo, and Bo has White against Cy.
 import calls { Edit }
 import tasks
+import test_tabs
 import server/scenarios {
   Checkpoint, checkpoint, kill, power_loss, set_peer, start, stored_rows, wait,
 }
 import ./account { email_of }
 import ./clock { day }
 import ./club { Club, started_club }
-import ./leaves { on, wait_until }
+import ./leaves { book_leave, on, wait_until }
 import ./main { play }
 import ./news { news_for }
 import ./state { MoveText }
 import ./moves
+import ./games
+import ./results
 
 with scenarios
 
@@ -162,6 +165,70 @@ test "a line break or a control character in a note doesn't stop the email" {
     (club, since) = club_with_notes(["e4\r\n.\r\n", "e5\r\u{0}"])
     club.log([11])
     expect mail_for("Bo", since).map(it => it.1.last()) == [some(link(club))]
+  })
+}
+
+// ## Turning them off
+
+test "turning these emails off outlasts a restart, and leaves all other mail alone" {
+  play(() => {
+    (club, since) = club_on(on(3, 4))
+    club.bo.send(Server.alerts.turn(false))
+    kill()
+    start([])
+    club.log([1])
+    expect news_for("Bo", since).is_empty()
+
+    games = club.bo.send(Server.games.of_tournament(club.tournament_id))
+    against_cy = games.first_where(it => it.white.player.name == "Bo") else never
+    club.bo.send(Server.dates.log(against_cy.id, 1, on(3, 3)))
+    expect news_for("Cy", since) == ["Bo – Cy: Bo posted move 1 on Mar 3, 2027."]
+    club.ann.send(Server.results.resign(club.game_id))
+    expect news_for("Bo", since) == ["Ann – Bo: Ann has resigned."]
+  })
+}
+
+test "turning them on again sends nothing for an earlier letter, and leave makes no difference" {
+  play(() => {
+    (club, since) = club_on(on(3, 2))
+    club.bo.send(Server.alerts.turn(false))
+    club.log([1])
+    club.bo.send(Server.alerts.turn(true))
+    wait_until(on(3, 5))
+    club.log([4, 4])
+    book_leave(club, club.bo, on(3, 6), on(3, 15))
+    expect news_for("Bo", since).is_empty()
+
+    wait_until(on(3, 8))
+    club.log([7, 7])
+    expect news_for("Bo", since) == ["Ann – Bo: Ann posted move 2 on Mar 8, 2027."]
+  })
+}
+
+test "an email that's waiting still goes if they're turned off afterward" {
+  play(() => {
+    (club, since) = club_on(on(3, 4))
+    set_peer("smtp", :down)
+    club.log([1])
+    club.bo.send(Server.alerts.turn(false))
+    set_peer("smtp", :ok)
+    wait(1h)
+    expect news_for("Bo", since) == ["{first_move}."]
+  })
+}
+
+test "a player turns them off and on again on their account's screen" with test_tabs {
+  play(() => {
+    (club, box) = (started_club(), "Email me when a letter is on its way")
+    tab = club.bo.open_tab("/account")
+    expect tab.is_checked(box)
+    for is_on in [false, true] {
+      tab.click(box)
+      expect tab.is_checked(box) == is_on
+      tab.reload()
+      expect tab.is_checked(box) == is_on
+      expect [club.ann, club.bo].map(it => it.send(Server.alerts.are_on())) == [true, is_on]
+    }
   })
 }
 

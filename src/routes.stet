@@ -34,6 +34,7 @@ pub fn config() -> http.Config {
 // A file's add_routes serves its queries and mutations.
 pub fn add(edit router: backend.Router) {
   account.add_routes(edit router)
+  alerts.add_routes(edit router)
   cases.add_routes(edit router)
   dates.add_routes(edit router)
   desk.add_routes(edit router)

@@ -43,6 +43,9 @@ pub type State {
   // Why special leave was granted, by the same two ids and its first day. The player owns the row.
   pub leave_reasons: store.Table<(Text, Text, Date), Private<Remark>> = store.Table(),
 
+  // By user id, for those who have chosen whether they're emailed about postmarks.
+  pub alert_choices: store.Table<Text, Bool> = store.Table(),
+
   // The emails about postmarks that are still to be sent, by the same key as `moves`.
   pub alerts: store.Table<(Text, Int), Alert> = store.Table(),
 }
@@ -166,6 +169,8 @@ pub fn State.leave_of(self, tournament_id: Str, player_id: Str) -> Leave {
   @leave.get((tournament_id, player_id)) else Leave {}
 }
 
+pub fn State.wants_alerts(self, user_id: Str) -> Bool { @alert_choices.get(user_id) else true }
+
 pub const database = saved_state.Database<State>.new()
 
 // Users sign in with an email address that they've shown is theirs. Their session is in a cookie.
@@ -190,8 +195,18 @@ pub State is saved_state.Stored {
   // This runs after every change, and if a rule is broken, nothing is saved. It's also proved that
   // no mutation can break a rule that's followed by `proved require`.
   fn rules(before: State, after: State, edit tx: saved_state.Tx) {
-    State { names, addresses, zones, tournaments: _, games, moves, leave, leave_reasons, alerts } =
-      after
+    State {
+      names,
+      addresses,
+      zones,
+      tournaments: _,
+      games,
+      moves,
+      leave,
+      leave_reasons,
+      alert_choices,
+      alerts,
+    } = after
 
     own_name = names.all_changes(before.names, (id, _, _) => id == tx.user_id)
     tx.guard_rule(
@@ -415,6 +430,17 @@ pub State is saved_state.Stored {
 
     kept_notes = tx.keeps_rule("only a letter's sender notes its move", notes)
     proved require kept_notes
+
+    choices = alert_choices.all_changes(before.alert_choices, (id, _, _) => id == tx.user_id)
+    kept_choices = tx.keeps_rule("only a player turns their own alerts off or on", choices)
+    proved require kept_choices
+
+    wanted = alerts.all_changes(before.alerts, (_, was, now) => {
+      was is not none or now is not some(alert) or before.alert_choices.get(alert.to_id) != false
+    })
+
+    kept_wanted = tx.keeps_rule("no alert is made for a player who has turned them off", wanted)
+    proved require kept_wanted
 
     // No date is erased, so a postmark is only logged once.
     alerted = alerts.all_changes(before.alerts, ((game_id, slot), was, now) => {

@@ -4,11 +4,13 @@ import locale
 import widgets/combobox
 import widgets/toasts
 import ../../src/account
+import ../../src/alerts
 import ../../src/profile { Profile }
 import ./layout { Field, Shell }
 
 view AccountScreen() at "/account" in Shell {
   live saved = await Server.profile.mine()
+  live are_alerts_on = await Server.alerts.are_on()
 
   <title>"Your account"</title>
   <h1>"Your account"</h1>
@@ -17,7 +19,10 @@ view AccountScreen() at "/account" in Shell {
       <h2>"Where letters reach you"</h2>
       <ProfileForm saved={@saved} on.save={toasts.show("Saved.", kind: :success)}/>
     </div>
-    <PasswordForm/>
+    <div class="stack">
+      <AlertChoice saved={@are_alerts_on}/>
+      <PasswordForm/>
+    </div>
   </div>
 }
 
@@ -65,6 +70,21 @@ pub view ProfileForm(saved: Profile, button: Str = "Save", on.save) {
 
 fn zone_option(name: Text) -> combobox.Option {
   combobox.Option { value: name, label: name.replace("_", " ") }
+}
+
+view AlertChoice(saved: Bool) {
+  live is_on = Server.alerts.turn.pending.last()?.args.is_on else saved
+
+  <div class="card stack">
+    <h2>"Email"</h2>
+    <label>
+      <input type="checkbox" checked={@is_on} on.change={Server.alerts.turn(checked)}/>
+      "Email me when a letter is on its way"
+    </label>
+    <small class="muted">
+      "You're still emailed about starts, questions, claims, rulings, results and leave."
+    </small>
+  </div>
 }
 
 view PasswordForm() {

@@ -2,7 +2,10 @@
 import test_tabs { BrowserTab, css }
 import server/scenarios { TestClient, wait }
 import ./club { Club, started_club }
-import ./leaves { book_leave, club_with_booking, club_with_claim, cy_against_ann, on, wait_until }
+import ./leaves {
+  book_leave, club_with_ann_gone_west, club_with_booking, club_with_claim, cy_against_ann, on,
+  wait_until,
+}
 import ./ledger { column }
 import ./main { play }
 import ./profile { set_profile }
@@ -38,6 +41,21 @@ test "a player books leave on the tournament's page, and everyone sees it" {
       and column(bo, ".leave", 4) == ["Booked", "Booked"]
     expect bo.count(css(".leave tbody button")) == 0
     expect bo.has_text(css(".balance"), "30 days left for 2027")
+  })
+}
+
+test "the booking form says why a day can't be booked during a claim" {
+  play(() => {
+    club = club_with_ann_gone_west()
+    ann = open_tournament(club, club.ann)
+    ann.click("Book leave")
+    ann.type("First day", "2027-04-01")
+    ann.type("Last day", "2027-04-10")
+    ann.click("Book these days")
+    expect ann.has_text(css("dialog"), "A claim on time was made against you on Apr 1, 2027.")
+    ann.type("First day", "2027-04-02")
+    ann.click("Book these days")
+    expect column(ann, ".leave", 2) == ["Apr 2, 2027 to Apr 10, 2027"]
   })
 }
 

@@ -38,7 +38,7 @@ pub fn tell_of_postmark(edit db: State, edit tx: Tx, id: Str, game: Game, slot: 
   to_id = game.player_id(side_at(slot).other())
   if not db.wants_alerts(to_id) { return }
   subject = news.headline(db, tx.user_id, game, "posted move {move_at(slot)} on {spelled(date)}")
-  db.alerts.put((id, slot), Alert { to_id })
+  db.alerts.insert((id, slot), Alert { to_id })
   Postings {}.add(edit tx, to_id, Posting {
     game_id: id,
     slot,

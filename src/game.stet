@@ -110,11 +110,19 @@ pub fn Game.has_claim(self) -> Bool {
   @cases.any(it => it.status is :open and it.matter is :time(_))
 }
 
-// The claims on time that are open against this player.
-pub fn Game.claims_against(self, player_id: Str) -> List<Case> {
-  @cases.filter(it => {
-    it.status is :open and it.matter is :time(_) and @player_id(it.raised_by.other()) == player_id
-  })
+// The day on which each claim on time that's open against this player was made.
+pub fn Game.claim_days(self, player_id: Str) -> List<Date> {
+  claim every day: Date {
+    result.has(day) == any raised in @cases {
+      raised.status is :open
+        and raised.matter is :time(_)
+        and (if raised.raised_by is :white { @black_id } else { @white_id }) == player_id
+        and raised.raised_on == day
+    }
+  }
+
+  open = @cases.filter(it => it.status is :open and it.matter is :time(_))
+  open.filter(it => @player_id(it.raised_by.other()) == player_id).map(it => it.raised_on)
 }
 
 pub fn Game.is_disputed(self, slot: Size) -> Bool {

@@ -151,18 +151,24 @@ pub fn State.claim_days(self, tournament_id: Str, player_id: Str) -> List<Date> 
     result.has(day) == any id: Text {
       @games.row(id) is some(game)
         and game.is_played_by(tournament_id, player_id)
-        and any raised in game.cases {
-          raised.status is :open
-            and raised.matter is :time(_)
-            and (if raised.raised_by is :white { game.black_id } else { game.white_id })
-              == player_id
-            and raised.raised_on == day
-        }
+        and game.claim_days(player_id).has(day)
     }
   }
 
-  playing = @games.all_with_key(it => it.playing, (tournament_id, player_id)).values()
-  playing.flat_map(game => game.claims_against(player_id).map(it => it.raised_on))
+  var days = List<Date>()
+  ids = @games_in_play(tournament_id, player_id)
+  for done, id in ids {
+    invariant every day: Date {
+      days.has(day) == any seen in ids[..done] {
+        @games.row(seen) is some(game) and game.claim_days(player_id).has(day)
+      }
+    }
+
+    game = @games.get(id) else panic("it has just been found")
+    days.append(game.claim_days(player_id))
+  }
+
+  days
 }
 
 pub fn State.leave_of(self, tournament_id: Str, player_id: Str) -> Leave {

@@ -35,6 +35,8 @@ pub type Step =
   | pass_fortnight
   | move_house(Player, Home)
   | log(days_ago: Few)
+  | log_with_note
+  | set_alerts(Player, is_on: Bool)
   | correct(back: Few, days_ago: Few)
   | toggle_note(back: Few)
   | question(Player, back: Few)
@@ -69,6 +71,9 @@ pub fn Plea.slot(self) -> Int? {
 
 pub data Holiday { of: Player, first: Int, last: Int, is_special: Bool }
 
+// The email about a postmark, which gives the notes of the game's first `notes` letters.
+pub data Email { to: Player, move: Int, posted_on: Int, notes: Int }
+
 // A finished game goes by the leave as it was then.
 pub data End { winner: Player?, on: Int, holidays: List<Holiday> }
 
@@ -87,6 +92,8 @@ pub data Model {
   pleas: List<Plea> = [],
   given_up: List<(Player, Int)> = [],
   holidays: List<Holiday> = [],
+  alerts_off: List<Player> = [],
+  emails: List<Email> = [],
   offered_by: Player? = none,
   end: End? = none,
 }
@@ -238,6 +245,11 @@ pub fn Model.try_step(edit self, step: Step) -> Answer {
       @homes[Int(player)] = home
       :taken
     }
+    :set_alerts(player, is_on) => {
+      @alerts_off.retain(it => it != player)
+      if not is_on { @alerts_off.push(player) }
+      :taken
+    }
     :answer(_, back) | :withdraw(_, back) | :uphold(back, _) | :dismiss(back) =>
       @advance(@plea_at(back), step)
     :book(_, _, _) | :grant_past(_, _, _) | :grant_ahead(_, _, _) => @take_leave(@asked_for(step))
@@ -260,9 +272,11 @@ fn Model.play(edit self, step: Step) -> Bool {
       if not @fits(slot, date) { return false }
       for move in @at_stake(owner(slot)) { @given_up.push((owner(slot).rival(), move)) }
       if @noted.has(slot - 1) { @read_on[slot] = @today_for(owner(slot)) }
+      if slot % 2 == 1 { @email(owner(slot), date) }
       @days.push(date)
       if slot % 2 == 1 and @offered_by == owner(slot).rival() { @offered_by = none }
     }
+    :log_with_note => return @days.size % 2 == 1 and @play(:log(0)) and @play(:toggle_note(0))
     :correct(back, days_ago) => {
       slot = @slot_at(back + 1)
       date = @date_at(slot, days_ago)
@@ -301,6 +315,14 @@ fn Model.play(edit self, step: Step) -> Bool {
   }
 
   true
+}
+
+// The letter that's being posted isn't among the game's yet.
+fn Model.email(edit self, sender: Player, posted_on: Int) {
+  if @alerts_off.has(sender.rival()) { return }
+  var notes = 0
+  while @noted.has(2 * notes + 1) { notes += 1 }
+  @emails.push(Email { to: sender.rival(), move: @move_of(sender), posted_on, notes })
 }
 
 fn Model.set_date(edit self, slot: Int, date: Int) -> Bool {

@@ -1,20 +1,21 @@
 // Plays generated games against the server and against the model in src/model.tests, and compares
 // each answer and each player's screen.
 import calls { Edit, Seen }
-import server/scenarios { TestClient, wait }
+import server/scenarios { Checkpoint, TestClient, checkpoint, wait }
 import ../share/sides { Side }
+import ./alerts
 import ./case { Question }
 import ./cases { CaseFile }
 import ./clock { Reading, day }
 import ./club { Club, started_club }
-import ./dates
+import ./dates { spelled }
 import ./entries { own_id }
 import ./games { Detail }
 import ./leave { Period }
 import ./leaves
 import ./main { play }
 import ./model {
-  Answer, Holiday, Model, Player, Stage, Step, allowance, allowed, leave_days, owner,
+  Answer, Email, Holiday, Model, Player, Stage, Step, allowance, allowed, leave_days, owner,
 }
 import ./moves
 import ./profile { set_profile }
@@ -37,6 +38,7 @@ test "the server takes just the steps that the rules allow" (steps: [Step; 60]) 
 pub fn play_both(steps: [Step]) {
   play(() => {
     club = started_club(allowance, terms: Terms { ..spring_open, leave_days })
+    since = checkpoint()
     var model = Model {}
     for step in steps {
       was = copy model
@@ -48,6 +50,8 @@ pub fn play_both(steps: [Step]) {
       check_cases(screen(club, club.dora).cases, model)
       if model.holidays != was.holidays { check_leave(club, model) }
     }
+
+    check_emails(club, model, since)
   })
 }
 
@@ -80,6 +84,11 @@ fn send(club: Club, was: Model, step: Step) fails calls.CallError {
       slot = was.days.size
       client(club, owner(slot)).send(Server.dates.log(id, slot, day(was.date_at(slot, days_ago))))
     }
+    :log_with_note => {
+      slot = was.days.size
+      client(club, owner(slot)).send(Server.dates.log(id, slot, day(was.date_at(slot, 0)), "e4"))
+    }
+    :set_alerts(by, is_on) => client(club, by).send(Server.alerts.turn(is_on))
     :correct(back, days_ago) => {
       slot = was.slot_at(back + 1)
       change = Edit.of(day(was.days[slot]), day(was.date_at(slot, days_ago)))
@@ -200,6 +209,22 @@ fn check_leave(club: Club, model: Model) {
     expect roster.absences.filter(it => it.player.id == id).map(it => it.period)
       == model.holidays.filter(it => it.of == player).sorted_by(it => it.first).map(period)
   }
+}
+
+// Mail may be sent in any order.
+fn check_emails(club: Club, model: Model, since: Checkpoint) {
+  wait(1m)
+  sent = since.outgoing_calls("MAIL").filter(it => it.header("subject").contains(" posted "))
+  expect sent.map(it => "{it.header("to")} {it.body.words().list().join(" ")}").sorted()
+    == model.emails.map(it => worded(club, it)).sorted()
+}
+
+fn worded(club: Club, email: Email) -> Text {
+  (to, sender) = (email.to.name, if email.to is :ann { "Bo" } else { "Ann" })
+  notes = List.filled_by(email.notes, i => if i % 2 == 0 { "{i / 2 + 1}. e4" } else { "e4" })
+  moves = if notes.is_empty() { "" } else { "Moves so far: {notes.join(" ")} " }
+  sentence = "Ann – Bo: {sender} posted move {email.move} on {spelled(day(email.posted_on))}."
+  "{to}@example.com {sentence} {moves}https://app.example/games/{club.game_id}"
 }
 
 fn check_cases(files: [CaseFile], model: Model) {

@@ -1,6 +1,6 @@
 # Postal Chess Timekeeper
 
-A web app for chess tournaments that are played by letter. Players log the day that each move reached them and the day that they posted their reply, and only the days between are charged, against an allowance that grows every ten moves. An opponent can question a date or claim a win on time, and a director rules. Players can book leave, on which no day is charged, and the director can grant more. Everyone sees the table, and whose letter each game is waiting for. Moves can be noted too, and the game then gets a board.
+A web app for chess tournaments that are played by letter. Players log the day that each move reached them and the day that they posted their reply, and only the days between are charged, against an allowance that grows every ten moves. An opponent can question a date or claim a win on time, and a director rules. Players can book leave, on which no day is charged, and the director can grant more. Everyone sees the table, and whose letter each game is waiting for. Moves can be noted too, and the game then gets a board. A player is emailed when a letter is on its way to them, with the moves that have arrived so far, unless they turn that off.
 
     ADMIN_EMAIL=you@example.com ADMIN_PASSWORD=… stet run --watch    # http://127.0.0.1:8081
     stet test                                                        # needs Node 22.15 or later
@@ -18,25 +18,26 @@ Of every mutation, including any that's added later:
 - **Questions.** A question is about an opponent's date or their missing arrival, and never about the start or a date that's in dispute or settled. It keeps to the limits in NOTES.md on how often.
 - **Claims on time.** None is saved, and no game is lost on time, unless the allowance was exceeded by the move that the claim quotes, and no date in that game is in dispute. A claim quotes the days used and allowed for the latest overstep that stands, and follows the player's last one only once that's closed, and on a later date.
 - **Oversteps.** One at move 10, 20 and so on is given up just when the opponent logs a postmark for their reply to that move or a later one, while the dates show it and none is in dispute. No claim is then saved for it once the next allowance has come.
-- **Leave.** Only a player books their own, from tomorrow on, and only their director grants special leave. Neither begins before the first day, or ends over 365 days ahead. No change puts more booked days in a year than the terms give. Only days that are still to come are given back, by the player, or by the director if the leave is special.
+- **Leave.** Only a player books their own, from tomorrow on, and only their director grants special leave. Neither begins before the first day, or ends over 365 days ahead. No change puts more booked days in a year than the terms give. Only days that are still to come are given back, by the player, or by the director if the leave is special. While a claim on time is open against a player, they book no leave in that tournament for the day on which it was made, or an earlier one.
 - **Leave and clocks.** A change to a player's leave reaches all their games in play in that tournament, and a game is given no other leave. No change to leave moves a clock as it stands, except that the director's can take days off.
 - **Rulings.** Only the tournament's director rules, under their own name and that day's date. A case is marked as upheld just when its date is changed or its claim wins.
 - **Results.** A game ends only by the loser's resignation, an accepted draw offer, an upheld claim or the director's adjudication, and is dated the day that this is saved. Only its players make or drop an offer, and it lapses when NOTES.md says.
 - **Tournaments.** Only you can enter yourself, and only once. Only its director starts a tournament, with two or more players and a first day from today to 90 days ahead, and its field is then fixed. Everyone is paired with everyone, with both colors in a double round robin, and each game is between entrants and begins on that first day, which hasn't passed for White.
+- **Emails about postmarks.** One is put on the list to be sent only by the change that logs its postmark, for that game's other player, and never while they have them turned off. Only you turn yours off or on. Sending what's on that list, and only once, is only tested.
 - **Addresses and notes.** Only you set your address and time zone, or note a move on your letter. A game begins with an address for each player, and neither can remove theirs until it's over.
 
 Of the functions that decide:
 - A player's time is the sum of the days from each arrival to their reply's postmark, or to today, and counts just those on which they aren't on leave. So no clock moves while a letter is in the mail, and none depends on the opponent's dates or leave. The allowance grows at moves 11, 21 and so on.
 - The check on a date passes just when it's in order and isn't in the future, and the check on a player's first claim just when no date is in dispute and the opponent is over the allowance, either for the move that they've reached or for an earlier move 10, 20 and so on that wasn't given up.
 - The table gives 1 for a win and ½ for a draw, and ranks more points above fewer. Finding a tournament's games for it, and the tiebreak, are only tested.
-- A saved address is only read for its owner, or for their opponent in a game that's in play. A saved move is only read for the player who noted it until the game ends or its arrival is logged, which its recipient can do early. The saved reason for special leave is only read for its player, or for that tournament's director.
+- A saved address is only read for its owner, or for their opponent in a game that's in play. A saved move is only read for the player who noted it until the game ends or its arrival is logged, which its recipient can do early, and that goes for emails too. The saved reason for special leave is only read for its player, or for that tournament's director.
 - What anyone else is sent for a game's screen is the same whatever that address or move is, and whether or not there is one (src/privacy.stet). That screen gives a case's words just to the players and their director, and a game's summary gives a draw offer only to its players.
 
 Where the proofs stop:
 - They say what can't be saved. That a valid request is accepted, and saves what was asked for, is only tested.
-- They take "today" from one function. Working that out from a time zone is only tested, and a player can change their zone at any time. So a day that a move west has taken off a running clock can then be booked as leave.
+- They take "today" from one function. Working that out from a time zone is only tested, and a player can change their zone at any time. So a day that a move west has taken off a running clock can then be booked as leave, unless a claim is open. That the rules on leave add up to no booking taking off a day that an open claim counted is only tested.
 - They don't stop an admin from disabling a player, demoting a director, or taking over a tournament that they aren't playing in.
-- They're about changes, so they say nothing of rows that were saved before a rule was added. Marking an older game's oversteps as lapsed is only tested, and opening data from before there was leave was only tried by hand. They take Stet's store and sign-in on trust.
+- They're about changes, so they say nothing of rows that were saved before a rule was added. Marking an older game's oversteps as lapsed is only tested, and opening data from before there was leave, or emails about postmarks, was only tried by hand. They take Stet's store and sign-in on trust.
 
 ## What's checked or only tested
 These are checked on every change, which isn't saved if one is false:
@@ -47,10 +48,11 @@ These are checked on every change, which isn't saved if one is false:
 - Only a director can set someone else's name.
 
 The rest is only tested: that no other reply gives away a secret, who can see an email address, roles and accounts, the clocks and dates as they're sent to the page, the warning before a postmark, that leave takes a game in play, the last day to post, who is shown as on leave, the mail, the board, and all that the page shows.
-- Generated games of up to 400 steps are played against a plain model, in three time zones, and both players' screens are compared with it after each step. A test makes sure that they reach moves 11 and 21, two disputes at once, missing arrivals, withdrawals, claims that are left open, upheld or undone, oversteps that are kept or given up, and corrections of an arrival that opened a move. Another does so for leave: a year's days used up, changes that a move west holds off, and grants that undo an overstep or follow a game's end. Those games stay within one year, so the turn of the year is only tried by examples.
-- What outsiders are sent is compared with and without an email address, a postal address, a case's words, the reason for special leave, a sealed move and a draw offer. For the move, that leaves out the three routes that may open a letter, apart from the calls that the scene itself makes. Timing and mail aren't compared.
+- Generated games of up to 400 steps are played against a plain model, in three time zones, and both players' screens are compared with it after each step, and their emails about postmarks at the end. A test makes sure that they reach moves 11 and 21, two disputes at once, missing arrivals, withdrawals, claims that are left open, upheld or undone, oversteps that are kept or given up, and corrections of an arrival that opened a move. Another does so for leave: a year's days used up, changes that a move west holds off, bookings during a claim, and grants that undo an overstep or follow a game's end. Those games stay within one year, so the turn of the year is only tried by examples.
+- What outsiders are sent is compared with and without an email address, a postal address, a case's words, the reason for special leave, a sealed move and a draw offer. For the move, that leaves out the three routes that may open a letter, apart from the calls that the scene itself makes. Timing and mail aren't compared, but a scene checks that a postmark's email is the same with and without a sealed move.
 - Two access tests try the routes as a stranger, one with players and one with directors. Each notes a few routes that it can't try, and the other tries those.
 - Scenes try stale screens, races, lost replies and crashes.
+- With a simulated crash or a fault in the disk or the mail relay, a postmark's email goes once, or else the log says that it may not have gone. That happens only if the fault comes just as it's handed over. A relay that reads all of it and then puts it off was only tried by hand.
 
 Nothing can tell whether a logged date or an address is true. That's for the opponent to raise with the director.
 
@@ -61,6 +63,6 @@ The page uses the starter's look, extra/data_table, icons, dialogs, toasts, tool
 For a hosting service, run `stet release --verify --target x86_64-linux-gnu` and then `stet deploy docker`, which adds a Dockerfile and out/backup. Ship everything in out/, and give it these settings. `stet doc DEPLOY BACKUPS` has the rest.
 - HOST=0.0.0.0 serves other machines, and PORT is 8080 by default. HOSTS lists the names that people call it by, separated by commas, such as chess.example.com or a router's nas.lan or nas.fritz.box. The server refuses any other, apart from an address or a local name such as localhost.
 - STET_BEHIND_PROXY=https says that a proxy in front of it handles TLS. With no proxy, as on a local network, set it to `none`. Passwords and cookies then travel unencrypted.
-- DATA is the folder that it saves in, which has to be on a disk that lasts. After the first start, set DATA_THERE=1, so that it won't start empty if that disk is missing. Back it up with `out/backup --from FOLDER --to NEW_FOLDER`, and never with cp. Do that before an upgrade too, since an earlier release may refuse what a later one has saved.
+- DATA is the folder that it saves in, which has to be on a disk that lasts. After the first start, set DATA_THERE=1, so that it won't start empty if that disk is missing. Back it up with `out/backup --from FOLDER --to NEW_FOLDER`, and never with cp. Do that before an upgrade too, since an earlier release may refuse what a later one has saved. Restoring a backup sends any mail that was waiting in it, even if that has gone since.
 - ADMIN_EMAIL and ADMIN_PASSWORD add an admin. Use an address that's yours, since its mail can reset the password. If no admin can sign in, a new address adds another.
 - SMTP is the mail relay's HOST:PORT, and SMTP_LOGIN is user:password@HOST if it needs a login. MAIL_FROM is the sender's address, and SITE_URL is where a mail's links lead. Without these the server starts, but nobody can join. SMTP=log prints the mail instead.

@@ -10,32 +10,34 @@ Sign in as that admin, and open a tournament, or make someone else a director un
 [NOTES.md](NOTES.md) has the rules. To read the code, begin with share/sides.stet, src/clock.stet and src/leave.stet, which say how days are charged. src/state.stet has the saved data and the rules that every change passes, and src/access.stet says who may see and do what. The page is in site/.
 
 ## What's proved
-Of every mutation, including any that's added later:
+Of every change that a request can make, including any that's added later:
 - **Games.** Only a game's players and its director can change it. Its players, start and allowance never change, and nothing does once it's over.
 - **Dates.** Players enter only their own, and can't change one that's in dispute or has been ruled on. The director sets one only by upholding a question about it. Nobody logs a day that hasn't come in its player's time zone. Nothing that an opponent may do to the dates or to leave changes a player's time.
-- **Opened moves.** When a player logs the arrival of a letter that has a noted move, that day is recorded for good, and no correction of theirs puts the arrival after it.
-- **The record.** No date is erased. Each change to one is recorded with its old value and its day, and no other change is. A player corrects a date at most three times, and never while a claim is open.
+- **Opened moves.** Logging a letter's arrival opens any move that's noted on it. The day on which a player opens one is recorded for good, and they can't correct the arrival to a later day.
+- **The record.** No date is erased. Each change to one is recorded with its old value and the day that it was made, and the record has no false entries. A player corrects a date at most three times, and never while a claim is open.
 - **Questions.** A question is about an opponent's date or their missing arrival, and never about the start or a date that's in dispute or settled. It keeps to the limits in NOTES.md on how often.
-- **Claims on time.** None is saved, and no game is lost on time, unless the allowance was exceeded by the move that the claim quotes, and no date in that game is in dispute. A claim quotes the days used and allowed for the latest overstep that stands, and follows the player's last one only once that's closed, and on a later date.
-- **Oversteps.** One at move 10, 20 and so on is given up just when the opponent logs a postmark for their reply to that move or a later one, while the dates show it and none is in dispute. No claim is then saved for it once the next allowance has come.
-- **Leave.** Only a player books their own, from tomorrow on, and only their director grants special leave. Neither begins before the first day, or ends over 365 days ahead. No change puts more booked days in a year than the terms give. Only days that are still to come are given back, by the player, or by the director if the leave is special. While a claim on time is open against a player, they book no leave in that tournament for the day on which it was made, or an earlier one.
+- **Claims on time.** None is saved, and no game is lost on time, unless the allowance was exceeded by the move that the claim quotes, and no date in that game is in dispute. A claim quotes the days used and allowed at the latest move for which the opponent can still lose on time. A player can claim again only once their last claim is closed, and on a later date.
+- **Oversteps.** An overstep is being over the allowance at move 10, 20 and so on. The opponent gives it up by playing on, and in no other way. That means logging a postmark for their reply to that move or a later one, while the dates show the overstep and none is in dispute. Once it's given up and the next allowance has come, it can't be claimed.
+- **Leave.** Only a player books their own, from tomorrow on, and only their director grants special leave. Neither begins before the first day, or ends over 365 days ahead. Nobody books more days in a year than the terms give, though counting a year's booked days is only tested. Only days that are still to come are given back, by the player, or by the director if the leave is special. While a claim on time is open against a player, they book no leave in that tournament for the day on which it was made, or an earlier one.
 - **Leave and clocks.** A change to a player's leave reaches all their games in play in that tournament, and a game is given no other leave. No change to leave moves a clock as it stands, except that the director's can take days off.
-- **Rulings.** Only the tournament's director rules, under their own name and that day's date. A case is marked as upheld just when its date is changed or its claim wins.
+- **Rulings.** Only the tournament's director rules, under their own name and that day's date. A question is marked as upheld just when the ruling changes its date, and a claim just when it wins the game.
 - **Results.** A game ends only by the loser's resignation, an accepted draw offer, an upheld claim or the director's adjudication, and is dated the day that this is saved. Only its players make or drop an offer, and it lapses when NOTES.md says.
 - **Tournaments.** Only you can enter yourself, and only once. Only its director starts a tournament, with two or more players and a first day from today to 90 days ahead, and its field is then fixed. Everyone is paired with everyone, with both colors in a double round robin, and each game is between entrants and begins on that first day, which hasn't passed for White.
-- **Emails about postmarks.** One is put on the list to be sent only by the change that logs its postmark, for that game's other player, and never while they have them turned off. Only you turn yours off or on. Sending what's on that list, and only once, is only tested.
+- **Emails about postmarks.** One is queued only as its postmark is logged, for that game's other player, and never while they have these emails turned off. Only you turn yours off or on. What it says, and that it's then sent just once, are only tested.
 - **Addresses and notes.** Only you set your address and time zone, or note a move on your letter. A game begins with an address for each player, and neither can remove theirs until it's over.
 
 Of the functions that decide:
 - A player's time is the sum of the days from each arrival to their reply's postmark, or to today, and counts just those on which they aren't on leave. So no clock moves while a letter is in the mail, and none depends on the opponent's dates or leave. The allowance grows at moves 11, 21 and so on.
-- The check on a date passes just when it's in order and isn't in the future, and the check on a player's first claim just when no date is in dispute and the opponent is over the allowance, either for the move that they've reached or for an earlier move 10, 20 and so on that wasn't given up.
+- The check on a date passes just when it's in order and isn't in the future.
+- The check on a player's first claim passes just when no date is in dispute, and the opponent is over the allowance now or has an overstep that wasn't given up.
 - The table gives 1 for a win and ½ for a draw, and ranks more points above fewer. Finding a tournament's games for it, and the tiebreak, are only tested.
-- A saved address is only read for its owner, or for their opponent in a game that's in play. A saved move is only read for the player who noted it until the game ends or its arrival is logged, which its recipient can do early, and that goes for emails too. The saved reason for special leave is only read for its player, or for that tournament's director.
-- What anyone else is sent for a game's screen is the same whatever that address or move is, and whether or not there is one (src/privacy.stet). That screen gives a case's words just to the players and their director, and a game's summary gives a draw offer only to its players.
+- A saved address is only read for its owner, or for their opponent in a game that's in play. A saved move is sealed until the game ends or its arrival is logged, which its recipient can do early. Until then it's only read for the player who noted it. The saved reason for special leave is only read for its player, or for that tournament's director.
+- What anyone else is sent for a game's screen is the same whatever that address or sealed move is, and whether or not there is one (src/privacy.stet). That screen gives what was written in a question or a claim just to the players and their director, and a game's summary gives a draw offer only to its players.
 
 Where the proofs stop:
 - They say what can't be saved. That a valid request is accepted, and saves what was asked for, is only tested.
-- They take "today" from one function. Working that out from a time zone is only tested, and a player can change their zone at any time. So a day that a move west has taken off a running clock can then be booked as leave, unless a claim is open. That the rules on leave add up to no booking taking off a day that an open claim counted is only tested.
+- They take "today" from one function. Working that out from a time zone is only tested, and a player can change their zone at any time. Moving west turns their calendar back by up to two days. They can then give back those days of leave, or book them if no claim is open against them. It's only tested that a booking never takes off a day that an open claim counted.
+- They say who an address, a sealed move or a reason for leave is read for, but not where it goes next. Keeping those out of email, and out of other screens, isn't proved.
 - They don't stop an admin from disabling a player, demoting a director, or taking over a tournament that they aren't playing in.
 - They're about changes, so they say nothing of rows that were saved before a rule was added. Marking an older game's oversteps as lapsed is only tested, and opening data from before there was leave, or emails about postmarks, was only tried by hand. They take Stet's store and sign-in on trust.
 
@@ -52,7 +54,7 @@ The rest is only tested: that no other reply gives away a secret, who can see an
 - What outsiders are sent is compared with and without an email address, a postal address, a case's words, the reason for special leave, a sealed move and a draw offer. For the move, that leaves out the three routes that may open a letter, apart from the calls that the scene itself makes. Timing and mail aren't compared, but a scene checks that a postmark's email is the same with and without a sealed move.
 - Two access tests try the routes as a stranger, one with players and one with directors. Each notes a few routes that it can't try, and the other tries those.
 - Scenes try stale screens, races, lost replies and crashes.
-- With a simulated crash or a fault in the disk or the mail relay, a postmark's email goes once, or else the log says that it may not have gone. That happens only if the fault comes just as it's handed over. A relay that reads all of it and then puts it off was only tried by hand.
+- With a simulated crash or a fault in the disk or the mail relay, a postmark's email goes once, or else the log says that it may not have gone. That happens only if the fault comes just as it's handed over. But like other mail, it's given up, with a line in the log, if the relay refuses the address or sending has failed for three days. A relay that reads all of it and then puts it off was only tried by hand.
 
 Nothing can tell whether a logged date or an address is true. That's for the opponent to raise with the director.
 

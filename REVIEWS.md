@@ -35,10 +35,10 @@ I saw each of these. The first five follow from gaps that README.md or NOTES.md 
    are never taken back, but also that leave goes by the player's calendar.
 2. **Changing zones gives free days to think, with no false date.** At 11:00 on Mar 5, Bo moves to
    Kiritimati, logs an arrival of Mar 6, and reads the noted move. He moves to Pago Pago, and 47
-   hours later logs that day's postmark, Mar 6. He's charged nothing, and nothing shows the moves.
+   hours later logs that day's postmark, Mar 6. He's charged nothing, and nobody sees his zone change.
 3. **A late player can undo an overstep until it's claimed.** On Apr 1 Ann has used 31 days. She moves
    to Honolulu, books Apr 1 to 30 and moves back, and Bo's claim is refused at 30 of 30. You've allowed
-   this. One rule would end all three: a new zone takes effect only after a few days.
+   this. All three come from a new zone taking effect at once.
 4. **A late player can hold off a claim once for each of the opponent's dates.** At move 10, Ann
    questioned Bo's 18 dates in turn, and each kept Dora from upholding his claim until she had ruled on it.
 5. **A postmark's email can be lost, or come twice.** It was lost, with a warning in the log, when I

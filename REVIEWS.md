@@ -60,3 +60,72 @@ I saw each of these. The first five follow from gaps that README.md or NOTES.md 
 - It left out that a move west can give back leave that has begun, and that mail is given up.
 
 README.md now says each of these.
+
+## Jan 9, 2027, a second review, of what the first left out
+Three bugs were found, all in what the page shows. No code has changed since the first review, so its
+bug is still open. The cases have the same tournament, in which Cy plays too.
+
+### What I tried
+- **Upgrades, in the built server:** 12 games saved by each of three earlier releases, and by all
+  three in turn. The games, desks and table read the same afterward, and play went on. Those games
+  spanned only two days, so none had a claim on time.
+- **The table:** the points, tiebreaks and ranks of 150 random tournaments, 109 of them with ties on
+  points. All agreed with a calculation of my own.
+- **Accounts:** inviting or deleting someone who has joined or outranks you, a sign-in's 90 and 180
+  days, a restart with another ADMIN_EMAIL, and no mail settings. Also 200 races each of two admins
+  demoting each other, and of a handover against an entry.
+- **Mail:** a relay that refuses or defers just one player's. Nobody else's was held up, and mail
+  that was deferred came once, five minutes later.
+- **The page:** pictures at a phone's size and a desktop's, with 16 players and with long, equal or
+  right-to-left names. Also the time zone's field, the leave's search and pages, ways to write a
+  move, reloading a half-filled form, and someone else signing in when a session has ended.
+
+### Bug 1: the account's screen shows a time zone that the clock doesn't go by
+- **Input.** Ann's browser is in Los Angeles. On her account's screen she empties "Time zone", saves,
+  and opens the screen again. The form for entering a tournament takes an empty zone too.
+- **The right answer.** The screen shows that she has no zone, and so is on UTC, as NOTES.md says.
+  Otherwise her days change at midnight in the zone that it shows.
+- **What it did.** It showed "America/Los Angeles" and "Your clock moves on a day at midnight here",
+  with no sign that this wasn't saved. Her clock went by UTC. At 18:00 on Mar 31 in Los Angeles, her
+  last day to post, she had used 31 days. Bo claimed, Dora upheld it, and Ann lost. With that zone
+  saved, she had used 30.
+- **Also seen** by a director who has never saved that form. Dora's screen showed Los Angeles, but at
+  18:00 on Mar 1 there, her first day of Mar 1 was refused with "That day has passed".
+
+### Bug 2: one long name hides the whole table on a phone
+- **Input.** Cy's name is "María de los Ángeles Fernández Rodríguez", and Ann resigns to Bo. Ann opens
+  the tournament on a screen that's 360 pixels wide, and scrolls the table sideways.
+- **The right answer.** She can see the points and the results. SPEC.md says that everyone sees the
+  table, and that name has 40 of the 100 characters that are allowed.
+- **What it did.** It showed only ranks and names, however far she scrolled. The names stay in place
+  and are 345 pixels wide, so everyone's points, tiebreaks and results pass underneath them.
+- **Also seen** on a desktop, 1,280 pixels wide, with a name of 100 W's. So any entrant can hide the
+  table from everyone.
+
+### Bug 3: the list of leave hides rows, with no way to get them back but a reload
+- **Input.** Ann has booked six periods and Bo five. Ann types "Ann" in "Search the leave", and
+  cancels one of hers.
+- **The right answer.** She sees all ten that are left, or else her search, which she can clear.
+  NOTES.md says that anyone who is signed in sees the dates of everyone's leave.
+- **What it did.** The search box went, but its filter stayed. The list had just her five, as if Bo
+  had no leave, and was the same half an hour later.
+- **Also seen** with 26 periods and 10 rows per page. Once one was canceled, the list showed 10 of the
+  25, with no count and no buttons for the other pages.
+
+### For the owner to decide
+I saw each of these. The first follows from a gap that NOTES.md names.
+1. **A claim can wait with nobody told.** After the admin made Dora a player, a new claim was still
+   emailed to her, though she can't rule. It was on no desk for a ruling, and the admin got no email.
+   A handover emails nobody either, so a new director only learns of an open claim by visiting.
+2. **The director can't tell apart two players with the same name,** and anyone can take another's
+   during play. Once Bo was called Ann, Adjudicate offered "Ann wins" and "Ann wins", and the form for
+   special leave listed "Ann" twice. Neither a result nor a grant of past days can be undone.
+3. **Nobody is told when an opponent's postal address changes.** Bo got no email about Ann's new one,
+   so he may go on writing to the old one.
+4. **The board stops at some usual ways to write a legal move.** After 1. e4 a6 2. e5 d5, it says that
+   "exd6 e.p." "isn't a clear, legal move here", and shows no later move. It can't read "♘f3", "nf3"
+   or "1. e4" either.
+5. **Two right-to-left names swap places in a game's title.** With two Hebrew names, Black's was on the
+   left, so "0–1" beside them seemed to give White the win. The words after it name the right winner.
+6. **A time zone isn't found by its usual spelling.** A search for "America/New_York" finds nothing,
+   and nor does "New York" with a space after it.

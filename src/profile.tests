@@ -1,11 +1,14 @@
-import test_tabs { css, role }
-import server/scenarios { TestClient, anonymous }
+import test_tabs { BrowserTab, css, open_blank_tab, role }
+import server/scenarios { TestClient, anonymous, wait }
 import ./account { joined }
 import ./club { started_club }
 import ./desk
+import ./entries { opened }
 import ./games
+import ./leaves { on, wait_until }
 import ./main { play }
 import ./results
+import ./time_claims { claim_win }
 
 with scenarios
 
@@ -76,5 +79,64 @@ test "a search for a time zone ignores case, accents and underscores" {
 test "a long search for a time zone is quick" {
   play(() => {
     expect joined("Ann").send(Server.profile.zones("é".repeat(900_000))).is_empty()
+  })
+}
+
+// ## The zone that the form shows
+
+const los_angeles = "America/Los_Angeles"
+const on_utc = "your days change at midnight UTC"
+
+fn open_in_los_angeles(player: TestClient, address: Str) -> BrowserTab {
+  open_blank_tab(browser: "laptop").set_time_zone(los_angeles)
+  player.open_tab(address, browser: "laptop")
+}
+
+fn choose_zone(tab: BrowserTab, label: Str) {
+  tab.type("Time zone", label)
+  if not label.is_empty() { tab.click(role(:option, label)) }
+}
+
+test "a player who empties their time zone is told that their clock goes by UTC" with test_tabs {
+  play(() => {
+    club = started_club()
+    set_profile(club.ann, "1 Ann Street", zone: los_angeles)
+    tab = open_in_los_angeles(club.ann, "/account")
+    choose_zone(tab, "")
+    tab.click("Save")
+    expect tab.has_text(css("main"), on_utc)
+    tab.reload()
+    expect tab.has_text(css("main"), on_utc) and tab.value("Time zone") == "America/Los Angeles"
+
+    is_saved_again = each(false, true)
+    if is_saved_again { tab.click("Save") }
+    expect tab.has_text(css("main"), "UTC") != is_saved_again
+    tab.close()
+
+    // It's 18:00 on Mar 31 in Los Angeles.
+    wait_until(on(3, 31))
+    wait(16h)
+    expect club.days_used() == (if is_saved_again { 30 } else { 31 }, 0)
+    if is_saved_again {
+      expect claim_win(club, club.bo) fails e and e.message.contains("30 of 30 days")
+    }
+  })
+}
+
+test "a newcomer is offered their browser's zone, which isn't theirs until they save"
+    with test_tabs {
+  play(() => {
+    ((_, id), eve) = (opened(), joined("Eve"))
+    tab = open_in_los_angeles(eve, "/account")
+    expect tab.has_text(css("main"), on_utc)
+    tab.visit("/tournaments/{id}")
+    tab.click("Enter")
+    expect tab.has_text(css("dialog"), on_utc)
+    expect tab.has_text(css("dialog"), "America/Los Angeles isn't saved yet.")
+    expect eve.send(Server.profile.mine()).zone is none
+
+    tab.type("Postal address", "5 Elm Row")
+    tab.click("Save and enter")
+    expect tab.is_visible("You're in") and eve.send(Server.profile.mine()).zone == los_angeles
   })
 }

@@ -140,3 +140,53 @@ test "a newcomer is offered their browser's zone, which isn't theirs until they 
     expect tab.is_visible("You're in") and eve.send(Server.profile.mine()).zone == los_angeles
   })
 }
+
+table Zone | label: Str            | saved_as: Text? {
+  empty    | ""                    | none
+  browsers | "America/Los Angeles" | "America/Los_Angeles"
+  other    | "Asia/Tokyo"          | "Asia/Tokyo"
+}
+
+type ZoneStep = choose(Zone) | save | reload | save_elsewhere(Zone)
+
+// The form names the zone that the clock goes by, and marks any other that's in its field.
+fn check_zone_shown(tab: BrowserTab, player: TestClient) {
+  saved = player.send(Server.profile.mine()).zone.map(it => it.replace("_", " "))
+  midnight = saved.map(it => "midnight in {it}") else "midnight UTC"
+  expect tab.has_text(css("main"), "days change at {midnight}.")
+
+  in_field = tab.value("Time zone")
+  marks: List<Text> = if in_field.is_empty() or in_field == saved {
+    []
+  } else {
+    ["{in_field} isn't saved yet."]
+  }
+
+  expect tab.texts(css(".unsaved-zone")) == marks
+}
+
+test "whatever a player does, the form shows no zone as theirs but the one that their clock goes by" (
+  first: Zone,
+  steps: [ZoneStep; 8],
+) with test_tabs {
+  set_time_limit(5m)
+  play(() => {
+    ann = joined("Ann")
+    set_profile(ann, none, zone: first.saved_as)
+    tab = open_in_los_angeles(ann, "/account")
+    check_zone_shown(tab, ann)
+    for step in steps {
+      before = ann.send(Server.profile.mine())
+      match step {
+        :choose(zone) => choose_zone(tab, zone.label)
+        :save => tab.click("Save")
+        :reload => tab.reload()
+        :save_elsewhere(zone) => set_profile(ann, none, zone: zone.saved_as)
+      }
+
+      wait(3s)
+      check_zone_shown(tab, ann)
+      if step is :choose(_) | :reload { expect ann.send(Server.profile.mine()) == before }
+    }
+  })
+}

@@ -29,6 +29,7 @@ The brief and the tickets are silent on these. Each line says what the program d
 - A player is charged the days after a letter's arrival, up to and including their reply's postmark
   or today, apart from those on which they're on leave. They're charged no others.
 - Days in transit are charged to nobody.
+- No screen shows a time zone as a player's own unless their clock goes by it.
 - The allowance grows by the same number of days every ten moves, and unused days carry over.
 - A claim on time is refused unless the allowance was exceeded by the move that it quotes, and no
   date in that game is in dispute. Both have to be true again when the director upholds it.
@@ -86,6 +87,7 @@ The brief and the tickets are silent on these. Each line says what the program d
 ## Other rules
 - A day is a calendar day, so a reply that's posted on the day of arrival costs nothing. A player who uses their very last day is still in time.
 - A player's days change at midnight in the time zone on their account, or in UTC if it has none. A game's clocks, its cases and its last day go by the calendar of the player who has its next date to log.
+- The account's form, which is also the one for entering a tournament, names the saved zone, or says that with none the days change at midnight UTC. It then offers the browser's. Any zone that's offered or chosen is marked as not saved yet, and becomes theirs only when they save the form.
 - A player can change their time zone at any time. Moving west can take up to two days off a clock that's running, even during a claim, which then can't be upheld until those days have passed again.
 - The brief's "everyone" is all who are signed in. Anyone may create an account.
 - An admin keeps their powers when they play, so they can disable their opponent or demote their own director. One who isn't playing can hand a tournament to themselves, and so read its disputes and the reasons for its special leave.

@@ -43,7 +43,8 @@ h1, h2, h3 { font-family: var(--font-heading); overflow-wrap: anywhere }
 td > .with-icon, .entry { vertical-align: middle }
 .list.roomy { padding-block: 0.25rem }
 .list.roomy li { flex-wrap: wrap }
-#zone { width: 100%; margin-top: 0.35rem }
+.zone-label { min-height: 1.6rem } /* so that Save stays put as the badge comes and goes */
+#zone { width: 100%; margin-block: 0.35rem }
 dialog form > p { margin-block: 0 }
 .cards { display: grid; gap: 1rem; grid-template-columns: repeat(auto-fill, minmax(min(20rem, 100%), 1fr)); padding: 0; list-style: none }
 

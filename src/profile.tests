@@ -1,3 +1,4 @@
+import random
 import test_tabs { BrowserTab, css, open_blank_tab, role }
 import server/scenarios { TestClient, anonymous, wait }
 import ./account { joined }
@@ -132,7 +133,7 @@ test "a newcomer is offered their browser's zone, which isn't theirs until they 
     tab.visit("/tournaments/{id}")
     tab.click("Enter")
     expect tab.has_text(css("dialog"), on_utc)
-    expect tab.has_text(css("dialog"), "America/Los Angeles isn't saved yet.")
+    expect tab.value("Time zone") == "America/Los Angeles" and tab.is_visible("Not saved yet")
     expect eve.send(Server.profile.mine()).zone is none
 
     tab.type("Postal address", "5 Elm Row")
@@ -156,20 +157,12 @@ fn check_zone_shown(tab: BrowserTab, player: TestClient) {
   expect tab.has_text(css("main"), "days change at {midnight}.")
 
   in_field = tab.value("Time zone")
-  marks: List<Text> = if in_field.is_empty() or in_field == saved {
-    []
-  } else {
-    ["{in_field} isn't saved yet."]
+  if not in_field.is_empty() {
+    expect tab.is_visible("Not saved yet") == (in_field != saved)
   }
-
-  expect tab.texts(css(".unsaved-zone")) == marks
 }
 
-test "whatever a player does, the form shows no zone as theirs but the one that their clock goes by" (
-  first: Zone,
-  steps: [ZoneStep; 8],
-) with test_tabs {
-  set_time_limit(5m)
+fn try_zone_steps(first: Zone, steps: [ZoneStep]) {
   play(() => {
     ann = joined("Ann")
     set_profile(ann, none, zone: first.saved_as)
@@ -189,4 +182,20 @@ test "whatever a player does, the form shows no zone as theirs but the one that 
       if step is :choose(_) | :reload { expect ann.send(Server.profile.mine()) == before }
     }
   })
+}
+
+// Each run takes seconds in Chromium, so the steps are drawn from a few seeds.
+test "the form shows no zone as a player's but their clock's, whatever they do" with test_tabs {
+  set_time_limit(5m)
+  var rng = random.new(each(0..8))
+  kinds: List<ZoneStep> = [:save, :save, :reload]
+    + Zone.all.flat_map(zone => [ZoneStep.choose(zone), ZoneStep.save_elsewhere(zone)])
+  try_zone_steps(Zone.all[rng.below(3)], List.filled_by(20, _ => kinds[rng.below(kinds.size)]))
+}
+
+test "Save stays put when leaving the zone's field takes its mark away" with test_tabs {
+  try_zone_steps(:other, [
+    :choose(:empty), :save_elsewhere(:empty), :save_elsewhere(:other), :save_elsewhere(:empty),
+    :save,
+  ])
 }

@@ -54,22 +54,35 @@ pub view ProfileForm(saved: Profile, button: Str = "Save", on.save) {
       <small class="muted">"Only your opponents see this, while your game is in play."</small>
     </div>
     <div>
-      <label for="zone">"Time zone"</label>
+      <div class="row zone-label">
+        <label for="zone">"Time zone"</label>
+        if @draft.zone.value() is some(zone) and zone != saved.zone {
+          <span class="badge warning">"Not saved yet"</span>
+        }
+      </div>
       <combobox.SelectField
         id="zone"
+        aria-describedby="zone-hint"
         value={edit @draft.zone}
         options={@zones.map(names => names.map(zone_option))}
         saved={(if saved.zone is none { @device_zone } else { saved.zone }).map(zone_option)}
         on.search={@search = value}
       />
-      <small class="muted">"Your clock moves on a day at midnight here."</small>
+      <small id="zone-hint" class="muted">{day_change(saved.zone)}</small>
     </div>
     <footer><button class="primary">{button}</button></footer>
   </form>
 }
 
+fn day_change(saved_zone: Text?) -> Text {
+  zone = saved_zone else return "With no zone saved, your days change at midnight UTC."
+  "Your days change at midnight in {zone_label(zone)}."
+}
+
+fn zone_label(name: Str) -> Text { name.replace("_", " ") }
+
 fn zone_option(name: Text) -> combobox.Option {
-  combobox.Option { value: name, label: name.replace("_", " ") }
+  combobox.Option { value: name, label: zone_label(name) }
 }
 
 view AlertChoice(saved: Bool) {

@@ -1,10 +1,22 @@
 // Mail that waits while the relay or the server is down.
-import server/scenarios { Behavior, checkpoint, kill, set_peer, set_peer_behavior, start, wait }
-import ./club { started_club }
-import ./leaves { on, wait_until }
+import time
+import server/scenarios {
+  Behavior, Checkpoint, PeerResponse, checkpoint, kill, send_sigterm, set_peer, set_peer_behavior,
+  start, wait,
+}
+import ./clock { day }
+import ./club { Club, started_club, wait_days }
+import ./entries { opened, player }
+import ./games
+import ./leaves { book_leave, on, wait_until }
 import ./main { play }
 import ./news { news_for }
-import ./time_claims { claim_win }
+import ./pairings { start_on }
+import ./questions { question, rule_on_date }
+import ./results
+import ./time_claims { claim_win, rule_on_claim }
+import ./tournament { Terms }
+import ./tournaments { spring_open }
 
 with scenarios
 
@@ -16,9 +28,9 @@ test "a postmark's email comes once, within a day of the end of a long outage" {
     wait(1m)
     since = checkpoint()
     (fault, length, days_off) = each(
-      (scenarios.PeerResponse.down, 24h * 40, 0),
-      (scenarios.PeerResponse.status(451), 80h, 0),
-      (scenarios.PeerResponse.down, 10s, 4),
+      (PeerResponse.down, 24h * 40, 0),
+      (PeerResponse.status(451), 80h, 0),
+      (PeerResponse.down, 10s, 4),
     )
     set_peer("smtp", fault)
     club.log([0])
@@ -57,5 +69,71 @@ test "a claim's emails outlast an outage, and only one that's refused for good i
     expect news_for("Dora", since) == claimed
     expect news_for("Ann", since) == if is_ann_refused { [] } else { claimed }
     expect since.was_logged(given_up) == is_ann_refused
+  })
+}
+
+// ## Every kind of mail, through any outages
+
+// In each of these, it's known whether the relay took a mail. 554 may only mean a sending limit.
+table Relay | response: PeerResponse {
+  working   | :ok
+  down      | :down
+  deferring | :status(451)
+  limited   | :status(554)
+}
+
+table Length | time: Duration {
+  seconds    | 10s
+  three_days | 73h
+  ten_days   | 240h
+}
+
+data Spell { relay: Relay, length: Length, is_server_off: Bool }
+
+fn Spell.pass_after(self, deed: fn()) {
+  set_peer("smtp", @relay.response, optional: true)
+  deed()
+  wait(10s)
+  if @is_server_off { send_sigterm() }
+  wait(@length.time, jumps: 5)
+  if @is_server_off { start([]) }
+}
+
+// Whether this person has had one email with each of these words, and no others.
+fn has_heard(name: Str, since: Checkpoint, words: [Str]) -> Bool {
+  sent = news_for(name, since)
+  sent.size == words.size and words.all(word => sent.count(it => it.contains(word)) == 1)
+}
+
+test "every email comes once, within a day of the last outage, however long each was" (
+  spells: [Spell; 8],
+  is_years_more: Bool,
+) {
+  set_time_limit(5m)
+  play(() => {
+    (dora, tournament_id) = opened(Terms { ..spring_open, allowance: 1 })
+    (ann, bo) = (player("Ann"), player("Bo"))
+    for entrant in [copy ann, copy bo] { entrant.send(Server.entries.enter(tournament_id)) }
+    since = checkpoint()
+    spells[0].pass_after(() => start_on(dora, tournament_id, day(0)))
+
+    game_id = copy ann.send(Server.games.of_tournament(tournament_id))[0].id
+    club = Club { dora, ann, bo, cy: bo, tournament_id, game_id }
+    wait_days(2)
+    spells[1].pass_after(() => club.log([2]))
+    spells[2].pass_after(() => question(club, bo, 1))
+    spells[3].pass_after(() => rule_on_date(club, none))
+    spells[4].pass_after(() => claim_win(club, bo))
+    spells[5].pass_after(() => rule_on_claim(club, :dismissed))
+    spells[6].pass_after(() => book_leave(club, ann, on(9, 1), on(9, 2)))
+    spells[7].pass_after(() => ann.send(Server.results.resign(game_id)))
+    if is_years_more { wait(24h * 365 * 20, jumps: 5) }
+
+    set_peer("smtp", :ok, optional: true)
+    wait(23h)
+    expect has_heard("Ann", since, ["starts", "questioned", "ruled", "claimed", "dismissed"])
+    expect has_heard("Bo", since, ["starts", "posted", "ruled", "dismissed", "booked", "resigned"])
+    expect has_heard("Dora", since, ["questioned", "claimed", "booked", "resigned"])
+    expect not since.was_logged(given_up)
   })
 }

@@ -3,14 +3,9 @@
 ## Open questions
 The brief and the tickets are silent on these. Each line says what the program does for now.
 
-- **Should a postmark's email show the move that's noted on that very letter?** The ticket's "noted
-  moves" would include it, but that move is sealed until its arrival is logged, or the opponent could
-  think about it for free. So the line ends with the letter before, and the email is the same whether
-  or not the new one has a note. The alternative is to give up sealing moves.
-- **Is a postmark's email better lost than sent twice?** Yes, since the ticket says "one at most". It's
-  tried again for as long as it's known not to have gone. If the server dies or the mail relay falls
-  silent just as it's handed over, nobody can tell, so that's logged and it isn't sent again. The
-  alternative is to risk a second copy, as all other mail does.
+- **Should mail wait for a disabled account?** It doesn't. A disabled player is sent nothing, so mail
+  that an outage has held up for them is dropped too, and doesn't come if they're enabled again. The
+  alternative is to keep it for them, perhaps for ever.
 
 ## Rules that always hold
 ### Dates
@@ -51,6 +46,7 @@ The brief and the tickets are silent on these. Each line says what the program d
 - Booked leave never takes off a day that an open claim counted.
 - Only a player books their own leave, and only the tournament's director grants special leave. A
   player's leave in a tournament never overlaps, and its days that have come are never taken back.
+  Those go by the player's calendar at that moment.
 
 ### Results
 - Only a tournament's own director rules in it, and a director never plays in their own tournament.
@@ -62,10 +58,17 @@ The brief and the tickets are silent on these. Each line says what the program d
 - Nobody is entered in a tournament by someone else, and its field is fixed once it starts.
 - Only its director starts a tournament, and everyone in it is then paired with everyone else.
 
-### Mail about a postmark
-- A postmark sends one email at most, and only to that game's other player.
-- Only a player turns their own off or on, and none is sent for a postmark that's logged while
-  they're off.
+### Mail
+- An outage never loses an email that's known not to have gone. Each one about a start, postmark,
+  question, claim, ruling, result or leave comes within a day of the relay and the server both
+  working again. It's given up, with a line in the log, only if the relay refuses it for good, or if
+  it's a postmark's email that may already have gone.
+- A postmark sends one email at most, and only to that game's other player. So if the server dies or
+  the relay falls silent just as it's handed over, it isn't sent again. That leaves out restoring a
+  backup in which it was waiting.
+- A postmark's email leaves out that letter's move, and is the same whether or not one is noted.
+- Only a player turns their own emails about postmarks off or on, and none is sent for a postmark
+  that's logged while they're off.
 
 ### Who sees and does what
 | Who | Sees | Does |
@@ -122,5 +125,6 @@ The brief and the tickets are silent on these. Each line says what the program d
 - When a player logs a postmark, their opponent is emailed, even if either is on leave. The subject is as in "Ann – Bo: Ann posted move 2 on Mar 12, 2027", and the text is that sentence, a line such as "Moves so far: 1. e4 e5", and the game's link. Arrivals, corrections, changes to a note and refused postmarks send no such email.
 - That line has the earlier letters' noted moves in order, as they were written when the postmark was logged, with the number before each of White's. It stops before the first letter that has no note, and is left out if that leaves none.
 - A player turns those emails off and on again on their account's screen, which changes no other mail. They begin turned on, for older accounts too. What counts is whether they were on when the postmark was logged.
+- A relay refuses an email for good when it says that the address or the message is bad, as with 550. One that may only mean a sending limit or a wrong setting, such as 554, is tried again.
 - A disabled player's clocks run on. A director who is made a player can no longer rule.
 - A sign-in lasts 180 days, or 90 without a visit.

@@ -67,6 +67,7 @@ pub fn send_all() {
     :one_peer,
     job => send(mailer, site_url, job),
     (db, _, posting, _) => { db.alerts.remove((posting.game_id, posting.slot)) },
+    options: news.keep_trying,
   )
 }
 
@@ -95,7 +96,7 @@ fn send(mailer: Mailer, site_url: Href, job: jobs.Job<Posting>) {
     mark(posting, may_have_gone: false)
   }
 
-  jobs.require_sent(verdict)
+  news.require_sent(verdict)
 }
 
 fn mark(posting: Posting, may_have_gone: Bool) {

@@ -71,7 +71,7 @@ pub fn tell_of_leave(db: State, edit tx: Tx, id: Str, player_id: Str, deed: Str)
 // Sends the notices until the server stops. account_mail.stet logs what's wrong with the settings.
 pub fn send_all() {
   (mailer, site_url) = (mail_settings.mailer(), mail_settings.site_url()) catch _ { return }
-  Notices {}.run_calls(database, :one_peer, job => send(mailer, site_url, job))
+  Notices {}.run_calls(database, :one_peer, job => send(mailer, site_url, job), options: keep_trying)
 }
 
 fn send(mailer: Mailer, site_url: Href, job: jobs.Job<Notice>) {
@@ -82,7 +82,16 @@ fn send(mailer: Mailer, site_url: Href, job: jobs.Job<Notice>) {
   }
 
   message = compose(mailer, notice.user_id, notice.subject, "{link}") else return
-  jobs.require_sent(mail.try_send_smtp(mailer.relay, job.idempotency_key, message))
+  require_sent(mail.try_send_smtp(mailer.relay, job.idempotency_key, message))
+}
+
+// For every queue of mail about play, which has to outlast an outage of any length.
+pub const keep_trying = jobs.Options { give_up: :not_ever }
+
+// Under `keep_trying`, `jobs.require_sent` would retry even a mail that's refused for good.
+pub fn require_sent(verdict: error.Verdict<Text>) {
+  if verdict is :give_up(refusal, _) { fail jobs.give_up(refusal) }
+  jobs.require_sent(verdict)
 }
 
 // Returns none if its reader's account is gone or disabled.

@@ -18,6 +18,11 @@ pub fn set_profile(player: TestClient, address: Address?, zone: Text? = none) {
   _ = player.send(Server.profile.update(Edit.of(saved, Profile { ..saved, address, zone })))
 }
 
+pub fn rename(player: TestClient, name: UserName) {
+  saved = player.send(Server.profile.mine())
+  _ = player.send(Server.profile.update(Edit.of(saved, Profile { ..saved, name })))
+}
+
 test "a player saves their name, their address and their time zone" with test_tabs {
   play(() => {
     ann = joined("Ann")

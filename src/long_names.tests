@@ -1,0 +1,73 @@
+// What the page shows when a name is long. These tests measure it in Chromium.
+import calls { Edit }
+import test_tabs { BoundingBox, BrowserTab, css }
+import server/scenarios { TestClient }
+import ./club { Club, started_club }
+import ./leaves { book_leave, on, wait_until }
+import ./main { play }
+import ./profile { Profile, rename }
+import ./results
+import ./state { UserName }
+
+with scenarios, test_tabs
+
+const maria: UserName = "María de los Ángeles Fernández Rodríguez"
+const hundred_ws = UserName("W".repeat(100))
+
+fn right(box: BoundingBox) -> F64 { box.x + box.width }
+
+fn is_between(box: BoundingBox, left_edge: F64, right_edge: F64) -> Bool {
+  left_edge - 1.0 <= box.x and right(box) <= right_edge + 1.0
+}
+
+// Whether each match shows, as the page now is, inside the box that `list` scrolls in.
+fn shows_all(tab: BrowserTab, list: Str, parts: Str) -> Bool {
+  frame = tab.bounding_box(css(list))
+  tab.bounding_boxes(css("{list} :is({parts})")).all(it => is_between(it, frame.x, right(frame)))
+}
+
+// Whether each tiebreak and result can be scrolled clear of the names, which stay in place.
+fn reaches_results(tab: BrowserTab) -> Bool {
+  parts = css(".crosstable tbody :is(tr > :nth-child(3) > span, .meetings a)")
+  var unseen = List.filled_by(tab.count(parts), i => i)
+  loop {
+    boxes = tab.bounding_boxes(parts)
+    names = tab.bounding_boxes(css(".crosstable tbody tr > :first-child"))[0]
+    frame = tab.bounding_box(css(".crosstable"))
+    unseen.retain(i => not is_between(boxes[i], right(names), right(frame)))
+    if unseen.is_empty() { return true }
+
+    tab.scroll_by(css(".crosstable"), 40.0, 0.0)
+    if tab.bounding_boxes(parts)[0].x == boxes[0].x { return false }
+  }
+}
+
+fn check_tournament(tab: BrowserTab) {
+  expect shows_all(tab, ".crosstable", ".rank, .entrant b, .points")
+  expect reaches_results(tab)
+  expect shows_all(tab, ".games", ".row-link, .status-text")
+  expect not tab.overflows_horizontally(css("html"))
+}
+
+test "one long name hides neither the points, the results nor where each game stands" {
+  set_time_limit(5m)
+  (name, width, is_on_leave) = each(
+    (maria, 360, false),
+    (maria, 360, true),
+    (hundred_ws, 360, true),
+    (hundred_ws, 1280, false),
+  )
+  play(() => {
+    club = started_club()
+    rename(club.cy, name)
+    club.ann.send(Server.results.resign(club.game_id))
+    if is_on_leave { book_leave(club, club.cy, on(3, 2), on(3, 9)) }
+    wait_until(on(3, 2))
+
+    tab = club.ann.open_tab("/tournaments/{club.tournament_id}")
+    tab.resize(width, 800)
+    expect tab.texts(css(".entrant b")).has(name) and tab.texts(css(".points")) == ["1", "0", "0"]
+    expect tab.is_visible("Bo won by resignation")
+    check_tournament(tab)
+  })
+}

@@ -1,13 +1,19 @@
 // What the page shows when a name is long. These tests measure it in Chromium.
-import calls { Edit }
+import calls { Seen }
 import test_tabs { BoundingBox, BrowserTab, css }
 import server/scenarios { TestClient }
-import ./club { Club, started_club }
+import ./club { started_club }
+import ./entries
+import ./games
 import ./leaves { book_leave, on, wait_until }
 import ./main { play }
-import ./profile { Profile, rename }
+import ./profile { rename }
+import ./questions { question }
 import ./results
 import ./state { UserName }
+import ./time_claims { claim_win }
+import ./tournament { Terms }
+import ./tournaments { spring_open }
 
 with scenarios, test_tabs
 
@@ -45,8 +51,7 @@ fn reaches_results(tab: BrowserTab) -> Bool {
 fn check_tournament(tab: BrowserTab) {
   expect shows_all(tab, ".crosstable", ".rank, .entrant b, .points")
   expect reaches_results(tab)
-  expect shows_all(tab, ".games", ".row-link, .status-text")
-  expect not tab.overflows_horizontally(css("html"))
+  expect shows_all(tab, ".games", ".row-link, .status-text, .badge")
 }
 
 test "one long name hides neither the points, the results nor where each game stands" {
@@ -69,5 +74,70 @@ test "one long name hides neither the points, the results nor where each game st
     expect tab.texts(css(".entrant b")).has(name) and tab.texts(css(".points")) == ["1", "0", "0"]
     expect tab.is_visible("Bo won by resignation")
     check_tournament(tab)
+    expect not tab.overflows_horizontally(css("html"))
+  })
+}
+
+// ## Any names, at any width
+
+// Each is repeated to make a name of 100 characters. The last is Unicode's widest.
+const fillers: List<Text> = ["W", "WWWWWWWWWWWW ", "Li ", "棋", "שלום ", "﷽"]
+
+// 641 is the least at which a list isn't drawn as cards.
+const widths = [360, 641, 900, 1280]
+
+fn longest_name(filler: Str) -> UserName {
+  UserName(filler.repeat(100).chars.list()[..100].map(it => "{it}").join(""))
+}
+
+fn check_fits(viewer: TestClient, address: Str, check: fn(BrowserTab)) {
+  tab = viewer.open_tab(address)
+  for width in widths {
+    tab.resize(width, 800)
+    tab.reload()
+    expect not tab.overflows_horizontally(css("html"))
+    check(tab)
+  }
+
+  tab.close()
+}
+
+test "no name pushes anything off a screen, whoever has it" {
+  set_time_limit(5m)
+  name = longest_name(fillers[each(0..fillers.size)])
+  play(() => {
+    club = started_club(allowance: 1, terms: Terms { ..spring_open, format: :double })
+    for person in [club.dora, club.ann, club.cy].map(it => copy it) { rename(person, name) }
+    book_leave(club, club.ann, on(3, 4), on(3, 9))
+    book_leave(club, club.ann, on(4, 4), on(4, 9))
+    wait_until(on(3, 4))
+    club.log([2])
+    claim_win(club, club.bo)
+    question(club, club.bo, 1)
+    open_id = club.dora.send(Server.tournaments.open(spring_open))
+    club.ann.send(Server.entries.enter(open_id))
+
+    tournament: Text = "/tournaments/{club.tournament_id}"
+    check_fits(club.ann, tournament, tab => {
+      check_tournament(tab)
+      expect shows_all(tab, ".leave", "tbody b, tbody button")
+    })
+
+    for viewer in [copy club.bo, copy club.dora] {
+      check_fits(viewer, "/games/{club.game_id}", tab => {
+        expect shows_all(tab, ".ledger", "tbody .with-icon, tbody .entry")
+      })
+    }
+
+    check_fits(club.bo, "/", _ => {})
+    for address in ["/", "/people", "/tournaments/{open_id}"] {
+      check_fits(club.dora, address, _ => {})
+    }
+
+    for game in club.dora.send(Server.games.of_tournament(club.tournament_id)) {
+      club.dora.send(Server.results.adjudicate(game.id, Seen.of(game.next_slot), :white, "So."))
+    }
+
+    check_fits(club.bo, tournament, check_tournament)
   })
 }

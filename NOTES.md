@@ -120,6 +120,7 @@ The brief and the tickets are silent on these. Each line says what the program d
 - Only the players see a draw offer. It lapses when the other player logs a postmark, or when its maker claims on time.
 - The director can adjudicate any game that's in play, with reasons that everyone can read.
 - A noted move isn't binding, so its sender can change it, and the server doesn't check that it's legal. The board stops at a move that it can't follow.
+- At 360 pixels or wider, whatever the names, the table shows ranks, names and points without scrolling sideways, each tiebreak and result can be scrolled into view, and the list of games shows where each stands. A long name wraps. It's only shortened in a column's heading and in the bar at the top.
 - A win is 1 point and a draw ½. Ties are broken by Sonneborn-Berger, and are otherwise shared.
 - Entrants are emailed when a tournament starts. A game's players and director are emailed about each question, claim, ruling and result, unless it's their own.
 - When a player logs a postmark, their opponent is emailed, even if either is on leave. The subject is as in "Ann – Bo: Ann posted move 2 on Mar 12, 2027", and the text is that sentence, a line such as "Moves so far: 1. e4 e5", and the game's link. Arrivals, corrections, changes to a note and refused postmarks send no such email.

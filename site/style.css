@@ -29,6 +29,9 @@
   }
 }
 
+/* A name can be 100 characters with no space, and may be anywhere. */
+main, dialog { overflow-wrap: anywhere }
+
 h1 { font-size: 2rem }
 h2 { font-size: 1.35rem }
 h3 { font-size: 1.15rem }
@@ -37,6 +40,7 @@ h1, h2, h3 { font-family: var(--font-heading); overflow-wrap: anywhere }
 :is(.envelope, .clock, .opponent, .case, .banner) :is(p, h2) { margin-block: 0 }
 .card { background: var(--paper) }
 .columns.top { align-items: start }
+.columns.top > .card { min-width: min-content }
 .typed { font-family: var(--font-typed); white-space: pre-line }
 .with-icon { display: inline-flex; gap: 0.45em; align-items: center }
 .with-icon svg { flex: none }
@@ -53,7 +57,10 @@ dialog form > p { margin-block: 0 }
 .shell { min-height: calc(100dvh - 6px) }
 .shell > header { background: var(--paper) }
 .brand { font-family: var(--font-heading); font-size: 1.2rem; color: var(--airmail-blue) }
-.me { color: inherit; text-decoration: none; --gap: 0.5rem }
+.me { color: inherit; text-decoration: none; flex-wrap: nowrap; min-width: 0; --gap: 0.5rem }
+.shell > header > nav { flex: none }
+.shell > header > .row { flex: 1 1 0; flex-wrap: nowrap; justify-content: end; min-width: 8.5rem }
+.me .wide-only { overflow: hidden; text-overflow: ellipsis; white-space: nowrap }
 
 /* Signing in */
 .welcome { display: flex; flex-wrap: wrap; gap: 3rem; align-items: center; align-content: center; max-width: 62rem; min-height: 90dvh; margin-inline: auto; padding: 2rem 1.25rem }
@@ -133,14 +140,19 @@ blockquote p { color: var(--foreground); white-space: pre-line; overflow-wrap: a
 .tournament h3 a::after { content: ""; position: absolute; inset: 0 }
 .winner { padding: 1rem 1.25rem; border: 1px solid #d8ae55; border-radius: var(--radius); background: var(--paper); font-family: var(--font-heading); font-size: 1.25rem }
 .winner svg { color: #b8861f }
-.crosstable .entrant { display: inline-flex; gap: 0.6rem }
-.crosstable .rank { min-width: 2ch; color: var(--muted-foreground); text-align: end }
+/* The names stay in place as the table scrolls, so they have to leave room for the rest. */
+.crosstable .entrant { display: inline-flex; gap: 0.6rem; align-items: baseline; width: max-content; max-width: min(42vw, 26rem); white-space: normal }
+.crosstable .entrant > .row { flex-wrap: wrap; min-width: 0; overflow-x: clip; --gap: 0.2rem 0.6rem }
+.crosstable thead th:not(:first-child) { max-width: 9rem; overflow: hidden; text-overflow: ellipsis }
+.crosstable .rank { flex: none; min-width: 2ch; color: var(--muted-foreground); text-align: end }
 .crosstable .meetings { position: relative; border-inline-start: 1px solid var(--border); background: var(--paper) }
 .crosstable :is(th, td):not(:first-child) { padding-inline: 0.6rem; text-align: center }
 .crosstable .meetings a { display: inline-grid; place-items: center; width: 1.9rem; height: 1.9rem; border-radius: 4px; color: inherit; text-decoration: none; vertical-align: middle }
 .crosstable .meetings a:hover { background: var(--muted) }
 .crosstable .self { position: absolute; inset: 0; background: repeating-linear-gradient(-45deg, transparent 0 5px, var(--border) 5px 6px) }
 .crosstable .points { font-size: 1.1rem }
+.games .with-icon { flex-wrap: wrap }
+.games .status-text { flex: 1 1 9rem }
 .legend { font-size: 0.9rem; --gap: 0.25rem 1.5rem }
 svg.thinking { color: var(--airmail-blue) }
 svg.posted { color: var(--airmail-red) }
@@ -148,7 +160,7 @@ svg.waiting { color: var(--muted-foreground) }
 
 /* Leave */
 svg.resting { color: var(--airmail-green) }
-.badge.away { background: color-mix(in srgb, var(--airmail-green) 13%, transparent); color: var(--airmail-green); white-space: normal }
+.badge.away { max-width: 100%; background: color-mix(in srgb, var(--airmail-green) 13%, transparent); color: var(--airmail-green); white-space: normal }
 .clock .away { justify-self: start }
 #leave h2 { margin-block: 0 }
 .leave .reason { display: block; max-width: 26rem; white-space: pre-line; overflow-wrap: anywhere }
@@ -176,10 +188,8 @@ svg.resting { color: var(--airmail-green) }
 @media (max-width: 40rem) {
   .envelope { padding: 0.9rem }
   .log > button { flex-basis: 100%; margin-top: 0 }
-  .crosstable .entrant:has(.away) { display: inline-grid; grid-template-columns: auto 1fr; row-gap: 0.2rem }
-  .crosstable .away { grid-column: 2; width: 6.5rem; margin: 0; font-size: 0.8rem }
-  .games .with-icon { flex-wrap: wrap }
-  .games .status-text { flex: 1 1 9rem }
+  .crosstable .entrant > .row { display: grid }
+  .crosstable .away { width: 6.5rem; margin: 0; font-size: 0.8rem }
 }
 
 .rules .card { --gap: 0.5rem }

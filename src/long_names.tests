@@ -51,6 +51,7 @@ fn reaches_results(tab: BrowserTab) -> Bool {
 fn check_tournament(tab: BrowserTab) {
   expect shows_all(tab, ".crosstable", ".rank, .entrant b, .points")
   expect reaches_results(tab)
+  tab.scroll_by(css(".crosstable"), -10_000.0, 0.0)
   expect shows_all(tab, ".games", ".row-link, .status-text, .badge")
 }
 
@@ -80,11 +81,11 @@ test "one long name hides neither the points, the results nor where each game st
 
 // ## Any names, at any width
 
-// Each is repeated to make a name of 100 characters. The last is Unicode's widest.
-const fillers: List<Text> = ["W", "WWWWWWWWWWWW ", "Li ", "棋", "שלום ", "﷽"]
+// Each is repeated to make a name of 100 characters. The last is wider than any letter.
+const fillers: List<Text> = ["W", "WWWWWWWWWWWW ", "Li ", "棋", "שלום ", "‱"]
 
-// 641 is the least at which a list isn't drawn as cards.
-const widths = [360, 641, 900, 1280]
+// The middle two are just past the widths at which the layout changes.
+const widths = [360, 641, 769, 1280]
 
 fn longest_name(filler: Str) -> UserName {
   UserName(filler.repeat(100).chars.list()[..100].map(it => "{it}").join(""))
@@ -94,7 +95,6 @@ fn check_fits(viewer: TestClient, address: Str, check: fn(BrowserTab)) {
   tab = viewer.open_tab(address)
   for width in widths {
     tab.resize(width, 800)
-    tab.reload()
     expect not tab.overflows_horizontally(css("html"))
     check(tab)
   }

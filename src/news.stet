@@ -71,7 +71,12 @@ pub fn tell_of_leave(db: State, edit tx: Tx, id: Str, player_id: Str, deed: Str)
 // Sends the notices until the server stops. account_mail.stet logs what's wrong with the settings.
 pub fn send_all() {
   (mailer, site_url) = (mail_settings.mailer(), mail_settings.site_url()) catch _ { return }
-  Notices {}.run_calls(database, :one_peer, job => send(mailer, site_url, job), options: keep_trying)
+  Notices {}.run_calls(
+    database,
+    :one_peer,
+    job => send(mailer, site_url, job),
+    options: keep_trying,
+  )
 }
 
 fn send(mailer: Mailer, site_url: Href, job: jobs.Job<Notice>) {

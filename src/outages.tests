@@ -1,5 +1,4 @@
 // Mail that waits while the relay or the server is down.
-import time
 import server/scenarios {
   Behavior, Checkpoint, PeerResponse, checkpoint, kill, send_sigterm, set_peer, set_peer_behavior,
   start, wait,

@@ -21,10 +21,13 @@ pub view Crosstable(standings: List<Standing>, games: List<Summary>) {
     view cell(row, field) {
       match field {
         "name" => <span class="entrant">
-          <span class="rank">"{row.rank}"</span> <b>{row.name}</b>
-          if on_leave_until(games, row.player_id) is some(last_day) {
-            <span class="badge away">{wording.on_leave(last_day)}</span>
-          }
+          <span class="rank">"{row.rank}"</span>
+          <span class="row">
+            <b>{row.name}</b>
+            if on_leave_until(games, row.player_id) is some(last_day) {
+              <span class="badge away">{wording.on_leave(last_day)}</span>
+            }
+          </span>
         </span>
         "quarter_points" => <b class="points">{wording.points(row.quarter_points)}</b>
         "quarter_tiebreak" => <span class="muted">{wording.points(row.quarter_tiebreak)}</span>

@@ -22,8 +22,8 @@ fn game_row(index: Int, game: Summary) -> GameRow {
 
 pub view GamesTable(games: List<Summary>) {
   live columns = [
-    data_table.column("players", "Game"),
-    data_table.column("status", "Where it stands"),
+    data_table.column("players", "Game", cell_class: "wrap"),
+    data_table.column("status", "Where it stands", cell_class: "wrap"),
     data_table.column("days_waiting", "Waiting for"),
     data_table.column("white", "White", numeric: true, has_data: false),
     data_table.column("black", "Black", numeric: true, has_data: false),

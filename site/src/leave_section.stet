@@ -73,7 +73,7 @@ fn leave_row(index: Int, absence: Absence) -> LeaveRow {
 
 view LeaveTable(tournament_id: Text, absences: List<Absence>) {
   live columns = [
-    data_table.column("player", "Player"),
+    data_table.column("player", "Player", cell_class: "wrap"),
     data_table.column("first_day", "Dates"),
     data_table.column("days", "Days"),
     data_table.column("kind", "Kind", has_data: false),

@@ -20,7 +20,7 @@ pub TurnRow is fields.Fields
 pub view LedgerTable(game: Summary, turns: List<Turn>) {
   live has_leave = turns.any(turn => turn.leave_days is some(days) and days > 0)
   live columns = [
-    data_table.column("turn", "Turn", has_data: false),
+    data_table.column("turn", "Turn", cell_class: "wrap", has_data: false),
     data_table.column("noted", "Move", cell_class: "card-top", has_data: false),
     data_table.column("arrival", "Received", has_data: false),
     data_table.column("postmark", "Posted", has_data: false),

@@ -1,16 +1,20 @@
 // Telling apart people who have the same name.
-import test_tabs { BrowserTab, css }
-import server/scenarios { TestClient }
+import test_tabs { BrowserTab, css, in_row }
+import server/scenarios { TestClient, wait }
+import ../share/sides { Side }
+import ./account { email_of, signed_in }
 import ./club { Club, started_club }
-import ./entries { own_id }
-import ./leaves
+import ./entries { opened, own_id, player }
+import ./leaves { on }
 import ./main { play }
+import ./people { invited }
 import ./profile { rename }
+import ./tournaments
 
 with scenarios, test_tabs
 
-fn fill_in_grant(tab: BrowserTab, player: Str, first_day: Str, last_day: Str) {
-  tab.type("Player", player)
+fn fill_in_grant(tab: BrowserTab, chosen: Str, first_day: Str, last_day: Str) {
+  tab.type("Player", chosen)
   tab.type("First day", first_day)
   tab.type("Last day", last_day)
   tab.type(css("textarea"), "In hospital")
@@ -49,5 +53,98 @@ test "the director grants special leave by email address, which a player isn't s
 
     cy.reload()
     expect cy.is_visible("Special") and not cy.received_text().contains("@example.com")
+  })
+}
+
+// ## Every choice between people
+// Each test picks every person in turn, by what the screen says of them, and checks that it's they
+// who are affected. It does so with everyone called Ann, and with the names that they joined under.
+
+const joined_as: List<Text> = ["Ann", "Bo", "Cy"]
+
+// Returns the name that the one who is picked then has.
+fn maybe_rename(people: [TestClient], picked: Size) -> Text {
+  if each(false, true) { return joined_as[picked] }
+  for person in people { rename(person, "Ann") }
+  "Ann"
+}
+
+test "special leave is granted, canceled and ended for the player whose address is shown" {
+  play(() => {
+    (club, picked) = (started_club(), each(0..3))
+    players = [copy club.ann, copy club.bo, copy club.cy]
+    (name, email) = (maybe_rename(players, picked), email_of(joined_as[picked]))
+    (who, id) = ("{name} ({email})", own_id(players[picked]))
+    others = players.map(it => own_id(it)).filter(it => it != id)
+    periods = [(on(3, 1), on(3, 9)), (on(4, 1), on(4, 9))]
+    for other in others {
+      for (first_day, last_day) in periods {
+        club.dora.send(Server.leaves.grant(club.tournament_id, other, first_day, last_day, "Ill"))
+      }
+    }
+
+    tab = club.dora.open_tab("/tournaments/{club.tournament_id}")
+    for (first_day, last_day) in periods {
+      tab.click("Grant special leave")
+      fill_in_grant(tab, who, "{first_day}", "{last_day}")
+      expect tab.has_text(css("dialog"), "Grant {who} leave")
+      tab.click("Yes, grant it")
+    }
+
+    expect ids_on_leave(club).count(it => it == id) == 2
+    expect tab.count(css(".leave tbody tr > :first-child", text: "{name} {email}")) == 2
+    for (verb, days, accept) in [
+      ("Cancel", "Apr 1, 2027 to Apr 9, 2027", "Cancel it"),
+      ("End", "Mar 1, 2027 to Mar 9, 2027", "End it today"),
+    ] {
+      wait(1s)
+      tab.click("{verb} the leave of {who} from {days}")
+      expect tab.has_text(css("dialog"), who)
+      tab.click(accept)
+    }
+
+    left = club.cy.send(Server.leaves.of_tournament(club.tournament_id)).absences
+    expect left.filter(it => it.player.id == id).map(it => it.period.last_day) == [on(3, 1)]
+    expect left.count(it => it.period.last_day.day == 9) == 4
+  })
+}
+
+test "the entry that's turned down is the one whose address is shown" {
+  play(() => {
+    ((dora, id), picked) = (opened(), each(0..3))
+    tab = dora.open_tab("/tournaments/{id}")
+    players = joined_as.map(it => player(it))
+    for entrant in players { entrant.send(Server.entries.enter(id)) }
+    (name, email) = (maybe_rename(players, picked), email_of(joined_as[picked]))
+    wait(5s)
+    tab.click(in_row(email, "Turn down {name} ({email})"))
+    expect dora.send(Server.tournaments.one(id)).entrants.map(it => it.id)
+      == players.map(it => own_id(it)).filter(it => it != own_id(players[picked]))
+  })
+}
+
+test "a game is adjudicated to the player whose color is shown" {
+  play(() => {
+    (club, picked) = (started_club(), each(0..2))
+    (name, side) = (maybe_rename([copy club.ann, copy club.bo], picked), Side.all[picked])
+    tab = club.open_game(club.dora)
+    tab.click("Adjudicate")
+    tab.click("{name} ({["White", "Black"][picked]}) wins")
+    tab.type("Your reasons, which everyone can read", "The other has withdrawn.")
+    tab.click("End the game")
+    expect club.summary().outcome?.winner == side
+  })
+}
+
+test "a tournament is handed to the director whose address is shown" {
+  play(() => {
+    ((_, id), picked) = (opened(), each(0..3))
+    directors = joined_as.map(it => invited(it, :director).0)
+    (name, email) = (maybe_rename(directors, picked), email_of(joined_as[picked]))
+    tab = signed_in("admin").open_tab("/tournaments/{id}")
+    tab.click("Change director")
+    tab.type("New director", "{name} ({email})")
+    tab.click("Hand it over")
+    expect directors[picked].send(Server.tournaments.one(id)).is_directing
   })
 }

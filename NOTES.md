@@ -80,6 +80,7 @@ The brief and the tickets are silent on these. Each line says what the program d
 | An admin | The same as a director | The same, and gives out roles, disables accounts, and hands a tournament that they aren't playing in to another director |
 
 - Nobody else sees a postal address, not even a director or an admin.
+- Only a director or an admin sees anyone else's email address.
 - Only the player and their tournament's director can read the reason for special leave. After a
   handover that's the new director, and no longer the old one.
 - A player has a postal address for as long as they have a game in play, since their opponent's
@@ -118,7 +119,8 @@ The brief and the tickets are silent on these. Each line says what the program d
 - The last day to post is the latest that would be in time, counting leave that's still to come.
 - A player, their opponents in play and the director are each emailed the dates of a change to that player's leave, unless they made it.
 - Only the players see a draw offer. It lapses when the other player logs a postmark, or when its maker claims on time.
-- The director can adjudicate any game that's in play, with reasons that everyone can read.
+- The director can adjudicate any game that's in play, with reasons that everyone can read. Each choice gives the color, as in "Ann (White) wins".
+- Names may be equal. So a tournament's director sees each player's email address beside their name in its entries and its list of leave, and when granting, cancelling or ending special leave, in the confirmation too. So does an admin who is choosing a new director.
 - A noted move isn't binding, so its sender can change it, and the server doesn't check that it's legal. The board stops at a move that it can't follow.
 - At 360 pixels or wider, whatever the names, the table shows ranks, names and points without scrolling sideways, each tiebreak and result can be scrolled into view, and the list of games shows where each stands. A long name wraps. It's only shortened in a column's heading and in the bar at the top.
 - A win is 1 point and a draw ½. Ties are broken by Sonneborn-Berger, and are otherwise shared.

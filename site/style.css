@@ -163,6 +163,7 @@ svg.resting { color: var(--airmail-green) }
 .badge.away { max-width: 100%; background: color-mix(in srgb, var(--airmail-green) 13%, transparent); color: var(--airmail-green); white-space: normal }
 .clock .away { justify-self: start }
 #leave h2 { margin-block: 0 }
+.leave .email { display: block; font-weight: normal }
 .leave .reason { display: block; max-width: 26rem; white-space: pre-line; overflow-wrap: anywhere }
 
 /* The desk */

@@ -1,15 +1,15 @@
 import calls { Edit, Seen }
 import time
 import server/access_test { Customer, Exception }
-import server/scenarios { TestClient, anonymous }
+import server/scenarios { TestClient, anonymous, checkpoint }
 import server/two_worlds
-import ./account { signed_in }
+import ./account { mailed_code, signed_in }
 import ./case { Question }
 import ./cases
 import ./clock { day }
 import ./club { Club, started_club, wait_days }
 import ./dates
-import ./entries { own_id, player }
+import ./entries { opened, own_id, player }
 import ./games
 import ./leave { Period }
 import ./leaves
@@ -18,6 +18,7 @@ import ./pairings { start_on }
 import ./people { invited }
 import ./profile { Profile, set_profile }
 import ./questions { question, rule_on_date }
+import ./reset
 import ./results
 import ./time_claims { claim_win, rule_on_claim }
 import ./moves
@@ -36,6 +37,8 @@ const shared_routes: List<Exception> = [
   :shared("/_calls/games/*"),
   :shared("/_calls/standings/*"),
   :shared("/_calls/leaves/of_tournament"),
+  // Anyone may ask about any tournament, and only its director's answer has anything in it.
+  :shared_input("POST /_calls/tournaments/contacts", "id"),
   // The test takes a date for an id, but anyone may use any day of the calendar.
   :shared_input("POST /_calls/dates/correct", "was"),
   :shared_input("POST /_calls/leaves/book", "first_day"),
@@ -91,6 +94,34 @@ test "only a director can tell what a player's email address is" {
     expect bo.post_call(Server.tournaments.cancel(seen)).status() == 403
     expect bo.post_call(Server.pairings.start(seen, day(0))).status() == 403
   })
+}
+
+// Bo would sign in with the password that the scene gives her, so that route is left out.
+test "no other player can tell an entrant's email address, before the start or after it" {
+  set_time_limit(5m)
+  two_worlds.run(
+    play,
+    worlds => {
+      ((dora, id), bo, since) = (opened(), player("Bo"), checkpoint())
+      _ = worlds.secretly_either(
+        owner: dora,
+        outsiders: [bo, anonymous()],
+        () => dora.post_call(Server.people.invite("Ann", "ann@example.com", :player)),
+        () => dora.post_call(Server.people.invite("Ann", "amy@example.com", :player)),
+      )
+
+      is_amy = dora.send(Server.people.list()).any(it => it.email == "amy@example.com")
+      login = if is_amy { "amy" } else { "ann" }
+      anonymous().send(Server.reset.set_password(mailed_code(login, since), "a-password"))
+      ann = signed_in(login)
+      set_profile(ann, "1 Ann Street")
+      _ = entered(dora, ann, bo)
+      for entrant in [copy ann, copy bo] { entrant.send(Server.entries.enter(id)) }
+      start_on(dora, id, day(0))
+      dora.send(Server.leaves.grant(id, own_id(ann), day(0), day(9), "In hospital"))
+    },
+    except: ["POST /_calls/account/sign_in"],
+  )
 }
 
 test "only an opponent can tell what a player's postal address is" {

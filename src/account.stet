@@ -1,6 +1,7 @@
 // Joining, signing in, and a user's own account.
 import calls
 import server/backend { Password, Session, User }
+import server/members { Member }
 import ../share/joining { anyone_may_join }
 import ./access
 import ./account_mail
@@ -14,6 +15,13 @@ pub fn name_of(db: State, user_id: Str) -> Text { db.names.get(user_id) else "" 
 pub data Player { key id: Text, name: Text }
 
 pub fn player(db: State, id: Str) -> Player { Player { id, name: name_of(db, id) } }
+
+// Someone as a director sees them when choosing between people, since names can be equal.
+pub data Contact { key id: Text, name: Text, email: Text }
+
+pub fn contact(db: State, member: Member) -> Contact {
+  Contact { id: member.id, name: name_of(db, member.id), email: member.name }
+}
 
 pub data Me { id: Text, name: Text, has_address: Bool, is_director: Bool, is_admin: Bool }
 

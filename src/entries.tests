@@ -76,7 +76,7 @@ test "only its own director turns an entry down or cancels a tournament" with te
     }
 
     tab = dora.open_tab("/tournaments/{id}")
-    tab.click("Turn down Ann")
+    tab.click("Turn down Ann (ann@example.com)")
     expect tab.is_visible("0 of 4 places taken")
     tab.click("Cancel the tournament")
     tab.click("Cancel it")

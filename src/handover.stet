@@ -2,13 +2,13 @@
 import calls
 import server/backend { Staff, Tx, User }
 import ./access
-import ./account { Player }
+import ./account { Contact }
 import ./roles { Role }
 import ./state { State, database }
 import ./tournament { Tournament }
 
 // The directors who could take this tournament over.
-export query candidates(staff: Staff, id: Text) -> List<Player> {
+export query candidates(staff: Staff, id: Text) -> List<Contact> {
   db = database.state()
   saved = access.tournament_to_hand_over(db, User.of_staff(staff), id)
   able = database.members().list().items.filter(member => {
@@ -19,7 +19,7 @@ export query candidates(staff: Staff, id: Text) -> List<Player> {
       and not saved.entrants.has(member.id)
   })
 
-  able.map(member => account.player(db, member.id))
+  able.map(member => account.contact(db, member))
 }
 
 export mutation give(user: User, edit db: State, edit tx: Tx, id: Text, director_id: Text) {

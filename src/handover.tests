@@ -17,7 +17,8 @@ test "an admin hands a tournament over, and its open cases go with it" with test
     question(club, club.bo, 1)
     tab = signed_in("admin").open_tab("/tournaments/{club.tournament_id}")
     tab.click("Change director")
-    expect tab.texts(css("dialog option")) == ["Choose…", "Admin", "Ed"]
+    expect tab.texts(css("dialog option"))
+      == ["Choose…", "Admin (admin@example.com)", "Ed (ed@example.com)"]
     tab.type("New director", ed_id)
     tab.click("Hand it over")
 

@@ -81,12 +81,12 @@ test "the director confirms a grant first, and only the player sees its reason t
     tab = open_tournament(club, club.dora)
     expect not tab.is_visible("Book leave") and tab.count(css(".balance")) == 0
     tab.click("Grant special leave")
-    tab.type("Player", "Ann")
+    tab.type("Player", "Ann (ann@example.com)")
     tab.type("First day", "2027-03-20")
     tab.type("Last day", "2027-03-24")
     tab.type(css("textarea"), "In hospital")
     tab.click("Grant these days")
-    expect tab.is_visible("Grant Ann leave from Mar 20, 2027 to Mar 24, 2027?")
+    expect tab.is_visible("Grant Ann (ann@example.com) leave from Mar 20, 2027 to Mar 24, 2027?")
     tab.press("escape")
     expect club.days_used() == (35, 0)
 

@@ -101,7 +101,7 @@ test "only the director adjudicates, and only a player resigns or offers a draw"
     expect not club.open_game(club.ann).is_visible("Adjudicate")
     tab = club.open_game(club.dora)
     tab.click("Adjudicate")
-    tab.click("Bo wins")
+    tab.click("Bo (Black) wins")
     tab.type("Your reasons, which everyone can read", "Ann has withdrawn.")
     tab.click("End the game")
     expect tab.is_visible("Bo won by adjudication") and tab.is_visible("Ann has withdrawn.")

@@ -10,6 +10,7 @@ import ./main { play }
 import ./people { invited }
 import ./profile { rename }
 import ./tournaments
+import ./handover
 
 with scenarios, test_tabs
 
@@ -53,6 +54,19 @@ test "the director grants special leave by email address, which a player isn't s
 
     cy.reload()
     expect cy.is_visible("Special") and not cy.received_text().contains("@example.com")
+  })
+}
+
+test "only whoever directs a tournament now is sent its entrants' email addresses" {
+  play(() => {
+    (club, admin, (ed, ed_id)) = (started_club(), signed_in("admin"), invited("Ed", :director))
+    asking = Server.tournaments.contacts(club.tournament_id)
+    viewers = [club.dora, ed, admin, club.ann, player("Di")].map(it => copy it)
+    expect viewers.map(it => it.send(asking).size) == [3, 0, 0, 0, 0]
+    admin.send(Server.handover.give(club.tournament_id, ed_id))
+    expect viewers.map(it => it.send(asking).size) == [0, 3, 0, 0, 0]
+    admin.send(Server.people.set_role(ed_id, :player))
+    expect ed.send(asking).is_empty()
   })
 }
 

@@ -3,8 +3,9 @@ import calls { Seen }
 import time { Date }
 import server/backend { Staff, Tx, User }
 import ./access
-import ./account { Player, name_of }
-import ./state { State }
+import ./account { Contact, Player, name_of }
+import ./roles { Role }
+import ./state { State, database }
 import ./tournament { Terms, Tournament }
 
 pub data Listing {
@@ -27,6 +28,19 @@ export query list(user: User, db: State) -> List<Listing> {
 
 export query one(user: User, db: State, id: Text) -> Listing {
   listing(db, user, id, access.tournament(db, id))
+}
+
+// The entrants, for their director. It's empty for anyone else.
+export query contacts(user: User, id: Text) -> List<Contact> {
+  // Nobody gets an email address here who can't see it under People.
+  claim if succeeds { result.is_empty() or user.role >= Role.director.rank() }
+
+  (db, accounts) = (database.state(), database.members())
+  saved = access.tournament(db, id)
+  if not access.directs(user, saved) { return [] }
+  saved.entrants.map(entrant => {
+    account.contact(db, accounts.get(entrant) else panic("only an invitee is ever removed"))
+  })
 }
 
 fn listing(db: State, user: User, id: Str, saved: Tournament) -> Listing {

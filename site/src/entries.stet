@@ -4,7 +4,7 @@ import calls
 import locale
 import router
 import widgets/dialog
-import ../../src/account
+import ../../src/account { Contact }
 import ../../src/entries
 import ../../src/pairings
 import ../../src/profile
@@ -13,20 +13,25 @@ import ./account_screen { ProfileForm }
 import ./layout { Field }
 import ./wording
 
-pub view Entries(listing: Listing) {
+// Only the director has `contacts`.
+pub view Entries(listing: Listing, contacts: List<Contact>) {
   <div class="columns top">
     <div class="card stack wide">
       <h2>"Entries"</h2>
       <p class="muted">{wording.places(listing)}</p>
       <ul class="list entrants">
         for entrant in listing.entrants {
+          contact = contacts.first_where(it => it.id == entrant.id)
           <li tabindex="-1">
             <Avatar name={entrant.name}/>
-            <div class="name">{entrant.name}</div>
-            if listing.is_directing {
+            <div>
+              <span class="name">{entrant.name}</span>
+              if contact is some(shown) { <small>{shown.email}</small> }
+            </div>
+            if contact is some(shown) {
               <button
                 class="ghost small"
-                aria-label="Turn down {entrant.name}"
+                aria-label="Turn down {wording.contact(shown)}"
                 on.click={await Server.entries.withdraw(listing.id, entrant.id)}
               >
                 "Turn down"

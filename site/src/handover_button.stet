@@ -2,6 +2,7 @@
 import widgets/dialog
 import ../../src/handover
 import ./layout { DialogButtons }
+import ./wording
 
 pub view HandoverButton(tournament_id: Text) {
   var is_open = false
@@ -31,7 +32,7 @@ view HandoverDialog(tournament_id: Text, on.close) {
         <select name="director_id" required>
           <option value="">"Choose…"</option>
           for candidate in @candidates else [] {
-            <option value={candidate.id}>{candidate.name}</option>
+            <option value={candidate.id}>{wording.contact(candidate)}</option>
           }
         </select>
       </label>

@@ -6,13 +6,15 @@ import locale
 import time { Date, days_between }
 import extra/data_table
 import widgets/dialog
-import ../../src/account { Player }
+import ../../src/account { Contact }
 import ../../src/case { Remark }
 import ../../src/leaves { Absence, Balance, Roster }
 import ./layout { DialogButtons, Field }
 import ./wording
 
-pub view LeaveSection(tournament_id: Text, roster: Roster) {
+// Only the director has `contacts`.
+pub view LeaveSection(tournament_id: Text, roster: Roster, contacts: List<Contact>) {
+  live grantees = contacts.filter(contact => roster.may_grant_to.any(it => it.id == contact.id))
   var is_booking = false
   var is_granting = false
 
@@ -24,7 +26,7 @@ pub view LeaveSection(tournament_id: Text, roster: Roster) {
           <Icon name={icons.tree_palm}/>"Book leave"
         </button>
       }
-      if not roster.may_grant_to.is_empty() {
+      if not @grantees.is_empty() {
         <button class="end" on.click={@is_granting = true}>"Grant special leave"</button>
       }
     </div>
@@ -32,7 +34,7 @@ pub view LeaveSection(tournament_id: Text, roster: Roster) {
     if roster.absences.is_empty() {
       <p class="empty">"Nobody has any leave in this tournament."</p>
     } else {
-      <LeaveTable tournament_id={tournament_id} absences={roster.absences}/>
+      <LeaveTable tournament_id={tournament_id} absences={roster.absences} contacts={contacts}/>
     }
   </section>
   if @is_booking {
@@ -43,11 +45,7 @@ pub view LeaveSection(tournament_id: Text, roster: Roster) {
     />
   }
   if @is_granting {
-    <GrantDialog
-      tournament_id={tournament_id}
-      players={roster.may_grant_to}
-      on.close={@is_granting = false}
-    />
+    <GrantDialog tournament_id={tournament_id} players={@grantees} on.close={@is_granting = false}/>
   }
 }
 
@@ -56,30 +54,31 @@ fn days_left(balances: [Balance]) -> Text {
 }
 
 // What leave can be sorted or searched by. `index` is its place in the list of absences.
-pub data LeaveRow { id: Text, index: Int, player: Text, first_day: Date, days: Int }
+pub data LeaveRow { id: Text, index: Int, player: Text, email: Text?, first_day: Date, days: Int }
 
 pub LeaveRow is fields.Fields
 
-fn leave_row(index: Int, absence: Absence) -> LeaveRow {
+fn leave_row(index: Int, absence: Absence, contacts: [Contact]) -> LeaveRow {
   (player, period) = (absence.player, absence.period)
   LeaveRow {
     id: "{player.id} {period.first_day}",
     index,
     player: player.name,
+    email: contacts.first_where(it => it.id == player.id)?.email,
     first_day: period.first_day,
     days: days_between(period.first_day, period.last_day) + 1,
   }
 }
 
-view LeaveTable(tournament_id: Text, absences: List<Absence>) {
+view LeaveTable(tournament_id: Text, absences: List<Absence>, contacts: List<Contact>) {
   live columns = [
-    data_table.column("player", "Player", cell_class: "wrap"),
+    data_table.column("player", "Player", cell_class: "wrap", also_shows: ["email"]),
     data_table.column("first_day", "Dates"),
     data_table.column("days", "Days"),
     data_table.column("kind", "Kind", has_data: false),
     data_table.actions_column("Changes", width: 112),
   ]
-  live rows = List.filled_by(absences.size, i => leave_row(i, absences[i]))
+  live rows = List.filled_by(absences.size, i => leave_row(i, absences[i], contacts))
   live table = data_table.table(@rows, row => row.id, @columns)
 
   if absences.size > 10 {
@@ -89,11 +88,18 @@ view LeaveTable(tournament_id: Text, absences: List<Absence>) {
     view cell(row, field) {
       absence = absences.get(row.index) else return
       match field {
-        "player" => <b>{row.player}</b>
+        "player" => <div>
+          <b>{row.player}</b>
+          if row.email is some(email) { <small class="email muted">{email}</small> }
+        </div>
         "first_day" => "{span(absence.period.first_day, absence.period.last_day)}"
         "days" => "{row.days}"
         "kind" => <Kind absence={absence}/>
-        else => <GiveBackButton tournament_id={tournament_id} absence={absence}/>
+        else => <GiveBackButton
+          tournament_id={tournament_id}
+          absence={absence}
+          contacts={contacts}
+        />
       }
     }
   </data_table.Table>
@@ -109,10 +115,14 @@ view Kind(absence: Absence) {
   if absence.reason is some(reason) { <small class="reason muted">{reason}</small> }
 }
 
-view GiveBackButton(tournament_id: Text, absence: Absence) {
+view GiveBackButton(tournament_id: Text, absence: Absence, contacts: List<Contact>) {
   live decision = calls.deciding_on(absence.period)
-  live subject =
-    "{absence.player.name}'s leave from {span(absence.period.first_day, absence.period.last_day)}"
+  live whose = match contacts.first_where(it => it.id == absence.player.id) {
+    some(contact) => "the leave of {wording.contact(contact)}"
+    none => "{absence.player.name}'s leave"
+  }
+
+  live subject = "{@whose} from {span(absence.period.first_day, absence.period.last_day)}"
 
   if absence.may_cancel {
     <button
@@ -171,9 +181,10 @@ view BookingDialog(tournament_id: Text, balances: List<Balance>, on.close) {
   </dialog.Dialog>
 }
 
-view GrantDialog(tournament_id: Text, players: List<Player>, on.close) {
+view GrantDialog(tournament_id: Text, players: List<Contact>, on.close) {
   fn grant(player_id: Text, first_day: Date, last_day: Date, reason: Remark) {
-    name = players.first_where(it => it.id == player_id)?.name else "this player"
+    name = players.first_where(it => it.id == player_id).map(it => wording.contact(it))
+      else "this player"
     is_sure = await dialog.confirm(
       "Grant {name} leave from {span(first_day, last_day)}?",
       detail: "Any of those days that have come are taken off their clocks in the games that are in play. That can't be undone.",
@@ -194,7 +205,9 @@ view GrantDialog(tournament_id: Text, players: List<Player>, on.close) {
         "Player"
         <select name="player_id" required>
           <option value="">"Choose…"</option>
-          for player in players { <option value={player.id}>{player.name}</option> }
+          for player in players {
+            <option value={player.id}>{wording.contact(player)}</option>
+          }
         </select>
       </label>
       <DayFields/>

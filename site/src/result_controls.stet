@@ -91,8 +91,8 @@ pub view AdjudicateButton(game: Summary) {
 
 fn award_label(game: Summary, award: Award) -> Text {
   match award {
-    :white => "{summaries.name(game, :white)} wins"
-    :black => "{summaries.name(game, :black)} wins"
+    :white => "{summaries.name(game, :white)} (White) wins"
+    :black => "{summaries.name(game, :black)} (Black) wins"
     :draw => "A draw"
   }
 }

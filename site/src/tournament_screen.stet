@@ -18,6 +18,7 @@ view TournamentScreen(id: Text) at "/tournaments/{id}" in Shell {
   live games = await Server.games.of_tournament(id)
   live standings = await Server.standings.of_tournament(id)
   live roster = await Server.leaves.of_tournament(id)
+  live contacts = await Server.tournaments.contacts(id)
 
   <title>{@listing.terms.name}</title>
   <header>
@@ -28,7 +29,7 @@ view TournamentScreen(id: Text) at "/tournaments/{id}" in Shell {
     if @listing.may_hand_over { <HandoverButton tournament_id={id}/> }
   </header>
   if @listing.start is none {
-    <Entries listing={@listing}/>
+    <Entries listing={@listing} contacts={@contacts}/>
     return
   }
   if @listing.games_in_play == 0 { <Winners standings={@standings} games={@games}/> }
@@ -40,7 +41,7 @@ view TournamentScreen(id: Text) at "/tournaments/{id}" in Shell {
     <h2>"Games"</h2>
     <GamesTable games={@games}/>
   </section>
-  <LeaveSection tournament_id={id} roster={@roster}/>
+  <LeaveSection tournament_id={id} roster={@roster} contacts={@contacts}/>
 }
 
 view Winners(standings: List<Standing>, games: List<Summary>) {

@@ -1,6 +1,7 @@
 // The phrases that several screens use.
 import locale
 import time { Date }
+import ../../src/account { Contact }
 import ../../src/tournament { Terms }
 import ../../src/tournaments { Listing }
 
@@ -13,6 +14,8 @@ pub fn days_ago(count: Int) -> Text {
     else => "{count} days ago"
   }
 }
+
+pub fn contact(person: Contact) -> Text { "{person.name} ({person.email})" }
 
 pub fn on_leave(until: Date) -> Text { "On leave until {locale.date(until)}" }
 

@@ -1,8 +1,11 @@
 // Reaching every row of a list that has a search box or pages.
-import test_tabs { BrowserTab, css }
+import calls { Seen }
+import test_tabs { BrowserTab }
 import server/scenarios { wait }
 import ./clock { day }
 import ./club { Club, started_club }
+import ./entries { own_id }
+import ./leave { Period }
 import ./leaves { book_leave }
 import ./ledger { column }
 import ./main { play }
@@ -62,5 +65,71 @@ test "the other pages stay within reach when canceling leave shortens the list" 
     tab.type("Rows per page", "10")
     cancel_first(tab)
     expect count_within_reach(tab) == 25
+  })
+}
+
+// ## Any use of the controls, as the list grows and shrinks
+
+// The sizes are on both sides of where a control appears, or a page fills.
+table Count   | rows: Int {
+  one         | 1
+  ten         | 10
+  eleven      | 11
+  twenty_five | 25
+  twenty_six  | 26
+}
+
+table Words | text: Str {
+  nothing   | ""
+  anns      | "Ann"
+  nobodys   | "Zed"
+}
+
+table PerPage | label: Str {
+  ten         | "10"
+  twenty_five | "25"
+  fifty       | "50"
+}
+
+// She does whichever of these she has the controls for, and then the list changes.
+data Round { words: Words?, per_page: PerPage?, turns_page: Bool, then: Count }
+
+// Ann has the even rows and Bo the odd ones, and each is one day.
+fn change_size(club: Club, from: Int, to: Int) {
+  for row in min(from, to)..max(from, to) {
+    (owner, date) = (if row % 2 == 0 { club.ann } else { club.bo }, day(row + 1))
+    if from < to {
+      book_leave(club, owner, date, date)
+    } else {
+      seen = Seen.of(Period { first_day: date, last_day: date })
+      owner.send(Server.leaves.cancel(club.tournament_id, own_id(owner), seen))
+    }
+  }
+}
+
+test "every period of leave stays within reach, whatever is done to the list" (rounds: [Round; 3]) {
+  set_time_limit(5m)
+  play(() => {
+    club = started_club()
+    var size = 26
+    change_size(club, 0, size)
+    tab = club.ann.open_tab("/tournaments/{club.tournament_id}")
+    for round in rounds {
+      if round.per_page is some(chosen) and tab.is_visible("Rows per page") {
+        tab.type("Rows per page", chosen.label)
+      }
+
+      if round.words is some(words) and tab.is_visible(search_box) {
+        tab.type(search_box, words.text)
+      }
+
+      wait(1s)
+      if round.turns_page and can_click(tab, "Next page") { tab.click("Next page") }
+      change_size(club, size, round.then.rows)
+      size = round.then.rows
+      wait(5s)
+    }
+
+    expect count_within_reach(tab) == size
   })
 }

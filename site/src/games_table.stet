@@ -7,6 +7,7 @@ import ../../share/sides { Side }
 import ../../src/clock { Reading }
 import ../../src/games { Summary }
 import ./clocks { urgency }
+import ./list_controls { PageButtons, SearchBox }
 import ./summaries
 import ./wording
 
@@ -31,7 +32,7 @@ pub view GamesTable(games: List<Summary>) {
   live rows = List.filled_by(games.size, i => game_row(i, games[i]))
   live table = data_table.table(@rows, row => "{row.index}", @columns)
 
-  if games.size > 10 { <data_table.Search table={@table}/> }
+  <SearchBox table={@table}/>
   <data_table.Table table={@table} label="Games" class="games">
     view cell(row, field) {
       game = games.get(row.index) else return
@@ -45,7 +46,7 @@ pub view GamesTable(games: List<Summary>) {
       }
     }
   </data_table.Table>
-  if games.size > 25 { <data_table.Footer table={@table}/> }
+  <PageButtons table={@table}/>
 }
 
 view Status(game: Summary) {

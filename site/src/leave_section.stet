@@ -10,6 +10,7 @@ import ../../src/account { Contact }
 import ../../src/case { Remark }
 import ../../src/leaves { Absence, Balance, Roster }
 import ./layout { DialogButtons, Field }
+import ./list_controls { PageButtons, SearchBox }
 import ./wording
 
 // Only the director has `contacts`.
@@ -81,9 +82,7 @@ view LeaveTable(tournament_id: Text, absences: List<Absence>, contacts: List<Con
   live rows = List.filled_by(absences.size, i => leave_row(i, absences[i], contacts))
   live table = data_table.table(@rows, row => row.id, @columns)
 
-  if absences.size > 10 {
-    <data_table.Search table={@table} label="Search the leave"/>
-  }
+  <SearchBox table={@table} label="Search the leave"/>
   <data_table.Table table={@table} label="Leave" class="leave">
     view cell(row, field) {
       absence = absences.get(row.index) else return
@@ -103,7 +102,7 @@ view LeaveTable(tournament_id: Text, absences: List<Absence>, contacts: List<Con
       }
     }
   </data_table.Table>
-  if absences.size > 25 { <data_table.Footer table={@table}/> }
+  <PageButtons table={@table}/>
 }
 
 fn span(first_day: Date, last_day: Date) -> Text {

@@ -10,6 +10,7 @@ import ../../src/games { Summary }
 import ../../src/ledger { Entry, Turn }
 import ./clocks { SideMark }
 import ./date_dialogs { CorrectionDialog, NoteDialog, QuestionDialog }
+import ./list_controls { PageButtons }
 import ./summaries
 
 // The table only needs to tell its rows apart, since every cell is drawn from the turn.
@@ -50,7 +51,7 @@ pub view LedgerTable(game: Summary, turns: List<Turn>) {
       }
     }
   </data_table.Table>
-  if turns.size > 25 { <data_table.Footer table={@table}/> }
+  <PageButtons table={@table}/>
 }
 
 fn count(days: Int?) -> Text { days.map(number => "{number}") else "–" }

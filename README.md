@@ -33,6 +33,7 @@ Of the functions that decide:
 - The table gives 1 for a win and ½ for a draw, and ranks more points above fewer. Finding a tournament's games for it, and the tiebreak, are only tested.
 - A saved address is only read for its owner, or for their opponent in a game that's in play. A saved move is sealed until the game ends or its arrival is logged, which its recipient can do early. Until then it's only read for the player who noted it. The saved reason for special leave is only read for its player, or for that tournament's director.
 - What anyone else is sent for a game's screen is the same whatever that address or sealed move is, and whether or not there is one (src/privacy.stet). That screen gives what was written in a question or a claim just to the players and their director, and a game's summary gives a draw offer only to its players.
+- The list of a tournament's entrants with their email addresses is empty for anyone who isn't a director or an admin. That only its own director gets it, and that no other reply to a player has an address, are only tested.
 
 Where the proofs stop:
 - They say what can't be saved. That a valid request is accepted, and saves what was asked for, is only tested.
@@ -49,12 +50,15 @@ These are checked on every change, which isn't saved if one is false:
 - A tournament starts with no more games than its format calls for.
 - Only a director can set someone else's name.
 
-The rest is only tested: that no other reply gives away a secret, who can see an email address, roles and accounts, the clocks and dates as they're sent to the page, the warning before a postmark, that leave takes a game in play, the last day to post, who is shown as on leave, the mail, the board, and all that the page shows.
+The rest is only tested: that no other reply gives away a secret, who else can see an email address, roles and accounts, the clocks and dates as they're sent to the page, the warning before a postmark, that leave takes a game in play, the last day to post, who is shown as on leave, the mail, the board, and all that the page shows.
 - Generated games of up to 400 steps are played against a plain model, in three time zones, and both players' screens are compared with it after each step, and their emails about postmarks at the end. A test makes sure that they reach moves 11 and 21, two disputes at once, missing arrivals, withdrawals, claims that are left open, upheld or undone, oversteps that are kept or given up, and corrections of an arrival that opened a move. Another does so for leave: a year's days used up, changes that a move west holds off, bookings during a claim, and grants that undo an overstep or follow a game's end. Those games stay within one year, so the turn of the year is only tried by examples.
 - What outsiders are sent is compared with and without an email address, a postal address, a case's words, the reason for special leave, a sealed move and a draw offer. For the move, that leaves out the three routes that may open a letter, apart from the calls that the scene itself makes. Timing and mail aren't compared, but a scene checks that a postmark's email is the same with and without a sealed move.
 - Two access tests try the routes as a stranger, one with players and one with directors. Each notes a few routes that it can't try, and the other tries those.
 - Scenes try stale screens, races, lost replies and crashes.
-- With a simulated crash or a fault in the disk or the mail relay, a postmark's email goes once, or else the log says that it may not have gone. That happens only if the fault comes just as it's handed over. But like other mail, it's given up, with a line in the log, if the relay refuses the address or sending has failed for three days. A relay that reads all of it and then puts it off was only tried by hand.
+- With a simulated crash or a fault in the disk or the mail relay, a postmark's email goes once, or else the log says that it may not have gone. That happens only if the fault comes just as it's handed over. A relay that reads all of it and then puts it off was only tried by hand.
+- Every kind of mail about play is sent through drawn outages of the relay and the server, of up to twenty years, and has to come once, within a day of their end. Another scene checks that a mail that's refused for good is given up, with a line in the log.
+- Drawn steps check which time zone the account's form shows, and that every period of leave stays within reach as its list changes. Each choice between people is tried with equal names.
+- The screens that show names are measured in Chromium, with six names of 100 characters, at four widths from 360 to 1,280 pixels. That's with three players, and a field of 16 was only tried by hand.
 
 Nothing can tell whether a logged date or an address is true. That's for the opponent to raise with the director.
 

@@ -45,6 +45,7 @@ h1, h2, h3 { font-family: var(--font-heading); overflow-wrap: anywhere }
 .with-icon { display: inline-flex; gap: 0.45em; align-items: center }
 .with-icon svg { flex: none }
 td > .with-icon, .entry { vertical-align: middle }
+.list small { white-space: normal }
 .list.roomy { padding-block: 0.25rem }
 .list.roomy li { flex-wrap: wrap }
 .zone-label { min-height: 1.6rem } /* so that Save stays put as the badge comes and goes */

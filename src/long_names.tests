@@ -3,7 +3,7 @@ import calls { Seen }
 import test_tabs { BoundingBox, BrowserTab, css }
 import server/scenarios { TestClient }
 import ./club { started_club }
-import ./entries
+import ./entries { player }
 import ./games
 import ./leaves { book_leave, on, wait_until }
 import ./main { play }
@@ -115,7 +115,8 @@ test "no name pushes anything off a screen, whoever has it" {
     claim_win(club, club.bo)
     question(club, club.bo, 1)
     open_id = club.dora.send(Server.tournaments.open(spring_open))
-    club.ann.send(Server.entries.enter(open_id))
+    long_email = player("w".repeat(60))
+    for entrant in [copy club.ann, long_email] { entrant.send(Server.entries.enter(open_id)) }
 
     tournament: Text = "/tournaments/{club.tournament_id}"
     check_fits(club.ann, tournament, tab => {
@@ -129,9 +130,23 @@ test "no name pushes anything off a screen, whoever has it" {
       })
     }
 
+    for (address, button) in [
+      (copy tournament, "Grant special leave"),
+      (Text("/games/{club.game_id}"), "Adjudicate"),
+    ] {
+      check_fits(club.dora, address, tab => {
+        tab.click(button)
+        expect not tab.overflows_horizontally(css("dialog"))
+        tab.press("escape")
+      })
+    }
+
+    check_fits(club.ann, "/tournaments/{open_id}", _ => {})
     check_fits(club.bo, "/", _ => {})
     for address in ["/", "/people", "/tournaments/{open_id}"] {
-      check_fits(club.dora, address, _ => {})
+      check_fits(club.dora, address, tab => {
+        expect not tab.overflows_horizontally(css(".list :is(div, a, b, small)"))
+      })
     }
 
     for game in club.dora.send(Server.games.of_tournament(club.tournament_id)) {

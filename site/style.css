@@ -48,6 +48,7 @@ td > .with-icon, .entry { vertical-align: middle }
 .list small { white-space: normal }
 .list.roomy { padding-block: 0.25rem }
 .list.roomy li { flex-wrap: wrap }
+.list.roomy li > div { flex-basis: 11rem }
 .zone-label { min-height: 1.6rem } /* so that Save stays put as the badge comes and goes */
 #zone { width: 100%; margin-block: 0.35rem }
 dialog form > p { margin-block: 0 }

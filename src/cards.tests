@@ -2,21 +2,25 @@
 // measure them in Chromium.
 import test_tabs { BoundingBox, BrowserTab, css }
 import server/scenarios { TestClient }
+import ./account { signed_in }
 import ./entries { opened, player }
+import ./long_names { fillers, longest_name }
 import ./main { play }
 import ./profile { rename, set_profile }
 
 with scenarios, test_tabs
 
 // Dora directs a tournament with four places. Ann and Bo have entered it, and Cy hasn't.
-data Entering { dora: TestClient, ann: TestClient, cy: TestClient, address: Text }
+data Entering { dora: TestClient, ann: TestClient, cy: TestClient, id: Text }
 
 fn entering() -> Entering {
   (dora, id) = opened()
   (ann, bo, cy) = (player("Ann"), player("Bo"), player("Cy"))
   for entrant in [copy ann, bo] { entrant.send(Server.entries.enter(id)) }
-  Entering { dora, ann, cy, address: "/tournaments/{id}" }
+  Entering { dora, ann, cy, id }
 }
+
+fn Entering.open(self, viewer: TestClient) -> BrowserTab { viewer.open_tab("/tournaments/{@id}") }
 
 fn is_near(a: F64, b: F64) -> Bool { (a - b).abs() < 1.0 }
 
@@ -45,7 +49,7 @@ test "on a phone, the entries stand above a player's own card" {
   play(() => {
     club = entering()
     for (viewer, heading) in [(club.cy, "Play in this tournament"), (club.ann, "You're in")] {
-      tab = viewer.open_tab(club.address)
+      tab = club.open(viewer)
       for width in [360, 390, 414] {
         tab.resize(width, 800)
         check_stacked(tab, ["Entries", heading])
@@ -60,7 +64,7 @@ test "on a phone, the director reads each entry's name and address on a line of 
   play(() => {
     club = entering()
     rename(club.ann, "Annette Lindqvist")
-    tab = club.dora.open_tab(club.address)
+    tab = club.open(club.dora)
     for width in [360, 390] {
       tab.resize(width, 800)
       check_stacked(tab, ["Entries", "You're the director"])
@@ -85,5 +89,53 @@ test "on a phone, the account's cards stand in order, and its time zone shows wh
       expect tab.value("Time zone") == "America/Los Angeles"
       expect not tab.overflows_horizontally(css("#zone"))
     }
+  })
+}
+
+// ## Any viewer and any names, at any width
+
+// Checks the cards at this width, and returns whether they stand side by side.
+fn check_cards(tab: BrowserTab, width: Int) -> Bool {
+  tab.resize(width, 800)
+  cards = tab.bounding_boxes(css(".card"))
+  expect cards.all(it => it.width >= 280.0)
+  expect not tab.overflows_horizontally(css("html, .card"))
+
+  are_beside = is_near(cards[0].y, cards[1].y)
+  if not are_beside { expect are_stacked(tab, cards) }
+  are_beside
+}
+
+// A card is narrowest just where it first stands beside another, so this also finds that width.
+fn check_widths(tab: BrowserTab) {
+  var narrow = 360, wide = 1280
+  expect not check_cards(tab, narrow) and check_cards(tab, wide)
+  while wide - narrow > 1 {
+    middle = (narrow + wide) / 2
+    if check_cards(tab, middle) { wide = middle } else { narrow = middle }
+  }
+
+  for width in [390, 414, 600, 641, 769, 1024] { expect check_cards(tab, width) == (width >= wide) }
+
+  tab.close()
+}
+
+test "cards have 280 pixels each or else the whole page, whoever looks and whatever the names" {
+  set_time_limit(5m)
+  name = each(0..=fillers.size)
+  play(() => {
+    club = entering()
+    if fillers.get(name) is some(filler) {
+      for person in [copy club.dora, copy club.ann] { rename(person, longest_name(filler)) }
+    }
+
+    for viewer in [club.dora, club.ann, club.cy, signed_in("admin")].map(it => copy it) {
+      check_widths(club.open(viewer))
+      check_widths(viewer.open_tab("/account"))
+    }
+
+    // These two take the last places, so Cy is told that entries are closed.
+    for late in ["Di", "w".repeat(60)] { player(late).send(Server.entries.enter(club.id)) }
+    for viewer in [copy club.dora, copy club.cy] { check_widths(club.open(viewer)) }
   })
 }

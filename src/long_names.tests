@@ -82,12 +82,12 @@ test "one long name hides neither the points, the results nor where each game st
 // ## Any names, at any width
 
 // Each is repeated to make a name of 100 characters. The last is wider than any letter.
-const fillers: List<Text> = ["W", "WWWWWWWWWWWW ", "Li ", "棋", "שלום ", "‱"]
+pub const fillers: List<Text> = ["W", "WWWWWWWWWWWW ", "Li ", "棋", "שלום ", "‱"]
 
 // The middle two are just past the widths at which the layout changes.
 const widths = [360, 641, 769, 1280]
 
-fn longest_name(filler: Str) -> UserName {
+pub fn longest_name(filler: Str) -> UserName {
   UserName(filler.repeat(100).chars.list()[..100].map(it => "{it}").join(""))
 }
 

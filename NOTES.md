@@ -123,6 +123,7 @@ The brief and the tickets are silent on these. Each line says what the program d
 - Names may be equal. So a tournament's director sees each player's email address beside their name in its entries and its list of leave, and when granting, cancelling or ending special leave, in the confirmation too. So does an admin who is choosing a new director.
 - A noted move isn't binding, so its sender can change it, and the server doesn't check that it's legal. The board stops at a move that it can't follow.
 - At 360 pixels or wider, whatever the names, the table shows ranks, names and points without scrolling sideways, each tiebreak and result can be scrolled into view, and the list of games shows where each stands. A long name wraps. It's only shortened in a column's heading and in the bar at the top.
+- On the account's screen, and on a tournament's before it starts, cards stand side by side only where each is at least 280 pixels wide, as at 1,280. Otherwise they stand one above the other, each as wide as the page inside its margins. That holds from 360 pixels, for any viewer and any names, and no screen scrolls sideways as a whole.
 - Every row of a list stays within reach without a reload, however the list grows or shrinks. A search box comes with the 11th row and page buttons with the 26th, and each stays for as long as it hides a row.
 - A win is 1 point and a draw ½. Ties are broken by Sonneborn-Berger, and are otherwise shared.
 - Entrants are emailed when a tournament starts. A game's players and director are emailed about each question, claim, ruling and result, unless it's their own.

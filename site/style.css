@@ -39,8 +39,7 @@ h1, h2, h3 { font-family: var(--font-heading); overflow-wrap: anywhere }
 .flow > section { padding-top: 0; border-top: 0 }
 :is(.envelope, .clock, .opponent, .case, .banner) :is(p, h2) { margin-block: 0 }
 .card { background: var(--paper) }
-.columns.top { align-items: start }
-.columns.top > .card { min-width: min-content }
+.columns.top { align-items: start; --column-width: 280px }
 .typed { font-family: var(--font-typed); white-space: pre-line }
 .with-icon { display: inline-flex; gap: 0.45em; align-items: center }
 .with-icon svg { flex: none }

@@ -204,3 +204,42 @@ test "Save stays put when leaving the zone's field takes its mark away" with tes
     :save,
   ])
 }
+
+// ## A zone that's typed, and not picked
+
+const not_an_option = "Choose one of the options."
+
+test "one press saves a zone's whole name, and other words save nothing" with test_tabs {
+  (words, is_whole) = each(("Asia/Tokyo", true), ("tokyo", false), ("Atlantis", false))
+  play(() => {
+    ann = joined("Ann")
+    set_profile(ann, none, zone: los_angeles)
+    tab = ann.open_tab("/account")
+    tab.type("Postal address", "4 Mill Lane")
+    tab.type("Time zone", words)
+    expect tab.is_visible(role(:option, "Asia/Tokyo")) == (words != "Atlantis")
+    tab.click("Save")
+
+    expect tab.is_visible("Saved.") == is_whole and tab.is_visible(not_an_option) != is_whole
+    saved = ann.send(Server.profile.mine())
+    if is_whole {
+      expect saved == Profile { name: "Ann", address: "4 Mill Lane", zone: "Asia/Tokyo" }
+      expect tab.is_visible("Your days change at midnight in Asia/Tokyo.")
+    } else {
+      expect saved == Profile { name: "Ann", address: none, zone: los_angeles }
+    }
+  })
+}
+
+test "a newcomer who types their zone's whole name enters with one press" with test_tabs {
+  play(() => {
+    ((_, id), eve) = (opened(), joined("Eve"))
+    tab = eve.open_tab("/tournaments/{id}")
+    tab.click("Enter")
+    tab.type("Postal address", "5 Elm Row")
+    tab.type("Time zone", "Asia/Tokyo")
+    expect tab.is_visible(role(:option, "Asia/Tokyo"))
+    tab.click("Save and enter")
+    expect tab.is_visible("You're in") and eve.send(Server.profile.mine()).zone == "Asia/Tokyo"
+  })
+}

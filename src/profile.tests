@@ -243,3 +243,69 @@ test "a newcomer who types their zone's whole name enters with one press" with t
     expect tab.is_visible("You're in") and eve.send(Server.profile.mine()).zone == "Asia/Tokyo"
   })
 }
+
+// One has an underscore, one begins another's name, one ends another's, and one heads the list.
+const odd_zones: List<Text> = ["America/New_York", "America/Bahia", "UTC", "Africa/Abidjan"]
+
+type Entry = typed | pasted | picked | typed_over_refused_words | finished_offline
+type Press = click | tap | enter_key | click_after_leaving
+
+// Each of these puts a zone's whole name in the field, once the list has shown it.
+fn enter_zone(tab: BrowserTab, entry: Entry, label: Str, button: Str) {
+  match entry {
+    :typed => tab.type("Time zone", label)
+    :pasted => {
+      tab.type("Time zone", "")
+      tab.paste("Time zone", label)
+    }
+    :picked => return choose_zone(tab, label)
+    :typed_over_refused_words => {
+      tab.type("Time zone", "Atlantis")
+      tab.click(button)
+      expect tab.is_visible(not_an_option)
+      tab.type("Time zone", label)
+    }
+    :finished_offline => {
+      tab.type("Time zone", label[..label.size - 1])
+      tab.set_network(:offline, optional: true)
+      tab.press(label[label.size - 1..])
+      tab.set_network(:ok)
+    }
+  }
+
+  expect tab.is_visible(role(:option, label))
+}
+
+fn press_once(tab: BrowserTab, press: Press, button: Str) {
+  match press {
+    :click => tab.click(button)
+    :tap => tab.tap(button)
+    :enter_key => tab.press_in("Time zone", "enter")
+    :click_after_leaving => {
+      tab.focus("Your name")
+      tab.click(button)
+    }
+  }
+}
+
+test "one press saves either form, however its zone was entered and however it's sent"
+    with test_tabs {
+  set_time_limit(2m)
+  (entry, press, is_entering) = (each(Entry.all), each(Press.all), each(false, true))
+  zone = odd_zones[(Int(entry) + Int(press)) % odd_zones.size]
+  button = if is_entering { "Save and enter" } else { "Save" }
+  play(() => {
+    ((_, id), eve) = (opened(), joined("Eve"))
+    tab = open_in_los_angeles(eve, if is_entering { "/tournaments/{id}" } else { "/account" })
+    if is_entering { tab.click("Enter") }
+    tab.type("Your name", "Eve Lee")
+    tab.type("Postal address", "5 Elm Row")
+    enter_zone(tab, entry, zone.replace("_", " "), button)
+    expect eve.send(Server.profile.mine()) == Profile { name: "Eve", address: none, zone: none }
+
+    press_once(tab, press, button)
+    expect tab.is_visible(if is_entering { "You're in" } else { "Saved." })
+    expect eve.send(Server.profile.mine())
+      == Profile { name: "Eve Lee", address: "5 Elm Row", zone }
+  })
+}

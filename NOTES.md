@@ -92,6 +92,7 @@ The brief and the tickets are silent on these. Each line says what the program d
 - A day is a calendar day, so a reply that's posted on the day of arrival costs nothing. A player who uses their very last day is still in time.
 - A player's days change at midnight in the time zone on their account, or in UTC if it has none. A game's clocks, its cases and its last day go by the calendar of the player who has its next date to log.
 - The account's form, which is also the one for entering a tournament, names the saved zone, or says that with none the days change at midnight UTC. It then offers the browser's. Any zone that's offered or chosen is marked as not saved yet, and becomes theirs only when they save the form.
+- A zone can be picked from the list, or its whole name typed as the list spells it. Once the list has shown it, one press saves it with the rest of the form. Other words are refused with "Choose one of the options.", and save nothing.
 - A player can change their time zone at any time. Moving west can take up to two days off a clock that's running, even during a claim, which then can't be upheld until those days have passed again.
 - The brief's "everyone" is all who are signed in. Anyone may create an account.
 - An admin keeps their powers when they play, so they can disable their opponent or demote their own director. One who isn't playing can hand a tournament to themselves, and so read its disputes and the reasons for its special leave.

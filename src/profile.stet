@@ -1,6 +1,5 @@
 // A user's name, where their letters go, and which calendar they live by.
 import calls { Edit }
-import text_search
 import tzdata
 import server/backend { User }
 import server/private_rows { Private }
@@ -38,11 +37,4 @@ export mutation update(user: User, edit db: State, change: Edit<Profile>) -> Pro
   profile
 }
 
-export query zones(_: User, search: Text) -> List<Text> {
-  // `text_search.contains` would fold the search again for each zone, and it can be megabytes long.
-  wanted = text_search.fold(search)
-  var found =
-    tzdata.names().filter(name => text_search.fold(name.replace("_", " ")).contains(wanted))
-  found.truncate(30)
-  found
-}
+export query zones(_: User) -> List<Text> { tzdata.names() }

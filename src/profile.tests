@@ -73,18 +73,22 @@ test "a player who blanks their address during a game is told why it's needed" w
   })
 }
 
-test "a search for a time zone ignores case, accents and underscores" {
+test "a search for a time zone ignores case, accents and underscores" with test_tabs {
   play(() => {
-    ann = joined("Ann")
-    expect ann.send(Server.profile.zones("SÃO pau")) == ["America/Sao_Paulo"]
-    expect ann.send(Server.profile.zones("")).size == 30
+    tab = joined("Ann").open_tab("/account")
+    tab.type("Time zone", "SÃO pau")
+    expect tab.texts(role(:option)) == ["America/Sao Paulo"]
+    tab.type("Time zone", "")
+    expect tab.count(role(:option)) == 30
   })
 }
 
-// A slow search passes the server's limit on a request's CPU time, which a test counts in steps.
-test "a long search for a time zone is quick" {
+// A slow search runs over the test's time limit.
+test "a long search for a time zone is quick" with test_tabs {
   play(() => {
-    expect joined("Ann").send(Server.profile.zones("é".repeat(900_000))).is_empty()
+    tab = joined("Ann").open_tab("/account")
+    tab.paste("Time zone", "é".repeat(900_000))
+    expect tab.is_visible("No matches")
   })
 }
 

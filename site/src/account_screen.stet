@@ -1,6 +1,7 @@
 // A user's own account.
 import editing { Draft }
 import locale
+import text_search
 import widgets/combobox
 import widgets/toasts
 import ../../src/account
@@ -31,7 +32,10 @@ pub view ProfileForm(saved: Profile, button: Str = "Save", on.save) {
   var draft =
     Draft.of(saved).preset((edit new) => if saved.zone is none { new.zone.set(@device_zone) })
   var search = ""
-  live zones = Server.profile.zones(@search)
+
+  // The form can't be sent while a query is loading, and pressing its button resets the search. So
+  // the zones come all at once, and are searched here.
+  live zones = Server.profile.zones()
 
   <form
     edits={edit @draft}
@@ -64,7 +68,7 @@ pub view ProfileForm(saved: Profile, button: Str = "Save", on.save) {
         id="zone"
         aria-describedby="zone-hint"
         value={edit @draft.zone}
-        options={@zones.map(names => names.map(zone_option))}
+        options={@zones.map(names => zone_options(names, @search))}
         saved={(if saved.zone is none { @device_zone } else { saved.zone }).map(zone_option)}
         on.search={@search = value}
       />
@@ -83,6 +87,14 @@ fn zone_label(name: Str) -> Text { name.replace("_", " ") }
 
 fn zone_option(name: Text) -> combobox.Option {
   combobox.Option { value: name, label: zone_label(name) }
+}
+
+fn zone_options(names: [Text], search: Str) -> List<combobox.Option> {
+  // `text_search.contains` would fold the search again for each zone, and it can be megabytes long.
+  wanted = text_search.fold(search)
+  var found = names.map(zone_option).filter(it => text_search.fold(it.label).contains(wanted))
+  found.truncate(30)
+  found
 }
 
 view AlertChoice(saved: Bool) {

@@ -1,11 +1,7 @@
 # Notes
 
 ## Open questions
-The brief and the tickets are silent on these. Each line says what the program does for now.
-
-- **Should mail wait for a disabled account?** It doesn't. A disabled player is sent nothing, so mail
-  that an outage has held up for them is dropped too, and doesn't come if they're enabled again. The
-  alternative is to keep it for them, perhaps for ever.
+There are none.
 
 ## Rules that always hold
 ### Dates
@@ -59,10 +55,13 @@ The brief and the tickets are silent on these. Each line says what the program d
 - Only its director starts a tournament, and everyone in it is then paired with everyone else.
 
 ### Mail
-- An outage never loses an email that's known not to have gone. Each one about a start, postmark,
-  question, claim, ruling, result or leave comes within a day of the relay and the server both
-  working again. It's given up, with a line in the log, only if the relay refuses it for good, or if
-  it's a postmark's email that may already have gone.
+- An outage never loses an email that's known not to have gone, unless its reader's account is
+  disabled meanwhile. Each other one about a start, postmark, question, claim, ruling, result or
+  leave comes within a day of the relay and the server both working again. It's given up, with a
+  line in the log, only if the relay refuses it for good, or if it's a postmark's email that may
+  already have gone.
+- A disabled account is sent no mail about play, and none is kept for it, even mail that an outage
+  had held up. So that mail doesn't come if the account is enabled again. Dropping it isn't logged.
 - A postmark sends one email at most, and only to that game's other player. So if the server dies or
   the relay falls silent just as it's handed over, it isn't sent again. That leaves out restoring a
   backup in which it was waiting.

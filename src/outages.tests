@@ -3,14 +3,16 @@ import server/scenarios {
   Behavior, Checkpoint, PeerResponse, checkpoint, kill, send_sigterm, set_peer, set_peer_behavior,
   start, wait,
 }
+import ./account { signed_in }
 import ./clock { day }
 import ./club { Club, started_club, wait_days }
-import ./entries { opened, player }
+import ./entries { opened, own_id, player }
 import ./games
 import ./leaves { book_leave, on, wait_until }
 import ./main { play }
 import ./news { news_for }
 import ./pairings { start_on }
+import ./people
 import ./questions { question, rule_on_date }
 import ./results
 import ./time_claims { claim_win, rule_on_claim }
@@ -134,5 +136,30 @@ test "every email comes once, within a day of the last outage, however long each
     expect has_heard("Bo", since, ["starts", "posted", "ruled", "dismissed", "booked", "resigned"])
     expect has_heard("Dora", since, ["questioned", "claimed", "booked", "resigned"])
     expect not since.was_logged(given_up)
+  })
+}
+
+// ## Disabled accounts
+
+fn set_disabled(id: Str, is_disabled: Bool) {
+  signed_in("admin").send(Server.people.set_disabled(id, is_disabled))
+}
+
+test "mail that an outage held up isn't kept for a disabled account" {
+  play(() => {
+    club = started_club()
+    wait(1m)
+    (bo_id, since) = (own_id(club.bo), checkpoint())
+    set_peer("smtp", :down)
+    club.log([0])
+    set_disabled(bo_id, true)
+    set_peer("smtp", :ok)
+    wait(24h)
+    set_disabled(bo_id, false)
+    wait(24h)
+    expect news_for("Bo", since).is_empty()
+
+    club.ann.send(Server.results.resign(club.game_id))
+    expect news_for("Bo", since) == ["Ann – Bo: Ann has resigned."]
   })
 }

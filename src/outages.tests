@@ -163,3 +163,19 @@ test "mail that an outage held up isn't kept for a disabled account" {
     expect news_for("Bo", since) == ["Ann – Bo: Ann has resigned."]
   })
 }
+
+test "held-up mail isn't kept for an account that's disabled only between two tries" {
+  play(() => {
+    club = started_club()
+    wait(1m)
+    (bo_id, since) = (own_id(club.bo), checkpoint())
+    set_peer("smtp", :down)
+    club.log([0])
+    book_leave(club, club.ann, on(9, 1), on(9, 2))
+    wait(2h)
+    for is_disabled in [true, false] { set_disabled(bo_id, is_disabled) }
+    set_peer("smtp", :ok)
+    wait(24h)
+    expect news_for("Bo", since).is_empty()
+  })
+}

@@ -179,3 +179,47 @@ test "held-up mail isn't kept for an account that's disabled only between two tr
     expect news_for("Bo", since).is_empty()
   })
 }
+
+type OutageStep = disable | enable | post | book | pass(Length)
+
+test "after an outage, a player gets just the mail from since they were last disabled" (
+  steps: [OutageStep; 8],
+) {
+  set_time_limit(5m)
+  play(() => {
+    club = started_club()
+    wait(1m)
+    (bo_id, since) = (own_id(club.bo), checkpoint())
+    set_peer("smtp", :down, optional: true)
+    var is_disabled = false, has_posted = false, bookings = 0, due = List<Str>()
+    for i, step in steps {
+      match step {
+        :disable | :enable => {
+          is_disabled = step is :disable
+          set_disabled(bo_id, is_disabled)
+        }
+        :post if has_posted => {}
+        :post => {
+          club.log([0])
+          has_posted = true
+          due.push("posted")
+        }
+        :book => {
+          book_leave(club, club.ann, on(9, 1 + i), on(9, 1 + i))
+          bookings += 1
+          due.push("booked")
+        }
+        :pass(length) => wait(length.time, jumps: 5)
+      }
+
+      if is_disabled { due.clear() }
+    }
+
+    set_disabled(bo_id, false)
+    set_peer("smtp", :ok, optional: true)
+    wait(23h)
+    sent = news_for("Bo", since).map(it => if it.contains("posted") { "posted" } else { "booked" })
+    expect sent.sorted() == due.sorted()
+    expect news_for("Dora", since).size == bookings
+  })
+}

@@ -47,6 +47,13 @@ pub fn tell_of_postmark(edit db: State, edit tx: Tx, id: Str, game: Game, slot: 
   })
 }
 
+pub fn drop_waiting(edit db: State, edit tx: Tx, user_id: Str) {
+  Postings {}.remove_for(edit tx, user_id)
+  for key in db.alerts.all().keys() {
+    if db.alerts.get(key)?.to_id == user_id { db.alerts.remove(key) }
+  }
+}
+
 // As in "1. e4 e5 2. Nf3". The move on the letter that has just been posted is sealed, so this
 // always stops before that.
 fn moves_so_far(db: State, id: Str) -> Text {

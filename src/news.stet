@@ -68,6 +68,8 @@ pub fn tell_of_leave(db: State, edit tx: Tx, id: Str, player_id: Str, deed: Str)
   }
 }
 
+pub fn drop_waiting(edit tx: Tx, user_id: Str) { Notices {}.remove_for(edit tx, user_id) }
+
 // Sends the notices until the server stops. account_mail.stet logs what's wrong with the settings.
 pub fn send_all() {
   (mailer, site_url) = (mail_settings.mailer(), mail_settings.site_url()) catch _ { return }

@@ -10,6 +10,8 @@ import server/password_reset
 import ./account
 import ./account { UserName }
 import ./account_mail
+import ./alerts
+import ./news
 import ./roles
 import ./roles { Role }
 import ./state { database, State }
@@ -83,7 +85,7 @@ export mutation set_role(staff: Staff, edit _db: State, edit tx: Tx, id: Text, r
 // run on too, so this isn't for directors, who may be playing them in another tournament.
 export mutation set_disabled(
   staff: Staff,
-  edit _db: State,
+  edit db: State,
   edit tx: Tx,
   id: Text,
   is_disabled: Bool,
@@ -92,6 +94,12 @@ export mutation set_disabled(
   if is_disabled {
     members.disable(edit tx, id, members.as_staff(staff), database)
   } else {
+    // A disabled account's mail is dropped as it's tried, but in an outage some may not have been.
+    if tx.members.get(id)?.disabled == true {
+      news.drop_waiting(edit tx, id)
+      alerts.drop_waiting(edit db, edit tx, id)
+    }
+
     members.enable(edit tx, id, members.as_staff(staff), database)
   }
 }

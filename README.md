@@ -56,9 +56,11 @@ The rest is only tested: that no other reply gives away a secret, who else can s
 - Two access tests try the routes as a stranger, one with players and one with directors. Each notes a few routes that it can't try, and the other tries those.
 - Scenes try stale screens, races, lost replies and crashes.
 - With a simulated crash or a fault in the disk or the mail relay, a postmark's email goes once, or else the log says that it may not have gone. That happens only if the fault comes just as it's handed over. A relay that reads all of it and then puts it off was only tried by hand.
-- Every kind of mail about play is sent through drawn outages of the relay and the server, of up to twenty years, and has to come once, within a day of their end. Another scene checks that a mail that's refused for good is given up, with a line in the log.
+- Every kind of mail about play is sent through drawn outages of the relay and the server, of up to twenty years, and has to come once, within a day of their end. Another scene checks that a mail that's refused for good is given up, with a line in the log. Drawn steps disable and enable a player during an outage, and they have to get just the mail from since they were last disabled.
 - Drawn steps check which time zone the account's form shows, and that every period of leave stays within reach as its list changes. Each choice between people is tried with equal names.
+- One press has to save a time zone on both forms, for five ways of entering it and four of sending the form.
 - The screens that show names are measured in Chromium, with six names of 100 characters, at four widths from 360 to 1,280 pixels. That's with three players, and a field of 16 was only tried by hand.
+- The cards on the account's screen, and on a tournament's before it starts, are measured there too, for each kind of viewer and with those names. That's at eight set widths, and on both sides of the one at which they first stand side by side.
 
 Nothing can tell whether a logged date or an address is true. That's for the opponent to raise with the director.
 

@@ -1,8 +1,5 @@
 # Notes
 
-## Open questions
-There are none.
-
 ## Rules that always hold
 ### Dates
 - Players enter only their own dates: the day that a letter reached them, and the day that they
@@ -39,7 +36,9 @@ There are none.
 - Nobody has more booked leave in a calendar year than the terms give.
 - Leave takes off a day that was already charged only when the director grants it. Booking,
   cancelling or ending leave is refused if it would change a clock as it stands.
-- Booked leave never takes off a day that an open claim counted.
+- Booked leave never takes off a day that an open claim counted. So while a claim on time is open
+  against a player, they can't book the day that it shows, or an earlier one, in that tournament,
+  and the refusal says why.
 - Only a player books their own leave, and only the tournament's director grants special leave. A
   player's leave in a tournament never overlaps, and its days that have come are never taken back.
   Those go by the player's calendar at that moment.
@@ -88,48 +87,118 @@ There are none.
   or the game is over, even in email. Otherwise the opponent could think about it for free.
 
 ## Other rules
-- A day is a calendar day, so a reply that's posted on the day of arrival costs nothing. A player who uses their very last day is still in time.
-- A player's days change at midnight in the time zone on their account, or in UTC if it has none. A game's clocks, its cases and its last day go by the calendar of the player who has its next date to log.
-- The account's form, which is also the one for entering a tournament, names the saved zone, or says that with none the days change at midnight UTC. It then offers the browser's. Any zone that's offered or chosen is marked as not saved yet, and becomes theirs only when they save the form.
-- A zone can be picked from the list, or its whole name typed as the list spells it. Once the list has shown it, one press saves it with the rest of the form. Other words are refused with "Choose one of the options.", and save nothing.
-- A player can change their time zone at any time. Moving west can take up to two days off a clock that's running, even during a claim, which then can't be upheld until those days have passed again.
-- The brief's "everyone" is all who are signed in. Anyone may create an account.
-- An admin keeps their powers when they play, so they can disable their opponent or demote their own director. One who isn't playing can hand a tournament to themselves, and so read its disputes and the reasons for its special leave.
-- A tournament has 2 to 16 places, and is a single or a double round robin. Entering takes a postal address, and the start waits if an entrant has since removed theirs. The director can turn an entry down, or cancel, until the start. Someone who is turned down may enter again.
-- The first day is from today to 90 days ahead, and can't have passed for any entrant, since White's clocks run from it.
-- Dates are logged in order, so an arrival waits for its sender to log the postmark. They can be logged late.
-- A date can be corrected three times, and not while a claim on time is open.
-- A correction that's refused because its arrival opened a move gives the day of that, and the reason. Changing or removing the note makes no difference, and the director can still set any day that fits. There's no such limit on an arrival that was logged before this rule came in.
-- A date can be questioned once, and once more for each time that it has been corrected.
-- A player's clock doesn't start until their arrival is logged. If it's missing, the sender can question it after 14 days, and every 14 days from then, and the director may set it. Those days leave out the recipient's leave.
-- The other player can answer a question or a claim once. Whoever raised it can withdraw it, and it lapses if the game ends. Play and the clocks go on meanwhile.
-- A claim quotes the days used and allowed by the move that it's about, which is the latest overstep that stands. A claim that was made in time stays good.
-- The postmark form warns of any overstep that it would give up, unless that player's claim is with the director. If the game has changed so that the form should have warned and didn't, the postmark is refused, and can be sent again.
-- The desk shows when a player can claim, and never lists that game under "Nothing to do for now". While a date is in dispute, the director is told to settle it first, and can only dismiss a claim.
-- A player can have one claim open, and make one a day, so the next waits until the game's calendar has passed the day of the last. A claim that's dismissed can be made again.
-- A tournament's terms give each player 0 to 90 days of leave for each calendar year. The form suggests 30, and a tournament from before there was leave gives 0.
-- A player with a game in play books leave by its first and last day, both included, for all their games in that tournament. It begins tomorrow at the earliest, and not before the tournament's first day, and ends at most 365 days from today.
-- A day that a move west has taken off a running clock can still be booked, with one exception. While a claim on time is open against a player, they can't book the day on which it was made, or an earlier one, in that tournament, and the refusal says why. That's the day that the claim shows, by its game's calendar. Special leave has no such limit.
-- Each booked day counts against the year that it falls in, whether or not a clock was running, and nothing carries over. A booking that exceeds a year's days is refused whole, saying how many are left.
-- The director can grant special leave to a player with a game in play, with a reason, and confirms first. It doesn't count against the year, and may begin as early as the tournament's first day, but has the same limit on its last day.
-- A player can cancel their leave before it begins, or end it before its last day, which makes today its last. Unused days come back. The director can do the same to special leave, and to no other.
-- Leave goes by its player's calendar, even when the director grants or ends it. Someone whose periods of leave follow without a gap is shown as on leave until the end of the last.
-- Play goes on during leave, and a player on leave can do all that they usually can, without ending it. Their clock isn't shown as running.
-- Claims, oversteps and warnings go by the clocks with leave taken off. An open claim keeps what it quoted, but can't be upheld while the player is no longer over.
-- The last day to post is the latest that would be in time, counting leave that's still to come.
-- A player, their opponents in play and the director are each emailed the dates of a change to that player's leave, unless they made it.
-- Only the players see a draw offer. It lapses when the other player logs a postmark, or when its maker claims on time.
-- The director can adjudicate any game that's in play, with reasons that everyone can read. Each choice gives the color, as in "Ann (White) wins".
-- Names may be equal. So a tournament's director sees each player's email address beside their name in its entries and its list of leave, and when granting, cancelling or ending special leave, in the confirmation too. So does an admin who is choosing a new director.
-- A noted move isn't binding, so its sender can change it, and the server doesn't check that it's legal. The board stops at a move that it can't follow.
-- At 360 pixels or wider, whatever the names, the table shows ranks, names and points without scrolling sideways, each tiebreak and result can be scrolled into view, and the list of games shows where each stands. A long name wraps. It's only shortened in a column's heading and in the bar at the top.
-- On the account's screen, and on a tournament's before it starts, cards stand side by side only where each is at least 280 pixels wide, as at 1,280. Otherwise they stand one above the other, each as wide as the page inside its margins. That holds from 360 pixels, for any viewer and any names, and no screen scrolls sideways as a whole.
-- Every row of a list stays within reach without a reload, however the list grows or shrinks. A search box comes with the 11th row and page buttons with the 26th, and each stays for as long as it hides a row.
-- A win is 1 point and a draw ½. Ties are broken by Sonneborn-Berger, and are otherwise shared.
-- Entrants are emailed when a tournament starts. A game's players and director are emailed about each question, claim, ruling and result, unless it's their own.
-- When a player logs a postmark, their opponent is emailed, even if either is on leave. The subject is as in "Ann – Bo: Ann posted move 2 on Mar 12, 2027", and the text is that sentence, a line such as "Moves so far: 1. e4 e5", and the game's link. Arrivals, corrections, changes to a note and refused postmarks send no such email.
-- That line has the earlier letters' noted moves in order, as they were written when the postmark was logged, with the number before each of White's. It stops before the first letter that has no note, and is left out if that leaves none.
-- A player turns those emails off and on again on their account's screen, which changes no other mail. They begin turned on, for older accounts too. What counts is whether they were on when the postmark was logged.
-- A relay refuses an email for good when it says that the address or the message is bad, as with 550. One that may only mean a sending limit or a wrong setting, such as 554, is tried again.
+### Days and time zones
+- A day is a calendar day, so a reply that's posted on the day of arrival costs nothing. A player
+  who uses their very last day is still in time.
+- A player's days change at midnight in the time zone on their account, or in UTC if it has none.
+  Their leave goes by that calendar, even when the director grants or ends it. A game's clocks, its
+  cases and its last day go by the calendar of the player who has its next date to log.
+- A player can change their zone at any time, and moving west can take up to two days off a clock
+  that's running. An open claim then can't be upheld until those days have passed again. With no
+  claim open against the player, they can book those days as leave.
+- The account's form, which is also the one for entering a tournament, names the saved zone. With
+  none, it says that the days change at midnight UTC, and offers the browser's. A zone that's
+  offered or chosen is marked as not saved yet, and becomes theirs only when they save the form.
+- A zone is picked from the list, or its whole name is typed as the list spells it. Once the list
+  has shown it, one press saves it with the rest of the form. Other words are refused with "Choose
+  one of the options.", and save nothing.
+
+### Accounts
+- The brief's "everyone" is all who are signed in. A sign-in lasts 180 days, or 90 without a visit.
+- An admin keeps their powers when they play, so they can disable their opponent or demote their own
+  director. One who isn't playing can hand a tournament to themselves, and so read its disputes and
+  the reasons for its special leave.
 - A disabled player's clocks run on. A director who is made a player can no longer rule.
-- A sign-in lasts 180 days, or 90 without a visit.
+
+### Tournaments
+- A tournament has 2 to 16 places, and is a single or a double round robin.
+- Entering takes a postal address, and the start waits if an entrant has since removed theirs. The
+  director can turn an entry down, or cancel, until the start. Someone who is turned down may enter
+  again.
+- The first day is from today to 90 days ahead, and can't have passed for any entrant, since White's
+  clocks run from it.
+
+### Dates and noted moves
+- Dates are logged in order, so an arrival waits for its sender to log the postmark. They can be
+  logged late.
+- A date can be corrected three times, and not while a claim on time is open.
+- A correction that's refused because its arrival opened a move gives the day of that, and the
+  reason, even if the note has since been changed or removed. That limit doesn't bind the director,
+  or an arrival that was logged before the limit came in.
+- A noted move isn't binding, so its sender can change it, and the server doesn't check that it's
+  legal. The board stops at a move that it can't follow.
+
+### Questions and claims
+- A date can be questioned once, and once more for each time that it has been corrected.
+- A player's clock doesn't start until their arrival is logged. If it's missing, the sender can
+  question it after 14 days, and every 14 days from then, and the director may set it. Those days
+  leave out the recipient's leave.
+- The other player can answer a question or a claim once. Whoever raised it can withdraw it, and it
+  lapses if the game ends. Play and the clocks go on meanwhile.
+- A player can have one claim open, and make one a day, so the next waits until the game's calendar
+  has passed the day of the last. A claim that's dismissed can be made again.
+- A claim quotes the days used and allowed by the move that it's about, which is the latest overstep
+  that stands. It keeps what it quoted, and stays good as play goes on. It can only be dismissed
+  while the player is no longer over, or while a date is in dispute, which the director is told to
+  settle first.
+- The desk shows when a player can claim, and never lists that game under "Nothing to do for now".
+- The postmark form warns of any overstep that it would give up, unless that player's claim is with
+  the director. If the game has changed so that the form should have warned and didn't, the postmark
+  is refused, and can be sent again.
+
+### Leave
+- A tournament's terms give each player 0 to 90 days of leave for each calendar year. The form
+  suggests 30, and a tournament from before there was leave gives 0.
+- A player with a game in play books leave by its first and last day, both included, for all their
+  games in that tournament. It begins tomorrow at the earliest, and not before the tournament's
+  first day, and ends at most 365 days from today.
+- Each booked day counts against the year that it falls in, whether or not a clock was running, and
+  nothing carries over. A booking that exceeds a year's days is refused whole, saying how many are
+  left.
+- The director can grant special leave to a player with a game in play, with a reason, and confirms
+  first. It doesn't count against the year, and may begin as early as the tournament's first day,
+  even during a claim. It has the same limit on its last day.
+- A player can cancel their leave before it begins, or end it before its last day, which makes today
+  its last. Unused days come back. The director can do the same to special leave, and to no other.
+- A player can play on during leave, without ending it, and their clock isn't shown as running.
+  Someone whose periods follow without a gap is shown as on leave until the end of the last.
+- Claims, oversteps and warnings go by the clocks with leave taken off. The last day to post is the
+  latest that would be in time, counting leave that's still to come.
+
+### Results
+- Only the players see a draw offer. It lapses when the other player logs a postmark, or when its
+  maker claims on time.
+- The director can adjudicate any game that's in play, with reasons that everyone can read.
+- A win is 1 point and a draw ½. Ties are broken by Sonneborn-Berger, and are otherwise shared.
+
+### Mail
+- Entrants are emailed when a tournament starts. A game's players and director are emailed about
+  each question, claim, ruling and result. A player, their opponents in play and the director are
+  emailed the dates of a change to that player's leave. Nobody is emailed about what they did
+  themselves.
+- When a player logs a postmark, their opponent is emailed, even if either is on leave. The subject
+  is as in "Ann – Bo: Ann posted move 2 on Mar 12, 2027", and the text is that sentence, a line such
+  as "Moves so far: 1. e4 e5", and the game's link.
+- That line has the earlier letters' noted moves in order, as they were written when the postmark
+  was logged, with the number before each of White's. It stops before the first letter that has no
+  note, and is left out if that leaves none.
+- Emails about postmarks begin turned on, for older accounts too, and a player turns them off and on
+  again on their account's screen. What counts is whether they were on when the postmark was logged.
+- A relay refuses an email for good when it says that the address or the message is bad, as with
+  550. One that may only mean a sending limit or a wrong setting, such as 554, is tried again.
+
+### Screens
+- Names may be equal. So each choice in an adjudication gives the color, as in "Ann (White) wins". A
+  tournament's director sees each player's email address beside their name in its entries and its
+  list of leave, and when granting, cancelling or ending special leave, in the confirmation too. So
+  does an admin who is choosing a new director.
+- From 360 pixels wide, for any viewer and any names, no screen scrolls sideways as a whole. The
+  table shows ranks, names and points without scrolling, each tiebreak and result can be scrolled
+  into view, and the list of games shows where each stands. A long name wraps, and is only shortened
+  in a column's heading and in the bar at the top.
+- On the account's screen, and on a tournament's before it starts, cards stand side by side only
+  where each is at least 280 pixels wide. Otherwise they stand one above the other, each as wide as
+  the page inside its margins.
+- Every row of a list stays within reach without a reload, however the list grows or shrinks. A
+  search box comes with the 11th row and page buttons with the 26th, and each stays for as long as
+  it hides a row.

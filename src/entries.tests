@@ -1,6 +1,6 @@
 import tasks
 import test_tabs { css }
-import server/scenarios { TestClient }
+import server/scenarios { TestClient, checkpoint, wait }
 import ./account { joined }
 import ./main { play }
 import ./people { invited }
@@ -81,5 +81,24 @@ test "only its own director turns an entry down or cancels a tournament" with te
     tab.click("Cancel the tournament")
     tab.click("Cancel it")
     expect ann.send(Server.entries.enter(id)) fails e and e.kind is :not_found
+  })
+}
+
+test "a place that's turned down is open to anyone again, and nobody is emailed" with test_tabs {
+  play(() => {
+    (dora, id) = opened(Terms { ..spring_open, places: 2 })
+    (ann, bo, cy, since) = (player("Ann"), player("Bo"), player("Cy"), checkpoint())
+    for entrant in [ann, copy bo] { entrant.send(Server.entries.enter(id)) }
+    address: Text = "/tournaments/{id}"
+    (doras, bos, cys) = (dora.open_tab(address), bo.open_tab(address), cy.open_tab(address))
+    expect cys.is_visible("Entries are closed") and not cys.is_visible("Enter")
+
+    doras.click("Turn down Bo (bo@example.com)")
+    wait(1m)
+    expect bos.is_visible("Play in this tournament") and cys.is_visible("Play in this tournament")
+    bos.click("Enter")
+    wait(1m)
+    expect bos.is_visible("You're in") and cys.is_visible("Entries are closed")
+    expect since.outgoing_calls("MAIL").is_empty()
   })
 }

@@ -501,6 +501,30 @@ test "the player or the director cancels or ends special leave, and its reason g
   })
 }
 
+test "the player and their opponents hear when the director ends or cancels special leave" {
+  play(() => {
+    club = started_club()
+    grant_leave(club, on(3, 11), on(3, 20))
+    grant_leave(club, on(6, 1), on(6, 5))
+    wait(30s)
+    wait_until(on(3, 14))
+    since = checkpoint()
+    end_leave(club, club.dora, on(3, 11))
+    wait(30s)
+    cancel_leave(club, club.dora, on(6, 1))
+    for name in ["Ann", "Bo", "Cy"] {
+      expect news_for(name, since) == [
+        "Spring Open: Dora has ended Ann's special leave from Mar 11, 2027 to Mar 20, 2027 early, on Mar 14, 2027.",
+        "Spring Open: Dora has canceled Ann's special leave from Jun 1, 2027 to Jun 5, 2027.",
+      ]
+    }
+
+    expect news_for("Dora", since).is_empty()
+    wait_until(on(3, 21))
+    expect club.days_used() == (16, 0)
+  })
+}
+
 test "terms that give no leave allow only a grant, which leaves a finished game alone" {
   play(() => {
     club = started_club(terms: Terms { name: "Old", allowance: 30, places: 4, format: :single })

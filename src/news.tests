@@ -1,10 +1,11 @@
-import calls { Edit }
+import calls { Edit, Seen }
 import server/scenarios { Checkpoint, checkpoint, kill, start, wait }
 import ./account { email_of }
 import ./club { started_club }
+import ./leaves { on, wait_until }
 import ./main { play }
 import ./profile { Profile }
-import ./questions { question }
+import ./questions { question, rule_on_date }
 import ./results
 import ./time_claims { claim_win, club_with_bo_late, rule_on_claim }
 
@@ -34,6 +35,35 @@ test "the opponent and the director hear of a claim, and both players of the rul
       ("Ann – Bo: Ann has claimed a win on time.", "Ann – Bo: Dora has upheld the claim on time.")
     expect news_for("Bo", since) == [claimed, ruled]
     expect news_for("Dora", since) == [claimed] and news_for("Ann", since) == [ruled]
+    expect news_for("Cy", since).is_empty()
+  })
+}
+
+test "both players hear of a ruling on a date, a dismissal and an adjudication" {
+  play(() => {
+    club = started_club()
+    club.log([0, 0])
+    wait(30s)
+    wait_until(on(4, 1))
+    since = checkpoint()
+    question(club, club.bo, 1)
+    rule_on_date(club, none)
+    claim_win(club, club.ann)
+    rule_on_claim(club, :dismissed)
+    club.dora.send(Server.results.adjudicate(club.game_id, Seen.of(3), :draw, "Abandoned."))
+
+    (questioned, claimed) =
+      ("Ann – Bo: Bo has questioned a date.", "Ann – Bo: Ann has claimed a win on time.")
+    rulings: List<Text> = [
+      "Ann – Bo: Dora has adjudicated the game.",
+      "Ann – Bo: Dora has dismissed the claim on time.",
+      "Ann – Bo: Dora has ruled on a date.",
+    ]
+
+    // Mail may be sent in any order.
+    expect news_for("Ann", since).sorted() == [Text(questioned)] + rulings
+    expect news_for("Bo", since).sorted() == [Text(claimed)] + rulings
+    expect news_for("Dora", since).sorted() == [claimed, questioned]
     expect news_for("Cy", since).is_empty()
   })
 }

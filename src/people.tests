@@ -1,6 +1,6 @@
-import test_tabs { open_tab }
+import test_tabs { css, open_tab }
 import server/scenarios { TestClient, anonymous, checkpoint }
-import ./account { email_of, mailed_code, signed_in }
+import ./account { email_of, join_by_form, mailed_code, signed_in }
 import ./main { play }
 import ./people
 import ./reset
@@ -56,5 +56,26 @@ test "an admin can disable another, even the first, but not themselves" with sce
     ann.send(Server.people.set_disabled(id_of(ann, "admin"), true))
     expect first.send(Server.people.list()) fails e and e.kind is :signed_out
     expect ann.send(Server.people.set_disabled(ann_id, true)) fails e and e.kind is :forbidden
+  })
+}
+
+test "deleting an invitation ends its link, and frees its address" with scenarios, test_tabs {
+  play(() => {
+    (office, since) = (invited("Dora", :director).0.open_tab("/people"), checkpoint())
+    office.type("Their name", "Eve")
+    office.type("Their email", "eve@example.com")
+    office.click("Invite")
+    expect office.is_visible("eve@example.com · player, invited")
+    code = mailed_code("Eve", since)
+    office.click("Delete eve@example.com")
+    expect office.texts(css("main li b")).sorted() == ["Admin", "Dora"]
+
+    tab = open_tab("/reset#{code}", browser: "Eve's")
+    tab.type("Password", "a-password")
+    tab.click("Set password")
+    expect tab.is_visible("This link has been used or has expired.")
+    tab.visit("/")
+    join_by_form(tab, "Eve")
+    expect signed_in("Eve").send(Server.account.me()).name == "Eve"
   })
 }

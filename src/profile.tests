@@ -1,6 +1,6 @@
 import random
 import test_tabs { BrowserTab, css, open_blank_tab, role }
-import server/scenarios { TestClient, anonymous, wait }
+import server/scenarios { TestClient, anonymous, checkpoint, wait }
 import ./account { joined }
 import ./club { started_club }
 import ./desk
@@ -61,6 +61,20 @@ test "a player's address can be changed, but not removed until their last game i
 
     set_profile(club.bo, none)
     expect club.bo.send(Server.profile.mine()).address is none
+  })
+}
+
+test "an opponent's screen shows a new address in place of the old, with no email" with test_tabs {
+  play(() => {
+    club = started_club()
+    club.log([0, 0])
+    wait(30s)
+    (tab, since) = (club.open_game(club.bo), checkpoint())
+    expect tab.texts(css("address")) == ["Ann 1 Ann Street"]
+    set_profile(club.ann, "9 New Road")
+    wait(1m)
+    expect tab.texts(css("address")) == ["Ann 9 New Road"]
+    expect since.outgoing_calls("MAIL").is_empty()
   })
 }
 

@@ -1,8 +1,9 @@
 import tasks
 import test_tabs { css }
-import server/scenarios { wait }
+import server/scenarios { checkpoint, wait }
 import ./club { started_club }
 import ./main { play }
+import ./news { news_for }
 import ./questions { question, rule_on_date }
 import ./time_claims { claim_win, club_with_bo_late }
 import ./games
@@ -39,6 +40,30 @@ test "a draw is declined, offered back and accepted" with test_tabs {
     ann.click("Accept")
     ann.click("Yes, draw")
     expect ann.texts(css(".envelope h2, .postmark")) == ["½–½", "Drawn by agreement"]
+  })
+}
+
+test "an offer is made and taken back with no email, and an agreed draw is emailed" with test_tabs {
+  play(() => {
+    club = started_club()
+    wait(30s)
+    (ann, bo, since) = (club.open_game(club.ann), club.open_game(club.bo), checkpoint())
+    ann.click("Offer a draw")
+    wait(1m)
+    expect bo.is_visible("Ann offers a draw.")
+    ann.click("Take it back")
+    wait(1m)
+    expect not bo.is_visible("Ann offers a draw.") and since.outgoing_calls("MAIL").is_empty()
+
+    ann.click("Offer a draw")
+    wait(1m)
+    bo.click("Accept")
+    bo.click("Yes, draw")
+    for name in ["Ann", "Dora"] {
+      expect news_for(name, since) == ["Ann – Bo: Bo has agreed to a draw."]
+    }
+
+    for name in ["Bo", "Cy"] { expect news_for(name, since).is_empty() }
   })
 }
 

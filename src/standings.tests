@@ -7,6 +7,7 @@ import ./club { started_club, wait_days }
 import ./game { Outcome }
 import ./ledger { column }
 import ./main { play }
+import ./profile { rename }
 import ./questions { question }
 import ./state { new_game }
 import ./games
@@ -84,5 +85,28 @@ test "the table follows the results, and names the winner at the end" with scena
     expect tab.texts(css(".winner")) == ["Bo won the tournament, with 1½ out of 2."]
     tab.click("Tournaments")
     expect tab.is_visible("Finished")
+  })
+}
+
+test "players who draw every game share first place, and a long name is short in its column"
+    with scenarios, test_tabs {
+  play(() => {
+    club = started_club()
+    rename(club.ann, "Ann Marie Lee")
+    games = club.cy.send(Server.games.of_tournament(club.tournament_id))
+    for i, (white, black) in [(club.ann, club.bo), (club.bo, club.cy), (club.cy, club.ann)] {
+      white.send(Server.results.offer_draw(games[i].id))
+      black.send(Server.results.accept_draw(games[i].id))
+    }
+
+    tab = club.cy.open_tab("/tournaments/{club.tournament_id}")
+    expect tab.texts(css(".winner"))
+      == ["Ann Marie Lee, Bo, and Cy shared first place, with 1 out of 2."]
+    expect tab.texts(css(".rank")) == ["1", "1", "1"]
+    expect tab.texts(css(".points")) == ["1", "1", "1"]
+    expect column(tab, ".crosstable", 3) == ["1", "1", "1"]
+    expect tab.texts(css(".entrant b")) == ["Ann Marie Lee", "Bo", "Cy"]
+    expect tab.texts(css(".crosstable thead th"))
+      == ["Player", "Points", "Tiebreak", "Ann L.", "Bo", "Cy"]
   })
 }

@@ -1,9 +1,9 @@
-// These tests break each rule about games on purpose, as state.tests does for the rest.
 import server/private_rows { Private }
 import ./case { Question, Status, Verdict }
 import ./clock { Reading, day }
 import ./game { Correction, Ending, Opening, Outcome, Overstep }
-import ./state { MoveText, State, broken_rule, new_game, with_entrants }
+import ./helpers/rules { broken_rule, new_game, with_entrants }
+import ./state { MoveText, State }
 
 // Returns the rule that `user_id` would break by changing a game in this way, or "" if they may.
 // Ann has White, Bo has Black and Dora directs.

@@ -4,8 +4,9 @@ import server/private_rows { Private }
 import ./case { Case, Remark, Words }
 import ./clock { Reading, day }
 import ./game { Game, Outcome }
+import ./helpers/rules { broken_rule, new_game, with_entrants }
 import ./leave { booked }
-import ./state { State, broken_rule, new_game, with_entrants }
+import ./state { State }
 
 fn special(first: Int, last: Int) -> Leave {
   Leave { periods: [Period { first_day: day(first), last_day: day(last), is_special: true }] }

@@ -5,12 +5,12 @@ import ../share/sides { Side }
 import ./clock { day }
 import ./club { started_club, wait_days }
 import ./game { Outcome }
+import ./games
+import ./helpers/rules { new_game }
 import ./ledger { column }
 import ./main { play }
 import ./profile { rename }
 import ./questions { question }
-import ./state { new_game }
-import ./games
 import ./results
 
 fn played(white_id: Text, black_id: Text, winner: Side?) -> Game {

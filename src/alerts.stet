@@ -9,11 +9,11 @@ import server/mail
 import server/rules
 import ../share/sides { move_at, side_at }
 import ./access
-import ./dates { spelled }
 import ./game { Game }
 import ./mail_settings { Mailer }
 import ./news
 import ./state { Alert, State, database }
+import ./wording { headline, spelled }
 
 export query are_on(user: User, db: State) -> Bool { db.wants_alerts(user.id) }
 
@@ -37,7 +37,7 @@ Postings is jobs.Queue {
 pub fn tell_of_postmark(edit db: State, edit tx: Tx, id: Str, game: Game, slot: Size, date: Date) {
   to_id = game.player_id(side_at(slot).other())
   if not db.wants_alerts(to_id) { return }
-  subject = news.headline(db, tx.user_id, game, "posted move {move_at(slot)} on {spelled(date)}")
+  subject = headline(db, tx.user_id, game, "posted move {move_at(slot)} on {spelled(date)}")
   db.alerts.insert((id, slot), Alert { to_id })
   Postings {}.add(edit tx, to_id, Posting {
     game_id: id,

@@ -15,6 +15,7 @@ import ./state { MoveText }
 import ./moves
 import ./games
 import ./results
+import ./dates
 
 with scenarios
 

@@ -1,7 +1,6 @@
 // Logging and correcting postmarks and arrivals.
 import calls { Edit }
 import time { Date, days_between }
-import zone
 import server/backend { Tx, User }
 import server/private_rows { Private }
 import ../share/sides { is_postmark, side_at, start_slot }
@@ -9,6 +8,7 @@ import ./access
 import ./alerts
 import ./game { Correction, Game, Opening, Overstep }
 import ./state { MoveText, State }
+import ./wording { spelled }
 
 // With the `slot`, a screen that's out of date can't put a date against the wrong letter. With
 // the `warnings` that it showed, it can't give up an overstep that the player wasn't told of.
@@ -131,5 +131,3 @@ fn too_late(slot: Size, latest: Str) -> Text {
 fn after_opening(day: Str) -> Text {
   "You opened this letter's noted move when you logged it on {day}, so it can't have arrived after that."
 }
-
-pub fn spelled(date: Date) -> Text { zone.format("%b %-d, %Y", date.start_of_day()) }

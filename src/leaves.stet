@@ -6,12 +6,12 @@ import server/private_rows { Private }
 import ./access
 import ./account { Player }
 import ./case { Remark }
-import ./dates { spelled }
 import ./game { Game }
 import ./leave { Leave, Period }
 import ./news
 import ./state { State }
 import ./tournament { Tournament }
+import ./wording { spelled }
 
 // One period of one player's leave, as one person sees it. Only special leave has a `reason`, and
 // only for that player and their director.

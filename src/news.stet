@@ -11,6 +11,7 @@ import ./game { Game }
 import ./mail_settings { Mailer }
 import ./state { State, database }
 import ./tournament { Tournament }
+import ./wording { headline }
 
 type Topic = game(Text) | tournament(Text)
 
@@ -43,12 +44,6 @@ pub fn tell_of_game(db: State, edit tx: Tx, id: Str, game: Game, deed: Str) {
       Notices {}.add(edit tx, user_id, Notice { user_id, subject, topic: :game(id) })
     }
   }
-}
-
-// As in "Ann – Bo: Ann has resigned".
-pub fn headline(db: State, doer_id: Str, game: Game, deed: Str) -> Text {
-  title = "{name_of(db, game.white_id)} – {name_of(db, game.black_id)}"
-  "{title}: {name_of(db, doer_id)} {deed}"
 }
 
 // Tells a player, their opponents in play and their director of a change to that player's leave.

@@ -4,12 +4,12 @@ import time { Date, days_between }
 import server/backend { Tx, User }
 import ./access
 import ./account { name_of }
-import ./dates
 import ./game { Game }
 import ./news
 import ./state { State }
 import ./tournament { Format }
 import ./tournaments { Listing }
+import ./wording { spelled }
 
 // Returns each game's White and Black. Whoever entered first has White if an even number of people
 // entered between them, which gives everyone as many of each color as can be.
@@ -106,7 +106,7 @@ export mutation start(
     })
   }
 
-  news.tell_of_start(edit tx, id, saved, dates.spelled(first_day))
+  news.tell_of_start(edit tx, id, saved, spelled(first_day))
   saved.start = first_day
   db.tournaments.put(id, saved)
 }
@@ -143,7 +143,7 @@ fn check_calendars(db: State, entrants: [Text], first_day: Date, now: Moment) {
     today = db.today_for(id, now)
     if days_between(today, first_day) < 0 {
       fail calls.invalid(
-        "It's already {dates.spelled(today)} for {name_of(db, id)}, so choose that day or a later one.",
+        "It's already {spelled(today)} for {name_of(db, id)}, so choose that day or a later one.",
         field: "first_day",
       )
     }

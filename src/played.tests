@@ -8,15 +8,13 @@ import ./case { Question }
 import ./cases { CaseFile }
 import ./clock { Reading, day }
 import ./club { Club, started_club }
-import ./dates { spelled }
+import ./dates
 import ./entries { own_id }
 import ./games { Detail }
 import ./leave { Period }
 import ./leaves
 import ./main { play }
-import ./model {
-  Answer, Email, Holiday, Model, Player, Stage, Step, allowance, allowed, leave_days, owner,
-}
+import ./model { Answer, Email, Holiday, Model, Player, Stage, Step, allowance, allowed, leave_days, owner }
 import ./moves
 import ./profile { set_profile }
 import ./questions
@@ -25,6 +23,7 @@ import ./state { MoveText }
 import ./time_claims
 import ./tournament { Terms }
 import ./tournaments { spring_open }
+import ./wording { spelled }
 
 with scenarios
 

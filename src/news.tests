@@ -68,7 +68,7 @@ test "both players hear of a ruling on a date, a dismissal and an adjudication" 
   })
 }
 
-test "a notice links to its game, keeps the words out, and outlasts a crash" {
+test "news links to its game, keeps the words out, and outlasts a crash" {
   play(() => {
     club = started_club()
     club.log([0])

@@ -10,8 +10,7 @@ import server/password_reset
 import ./account
 import ./account { UserName }
 import ./account_mail
-import ./alerts
-import ./news
+import ./play_mail
 import ./roles
 import ./roles { Role }
 import ./state { database, State }
@@ -95,11 +94,7 @@ export mutation set_disabled(
     members.disable(edit tx, id, members.as_staff(staff), database)
   } else {
     // A disabled account's mail is dropped as it's tried, but in an outage some may not have been.
-    if tx.members.get(id)?.disabled == true {
-      news.drop_waiting(edit tx, id)
-      alerts.drop_waiting(edit db, edit tx, id)
-    }
-
+    if tx.members.get(id)?.disabled == true { play_mail.drop_waiting(edit db, edit tx, id) }
     members.enable(edit tx, id, members.as_staff(staff), database)
   }
 }

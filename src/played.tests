@@ -14,7 +14,9 @@ import ./games { Detail }
 import ./leave { Period }
 import ./leaves
 import ./main { play }
-import ./model { Answer, Email, Holiday, Model, Player, Stage, Step, allowance, allowed, leave_days, owner }
+import ./model {
+  Answer, Email, Holiday, Model, Player, Stage, Step, allowance, allowed, leave_days, owner,
+}
 import ./moves
 import ./profile { set_profile }
 import ./questions

@@ -12,9 +12,9 @@ import ./games
 import ./handover
 import ./leaves
 import ./moves
-import ./news
 import ./pairings
 import ./people
+import ./play_mail
 import ./profile
 import ./questions
 import ./reset
@@ -55,8 +55,7 @@ pub fn add(edit router: backend.Router) {
   backend.add_sign_out(edit router, database)
   router.background(() => account_mail.send_codes(database))
   router.background(() => account_mail.send_links(database))
-  router.background(() => news.send_all())
-  router.background(() => alerts.send_all())
+  play_mail.add_senders(edit router)
 }
 
 // Says who sent each request.

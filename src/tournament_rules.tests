@@ -1,4 +1,3 @@
-import server/private_rows { Private }
 import ./case { Case, Question, Words }
 import ./clock { day }
 import ./game { Correction, Opening, Outcome, Overstep }

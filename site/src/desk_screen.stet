@@ -102,7 +102,7 @@ view Opponent(game: Summary, side: Side) {
       <b class="end {urgency(@clock)}">{summaries.time_left(@clock)}</b>
     </p>
     <Gauge clock={@clock}/>
-    <p class="row"><small class="muted">{game.tournament}</small><Notices game={game}/></p>
+    <p class="row"><small class="muted">{game.tournament}</small><GameBadges game={game}/></p>
   </div>
 }
 
@@ -117,7 +117,7 @@ view GameList(heading: Str, name: HtmlName, games: List<Summary>) {
             <a href="/games/{game.id}">{summaries.title(game)}</a>
             <small>"{summaries.status(game)} · {game.tournament}"</small>
           </div>
-          <Notices game={game}/>
+          <GameBadges game={game}/>
           if game.outcome is some(outcome) { <b>{summaries.score(outcome)}</b> }
         </li>
       }
@@ -126,7 +126,7 @@ view GameList(heading: Str, name: HtmlName, games: List<Summary>) {
 }
 
 // Whatever in a game needs a look, apart from its next date.
-view Notices(game: Summary) {
+view GameBadges(game: Summary) {
   <CaseBadges game={game}/>
   <LeaveBadges game={game}/>
   if game.outcome is not none { return }

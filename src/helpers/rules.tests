@@ -1,5 +1,5 @@
-// For the tests that break each rule in `State.rules` on purpose. The mutations never do, so nothing
-// else would notice if a rule were weakened or removed.
+// For the tests that break each rule in `State.rules` on purpose. The mutations never do, so
+// nothing else would notice if a rule were weakened or removed.
 import server/private_rows { Private }
 import server/saved_state
 import ../clock { day }

@@ -3,25 +3,25 @@ import time
 import server/access_test { Customer, Exception }
 import server/scenarios { TestClient, anonymous, checkpoint }
 import server/two_worlds
-import ./account { mailed_code, signed_in }
 import ./case { Question }
 import ./cases
-import ./clock { day }
-import ./club { Club, started_club, wait_days }
+import ./club { Club, started_club }
 import ./dates
-import ./entries { opened, own_id, player }
+import ./entries { opened }
 import ./games
+import ./helpers/calendar { day, days_ahead, wait_days }
+import ./helpers/users { invited, mailed_code, own_id, player, set_profile, signed_in }
 import ./leave { Period }
 import ./leaves
 import ./main { play }
+import ./moves
 import ./pairings { start_on }
-import ./people { invited }
-import ./profile { Profile, set_profile }
+import ./people
+import ./profile { Profile }
 import ./questions { question, rule_on_date }
 import ./reset
 import ./results
 import ./time_claims { claim_win, rule_on_claim }
-import ./moves
 import ./tournament { Terms }
 import ./tournaments { spring_open }
 
@@ -343,5 +343,3 @@ fn play_a_little(director: TestClient, white: TestClient, black: TestClient) -> 
   director.send(Server.leaves.grant(id, own_id(white), days_ahead(60), days_ahead(61), "A move."))
   first
 }
-
-fn days_ahead(count: Int) -> time.Date { time.date(Clock.now() + 24h * count) }

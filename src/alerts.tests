@@ -5,17 +5,17 @@ import test_tabs
 import server/scenarios {
   Checkpoint, checkpoint, kill, power_loss, set_peer, start, stored_rows, wait,
 }
-import ./account { email_of }
-import ./clock { day }
 import ./club { Club, started_club }
-import ./leaves { book_leave, on, wait_until }
-import ./main { play }
-import ./news { news_for }
-import ./state { MoveText }
-import ./moves
-import ./games
-import ./results
 import ./dates
+import ./games
+import ./helpers/calendar { day, on, wait_until }
+import ./helpers/users { email_of }
+import ./leaves { book_leave }
+import ./main { play }
+import ./moves
+import ./news { news_for }
+import ./results
+import ./state { MoveText }
 
 with scenarios
 

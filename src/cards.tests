@@ -2,11 +2,9 @@
 // measure them in Chromium.
 import test_tabs { BoundingBox, BrowserTab, css }
 import server/scenarios { TestClient }
-import ./account { signed_in }
-import ./entries { opened, player }
-import ./long_names { fillers, longest_name }
+import ./entries { opened }
+import ./helpers/users { fillers, longest_name, player, rename, set_profile, signed_in }
 import ./main { play }
-import ./profile { rename, set_profile }
 
 with scenarios, test_tabs
 

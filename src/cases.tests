@@ -1,6 +1,7 @@
 import test_tabs { css }
 import server/scenarios { wait }
-import ./club { started_club, wait_days }
+import ./club { started_club }
+import ./helpers/calendar { wait_days }
 import ./ledger { column }
 import ./main { play }
 import ./questions { question, rule_on_date }

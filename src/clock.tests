@@ -1,7 +1,4 @@
-// Day 0 is the first of March 2027, when a scene starts.
-pub fn day(number: Int) -> Date {
-  Date { year: 2027, month: 3, day: 1 }.plus_days(number) else panic("that's within the calendar")
-}
+import ./helpers/calendar { day }
 
 // The dates of a game that starts on day 0, with these numbers of days between them.
 pub fn dates_with_gaps(gaps: [Int]) -> List<Date> {

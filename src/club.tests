@@ -3,10 +3,11 @@ import calls { Seen }
 import test_tabs { BrowserTab }
 import server/scenarios { TestClient, wait }
 import ./cases { CaseFile }
-import ./clock { day }
 import ./dates
-import ./entries { opened, player }
+import ./entries { opened }
 import ./games { Summary }
+import ./helpers/calendar { day }
+import ./helpers/users { player }
 import ./pairings { start_on }
 import ./tournament { Allowance, Terms }
 import ./tournaments { spring_open }
@@ -30,8 +31,6 @@ pub fn started_club(allowance: Allowance = 30, terms: Terms = spring_open) -> Cl
   game_id = copy ann.send(Server.games.of_tournament(tournament_id))[0].id
   Club { dora, ann, bo, cy, tournament_id, game_id }
 }
-
-pub fn wait_days(count: Int) { wait(24h * count, jumps: 1) }
 
 pub fn Club.open_game(self, viewer: TestClient) -> BrowserTab {
   viewer.open_tab("/games/{@game_id}")

@@ -1,10 +1,10 @@
 import tasks
 import server/scenarios { anonymous, kill, start }
-import ./clock { day }
-import ./club { started_club, wait_days }
-import ./main { play }
-import ./profile { set_profile }
+import ./club { started_club }
 import ./games
+import ./helpers/calendar { day, wait_days }
+import ./helpers/users { set_profile }
+import ./main { play }
 
 with scenarios
 

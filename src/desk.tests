@@ -1,15 +1,14 @@
 import test_tabs { css }
 import server/scenarios { wait }
-import ./account { joined }
-import ./clock { day }
-import ./club { started_club, wait_days }
+import ./club { started_club }
+import ./dates
 import ./entries { opened }
+import ./helpers/calendar { day, wait_days }
+import ./helpers/users { invited, joined }
 import ./main { play }
-import ./people { invited }
 import ./questions { question, rule_on_date }
 import ./results
 import ./time_claims { claim_win, club_with_bo_late }
-import ./dates
 
 with scenarios, test_tabs
 

@@ -1,23 +1,12 @@
 import tasks
 import test_tabs { css }
 import server/scenarios { TestClient, checkpoint, wait }
-import ./account { joined }
+import ./helpers/users { invited, joined, own_id, player, set_profile }
 import ./main { play }
-import ./people { invited }
-import ./profile { set_profile }
 import ./tournament { Terms }
 import ./tournaments { spring_open }
 
 with scenarios
-
-// Has someone join, with an address.
-pub fn player(name: Str) -> TestClient {
-  client = joined(name)
-  set_profile(client, "1 {name} Street")
-  client
-}
-
-pub fn own_id(client: TestClient) -> Text { client.send(Server.account.me()).id }
 
 // Returns Dora, and the id of a tournament that she has opened.
 pub fn opened(terms: Terms = spring_open) -> (TestClient, Text) {

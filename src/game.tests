@@ -1,4 +1,4 @@
-import ./clock { day }
+import ./helpers/calendar { day }
 import ./helpers/rules { new_game }
 import ./leave { booked }
 

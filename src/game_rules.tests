@@ -1,7 +1,8 @@
 import server/private_rows { Private }
 import ./case { Question, Status, Verdict }
-import ./clock { Reading, day }
+import ./clock { Reading }
 import ./game { Correction, Ending, Opening, Outcome, Overstep }
+import ./helpers/calendar { day }
 import ./helpers/rules { broken_rule, new_game, with_entrants }
 import ./state { MoveText, State }
 

@@ -1,11 +1,10 @@
 import test_tabs { css }
 import server/scenarios
-import ./account { signed_in }
 import ./club { started_club }
 import ./desk
-import ./entries { own_id }
+import ./helpers/users { invited, own_id, signed_in }
 import ./main { play }
-import ./people { invited }
+import ./people
 import ./questions { question, rule_on_date }
 
 with scenarios

@@ -1,4 +1,4 @@
-import ./clock { day }
+import ./helpers/calendar { day }
 
 // Leave that was booked from and to each of these days.
 pub fn booked(spans: [(Int, Int)]) -> Leave {

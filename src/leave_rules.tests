@@ -2,8 +2,9 @@
 // day 40.
 import server/private_rows { Private }
 import ./case { Case, Remark, Words }
-import ./clock { Reading, day }
+import ./clock { Reading }
 import ./game { Game, Outcome }
+import ./helpers/calendar { day }
 import ./helpers/rules { broken_rule, new_game, with_entrants }
 import ./leave { booked }
 import ./state { State }

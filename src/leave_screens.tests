@@ -2,13 +2,13 @@
 import test_tabs { BrowserTab, css }
 import server/scenarios { TestClient, wait }
 import ./club { Club, started_club }
+import ./helpers/calendar { on, wait_until }
+import ./helpers/users { set_profile }
 import ./leaves {
-  book_leave, club_with_ann_gone_west, club_with_booking, club_with_claim, cy_against_ann, on,
-  wait_until,
+  book_leave, club_with_ann_gone_west, club_with_booking, club_with_claim, cy_against_ann,
 }
 import ./ledger { column }
 import ./main { play }
-import ./profile { set_profile }
 import ./results
 
 with scenarios, test_tabs

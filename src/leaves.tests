@@ -1,32 +1,24 @@
 // Day 0 is Mar 1, 2027. Ann has White against Bo, and Black against Cy.
 import tasks
 import server/scenarios { TestClient, checkpoint, kill, start, wait }
-import ./account { signed_in }
-import ./clock { Reading, day }
-import ./club { Club, started_club, wait_days }
-import ./entries { opened, own_id, player }
+import ./cases
+import ./clock { Reading }
+import ./club { Club, started_club }
+import ./entries { opened }
 import ./games
 import ./handover
+import ./helpers/calendar { day, on, wait_days, wait_until }
+import ./helpers/users { invited, own_id, player, set_profile, signed_in }
 import ./main { play }
 import ./news { news_for }
 import ./pairings { start_on }
-import ./people { invited }
-import ./profile { set_profile }
 import ./questions { question }
 import ./results
 import ./time_claims { claim_win, rule_on_claim }
 import ./tournament { Terms }
 import ./tournaments { spring_open }
-import ./cases
 
 with scenarios
-
-// A day in 2027, unless another year is given.
-pub fn on(month: Int, number: Int, year: Int = 2027) -> Date {
-  Date.of(year, month, number) else panic("there's no such day")
-}
-
-pub fn wait_until(date: Date) { wait_days(days_between(time.date(Clock.now()), date)) }
 
 pub fn book_leave(club: Club, player: TestClient, first: Date, last: Date) fails calls.CallError {
   player.send(Server.leaves.book(club.tournament_id, first, last))

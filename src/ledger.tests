@@ -1,6 +1,7 @@
 import test_tabs { BrowserTab, css }
 import server/scenarios
-import ./club { started_club, wait_days }
+import ./club { started_club }
+import ./helpers/calendar { wait_days }
 import ./main { play }
 
 with scenarios, test_tabs

@@ -2,9 +2,9 @@
 import calls { Seen }
 import test_tabs { BrowserTab }
 import server/scenarios { wait }
-import ./clock { day }
 import ./club { Club, started_club }
-import ./entries { own_id }
+import ./helpers/calendar { day }
+import ./helpers/users { own_id }
 import ./leave { Period }
 import ./leaves { book_leave }
 import ./ledger { column }

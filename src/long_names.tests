@@ -3,11 +3,12 @@ import calls { Seen }
 import test_tabs { BoundingBox, BrowserTab, css }
 import server/scenarios { TestClient }
 import ./club { started_club }
-import ./entries { player }
+import ./entries
 import ./games
-import ./leaves { book_leave, on, wait_until }
+import ./helpers/calendar { on, wait_until }
+import ./helpers/users { fillers, longest_name, player, rename }
+import ./leaves { book_leave }
 import ./main { play }
-import ./profile { rename }
 import ./questions { question }
 import ./results
 import ./state { UserName }
@@ -81,15 +82,8 @@ test "one long name hides neither the points, the results nor where each game st
 
 // ## Any names, at any width
 
-// Each is repeated to make a name of 100 characters. The last is wider than any letter.
-pub const fillers: List<Text> = ["W", "WWWWWWWWWWWW ", "Li ", "棋", "שלום ", "‱"]
-
 // The middle two are just past the widths at which the layout changes.
 const widths = [360, 641, 769, 1280]
-
-pub fn longest_name(filler: Str) -> UserName {
-  UserName(filler.repeat(100).chars.list()[..100].map(it => "{it}").join(""))
-}
 
 fn check_fits(viewer: TestClient, address: Str, check: fn(BrowserTab)) {
   tab = viewer.open_tab(address)

@@ -1,11 +1,11 @@
 import test_tabs { BrowserTab, css }
 import server/scenarios { TestClient }
-import ./clock { day }
-import ./club { Club, started_club, wait_days }
+import ./club { Club, started_club }
 import ./dates
 import ./games
+import ./helpers/calendar { day, wait_days }
+import ./helpers/users { set_profile }
 import ./main { play }
-import ./profile { set_profile }
 import ./questions { question, rule_on_date }
 import ./results
 

@@ -1,10 +1,9 @@
 import calls { Edit, Seen }
 import server/scenarios { Checkpoint, checkpoint, kill, start, wait }
-import ./account { email_of }
 import ./club { started_club }
-import ./leaves { on, wait_until }
+import ./helpers/calendar { on, wait_until }
+import ./helpers/users { email_of, rename }
 import ./main { play }
-import ./profile { Profile }
 import ./questions { question, rule_on_date }
 import ./results
 import ./time_claims { claim_win, club_with_bo_late, rule_on_claim }
@@ -87,12 +86,7 @@ test "news links to its game, keeps the words out, and outlasts a crash" {
 test "a line break in a name doesn't stop the mail" {
   play(() => {
     club = started_club()
-    saved = club.ann.send(Server.profile.mine())
-    _ = club.ann.send(Server.profile.update(Edit.of(saved, Profile {
-      ..saved,
-      name: "Ann\r\nBcc: x@example.com",
-    })))
-
+    rename(club.ann, "Ann\r\nBcc: x@example.com")
     wait(30s)
     since = checkpoint()
     club.ann.send(Server.results.resign(club.game_id))

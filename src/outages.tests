@@ -3,12 +3,12 @@ import server/scenarios {
   Behavior, Checkpoint, PeerResponse, checkpoint, kill, send_sigterm, set_peer, set_peer_behavior,
   start, wait,
 }
-import ./account { signed_in }
-import ./clock { day }
-import ./club { Club, started_club, wait_days }
-import ./entries { opened, own_id, player }
+import ./club { Club, started_club }
+import ./entries { opened }
 import ./games
-import ./leaves { book_leave, on, wait_until }
+import ./helpers/calendar { day, on, wait_days, wait_until }
+import ./helpers/users { own_id, player, signed_in }
+import ./leaves { book_leave }
 import ./main { play }
 import ./news { news_for }
 import ./pairings { start_on }

@@ -1,16 +1,16 @@
 // How long an overstep at move 10, 20 and so on can be claimed. Day 35 is April 5.
 import calls { Edit }
 import test_tabs { css }
-import time
 import server/scenarios { TestClient, kill, start, wait }
 import ./cases
-import ./clock { Reading, day }
-import ./club { Club, started_club, wait_days }
+import ./clock { Reading }
+import ./club { Club, started_club }
 import ./dates
+import ./games
+import ./helpers/calendar { day, wait_days, wait_until }
 import ./main { play }
 import ./questions { question, rule_on_date }
 import ./time_claims { claim_win, rule_on_claim }
-import ./games
 
 with scenarios
 
@@ -28,14 +28,9 @@ fn club_at_move_10() -> Club {
 // Waits for each of these days, and logs the game's next date on it.
 fn log_on(club: Club, days: [Int]) fails calls.CallError {
   for number in days {
-    wait_until(number)
+    wait_until(day(number))
     club.log([number])
   }
-}
-
-fn wait_until(number: Int) {
-  days = time.days_between(time.date(Clock.now()), day(number))
-  if days > 0 { wait_days(days) }
 }
 
 // Makes a claim, and returns the clock that it quotes.
@@ -52,7 +47,7 @@ fn club_after_a_dispute() -> Club {
   question(club, club.ann, 35)
   expect claim_win(club, club.bo) fails e and e.message == in_dispute
   log_on(club, [37, 38])
-  wait_until(40)
+  wait_until(day(40))
   club.ann.send(Server.cases.withdraw(club.game_id, 0))
   club.log([40])
   club
@@ -83,7 +78,7 @@ test "an overstep that's given up lasts until the next allowance, and no ruling 
   play(() => {
     club = club_at_move_10()
     log_on(club, [35, 37, 38])
-    wait_until(39)
+    wait_until(day(39))
     expect club.bo.send(Server.games.one(club.game_id)).claim_refusal is none
     log_on(club, [40])
     expect claim_win(club, club.bo) fails e and e.message.contains("35 of 60 days by move 11")
@@ -121,7 +116,7 @@ fn club_after_blacks_dispute() -> Club {
   log_on(club, [35])
   question(club, club.bo, 37)
   log_on(club, [37, 38])
-  wait_until(40)
+  wait_until(day(40))
   club.bo.send(Server.cases.withdraw(club.game_id, 0))
   club.log([40])
   club
@@ -237,7 +232,7 @@ test "a player who is warned at move 10 is offered the claim until their reply a
   play(() => {
     club = club_at_move_10()
     log_on(club, [35, 37])
-    wait_until(38)
+    wait_until(day(38))
     bo = club.open_game(club.bo)
     expect bo.texts(css(".log .alert"))
       == ["{warning} You can still claim until this letter's arrival is logged, but not after."]

@@ -1,10 +1,10 @@
 import test_tabs { css }
 import server/scenarios { TestClient, wait }
-import ./clock { day }
-import ./entries { opened, own_id, player }
-import ./main { play }
-import ./profile { set_profile }
+import ./entries { opened }
 import ./games
+import ./helpers/calendar { day }
+import ./helpers/users { own_id, player, set_profile }
+import ./main { play }
 
 test "everyone meets everyone once, with the colors as even as can be" {
   entrants = List.filled_by(each(2..=16), i => "player {i}")

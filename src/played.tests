@@ -6,11 +6,12 @@ import ../share/sides { Side }
 import ./alerts
 import ./case { Question }
 import ./cases { CaseFile }
-import ./clock { Reading, day }
+import ./clock { Reading }
 import ./club { Club, started_club }
 import ./dates
-import ./entries { own_id }
 import ./games { Detail }
+import ./helpers/calendar { day }
+import ./helpers/users { own_id, set_profile }
 import ./leave { Period }
 import ./leaves
 import ./main { play }
@@ -18,7 +19,6 @@ import ./model {
   Answer, Email, Holiday, Model, Player, Stage, Step, allowance, allowed, leave_days, owner,
 }
 import ./moves
-import ./profile { set_profile }
 import ./questions
 import ./results
 import ./state { MoveText }

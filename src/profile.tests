@@ -1,27 +1,17 @@
 import random
 import test_tabs { BrowserTab, css, open_blank_tab, role }
 import server/scenarios { TestClient, anonymous, checkpoint, wait }
-import ./account { joined }
 import ./club { started_club }
 import ./desk
 import ./entries { opened }
 import ./games
-import ./leaves { on, wait_until }
+import ./helpers/calendar { on, wait_until }
+import ./helpers/users { joined, set_profile }
 import ./main { play }
 import ./results
 import ./time_claims { claim_win }
 
 with scenarios
-
-pub fn set_profile(player: TestClient, address: Address?, zone: Text? = none) {
-  saved = player.send(Server.profile.mine())
-  _ = player.send(Server.profile.update(Edit.of(saved, Profile { ..saved, address, zone })))
-}
-
-pub fn rename(player: TestClient, name: UserName) {
-  saved = player.send(Server.profile.mine())
-  _ = player.send(Server.profile.update(Edit.of(saved, Profile { ..saved, name })))
-}
 
 test "a player saves their name, their address and their time zone" with test_tabs {
   play(() => {

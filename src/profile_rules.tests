@@ -1,6 +1,6 @@
 import server/private_rows { Private }
-import ./clock { day }
 import ./game { Game, Outcome }
+import ./helpers/calendar { day }
 import ./helpers/rules { broken_rule, new_game, state_with, with_entrants }
 import ./state { Address }
 

@@ -1,11 +1,10 @@
 import calls { Edit }
 import server/scenarios { TestClient, wait }
-import ./clock { day }
-import ./club { Club, started_club, wait_days }
-import ./main { play }
-import ./people { invited }
-import ./profile { set_profile }
+import ./club { Club, started_club }
 import ./games
+import ./helpers/calendar { day, wait_days }
+import ./helpers/users { invited, set_profile }
+import ./main { play }
 
 with scenarios
 

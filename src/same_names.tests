@@ -2,15 +2,15 @@
 import test_tabs { BrowserTab, css, in_row }
 import server/scenarios { TestClient, wait }
 import ../share/sides { Side }
-import ./account { email_of, signed_in }
 import ./club { Club, started_club }
-import ./entries { opened, own_id, player }
-import ./leaves { on }
-import ./main { play }
-import ./people { invited }
-import ./profile { rename }
-import ./tournaments
+import ./entries { opened }
 import ./handover
+import ./helpers/calendar { on }
+import ./helpers/users { email_of, invited, own_id, player, rename, signed_in }
+import ./leaves
+import ./main { play }
+import ./people
+import ./tournaments
 
 with scenarios, test_tabs
 

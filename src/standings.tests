@@ -2,14 +2,14 @@ import calls
 import test_tabs { css }
 import server/scenarios { wait }
 import ../share/sides { Side }
-import ./clock { day }
-import ./club { started_club, wait_days }
+import ./club { started_club }
 import ./game { Outcome }
 import ./games
+import ./helpers/calendar { day, wait_days }
 import ./helpers/rules { new_game }
+import ./helpers/users { rename }
 import ./ledger { column }
 import ./main { play }
-import ./profile { rename }
 import ./questions { question }
 import ./results
 

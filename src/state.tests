@@ -1,4 +1,4 @@
-import ./clock { day }
+import ./helpers/calendar { day }
 import ./helpers/rules { broken_rule, new_game }
 
 test "a private row belongs to whoever wrote it" {

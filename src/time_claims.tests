@@ -1,13 +1,14 @@
 import calls { Edit }
 import tasks
 import server/scenarios { TestClient }
-import ./clock { Reading, day }
-import ./club { Club, started_club, wait_days }
-import ./main { play }
-import ./profile { set_profile }
-import ./questions { question, rule_on_date }
-import ./games
+import ./clock { Reading }
+import ./club { Club, started_club }
 import ./dates
+import ./games
+import ./helpers/calendar { day, wait_days }
+import ./helpers/users { set_profile }
+import ./main { play }
+import ./questions { question, rule_on_date }
 
 with scenarios
 

@@ -1,6 +1,6 @@
 import ./case { Case, Question, Words }
-import ./clock { day }
 import ./game { Correction, Opening, Outcome, Overstep }
+import ./helpers/calendar { day }
 import ./helpers/rules { broken_rule, new_game, state_with, with_entrants }
 import ./leave { booked }
 import ./pairings

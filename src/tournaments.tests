@@ -1,8 +1,7 @@
 import test_tabs { css }
 import server/scenarios { anonymous }
-import ./account { joined }
+import ./helpers/users { invited, joined }
 import ./main { play }
-import ./people { invited }
 
 with scenarios
 

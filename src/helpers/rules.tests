@@ -2,12 +2,12 @@
 // nothing else would notice if a rule were weakened or removed.
 import server/private_rows { Private }
 import server/saved_state
-import ../clock { day }
 import ../game { Game }
 import ../roles { Role }
 import ../state { Address, State }
 import ../tournament { Tournament }
 import ../tournaments { spring_open }
+import ./calendar { day }
 
 // Returns the rule that `user_id` would break by making this edit, or none if it's allowed. Dora is
 // the only director, and it is day 40.

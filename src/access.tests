@@ -5,25 +5,28 @@ import server/scenarios { TestClient, anonymous, checkpoint }
 import server/two_worlds
 import ./case { Question }
 import ./cases
-import ./club { Club, started_club }
 import ./dates
-import ./entries { opened }
+import ./entries
 import ./games
 import ./helpers/calendar { day, days_ahead, wait_days }
+import ./helpers/club {
+  Club, claim_win, opened, question, rule_on_claim, rule_on_date, start_on, started_club,
+}
+import ./helpers/rows { spring_open }
 import ./helpers/users { invited, mailed_code, own_id, player, set_profile, signed_in }
 import ./leave { Period }
 import ./leaves
 import ./main { play }
 import ./moves
-import ./pairings { start_on }
+import ./pairings
 import ./people
 import ./profile { Profile }
-import ./questions { question, rule_on_date }
+import ./questions
 import ./reset
 import ./results
-import ./time_claims { claim_win, rule_on_claim }
+import ./time_claims
 import ./tournament { Terms }
-import ./tournaments { spring_open }
+import ./tournaments
 
 with scenarios
 

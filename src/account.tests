@@ -1,8 +1,6 @@
-import test_tabs { BrowserTab, open_tab }
-import server/scenarios {
-  Checkpoint, Reply, TestClient, anonymous, as_user, becomes_true, checkpoint, last_as_reply,
-}
-import ./helpers/users { email_of, invited, joined, mailed_code, post_join, sign_in_by_form }
+import test_tabs { open_tab }
+import server/scenarios { anonymous, checkpoint }
+import ./helpers/users { joined, mailed_code, post_join, sign_in_by_form }
 import ./main { play }
 
 test "signing in takes the right password, which its owner can change" with scenarios, test_tabs {

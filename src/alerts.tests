@@ -5,27 +5,17 @@ import test_tabs
 import server/scenarios {
   Checkpoint, checkpoint, kill, power_loss, set_peer, start, stored_rows, wait,
 }
-import ./club { Club, started_club }
 import ./dates
 import ./games
 import ./helpers/calendar { day, on, wait_until }
-import ./helpers/users { email_of }
-import ./leaves { book_leave }
+import ./helpers/club { Club, book_leave, started_club }
+import ./helpers/inbox { mail_for, news_for }
 import ./main { play }
 import ./moves
-import ./news { news_for }
 import ./results
 import ./state { MoveText }
 
 with scenarios
-
-// The subject of each mail that this person has been sent, and the lines of its text.
-fn mail_for(name: Str, since: Checkpoint) -> List<(Text, List<Text>)> {
-  wait(30s)
-  since.outgoing_calls("MAIL {email_of(name)}").map(sent => {
-    (sent.header("subject"), sent.body.lines().filter(it => not it.is_blank()).map(it => Text(it)))
-  })
-}
 
 fn link(club: Club) -> Text { "https://app.example/games/{club.game_id}" }
 

@@ -2,7 +2,8 @@
 // measure them in Chromium.
 import test_tabs { BoundingBox, BrowserTab, css }
 import server/scenarios { TestClient }
-import ./entries { opened }
+import ./entries
+import ./helpers/club { opened }
 import ./helpers/users { fillers, longest_name, player, rename, set_profile, signed_in }
 import ./main { play }
 

@@ -1,11 +1,9 @@
 import test_tabs { css }
 import server/scenarios { wait }
-import ./club { started_club }
 import ./helpers/calendar { wait_days }
-import ./ledger { column }
+import ./helpers/club { claim_win, club_with_bo_late, question, rule_on_date, started_club }
+import ./helpers/screens { column }
 import ./main { play }
-import ./questions { question, rule_on_date }
-import ./time_claims { claim_win, club_with_bo_late }
 
 with scenarios, test_tabs
 

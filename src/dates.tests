@@ -1,8 +1,8 @@
 import tasks
 import server/scenarios { anonymous, kill, start }
-import ./club { started_club }
 import ./games
 import ./helpers/calendar { day, wait_days }
+import ./helpers/club { started_club }
 import ./helpers/users { set_profile }
 import ./main { play }
 

@@ -1,14 +1,11 @@
 import test_tabs { css }
 import server/scenarios { wait }
-import ./club { started_club }
 import ./dates
-import ./entries { opened }
 import ./helpers/calendar { day, wait_days }
+import ./helpers/club { claim_win, club_with_bo_late, opened, question, rule_on_date, started_club }
 import ./helpers/users { invited, joined }
 import ./main { play }
-import ./questions { question, rule_on_date }
 import ./results
-import ./time_claims { claim_win, club_with_bo_late }
 
 with scenarios, test_tabs
 

@@ -1,19 +1,14 @@
 import tasks
 import test_tabs { css }
-import server/scenarios { TestClient, checkpoint, wait }
+import server/scenarios { checkpoint, wait }
+import ./helpers/club { opened }
+import ./helpers/rows { spring_open }
 import ./helpers/users { invited, joined, own_id, player, set_profile }
 import ./main { play }
 import ./tournament { Terms }
-import ./tournaments { spring_open }
+import ./tournaments
 
 with scenarios
-
-// Returns Dora, and the id of a tournament that she has opened.
-pub fn opened(terms: Terms = spring_open) -> (TestClient, Text) {
-  (dora, _) = invited("Dora", :director)
-  id = dora.send(Server.tournaments.open(terms))
-  (dora, id)
-}
 
 test "a newcomer gives their address as they enter, and can withdraw" with test_tabs {
   play(() => {

@@ -1,6 +1,5 @@
 import ./helpers/calendar { day }
-import ./helpers/rules { new_game }
-import ./leave { booked }
+import ./helpers/rows { booked, new_game }
 
 // White's move 11 begins with the 41st date, and Black's with the 43rd.
 test "in a game that was saved as version 1, what the next allowance had ended stays lapsed" {

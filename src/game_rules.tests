@@ -3,7 +3,8 @@ import ./case { Question, Status, Verdict }
 import ./clock { Reading }
 import ./game { Correction, Ending, Opening, Outcome, Overstep }
 import ./helpers/calendar { day }
-import ./helpers/rules { broken_rule, new_game, with_entrants }
+import ./helpers/rows { new_game, with_entrants }
+import ./helpers/rules { broken_rule }
 import ./state { MoveText, State }
 
 // Returns the rule that `user_id` would break by changing a game in this way, or "" if they may.

@@ -1,7 +1,7 @@
 import test_tabs { css }
 import server/scenarios { wait }
-import ./club { started_club }
 import ./helpers/calendar { wait_days }
+import ./helpers/club { started_club }
 import ./main { play }
 
 with scenarios, test_tabs

@@ -1,11 +1,10 @@
 import test_tabs { css }
 import server/scenarios
-import ./club { started_club }
 import ./desk
+import ./helpers/club { question, rule_on_date, started_club }
 import ./helpers/users { invited, own_id, signed_in }
 import ./main { play }
 import ./people
-import ./questions { question, rule_on_date }
 
 with scenarios
 
@@ -14,7 +13,7 @@ test "an admin hands a tournament over, and its open cases go with it" with test
     (club, (ed, ed_id)) = (started_club(), invited("Ed", :director))
     club.log([0])
     question(club, club.bo, 1)
-    tab = signed_in("admin").open_tab("/tournaments/{club.tournament_id}")
+    tab = club.open_tournament(signed_in("admin"))
     tab.click("Change director")
     expect tab.texts(css("dialog option"))
       == ["Choose…", "Admin (admin@example.com)", "Ed (ed@example.com)"]

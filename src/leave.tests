@@ -1,11 +1,5 @@
 import ./helpers/calendar { day }
-
-// Leave that was booked from and to each of these days.
-pub fn booked(spans: [(Int, Int)]) -> Leave {
-  Leave {
-    periods: spans.map(((first, last)) => Period { first_day: day(first), last_day: day(last) }),
-  }
-}
+import ./helpers/rows { booked }
 
 // Leave on each day whose place in the list is true, in periods of up to three days.
 fn on_days(is_away: [Bool]) -> Leave {

@@ -5,8 +5,9 @@ import ./case { Case, Remark, Words }
 import ./clock { Reading }
 import ./game { Game, Outcome }
 import ./helpers/calendar { day }
-import ./helpers/rules { broken_rule, new_game, with_entrants }
-import ./leave { booked }
+import ./helpers/rows { booked, new_game, with_entrants }
+import ./helpers/rules { broken_rule }
+import ./leave
 import ./state { State }
 
 fn special(first: Int, last: Int) -> Leave {

@@ -1,26 +1,22 @@
 // What the page shows of leave.
-import test_tabs { BrowserTab, css }
-import server/scenarios { TestClient, wait }
-import ./club { Club, started_club }
+import test_tabs { css }
+import server/scenarios { wait }
 import ./helpers/calendar { on, wait_until }
-import ./helpers/users { set_profile }
-import ./leaves {
+import ./helpers/club {
   book_leave, club_with_ann_gone_west, club_with_booking, club_with_claim, cy_against_ann,
+  started_club,
 }
-import ./ledger { column }
+import ./helpers/screens { column }
+import ./helpers/users { set_profile }
 import ./main { play }
 import ./results
 
 with scenarios, test_tabs
 
-fn open_tournament(club: Club, viewer: TestClient) -> BrowserTab {
-  viewer.open_tab("/tournaments/{club.tournament_id}")
-}
-
 test "a player books leave on the tournament's page, and everyone sees it" {
   play(() => {
     club = started_club()
-    (ann, bo) = (open_tournament(club, club.ann), open_tournament(club, club.bo))
+    (ann, bo) = (club.open_tournament(club.ann), club.open_tournament(club.bo))
     expect bo.is_visible("Nobody has any leave in this tournament.")
     expect not ann.is_visible("Grant special leave")
     ann.click("Book leave")
@@ -47,7 +43,7 @@ test "a player books leave on the tournament's page, and everyone sees it" {
 test "the booking form says why a day can't be booked during a claim" {
   play(() => {
     club = club_with_ann_gone_west()
-    ann = open_tournament(club, club.ann)
+    ann = club.open_tournament(club.ann)
     ann.click("Book leave")
     ann.type("First day", "2027-04-01")
     ann.type("Last day", "2027-04-10")
@@ -64,7 +60,7 @@ test "a player ends one leave early, and cancels another" {
     club = club_with_booking()
     book_leave(club, club.ann, on(6, 1), on(6, 5))
     wait_until(on(3, 14))
-    tab = open_tournament(club, club.ann)
+    tab = club.open_tournament(club.ann)
     tab.click("End Ann's leave from Mar 11, 2027 to Mar 20, 2027")
     tab.click("End it today")
     tab.click("Cancel Ann's leave from Jun 1, 2027 to Jun 5, 2027")
@@ -78,7 +74,7 @@ test "a player ends one leave early, and cancels another" {
 test "the director confirms a grant first, and only the player sees its reason too" {
   play(() => {
     club = club_with_claim()
-    tab = open_tournament(club, club.dora)
+    tab = club.open_tournament(club.dora)
     expect not tab.is_visible("Book leave") and tab.count(css(".balance")) == 0
     tab.click("Grant special leave")
     tab.type("Player", "Ann (ann@example.com)")
@@ -93,11 +89,11 @@ test "the director confirms a grant first, and only the player sees its reason t
     tab.click("Grant these days")
     tab.click("Yes, grant it")
     expect club.days_used() == (30, 0) and tab.count(css("dialog")) == 0
-    for viewer in [tab, open_tournament(club, club.ann)] {
+    for viewer in [tab, club.open_tournament(club.ann)] {
       expect viewer.texts(css(".leave .badge, .leave .reason")) == ["Special", "In hospital"]
     }
 
-    expect column(open_tournament(club, club.bo), ".leave", 4) == ["Special"]
+    expect column(club.open_tournament(club.bo), ".leave", 4) == ["Special"]
   })
 }
 
@@ -124,7 +120,7 @@ test "the table, the game and both desks say who is on leave, and that clock isn
     club = club_with_booking()
     wait_until(on(3, 15))
     (own, other) = ("You're on leave until Mar 20, 2027", "Ann is on leave until Mar 20, 2027")
-    page = open_tournament(club, club.dora)
+    page = club.open_tournament(club.dora)
     expect page.texts(css(".entrant")) == ["1 Ann On leave until Mar 20, 2027", "1 Bo", "1 Cy"]
     expect page.texts(css(".games .away")) == [other, other]
     expect page.count(css(".meetings .resting")) == 1

@@ -3,26 +3,24 @@ import tasks
 import server/scenarios { TestClient, checkpoint, kill, start, wait }
 import ./cases
 import ./clock { Reading }
-import ./club { Club, started_club }
-import ./entries { opened }
+import ./entries
 import ./games
 import ./handover
 import ./helpers/calendar { day, on, wait_days, wait_until }
+import ./helpers/club {
+  Club, book_leave, claim_win, club_with_ann_gone_west, club_with_booking, club_with_claim,
+  cy_against_ann, grant_leave, opened, question, rule_on_claim, start_on, started_club,
+}
+import ./helpers/inbox { news_for }
+import ./helpers/rows { spring_open }
 import ./helpers/users { invited, own_id, player, set_profile, signed_in }
 import ./main { play }
-import ./news { news_for }
-import ./pairings { start_on }
-import ./questions { question }
 import ./results
-import ./time_claims { claim_win, rule_on_claim }
+import ./time_claims
 import ./tournament { Terms }
-import ./tournaments { spring_open }
+import ./tournaments
 
 with scenarios
-
-pub fn book_leave(club: Club, player: TestClient, first: Date, last: Date) fails calls.CallError {
-  player.send(Server.leaves.book(club.tournament_id, first, last))
-}
 
 fn roster(club: Club, viewer: TestClient) -> Roster {
   viewer.send(Server.leaves.of_tournament(club.tournament_id))
@@ -30,21 +28,6 @@ fn roster(club: Club, viewer: TestClient) -> Roster {
 
 fn anns_days_left(club: Club) -> List<Int> {
   roster(club, club.ann).balances.map(it => it.days_left)
-}
-
-// The same club, seen from the game in which Cy has White against Ann.
-pub fn cy_against_ann(club: Club) -> Club {
-  found = club.cy.send(Server.games.of_tournament(club.tournament_id))
-  game = found.first_where(it => it.white.player.name == "Cy") else never
-  Club { ..club, ann: club.cy, bo: club.ann, game_id: game.id }
-}
-
-// On Mar 5, Ann has booked Mar 11 to Mar 20.
-pub fn club_with_booking() -> Club {
-  club = started_club()
-  wait_until(on(3, 5))
-  book_leave(club, club.ann, on(3, 11), on(3, 20))
-  club
 }
 
 // ## Booking
@@ -212,15 +195,6 @@ test "an opponent whose game is over doesn't hear of a booking" {
 
 const claimed_on_april_1 = "A claim on time was made against you on Apr 1, 2027. While it's open, you can't book that day or an earlier one."
 
-// It's 09:00 UTC on Apr 1. Ann has never moved, and has just gone to where it's still Mar 31.
-pub fn club_with_ann_gone_west(is_claimed: Bool = true) -> Club {
-  club = started_club()
-  wait_until(on(4, 1))
-  if is_claimed { claim_win(club, club.bo) }
-  set_profile(club.ann, "Honolulu", zone: "Pacific/Honolulu")
-  club
-}
-
 test "a move west doesn't let a player book a day that an open claim counted" {
   play(() => {
     club = club_with_ann_gone_west()
@@ -384,21 +358,6 @@ test "a move west doesn't give back a day of leave that has come off a clock" {
 }
 
 // ## Special leave
-
-// Has Dora grant leave to Ann.
-pub fn grant_leave(club: Club, first_day: Date, last_day: Date) fails calls.CallError {
-  club.dora.send(
-    Server.leaves.grant(club.tournament_id, own_id(club.ann), first_day, last_day, "In hospital")
-  )
-}
-
-// On Apr 5, Bo has claimed against Ann, quoting 35 of 30.
-pub fn club_with_claim() -> Club {
-  club = started_club()
-  wait_until(on(4, 5))
-  claim_win(club, club.bo)
-  club
-}
 
 test "a claim keeps what it quoted, but can't be upheld while a grant has the player in time" {
   play(() => {

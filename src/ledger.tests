@@ -1,15 +1,11 @@
-import test_tabs { BrowserTab, css }
+import test_tabs { css }
 import server/scenarios
-import ./club { started_club }
 import ./helpers/calendar { wait_days }
+import ./helpers/club { started_club }
+import ./helpers/screens { column }
 import ./main { play }
 
 with scenarios, test_tabs
-
-// The texts in a table's column, which counts from 1.
-pub fn column(tab: BrowserTab, table: Str, number: Int) -> List<Text> {
-  tab.texts(css("{table} tbody tr > :nth-child({number})"))
-}
 
 test "the ledger and the ribbon account for every day, newest move first" {
   play(() => {

@@ -2,12 +2,12 @@
 import calls { Seen }
 import test_tabs { BrowserTab }
 import server/scenarios { wait }
-import ./club { Club, started_club }
 import ./helpers/calendar { day }
+import ./helpers/club { Club, book_leave, started_club }
+import ./helpers/screens { column }
 import ./helpers/users { own_id }
 import ./leave { Period }
-import ./leaves { book_leave }
-import ./ledger { column }
+import ./leaves
 import ./main { play }
 
 with scenarios, test_tabs
@@ -40,7 +40,7 @@ fn open_with_leave(anns: Int, bos: Int) -> BrowserTab {
   club = started_club()
   for number in 1..=anns { book_leave(club, club.ann, day(number), day(number)) }
   for number in 1..=bos { book_leave(club, club.bo, day(number), day(number)) }
-  club.ann.open_tab("/tournaments/{club.tournament_id}")
+  club.open_tournament(club.ann)
 }
 
 fn cancel_first(tab: BrowserTab) {
@@ -113,7 +113,7 @@ test "every period of leave stays within reach, whatever is done to the list" (r
     club = started_club()
     var size = 26
     change_size(club, 0, size)
-    tab = club.ann.open_tab("/tournaments/{club.tournament_id}")
+    tab = club.open_tournament(club.ann)
     for round in rounds {
       if round.per_page is some(chosen) and tab.is_visible("Rows per page") {
         tab.type("Rows per page", chosen.label)

@@ -2,19 +2,17 @@
 import calls { Seen }
 import test_tabs { BoundingBox, BrowserTab, css }
 import server/scenarios { TestClient }
-import ./club { started_club }
 import ./entries
 import ./games
 import ./helpers/calendar { on, wait_until }
+import ./helpers/club { book_leave, claim_win, question, started_club }
+import ./helpers/rows { spring_open }
 import ./helpers/users { fillers, longest_name, player, rename }
-import ./leaves { book_leave }
 import ./main { play }
-import ./questions { question }
 import ./results
 import ./state { UserName }
-import ./time_claims { claim_win }
 import ./tournament { Terms }
-import ./tournaments { spring_open }
+import ./tournaments
 
 with scenarios, test_tabs
 
@@ -71,7 +69,7 @@ test "one long name hides neither the points, the results nor where each game st
     if is_on_leave { book_leave(club, club.cy, on(3, 2), on(3, 9)) }
     wait_until(on(3, 2))
 
-    tab = club.ann.open_tab("/tournaments/{club.tournament_id}")
+    tab = club.open_tournament(club.ann)
     tab.resize(width, 800)
     expect tab.texts(css(".entrant b")).has(name) and tab.texts(css(".points")) == ["1", "0", "0"]
     expect tab.is_visible("Bo won by resignation")

@@ -1,5 +1,6 @@
 import ./helpers/calendar { day }
-import ./helpers/rules { broken_rule, new_game }
+import ./helpers/rows { new_game }
+import ./helpers/rules { broken_rule }
 import ./state { Alert }
 
 test "an alert is made as its postmark is logged, for the other player" {

@@ -1,12 +1,11 @@
 import test_tabs { BrowserTab, css }
 import server/scenarios { TestClient }
-import ./club { Club, started_club }
 import ./dates
 import ./games
 import ./helpers/calendar { day, wait_days }
+import ./helpers/club { Club, question, rule_on_date, started_club }
 import ./helpers/users { set_profile }
 import ./main { play }
-import ./questions { question, rule_on_date }
 import ./results
 
 with scenarios

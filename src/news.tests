@@ -1,20 +1,15 @@
-import calls { Edit, Seen }
-import server/scenarios { Checkpoint, checkpoint, kill, start, wait }
-import ./club { started_club }
+import calls { Seen }
+import server/scenarios { checkpoint, kill, start, wait }
 import ./helpers/calendar { on, wait_until }
-import ./helpers/users { email_of, rename }
+import ./helpers/club {
+  claim_win, club_with_bo_late, question, rule_on_claim, rule_on_date, started_club,
+}
+import ./helpers/inbox { news_for }
+import ./helpers/users { rename }
 import ./main { play }
-import ./questions { question, rule_on_date }
 import ./results
-import ./time_claims { claim_win, club_with_bo_late, rule_on_claim }
 
 with scenarios
-
-// The first line of each mail that this person has been sent.
-pub fn news_for(name: Str, since: Checkpoint) -> List<Text> {
-  wait(30s)
-  since.outgoing_calls("MAIL {email_of(name)}").map(sent => Text(sent.body.lines()[0]))
-}
 
 test "every entrant hears that a tournament starts" {
   play(() => {

@@ -3,21 +3,20 @@ import server/scenarios {
   Behavior, Checkpoint, PeerResponse, checkpoint, kill, send_sigterm, set_peer, set_peer_behavior,
   start, wait,
 }
-import ./club { Club, started_club }
-import ./entries { opened }
+import ./entries
 import ./games
 import ./helpers/calendar { day, on, wait_days, wait_until }
+import ./helpers/club {
+  Club, book_leave, claim_win, opened, question, rule_on_claim, rule_on_date, start_on,
+  started_club,
+}
+import ./helpers/inbox { news_for }
+import ./helpers/rows { spring_open }
 import ./helpers/users { own_id, player, signed_in }
-import ./leaves { book_leave }
 import ./main { play }
-import ./news { news_for }
-import ./pairings { start_on }
 import ./people
-import ./questions { question, rule_on_date }
 import ./results
-import ./time_claims { claim_win, rule_on_claim }
 import ./tournament { Terms }
-import ./tournaments { spring_open }
 
 with scenarios
 

@@ -4,17 +4,16 @@ import test_tabs { css }
 import server/scenarios { TestClient, kill, start, wait }
 import ./cases
 import ./clock { Reading }
-import ./club { Club, started_club }
 import ./dates
 import ./games
 import ./helpers/calendar { day, wait_days, wait_until }
+import ./helpers/club {
+  Club, claim_win, in_dispute, question, rule_on_claim, rule_on_date, started_club,
+}
 import ./main { play }
-import ./questions { question, rule_on_date }
-import ./time_claims { claim_win, rule_on_claim }
 
 with scenarios
 
-const in_dispute = "A date in this game is in dispute. That has to be settled first."
 const five_days_over = Reading { move: 10, used: 35, allowed: 30 }
 
 // It's day 35, and Ann has had Bo's ninth move since day 0. Her next postmark goes in slot 37.

@@ -1,8 +1,9 @@
 import test_tabs { css }
-import server/scenarios { TestClient, wait }
-import ./entries { opened }
+import server/scenarios { wait }
+import ./entries
 import ./games
 import ./helpers/calendar { day }
+import ./helpers/club { opened, start_on }
 import ./helpers/users { own_id, player, set_profile }
 import ./main { play }
 
@@ -19,12 +20,6 @@ test "everyone meets everyone once, with the colors as even as can be" {
 test "in a double round robin, each pair plays once with each color" {
   games = pair(["a", "b", "c"], :double).map(((white, black)) => white + black)
   expect games == ["ab", "ac", "ba", "bc", "ca", "cb"]
-}
-
-pub fn start_on(director: TestClient, id: Str, first_day: Date) fails calls.CallError {
-  director.send(
-    Server.pairings.start(Seen.of(director.send(Server.tournaments.one(id))), first_day)
-  )
 }
 
 test "the director starts a tournament, and everyone sees its games" with scenarios, test_tabs {

@@ -1,7 +1,7 @@
 import test_tabs { css, open_tab }
-import server/scenarios { TestClient, anonymous, checkpoint }
+import server/scenarios { anonymous, checkpoint }
 import ./account
-import ./helpers/users { email_of, id_of, invited, join_by_form, mailed_code, signed_in }
+import ./helpers/users { id_of, invited, join_by_form, mailed_code, signed_in }
 import ./main { play }
 import ./people
 import ./reset

@@ -7,10 +7,11 @@ import ./alerts
 import ./case { Question }
 import ./cases { CaseFile }
 import ./clock { Reading }
-import ./club { Club, started_club }
 import ./dates
 import ./games { Detail }
 import ./helpers/calendar { day }
+import ./helpers/club { Club, started_club }
+import ./helpers/rows { spring_open }
 import ./helpers/users { own_id, set_profile }
 import ./leave { Period }
 import ./leaves
@@ -24,7 +25,6 @@ import ./results
 import ./state { MoveText }
 import ./time_claims
 import ./tournament { Terms }
-import ./tournaments { spring_open }
 import ./wording { spelled }
 
 with scenarios

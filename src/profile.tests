@@ -1,15 +1,13 @@
 import random
 import test_tabs { BrowserTab, css, open_blank_tab, role }
-import server/scenarios { TestClient, anonymous, checkpoint, wait }
-import ./club { started_club }
+import server/scenarios { TestClient, checkpoint, wait }
 import ./desk
-import ./entries { opened }
 import ./games
 import ./helpers/calendar { on, wait_until }
+import ./helpers/club { claim_win, opened, started_club }
 import ./helpers/users { joined, set_profile }
 import ./main { play }
 import ./results
-import ./time_claims { claim_win }
 
 with scenarios
 

@@ -1,29 +1,11 @@
 import calls { Edit }
-import server/scenarios { TestClient, wait }
-import ./club { Club, started_club }
-import ./games
+import server/scenarios { wait }
 import ./helpers/calendar { day, wait_days }
+import ./helpers/club { Club, question, rule_on_date, started_club }
 import ./helpers/users { invited, set_profile }
 import ./main { play }
 
 with scenarios
-
-// Has a player question the date that's in this slot.
-pub fn question(club: Club, player: TestClient, slot: Size) fails calls.CallError {
-  turn = copy player.send(Server.games.one(club.game_id)).turns[slot / 2]
-  logged = if slot % 2 == 0 { turn.arrival.date } else { turn.postmark.date }
-  player.send(
-    Server.questions.raise(club.game_id, Seen.of(Question { slot, logged }), "That's not it.")
-  )
-}
-
-// Has Dora rule on the newest case. With no date, she dismisses it.
-pub fn rule_on_date(club: Club, date: Date?) fails calls.CallError {
-  verdict: Verdict = if date is none { :dismissed } else { :upheld }
-  club.dora.send(
-    Server.questions.rule(club.last_case(club.dora), verdict, date, "I saw the envelope.")
-  )
-}
 
 // Ann posted on day 2, and Bo says that it reached him on day 9. It's now day 12.
 fn club_in_play() -> Club {

@@ -1,12 +1,10 @@
 import tasks
 import test_tabs { css }
 import server/scenarios { checkpoint, wait }
-import ./club { started_club }
-import ./main { play }
-import ./news { news_for }
-import ./questions { question, rule_on_date }
-import ./time_claims { claim_win, club_with_bo_late }
 import ./games
+import ./helpers/club { claim_win, club_with_bo_late, question, rule_on_date, started_club }
+import ./helpers/inbox { news_for }
+import ./main { play }
 
 with scenarios
 

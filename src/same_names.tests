@@ -2,10 +2,10 @@
 import test_tabs { BrowserTab, css, in_row }
 import server/scenarios { TestClient, wait }
 import ../share/sides { Side }
-import ./club { Club, started_club }
-import ./entries { opened }
+import ./entries
 import ./handover
 import ./helpers/calendar { on }
+import ./helpers/club { Club, opened, started_club }
 import ./helpers/users { email_of, invited, own_id, player, rename, signed_in }
 import ./leaves
 import ./main { play }
@@ -97,7 +97,7 @@ test "special leave is granted, canceled and ended for the player whose address 
       }
     }
 
-    tab = club.dora.open_tab("/tournaments/{club.tournament_id}")
+    tab = club.open_tournament(club.dora)
     for (first_day, last_day) in periods {
       tab.click("Grant special leave")
       fill_in_grant(tab, who, "{first_day}", "{last_day}")

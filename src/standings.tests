@@ -2,15 +2,14 @@ import calls
 import test_tabs { css }
 import server/scenarios { wait }
 import ../share/sides { Side }
-import ./club { started_club }
 import ./game { Outcome }
 import ./games
 import ./helpers/calendar { day, wait_days }
-import ./helpers/rules { new_game }
+import ./helpers/club { question, started_club }
+import ./helpers/rows { new_game }
+import ./helpers/screens { column }
 import ./helpers/users { rename }
-import ./ledger { column }
 import ./main { play }
-import ./questions { question }
 import ./results
 
 fn played(white_id: Text, black_id: Text, winner: Side?) -> Game {
@@ -40,7 +39,7 @@ test "everyone sees whose letter each game is waiting for" with scenarios, test_
     wait_days(32)
     club.log([2, 6, 13])
     question(club, club.ann, 3)
-    tab = club.cy.open_tab("/tournaments/{club.tournament_id}")
+    tab = club.open_tournament(club.cy)
     expect column(tab, ".games", 1) == ["Ann – Bo", "Bo – Cy", "Cy – Ann"]
     expect tab.texts(css(".games .status-text")) == [
       "Bo's move 1 is in the mail",
@@ -67,7 +66,7 @@ test "the table follows the results, and names the winner at the end" with scena
   play(() => {
     club = started_club()
     games = club.cy.send(Server.games.of_tournament(club.tournament_id))
-    tab = club.cy.open_tab("/tournaments/{club.tournament_id}")
+    tab = club.open_tournament(club.cy)
     expect tab.texts(css(".rank")) == ["1", "1", "1"]
 
     club.ann.send(Server.results.resign(games[0].id))
@@ -99,7 +98,7 @@ test "players who draw every game share first place, and a long name is short in
       black.send(Server.results.accept_draw(games[i].id))
     }
 
-    tab = club.cy.open_tab("/tournaments/{club.tournament_id}")
+    tab = club.open_tournament(club.cy)
     expect tab.texts(css(".winner"))
       == ["Ann Marie Lee, Bo, and Cy shared first place, with 1 out of 2."]
     expect tab.texts(css(".rank")) == ["1", "1", "1"]

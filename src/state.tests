@@ -1,5 +1,6 @@
 import ./helpers/calendar { day }
-import ./helpers/rules { broken_rule, new_game }
+import ./helpers/rows { new_game }
+import ./helpers/rules { broken_rule }
 
 test "a private row belongs to whoever wrote it" {
   rule = "a private row belongs to whoever wrote it"

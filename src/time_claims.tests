@@ -1,38 +1,18 @@
 import calls { Edit }
 import tasks
-import server/scenarios { TestClient }
+import server/scenarios
 import ./clock { Reading }
-import ./club { Club, started_club }
 import ./dates
-import ./games
 import ./helpers/calendar { day, wait_days }
+import ./helpers/club {
+  claim_win, club_with_bo_late, in_dispute, question, rule_on_claim, rule_on_date, started_club,
+}
 import ./helpers/users { set_profile }
 import ./main { play }
-import ./questions { question, rule_on_date }
 
 with scenarios
 
-pub fn claim_win(club: Club, player: TestClient) fails calls.CallError {
-  player.send(Server.time_claims.raise(club.game_id, none))
-}
-
-// Has Dora rule on the claim that's open.
-pub fn rule_on_claim(club: Club, verdict: Verdict) fails calls.CallError {
-  files = club.dora.send(Server.games.one(club.game_id)).cases
-  file = files.last_where(it => it.matter is :time(_)) else panic("there's no claim")
-  club.dora.send(Server.time_claims.rule(Seen.of(file), verdict, "By the dates."))
-}
-
-// Ann's first move reached Bo on day 5, and by day 36 he has had it for 31 days.
-pub fn club_with_bo_late() -> Club {
-  club = started_club()
-  wait_days(36)
-  club.log([1, 5])
-  club
-}
-
 const in_time = "Black isn't over time, having used 30 of 30 days by move 1."
-const in_dispute = "A date in this game is in dispute. That has to be settled first."
 
 test "a claim is refused on the last day, and wins on the day after" {
   play(() => {

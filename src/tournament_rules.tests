@@ -1,12 +1,10 @@
 import ./case { Case, Question, Words }
 import ./game { Correction, Opening, Outcome, Overstep }
 import ./helpers/calendar { day }
-import ./helpers/rules { broken_rule, new_game, state_with, with_entrants }
-import ./leave { booked }
+import ./helpers/rows { booked, new_game, spring_open, state_with, with_entrants }
+import ./helpers/rules { broken_rule }
 import ./pairings
-import ./state { Address }
 import ./tournament { Format, Terms }
-import ./tournaments { spring_open }
 
 test "only a director opens a tournament" {
   opened = Tournament { terms: spring_open, director_id: "dora" }

@@ -1,17 +1,10 @@
 import test_tabs { css }
 import server/scenarios { anonymous }
+import ./helpers/rows { spring_open }
 import ./helpers/users { invited, joined }
 import ./main { play }
 
 with scenarios
-
-pub const spring_open = Terms {
-  name: "Spring Open",
-  allowance: 30,
-  places: 4,
-  format: :single,
-  leave_days: 30,
-}
 
 test "a director opens a tournament, and everyone sees its terms" with test_tabs {
   play(() => {

@@ -228,8 +228,8 @@ test "only the players can tell that a draw is offered" {
 // It takes an allowance of one day.
 fn play_out_second_game(club: Club) {
   (bo, cy) = (club.bo, club.cy)
-  id = copy cy.send(Server.games.of_tournament(club.tournament_id))[1].id
-  second = Club { ..club, ann: bo, bo: cy, game_id: id }
+  second = club.in_game(white: bo, black: cy)
+  id = second.game_id
   wait_days(4)
   bo.send(Server.dates.log(id, 1, day(1), "d4"))
   _ = bo.send(Server.dates.correct(id, 1, Edit.of(day(1), day(2))))

@@ -170,9 +170,7 @@ test "turning these emails off outlasts a restart, and leaves all other mail alo
     club.log([1])
     expect news_for("Bo", since).is_empty()
 
-    games = club.bo.send(Server.games.of_tournament(club.tournament_id))
-    against_cy = games.first_where(it => it.white.player.name == "Bo") else never
-    club.bo.send(Server.dates.log(against_cy.id, 1, on(3, 3)))
+    club.in_game(white: club.bo, black: club.cy).log([2])
     expect news_for("Cy", since) == ["Bo – Cy: Bo posted move 1 on Mar 3, 2027."]
     club.ann.send(Server.results.resign(club.game_id))
     expect news_for("Bo", since) == ["Ann – Bo: Ann has resigned."]

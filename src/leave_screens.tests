@@ -3,8 +3,7 @@ import test_tabs { css }
 import server/scenarios { wait }
 import ./helpers/calendar { on, wait_until }
 import ./helpers/club {
-  book_leave, club_with_ann_gone_west, club_with_booking, club_with_claim, cy_against_ann,
-  started_club,
+  book_leave, club_with_ann_gone_west, club_with_booking, club_with_claim, started_club,
 }
 import ./helpers/screens { column }
 import ./helpers/users { set_profile }
@@ -153,15 +152,16 @@ test "being on leave goes by the player's own calendar, and isn't shown in a fin
 
 test "a game's dates show the leave that was taken off each move" {
   play(() => {
-    club = cy_against_ann(club_with_booking())
+    club = club_with_booking()
+    game = club.in_game(white: club.cy, black: club.ann)
     wait_until(on(3, 13))
-    club.log([7])
-    tab = club.open_game(club.bo)
+    game.log([7])
+    tab = game.open_game(club.ann)
     tab.click("Log arrival")
     expect tab.is_visible("Arrival logged. Your clock will run once your leave is over.")
 
     wait_until(on(3, 30))
-    club.log([22, 24, 25, 27])
+    game.log([22, 24, 25, 27])
     tab.reload()
     expect column(tab, ".ledger", 1) == ["2. Ann", "2. Cy", "1. Ann", "1. Cy"]
     expect column(tab, ".ledger", 5) == ["0", "0", "7", "0"]

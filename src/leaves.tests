@@ -9,7 +9,7 @@ import ./handover
 import ./helpers/calendar { day, on, wait_days, wait_until }
 import ./helpers/club {
   Club, book_leave, claim_win, club_with_ann_gone_west, club_with_booking, club_with_claim,
-  cy_against_ann, grant_leave, opened, question, rule_on_claim, start_on, started_club,
+  grant_leave, opened, question, rule_on_claim, start_on, started_club,
 }
 import ./helpers/inbox { news_for }
 import ./helpers/rows { spring_open }
@@ -58,7 +58,7 @@ test "leave covers all of a player's games in one tournament, and play goes on" 
     wait_until(on(3, 5))
     book_leave(club, club.ann, on(3, 11), on(3, 20))
 
-    second = cy_against_ann(club)
+    second = club.in_game(white: club.cy, black: club.ann)
     for (game, number) in [
       (second, 7),
       (club, 11),
@@ -242,7 +242,7 @@ test "a claim doesn't hold up its maker's booking, one in another tournament, or
 test "a booking has to begin after the latest claim in any of a player's games" {
   play(() => {
     club = started_club()
-    second = cy_against_ann(club)
+    second = club.in_game(white: club.cy, black: club.ann)
     second.log([0, 0])
     claims: List<(Club, TestClient)> = [(club, club.bo), (second, club.cy)]
     for (game, claimant) in if each(true, false) { claims.reversed() } else { claims } {
@@ -412,7 +412,7 @@ test "only its own director grants leave in a tournament, and only to a player w
       expect roster(club, other).may_grant_to.is_empty()
     }
 
-    for id in [club.game_id, cy_against_ann(club).game_id] {
+    for id in [club.game_id, club.in_game(white: club.cy, black: club.ann).game_id] {
       club.ann.send(Server.results.resign(id))
     }
 
@@ -479,7 +479,7 @@ test "the player and their opponents hear when the director ends or cancels spec
 test "terms that give no leave allow only a grant, which leaves a finished game alone" {
   play(() => {
     club = started_club(terms: Terms { name: "Old", allowance: 30, places: 4, format: :single })
-    second = cy_against_ann(club)
+    second = club.in_game(white: club.cy, black: club.ann)
     expect not roster(club, club.ann).may_book
     expect book_leave(club, club.ann, day(5), day(5)) fails e and e.message.contains("have 0 left")
     second.log([0])

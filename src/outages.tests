@@ -112,13 +112,12 @@ test "every email comes once, within a day of the last outage, however long each
   set_time_limit(5m)
   play(() => {
     (dora, tournament_id) = opened(Terms { ..spring_open, allowance: 1 })
-    (ann, bo) = (player("Ann"), player("Bo"))
+    (ann, bo, cy) = (player("Ann"), player("Bo"), player("Cy"))  // Cy only watches.
     for entrant in [copy ann, copy bo] { entrant.send(Server.entries.enter(tournament_id)) }
     since = checkpoint()
     spells[0].pass_after(() => start_on(dora, tournament_id, day(0)))
 
-    game_id = copy ann.send(Server.games.of_tournament(tournament_id))[0].id
-    club = Club { dora, ann, bo, cy: bo, tournament_id, game_id }
+    club = Club(dora, ann, bo, cy, tournament_id)
     wait_days(2)
     spells[1].pass_after(() => club.log([2]))
     spells[2].pass_after(() => question(club, bo, 1))
@@ -126,7 +125,7 @@ test "every email comes once, within a day of the last outage, however long each
     spells[4].pass_after(() => claim_win(club, bo))
     spells[5].pass_after(() => rule_on_claim(club, :dismissed))
     spells[6].pass_after(() => book_leave(club, ann, on(9, 1), on(9, 2)))
-    spells[7].pass_after(() => ann.send(Server.results.resign(game_id)))
+    spells[7].pass_after(() => ann.send(Server.results.resign(club.game_id)))
     if is_years_more { wait(24h * 365 * 20, jumps: 5) }
 
     set_peer("smtp", :ok, optional: true)

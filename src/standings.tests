@@ -92,10 +92,10 @@ test "players who draw every game share first place, and a long name is short in
   play(() => {
     club = started_club()
     rename(club.ann, "Ann Marie Lee")
-    games = club.cy.send(Server.games.of_tournament(club.tournament_id))
-    for i, (white, black) in [(club.ann, club.bo), (club.bo, club.cy), (club.cy, club.ann)] {
-      white.send(Server.results.offer_draw(games[i].id))
-      black.send(Server.results.accept_draw(games[i].id))
+    for (white, black) in [(club.ann, club.bo), (club.bo, club.cy), (club.cy, club.ann)] {
+      id = club.in_game(white, black).game_id
+      white.send(Server.results.offer_draw(id))
+      black.send(Server.results.accept_draw(id))
     }
 
     tab = club.open_tournament(club.cy)

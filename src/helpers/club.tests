@@ -18,7 +18,8 @@ import ./calendar { day, on, wait_days, wait_until }
 import ./rows { spring_open }
 import ./users { invited, own_id, player, set_profile }
 
-// Dora directs Ann, Bo and Cy. In the game that's `game_id`, Ann has White against Bo.
+// Dora directs Ann, Bo and Cy. The helpers here are about one game, `game_id`, which is between `white`
+// and `black`. That's Ann against Bo, until `in_game` picks another.
 pub data Club {
   dora: TestClient,
   ann: TestClient,
@@ -26,6 +27,14 @@ pub data Club {
   cy: TestClient,
   tournament_id: Text,
   game_id: Text,
+  white: TestClient,
+  black: TestClient,
+}
+
+// The tournament has to have started, with Ann and Bo as its first two entrants.
+pub fn Club.new(dora: TestClient, ann: TestClient, bo: TestClient, cy: TestClient, tournament_id: Text) -> Club {
+  game_id = copy ann.send(Server.games.of_tournament(tournament_id))[0].id
+  Club { dora, ann, bo, cy, tournament_id, game_id, white: ann, black: bo }
 }
 
 // Starts the tournament on day 0.
@@ -34,8 +43,16 @@ pub fn started_club(allowance: Allowance = 30, terms: Terms = spring_open) -> Cl
   (ann, bo, cy) = (player("Ann"), player("Bo"), player("Cy"))
   for entrant in [copy ann, copy bo, copy cy] { entrant.send(Server.entries.enter(tournament_id)) }
   start_on(dora, tournament_id, day(0))
-  game_id = copy ann.send(Server.games.of_tournament(tournament_id))[0].id
-  Club { dora, ann, bo, cy, tournament_id, game_id }
+  Club(dora, ann, bo, cy, tournament_id)
+}
+
+// The same people, with the game between these two in view.
+pub fn Club.in_game(self, white: TestClient, black: TestClient) -> Club {
+  ids = (own_id(white), own_id(black))
+  found = @cy.send(Server.games.of_tournament(@tournament_id))
+  game = found.first_where(it => (it.white.player.id, it.black.player.id) == ids)
+    else panic("they aren't paired with those colors")
+  Club { ..self, game_id: game.id, white, black }
 }
 
 pub fn Club.open_tournament(self, viewer: TestClient) -> BrowserTab {
@@ -51,17 +68,17 @@ pub fn Club.summary(self) -> Summary {
   copy found.first_where(it => it.id == @game_id) else panic("it's one of the tournament's games")
 }
 
-// Has Ann and Bo log the game's next dates, which are on these days.
+// Has the two players log the game's next dates, which are on these days.
 pub fn Club.log(self, days: [Int]) fails calls.CallError {
   first_slot = @summary().next_slot
   for i, number in days {
     slot = first_slot + i
-    owner = if slot % 4 < 2 { @ann } else { @bo }
+    owner = if slot % 4 < 2 { @white } else { @black }
     owner.send(Server.dates.log(@game_id, slot, day(number)))
   }
 }
 
-// The days that Ann and Bo have been charged.
+// The days that White and Black have been charged.
 pub fn Club.days_used(self) -> (Int, Int) {
   game = @summary()
   (game.white.clock.used, game.black.clock.used)
@@ -163,11 +180,4 @@ pub fn club_with_ann_gone_west(is_claimed: Bool = true) -> Club {
   if is_claimed { claim_win(club, club.bo) }
   set_profile(club.ann, "Honolulu", zone: "Pacific/Honolulu")
   club
-}
-
-// The same club, seen from the game in which Cy has White against Ann.
-pub fn cy_against_ann(club: Club) -> Club {
-  found = club.cy.send(Server.games.of_tournament(club.tournament_id))
-  game = found.first_where(it => it.white.player.name == "Cy") else never
-  Club { ..club, ann: club.cy, bo: club.ann, game_id: game.id }
 }

@@ -2,7 +2,7 @@
 // drawn and played as those in src/long_games.tests are.
 import random
 import server/scenarios
-import ./long_games { draw }
+import ./helpers/drawn_games { draw }
 import ./model { Model, Player, Step }
 import ./played { play_both }
 

@@ -6,7 +6,6 @@ import server/scenarios {
   Checkpoint, checkpoint, kill, power_loss, set_peer, start, stored_rows, wait,
 }
 import ./dates
-import ./games
 import ./helpers/calendar { day, on, wait_until }
 import ./helpers/club { Club, book_leave, started_club }
 import ./helpers/inbox { mail_for, news_for }

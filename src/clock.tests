@@ -1,7 +1,7 @@
 import ./helpers/calendar { day }
 
 // The dates of a game that starts on day 0, with these numbers of days between them.
-pub fn dates_with_gaps(gaps: [Int]) -> List<Date> {
+fn dates_with_gaps(gaps: [Int]) -> List<Date> {
   var dates: List<Date> = [day(0)], elapsed = 0
   for gap in gaps {
     elapsed += gap

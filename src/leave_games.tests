@@ -1,7 +1,7 @@
 // Games with leave in them, which are drawn and played as those in src/long_games.tests are.
 import random { Rng }
 import server/scenarios
-import ./long_games { draw, small, subject }
+import ./helpers/drawn_games { draw, small, subject, unreached }
 import ./model { Few, Home, Model, Player, Step, owner }
 import ./played { play_both }
 
@@ -138,18 +138,8 @@ fn is_allowed(model: Model, step: Step) -> Bool {
 }
 
 test "the games with leave reach every situation" {
-  var unseen = List<Situation>()
-  unseen.extend(Situation.all)
-  for steps in List.filled_by(fixed_games, game_with_leave) {
-    var model = Model {}
-    for step in steps {
-      was = copy model
-      _ = model.try_step(step)
-      unseen.retain(situation => not situation.is_in(was, step, model))
-    }
-  }
-
-  expect unseen == []
+  games = List.filled_by(fixed_games, game_with_leave)
+  expect unreached(Situation.all, games, Situation.is_in) == []
 }
 
 // This is the harm, worded without the rule that prevents it.

@@ -2,7 +2,8 @@
 // with the model in view, and the last test makes sure that they reach the states that matter.
 import random { Rng }
 import server/scenarios
-import ./model { About, Few, Home, Model, Player, Step, allowed, owner }
+import ./helpers/drawn_games { draw, small, subject, unreached }
+import ./model { Few, Model, Player, Step, allowed, owner }
 import ./played { play_both }
 
 const steps_per_game = 400
@@ -68,35 +69,6 @@ fn close_game(seed: Int) -> List<Step> {
   steps
 }
 
-pub fn draw(edit rng: Rng, model: Model) -> Step {
-  // Otherwise this case would soon be out of a step's reach, and stay open for good.
-  if model.pleas.get(model.pleas.size - 5)?.stage == :open { return :dismiss(4) }
-
-  (sender, is_in_mail) = (owner(model.days.size).rival(), model.days.size % 2 == 0)
-  if model.may_question(sender, model.days.size) and rng.chance(0.5) { return :question(sender, 0) }
-
-  (player, back, days_ago) = (Player.all[rng.below(2)], small(edit rng), small(edit rng))
-  match rng.below(132) {
-    0..=7 => :pass_hours(Few(1 + rng.below(4)))
-    8..=11 => :pass(back)
-    12..=13 if is_in_mail => :pass_fortnight
-    14..=16 => :move_house(player, Home.all[rng.below(3)])
-    17..=26 => :correct(back, Few(rng.below(3)))
-    27..=32 => :question(player, back)
-    33..=42 => :claim(player)
-    43..=45 => :answer(player, back)
-    46..=49 => :withdraw(player, back)
-    50..=61 => :uphold(back, days_ago)
-    62..=67 => :dismiss(back)
-    68..=70 => :offer_draw(player)
-    71 => :decline_draw(player)
-    72..=73 => :accept_draw(player)
-    74 => :resign(player)
-    75..=86 => :toggle_note(back)
-    else => :log(days_ago)
-  }
-}
-
 fn draw_close(edit rng: Rng, model: Model, is_stalling: Bool) -> Step {
   (size, is_disputed) = (model.days.size, not model.disputes().is_empty())
   if model.pleas.get(model.pleas.size - 5)?.stage == :open { return :dismiss(4) }
@@ -118,8 +90,6 @@ fn draw_close(edit rng: Rng, model: Model, is_stalling: Bool) -> Step {
     else => :log(days_ago)
   }
 }
-
-pub fn small(edit rng: Rng) -> Few { Few(min(rng.below(5), rng.below(3))) }
 
 type Situation =
   | move_11
@@ -238,25 +208,7 @@ fn held_by_reading(model: Model, step: Step) -> Int? {
   if is_held { slot } else { none }
 }
 
-// What the case that a step would close is about, if it's open.
-pub fn subject(model: Model, step: Step) -> About? {
-  :withdraw(_, back) | :uphold(back, _) | :dismiss(back) = step else return none
-  plea = try model.pleas.get(model.plea_at(back))
-  if plea.stage is :open { plea.about } else { none }
-}
-
 test "the long games reach every situation" {
-  var unseen = List<Situation>()
-  unseen.extend(Situation.all)
   games = List.filled_by(fixed_games, long_game) + List.filled_by(fixed_close_games, close_game)
-  for steps in games {
-    var model = Model {}
-    for step in steps {
-      was = copy model
-      _ = model.try_step(step)
-      unseen.retain(situation => not situation.is_in(was, step, model))
-    }
-  }
-
-  expect unseen == []
+  expect unreached(Situation.all, games, Situation.is_in) == []
 }

@@ -4,7 +4,6 @@ import server/scenarios {
   start, wait,
 }
 import ./entries
-import ./games
 import ./helpers/calendar { day, on, wait_days, wait_until }
 import ./helpers/club {
   Club, book_leave, claim_win, opened, question, rule_on_claim, rule_on_date, start_on,

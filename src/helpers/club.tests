@@ -18,8 +18,8 @@ import ./calendar { day, on, wait_days, wait_until }
 import ./rows { spring_open }
 import ./users { invited, own_id, player, set_profile }
 
-// Dora directs Ann, Bo and Cy. The helpers here are about one game, `game_id`, which is between `white`
-// and `black`. That's Ann against Bo, until `in_game` picks another.
+// Dora directs Ann, Bo and Cy. The helpers here are about one game, `game_id`, which is between
+// `white` and `black`. That's Ann against Bo, until `in_game` picks another.
 pub data Club {
   dora: TestClient,
   ann: TestClient,
@@ -32,7 +32,13 @@ pub data Club {
 }
 
 // The tournament has to have started, with Ann and Bo as its first two entrants.
-pub fn Club.new(dora: TestClient, ann: TestClient, bo: TestClient, cy: TestClient, tournament_id: Text) -> Club {
+pub fn Club.new(
+  dora: TestClient,
+  ann: TestClient,
+  bo: TestClient,
+  cy: TestClient,
+  tournament_id: Text,
+) -> Club {
   game_id = copy ann.send(Server.games.of_tournament(tournament_id))[0].id
   Club { dora, ann, bo, cy, tournament_id, game_id, white: ann, black: bo }
 }

@@ -7,7 +7,7 @@ A web app for chess tournaments that are played by letter. Players log the day t
 
 Sign in as that admin, and open a tournament, or make someone else a director under People. Players create their own accounts, with a code that's mailed to them, and `stet run` prints the mail. Any admin can demote or disable any other.
 
-[NOTES.md](NOTES.md) has the rules. To read the code, begin with share/sides.stet, src/clock.stet and src/leave.stet, which say how days are charged. src/state.stet has the saved data and the rules that every change passes, and src/access.stet says who may see and do what. The page is in site/.
+[NOTES.md](NOTES.md) has the rules. To read the code, begin with share/sides.stet, src/clock.stet and src/saved_leave.stet, which say how days are charged. src/state.stet has the saved data and the rules that every change passes, and src/access.stet says who may see and do what. The page is in site/.
 
 ## What's proved
 Of every change that a request can make, including any that's added later:

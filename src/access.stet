@@ -5,12 +5,12 @@ import time { Date }
 import server/backend { User }
 import server/private_rows
 import ../share/sides { Side, side_at }
-import ./case { Case, Remark, Words }
-import ./game { Game }
-import ./leave { Period }
 import ./roles { Role }
+import ./saved_case { Case, Remark, Words }
+import ./saved_game { Game }
+import ./saved_leave { Period }
+import ./saved_tournament { Tournament }
 import ./state { Address, MoveText, State }
-import ./tournament { Tournament }
 
 pub fn is_director(user: User) -> Bool { user.role >= Role.director.rank() }
 pub fn is_admin(user: User) -> Bool { user.role >= Role.admin.rank() }

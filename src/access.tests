@@ -3,7 +3,6 @@ import time
 import server/access_test { Customer, Exception }
 import server/scenarios { TestClient, anonymous, checkpoint }
 import server/two_worlds
-import ./case { Question }
 import ./cases
 import ./dates
 import ./entries
@@ -14,7 +13,6 @@ import ./helpers/club {
 }
 import ./helpers/rows { spring_open }
 import ./helpers/users { invited, mailed_code, own_id, player, set_profile, signed_in }
-import ./leave { Period }
 import ./leaves
 import ./main { play }
 import ./moves
@@ -24,8 +22,10 @@ import ./profile { Profile }
 import ./questions
 import ./reset
 import ./results
+import ./saved_case { Question }
+import ./saved_leave { Period }
+import ./saved_tournament { Terms }
 import ./time_claims
-import ./tournament { Terms }
 import ./tournaments
 
 with scenarios

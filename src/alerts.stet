@@ -4,8 +4,8 @@ import time { Date }
 import server/backend { Tx, User }
 import ../share/sides { move_at, side_at }
 import ./access
-import ./game { Game }
 import ./play_mail { AlertJob, queue_alert }
+import ./saved_game { Game }
 import ./state { State }
 import ./wording { headline, spelled }
 

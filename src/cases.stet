@@ -4,9 +4,9 @@ import time { Date }
 import server/backend { User }
 import ../share/sides { Side }
 import ./access
-import ./case { Case, Matter, Remark, Status, Words }
 import ./clock { Reading }
-import ./game { Game }
+import ./saved_case { Case, Matter, Remark, Status, Words }
+import ./saved_game { Game }
 import ./state { State }
 
 // A case as one person sees it, with all that a ruling on it depends on. `words` is none for anyone

@@ -3,8 +3,8 @@
 // with them.
 import time { Date, days_between }
 import ../share/sides { Side, arrival_slot, is_postmark, move_at, side_at }
-import ./leave { Leave }
-import ./tournament { Allowance }
+import ./saved_leave { Leave }
+import ./saved_tournament { Allowance }
 
 // A player's time, up to and including one of their moves.
 pub data Reading { move: Int, used: Int, allowed: Int }

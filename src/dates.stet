@@ -6,7 +6,7 @@ import server/private_rows { Private }
 import ../share/sides { is_postmark, side_at, start_slot }
 import ./access
 import ./alerts
-import ./game { Correction, Game, Opening, Overstep }
+import ./saved_game { Correction, Game, Opening, Overstep }
 import ./state { MoveText, State }
 import ./wording { spelled }
 

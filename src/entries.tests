@@ -5,7 +5,7 @@ import ./helpers/club { opened }
 import ./helpers/rows { spring_open }
 import ./helpers/users { invited, joined, own_id, player, set_profile }
 import ./main { play }
-import ./tournament { Terms }
+import ./saved_tournament { Terms }
 import ./tournaments
 
 with scenarios

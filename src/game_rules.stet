@@ -5,10 +5,10 @@
 import time { Date, days_between }
 import server/saved_state { Tx }
 import ../share/sides { Side }
-import ./case { Case, Matter, Ruling, Words }
 import ./clock
-import ./game { Game, Opening, Overstep }
-import ./leave { Leave }
+import ./saved_case { Case, Matter, Ruling, Words }
+import ./saved_game { Game, Opening, Overstep }
+import ./saved_leave { Leave }
 import ./state { State }
 import ./tournament_rules { is_directing }
 

@@ -1,10 +1,10 @@
 import server/private_rows { Private }
-import ./case { Question, Status, Verdict }
 import ./clock { Reading }
-import ./game { Correction, Ending, Opening, Outcome, Overstep }
 import ./helpers/calendar { day }
 import ./helpers/rows { new_game, with_entrants }
 import ./helpers/rules { broken_rule }
+import ./saved_case { Question, Status, Verdict }
+import ./saved_game { Correction, Ending, Opening, Outcome, Overstep }
 import ./state { MoveText, State }
 
 // Returns the rule that `user_id` would break by changing a game in this way, or "" if they may.

@@ -6,9 +6,9 @@ import ./access
 import ./account { Player }
 import ./cases { CaseFile }
 import ./clock { Reading }
-import ./game { Game, Outcome, Overstep }
 import ./ledger { Turn }
 import ./roles { Role }
+import ./saved_game { Game, Outcome, Overstep }
 import ./state { State }
 
 pub data Seat { player: Player, clock: Reading, on_leave_until: Date? }

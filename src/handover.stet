@@ -4,8 +4,8 @@ import server/backend { Staff, Tx, User }
 import ./access
 import ./account { Contact }
 import ./roles { Role }
+import ./saved_tournament { Tournament }
 import ./state { State, database }
-import ./tournament { Tournament }
 
 // The directors who could take this tournament over.
 export query candidates(staff: Staff, id: Text) -> List<Contact> {

@@ -3,9 +3,9 @@
 import time { Date, days_between }
 import server/saved_state { Tx }
 import ./game_rules
-import ./leave { Leave, Period }
+import ./saved_leave { Leave, Period }
+import ./saved_tournament { Tournament }
 import ./state { State }
-import ./tournament { Tournament }
 import ./tournament_rules { is_directing }
 
 pub fn enforce(before: State, after: State, edit tx: Tx) {

@@ -1,13 +1,12 @@
-// These tests break each rule about leave on purpose, as state.tests does for the rest. It's
-// day 40.
+// It's day 40.
 import server/private_rows { Private }
-import ./case { Case, Remark, Words }
 import ./clock { Reading }
-import ./game { Game, Outcome }
 import ./helpers/calendar { day }
 import ./helpers/rows { booked, new_game, with_entrants }
 import ./helpers/rules { broken_rule }
-import ./leave
+import ./saved_case { Case, Remark, Words }
+import ./saved_game { Game, Outcome }
+import ./saved_leave
 import ./state { State }
 
 fn special(first: Int, last: Int) -> Leave {

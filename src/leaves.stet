@@ -5,12 +5,12 @@ import server/backend { Now, Tx, User }
 import server/private_rows { Private }
 import ./access
 import ./account { Player }
-import ./case { Remark }
-import ./game { Game }
-import ./leave { Leave, Period }
 import ./news
+import ./saved_case { Remark }
+import ./saved_game { Game }
+import ./saved_leave { Leave, Period }
+import ./saved_tournament { Tournament }
 import ./state { State }
-import ./tournament { Tournament }
 import ./wording { spelled }
 
 // One period of one player's leave, as one person sees it. Only special leave has a `reason`, and

@@ -16,8 +16,8 @@ import ./helpers/rows { spring_open }
 import ./helpers/users { invited, own_id, player, set_profile, signed_in }
 import ./main { play }
 import ./results
+import ./saved_tournament { Terms }
 import ./time_claims
-import ./tournament { Terms }
 import ./tournaments
 
 with scenarios

@@ -4,7 +4,7 @@ import server/backend { User }
 import ../share/sides { Side, move_at, side_at }
 import ./access
 import ./clock
-import ./game { Game }
+import ./saved_game { Game }
 import ./state { MoveText, State }
 
 // `earlier` has what the date was before each correction.

@@ -6,9 +6,9 @@ import ./helpers/calendar { day }
 import ./helpers/club { Club, book_leave, started_club }
 import ./helpers/screens { column }
 import ./helpers/users { own_id }
-import ./leave { Period }
 import ./leaves
 import ./main { play }
+import ./saved_leave { Period }
 
 with scenarios, test_tabs
 

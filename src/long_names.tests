@@ -10,8 +10,8 @@ import ./helpers/rows { spring_open }
 import ./helpers/users { fillers, longest_name, player, rename }
 import ./main { play }
 import ./results
+import ./saved_tournament { Terms }
 import ./state { UserName }
-import ./tournament { Terms }
 import ./tournaments
 
 with scenarios, test_tabs

@@ -1,8 +1,8 @@
 // How the emails about postmarks may be queued, and turned off or on. `State.rules` enforces these
 // on every change, and says how they're written.
 import server/saved_state { Tx }
-import ./game { Game }
 import ./game_rules { owner_id }
+import ./saved_game { Game }
 import ./state { State }
 
 pub fn enforce(before: State, after: State, edit tx: Tx) {

@@ -3,10 +3,10 @@
 // what, and src/play_mail.stet sends it.
 import server/backend { Tx }
 import ./account { name_of }
-import ./game { Game }
 import ./play_mail { queue_news }
+import ./saved_game { Game }
+import ./saved_tournament { Tournament }
 import ./state { State }
-import ./tournament { Tournament }
 import ./wording { headline }
 
 pub fn tell_of_start(edit tx: Tx, id: Str, started: Tournament, first_day: Str) {

@@ -15,7 +15,7 @@ import ./helpers/users { own_id, player, signed_in }
 import ./main { play }
 import ./people
 import ./results
-import ./tournament { Terms }
+import ./saved_tournament { Terms }
 
 with scenarios
 

@@ -4,10 +4,10 @@ import time { Date, days_between }
 import server/backend { Tx, User }
 import ./access
 import ./account { name_of }
-import ./game { Game }
 import ./news
+import ./saved_game { Game }
+import ./saved_tournament { Format }
 import ./state { State }
-import ./tournament { Format }
 import ./tournaments { Listing }
 import ./wording { spelled }
 

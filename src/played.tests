@@ -4,7 +4,6 @@ import calls { Edit, Seen }
 import server/scenarios { Checkpoint, TestClient, checkpoint, wait }
 import ../share/sides { Side }
 import ./alerts
-import ./case { Question }
 import ./cases { CaseFile }
 import ./clock { Reading }
 import ./dates
@@ -13,7 +12,6 @@ import ./helpers/calendar { day }
 import ./helpers/club { Club, started_club }
 import ./helpers/rows { spring_open }
 import ./helpers/users { own_id, set_profile }
-import ./leave { Period }
 import ./leaves
 import ./main { play }
 import ./model {
@@ -22,9 +20,11 @@ import ./model {
 import ./moves
 import ./questions
 import ./results
+import ./saved_case { Question }
+import ./saved_leave { Period }
+import ./saved_tournament { Terms }
 import ./state { MoveText }
 import ./time_claims
-import ./tournament { Terms }
 import ./wording { spelled }
 
 with scenarios
@@ -153,7 +153,7 @@ fn period(holiday: Holiday) -> Period {
 // With no `days_ago`, Dora dismisses the case.
 fn rule(club: Club, was: Model, number: Int, days_ago: Int?) fails calls.CallError {
   seen = Seen.of(screen(club, club.dora).cases[number])
-  verdict: case.Verdict = if days_ago is none { :dismissed } else { :upheld }
+  verdict: saved_case.Verdict = if days_ago is none { :dismissed } else { :upheld }
   match was.pleas[number].slot() {
     some(slot) => {
       date = days_ago.map(count => day(was.date_at(slot, count)))

@@ -1,8 +1,8 @@
 import server/private_rows { Private }
-import ./game { Game, Outcome }
 import ./helpers/calendar { day }
 import ./helpers/rows { new_game, state_with, with_entrants }
 import ./helpers/rules { broken_rule }
+import ./saved_game { Game, Outcome }
 import ./state { Address }
 
 test "only a director can set someone else's name" {

@@ -4,11 +4,11 @@ import time { Date }
 import server/backend { Tx, User }
 import ../share/sides { is_postmark, side_at }
 import ./access
-import ./case { Case, Question, Remark, Ruling, Verdict, Words }
 import ./cases { CaseFile }
 import ./dates
-import ./game { Correction, Game }
 import ./news
+import ./saved_case { Case, Question, Remark, Ruling, Verdict, Words }
+import ./saved_game { Correction, Game }
 import ./state { State }
 
 // `seen` is the date as the player saw it, since its owner may have corrected it meanwhile.

@@ -3,9 +3,9 @@ import calls { Seen }
 import server/backend { Tx, User }
 import ../share/sides { Side }
 import ./access
-import ./case { Remark }
-import ./game { Ending, Game, Outcome }
 import ./news
+import ./saved_case { Remark }
+import ./saved_game { Ending, Game, Outcome }
 import ./state { State }
 
 // A player who has been checkmated resigns too.

@@ -3,7 +3,7 @@ import fields
 import server/backend { User }
 import ./access
 import ./account { Player }
-import ./game { Game }
+import ./saved_game { Game }
 import ./state { State }
 
 // Scores are counted in quarters of a point, so a win is 4 and a draw is 2. The tiebreak is

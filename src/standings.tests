@@ -2,7 +2,6 @@ import calls
 import test_tabs { css }
 import server/scenarios { wait }
 import ../share/sides { Side }
-import ./game { Outcome }
 import ./games
 import ./helpers/calendar { day, wait_days }
 import ./helpers/club { question, started_club }
@@ -11,6 +10,7 @@ import ./helpers/screens { column }
 import ./helpers/users { rename }
 import ./main { play }
 import ./results
+import ./saved_game { Outcome }
 
 fn played(white_id: Text, black_id: Text, winner: Side?) -> Game {
   Game {

@@ -7,15 +7,15 @@ import server/private_rows { Private }
 import server/saved_state
 import server/store
 import ../share/sides { side_at }
-import ./case { Remark }
-import ./game { Game }
 import ./game_rules
-import ./leave { Leave }
 import ./leave_rules
 import ./mail_rules
 import ./profile_rules
 import ./roles { Role }
-import ./tournament { Tournament }
+import ./saved_case { Remark }
+import ./saved_game { Game }
+import ./saved_leave { Leave }
+import ./saved_tournament { Tournament }
 import ./tournament_rules
 
 part state_lookups

@@ -2,10 +2,10 @@
 import calls { Seen }
 import server/backend { Tx, User }
 import ./access
-import ./case { Case, Remark, Ruling, Verdict, Words }
 import ./cases { CaseFile }
-import ./game { Outcome }
 import ./news
+import ./saved_case { Case, Remark, Ruling, Verdict, Words }
+import ./saved_game { Outcome }
 import ./state { State }
 
 export mutation raise(user: User, edit db: State, edit tx: Tx, id: Text, statement: Remark?) {

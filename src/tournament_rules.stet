@@ -2,10 +2,10 @@
 // they're written. Each section begins with its rules, and their conditions follow.
 import time { Date, days_between }
 import server/saved_state { Tx }
-import ./game { Game }
 import ./roles { Role }
+import ./saved_game { Game }
+import ./saved_tournament { Tournament }
 import ./state { State }
-import ./tournament { Tournament }
 
 // ## Entries, terms and the director
 

@@ -1,10 +1,10 @@
-import ./case { Case, Question, Words }
-import ./game { Correction, Opening, Outcome, Overstep }
 import ./helpers/calendar { day }
 import ./helpers/rows { booked, new_game, spring_open, state_with, with_entrants }
 import ./helpers/rules { broken_rule }
 import ./pairings
-import ./tournament { Format, Terms }
+import ./saved_case { Case, Question, Words }
+import ./saved_game { Correction, Opening, Outcome, Overstep }
+import ./saved_tournament { Format, Terms }
 
 test "only a director opens a tournament" {
   opened = Tournament { terms: spring_open, director_id: "dora" }

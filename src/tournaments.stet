@@ -5,8 +5,8 @@ import server/backend { Staff, Tx, User }
 import ./access
 import ./account { Contact, Player, name_of }
 import ./roles { Role }
+import ./saved_tournament { Terms, Tournament }
 import ./state { State, database }
-import ./tournament { Terms, Tournament }
 
 pub data Listing {
   key id: Text,

@@ -2,7 +2,7 @@
 import time { Date }
 import zone
 import ./account { name_of }
-import ./game { Game }
+import ./saved_game { Game }
 import ./state { State }
 
 // As in "Mar 1, 2027".

@@ -2,10 +2,10 @@
 import calls
 import icons { Icon }
 import locale
-import ../../src/case { Question, Words }
 import ../../src/cases { CaseFile }
 import ../../src/clock { Reading }
 import ../../src/games { Summary }
+import ../../src/saved_case { Question, Words }
 import ./ruling_form { RulingForm }
 import ./summaries
 import ./wording

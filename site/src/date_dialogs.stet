@@ -4,12 +4,12 @@ import editing { Draft }
 import locale
 import time { Date }
 import widgets/dialog
-import ../../src/case { Question }
 import ../../src/dates
 import ../../src/games { Summary }
 import ../../src/ledger { Turn }
 import ../../src/moves
 import ../../src/questions
+import ../../src/saved_case { Question }
 import ./layout { DialogButtons, Field }
 import ./summaries
 

@@ -7,8 +7,8 @@ import time { Date, days_between }
 import extra/data_table
 import widgets/dialog
 import ../../src/account { Contact }
-import ../../src/case { Remark }
 import ../../src/leaves { Absence, Balance, Roster }
+import ../../src/saved_case { Remark }
 import ./layout { DialogButtons, Field }
 import ./list_controls { PageButtons, SearchBox }
 import ./wording

@@ -5,9 +5,9 @@ import icons { Icon }
 import locale
 import extra/data_table
 import ../../share/sides { start_slot }
-import ../../src/case { Question }
 import ../../src/games { Summary }
 import ../../src/ledger { Entry, Turn }
+import ../../src/saved_case { Question }
 import ./clocks { SideMark }
 import ./date_dialogs { CorrectionDialog, NoteDialog, QuestionDialog }
 import ./list_controls { PageButtons }

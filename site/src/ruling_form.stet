@@ -1,10 +1,10 @@
 // Where the director rules on a case.
 import calls { Seen }
 import time { Date }
-import ../../src/case { Remark, Verdict }
 import ../../src/cases { CaseFile }
 import ../../src/games { Summary }
 import ../../src/questions
+import ../../src/saved_case { Remark, Verdict }
 import ../../src/time_claims
 import ./layout { Field }
 import ./result_controls { confirm_ending }

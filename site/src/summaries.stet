@@ -3,8 +3,8 @@ import locale
 import time { Date, days_between }
 import ../../share/sides { Side, is_postmark, move_at, side_at }
 import ../../src/clock { Reading }
-import ../../src/game { Outcome }
 import ../../src/games { Seat, Summary }
+import ../../src/saved_game { Outcome }
 import ./wording
 
 pub fn seat(game: Summary, side: Side) -> Seat {

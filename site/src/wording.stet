@@ -2,7 +2,7 @@
 import locale
 import time { Date }
 import ../../src/account { Contact }
-import ../../src/tournament { Terms }
+import ../../src/saved_tournament { Terms }
 import ../../src/tournaments { Listing }
 
 pub fn days(count: Int) -> Text { count.with_noun("day", "days") }

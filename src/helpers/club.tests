@@ -3,7 +3,6 @@ import calls { Seen }
 import test_tabs { BrowserTab }
 import time { Date }
 import server/scenarios { TestClient }
-import ../case { Question, Verdict }
 import ../cases { CaseFile }
 import ../dates
 import ../entries
@@ -11,8 +10,9 @@ import ../games { Summary }
 import ../leaves
 import ../pairings
 import ../questions
+import ../saved_case { Question, Verdict }
+import ../saved_tournament { Allowance, Terms }
 import ../time_claims
-import ../tournament { Allowance, Terms }
 import ../tournaments
 import ./calendar { day, on, wait_days, wait_until }
 import ./rows { spring_open }

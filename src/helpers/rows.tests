@@ -1,9 +1,9 @@
 // Saved rows, for tests to start from. Ann has White against Bo, and Dora directs.
 import server/private_rows { Private }
-import ../game { Game }
-import ../leave { Leave, Period }
+import ../saved_game { Game }
+import ../saved_leave { Leave, Period }
+import ../saved_tournament { Terms, Tournament }
 import ../state { Address, State }
-import ../tournament { Terms, Tournament }
 import ./calendar { day }
 
 pub const spring_open = Terms {

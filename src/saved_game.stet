@@ -2,10 +2,10 @@
 import time { Date, days_between }
 import server/store
 import ../share/sides { Side, is_postmark, side_at, start_slot }
-import ./case { Case, Question, Remark }
 import ./clock { Reading }
-import ./leave { Leave }
-import ./tournament { Allowance }
+import ./saved_case { Case, Question, Remark }
+import ./saved_leave { Leave }
+import ./saved_tournament { Allowance }
 
 // share/sides.stet says what each of the `dates` means. A game has its own copy of each player's
 // leave, which is only kept up to date while it's in play, so that its clocks are then fixed.

@@ -46,7 +46,7 @@ pub fn tournament_to_enter(db: State, user: User, id: Str) -> Tournament {
   saved
 }
 
-pub fn tournament_to_leave(db: State, user: User, id: Str, player_id: Str) -> Tournament {
+pub fn tournament_to_withdraw_from(db: State, user: User, id: Str, player_id: Str) -> Tournament {
   if player_id == user.id { tournament(db, id) } else { tournament_to_direct(db, user, id) }
 }
 

@@ -1,4 +1,4 @@
-// Entering a tournament, and leaving it before it starts.
+// Entering a tournament, and withdrawing before it starts.
 import calls
 import server/backend { User }
 import ./access
@@ -22,7 +22,7 @@ export mutation enter(user: User, edit db: State, id: Text) {
 
 // A player can withdraw their own entry, and the director can turn anyone's down.
 export mutation withdraw(user: User, edit db: State, id: Text, player_id: Text) {
-  var saved = access.tournament_to_leave(db, user, id, player_id)
+  var saved = access.tournament_to_withdraw_from(db, user, id, player_id)
   saved.check_not_started()
   saved.entrants.retain(entrant => entrant != player_id)
   db.tournaments.put(id, saved)

@@ -7,8 +7,9 @@ import ./clock
 import ./saved_game { Game }
 import ./state { MoveText, State }
 
-// `earlier` has what the date was before each correction.
-pub data Entry {
+// One arrival or postmark, whose `date` is none until it's logged. `earlier` has what the date was
+// before each correction.
+pub data LedgerDate {
   slot: Size,
   date: Date?,
   earlier: List<Date>,
@@ -18,17 +19,17 @@ pub data Entry {
   may_question: Bool,
 }
 
-// One move by one player. `total` is their thinking days so far, which leave out
-// `leave_days`. A count of days is none until what
-// it counts has begun, and goes on growing until the next date is logged.
+// One move by one player. `total` is their thinking days so far, which leave out `leave_days`. A
+// count of days is none until what it counts has begun, and goes on growing until the next date is
+// logged.
 pub data Turn {
   move: Int,
   side: Side,
   noted: MoveText?,
   is_sealed: Bool,
   may_note: Bool,
-  arrival: Entry,
-  postmark: Entry,
+  arrival: LedgerDate,
+  postmark: LedgerDate,
   thinking_days: Int?,
   leave_days: Int?,
   total: Int?,
@@ -72,8 +73,8 @@ fn turn(game: Game, viewer: Side?, slot: Size, noted: MoveText?, total: Int?, to
     noted,
     is_sealed: is_posted and game.is_in_mail(slot + 1) and viewer != side,
     may_note: is_posted and game.outcome is none and viewer == side,
-    arrival: entry(game, viewer, slot, today),
-    postmark: entry(game, viewer, slot + 1, today),
+    arrival: ledger_date(game, viewer, slot, today),
+    postmark: ledger_date(game, viewer, slot + 1, today),
     thinking_days: charged,
     leave_days: charged.map(days => clock.days_after(dates, slot, today) - days),
     total,
@@ -81,8 +82,8 @@ fn turn(game: Game, viewer: Side?, slot: Size, noted: MoveText?, total: Int?, to
   }
 }
 
-fn entry(game: Game, viewer: Side?, slot: Size, today: Date) -> Entry {
-  Entry {
+fn ledger_date(game: Game, viewer: Side?, slot: Size, today: Date) -> LedgerDate {
+  LedgerDate {
     slot,
     date: game.dates.get(slot),
     earlier: game.corrections.filter(it => it.slot == slot).map(it => it.from),

@@ -124,7 +124,7 @@ spec fn is_among(periods: [Period], day: Int) -> Bool {
   }
 }
 
-// The ticket's rule, day by day: no day of leave is counted, and every other day is, once.
+// Day by day, no day of leave is counted, and every other day is, once.
 pub proof fn only_leave_is_free(leave: Leave, from: Date, to: Date) {
   claim leave.days_outside(from, to)
     == range_list(from.day_number() + 1, to.day_number() + 1)

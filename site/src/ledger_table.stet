@@ -6,7 +6,7 @@ import locale
 import extra/data_table
 import ../../share/sides { start_slot }
 import ../../src/games { Summary }
-import ../../src/ledger { Entry, Turn }
+import ../../src/ledger { LedgerDate, Turn }
 import ../../src/saved_case { Question }
 import ./clocks { SideMark }
 import ./date_dialogs { CorrectionDialog, NoteDialog, QuestionDialog }
@@ -42,8 +42,8 @@ pub view LedgerTable(game: Summary, turns: List<Turn>) {
           "{turn.move}. {summaries.name(game, turn.side)}"
         </span>
         "noted" => <MoveCell game={game} turn={turn}/>
-        "arrival" => <DateCell game={game} entry={turn.arrival}/>
-        "postmark" => <DateCell game={game} entry={turn.postmark}/>
+        "arrival" => <DateCell game={game} shown={turn.arrival}/>
+        "postmark" => <DateCell game={game} shown={turn.postmark}/>
         "leave" => <span class="muted">{count(turn.leave_days)}</span>
         "thinking" => <b>{count(turn.thinking_days)}</b>
         "total" => "{count(turn.total)}"
@@ -80,40 +80,40 @@ view MoveCell(game: Summary, turn: Turn) {
   }
 }
 
-view DateCell(game: Summary, entry: Entry) {
-  live subject = summaries.date_name(game, entry.slot)
-  live decision = calls.deciding_on(Question { slot: entry.slot, logged: entry.date })
+view DateCell(game: Summary, shown: LedgerDate) {
+  live subject = summaries.date_name(game, shown.slot)
+  live decision = calls.deciding_on(Question { slot: shown.slot, logged: shown.date })
   var is_correcting = false
   var is_questioning = false
 
   <span class="entry">
-    for i, date in entry.earlier key i { <del>{locale.date(date, :month_and_day)}</del> }
-    match entry.date {
+    for i, date in shown.earlier key i { <del>{locale.date(date, :month_and_day)}</del> }
+    match shown.date {
       some(date) => <span>{locale.date(date)}</span>
-      none if entry.slot == game.next_slot and game.outcome is none => <span class="muted">
+      none if shown.slot == game.next_slot and game.outcome is none => <span class="muted">
         "Not yet"
       </span>
       none => <span class="muted">"–"</span>
     }
-    if entry.slot == start_slot { <small class="muted">"(the start)"</small> }
-    if entry.is_disputed { <span class="badge warning">"In dispute"</span> }
-    if entry.is_settled { <span class="badge">"Ruled"</span> }
-    if entry.may_question {
+    if shown.slot == start_slot { <small class="muted">"(the start)"</small> }
+    if shown.is_disputed { <span class="badge warning">"In dispute"</span> }
+    if shown.is_settled { <span class="badge">"Ruled"</span> }
+    if shown.may_question {
       <IconButton
         icon={icons.message_circle_question_mark}
         label="Question {@subject}"
         on.click={@is_questioning = true}
       />
     }
-    if entry.may_correct {
+    if shown.may_correct {
       <IconButton icon={icons.pencil} label="Correct {@subject}" on.click={@is_correcting = true}/>
     }
   </span>
   if @is_questioning {
     <QuestionDialog game={game} seen={@decision.seen} on.close={@is_questioning = false}/>
   }
-  if @is_correcting and entry.date is some(date) {
-    <CorrectionDialog game={game} slot={entry.slot} date={date} on.close={@is_correcting = false}/>
+  if @is_correcting and shown.date is some(date) {
+    <CorrectionDialog game={game} slot={shown.slot} date={date} on.close={@is_correcting = false}/>
   }
 }
 

@@ -2,9 +2,9 @@
 import calls { Seen }
 import time { Date }
 import server/backend { User }
+import ../share/reading { Reading }
 import ../share/sides { Side }
 import ./access
-import ./clock { Reading }
 import ./saved_case { Case, Matter, Remark, Status, Words }
 import ./saved_game { Game }
 import ./state { State }

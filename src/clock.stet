@@ -2,19 +2,10 @@
 // share/sides.stet describes, and from a player's leave, so no total is saved that could disagree
 // with them.
 import time { Date, days_between }
+import ../share/reading { Reading }
 import ../share/sides { Side, arrival_slot, is_postmark, move_at, side_at }
 import ./saved_leave { Leave }
 import ./saved_tournament { Allowance }
-
-// A player's time, up to and including one of their moves.
-pub data Reading { move: Int, used: Int, allowed: Int }
-
-pub fn Reading.is_exceeded(self) -> Bool {
-  // A player who uses their very last day is still in time.
-  claim result == (@used >= @allowed + 1)
-
-  @used > @allowed
-}
 
 // The days that a player may take over their first `move` moves.
 pub fn days_allowed(allowance: Allowance, move: Int) -> Int {

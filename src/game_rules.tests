@@ -1,5 +1,5 @@
 import server/private_rows { Private }
-import ./clock { Reading }
+import ../share/reading { Reading }
 import ./helpers/calendar { day }
 import ./helpers/rows { new_game, with_entrants }
 import ./helpers/rules { broken_rule }

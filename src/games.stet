@@ -1,11 +1,11 @@
 // Games as the page shows them.
 import time { Date }
 import server/backend { Now, User }
+import ../share/reading { Reading }
 import ../share/sides { Side }
 import ./access
 import ./account { Player }
 import ./cases { CaseFile }
-import ./clock { Reading }
 import ./ledger { Turn }
 import ./roles { Role }
 import ./saved_game { Game, Outcome, Overstep }

@@ -1,6 +1,6 @@
 // It's day 40.
 import server/private_rows { Private }
-import ./clock { Reading }
+import ../share/reading { Reading }
 import ./helpers/calendar { day }
 import ./helpers/rows { booked, new_game, with_entrants }
 import ./helpers/rules { broken_rule }

@@ -1,8 +1,8 @@
 // Day 0 is Mar 1, 2027. Ann has White against Bo, and Black against Cy.
 import tasks
 import server/scenarios { TestClient, checkpoint, kill, start, wait }
+import ../share/reading { Reading }
 import ./cases
-import ./clock { Reading }
 import ./entries
 import ./games
 import ./handover

@@ -2,8 +2,8 @@
 import calls { Edit }
 import test_tabs { css }
 import server/scenarios { TestClient, kill, start, wait }
+import ../share/reading { Reading }
 import ./cases
-import ./clock { Reading }
 import ./dates
 import ./games
 import ./helpers/calendar { day, wait_days, wait_until }

@@ -2,10 +2,10 @@
 // each answer and each player's screen.
 import calls { Edit, Seen }
 import server/scenarios { Checkpoint, TestClient, checkpoint, wait }
+import ../share/reading { Reading }
 import ../share/sides { Side }
 import ./alerts
 import ./cases { CaseFile }
-import ./clock { Reading }
 import ./dates
 import ./games { Detail }
 import ./helpers/calendar { day }

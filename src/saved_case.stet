@@ -1,8 +1,8 @@
 // A case is something that a player has put before the director: a question about a date, or a
 // claim of a win on time.
 import time { Date }
+import ../share/reading { Reading }
 import ../share/sides { Side }
-import ./clock { Reading }
 
 pub type Remark = Text
   where not it.is_blank() and it.char_count() <= 1_000, "Explain it, in up to 1,000 characters."

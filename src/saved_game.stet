@@ -1,8 +1,9 @@
 // A game as it's saved, and what can be read from it.
 import time { Date, days_between }
 import server/store
+import ../share/reading { Reading }
 import ../share/sides { Side, is_postmark, side_at, start_slot }
-import ./clock { Reading }
+import ./clock
 import ./saved_case { Case, Question, Remark }
 import ./saved_leave { Leave }
 import ./saved_tournament { Allowance }
@@ -94,8 +95,7 @@ pub fn Game.reading_at(self, side: Side, move: Int, today: Date) -> Reading {
 pub fn Game.deadline(self) -> Date? {
   if @outcome is not none or not is_postmark(@dates.size) { return none }
   (side, arrival) = (side_at(@dates.size), @dates[@dates.size - 1])
-  on_arrival = @reading(side, arrival)
-  left = on_arrival.allowed - on_arrival.used
+  left = @reading(side, arrival).days_left()
   if left < 0 { arrival.plus_days(left) } else { @leave_of(side).last_day_within(arrival, left) }
 }
 

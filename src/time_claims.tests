@@ -1,7 +1,7 @@
 import calls { Edit }
 import tasks
 import server/scenarios
-import ./clock { Reading }
+import ../share/reading { Reading }
 import ./dates
 import ./helpers/calendar { day, wait_days }
 import ./helpers/club {

@@ -2,8 +2,8 @@
 import calls
 import icons { Icon }
 import locale
+import ../../share/reading { Reading }
 import ../../src/cases { CaseFile }
-import ../../src/clock { Reading }
 import ../../src/games { Summary }
 import ../../src/saved_case { Question, Words }
 import ./ruling_form { RulingForm }

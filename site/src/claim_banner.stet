@@ -1,7 +1,7 @@
 // Tells a player that their opponent is over time, and lets them claim.
 import widgets/dialog
+import ../../share/reading { Reading }
 import ../../share/sides { Side }
-import ../../src/clock { Reading }
 import ../../src/games { Summary }
 import ../../src/time_claims
 import ./layout { DialogButtons }
@@ -12,7 +12,7 @@ import ./wording
 pub view ClaimBanner(game: Summary, late: Side, clock: Reading, refusal: Text?) {
   var is_claiming = false
 
-  if clock.used > clock.allowed {
+  if clock.is_exceeded() {
     <div class="alert warning banner claim">
       <p>"{overstep(game, late, clock)} {refusal else grounds(clock)}"</p>
       if refusal is none {

@@ -1,6 +1,6 @@
 // A player's clock.
+import ../../share/reading { Reading }
 import ../../share/sides { Side }
-import ../../src/clock { Reading }
 import ../../src/games { Summary }
 import ./summaries
 import ./wording
@@ -38,6 +38,5 @@ pub view SideMark(side: Side) {
 }
 
 pub fn urgency(clock: Reading) -> Literal {
-  left = clock.allowed - clock.used
-  if left < 0 { "danger" } else if left <= 5 { "warning" } else { "calm" }
+  if clock.is_exceeded() { "danger" } else if clock.days_left() <= 5 { "warning" } else { "calm" }
 }

@@ -135,7 +135,7 @@ view GameBadges(game: Summary) {
   clock = summaries.seat(game, opponent).clock
 
   if game.draw_offer == opponent { <span class="badge primary">"Draw offered"</span> }
-  if clock.used > clock.allowed { <span class="badge warning">"Opponent is over time"</span> }
+  if clock.is_exceeded() { <span class="badge warning">"Opponent is over time"</span> }
   if game.may_claim {
     <span class="badge primary">"You can claim a win on time"</span>
   }

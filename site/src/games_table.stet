@@ -3,8 +3,8 @@ import fields
 import icons { Icon }
 import locale
 import extra/data_table
+import ../../share/reading { Reading }
 import ../../share/sides { Side }
-import ../../src/clock { Reading }
 import ../../src/games { Summary }
 import ./clocks { urgency }
 import ./list_controls { PageButtons, SearchBox }

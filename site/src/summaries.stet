@@ -1,8 +1,8 @@
 // What several screens read from a game's summary.
 import locale
 import time { Date, days_between }
+import ../../share/reading { Reading }
 import ../../share/sides { Side, is_postmark, move_at, side_at }
-import ../../src/clock { Reading }
 import ../../src/games { Seat, Summary }
 import ../../src/saved_game { Outcome }
 import ./wording
@@ -82,6 +82,6 @@ pub fn date_name(game: Summary, slot: Int) -> Text {
 }
 
 pub fn time_left(clock: Reading) -> Text {
-  left = clock.allowed - clock.used
-  if left < 0 { "{wording.days(-left)} over" } else { "{wording.days(left)} left" }
+  left = clock.days_left()
+  if clock.is_exceeded() { "{wording.days(-left)} over" } else { "{wording.days(left)} left" }
 }

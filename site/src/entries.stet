@@ -10,10 +10,10 @@ import ../../src/pairings
 import ../../src/profile
 import ../../src/tournaments { Listing }
 import ./account_screen { ProfileForm }
+import ./contact_list
 import ./layout { Field }
 import ./wording
 
-// Only the director has `contacts`.
 pub view Entries(listing: Listing, contacts: List<Contact>) {
   <div class="columns top">
     <div class="card stack wide">
@@ -21,17 +21,16 @@ pub view Entries(listing: Listing, contacts: List<Contact>) {
       <p class="muted">{wording.places(listing)}</p>
       <ul class="list entrants">
         for entrant in listing.entrants {
-          contact = contacts.first_where(it => it.id == entrant.id)
           <li tabindex="-1">
             <Avatar name={entrant.name}/>
             <div>
               <span class="name">{entrant.name}</span>
-              if contact is some(shown) { <small>{shown.email}</small> }
+              if contact_list.email_of(entrant, contacts) is some(email) { <small>{email}</small> }
             </div>
-            if contact is some(shown) {
+            if listing.is_directing {
               <button
                 class="ghost small"
-                aria-label="Turn down {wording.contact(shown)}"
+                aria-label="Turn down {contact_list.label(entrant, contacts)}"
                 on.click={await Server.entries.withdraw(listing.id, entrant.id)}
               >
                 "Turn down"

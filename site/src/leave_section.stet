@@ -6,16 +6,15 @@ import locale
 import time { Date, days_between }
 import extra/data_table
 import widgets/dialog
-import ../../src/account { Contact }
+import ../../src/account { Contact, Player }
 import ../../src/leaves { Absence, Balance, Roster }
 import ../../src/saved_case { Remark }
+import ./contact_list
 import ./layout { DialogButtons, Field }
 import ./list_controls { PageButtons, SearchBox }
 import ./wording
 
-// Only the director has `contacts`.
 pub view LeaveSection(tournament_id: Text, roster: Roster, contacts: List<Contact>) {
-  live grantees = contacts.filter(contact => roster.may_grant_to.any(it => it.id == contact.id))
   var is_booking = false
   var is_granting = false
 
@@ -27,7 +26,7 @@ pub view LeaveSection(tournament_id: Text, roster: Roster, contacts: List<Contac
           <Icon name={icons.tree_palm}/>"Book leave"
         </button>
       }
-      if not @grantees.is_empty() {
+      if not roster.may_grant_to.is_empty() {
         <button class="end" on.click={@is_granting = true}>"Grant special leave"</button>
       }
     </div>
@@ -46,7 +45,12 @@ pub view LeaveSection(tournament_id: Text, roster: Roster, contacts: List<Contac
     />
   }
   if @is_granting {
-    <GrantDialog tournament_id={tournament_id} players={@grantees} on.close={@is_granting = false}/>
+    <GrantDialog
+      tournament_id={tournament_id}
+      players={roster.may_grant_to}
+      contacts={contacts}
+      on.close={@is_granting = false}
+    />
   }
 }
 
@@ -65,7 +69,7 @@ fn leave_row(index: Int, absence: Absence, contacts: [Contact]) -> LeaveRow {
     id: "{player.id} {period.first_day}",
     index,
     player: player.name,
-    email: contacts.first_where(it => it.id == player.id)?.email,
+    email: contact_list.email_of(player, contacts),
     first_day: period.first_day,
     days: days_between(period.first_day, period.last_day) + 1,
   }
@@ -116,9 +120,10 @@ view Kind(absence: Absence) {
 
 view GiveBackButton(tournament_id: Text, absence: Absence, contacts: List<Contact>) {
   live decision = calls.deciding_on(absence.period)
-  live whose = match contacts.first_where(it => it.id == absence.player.id) {
-    some(contact) => "the leave of {wording.contact(contact)}"
-    none => "{absence.player.name}'s leave"
+  live whose = if contact_list.email_of(absence.player, contacts) is none {
+    "{absence.player.name}'s leave"
+  } else {
+    "the leave of {contact_list.label(absence.player, contacts)}"
   }
 
   live subject = "{@whose} from {span(absence.period.first_day, absence.period.last_day)}"
@@ -180,9 +185,9 @@ view BookingDialog(tournament_id: Text, balances: List<Balance>, on.close) {
   </dialog.Dialog>
 }
 
-view GrantDialog(tournament_id: Text, players: List<Contact>, on.close) {
+view GrantDialog(tournament_id: Text, players: List<Player>, contacts: List<Contact>, on.close) {
   fn grant(player_id: Text, first_day: Date, last_day: Date, reason: Remark) {
-    name = players.first_where(it => it.id == player_id).map(it => wording.contact(it))
+    name = players.first_where(it => it.id == player_id).map(it => contact_list.label(it, contacts))
       else "this player"
     is_sure = await dialog.confirm(
       "Grant {name} leave from {span(first_day, last_day)}?",
@@ -205,7 +210,7 @@ view GrantDialog(tournament_id: Text, players: List<Contact>, on.close) {
         <select name="player_id" required>
           <option value="">"Choose…"</option>
           for player in players {
-            <option value={player.id}>{wording.contact(player)}</option>
+            <option value={player.id}>{contact_list.label(player, contacts)}</option>
           }
         </select>
       </label>
